@@ -1,0 +1,37 @@
+// Who may vote, and how many of them make a majority.
+
+// During a joint change, `outgoing` holds the voters of the membership that is being replaced.
+pub data Membership { voters: Set<Text>, outgoing: Set<Text> = Set() }
+
+pub fn Membership.of(voters: [Text]) -> Membership { Membership { voters: Set.of(voters) } }
+
+// The membership in the middle of a change, which needs a majority of both groups.
+pub fn Membership.joint(outgoing: [Text], voters: [Text]) -> Membership {
+  Membership { voters: Set.of(voters), outgoing: Set.of(outgoing) }
+}
+
+pub fn Membership.includes(self, member: Str) -> Bool {
+  @voters.has(member) or @outgoing.has(member)
+}
+
+// Whether the supporters are more than half of the voters, and of the outgoing ones if there are
+// any. A supporter from outside counts for nothing.
+pub fn Membership.is_majority(self, supporters: [Text]) -> Bool {
+  is_over_half(@voters, supporters)
+    and (@outgoing.is_empty() or is_over_half(@outgoing, supporters))
+}
+
+fn is_over_half(voters: Set<Text>, supporters: [Text]) -> Bool {
+  2 * voters.count(voter => supporters.has(voter)) > voters.size
+}
+
+Membership is Shown {
+  fn text(self) -> Text {
+    voters = @voters.keys().sorted()
+    if @outgoing.is_empty() {
+      "{voters}"
+    } else {
+      "{@outgoing.keys().sorted()} joint with {voters}"
+    }
+  }
+}
