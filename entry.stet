@@ -1,0 +1,17 @@
+// What a log holds at one position.
+
+import ./membership { Membership }
+
+// A command is any text that tells it from the others, such as an id or a hash.
+pub type Content = command(Text) | membership(Membership)
+
+// Two entries are the same only if both the term and the content are.
+pub data Entry { term: Int, content: Content }
+
+pub fn Entry.command(term: Int, command: Str) -> Entry {
+  Entry { term, content: :command(command) }
+}
+
+pub fn Entry.membership(term: Int, take membership: Membership) -> Entry {
+  Entry { term, content: :membership(membership) }
+}

@@ -1,0 +1,77 @@
+// One member's log, both as the member sees it and as its disk holds it.
+//
+// An index counts from 1, as the protocol's do, and an offset into a list counts from 0.
+
+import ./entry { Entry }
+import ./membership { Membership }
+
+// One member's copy of an entry.
+pub data Stored {
+  entry: Frozen<Entry>,
+  appended_at: Int,        // The number of the event that stored it.
+  membership_index: Size,  // The latest membership entry up to here, or 0 if there is none.
+}
+
+// The first `saved` entries in memory are on the disk. The disk has more than those while a
+// truncation is still unsaved.
+pub type Log {
+  pub readonly memory: List<Stored> = [],
+  pub readonly disk: List<Stored> = [],
+  pub readonly saved: Size = 0,
+} where saved <= memory.size and saved <= disk.size
+
+pub fn Log.new() -> Log { Log {} }
+
+pub fn Log.get(self, index: Int) -> read Stored? {
+  if index < 1 { none } else { @memory.get(index - 1) }
+}
+
+pub fn Log.holds(self, index: Int, entry: Entry) -> Bool {
+  @get(index) is some(stored) and stored.entry.value == entry
+}
+
+// An entry that was truncated doesn't count, even while it's still on the disk, since the next save
+// will remove it.
+pub fn Log.has_saved(self, index: Int, entry: Entry) -> Bool {
+  index <= @saved and @holds(index, entry)
+}
+
+// The latest membership entry, and the number of the event that stored it.
+pub fn Log.latest_membership(self) -> (Membership, Int)? {
+  stored = try @get((try @memory.last()).membership_index)
+  :membership(membership) =
+    stored.entry.content else panic("membership_index leads to a membership")
+  (membership, stored.appended_at)
+}
+
+pub fn Log.push(edit self, take entry: Entry, appended_at: Int) {
+  membership_index = match entry.content {
+    :membership(_) => @memory.size + 1
+    :command(_) => @memory.last()?.membership_index else 0
+  }
+
+  @memory.push(Stored { entry: Frozen.of(entry), appended_at, membership_index })
+}
+
+// Keeps at most the first `size` entries. A crash before the next save brings the saved ones back.
+pub fn Log.truncate(edit self, size: Size) {
+  @saved = min(@saved, size)
+  @memory.truncate(size)
+}
+
+// Makes the disk hold exactly the first `size` entries. A report of less than is known to be saved
+// is just late, and changes nothing.
+pub fn Log.save(edit self, size: Size) {
+  require size <= @memory.size
+
+  if size < @saved { return }
+  @disk.truncate(@saved)
+  @disk.extend(@memory[@saved..size])
+  @saved = size
+}
+
+pub fn Log.crash(edit self) {
+  @memory.truncate(@saved)
+  @memory.extend(@disk[@saved..])
+  @saved = @disk.size
+}
