@@ -1,0 +1,37 @@
+// What a test records about its members, in the order that it happened.
+
+import ./entry { Entry }
+
+pub type Event =
+  // The member learned of a term. That ends its leadership, unless it already knew of one as late.
+  | see_term(member: Text, term: Int)
+  // The member gave its vote away, by sending it or by counting it for itself.
+  | vote(member: Text, term: Int, candidate: Text)
+  // The member's term, and its vote in that term if it has one, reached its disk.
+  | save_vote(member: Text, term: Int, candidate: Text?)
+  // The member began to act as the leader of a term.
+  | elect(member: Text, term: Int)
+  // The member put an entry in its log, unsaved. If a different one was there, the log is first
+  // truncated from that index.
+  | append(member: Text, index: Int, entry: Entry)
+  // The member removed the entry at an index, and all that follow. This is unsaved too.
+  | truncate(member: Text, from: Int)
+  // The member's log reached its disk as far as an index, along with any truncation.
+  | save(member: Text, through: Int)
+  // The member took its log to be committed as far as an index.
+  | commit(member: Text, through: Int)
+  // The member gave the entry at an index of its log to its state machine.
+  | apply(member: Text, index: Int)
+  // The member stopped, and lost whatever it hadn't saved.
+  | crash(member: Text)
+  // The member started again from its disk. If it was running, it crashed first.
+  | restart(member: Text)
+
+pub fn Event.member(self) -> Str {
+  match self {
+    :see_term(member, _) | :elect(member, _) => member
+    :vote(member, _, _) | :save_vote(member, _, _) | :append(member, _, _) => member
+    :truncate(member, _) | :save(member, _) | :commit(member, _) | :apply(member, _) => member
+    :crash(member) | :restart(member) => member
+  }
+}

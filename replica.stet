@@ -1,0 +1,83 @@
+// One member's state, rebuilt from its events. Nothing here judges whether they were right.
+
+import ./entry { Entry }
+import ./event { Event }
+import ./log { Log }
+
+// A member's current term, and whom it has voted for in that term.
+pub data TermState { term: Int = 0, vote: Text? = none }
+
+pub data Leadership { term: Int, elected_at: Int }
+
+pub type Replica {
+  pub readonly is_up: Bool = true,
+  pub readonly current: TermState = TermState {},
+  pub readonly saved: TermState = TermState {},
+  pub readonly log: Log = Log.new(),
+  pub readonly leadership: Leadership? = none,
+  pub readonly commit_index: Size = 0,
+  pub readonly applied_index: Int = 0,
+}
+
+pub fn Replica.new() -> Replica { Replica {} }
+
+// Follows an event of this member's, which `refusal` has accepted.
+pub fn Replica.advance(edit self, event: Event, number: Int) {
+  match event {
+    :see_term(_, term) => @see_term(term)
+    :vote(_, term, candidate) => @vote(term, candidate)
+    :save_vote(_, term, candidate) => {
+      @see_term(term)
+      if candidate is some(chosen) { @vote(term, chosen) }
+      @saved = TermState { term, vote: candidate }
+    }
+    :elect(_, term) => {
+      @see_term(term)
+      @leadership = Leadership { term, elected_at: number }
+    }
+    :append(_, index, entry) => @append(index, entry, number)
+    :truncate(_, from) => @truncate(from - 1)
+    :save(_, through) => @log.save(through)
+    :commit(_, through) => @commit_index = max(@commit_index, min(through, @log.memory.size))
+    :apply(_, index) => @applied_index = index
+    :crash(_) => @crash()
+    :restart(_) => {
+      @crash()
+      @is_up = true
+    }
+  }
+}
+
+fn Replica.see_term(edit self, term: Int) {
+  if term <= @current.term { return }
+  @current = TermState { term }
+  @leadership = none
+}
+
+fn Replica.vote(edit self, term: Int, candidate: Str) {
+  @see_term(term)
+  if term == @current.term { @current.vote = candidate }
+}
+
+fn Replica.append(edit self, index: Int, entry: Entry, number: Int) {
+  @see_term(entry.term)
+
+  // A message that's delivered twice leaves the log alone, and the entries after this one too.
+  if @log.holds(index, entry) { return }
+  @truncate(index - 1)
+  @log.push(entry, number)
+}
+
+fn Replica.truncate(edit self, size: Size) {
+  @log.truncate(size)
+  @commit_index = min(@commit_index, size)
+}
+
+fn Replica.crash(edit self) {
+  @is_up = false
+  @current = @saved
+  @log.crash()
+  @leadership = none
+  @commit_index = 0
+  @applied_index = 0
+}
