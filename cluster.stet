@@ -4,9 +4,14 @@ import ./event { Event }
 import ./membership { Membership }
 import ./replica { Replica }
 
+pub data Ballot { voter: Text, candidate: Text, at: Int }
+pub data Election { member: Text, at: Int }
+
 pub type Cluster {
   pub readonly initial: Membership,
   pub readonly replicas: Map<Text, Replica> = Map(),
+  ballots: Map<Int, List<Ballot>> = Map(),  // By term, without repeats. A crash doesn't erase them.
+  pub readonly leaders: Map<Int, Election> = Map(),  // The first of each term.
   unseen: Replica = Replica.new(),  // Stands for any member that has had no events.
 }
 
@@ -20,8 +25,22 @@ pub fn Cluster.membership(self, replica: Replica) -> Membership {
   membership
 }
 
+pub fn Cluster.ballots_in(self, term: Int) -> [Ballot] { @ballots.get(term) else [] }
+
+pub fn Cluster.has_voted(self, voter: Str, term: Int, candidate: Str) -> Bool {
+  @ballots_in(term).any(ballot => ballot.voter == voter and ballot.candidate == candidate)
+}
+
 // Follows an event that `refusal` has accepted.
 pub fn Cluster.advance(edit self, event: Event, number: Int) {
+  if event is :vote(voter, term, candidate) and not @has_voted(voter, term, candidate) {
+    @ballots.get_or_insert(term, []).push(Ballot { voter, candidate, at: number })
+  }
+
+  if event is :elect(member, term) and not @leaders.has(term) {
+    @leaders[term] = Election { member, at: number }
+  }
+
   edit replica = @replicas.get_or_insert_by(event.member(), () => Replica.new())
   replica.advance(event, number)
 }

@@ -6,16 +6,21 @@ pub module
 import ./cluster { Cluster }
 import ./entry as entries
 import ./event as events
+import ./fault as reports
 import ./membership as memberships
 import ./refusal as refusals
 import ./replica as replicas
+import ./rules/rules
 
 pub type Content = entries.Content
 pub type Entry = entries.Entry
 pub type Event = events.Event
+pub type Fault = reports.Fault
 pub type Membership = memberships.Membership
+pub type NumberedEvent = reports.NumberedEvent
 pub type Problem = refusals.Problem
 pub type TermState = replicas.TermState
+pub type Violation = reports.Violation
 
 // An event that can't have happened, and the number that it would have had.
 pub data InvalidEvent { number: Int, problem: Problem }
@@ -33,11 +38,15 @@ pub data MemberState {
   applied_index: Int,
 }
 
-pub type Auditor { cluster: Cluster, history: List<Event> }
+pub type Auditor {
+  cluster: Cluster,
+  history: List<Event>,
+  pub readonly faults: List<Fault>,  // In the order that they happened.
+}
 
 // Every member starts out running, in term 0, with an empty log.
 pub fn Auditor.new(take initial: Membership) -> Auditor {
-  Auditor { cluster: Cluster.new(initial), history: [] }
+  Auditor { cluster: Cluster.new(initial), history: [], faults: [] }
 }
 
 // Takes the next event. Events are numbered from 1. One that is refused changes nothing, and gets
@@ -48,8 +57,10 @@ pub fn Auditor.record(edit self, take event: Event) fails InvalidEvent {
     fail InvalidEvent { number, problem }
   }
 
+  findings = rules.judge(@cluster, event)
   @cluster.advance(event, number)
   @history.push(event)
+  for finding in take findings { @faults.push(finding.into_fault(@history)) }
 }
 
 // Returns a copy of a member's state, with both of its logs.

@@ -17,9 +17,15 @@ pub type Replica {
   pub readonly leadership: Leadership? = none,
   pub readonly commit_index: Size = 0,
   pub readonly applied_index: Int = 0,
+  pub readonly crashed_at: Int? = none,  // The number of the latest crash.
 }
 
 pub fn Replica.new() -> Replica { Replica {} }
+
+// The event that stored the membership in force, unless that is still the initial one.
+pub fn Replica.membership_evidence(self) -> List<Int> {
+  if @log.latest_membership() is some((_, appended_at)) { [appended_at] } else { [] }
+}
 
 // Follows an event of this member's, which `refusal` has accepted.
 pub fn Replica.advance(edit self, event: Event, number: Int) {
@@ -40,9 +46,9 @@ pub fn Replica.advance(edit self, event: Event, number: Int) {
     :save(_, through) => @log.save(through)
     :commit(_, through) => @commit_index = max(@commit_index, min(through, @log.memory.size))
     :apply(_, index) => @applied_index = index
-    :crash(_) => @crash()
+    :crash(_) => @crash(number)
     :restart(_) => {
-      @crash()
+      @crash(number)
       @is_up = true
     }
   }
@@ -73,8 +79,10 @@ fn Replica.truncate(edit self, size: Size) {
   @commit_index = min(@commit_index, size)
 }
 
-fn Replica.crash(edit self) {
+fn Replica.crash(edit self, number: Int) {
+  if not @is_up { return }
   @is_up = false
+  @crashed_at = number
   @current = @saved
   @log.crash()
   @leadership = none

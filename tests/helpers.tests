@@ -1,8 +1,10 @@
-import logaudit { Auditor, Entry, Event, Membership }
+import logaudit { Auditor, Entry, Event, Membership, Violation }
+
+pub fn abc() -> Membership { Membership.of(["a", "b", "c"]) }
 
 // Records the events in a cluster of a, b and c.
 pub fn run(events: [Event]) -> Auditor {
-  var auditor = Auditor.new(Membership.of(["a", "b", "c"]))
+  var auditor = Auditor.new(abc())
   for event in events { auditor.record(event) }
   auditor
 }
@@ -10,3 +12,13 @@ pub fn run(events: [Event]) -> Auditor {
 pub fn x() -> Entry { Entry.command(1, "x") }
 
 pub fn y() -> Entry { Entry.command(2, "y") }
+
+// Each fault's violation, and the numbers of its evidence.
+pub fn found(events: [Event]) -> List<(Violation, List<Int>)> {
+  run(events).faults.map(fault => (fault.violation, fault.evidence.map(cited => cited.number)))
+}
+
+// Three events, in which a leader wins with its own vote and one other.
+pub fn win(leader: Text, term: Int, voter: Text) -> List<Event> {
+  [:vote(leader, term, leader), :vote(voter, term, leader), :elect(leader, term)]
+}

@@ -1,0 +1,33 @@
+// The rules for votes and elections.
+
+import ../cluster { Cluster }
+import ../fault { Finding }
+
+// A vote that has been given stands whether or not it was saved, since the candidate may count it.
+pub fn double_vote(cluster: Cluster, member: Str, term: Int, candidate: Str) -> Finding? {
+  if cluster.has_voted(member, term, candidate) { return none }
+  first = try cluster.ballots_in(term).first_where(ballot => ballot.voter == member)
+
+  var earlier: List<Int> = [first.at]
+  if cluster.replica(member).crashed_at is some(crash) and crash > first.at { earlier.push(crash) }
+  Finding { violation: :double_vote(member, term, first.candidate, candidate), earlier }
+}
+
+pub fn unsupported_election(cluster: Cluster, member: Str, term: Int) -> Finding? {
+  replica = cluster.replica(member)
+  membership = cluster.membership(replica)
+  ballots = cluster.ballots_in(term).filter(ballot => ballot.candidate == member)
+  voters = ballots.map(ballot => ballot.voter)
+  if membership.is_majority(voters) { return none }
+
+  Finding {
+    violation: :unsupported_election(member, term, voters, membership),
+    earlier: ballots.map(ballot => ballot.at) + replica.membership_evidence(),
+  }
+}
+
+pub fn two_leaders(cluster: Cluster, member: Str, term: Int) -> Finding? {
+  first = try cluster.leaders.get(term)
+  if first.member == member { return none }
+  Finding { violation: :two_leaders(term, first.member, member), earlier: [first.at] }
+}
