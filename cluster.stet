@@ -1,5 +1,6 @@
 // The state of all the members together, after some events.
 
+import ./entry { Commit }
 import ./event { Event }
 import ./membership { Membership }
 import ./replica { Replica }
@@ -12,6 +13,8 @@ pub type Cluster {
   pub readonly replicas: Map<Text, Replica> = Map(),
   ballots: Map<Int, List<Ballot>> = Map(),  // By term, without repeats. A crash doesn't erase them.
   pub readonly leaders: Map<Int, Election> = Map(),  // The first of each term.
+  // The first commit at each index, whether or not it was supported. It's never replaced.
+  pub readonly committed: List<Commit> = [],
   unseen: Replica = Replica.new(),  // Stands for any member that has had no events.
 }
 
@@ -43,4 +46,18 @@ pub fn Cluster.advance(edit self, event: Event, number: Int) {
 
   edit replica = @replicas.get_or_insert_by(event.member(), () => Replica.new())
   replica.advance(event, number)
+  if event is :commit(_, _) {
+    term = replica.leadership?.term else replica.known_term()
+    for offset in @committed.size..replica.commit_index {
+      stored = replica.log.memory[offset]
+      @committed.push(Commit {
+        entry: stored.entry,
+        term,
+        at: number,
+        appended_at: stored.appended_at,
+      })
+    }
+  }
+
+  replica.compare_with(@committed)
 }

@@ -8,6 +8,9 @@ pub type Content = command(Text) | membership(Membership)
 // Two entries are the same only if both the term and the content are.
 pub data Entry { term: Int, content: Content }
 
+// The first commit of an entry, with the numbers of its event and of the committer's append.
+pub data Commit { entry: Frozen<Entry>, term: Int, at: Int, appended_at: Int }
+
 pub fn Entry.command(term: Int, command: Str) -> Entry {
   Entry { term, content: :command(command) }
 }

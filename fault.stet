@@ -1,5 +1,6 @@
 // What the audit reports.
 
+import ./entry { Entry }
 import ./event { Event }
 import ./membership { Membership }
 
@@ -10,6 +11,8 @@ pub type Violation =
   | unsupported_election(member: Text, term: Int, voters: List<Text>, membership: Membership)
   // Two members became leader of one term.
   | two_leaders(term: Int, first: Text, second: Text)
+  // Two different entries were committed at one index.
+  | conflicting_commit(index: Int, first: Entry, second: Entry)
 
 pub data NumberedEvent { number: Int, event: Event }
 

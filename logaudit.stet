@@ -78,3 +78,8 @@ pub fn Auditor.member(self, name: Str) -> MemberState {
     applied_index: replica.applied_index,
   }
 }
+
+// The first entry that any member committed at an index.
+pub fn Auditor.committed(self, index: Int) -> Entry? {
+  if index < 1 { none } else { (try @cluster.committed.get(index - 1)).entry.value }
+}

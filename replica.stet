@@ -1,6 +1,6 @@
 // One member's state, rebuilt from its events. Nothing here judges whether they were right.
 
-import ./entry { Entry }
+import ./entry { Commit, Entry }
 import ./event { Event }
 import ./log { Log }
 
@@ -18,9 +18,15 @@ pub type Replica {
   pub readonly commit_index: Size = 0,
   pub readonly applied_index: Int = 0,
   pub readonly crashed_at: Int? = none,  // The number of the latest crash.
+  // This many entries at the start of the log are known to be the committed ones. It saves the
+  // rules from reading the whole log again after each restart.
+  pub readonly agreed: Size = 0,
 }
 
 pub fn Replica.new() -> Replica { Replica {} }
+
+// The latest term that the member can tell has begun, even if it never saved that term.
+pub fn Replica.known_term(self) -> Int { max(@current.term, @log.memory.last()?.entry.term else 0) }
 
 // The event that stored the membership in force, unless that is still the initial one.
 pub fn Replica.membership_evidence(self) -> List<Int> {
@@ -54,6 +60,12 @@ pub fn Replica.advance(edit self, event: Event, number: Int) {
   }
 }
 
+pub fn Replica.compare_with(edit self, committed: [Commit]) {
+  while committed.get(@agreed) is some(commit) and @log.holds(@agreed + 1, commit.entry.value) {
+    @agreed += 1
+  }
+}
+
 fn Replica.see_term(edit self, term: Int) {
   if term <= @current.term { return }
   @current = TermState { term }
@@ -77,6 +89,7 @@ fn Replica.append(edit self, index: Int, entry: Entry, number: Int) {
 fn Replica.truncate(edit self, size: Size) {
   @log.truncate(size)
   @commit_index = min(@commit_index, size)
+  @agreed = min(@agreed, size)
 }
 
 fn Replica.crash(edit self, number: Int) {
@@ -84,6 +97,7 @@ fn Replica.crash(edit self, number: Int) {
   @is_up = false
   @crashed_at = number
   @current = @saved
+  @agreed = min(@agreed, @log.saved)
   @log.crash()
   @leadership = none
   @commit_index = 0

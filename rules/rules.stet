@@ -3,6 +3,7 @@
 import ../cluster { Cluster }
 import ../event { Event }
 import ../fault { Finding }
+import ./commits
 import ./elections
 
 // Judges an event that `refusal` has accepted, by the state of the cluster just before it.
@@ -12,13 +13,9 @@ pub fn judge(cluster: Cluster, event: Event) -> List<Finding> {
       listed(elections.double_vote(cluster, member, term, candidate))
     :elect(member, term) => listed(elections.unsupported_election(cluster, member, term))
       + listed(elections.two_leaders(cluster, member, term))
+    :commit(member, through) => commits.conflicts(cluster, member, through)
     :see_term(_, _) | :save_vote(_, _, _) | :save(_, _) => []
-    :append(_, _, _)
-      | :truncate(_, _)
-      | :commit(_, _)
-      | :apply(_, _)
-      | :crash(_)
-      | :restart(_) => []
+    :append(_, _, _) | :truncate(_, _) | :apply(_, _) | :crash(_) | :restart(_) => []
   }
 }
 

@@ -22,3 +22,18 @@ pub fn found(events: [Event]) -> List<(Violation, List<Int>)> {
 pub fn win(leader: Text, term: Int, voter: Text) -> List<Event> {
   [:vote(leader, term, leader), :vote(voter, term, leader), :elect(leader, term)]
 }
+
+// Two events for each member, which appends an entry and saves it.
+pub fn store(members: [Text], index: Int, entry: Entry) -> List<Event> {
+  var events = List<Event>()
+  for member in members {
+    events.extend([:append(member, index, entry), :save(member, index)])
+  }
+
+  events
+}
+
+// Eight events, in which a leads term 1 and commits x with b's help.
+pub fn commit_x() -> List<Event> {
+  win("a", 1, "b") + store(["a", "b"], 1, x()) + [:commit("a", 1)]
+}
