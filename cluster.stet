@@ -1,6 +1,6 @@
 // The state of all the members together, after some events.
 
-import ./entry { Commit }
+import ./entry { Commit, Entry }
 import ./event { Event }
 import ./membership { Membership }
 import ./replica { Replica }
@@ -26,6 +26,16 @@ pub fn Cluster.replica(self, member: Str) -> read Replica { @replicas.get(member
 pub fn Cluster.membership(self, replica: Replica) -> Membership {
   (membership, _) = replica.log.latest_membership() else return @initial
   membership
+}
+
+// The members that have saved an entry, including any that are down.
+pub fn Cluster.savers(self, index: Int, entry: Entry) -> List<Text> {
+  var names = List<Text>()
+  for name, replica in @replicas {
+    if replica.log.has_saved(index, entry) { names.push(name) }
+  }
+
+  names
 }
 
 pub fn Cluster.ballots_in(self, term: Int) -> [Ballot] { @ballots.get(term) else [] }

@@ -13,6 +13,18 @@ pub type Violation =
   | two_leaders(term: Int, first: Text, second: Text)
   // Two different entries were committed at one index.
   | conflicting_commit(index: Int, first: Entry, second: Entry)
+  // A member committed an entry that wasn't yet safe. The index is the first such entry's.
+  | unsupported_commit(member: Text, index: Int, shortfall: Shortfall)
+
+pub type Shortfall =
+  // The member wasn't a leader, and no leader had committed the entry.
+  | not_leader
+  // Too few members had saved the entry. Those in `unsaved_by` held it only in memory.
+  | no_majority(saved_by: List<Text>, unsaved_by: List<Text>, membership: Membership)
+  // The entry is from an earlier term, and no majority had saved one of the leader's own after it.
+  | earlier_term(entry_term: Int, leader_term: Int)
+  // The member's log doesn't reach the index.
+  | not_in_log
 
 pub data NumberedEvent { number: Int, event: Event }
 

@@ -10,6 +10,7 @@ pub data Stored {
   entry: Frozen<Entry>,
   appended_at: Int,        // The number of the event that stored it.
   membership_index: Size,  // The latest membership entry up to here, or 0 if there is none.
+  term_start: Size,        // The index where this run of entries with one term begins.
 }
 
 // The first `saved` entries in memory are on the disk. The disk has more than those while a
@@ -50,7 +51,13 @@ pub fn Log.push(edit self, take entry: Entry, appended_at: Int) {
     :command(_) => @memory.last()?.membership_index else 0
   }
 
-  @memory.push(Stored { entry: Frozen.of(entry), appended_at, membership_index })
+  term_start = if @memory.last() is some(last) and last.entry.term == entry.term {
+    last.term_start
+  } else {
+    @memory.size + 1
+  }
+
+  @memory.push(Stored { entry: Frozen.of(entry), appended_at, membership_index, term_start })
 }
 
 // Keeps at most the first `size` entries. A crash before the next save brings the saved ones back.

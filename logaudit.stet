@@ -19,6 +19,7 @@ pub type Fault = reports.Fault
 pub type Membership = memberships.Membership
 pub type NumberedEvent = reports.NumberedEvent
 pub type Problem = refusals.Problem
+pub type Shortfall = reports.Shortfall
 pub type TermState = replicas.TermState
 pub type Violation = reports.Violation
 

@@ -1,10 +1,10 @@
 // The rules for commits.
 
 import ../cluster { Cluster }
-import ../fault { Finding }
+import ../fault { Finding, Shortfall }
 
 // Finds each index where this commit differs from the first one there.
-pub fn conflicts(cluster: Cluster, member: Str, through: Size) -> List<Finding> {
+pub fn conflicts(cluster: Cluster, member: Str, through: Int) -> List<Finding> {
   replica = cluster.replica(member)
   start = max(replica.commit_index, replica.agreed)
   end = min(through, min(replica.log.memory.size, cluster.committed.size))
@@ -21,4 +21,70 @@ pub fn conflicts(cluster: Cluster, member: Str, through: Size) -> List<Finding> 
   }
 
   findings
+}
+
+// Finds the first entry that this commit has no right to. Any member may repeat what has already
+// been committed, so only the entries beyond that need support.
+pub fn unsupported(cluster: Cluster, member: Str, through: Int) -> Finding? {
+  replica = cluster.replica(member)
+  size = replica.log.memory.size
+  first = cluster.committed.size + 1
+  last = min(through, size)
+  if first <= last {
+    leadership = replica.leadership else return Finding {
+      violation: :unsupported_commit(member, first, :not_leader),
+      earlier: [replica.log.memory[first - 1].appended_at],
+    }
+
+    finding = no_majority(cluster, member, first, last)
+      else earlier_term(cluster, member, leadership.term, last)
+    if finding is some(found) {
+      return Finding { ..found, earlier: found.earlier + [leadership.elected_at] }
+    }
+  }
+
+  if through <= size { return none }
+  Finding { violation: :unsupported_commit(member, size + 1, :not_in_log), earlier: [] }
+}
+
+fn no_majority(cluster: Cluster, member: Str, first: Int, last: Int) -> Finding? {
+  leader = cluster.replica(member)
+  membership = cluster.membership(leader)
+  for index in first..=last {
+    stored = leader.log.memory[index - 1]
+    saved_by = cluster.savers(index, stored.entry.value)
+    if membership.is_majority(saved_by) { continue }
+
+    var unsaved_by = List<Text>(), earlier = [stored.appended_at] + leader.membership_evidence()
+    for name, replica in cluster.replicas {
+      if replica.log.holds(index, stored.entry.value) and not saved_by.has(name) {
+        unsaved_by.push(name)
+        earlier.push(replica.log.memory[index - 1].appended_at)
+      }
+    }
+
+    shortfall = Shortfall.no_majority(saved_by, unsaved_by, membership)
+    return Finding { violation: :unsupported_commit(member, index, shortfall), earlier }
+  }
+
+  none
+}
+
+// A majority isn't enough for an entry of an earlier term, which a later leader may still replace
+// (figure 8 of the Raft paper). It's safe once a majority has saved one of this leader's own after
+// it, even if the commit stops short of that one.
+fn earlier_term(cluster: Cluster, member: Str, term: Int, index: Int) -> Finding? {
+  leader = cluster.replica(member)
+  stored = leader.log.memory[index - 1]
+  if stored.entry.term == term { return none }
+
+  if leader.log.memory.last() is some(last) and last.entry.term == term {
+    own = leader.log.memory[last.term_start - 1].entry.value
+    if cluster.membership(leader).is_majority(cluster.savers(last.term_start, own)) { return none }
+  }
+
+  Finding {
+    violation: :unsupported_commit(member, index, :earlier_term(stored.entry.term, term)),
+    earlier: [stored.appended_at],
+  }
 }

@@ -14,6 +14,7 @@ pub fn judge(cluster: Cluster, event: Event) -> List<Finding> {
     :elect(member, term) => listed(elections.unsupported_election(cluster, member, term))
       + listed(elections.two_leaders(cluster, member, term))
     :commit(member, through) => commits.conflicts(cluster, member, through)
+      + listed(commits.unsupported(cluster, member, through))
     :see_term(_, _) | :save_vote(_, _, _) | :save(_, _) => []
     :append(_, _, _) | :truncate(_, _) | :apply(_, _) | :crash(_) | :restart(_) => []
   }

@@ -1,0 +1,88 @@
+import logaudit { Entry, Event, Membership }
+import ./helpers { abc, commit_x, found, store, win, x, y }
+
+test "a follower's unsaved copy doesn't count" {
+  events = win("a", 1, "b") + store(["a"], 1, x()) + [:append("b", 1, x())]
+  expect found(events + [:commit("a", 1)])
+    == [(:unsupported_commit("a", 1, :no_majority(["a"], ["b"], abc())), [3, 4, 6, 7])]
+  expect found(events + [:save("b", 1), :commit("a", 1)]).is_empty()
+}
+
+test "the leader's unsaved copy doesn't count, and isn't needed" {
+  events = win("a", 1, "b") + [:append("a", 1, x())] + store(["b"], 1, x())
+  expect found(events + [:commit("a", 1)])
+    == [(:unsupported_commit("a", 1, :no_majority(["b"], ["a"], abc())), [3, 4, 7])]
+  expect found(events + store(["c"], 1, x()) + [:commit("a", 1)]).is_empty()
+}
+
+test "a saved copy counts while its member is down, but not once it's truncated or replaced" {
+  events = win("a", 1, "b") + store(["a", "b"], 1, x())
+  expect found(events + [:crash("b"), :commit("a", 1)]).is_empty()
+  removal = each(
+    [Event.truncate("b", 1), :save("b", 0)],
+    [:truncate("b", 1), :see_term("b", 1)],
+    [:append("b", 1, y()), :save("b", 1)],
+  )
+  expect found(events + removal + [:commit("a", 1)])
+    == [(:unsupported_commit("a", 1, :no_majority(["a"], [], abc())), [3, 4, 10])]
+}
+
+test "a save covers only the entries that it names" {
+  events = win("a", 1, "b")
+    + store(["a"], 1, x())
+    + store(["a"], 2, x())
+    + [:append("b", 1, x()), :append("b", 2, x()), :save("b", 1), :commit("a", 2)]
+  expect found(events)
+    == [(:unsupported_commit("a", 2, :no_majority(["a"], ["b"], abc())), [3, 6, 9, 11])]
+}
+
+test "a commit is counted under the leader's latest membership" {
+  joint = Membership.joint(["a", "b", "c"], ["c", "d", "e"])
+  change = Entry.membership(1, joint)
+  events = win("a", 1, "b") + store(["a", "b", "d"], 1, change)
+  expect found(events + [:commit("a", 1)])
+    == [(:unsupported_commit("a", 1, :no_majority(["a", "b", "d"], [], joint)), [3, 4, 10])]
+  expect found(events + store(["e"], 1, change) + [:commit("a", 1)]).is_empty()
+}
+
+test "a leader that has removed itself doesn't count" {
+  rest = Membership.of(["b", "c"])
+  expect found(
+    win("a", 1, "b") + store(["a", "b"], 1, Entry.membership(1, rest)) + [:commit("a", 1)]
+  ) == [(:unsupported_commit("a", 1, :no_majority(["a", "b"], [], rest)), [3, 4, 8])]
+}
+
+test "only a leader may be the first to commit an entry" {
+  events = win("a", 1, "b") + store(["a", "b"], 1, x())
+  expect found(events + [:commit("b", 1)]) == [(:unsupported_commit("b", 1, :not_leader), [6, 8])]
+  expect found(events + [each(Event.restart("a"), :see_term("a", 2)), :commit("a", 1)])
+    == [(:unsupported_commit("a", 1, :not_leader), [4, 9])]
+}
+
+test "an outdated leader may commit what a majority has saved, and go on appending" {
+  events = win("a", 1, "b")
+    + store(["a", "b"], 1, x())
+    + win("b", 2, "c")
+    + [:commit("a", 1)]
+    + store(["a"], 2, x())
+  expect found(events).is_empty()
+  expect found(events + [:commit("a", 2)])
+    == [(:unsupported_commit("a", 2, :no_majority(["a"], [], abc())), [3, 12, 14])]
+}
+
+test "an entry of an earlier term needs one of the leader's own after it" {
+  events = win("a", 1, "b") + store(["a", "b"], 1, x()) + win("a", 2, "b")
+  expect found(events + [:commit("a", 1)])
+    == [(:unsupported_commit("a", 1, :earlier_term(1, 2)), [4, 10, 11])]
+  expect found(events + store(["a"], 2, y()) + [:commit("a", 1)])
+    == [(:unsupported_commit("a", 1, :earlier_term(1, 2)), [4, 10, 13])]
+  expect found(
+    events + store(["a", "b"], 2, y()) + [:append("a", 3, y()), :commit("a", each(1, 2))]
+  ).is_empty()
+}
+
+test "a commit past the end of the log is a fault" {
+  expect found(commit_x() + [:commit("c", 1)]) == [(:unsupported_commit("c", 1, :not_in_log), [9])]
+  expect found(commit_x() + [:commit("a", Int.max_value())])
+    == [(:unsupported_commit("a", 2, :not_in_log), [9])]
+}
