@@ -57,7 +57,7 @@ pub fn Cluster.advance(edit self, event: Event, number: Int) {
   edit replica = @replicas.get_or_insert_by(event.member(), () => Replica.new())
   replica.advance(event, number)
   if event is :commit(_, _) {
-    term = replica.leadership?.term else replica.known_term()
+    term = replica.commit_term()
     for offset in @committed.size..replica.commit_index {
       stored = replica.log.memory[offset]
       @committed.push(Commit {

@@ -15,6 +15,8 @@ pub type Violation =
   | conflicting_commit(index: Int, first: Entry, second: Entry)
   // A member committed an entry that wasn't yet safe. The index is the first such entry's.
   | unsupported_commit(member: Text, index: Int, shortfall: Shortfall)
+  // A member gave up a committed entry, or leads without it. The index is the first such entry's.
+  | lost_entry(member: Text, index: Int, entry: Entry, loss: Loss)
 
 pub type Shortfall =
   // The member wasn't a leader, and no leader had committed the entry.
@@ -25,6 +27,14 @@ pub type Shortfall =
   | earlier_term(entry_term: Int, leader_term: Int)
   // The member's log doesn't reach the index.
   | not_in_log
+
+pub type Loss =
+  // The member truncated or overwrote it.
+  | truncated
+  // The member had the only copy, unsaved, and crashed.
+  | last_copy_crashed
+  // The member leads a later term than the commit's, and its log lacks the entry.
+  | missing_from_leader(term: Int)
 
 pub data NumberedEvent { number: Int, event: Event }
 

@@ -16,6 +16,7 @@ pub type Content = entries.Content
 pub type Entry = entries.Entry
 pub type Event = events.Event
 pub type Fault = reports.Fault
+pub type Loss = reports.Loss
 pub type Membership = memberships.Membership
 pub type NumberedEvent = reports.NumberedEvent
 pub type Problem = refusals.Problem

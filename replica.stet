@@ -28,6 +28,9 @@ pub fn Replica.new() -> Replica { Replica {} }
 // The latest term that the member can tell has begun, even if it never saved that term.
 pub fn Replica.known_term(self) -> Int { max(@current.term, @log.memory.last()?.entry.term else 0) }
 
+// The term that a commit by this member belongs to.
+pub fn Replica.commit_term(self) -> Int { @leadership?.term else @known_term() }
+
 // The event that stored the membership in force, unless that is still the initial one.
 pub fn Replica.membership_evidence(self) -> List<Int> {
   if @log.latest_membership() is some((_, appended_at)) { [appended_at] } else { [] }
@@ -48,7 +51,7 @@ pub fn Replica.advance(edit self, event: Event, number: Int) {
       @leadership = Leadership { term, elected_at: number }
     }
     :append(_, index, entry) => @append(index, entry, number)
-    :truncate(_, from) => @truncate(from - 1)
+    :truncate(_, from) => if from <= @log.memory.size { @truncate(from - 1) }
     :save(_, through) => @log.save(through)
     :commit(_, through) => @commit_index = max(@commit_index, min(through, @log.memory.size))
     :apply(_, index) => @applied_index = index

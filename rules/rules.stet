@@ -5,21 +5,40 @@ import ../event { Event }
 import ../fault { Finding }
 import ./commits
 import ./elections
+import ./losses
 
 // Judges an event that `refusal` has accepted, by the state of the cluster just before it.
 pub fn judge(cluster: Cluster, event: Event) -> List<Finding> {
+  replica = cluster.replica(event.member())
+  var findings = List<Finding>()
   match event {
-    :vote(member, term, candidate) =>
-      listed(elections.double_vote(cluster, member, term, candidate))
-    :elect(member, term) => listed(elections.unsupported_election(cluster, member, term))
-      + listed(elections.two_leaders(cluster, member, term))
-    :commit(member, through) => commits.conflicts(cluster, member, through)
-      + listed(commits.unsupported(cluster, member, through))
-    :see_term(_, _) | :save_vote(_, _, _) | :save(_, _) => []
-    :append(_, _, _) | :truncate(_, _) | :apply(_, _) | :crash(_) | :restart(_) => []
+    :vote(member, term, candidate) => {
+      note(edit findings, elections.double_vote(cluster, member, term, candidate))
+    }
+    :elect(member, term) => {
+      note(edit findings, elections.unsupported_election(cluster, member, term))
+      note(edit findings, elections.two_leaders(cluster, member, term))
+      note(edit findings, losses.elected(cluster, member, term))
+    }
+    :append(member, index, entry) => if not replica.log.holds(index, entry) {
+      term = max(replica.known_term(), entry.term)
+      note(edit findings, losses.truncated(cluster, member, index, term))
+    }
+    :truncate(member, from) => {
+      note(edit findings, losses.truncated(cluster, member, from, replica.known_term()))
+    }
+    :commit(member, through) => {
+      findings = commits.conflicts(cluster, member, through)
+      note(edit findings, commits.unsupported(cluster, member, through))
+      findings.append(losses.committed_late(cluster, member, through))
+    }
+    :crash(member) | :restart(member) => note(edit findings, losses.crashed(cluster, member))
+    :see_term(_, _) | :save_vote(_, _, _) | :save(_, _) | :apply(_, _) => {}
   }
+
+  findings
 }
 
-fn listed(take finding: Finding?) -> List<Finding> {
-  if finding is some(found) { [found] } else { [] }
+fn note(edit findings: List<Finding>, take finding: Finding?) {
+  if take finding is some(found) { findings.push(found) }
 }

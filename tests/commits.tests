@@ -66,8 +66,10 @@ test "an outdated leader may commit what a majority has saved, and go on appendi
     + [:commit("a", 1)]
     + store(["a"], 2, x())
   expect found(events).is_empty()
-  expect found(events + [:commit("a", 2)])
-    == [(:unsupported_commit("a", 2, :no_majority(["a"], [], abc())), [3, 12, 14])]
+  expect found(events + [:commit("a", 2)]) == [
+    (:unsupported_commit("a", 2, :no_majority(["a"], [], abc())), [3, 12, 14]),
+    (:lost_entry("b", 2, x(), :missing_from_leader(2)), [10, 12, 14]),
+  ]
 }
 
 test "an entry of an earlier term needs one of the leader's own after it" {

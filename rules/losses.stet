@@ -1,0 +1,91 @@
+// The rules against losing a committed entry. Each finds the first entry that its event lost.
+
+import ../cluster { Cluster }
+import ../entry { Commit }
+import ../fault { Finding, Loss }
+
+// A member that hasn't yet heard of the commit's term may be told to truncate by an outdated
+// leader, and is right to obey, since the commit didn't rely on it. `term` is the latest that the
+// member knows of.
+pub fn truncated(cluster: Cluster, member: Str, from: Int, term: Int) -> Finding? {
+  replica = cluster.replica(member)
+  for index in from..=min(replica.log.memory.size, cluster.committed.size) {
+    commit = cluster.committed[index - 1]
+    if not replica.log.holds(index, commit.entry.value) { continue }
+    should_know = index <= replica.commit_index or term >= commit.term
+    if should_know or is_last_copy(cluster, member, index) {
+      return lost(member, index, commit, :truncated, [replica.log.memory[index - 1].appended_at])
+    }
+  }
+
+  none
+}
+
+// Losing an unsaved copy is ordinary, as long as there's another.
+pub fn crashed(cluster: Cluster, member: Str) -> Finding? {
+  log = cluster.replica(member).log
+  for index in log.saved + 1..=min(log.memory.size, cluster.committed.size) {
+    commit = cluster.committed[index - 1]
+    if not log.holds(index, commit.entry.value) { continue }
+    if log.disk.get(index - 1) is some(kept) and kept.entry.value == commit.entry.value { continue }
+    if is_last_copy(cluster, member, index) {
+      return lost(member, index, commit, :last_copy_crashed, [log.memory[index - 1].appended_at])
+    }
+  }
+
+  none
+}
+
+// A leader needs every entry that was committed in an earlier term. One that is elected by late
+// votes can't be blamed for what later terms have committed since.
+pub fn elected(cluster: Cluster, member: Str, term: Int) -> Finding? {
+  replica = cluster.replica(member)
+  for index in replica.agreed + 1..=cluster.committed.size {
+    commit = cluster.committed[index - 1]
+    if commit.term < term and not replica.log.holds(index, commit.entry.value) {
+      return lost(member, index, commit, :missing_from_leader(term), [])
+    }
+  }
+
+  none
+}
+
+// The same rule, where the commit comes after the election: an outdated leader commits an entry
+// that a sitting leader of a later term doesn't have.
+pub fn committed_late(cluster: Cluster, member: Str, through: Int) -> List<Finding> {
+  committer = cluster.replica(member)
+  var findings = List<Finding>()
+  for name, other in cluster.replicas {
+    leadership = other.leadership else continue
+    if leadership.term <= committer.commit_term() { continue }
+    for index in cluster.committed.size + 1..=min(through, committer.log.memory.size) {
+      stored = committer.log.memory[index - 1]
+      if other.log.holds(index, stored.entry.value) { continue }
+      findings.push(Finding {
+        violation: :lost_entry(
+          name,
+          index,
+          stored.entry.value,
+          :missing_from_leader(leadership.term),
+        ),
+        earlier: [stored.appended_at, leadership.elected_at],
+      })
+
+      break
+    }
+  }
+
+  findings
+}
+
+fn is_last_copy(cluster: Cluster, member: Str, index: Int) -> Bool {
+  entry = cluster.committed[index - 1].entry
+  cluster.replicas.all((name, other) => name == member or not other.log.holds(index, entry.value))
+}
+
+fn lost(member: Str, index: Int, commit: Commit, loss: Loss, also: [Int]) -> Finding {
+  Finding {
+    violation: :lost_entry(member, index, commit.entry.value, loss),
+    earlier: [commit.appended_at, commit.at] + also,
+  }
+}

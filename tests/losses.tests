@@ -1,0 +1,88 @@
+import logaudit { Entry, Event, Membership }
+import ./helpers { abc, commit_x, found, store, win, x, y }
+
+test "uncommitted entries may be overwritten or truncated, even if a majority saved them" {
+  events = win("a", 1, "b") + store(["a", "b"], 1, x())
+  expect found(events + store(["a", "b"], 1, y())).is_empty()
+  expect found(events + [:truncate("a", 1), :truncate("b", 1), :truncate("c", Int.max_value())])
+    .is_empty()
+  expect found(commit_x() + store(["a"], 2, x()) + [:truncate("a", 2)]).is_empty()
+}
+
+test "a member may not truncate or overwrite a committed entry" {
+  removal = each(Event.truncate("b", 1), :append("b", 1, y()))
+  expect found(commit_x() + [removal]) == [(:lost_entry("b", 1, x(), :truncated), [4, 6, 8, 9])]
+  expect found(commit_x() + [:restart("b"), removal])
+    == [(:lost_entry("b", 1, x(), :truncated), [4, 6, 8, 10])]
+  expect found(commit_x() + [:append("b", 1, x())]).is_empty()
+}
+
+test "a different entry at a committed index may be overwritten" {
+  expect found(store(["c"], 1, Entry.command(0, "old")) + commit_x() + store(["c"], 1, x()))
+    .is_empty()
+}
+
+// Member e holds x from term 1, d leads term 2 without it, and a commits it in term 3.
+fn commit_behind_e() -> List<Event> {
+  five = Entry.membership(0, Membership.of(["a", "b", "c", "d", "e"]))
+  store(["a", "b", "c", "d", "e"], 1, five)
+    + [:vote("e", 1, "a")]
+    + win("a", 1, "b")
+    + store(["a", "e"], 2, x())
+    + [:vote("c", 2, "d")]
+    + win("d", 2, "b")
+    + store(["d"], 2, y())
+    + [:vote("c", 3, "a")]
+    + win("a", 3, "b")
+    + store(["b", "c"], 2, x())
+    + store(["a", "b", "c"], 3, Entry.command(3, "z"))
+    + [:commit("a", 3)]
+}
+
+test "a member that is behind the commit may still obey an outdated leader" {
+  expect found(commit_behind_e() + [:append("e", 2, y())]).is_empty()
+  informed = each(Event.see_term("e", 3), :commit("e", 2))
+  expect found(commit_behind_e() + [informed, :append("e", 2, y())])
+      .map(((violation, _)) => violation)
+    == [:lost_entry("e", 2, x(), :truncated)]
+}
+
+test "nobody may truncate the last copy" {
+  events =
+    store(["b"], 1, x()) + [:append("a", 1, x()), :see_term("a", 2), :commit("a", 1), :crash("a")]
+  expect found(events + [:truncate("b", 1)])[1..]
+    == [(:lost_entry("b", 1, x(), :truncated), [1, 3, 5, 7])]
+}
+
+test "a crash loses an entry only if it takes the last copy" {
+  expect found(commit_x() + [:append("c", 1, x()), :crash("a"), :crash("b"), :crash("c")])
+    .is_empty()
+
+  hasty = win("a", 1, "b") + [:append("a", 1, x()), :append("b", 1, x()), :commit("a", 1)]
+  expect found(hasty + [:crash("a"), each(Event.crash("b"), :restart("b"))]) == [
+    (:unsupported_commit("a", 1, :no_majority([], ["a", "b"], abc())), [3, 4, 5, 6]),
+    (:lost_entry("b", 1, x(), :last_copy_crashed), [4, 5, 6, 8]),
+  ]
+}
+
+test "a crash doesn't lose an entry that is still on the disk" {
+  events = store(["a"], 1, x()) + [:truncate("a", 1), :append("a", 1, x()), :commit("a", 1)]
+  expect found(events + [:crash("a")]) == found(events)
+}
+
+test "a new leader needs what earlier terms committed" {
+  expect found(commit_x() + win("b", 2, "c")).is_empty()
+  expect found(commit_x() + win("c", 2, "b"))
+    == [(:lost_entry("c", 1, x(), :missing_from_leader(2)), [4, 8, 11])]
+}
+
+test "a leader elected by late votes doesn't need what later terms committed" {
+  events =
+    [Event.vote("c", 1, "c"), :vote("b", 1, "c")] + win("a", 2, "b") + store(["a", "b"], 1, y())
+  expect found(events + [:commit("a", 1), :elect("c", 1)]).is_empty()
+}
+
+test "an outdated leader may not commit what a later leader lacks" {
+  expect found(win("a", 1, "b") + win("c", 2, "b") + store(["a", "b"], 1, x()) + [:commit("a", 1)])
+    == [(:lost_entry("c", 1, x(), :missing_from_leader(2)), [6, 7, 11])]
+}
