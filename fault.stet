@@ -17,6 +17,11 @@ pub type Violation =
   | unsupported_commit(member: Text, index: Int, shortfall: Shortfall)
   // A member gave up a committed entry, or leads without it. The index is the first such entry's.
   | lost_entry(member: Text, index: Int, entry: Entry, loss: Loss)
+  // A member applied something other than the committed entry. `applied` is none if its log has no
+  // entry at the index, and `committed` is none if nothing has been committed there.
+  | unsupported_apply(member: Text, index: Int, applied: Entry?, committed: Entry?)
+  // A member applied an index again, or went backward, with no restart in between.
+  | apply_out_of_order(member: Text, index: Int, previous: Int)
 
 pub type Shortfall =
   // The member wasn't a leader, and no leader had committed the entry.

@@ -77,7 +77,7 @@ pub fn Auditor.member(self, name: Str) -> MemberState {
     membership: @cluster.membership(replica),
     leads: replica.leadership?.term,
     commit_index: replica.commit_index,
-    applied_index: replica.applied_index,
+    applied_index: replica.applied?.index else 0,
   }
 }
 

@@ -8,6 +8,7 @@ import ./log { Log }
 pub data TermState { term: Int = 0, vote: Text? = none }
 
 pub data Leadership { term: Int, elected_at: Int }
+pub data Applied { index: Int, at: Int }
 
 pub type Replica {
   pub readonly is_up: Bool = true,
@@ -16,7 +17,7 @@ pub type Replica {
   pub readonly log: Log = Log.new(),
   pub readonly leadership: Leadership? = none,
   pub readonly commit_index: Size = 0,
-  pub readonly applied_index: Int = 0,
+  pub readonly applied: Applied? = none,
   pub readonly crashed_at: Int? = none,  // The number of the latest crash.
   // This many entries at the start of the log are known to be the committed ones. It saves the
   // rules from reading the whole log again after each restart.
@@ -54,7 +55,7 @@ pub fn Replica.advance(edit self, event: Event, number: Int) {
     :truncate(_, from) => if from <= @log.memory.size { @truncate(from - 1) }
     :save(_, through) => @log.save(through)
     :commit(_, through) => @commit_index = max(@commit_index, min(through, @log.memory.size))
-    :apply(_, index) => @applied_index = index
+    :apply(_, index) => @applied = Applied { index, at: number }
     :crash(_) => @crash(number)
     :restart(_) => {
       @crash(number)
@@ -104,5 +105,5 @@ fn Replica.crash(edit self, number: Int) {
   @log.crash()
   @leadership = none
   @commit_index = 0
-  @applied_index = 0
+  @applied = none
 }

@@ -3,6 +3,7 @@
 import ../cluster { Cluster }
 import ../event { Event }
 import ../fault { Finding }
+import ./applying
 import ./commits
 import ./elections
 import ./losses
@@ -32,8 +33,12 @@ pub fn judge(cluster: Cluster, event: Event) -> List<Finding> {
       note(edit findings, commits.unsupported(cluster, member, through))
       findings.append(losses.committed_late(cluster, member, through))
     }
+    :apply(member, index) => {
+      note(edit findings, applying.unsupported(cluster, member, index))
+      note(edit findings, applying.out_of_order(cluster, member, index))
+    }
     :crash(member) | :restart(member) => note(edit findings, losses.crashed(cluster, member))
-    :see_term(_, _) | :save_vote(_, _, _) | :save(_, _) | :apply(_, _) => {}
+    :see_term(_, _) | :save_vote(_, _, _) | :save(_, _) => {}
   }
 
   findings

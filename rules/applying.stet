@@ -1,0 +1,26 @@
+// The rules for what reaches a state machine.
+
+import ../cluster { Cluster }
+import ../fault { Finding }
+
+// It's enough that some member has committed the entry, so a trace may leave out followers'
+// commits.
+pub fn unsupported(cluster: Cluster, member: Str, index: Int) -> Finding? {
+  stored = cluster.replica(member).log.get(index)
+  commit = cluster.committed.get(index - 1)
+  applied = stored?.entry.value
+  committed = commit?.entry.value
+  if applied is not none and applied == committed { return none }
+
+  var earlier = List<Int>()
+  if stored is some(own) { earlier.push(own.appended_at) }
+  if commit is some(first) { earlier.extend([first.appended_at, first.at]) }
+  Finding { violation: :unsupported_apply(member, index, applied, committed), earlier }
+}
+
+// Gaps are allowed, since snapshots and entries with no command leave them.
+pub fn out_of_order(cluster: Cluster, member: Str, index: Int) -> Finding? {
+  previous = try cluster.replica(member).applied
+  if index > previous.index { return none }
+  Finding { violation: :apply_out_of_order(member, index, previous.index), earlier: [previous.at] }
+}

@@ -1,0 +1,26 @@
+import ./helpers { commit_x, found, store, x, y }
+
+test "any member may apply a committed entry, and again after a restart" {
+  expect found(commit_x() + [:apply("a", 1), :apply("b", 1), :restart("b"), :apply("b", 1)])
+    .is_empty()
+}
+
+test "an entry may not be applied before it's committed" {
+  expect found(store(["a", "b"], 1, x()) + [:apply("a", 1)])
+    == [(:unsupported_apply("a", 1, x(), none), [1, 5])]
+  expect found([:apply("a", 1)]) == [(:unsupported_apply("a", 1, none, none), [1])]
+}
+
+test "a member may not apply another entry than the committed one, or one that it lacks" {
+  expect found(commit_x() + [:append("c", 1, y()), :apply("c", 1)])
+    == [(:unsupported_apply("c", 1, y(), x()), [4, 8, 9, 10])]
+  expect found(commit_x() + [:apply("c", 1)])
+    == [(:unsupported_apply("c", 1, none, x()), [4, 8, 9])]
+}
+
+test "a member may skip an index, but not repeat one or go backward" {
+  events = commit_x() + store(["a", "b"], 2, x()) + [:commit("a", 2), :apply("a", 2)]
+  expect found(events).is_empty()
+  index = each(1, 2)
+  expect found(events + [:apply("a", index)]) == [(:apply_out_of_order("a", index, 2), [14, 15])]
+}
