@@ -11,6 +11,8 @@ pub type Violation =
   | unsupported_election(member: Text, term: Int, voters: List<Text>, membership: Membership)
   // Two members became leader of one term.
   | two_leaders(term: Int, first: Text, second: Text)
+  // Two logs have an entry of the same term at an index, but differ there or just before it.
+  | log_mismatch(member: Text, other: Text, index: Int, term: Int)
   // Two different entries were committed at one index.
   | conflicting_commit(index: Int, first: Entry, second: Entry)
   // A member committed an entry that wasn't yet safe. The index is the first such entry's.

@@ -7,6 +7,7 @@ import ./applying
 import ./commits
 import ./elections
 import ./losses
+import ./matching
 
 // Judges an event that `refusal` has accepted, by the state of the cluster just before it.
 pub fn judge(cluster: Cluster, event: Event) -> List<Finding> {
@@ -24,6 +25,7 @@ pub fn judge(cluster: Cluster, event: Event) -> List<Finding> {
     :append(member, index, entry) => if not replica.log.holds(index, entry) {
       term = max(replica.known_term(), entry.term)
       note(edit findings, losses.truncated(cluster, member, index, term))
+      note(edit findings, matching.mismatch(cluster, member, index, entry))
     }
     :truncate(member, from) => {
       note(edit findings, losses.truncated(cluster, member, from, replica.known_term()))

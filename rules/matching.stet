@@ -1,0 +1,35 @@
+// The rule that two logs with the same term at an index are the same up to that index.
+
+import ../cluster { Cluster }
+import ../entry { Entry }
+import ../fault { Finding }
+import ../log { Stored }
+
+// Judges an entry that is new to this member's log. It's enough to compare the entry and the term
+// before it, since each earlier entry was judged in the same way when it was appended.
+pub fn mismatch(cluster: Cluster, member: Str, index: Int, entry: Entry) -> Finding? {
+  before = cluster.replica(member).log.memory[..index - 1]
+  for name, other in cluster.replicas {
+    if name == member { continue }
+
+    // A crash can bring back what is only on the disk.
+    if (clash(before, entry, other.log.memory) else clash(before, entry, other.log.disk))
+        is some(earlier) {
+      return Finding { violation: :log_mismatch(member, name, index, entry.term), earlier }
+    }
+  }
+
+  none
+}
+
+// If a log of `before` and then `entry` contradicts `other`, returns the appends that show it.
+fn clash(before: [Stored], entry: Entry, other: [Stored]) -> List<Int>? {
+  twin = try other.get(before.size)
+  if twin.entry.term != entry.term { return none }
+  if twin.entry.content != entry.content { return [twin.appended_at] }
+
+  ours = try before.last()
+  theirs = other[before.size - 1]
+  if ours.entry.term == theirs.entry.term { return none }
+  [ours.appended_at, theirs.appended_at, twin.appended_at]
+}
