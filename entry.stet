@@ -1,5 +1,6 @@
 // What a log holds at one position.
 
+import json
 import ./membership { Membership }
 
 // A command is any text that tells it from the others, such as an id or a hash.
@@ -17,4 +18,13 @@ pub fn Entry.command(term: Int, command: Str) -> Entry {
 
 pub fn Entry.membership(term: Int, take membership: Membership) -> Entry {
   Entry { term, content: :membership(membership) }
+}
+
+Entry is Shown {
+  fn text(self) -> Text {
+    match @content {
+      :command(command) => "{json.quote(command)} of term {@term}"
+      :membership(membership) => "the membership {membership} of term {@term}"
+    }
+  }
 }

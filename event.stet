@@ -35,3 +35,23 @@ pub fn Event.member(self) -> Str {
     :crash(member) | :restart(member) => member
   }
 }
+
+Event is Shown {
+  fn text(self) -> Text {
+    match self {
+      :see_term(member, term) => "{member} sees term {term}"
+      :vote(member, term, candidate) => "{member} votes for {candidate} in term {term}"
+      :save_vote(member, term, some(candidate)) =>
+        "{member} saves its vote for {candidate} in term {term}"
+      :save_vote(member, term, none) => "{member} saves term {term}, with no vote"
+      :elect(member, term) => "{member} becomes leader of term {term}"
+      :append(member, index, entry) => "{member} appends {entry} at index {index}"
+      :truncate(member, from) => "{member} truncates from index {from}"
+      :save(member, through) => "{member} saves through index {through}"
+      :commit(member, through) => "{member} commits through index {through}"
+      :apply(member, index) => "{member} applies index {index}"
+      :crash(member) => "{member} crashes"
+      :restart(member) => "{member} restarts"
+    }
+  }
+}

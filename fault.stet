@@ -59,3 +59,61 @@ pub fn Finding.into_fault(take self, history: [Event]) -> Fault {
   evidence = numbers.map(number => NumberedEvent { number, event: history[number - 1] })
   Fault { at: history.size, violation: @violation, evidence }
 }
+
+Fault is Shown {
+  fn text(self) -> Text {
+    var text = "event {@at}: {@violation}"
+    for cited in @evidence { text.add("\n  {cited.number}. {cited.event}") }
+    text
+  }
+}
+
+Violation is Shown {
+  fn text(self) -> Text {
+    match self {
+      :double_vote(member, term, first, second) =>
+        "double vote: {member} voted for both {first} and {second} in term {term}"
+      :unsupported_election(member, term, voters, membership) =>
+        "unsupported election: {member} leads term {term} with the votes of {voters}, "
+          + "which isn't a majority of {membership}"
+      :two_leaders(term, first, second) => "two leaders: {first} and {second} both led term {term}"
+      :log_mismatch(member, other, index, term) =>
+        "log mismatch: {member} and {other} both have term {term} at index {index}, "
+          + "but their logs differ by then"
+      :conflicting_commit(index, first, second) =>
+        "conflicting commit: both {first} and {second} were committed at index {index}"
+      :unsupported_commit(member, index, shortfall) =>
+        "unsupported commit: {member} committed index {index}, but {describe_shortfall(shortfall)}"
+      :lost_entry(member, index, entry, loss) =>
+        "lost entry: {entry} was committed at index {index}, but {member} {describe_loss(loss)}"
+      :unsupported_apply(member, index, applied, committed) => {
+        own = if applied is some(entry) { "{entry}" } else { "an entry that it lacks" }
+        agreed = if committed is some(entry) { "{entry}" } else { "nothing" }
+        "unsupported apply: {member} applied {own} at index {index}, where {agreed} is committed"
+      }
+      :apply_out_of_order(member, index, previous) =>
+        "apply out of order: {member} applied index {index} after index {previous}"
+    }
+  }
+}
+
+fn describe_shortfall(shortfall: Shortfall) -> Text {
+  match shortfall {
+    :not_leader => "it isn't a leader, and no leader had committed that"
+    :no_majority(saved_by, unsaved_by, membership) => {
+      text = "it was saved by {saved_by}, which isn't a majority of {membership}"
+      if unsaved_by.is_empty() { text } else { "{text} (it was unsaved on {unsaved_by})" }
+    }
+    :earlier_term(entry_term, leader_term) =>
+      "that is from term {entry_term}, and no majority had saved an entry of term {leader_term}"
+    :not_in_log => "its log has no such entry"
+  }
+}
+
+fn describe_loss(loss: Loss) -> Text {
+  match loss {
+    :truncated => "removed it"
+    :last_copy_crashed => "crashed without saving the last copy"
+    :missing_from_leader(term) => "leads term {term} without it"
+  }
+}

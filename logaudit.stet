@@ -27,6 +27,10 @@ pub type Violation = reports.Violation
 // An event that can't have happened, and the number that it would have had.
 pub data InvalidEvent { number: Int, problem: Problem }
 
+InvalidEvent is Shown {
+  fn text(self) -> Text { "event {@number} is invalid: {@problem}" }
+}
+
 // A member as the events so far leave it. One that is down has only what it saved.
 pub data MemberState {
   is_up: Bool,

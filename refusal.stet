@@ -10,6 +10,18 @@ pub type Problem =
   | append_leaves_gap(log_size: Int)
   | save_past_end(log_size: Int)
 
+Problem is Shown {
+  fn text(self) -> Text {
+    match self {
+      :member_is_down => "the member has crashed, and hasn't restarted"
+      :negative_term => "a term can't be negative"
+      :index_too_low => "indexes start at 1"
+      :append_leaves_gap(size) => "the append leaves a gap, since the log ends at index {size}"
+      :save_past_end(size) => "the save goes past the log, which ends at index {size}"
+    }
+  }
+}
+
 // Says why this member's state can't follow an event, or returns none if it can.
 pub fn refusal(replica: Replica, event: Event) -> Problem? {
   if not replica.is_up and event is not (:crash(_) | :restart(_)) { return :member_is_down }

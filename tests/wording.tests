@@ -1,0 +1,95 @@
+import logaudit { Entry, Event, InvalidEvent, Membership, Problem, Violation }
+import ./helpers { abc, run, x, y }
+
+test "a fault is printed with its evidence" {
+  auditor = run([:vote("a", 1, "b"), :crash("a"), :restart("a"), :vote("a", 1, "c")])
+  expect "{auditor.faults[0]}" == """
+    event 4: double vote: a voted for both b and c in term 1
+      1. a votes for b in term 1
+      2. a crashes
+      4. a votes for c in term 1
+    """
+}
+
+fn event_text(event: Event) -> Text { "{event}" }
+
+test event_text {
+  :see_term("a", 2)                         => "a sees term 2"
+  :save_vote("a", 2, "b")                   => "a saves its vote for b in term 2"
+  :save_vote("a", 2, none)                  => "a saves term 2, with no vote"
+  :elect("a", 2)                            => "a becomes leader of term 2"
+  :append("a", 3, Entry.command(2, "p\nq")) => `a appends "p\nq" of term 2 at index 3`
+  :append("a", 3, Entry.membership(2, Membership.of(["a"]))) => `a appends the membership ["a"] of term 2 at index 3`
+  :truncate("a", 3)                         => "a truncates from index 3"
+  :save("a", 3)                             => "a saves through index 3"
+  :commit("a", 3)                           => "a commits through index 3"
+  :apply("a", 3)                            => "a applies index 3"
+  :restart("a")                             => "a restarts"
+}
+
+fn reads(violation: Violation, text: Str) { expect "{violation}" == text }
+
+test "faults of elections and logs are put in words" {
+  reads(
+    :unsupported_election("a", 2, ["a"], abc()),
+    `unsupported election: a leads term 2 with the votes of ["a"], `
+      + `which isn't a majority of ["a", "b", "c"]`,
+  )
+  reads(:two_leaders(2, "a", "b"), "two leaders: a and b both led term 2")
+  reads(
+    :log_mismatch("a", "b", 3, 2),
+    "log mismatch: a and b both have term 2 at index 3, but their logs differ by then",
+  )
+}
+
+test "faults of commits are put in words" {
+  reads(
+    :conflicting_commit(3, x(), y()),
+    `conflicting commit: both "x" of term 1 and "y" of term 2 were committed at index 3`,
+  )
+
+  start = "unsupported commit: a committed index 3, but "
+  reads(
+    :unsupported_commit("a", 3, :not_leader),
+    start + "it isn't a leader, and no leader had committed that",
+  )
+  reads(
+    :unsupported_commit("a", 3, :no_majority(["a"], [], abc())),
+    start + `it was saved by ["a"], which isn't a majority of ["a", "b", "c"]`,
+  )
+  reads(
+    :unsupported_commit("a", 3, :earlier_term(1, 2)),
+    start + "that is from term 1, and no majority had saved an entry of term 2",
+  )
+  reads(:unsupported_commit("a", 3, :not_in_log), start + "its log has no such entry")
+}
+
+test "faults of losses and applies are put in words" {
+  start = `lost entry: "x" of term 1 was committed at index 3, but a `
+  reads(:lost_entry("a", 3, x(), :truncated), start + "removed it")
+  reads(
+    :lost_entry("a", 3, x(), :last_copy_crashed),
+    start + "crashed without saving the last copy",
+  )
+  reads(:lost_entry("a", 3, x(), :missing_from_leader(2)), start + "leads term 2 without it")
+
+  reads(
+    :unsupported_apply("a", 3, x(), none),
+    `unsupported apply: a applied "x" of term 1 at index 3, where nothing is committed`,
+  )
+  reads(
+    :unsupported_apply("a", 3, none, y()),
+    `unsupported apply: a applied an entry that it lacks at index 3, where "y" of term 2 is committed`,
+  )
+  reads(:apply_out_of_order("a", 3, 4), "apply out of order: a applied index 3 after index 4")
+}
+
+fn refusal_text(problem: Problem) -> Text { "{InvalidEvent { number: 7, problem }}" }
+
+test refusal_text {
+  :member_is_down       => "event 7 is invalid: the member has crashed, and hasn't restarted"
+  :negative_term        => "event 7 is invalid: a term can't be negative"
+  :index_too_low        => "event 7 is invalid: indexes start at 1"
+  :append_leaves_gap(2) => "event 7 is invalid: the append leaves a gap, since the log ends at index 2"
+  :save_past_end(2)     => "event 7 is invalid: the save goes past the log, which ends at index 2"
+}
