@@ -1,6 +1,6 @@
 // What a log holds at one position.
 
-import json
+import json { Json }
 import ./membership { Membership }
 
 // A command is any text that tells it from the others, such as an id or a hash.
@@ -8,6 +8,8 @@ pub type Content = command(Text) | membership(Membership)
 
 // Two entries are the same only if both the term and the content are.
 pub data Entry { term: Int, content: Content }
+
+pub Entry is Json
 
 // The first commit of an entry, with the numbers of its event and of the committer's append.
 pub data Commit { entry: Frozen<Entry>, term: Int, at: Int, appended_at: Int }

@@ -1,5 +1,6 @@
 // What a test records about its members, in the order that it happened.
 
+import json { Json }
 import ./entry { Entry }
 
 pub type Event =
@@ -26,6 +27,8 @@ pub type Event =
   | crash(member: Text)
   // The member started again from its disk. If it was running, it crashed first.
   | restart(member: Text)
+
+pub Event is Json
 
 pub fn Event.member(self) -> Str {
   match self {

@@ -31,6 +31,25 @@ InvalidEvent is Shown {
   fn text(self) -> Text { "event {@number} is invalid: {@problem}" }
 }
 
+// A trace with an invalid event. The faults that came before that event still stand.
+pub data InvalidTrace { invalid: InvalidEvent, faults: List<Fault> }
+
+InvalidTrace is Shown {
+  fn text(self) -> Text {
+    "{@invalid} (after {@faults.size.with_noun("fault", "faults")})"
+  }
+}
+
+// Returns a trace's faults in order, so the first is the moment when a promise was first broken.
+pub fn audit(initial: Membership, trace: [Event]) -> List<Fault> fails InvalidTrace {
+  var auditor = Auditor.new(initial)
+  for event in trace {
+    auditor.record(event) catch invalid { fail InvalidTrace { invalid, faults: auditor.faults } }
+  }
+
+  auditor.faults
+}
+
 // A member as the events so far leave it. One that is down has only what it saved.
 pub data MemberState {
   is_up: Bool,
@@ -44,6 +63,7 @@ pub data MemberState {
   applied_index: Int,
 }
 
+// Audits a trace one event at a time.
 pub type Auditor {
   cluster: Cluster,
   history: List<Event>,

@@ -1,7 +1,11 @@
 // Who may vote, and how many of them make a majority.
 
+import json { Json }
+
 // During a joint change, `outgoing` holds the voters of the membership that is being replaced.
 pub data Membership { voters: Set<Text>, outgoing: Set<Text> = Set() }
+
+pub Membership is Json
 
 pub fn Membership.of(voters: [Text]) -> Membership { Membership { voters: Set.of(voters) } }
 
