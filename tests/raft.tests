@@ -1,0 +1,247 @@
+// A small Raft with joint membership changes, which records its events. Its messages are lost,
+// repeated and reordered, its members crash, and their logs are saved late. It shares no logic with
+// the auditor.
+
+import logaudit { Entry, Event, Membership }
+import random
+
+pub type Bug =
+  | forgets_vote
+  | acknowledges_unsaved
+  | votes_for_short_log
+  | commits_earlier_term
+  | skips_consistency_check
+  | ignores_outgoing_voters
+  | always_truncates
+  | applies_early
+
+const names: List<Text> = ["a", "b", "c", "d", "e"]
+
+pub fn first_membership() -> Membership { Membership.of(["a", "b", "c"]) }
+
+type Body =
+  | ask_vote(last_term: Int, size: Int)
+  | grant
+  | entries(after: Int, after_term: Int, entries: List<Entry>, commit: Int)
+  | acknowledge(through: Int)
+
+data Message { from: Text, to: Int, term: Int, body: Body }
+
+// What a member keeps through a crash.
+data Disk { term: Int = 0, vote: Text? = none, log: List<Entry> = [] }
+
+data Node {
+  name: Text,
+  disk: Disk = Disk {},
+  term: Int = 0,
+  vote: Text? = none,
+  log: List<Entry> = [],
+  saved: Int = 0,
+  commit: Int = 0,
+  applied: Int = 0,
+  is_leader: Bool = false,
+  votes: List<Text> = [],  // Empty unless it's a candidate.
+  matched: Map<Text, Int> = Map(),
+}
+
+type World { bug: Bug?, rng: random.Rng, network: List<Message> = [], trace: List<Event> = [] }
+
+pub fn simulate_raft(seed: Int, steps: Int, bug: Bug? = none) -> List<Event> {
+  var world = World { bug, rng: random.new(seed) }, nodes = names.map(name => Node { name })
+  for _ in 0..steps {
+    edit node = nodes[world.rng.below(nodes.size)]
+    match world.rng.below(500) {
+      0..=2 => world.campaign(edit node)
+      3..=5 => world.restart(edit node)
+      6..=49 => world.save(edit node)
+      50..=99 => world.propose(edit node)
+      100..=219 => world.replicate(node)
+      else => if not world.network.is_empty() {
+        at = world.rng.below(world.network.size)
+        message = if world.rng.chance(0.1) {
+          world.network[at]
+        } else {
+          world.network.swap_remove(at)
+        }
+
+        if world.rng.chance(0.9) { world.receive(edit nodes[message.to], message) }
+      }
+    }
+  }
+
+  world.trace
+}
+
+fn Node.term_at(self, index: Int) -> Int {
+  if index == 0 { 0 } else { @log[index - 1].term }
+}
+
+// The latest membership and its index.
+fn Node.membership(self) -> (Membership, Int) {
+  for offset, entry in reverse @log {
+    if entry.content is :membership(membership) { return (membership, offset + 1) }
+  }
+
+  (first_membership(), 0)
+}
+
+fn World.has_quorum(self, node: Node, agrees: fn(Text) -> Bool) -> Bool {
+  (membership, _) = node.membership()
+  if membership.voters.count(agrees) <= membership.voters.size / 2 { return false }
+  if membership.outgoing.is_empty() or @bug == :ignores_outgoing_voters { return true }
+  membership.outgoing.count(agrees) > membership.outgoing.size / 2
+}
+
+fn World.send(edit self, node: Node, to: Text, body: Body) {
+  @network.push(Message {
+    from: node.name,
+    to: names.find(to) else panic("a name"),
+    term: node.term,
+    body,
+  })
+}
+
+fn World.restart(edit self, edit node: Node) {
+  disk = copy node.disk
+  node = Node {
+    name: node.name,
+    disk,
+    term: disk.term,
+    vote: disk.vote,
+    log: disk.log,
+    saved: disk.log.size,
+  }
+
+  @trace.extend([:crash(node.name), :restart(node.name)])
+}
+
+fn World.save_vote(edit self, edit node: Node) {
+  node.disk.term = node.term
+  node.disk.vote = if @bug == :forgets_vote { none } else { node.vote }
+  @trace.push(:save_vote(node.name, node.term, node.disk.vote))
+}
+
+fn World.save(edit self, edit node: Node) {
+  node.saved = @rng.between(node.saved, node.log.size)
+  node.disk.log = copy node.log[..node.saved]
+  @trace.push(:save(node.name, node.saved))
+}
+
+fn World.enter_term(edit self, edit node: Node, term: Int) {
+  node = Node { ..node, term, vote: none, is_leader: false, votes: [] }
+  @save_vote(edit node)
+}
+
+fn World.vote(edit self, edit node: Node, candidate: Text) {
+  node.vote = candidate
+  @save_vote(edit node)
+  @trace.push(:vote(node.name, node.term, candidate))
+  @send(node, candidate, :grant)
+}
+
+fn World.campaign(edit self, edit node: Node) {
+  @enter_term(edit node, node.term + 1)
+  @vote(edit node, copy node.name)
+  node.votes = [node.name]
+  for name in names {
+    @send(node, name, :ask_vote(node.term_at(node.log.size), node.log.size))
+  }
+}
+
+fn World.append(edit self, edit node: Node, entry: Entry) {
+  node.log.push(entry)
+  @trace.push(:append(node.name, node.log.size, entry))
+}
+
+fn World.propose(edit self, edit node: Node) {
+  if not node.is_leader { return }
+  (membership, index) = node.membership()
+  may_change = index <= node.commit and node.term_at(node.commit) == node.term
+  entry = if may_change and not membership.outgoing.is_empty() {
+    Entry.membership(node.term, Membership { voters: membership.voters })
+  } else if may_change and @rng.chance(0.3) {
+    voters = @rng.sample(names, @rng.between(1, 5))
+    Entry.membership(node.term, Membership.joint(membership.voters.keys(), voters))
+  } else {
+    Entry.command(node.term, "command {@trace.size}")
+  }
+
+  @append(edit node, entry)
+}
+
+fn World.replicate(edit self, node: Node) {
+  if not node.is_leader { return }
+  for name in names {
+    if name == node.name {
+      @send(node, name, :acknowledge(node.saved))
+      continue
+    }
+
+    after = @rng.between(node.matched.get(name) else 0, node.log.size)
+    entries = copy node.log[after..@rng.between(after, node.log.size)]
+    @send(node, name, :entries(after, node.term_at(after), entries, node.commit))
+  }
+}
+
+fn World.receive(edit self, edit node: Node, message: Message) {
+  if message.term > node.term { @enter_term(edit node, message.term) }
+  if message.term < node.term { return }
+  match message.body {
+    :ask_vote(last_term, size) => {
+      is_current = (last_term, size) >= (node.term_at(node.log.size), node.log.size)
+      is_free = node.vote is none or node.vote == message.from
+      if is_free and (is_current or @bug == :votes_for_short_log) { @vote(edit node, message.from) }
+    }
+    :grant => if not node.votes.is_empty() {
+      node.votes.push(message.from)
+      if not @has_quorum(node, name => node.votes.has(name)) { return }
+      node = Node { ..node, is_leader: true, votes: [], matched: Map() }
+      @trace.push(:elect(node.name, node.term))
+    }
+    :entries(after, after_term, entries, commit) => {
+      if after > node.log.size { return }
+      if node.term_at(after) != after_term and @bug != :skips_consistency_check { return }
+      @accept(edit node, after, entries)
+      through = after + entries.size
+      if @rng.chance(0.5) { @save(edit node) }
+      durable = if @bug == :acknowledges_unsaved { through } else { min(through, node.saved) }
+      @send(node, message.from, :acknowledge(durable))
+      @commit(edit node, min(commit, through))
+    }
+    :acknowledge(through) => if node.is_leader {
+      node.matched[message.from] = max(through, node.matched.get(message.from) else 0)
+      if node.term_at(through) != node.term and @bug != :commits_earlier_term { return }
+      if @has_quorum(node, name => (node.matched.get(name) else 0) >= through) {
+        @commit(edit node, through)
+      }
+    }
+  }
+}
+
+fn World.accept(edit self, edit node: Node, after: Int, entries: [Entry]) {
+  for offset, entry in entries {
+    size = after + offset
+    if size < node.log.size {
+      if node.log[size].term == entry.term and @bug != :always_truncates { continue }
+      node.log.truncate(size)
+      node.saved = min(node.saved, size)
+      node.commit = min(node.commit, size)
+      @trace.push(:truncate(node.name, size + 1))
+    }
+
+    @append(edit node, entry)
+  }
+}
+
+// Some systems record a commit for each index, and others one for the whole range.
+fn World.commit(edit self, edit node: Node, through: Int) {
+  while node.commit < through {
+    node.commit = @rng.between(node.commit + 1, through)
+    @trace.push(:commit(node.name, node.commit))
+  }
+
+  while node.applied < if @bug == :applies_early { node.log.size } else { node.commit } {
+    node.applied += 1
+    @trace.push(:apply(node.name, node.applied))
+  }
+}

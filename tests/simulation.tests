@@ -1,0 +1,46 @@
+import logaudit { Violation, audit }
+import ./raft { Bug, first_membership, simulate_raft }
+
+test "a correct Raft gets no complaint" (seed: Int) {
+  expect audit(first_membership(), simulate_raft(seed, 2000)) == []
+}
+
+// Without this, the test above could pass on runs in which nothing happens.
+test "the correct runs commit, overwrite and change their membership" {
+  var commits = 0, truncations = 0, changes = 0
+  for seed in 0..30 {
+    events = simulate_raft(seed, 3000)
+    expect audit(first_membership(), events) == []
+    commits += events.count(event => event is :commit(_, _))
+    truncations += events.count(event => event is :truncate(_, _))
+    changes += events.count(
+      event => event is :append(_, _, entry) and entry.content is :membership(_)
+    )
+  }
+
+  expect commits > 300 and truncations > 30 and changes > 100
+}
+
+fn is_symptom(bug: Bug, violation: Violation) -> Bool {
+  match bug {
+    :forgets_vote => violation is :double_vote(_, _, _, _)
+    :acknowledges_unsaved => violation is :unsupported_commit(_, _, :no_majority(_, _, _))
+    :votes_for_short_log => violation is :lost_entry(_, _, _, :missing_from_leader(_))
+    :commits_earlier_term => violation is :unsupported_commit(_, _, :earlier_term(_, _))
+    :skips_consistency_check => violation is :log_mismatch(_, _, _, _)
+    :ignores_outgoing_voters => violation is :unsupported_commit(_, _, :no_majority(_, _, _))
+    :always_truncates => violation is :lost_entry(_, _, _, :truncated)
+    :applies_early => violation is :unsupported_apply(_, _, _, none)
+  }
+}
+
+fn is_caught(bug: Bug) -> Bool {
+  for seed in 0..300 {
+    faults = audit(first_membership(), simulate_raft(seed, 2000, bug))
+    if faults.first() is some(first) and is_symptom(bug, first.violation) { return true }
+  }
+
+  false
+}
+
+test "each planted bug shows up as the first fault of some run" { expect is_caught(each(Bug.all)) }
