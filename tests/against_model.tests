@@ -1,0 +1,114 @@
+import logaudit { Auditor, Entry, Event, Fault, Membership, Violation }
+import random
+import ./model { Model, Verdict }
+import ./raft { Bug, first_membership, simulate_raft }
+
+fn verdict(violation: Violation) -> Verdict {
+  match violation {
+    :double_vote(_, term, _, _) => ("double_vote", term)
+    :unsupported_election(_, term, _, _) => ("unsupported_election", term)
+    :two_leaders(term, _, _) => ("two_leaders", term)
+    :log_mismatch(_, _, index, _) => ("log_mismatch", index)
+    :conflicting_commit(index, _, _) => ("conflicting_commit", index)
+    :unsupported_commit(_, index, :not_leader) => ("not_leader", index)
+    :unsupported_commit(_, index, :no_majority(_, _, _)) => ("no_majority", index)
+    :unsupported_commit(_, index, :earlier_term(_, _)) => ("earlier_term", index)
+    :unsupported_commit(_, index, :not_in_log) => ("not_in_log", index)
+    :lost_entry(_, index, _, :truncated) => ("truncated", index)
+    :lost_entry(_, index, _, :last_copy_crashed) => ("last_copy_crashed", index)
+    :lost_entry(_, index, _, :missing_from_leader(_)) => ("missing_from_leader", index)
+    :unsupported_apply(_, index, _, _) => ("unsupported_apply", index)
+    :apply_out_of_order(_, index, _) => ("apply_out_of_order", index)
+  }
+}
+
+// The evidence is a few events of the trace, in order, and ends with the latest.
+fn check_evidence(fault: Fault, trace: [Event], members: Int) {
+  numbers = fault.evidence.map(cited => cited.number)
+  expect fault.at == trace.size and numbers.last() == fault.at
+  expect numbers.is_sorted() and Set.of(numbers).size == numbers.size
+  expect numbers.size <= members + 4
+  expect fault.evidence.all(cited => cited.event == trace[cited.number - 1])
+}
+
+// Runs the events through both, and returns the kinds of fault that they found.
+fn compare(initial: Membership, events: [Event]) -> List<Text> {
+  var auditor = Auditor.new(initial), model = Model { initial }, kinds = List<Text>()
+  for event in events {
+    name: Text = event.member()
+    known = auditor.faults.size
+    expected = model.step(name, event) else {
+      expect auditor.record(event) fails _
+      continue
+    }
+
+    auditor.record(event)
+    expect auditor.faults[known..].map(fault => verdict(fault.violation)) == expected
+    for fault in auditor.faults[known..] { check_evidence(fault, model.past, model.members.size) }
+    kinds += expected.map(((kind, _)) => kind)
+
+    state = auditor.member(name)
+    plain = model.members[name]
+    expect state.log == plain.entries() and state.saved_log == plain.disk
+    expect state.current.term == plain.term and state.leads == plain.leads
+  }
+
+  // Whatever the rules say, no committed entry vanishes from every log without a word.
+  if not auditor.faults.any(fault => fault.violation is :lost_entry(_, _, _, _)) {
+    for offset, (entry, _) in model.committed {
+      expect model.members.any((_, member) => member.entries().get(offset) == entry)
+    }
+  }
+
+  kinds
+}
+
+// Few names, terms and indexes, so that events often meet.
+fn any_event(edit rng: random.Rng) -> Event {
+  names: List<Text> = ["a", "b", "c", "d"]
+  member = names[rng.below(4)]
+  term = rng.below(4)
+  index = 1 + rng.below(1 + rng.below(4))
+  match rng.below(24) {
+    0 => :see_term(member, term)
+    1..=3 => :vote(member, term, names[rng.below(2)])
+    4 => :save_vote(member, term, none)
+    5..=6 => :elect(member, term)
+    7..=12 => :append(member, index, Entry.command(term, if rng.chance(0.9) { "x" } else { "y" }))
+    13 => {
+      membership =
+        Membership.joint(rng.sample(names, rng.below(3)), rng.sample(names, rng.below(4)))
+      :append(member, index, Entry.membership(term, membership))
+    }
+    14 => :truncate(member, index)
+    15..=18 => :save(member, index - rng.below(2))
+    19..=20 => :commit(member, index - rng.below(2))
+    21 => :apply(member, index)
+    22 => :restart(member)
+    else => if rng.chance(0.3) { :crash(member) } else { :restart(member) }
+  }
+}
+
+fn compare_arbitrary(seed: Int) -> List<Text> {
+  var rng = random.new(seed)
+  initial = Membership.of(rng.sample<Text>(["a", "b", "c"], rng.between(1, 3)))
+  compare(initial, List.filled_by(rng.below(150), _ => any_event(edit rng)))
+}
+
+test "the auditor agrees with the model on arbitrary events" (seed: Int) {
+  _ = compare_arbitrary(seed)
+}
+
+test "arbitrary events reach every kind of fault" {
+  var kinds = Set<Text>()
+  for seed in 0..500 { kinds.extend(compare_arbitrary(seed)) }
+  expect kinds.size == 14
+}
+
+test "the auditor agrees with the model on a buggy Raft with events missing" (
+  seed: Int,
+  bug: Bug?,
+) {
+  var rng = random.new(seed)
+  _ = compare(first_membership(), simulate_raft(seed, 1500, bug).filter(_ => rng.chance(0.99)))
+}
