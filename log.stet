@@ -20,6 +20,7 @@ pub type Log {
   pub readonly disk: List<Stored> = [],
   pub readonly saved: Size = 0,
 } where saved <= memory.size and saved <= disk.size
+  claim identical(@memory[..@saved], @disk[..@saved])
 
 pub fn Log.new() -> Log { Log {} }
 
@@ -34,6 +35,10 @@ pub fn Log.holds(self, index: Int, entry: Entry) -> Bool {
 // An entry that was truncated doesn't count, even while it's still on the disk, since the next save
 // will remove it.
 pub fn Log.has_saved(self, index: Int, entry: Entry) -> Bool {
+  claim if result {
+    1 <= index <= @disk.size and @disk[index - 1].entry.value == entry
+  }
+
   index <= @saved and @holds(index, entry)
 }
 
@@ -46,6 +51,10 @@ pub fn Log.latest_membership(self) -> (Membership, Int)? {
 }
 
 pub fn Log.push(edit self, take entry: Entry, appended_at: Int) {
+  claim identical(@disk, old @disk) and @saved == old @saved
+  claim @memory.size == old @memory.size + 1 and identical(@memory[..@memory.size - 1], old @memory)
+  claim identical(@memory[@memory.size - 1].entry.value, old entry)
+
   membership_index = match entry.content {
     :membership(_) => @memory.size + 1
     :command(_) => @memory.last()?.membership_index else 0
@@ -62,6 +71,9 @@ pub fn Log.push(edit self, take entry: Entry, appended_at: Int) {
 
 // Keeps at most the first `size` entries. A crash before the next save brings the saved ones back.
 pub fn Log.truncate(edit self, size: Size) {
+  claim identical(@disk, old @disk) and @saved == min(old @saved, size)
+  claim identical(@memory, (old @memory)[..min(size, old @memory.size)])
+
   @saved = min(@saved, size)
   @memory.truncate(size)
 }
@@ -71,6 +83,9 @@ pub fn Log.truncate(edit self, size: Size) {
 pub fn Log.save(edit self, size: Size) {
   require size <= @memory.size
 
+  claim identical(@memory, old @memory) and @saved == max(old @saved, size)
+  claim identical(@disk, if size < old @saved { old @disk } else { @memory[..size] })
+
   if size < @saved { return }
   @disk.truncate(@saved)
   @disk.extend(@memory[@saved..size])
@@ -78,6 +93,8 @@ pub fn Log.save(edit self, size: Size) {
 }
 
 pub fn Log.crash(edit self) {
+  claim identical(@memory, old @disk) and identical(@disk, old @disk) and @saved == @disk.size
+
   @memory.truncate(@saved)
   @memory.extend(@disk[@saved..])
   @saved = @disk.size

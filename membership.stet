@@ -14,13 +14,13 @@ pub fn Membership.joint(outgoing: [Text], voters: [Text]) -> Membership {
   Membership { voters: Set.of(voters), outgoing: Set.of(outgoing) }
 }
 
-pub fn Membership.includes(self, member: Str) -> Bool {
-  @voters.has(member) or @outgoing.has(member)
-}
-
 // Whether the supporters are more than half of the voters, and of the outgoing ones if there are
 // any. A supporter from outside counts for nothing.
 pub fn Membership.is_majority(self, supporters: [Text]) -> Bool {
+  claim result
+    == (outnumber(@voters, supporters)
+      and (@outgoing.is_empty() or outnumber(@outgoing, supporters)))
+
   is_over_half(@voters, supporters)
     and (@outgoing.is_empty() or is_over_half(@outgoing, supporters))
 }
@@ -38,4 +38,19 @@ Membership is Shown {
       "{@outgoing.keys().sorted()} joint with {voters}"
     }
   }
+}
+
+// More of the voters are among the supporters than aren't.
+pub spec fn outnumber(voters: Set<Text>, supporters: [Text]) -> Bool {
+  voters.keys().count(voter => supporters.has(voter))
+    > voters.keys().count(voter => not supporters.has(voter))
+}
+
+// Two groups with no member in common can't both be a majority.
+pub proof fn majorities_meet(membership: Membership, a: [Text], b: [Text]) {
+  require membership.is_majority(a), membership.is_majority(b)
+
+  claim any member in a { b.has(member) }
+
+  counts_overlap(membership.voters.keys(), voter => a.has(voter), voter => b.has(voter))
 }

@@ -16,7 +16,6 @@ test "a joint membership needs a majority of each group" {
   expect joint.is_majority(["a", "c", "d"])
   expect not joint.is_majority(["a", "b", "c"])
   expect not joint.is_majority(["c", "d", "e"])
-  expect joint.includes("a") and joint.includes("e") and not joint.includes("x")
 }
 
 test "the order of the names doesn't matter" {
