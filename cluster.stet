@@ -15,12 +15,17 @@ pub type Cluster {
   pub readonly leaders: Map<Int, Election> = Map(),  // The first of each term.
   // The first commit at each index, whether or not it was supported. It's never replaced.
   pub readonly committed: List<Commit> = [],
-  unseen: Replica = Replica.new(),  // Stands for any member that has had no events.
 }
+  claim every _, replica in @replicas {
+    replica.commit_index <= @committed.size and replica.agrees_with(@committed)
+  }
+
+// Stands for any member that has had no events.
+const unseen: Replica = Replica.new()
 
 pub fn Cluster.new(take initial: Membership) -> Cluster { Cluster { initial } }
 
-pub fn Cluster.replica(self, member: Str) -> read Replica { @replicas.get(member) else @unseen }
+pub fn Cluster.replica(self, member: Str) -> read Replica { @replicas.get(member) else unseen }
 
 // The membership in force for a member is the latest in its own log, committed or not.
 pub fn Cluster.membership(self, replica: Replica) -> Membership {
@@ -46,12 +51,25 @@ pub fn Cluster.has_voted(self, voter: Str, term: Int, candidate: Str) -> Bool {
 
 // Follows an event that `refusal` has accepted.
 pub fn Cluster.advance(edit self, event: Event, number: Int) {
+  spec member = event.member()
+
+  claim @replica(member).follows((old self).replica(member), event)
+  claim every other: Text {
+    other == member or identical(@replicas.get(other), (old @replicas).get(other))
+  }
+
+  claim @committed.size == max(old @committed.size, @replica(member).commit_index)
+  claim identical(@committed[..old @committed.size], old @committed)
+  claim every i in old @committed.size..@committed.size {
+    identical(@committed[i].entry, @replica(member).log.memory[i].entry)
+  }
+
   if event is :vote(voter, term, candidate) and not @has_voted(voter, term, candidate) {
     @ballots.get_or_insert(term, []).push(Ballot { voter, candidate, at: number })
   }
 
-  if event is :elect(member, term) and not @leaders.has(term) {
-    @leaders[term] = Election { member, at: number }
+  if event is :elect(leader, term) and not @leaders.has(term) {
+    @leaders[term] = Election { member: leader, at: number }
   }
 
   edit replica = @replicas.get_or_insert_by(event.member(), () => Replica.new())

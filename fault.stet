@@ -52,7 +52,9 @@ pub data Fault { at: Int, violation: Violation, evidence: List<NumberedEvent> }
 pub data Finding { violation: Violation, earlier: List<Int> }
 
 // The history ends with the event that the finding is about.
-pub fn Finding.into_fault(take self, history: [Event]) -> Fault {
+pub fn Finding.to_fault(self, history: [Event]) -> Fault {
+  claim identical(result.violation, @violation) and result.at == history.size
+
   var numbers = @earlier.sorted()
   numbers.push(history.size)
   numbers.dedup()

@@ -69,6 +69,13 @@ pub type Auditor {
   history: List<Event>,
   pub readonly faults: List<Fault>,  // In the order that they happened.
 }
+  // Whatever a member has committed is the first entry committed there, or is reported.
+  claim every _, replica in @cluster.replicas {
+    every i in 0..replica.commit_index {
+      replica.log.memory[i].entry.value == @cluster.committed[i].entry.value
+        or has_conflict(@faults, i + 1)
+    }
+  }
 
 // Every member starts out running, in term 0, with an empty log.
 pub fn Auditor.new(take initial: Membership) -> Auditor {
@@ -78,6 +85,17 @@ pub fn Auditor.new(take initial: Membership) -> Auditor {
 // Takes the next event. Events are numbered from 1. One that is refused changes nothing, and gets
 // no number.
 pub fn Auditor.record(edit self, take event: Event) fails InvalidEvent {
+  claim if fails { identical(self, old self) }
+  claim @faults.size >= old @faults.size and identical(@faults[..old @faults.size], old @faults)
+
+  // A commit stands, whatever is wrong with it, and a different one at its index is reported.
+  claim identical(@cluster.committed[..old @cluster.committed.size], old @cluster.committed)
+  claim if old event is :commit(member, through) and through >= 0 and (old self).is_up(member) {
+    succeeds and every index in 1..=through {
+      if (old self).entry(member, index) is some(entry) { @accounts_for(index, entry) }
+    }
+  }
+
   number = @history.size + 1
   if refusals.refusal(@cluster.replica(event.member()), event) is some(problem) {
     fail InvalidEvent { number, problem }
@@ -86,7 +104,7 @@ pub fn Auditor.record(edit self, take event: Event) fails InvalidEvent {
   findings = rules.judge(@cluster, event)
   @cluster.advance(event, number)
   @history.push(event)
-  for finding in take findings { @faults.push(finding.into_fault(@history)) }
+  @faults.append(findings.map(finding => finding.to_fault(@history)))
 }
 
 // Returns a copy of a member's state, with both of its logs.
@@ -108,4 +126,26 @@ pub fn Auditor.member(self, name: Str) -> MemberState {
 // The first entry that any member committed at an index.
 pub fn Auditor.committed(self, index: Int) -> Entry? {
   if index < 1 { none } else { (try @cluster.committed.get(index - 1)).entry.value }
+}
+
+// The claims are written in these terms.
+
+pub spec fn Auditor.is_up(self, member: Str) -> Bool { @cluster.replica(member).is_up }
+
+// The entry at an index of a member's log, saved or not.
+pub spec fn Auditor.entry(self, member: Str, index: Int) -> Entry? {
+  log = @cluster.replica(member).log.memory
+  if 1 <= index <= log.size { log[index - 1].entry.value } else { none }
+}
+
+// The entry is the first that was committed at its index, or else a conflict is reported there.
+pub spec fn Auditor.accounts_for(self, index: Int, entry: Entry) -> Bool {
+  1 <= index <= @cluster.committed.size
+    and (@cluster.committed[index - 1].entry.value == entry or has_conflict(@faults, index))
+}
+
+pub spec fn has_conflict(faults: [Fault], index: Int) -> Bool {
+  any fault in faults {
+    fault.violation is :conflicting_commit(at, _, _) and at == index
+  }
 }

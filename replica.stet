@@ -22,7 +22,7 @@ pub type Replica {
   // This many entries at the start of the log are known to be the committed ones. It saves the
   // rules from reading the whole log again after each restart.
   pub readonly agreed: Size = 0,
-}
+} where commit_index <= log.memory.size and agreed <= log.memory.size
 
 pub fn Replica.new() -> Replica { Replica {} }
 
@@ -39,6 +39,10 @@ pub fn Replica.membership_evidence(self) -> List<Int> {
 
 // Follows an event of this member's, which `refusal` has accepted.
 pub fn Replica.advance(edit self, event: Event, number: Int) {
+  claim @agreed <= old @agreed
+  claim every i in 0..@agreed { identical(@log.memory[i], (old @log.memory)[i]) }
+  claim @follows(old self, event)
+
   match event {
     :see_term(_, term) => @see_term(term)
     :vote(_, term, candidate) => @vote(term, candidate)
@@ -65,7 +69,12 @@ pub fn Replica.advance(edit self, event: Event, number: Int) {
 }
 
 pub fn Replica.compare_with(edit self, committed: [Commit]) {
+  claim identical(self, Replica { ..old self, agreed: @agreed })
+  claim if (old self).agrees_with(committed) { @agrees_with(committed) }
+
   while committed.get(@agreed) is some(commit) and @log.holds(@agreed + 1, commit.entry.value) {
+    invariant if (old self).agrees_with(committed) { @agrees_with(committed) }
+
     @agreed += 1
   }
 }
@@ -91,9 +100,9 @@ fn Replica.append(edit self, index: Int, entry: Entry, number: Int) {
 }
 
 fn Replica.truncate(edit self, size: Size) {
-  @log.truncate(size)
   @commit_index = min(@commit_index, size)
   @agreed = min(@agreed, size)
+  @log.truncate(size)
 }
 
 fn Replica.crash(edit self, number: Int) {
@@ -102,8 +111,24 @@ fn Replica.crash(edit self, number: Int) {
   @crashed_at = number
   @current = @saved
   @agreed = min(@agreed, @log.saved)
-  @log.crash()
   @leadership = none
   @commit_index = 0
   @applied = none
+  @log.crash()
+}
+
+pub spec fn Replica.agrees_with(self, committed: [Commit]) -> Bool {
+  @agreed <= committed.size
+    and every i in 0..@agreed { @log.memory[i].entry.value == committed[i].entry.value }
+}
+
+// Only a commit raises the commit index, and the entries up to it stay as they were.
+pub spec fn Replica.follows(self, before: Replica, event: Event) -> Bool {
+  if event is :commit(_, through) {
+    identical(@log, before.log)
+      and @commit_index == max(before.commit_index, min(through, @log.memory.size))
+  } else {
+    @commit_index <= before.commit_index
+      and every i in 0..@commit_index { identical(@log.memory[i], before.log.memory[i]) }
+  }
 }

@@ -2,15 +2,22 @@
 
 import ../cluster { Cluster }
 import ../fault { Finding, Shortfall }
+import ../replica { Replica }
 
 // Finds each index where this commit differs from the first one there.
 pub fn conflicts(cluster: Cluster, member: Str, through: Int) -> List<Finding> {
+  claim finds_conflicts(result, cluster, member, through)
+
   replica = cluster.replica(member)
   start = max(replica.commit_index, replica.agreed)
   end = min(through, min(replica.log.memory.size, cluster.committed.size))
 
   var findings = List<Finding>()
   for offset in start..end {
+    invariant every i in start..offset {
+      is_same(cluster, replica, i) or has_conflict(findings, i + 1)
+    }
+
     first = cluster.committed[offset]
     stored = replica.log.memory[offset]
     if stored.entry.value == first.entry.value { continue }
@@ -86,5 +93,31 @@ fn earlier_term(cluster: Cluster, member: Str, term: Int, index: Int) -> Finding
   Finding {
     violation: :unsupported_commit(member, index, :earlier_term(stored.entry.term, term)),
     earlier: [stored.appended_at],
+  }
+}
+
+// Each index that the commit newly covers has the first committed entry, or else a finding.
+pub spec fn finds_conflicts(
+  findings: [Finding],
+  cluster: Cluster,
+  member: Str,
+  through: Int,
+) -> Bool {
+  replica = cluster.replica(member)
+  every i in replica.commit_index..min(
+    through,
+    min(replica.log.memory.size, cluster.committed.size),
+  ) {
+    is_same(cluster, replica, i) or has_conflict(findings, i + 1)
+  }
+}
+
+spec fn is_same(cluster: Cluster, replica: Replica, offset: Int) -> Bool {
+  replica.log.memory[offset].entry.value == cluster.committed[offset].entry.value
+}
+
+spec fn has_conflict(findings: [Finding], index: Int) -> Bool {
+  any finding in findings {
+    finding.violation is :conflicting_commit(at, _, _) and at == index
   }
 }

@@ -11,6 +11,10 @@ import ./matching
 
 // Judges an event that `refusal` has accepted, by the state of the cluster just before it.
 pub fn judge(cluster: Cluster, event: Event) -> List<Finding> {
+  claim if event is :commit(member, through) {
+    commits.finds_conflicts(result, cluster, member, through)
+  }
+
   replica = cluster.replica(event.member())
   var findings = List<Finding>()
   match event {
