@@ -2,6 +2,7 @@
 
 import ./entry { Commit, Entry }
 import ./event { Event }
+import ./log { is_change, is_latest }
 import ./membership { Membership }
 import ./replica { Replica }
 
@@ -29,12 +30,20 @@ pub fn Cluster.replica(self, member: Str) -> read Replica { @replicas.get(member
 
 // The membership in force for a member is the latest in its own log, committed or not.
 pub fn Cluster.membership(self, replica: Replica) -> Membership {
+  claim if replica.log.memory.any(stored => is_change(stored)) {
+    is_latest(replica.log.memory, result)
+  } else {
+    identical(result, @initial)
+  }
+
   (membership, _) = replica.log.latest_membership() else return @initial
   membership
 }
 
 // The members that have saved an entry, including any that are down.
 pub fn Cluster.savers(self, index: Int, entry: Entry) -> List<Text> {
+  claim every name in result { @has_on_disk(name, index, entry) }
+
   var names = List<Text>()
   for name, replica in @replicas {
     if replica.log.has_saved(index, entry) { names.push(name) }
@@ -88,4 +97,22 @@ pub fn Cluster.advance(edit self, event: Event, number: Int) {
   }
 
   replica.compare_with(@committed)
+}
+
+pub spec fn Cluster.has_on_disk(self, member: Str, index: Int, entry: Entry) -> Bool {
+  disk = @replica(member).log.disk
+  1 <= index <= disk.size and disk[index - 1].entry.value == entry
+}
+
+// A member's entry is on the disks of a majority of its membership, and of both groups if that is
+// joint.
+pub spec fn Cluster.is_durable(self, member: Str, index: Int) -> Bool {
+  membership = @membership(@replica(member))
+  entry = @replica(member).log.memory[index - 1].entry.value
+  @most_have(membership.voters, index, entry)
+    and (membership.outgoing.is_empty() or @most_have(membership.outgoing, index, entry))
+}
+
+spec fn Cluster.most_have(self, voters: Set<Text>, index: Int, entry: Entry) -> Bool {
+  2 * voters.keys().count(voter => @has_on_disk(voter, index, entry)) > voters.size
 }

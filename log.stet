@@ -21,6 +21,7 @@ pub type Log {
   pub readonly saved: Size = 0,
 } where saved <= memory.size and saved <= disk.size
   claim identical(@memory[..@saved], @disk[..@saved])
+  claim tracks_memberships(@memory) and tracks_memberships(@disk)
 
 pub fn Log.new() -> Log { Log {} }
 
@@ -44,6 +45,12 @@ pub fn Log.has_saved(self, index: Int, entry: Entry) -> Bool {
 
 // The latest membership entry, and the number of the event that stored it.
 pub fn Log.latest_membership(self) -> (Membership, Int)? {
+  claim if result is some((membership, _)) {
+    is_latest(@memory, membership)
+  } else {
+    every stored in @memory { not is_change(stored) }
+  }
+
   stored = try @get((try @memory.last()).membership_index)
   :membership(membership) =
     stored.entry.content else panic("membership_index leads to a membership")
@@ -98,4 +105,24 @@ pub fn Log.crash(edit self) {
   @memory.truncate(@saved)
   @memory.extend(@disk[@saved..])
   @saved = @disk.size
+}
+
+pub spec fn is_change(stored: Stored) -> Bool { stored.entry.content is :membership(_) }
+
+// The log has an entry with this membership, and no other change after it.
+pub spec fn is_latest(log: [Stored], membership: Membership) -> Bool {
+  any i in 0..log.size {
+    log[i].entry.content is :membership(found)
+      and identical(found, membership)
+      and every later in i + 1..log.size { not is_change(log[later]) }
+  }
+}
+
+spec fn tracks_memberships(log: [Stored]) -> Bool {
+  every i in 0..log.size {
+    index = log[i].membership_index
+    index <= i + 1
+      and (index == 0 or is_change(log[index - 1]))
+      and every later in index..=i { not is_change(log[later]) }
+  }
 }

@@ -10,6 +10,7 @@ import ./fault as reports
 import ./membership as memberships
 import ./refusal as refusals
 import ./replica as replicas
+import ./rules/commits
 import ./rules/rules
 
 pub type Content = entries.Content
@@ -94,6 +95,12 @@ pub fn Auditor.record(edit self, take event: Event) fails InvalidEvent {
     succeeds and every index in 1..=through {
       if (old self).entry(member, index) is some(entry) { @accounts_for(index, entry) }
     }
+  }
+
+  // A commit is on a majority's disks, or it's reported.
+  claim if succeeds and old event is :commit(member, through) {
+    commits.is_supported(old @cluster, member, through)
+      or @faults[old @faults.size..].any(fault => fault.violation is :unsupported_commit(_, _, _))
   }
 
   number = @history.size + 1

@@ -33,6 +33,12 @@ pub fn conflicts(cluster: Cluster, member: Str, through: Int) -> List<Finding> {
 // Finds the first entry that this commit has no right to. Any member may repeat what has already
 // been committed, so only the entries beyond that need support.
 pub fn unsupported(cluster: Cluster, member: Str, through: Int) -> Finding? {
+  claim if result is some(found) {
+    found.violation is :unsupported_commit(_, _, _)
+  } else {
+    is_supported(cluster, member, through)
+  }
+
   replica = cluster.replica(member)
   size = replica.log.memory.size
   first = cluster.committed.size + 1
@@ -55,9 +61,19 @@ pub fn unsupported(cluster: Cluster, member: Str, through: Int) -> Finding? {
 }
 
 fn no_majority(cluster: Cluster, member: Str, first: Int, last: Int) -> Finding? {
+  require first >= 1, last <= cluster.replica(member).log.memory.size
+
+  claim if result is some(found) {
+    found.violation is :unsupported_commit(_, _, _)
+  } else {
+    every index in first..=last { cluster.is_durable(member, index) }
+  }
+
   leader = cluster.replica(member)
   membership = cluster.membership(leader)
   for index in first..=last {
+    invariant every done in first..index { cluster.is_durable(member, done) }
+
     stored = leader.log.memory[index - 1]
     saved_by = cluster.savers(index, stored.entry.value)
     if membership.is_majority(saved_by) { continue }
@@ -120,4 +136,10 @@ spec fn has_conflict(findings: [Finding], index: Int) -> Bool {
   any finding in findings {
     finding.violation is :conflicting_commit(at, _, _) and at == index
   }
+}
+
+// Each entry that the commit is the first to cover is in the member's log, and durable.
+pub spec fn is_supported(cluster: Cluster, member: Str, through: Int) -> Bool {
+  through <= cluster.replica(member).log.memory.size
+    and every index in cluster.committed.size + 1..=through { cluster.is_durable(member, index) }
 }

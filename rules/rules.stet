@@ -13,6 +13,8 @@ import ./matching
 pub fn judge(cluster: Cluster, event: Event) -> List<Finding> {
   claim if event is :commit(member, through) {
     commits.finds_conflicts(result, cluster, member, through)
+      and (commits.is_supported(cluster, member, through)
+        or result.any(finding => finding.violation is :unsupported_commit(_, _, _)))
   }
 
   replica = cluster.replica(event.member())
