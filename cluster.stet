@@ -67,6 +67,11 @@ pub fn Cluster.advance(edit self, event: Event, number: Int) {
     other == member or identical(@replicas.get(other), (old @replicas).get(other))
   }
 
+  claim every voter: Text, term: Int, candidate: Text {
+    @has_voted(voter, term, candidate)
+      == ((old self).has_voted(voter, term, candidate) or event == :vote(voter, term, candidate))
+  }
+
   claim @committed.size == max(old @committed.size, @replica(member).commit_index)
   claim identical(@committed[..old @committed.size], old @committed)
   claim every i in old @committed.size..@committed.size {

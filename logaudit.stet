@@ -11,6 +11,7 @@ import ./membership as memberships
 import ./refusal as refusals
 import ./replica as replicas
 import ./rules/commits
+import ./rules/elections
 import ./rules/rules
 
 pub type Content = entries.Content
@@ -77,6 +78,18 @@ pub type Auditor {
         or has_conflict(@faults, i + 1)
     }
   }
+  claim every member: Text, term: Int, candidate: Text {
+    @cluster.has_voted(member, term, candidate) == @history.has(:vote(member, term, candidate))
+  }
+
+  // Two votes for different candidates in a term are reported, whatever came between them.
+  claim every member: Text, term: Int, one: Text, other: Text {
+    if one != other
+        and @history.has(:vote(member, term, one))
+        and @history.has(:vote(member, term, other)) {
+      @faults.any(fault => elections.is_double_vote(fault.violation, member, term))
+    }
+  }
 
 // Every member starts out running, in term 0, with an empty log.
 pub fn Auditor.new(take initial: Membership) -> Auditor {
@@ -87,6 +100,7 @@ pub fn Auditor.new(take initial: Membership) -> Auditor {
 // no number.
 pub fn Auditor.record(edit self, take event: Event) fails InvalidEvent {
   claim if fails { identical(self, old self) }
+  claim if succeeds { identical(@history, old @history + [old event]) }
   claim @faults.size >= old @faults.size and identical(@faults[..old @faults.size], old @faults)
 
   // A commit stands, whatever is wrong with it, and a different one at its index is reported.
@@ -101,6 +115,14 @@ pub fn Auditor.record(edit self, take event: Event) fails InvalidEvent {
   claim if succeeds and old event is :commit(member, through) {
     commits.is_supported(old @cluster, member, through)
       or @faults[old @faults.size..].any(fault => fault.violation is :unsupported_commit(_, _, _))
+  }
+
+  // A vote is at fault only after a vote for someone else.
+  claim if old event is :vote(member, term, candidate) and term >= 0 and (old self).is_up(member) {
+    succeeds
+      and (@faults.size == old @faults.size or any other: Text {
+        other != candidate and (old @history).has(:vote(member, term, other))
+      })
   }
 
   number = @history.size + 1

@@ -1,12 +1,16 @@
 // The rules for votes and elections.
 
 import ../cluster { Cluster }
-import ../fault { Finding }
+import ../fault { Finding, Violation }
 
 // A vote that has been given stands whether or not it was saved, since the candidate may count it.
 pub fn double_vote(cluster: Cluster, member: Str, term: Int, candidate: Str) -> Finding? {
+  claim (result is not none) == is_second_vote(cluster, member, term, candidate)
+  claim if result is some(found) { is_double_vote(found.violation, member, term) }
+
   if cluster.has_voted(member, term, candidate) { return none }
   first = try cluster.ballots_in(term).first_where(ballot => ballot.voter == member)
+  prove cluster.has_voted(member, term, first.candidate)
 
   var earlier: List<Int> = [first.at]
   if cluster.replica(member).crashed_at is some(crash) and crash > first.at { earlier.push(crash) }
@@ -30,4 +34,14 @@ pub fn two_leaders(cluster: Cluster, member: Str, term: Int) -> Finding? {
   first = try cluster.leaders.get(term)
   if first.member == member { return none }
   Finding { violation: :two_leaders(term, first.member, member), earlier: [first.at] }
+}
+
+// The member has voted in this term, but not yet for this candidate.
+pub spec fn is_second_vote(cluster: Cluster, member: Str, term: Int, candidate: Str) -> Bool {
+  not cluster.has_voted(member, term, candidate)
+    and any other: Text { cluster.has_voted(member, term, other) }
+}
+
+pub spec fn is_double_vote(violation: Violation, member: Str, term: Int) -> Bool {
+  violation is :double_vote(voter, when, _, _) and voter == member and when == term
 }

@@ -17,6 +17,14 @@ pub fn judge(cluster: Cluster, event: Event) -> List<Finding> {
         or result.any(finding => finding.violation is :unsupported_commit(_, _, _)))
   }
 
+  claim if event is :vote(member, term, candidate) {
+    if elections.is_second_vote(cluster, member, term, candidate) {
+      result.size == 1 and elections.is_double_vote(result[0].violation, member, term)
+    } else {
+      result.is_empty()
+    }
+  }
+
   replica = cluster.replica(event.member())
   var findings = List<Finding>()
   match event {
