@@ -109,6 +109,13 @@ pub spec fn Cluster.has_on_disk(self, member: Str, index: Int, entry: Entry) -> 
   1 <= index <= disk.size and disk[index - 1].entry.value == entry
 }
 
+// A member's log has a committed entry at this index or a later one.
+pub spec fn Cluster.holds_committed(self, member: Str, from: Int) -> Bool {
+  any i in 0..@committed.size {
+    i + 1 >= from and @replica(member).log.holds(i + 1, @committed[i].entry.value)
+  }
+}
+
 // A member's entry is on the disks of a majority of its membership, and of both groups if that is
 // joint.
 pub spec fn Cluster.is_durable(self, member: Str, index: Int) -> Bool {

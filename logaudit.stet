@@ -12,6 +12,7 @@ import ./refusal as refusals
 import ./replica as replicas
 import ./rules/commits
 import ./rules/elections
+import ./rules/matching
 import ./rules/rules
 
 pub type Content = entries.Content
@@ -123,6 +124,20 @@ pub fn Auditor.record(edit self, take event: Event) fails InvalidEvent {
       and (@faults.size == old @faults.size or any other: Text {
         other != candidate and (old @history).has(:vote(member, term, other))
       })
+  }
+
+  // Removing uncommitted entries is no fault. Only what replaces them can be one.
+  claim if old event is :truncate(member, from)
+      and not (old @cluster).holds_committed(member, from) {
+    @faults.size == old @faults.size
+  }
+
+  claim if old event is :append(member, index, entry)
+      and not (old @cluster).holds_committed(member, index) {
+    every fault in @faults[old @faults.size..] {
+      fault.violation is :log_mismatch(_, _, _, _)
+        and matching.is_term_taken(old @cluster, member, index, entry.term)
+    }
   }
 
   number = @history.size + 1

@@ -8,6 +8,8 @@ import ../fault { Finding, Loss }
 // leader, and is right to obey, since the commit didn't rely on it. `term` is the latest that the
 // member knows of.
 pub fn truncated(cluster: Cluster, member: Str, from: Int, term: Int) -> Finding? {
+  claim if not cluster.holds_committed(member, from) { result is none }
+
   replica = cluster.replica(member)
   for index in from..=min(replica.log.memory.size, cluster.committed.size) {
     commit = cluster.committed[index - 1]

@@ -8,6 +8,11 @@ import ../log { Stored }
 // Judges an entry that is new to this member's log. It's enough to compare the entry and the term
 // before it, since each earlier entry was judged in the same way when it was appended.
 pub fn mismatch(cluster: Cluster, member: Str, index: Int, entry: Entry) -> Finding? {
+  claim if result is some(found) {
+    found.violation is :log_mismatch(_, _, _, _)
+      and is_term_taken(cluster, member, index, entry.term)
+  }
+
   before = cluster.replica(member).log.memory[..index - 1]
   for name, other in cluster.replicas {
     if name == member { continue }
@@ -32,4 +37,16 @@ fn clash(before: [Stored], entry: Entry, other: [Stored]) -> List<Int>? {
   theirs = other[before.size - 1]
   if ours.entry.term == theirs.entry.term { return none }
   [ours.appended_at, theirs.appended_at, twin.appended_at]
+}
+
+// Another member has an entry of this term at this index, in memory or on disk.
+pub spec fn is_term_taken(cluster: Cluster, member: Str, index: Int, term: Int) -> Bool {
+  any name, other in cluster.replicas {
+    name != member
+      and (has_term(other.log.memory, index, term) or has_term(other.log.disk, index, term))
+  }
+}
+
+spec fn has_term(log: [Stored], index: Int, term: Int) -> Bool {
+  1 <= index <= log.size and log[index - 1].entry.term == term
 }

@@ -25,6 +25,17 @@ pub fn judge(cluster: Cluster, event: Event) -> List<Finding> {
     }
   }
 
+  claim if event is :truncate(member, from) and not cluster.holds_committed(member, from) {
+    result.is_empty()
+  }
+
+  claim if event is :append(member, index, entry) and not cluster.holds_committed(member, index) {
+    every finding in result {
+      finding.violation is :log_mismatch(_, _, _, _)
+        and matching.is_term_taken(cluster, member, index, entry.term)
+    }
+  }
+
   replica = cluster.replica(event.member())
   var findings = List<Finding>()
   match event {
