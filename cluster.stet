@@ -63,6 +63,7 @@ pub fn Cluster.advance(edit self, event: Event, number: Int) {
   spec member = event.member()
 
   claim @replica(member).follows((old self).replica(member), event)
+  claim @replica(member).keeps_disk((old self).replica(member), event)
   claim every other: Text {
     other == member or identical(@replicas.get(other), (old @replicas).get(other))
   }

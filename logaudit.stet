@@ -104,6 +104,17 @@ pub fn Auditor.record(edit self, take event: Event) fails InvalidEvent {
   claim if succeeds { identical(@history, old @history + [old event]) }
   claim @faults.size >= old @faults.size and identical(@faults[..old @faults.size], old @faults)
 
+  // An entry reaches a disk only by that member's save, and a crash keeps only what has.
+  claim if succeeds {
+    every name: Text {
+      if name == (old event).member() {
+        @cluster.replica(name).keeps_disk((old @cluster).replica(name), old event)
+      } else {
+        identical(@cluster.replica(name), (old @cluster).replica(name))
+      }
+    }
+  }
+
   // A commit stands, whatever is wrong with it, and a different one at its index is reported.
   claim identical(@cluster.committed[..old @cluster.committed.size], old @cluster.committed)
   claim if old event is :commit(member, through) and through >= 0 and (old self).is_up(member) {

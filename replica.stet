@@ -42,6 +42,7 @@ pub fn Replica.advance(edit self, event: Event, number: Int) {
   claim @agreed <= old @agreed
   claim every i in 0..@agreed { identical(@log.memory[i], (old @log.memory)[i]) }
   claim @follows(old self, event)
+  claim @keeps_disk(old self, event)
 
   match event {
     :see_term(_, term) => @see_term(term)
@@ -130,5 +131,19 @@ pub spec fn Replica.follows(self, before: Replica, event: Event) -> Bool {
   } else {
     @commit_index <= before.commit_index
       and every i in 0..@commit_index { identical(@log.memory[i], before.log.memory[i]) }
+  }
+}
+
+// Only a save changes the disk, which then holds no more than was saved. A crash leaves the disk's
+// entries and no others.
+pub spec fn Replica.keeps_disk(self, before: Replica, event: Event) -> Bool {
+  match event {
+    :save(_, through) => identical(
+      @log.disk,
+      if through < before.log.saved { before.log.disk } else { before.log.memory[..through] },
+    )
+    :crash(_) | :restart(_) => identical(@log.disk, before.log.disk)
+      and (not before.is_up or identical(@log.memory, before.log.disk))
+    else => identical(@log.disk, before.log.disk)
   }
 }
