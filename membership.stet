@@ -52,5 +52,6 @@ pub proof fn majorities_meet(membership: Membership, a: [Text], b: [Text]) {
 
   claim any member in a { b.has(member) }
 
+  // Their two counts of the voters add up to more voters than there are.
   counts_overlap(membership.voters.keys(), voter => a.has(voter), voter => b.has(voter))
 }

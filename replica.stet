@@ -74,8 +74,6 @@ pub fn Replica.compare_with(edit self, committed: [Commit]) {
   claim if (old self).agrees_with(committed) { @agrees_with(committed) }
 
   while committed.get(@agreed) is some(commit) and @log.holds(@agreed + 1, commit.entry.value) {
-    invariant if (old self).agrees_with(committed) { @agrees_with(committed) }
-
     @agreed += 1
   }
 }
