@@ -13,3 +13,18 @@
 5. A correct run gets no complaint, even when uncommitted entries are overwritten or an outdated leader carries on.
 6. A crash takes away exactly what wasn't saved.
 7. Each fault comes with a few real events of my trace that show it, and ends with the one that caused it.
+
+## Other rules
+- A vote that is saved but never given doesn't count, either for an election or as a double vote. A vote that is given needn't have been saved.
+- A double vote is reported once for each new candidate, and counts for that candidate all the same.
+- A conflict is reported again when another member commits the losing entry, or the same one does after a restart.
+- An unsupported commit still counts as a commit, so losing or contradicting its entry is a further fault.
+- One event's unsupported commit or lost entry names only the first index affected. A conflict names each.
+- A member may replace its own uncommitted entry with another of the same term. That is a log mismatch only while another member holds the old one.
+- A leader's own log needn't have saved an entry, if a majority of the others have.
+- A member that is down still counts toward a majority, with what it saved.
+- An entry stops counting as soon as it's truncated, even while the truncation is unsaved.
+- A `save` that names less than was already saved is taken as a late report, and changes nothing.
+- A `truncate` past the end of a log, a `see_term` of an old term and a `crash` of a member that is down change nothing.
+- A member exists from its first event. Membership decides only whose votes and copies count, and one with no voters has no majority.
+- The size of a membership change isn't judged. An unsafe one is reported when it does harm.
