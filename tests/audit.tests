@@ -1,6 +1,6 @@
 import json
 import logaudit { Entry, Event, Fault, InvalidEvent, InvalidTrace, Membership, audit }
-import ./helpers { abc, commit_x }
+import ./helpers { abc, commit_x, run, x }
 
 test "an empty trace and a correct one have no faults" {
   expect audit(abc(), []).is_empty()
@@ -31,4 +31,32 @@ test "a trace can be read from JSON" {
     :append("a", 2, Entry.membership(1, Membership.of(["a", "b"]))),
     :crash("a"),
   ]
+}
+
+test "an invalid trace says where it stopped" {
+  stopped = InvalidTrace {
+    invalid: InvalidEvent { number: 3, problem: :negative_term },
+    faults: [],
+  }
+
+  expect "{stopped}" == "event 3 is invalid: a term can't be negative (after 0 faults)"
+}
+
+test "the most extreme numbers are audited or refused, and never panic" {
+  n = each(Int.min_value(), -1, 0, Int.max_value())
+  event = each(
+    Event.see_term("a", n),
+    :vote("a", n, "b"),
+    :save_vote("a", n, "b"),
+    :elect("c", n),
+    :append("a", n, x()),
+    :append("a", 1, Entry.command(n, "y")),
+    :truncate("a", n),
+    :save("a", n),
+    :commit("a", n),
+    :apply("a", n),
+  )
+  var auditor = run(commit_x())
+  auditor.record(event) catch invalid { expect invalid.number == 9 }
+  expect auditor.committed(1) == x() and auditor.committed(n) is none
 }
