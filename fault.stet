@@ -17,7 +17,7 @@ pub type Violation =
   | conflicting_commit(index: Int, first: Entry, second: Entry)
   // A member committed an entry that wasn't yet safe. The index is the first such entry's.
   | unsupported_commit(member: Text, index: Int, shortfall: Shortfall)
-  // A member gave up a committed entry, or leads without it. The index is the first such entry's.
+  // A member gave up a committed entry, or led without it. The index is the first such entry's.
   | lost_entry(member: Text, index: Int, entry: Entry, loss: Loss)
   // A member applied something other than the committed entry. `applied` is none if its log has no
   // entry at the index, and `committed` is none if nothing has been committed there.
@@ -40,7 +40,7 @@ pub type Loss =
   | truncated
   // The member had the only copy, unsaved, and crashed.
   | last_copy_crashed
-  // The member leads a later term than the commit's, and its log lacks the entry.
+  // The member led a later term than the commit's, and its log lacked the entry.
   | missing_from_leader(term: Int)
 
 pub data NumberedEvent { number: Int, event: Event }
@@ -116,6 +116,6 @@ fn describe_loss(loss: Loss) -> Text {
   match loss {
     :truncated => "removed it"
     :last_copy_crashed => "crashed without saving the last copy"
-    :missing_from_leader(term) => "leads term {term} without it"
+    :missing_from_leader(term) => "led term {term} without it"
   }
 }

@@ -9,6 +9,6 @@ test "the demo shows the hasty commit, and then the loss that it leads to" {
     `event 7: unsupported commit: a committed index 1, but it was saved by ["a"], `
       + `which isn't a majority of ["a", "b", "c"] (it was unsaved on ["b"])`,
     `event 12: lost entry: "pay ann" of term 1 was committed at index 1, `
-      + `but b leads term 2 without it`,
+      + `but b led term 2 without it`,
   ]
 }
