@@ -1,5 +1,5 @@
 import logaudit { Entry, Event, Membership }
-import ./helpers { abc, commit_x, found, store, win, x, y }
+import ./helpers { abc, commit_x, found, run, store, win, x, y }
 
 test "uncommitted entries may be overwritten or truncated, even if a majority saved them" {
   events = win("a", 1, "b") + store(["a", "b"], 1, x())
@@ -85,4 +85,67 @@ test "a leader elected by late votes doesn't need what later terms committed" {
 test "an outdated leader may not commit what a later leader lacks" {
   expect found(win("a", 1, "b") + win("c", 2, "b") + store(["a", "b"], 1, x()) + [:commit("a", 1)])
     == [(:lost_entry("c", 1, x(), :missing_from_leader(2)), [6, 7, 11])]
+}
+
+// Six events, in which a wins term 1, and then c wins term 2 with an empty log.
+fn a_is_outdated() -> List<Event> { win("a", 1, "b") + win("c", 2, "b") }
+
+test "a later leader that lacked the entry is reported after it has crashed or stepped down" {
+  moved_on = each(Event.crash("c"), :see_term("c", 3))
+  events = a_is_outdated() + [moved_on] + store(["a", "b"], 1, x()) + [:commit("a", 1)]
+  expect found(events) == [(:lost_entry("c", 1, x(), :missing_from_leader(2)), [6, 8, 12])]
+  expect "{run(events).faults[0]}".lines()[0]
+    == `event 12: lost entry: "x" of term 1 was committed at index 1, but c led term 2 without it`
+}
+
+test "a later leader that lacked the entry is reported after it has been given it" {
+  events = a_is_outdated() + store(["a", "b"], 1, x()) + [:append("c", 1, x()), :commit("a", 1)]
+  expect found(events) == [(:lost_entry("c", 1, x(), :missing_from_leader(2)), [6, 7, 12])]
+}
+
+test "a member is reported once, for its most recent election that lacked the entry" {
+  events = a_is_outdated()
+    + [:restart("c")]
+    + win("c", 3, "b")
+    + [:crash("c")]
+    + store(["a", "b"], 1, x())
+    + [:commit("a", 1)]
+  expect found(events) == [(:lost_entry("c", 1, x(), :missing_from_leader(3)), [10, 12, 16])]
+}
+
+test "a later leader is reported at the first index that it lacked" {
+  w = Entry.command(1, "w")
+  events = win("a", 1, "b")
+    + store(["a", "b"], 1, x())
+    + win("b", 2, "c")
+    + [:see_term("b", 3)]
+    + store(["a"], 2, w)
+    + [:append("c", 1, x())]
+    + store(["c"], 2, w)
+    + [:commit("a", 2)]
+  expect found(events) == [(:lost_entry("b", 2, w, :missing_from_leader(2)), [10, 12, 17])]
+}
+
+test "a later leader that had the entry, even unsaved, needs it only while it still leads" {
+  events = win("a", 1, "b") + store(["a", "c"], 1, x()) + [:append("b", 1, x())] + win("b", 2, "c")
+  expect found(events + [:restart("b"), :commit("a", 1)]).is_empty()
+  expect found(events + [:truncate("b", 1), :commit("a", 1)])
+    == [(:lost_entry("b", 1, x(), :missing_from_leader(2)), [4, 11, 13])]
+}
+
+test "a member's most recent election may be of a lower term, or fail at a higher index" {
+  w = Entry.command(1, "w")
+  events = win("a", 1, "b")
+    + win("c", 3, "b")
+    + [:append("c", 1, x())]
+    + win("c", 2, "b")
+    + store(["a", "b"], 1, x())
+    + store(["a", "b"], 2, w)
+    + [:crash("c")]
+  expect found(events + [:commit("a", 2)])
+    == [(:lost_entry("c", 2, w, :missing_from_leader(2)), [10, 15, 20])]
+  expect found(events + [:commit("a", 1), :commit("a", 2), :commit("b", 2)]) == [
+    (:lost_entry("c", 1, x(), :missing_from_leader(3)), [6, 11, 20]),
+    (:lost_entry("c", 2, w, :missing_from_leader(2)), [10, 15, 21]),
+  ]
 }
