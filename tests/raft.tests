@@ -201,6 +201,7 @@ fn World.receive(edit self, edit node: Node, message: Message) {
     :entries(after, after_term, entries, commit) => {
       if after > node.log.size { return }
       if node.term_at(after) != after_term and @bug != :skips_consistency_check { return }
+      node.is_leader = false  // Only a bug has a leader take entries, which may shorten its log.
       @accept(edit node, after, entries)
       through = after + entries.size
       if @rng.chance(0.5) { @save(edit node) }

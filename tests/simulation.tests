@@ -44,3 +44,8 @@ fn is_caught(bug: Bug) -> Bool {
 }
 
 test "each planted bug shows up as the first fault of some run" { expect is_caught(each(Bug.all)) }
+
+test "a run goes on after one of two leaders of a term has cut the other's log short" {
+  faults = audit(first_membership(), simulate_raft(-2785712543, 1500, :forgets_vote))
+  expect faults.any(fault => fault.violation is :two_leaders(_, _, _))
+}
