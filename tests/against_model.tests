@@ -1,10 +1,10 @@
 import logaudit { Auditor, Entry, Event, Fault, Membership, Violation }
 import random
-import ./model { Model, Verdict }
+import ./model { Model, Verdict, missing_from }
 import ./raft { Bug, first_membership, simulate_raft }
 
-fn verdict(violation: Violation) -> Verdict {
-  match violation {
+fn verdict(fault: Fault) -> Verdict {
+  match fault.violation {
     :double_vote(_, term, _, _) => ("double_vote", term)
     :unsupported_election(_, term, _, _) => ("unsupported_election", term)
     :two_leaders(term, _, _) => ("two_leaders", term)
@@ -16,7 +16,10 @@ fn verdict(violation: Violation) -> Verdict {
     :unsupported_commit(_, index, :not_in_log) => ("not_in_log", index)
     :lost_entry(_, index, _, :truncated) => ("truncated", index)
     :lost_entry(_, index, _, :last_copy_crashed) => ("last_copy_crashed", index)
-    :lost_entry(_, index, _, :missing_from_leader(_)) => ("missing_from_leader", index)
+    :lost_entry(member, index, _, :missing_from_leader(term)) => {
+      election = fault.evidence.first_where(cited => cited.event == :elect(member, term))
+      (missing_from(member, term, election?.number else panic("the election is cited")), index)
+    }
     :unsupported_apply(_, index, _, _) => ("unsupported_apply", index)
     :apply_out_of_order(_, index, _) => ("apply_out_of_order", index)
   }
@@ -43,9 +46,9 @@ fn compare(initial: Membership, events: [Event]) -> List<Text> {
     }
 
     auditor.record(event)
-    expect auditor.faults[known..].map(fault => verdict(fault.violation)) == expected
+    expect auditor.faults[known..].map(fault => verdict(fault)) == expected
     for fault in auditor.faults[known..] { check_evidence(fault, model.past, model.members.size) }
-    kinds += expected.map(((kind, _)) => kind)
+    kinds += expected.map(((kind, _)) => copy kind.cut(' ').0)
 
     state = auditor.member(name)
     plain = model.members[name]
@@ -57,6 +60,18 @@ fn compare(initial: Membership, events: [Event]) -> List<Text> {
   if not auditor.faults.any(fault => fault.violation is :lost_entry(_, _, _, _)) {
     for offset, (entry, _) in model.committed {
       expect model.members.any((_, member) => member.entries().get(offset) == entry)
+    }
+  }
+
+  // Nor does a later leader get away with having lacked one, whichever came first.
+  for election in model.elections {
+    for offset, (entry, term) in model.committed {
+      if term >= election.term or election.winner.entries().get(offset) == entry { continue }
+      expect auditor.faults.any(
+        fault => fault.at >= election.at
+          and fault.violation is :lost_entry(member, _, _, :missing_from_leader(_))
+          and member == election.name
+      )
     }
   }
 
@@ -105,10 +120,45 @@ test "arbitrary events reach every kind of fault" {
   expect kinds.size == 14
 }
 
+// Members win often and in any order of terms, while their logs grow, shrink and come back from
+// disk. Now and then one of them commits a few entries.
+fn unsteady_leaders(seed: Int) -> List<Event> {
+  var rng = random.new(seed), auditor = Auditor.new(first_membership()), events = List<Event>()
+  for _ in 0..200 {
+    member = rng.sample<Text>(["a", "b", "c"], 1)[0]
+    size = auditor.member(member).log.size
+    event: Event = match rng.below(20) {
+      0..=3 => :elect(member, rng.below(6))
+      4..=13 => :append(member, size + 1, Entry.command(0, if rng.chance(0.9) { "x" } else { "y" }))
+      14 => :truncate(member, max(size - rng.below(3), 1))
+      15..=17 => :save(member, size)
+      18 => :restart(member)
+      else => :commit(member, rng.between(0, size))
+    }
+
+    auditor.record(event)
+    events.push(event)
+  }
+
+  events
+}
+
+test "the auditor agrees with the model on commits that follow many elections" (seed: Int) {
+  _ = compare(first_membership(), unsteady_leaders(seed))
+}
+
 test "the auditor agrees with the model on a buggy Raft with events missing" (
   seed: Int,
   bug: Bug?,
 ) {
   var rng = random.new(seed)
   _ = compare(first_membership(), simulate_raft(seed, 1500, bug).filter(_ => rng.chance(0.99)))
+}
+
+test "the auditor agrees with the model on a Raft that obeys old leaders" {
+  runs = List.filled_by(
+    40,
+    seed => compare(first_membership(), simulate_raft(seed, 1500, :obeys_old_leader)),
+  )
+  expect runs.count(kinds => kinds.first() == "missing_from_leader") >= 3
 }

@@ -6,6 +6,14 @@ import logaudit { Entry, Event, Membership }
 // A fault's kind, and the term or index that it's about.
 pub type Verdict = (Text, Int)
 
+// The kind for a leader that lacks an entry, which also says what election is to blame.
+pub fn missing_from(leader: Str, term: Int, elected_at: Int) -> Text {
+  "missing_from_leader {leader}, elected in term {term} at event {elected_at}"
+}
+
+// An election, and a copy of its winner as it then was.
+pub data Election { name: Text, term: Int, at: Int, winner: Member }
+
 pub data Member {
   is_up: Bool = true,
   term: Int = 0,
@@ -21,6 +29,7 @@ pub data Model {
   initial: Membership,
   members: Map<Text, Member> = Map(),
   past: List<Event> = [],
+  elections: List<Election> = [],
   committed: List<(Entry, Int)> = [],  // Each entry, and the term that first committed it.
 }
 
@@ -144,7 +153,7 @@ fn differ(ours: [Entry], theirs: [Entry]) -> Bool {
   theirs[last] != ours[last] or (last > 0 and theirs[last - 1].term != ours[last - 1].term)
 }
 
-fn Model.elect(self, name: Text, edit me: Member, term: Int) -> List<Verdict> {
+fn Model.elect(edit self, name: Text, edit me: Member, term: Int) -> List<Verdict> {
   var verdicts = List<Verdict>()
   if not @has_quorum(me, voter => @past.has(:vote(voter, term, name))) {
     verdicts.push(("unsupported_election", term))
@@ -156,8 +165,9 @@ fn Model.elect(self, name: Text, edit me: Member, term: Int) -> List<Verdict> {
   }
 
   me.leads = term
+  @elections.push(Election { name, term, at: @past.size + 1, winner: me })
   verdicts + first_index(
-    "missing_from_leader",
+    missing_from(name, term, @past.size + 1),
     @committed.size,
     index => @committed[index - 1].1 < term and me.at(index) != @committed_at(index),
   )
@@ -187,13 +197,20 @@ fn Model.commit(edit self, edit me: Member, through: Int) -> List<Verdict> {
   verdicts += @shortfall(me, through)
 
   term = me.leads else me.latest_term()
-  for _, other in @members {
-    if (other.leads else 0) <= term { continue }
-    verdicts += first_index(
-      "missing_from_leader",
-      last,
-      index => index > known and other.at(index) != me.at(index),
-    )
+  for name, other in @members {
+    var latest = List<Verdict>()
+    for election in @elections {
+      if election.name != name or election.term <= term { continue }
+      failure = first_index(missing_from(name, election.term, election.at), last, index => {
+        lacked = election.winner.at(index) != me.at(index)
+        lacks = other.leads == election.term and other.at(index) != me.at(index)
+        index > known and (lacked or lacks)
+      })
+
+      if not failure.is_empty() { latest = failure }
+    }
+
+    verdicts += latest
   }
 
   for offset in known..last { @committed.push((me.log[offset].0, term)) }

@@ -14,6 +14,7 @@ pub type Bug =
   | ignores_outgoing_voters
   | always_truncates
   | applies_early
+  | obeys_old_leader
 
 const names: List<Text> = ["a", "b", "c", "d", "e"]
 
@@ -185,7 +186,8 @@ fn World.replicate(edit self, node: Node) {
 
 fn World.receive(edit self, edit node: Node, message: Message) {
   if message.term > node.term { @enter_term(edit node, message.term) }
-  if message.term < node.term { return }
+  is_obeyed = @bug == :obeys_old_leader and message.body is :entries(_, _, _, _)
+  if message.term < node.term and not is_obeyed { return }
   match message.body {
     :ask_vote(last_term, size) => {
       is_current = (last_term, size) >= (node.term_at(node.log.size), node.log.size)
@@ -206,7 +208,7 @@ fn World.receive(edit self, edit node: Node, message: Message) {
       through = after + entries.size
       if @rng.chance(0.5) { @save(edit node) }
       durable = if @bug == :acknowledges_unsaved { through } else { min(through, node.saved) }
-      @send(node, message.from, :acknowledge(durable))
+      @send(Node { name: node.name, term: message.term }, message.from, :acknowledge(durable))
       @commit(edit node, min(commit, through))
     }
     :acknowledge(through) => if node.is_leader {

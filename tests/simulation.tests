@@ -31,6 +31,7 @@ fn is_symptom(bug: Bug, violation: Violation) -> Bool {
     :ignores_outgoing_voters => violation is :unsupported_commit(_, _, :no_majority(_, _, _))
     :always_truncates => violation is :lost_entry(_, _, _, :truncated)
     :applies_early => violation is :unsupported_apply(_, _, _, none)
+    :obeys_old_leader => violation is :lost_entry(_, _, _, :missing_from_leader(_))
   }
 }
 
