@@ -1,9 +1,7 @@
 # Notes
 
 ## Open questions
-- **Which protocol?** SPEC.md names none. The rules are Raft's, since it has numbered terms, votes and one log.
-- **When is a membership in force?** For each member, from the moment that it's in that member's log, committed or not, as in Raft. A system that switches only on commit or on apply may get false reports during a change.
-- **The first fault, or all of them?** SPEC.md asks for the first moment, and also that conflicting commits are always reported, though some other fault nearly always comes before one. So the audit goes on, and lists every fault in order.
+None.
 
 ## Rules that must always hold
 1. If two different entries are committed at one position, I'm told, whatever went wrong before.
@@ -13,13 +11,19 @@
 5. A correct run gets no complaint, even when uncommitted entries are overwritten or an outdated leader carries on.
 6. A crash takes away exactly what wasn't saved.
 7. Each fault comes with a few real events of my trace that show it, and ends with the one that caused it.
+8. If an entry is committed that a later term's leader lacked when elected, I'm told, whichever came first.
 
 ## Other rules
+- The rules are Raft's.
+- The audit goes on after a fault, and lists every one in order.
+- A commit's term is the one that its member leads, or else the latest that it knows of. Only the first commit at an index is held against leaders. A later one is either a repeat or a conflict.
+- A leader that had an entry when elected, and no longer leads, isn't blamed for lacking it when it's committed.
+- The evidence that a leader lacked an entry is the committer's append, the election and the commit.
 - A vote that is saved but never given doesn't count, either for an election or as a double vote. A vote that is given needn't have been saved.
 - A double vote is reported once for each new candidate, and counts for that candidate all the same.
 - A conflict is reported again when another member commits the losing entry, or the same one does after a restart.
 - An unsupported commit still counts as a commit, so losing or contradicting its entry is a further fault.
-- One event's unsupported commit or lost entry names only the first index affected. A conflict names each.
+- One event's unsupported commit or lost entry names only the first index affected, for each member that it blames. A conflict names each index.
 - A member may replace its own uncommitted entry with another of the same term. That is a log mismatch only while another member holds the old one.
 - A leader's own log needn't have saved an entry, if a majority of the others have.
 - A member that is down still counts toward a majority, with what it saved.

@@ -73,11 +73,11 @@ An event that can't have happened is refused: one by a member that is down, a ne
 | `log_mismatch` | A member appended an entry whose index and term another member has, but with other content, or after an entry of another term. |
 | `conflicting_commit` | Two different entries were committed at one index. |
 | `unsupported_commit` | A member committed past the end of its log. Or it was the first to commit an entry, and it wasn't a leader, or no majority of its membership had saved the entry, or the entry was of an earlier term and no majority had saved one of the leader's own after it. |
-| `lost_entry` | A member removed a committed entry, though it had committed it too or knew of the commit's term or a later one. Or a truncation or a crash took the last copy. Or the leader of a later term lacked the entry, when it was elected or when the commit came. |
+| `lost_entry` | A member removed a committed entry, though it had committed it too or knew of the commit's term or a later one. Or a truncation or a crash took the last copy. Or the leader of a later term lacked the entry when it was elected, whether that was before the commit or after it, or still led that term and lacked the entry when the commit came. |
 | `unsupported_apply` | A member applied something other than the committed entry. |
 | `apply_out_of_order` | A member applied an index again, or went backward, without restarting. It may skip. |
 
-Being outdated is no fault: an old leader may go on appending, and may commit whatever these rules allow.
+Being outdated is no fault: an old leader may go on appending, and may commit whatever these rules allow. When an entry is first committed, every election so far of a later term is judged by its winner's log at that election, saved or not, whatever has happened since. The commit reports each member at most once: for its most recent election that fails, at the first index where that one fails.
 
 ## What's proved, and what's only tested
 These are proved for every trace, of each call that returns:
@@ -88,6 +88,6 @@ These are proved for every trace, of each call that returns:
 - Truncating uncommitted entries is never a fault. Overwriting them can only be a log mismatch, where another member has the new entry's index and term.
 - An event that `record` refuses changes nothing.
 
-The rest is only tested: the other faults (including lost entries), the evidence, and that a correct run gets no complaint. The tests compare the package with a plain model on arbitrary events, and audit a simulated Raft with lost messages, crashes and membership changes, both correct and with eight planted bugs. No trace of a real system has been tried. Internal indexes are checked at run time.
+The rest is only tested: the other faults (including lost entries), the evidence, and that a correct run gets no complaint. The tests compare the package with a plain model on arbitrary events, and audit a simulated Raft with lost messages, crashes and membership changes, both correct and with nine planted bugs. No trace of a real system has been tried. Internal indexes are checked at run time.
 
 The auditor keeps the whole trace in memory. Two million events from five members took about a second and 470 MB (test/long_trace.stet).

@@ -88,7 +88,7 @@ pub fn Cluster.advance(edit self, event: Event, number: Int) {
   }
 
   edit replica = @replicas.get_or_insert_by(event.member(), () => Replica.new())
-  replica.advance(event, number)
+  replica.advance(event, number, @committed.size)
   if event is :commit(_, _) {
     term = replica.commit_term()
     for offset in @committed.size..replica.commit_index {

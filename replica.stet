@@ -3,11 +3,11 @@
 import ./entry { Commit, Entry }
 import ./event { Event }
 import ./log { Log }
+import ./wins { Leadership, Wins }
 
 // A member's current term, and whom it has voted for in that term.
 pub data TermState { term: Int = 0, vote: Text? = none }
 
-pub data Leadership { term: Int, elected_at: Int }
 pub data Applied { index: Int, at: Int }
 
 pub type Replica {
@@ -22,6 +22,8 @@ pub type Replica {
   // This many entries at the start of the log are known to be the committed ones. It saves the
   // rules from reading the whole log again after each restart.
   pub readonly agreed: Size = 0,
+  pub readonly wins: Wins = Wins.new(),  // A crash doesn't erase them.
+  unchanged: Size = 0,  // This many entries at the start of the log are as at the latest win.
 } where commit_index <= log.memory.size and agreed <= log.memory.size
 
 pub fn Replica.new() -> Replica { Replica {} }
@@ -37,8 +39,9 @@ pub fn Replica.membership_evidence(self) -> List<Int> {
   if @log.latest_membership() is some((_, appended_at)) { [appended_at] } else { [] }
 }
 
-// Follows an event of this member's, which `refusal` has accepted.
-pub fn Replica.advance(edit self, event: Event, number: Int) {
+// Follows an event of this member's, which `refusal` has accepted. `committed_size` is how
+// many indexes any member has committed.
+pub fn Replica.advance(edit self, event: Event, number: Int, committed_size: Size) {
   claim @agreed <= old @agreed
   claim every i in 0..@agreed { identical(@log.memory[i], (old @log.memory)[i]) }
   claim @follows(old self, event)
@@ -52,10 +55,7 @@ pub fn Replica.advance(edit self, event: Event, number: Int) {
       if candidate is some(chosen) { @vote(term, chosen) }
       @saved = TermState { term, vote: candidate }
     }
-    :elect(_, term) => {
-      @see_term(term)
-      @leadership = Leadership { term, elected_at: number }
-    }
+    :elect(_, term) => @elect(Leadership { term, elected_at: number }, committed_size)
     :append(_, index, entry) => @append(index, entry, number)
     :truncate(_, from) => if from <= @log.memory.size { @truncate(from - 1) }
     :save(_, through) => @log.save(through)
@@ -89,6 +89,15 @@ fn Replica.vote(edit self, term: Int, candidate: Str) {
   if term == @current.term { @current.vote = candidate }
 }
 
+fn Replica.elect(edit self, leadership: Leadership, committed_size: Size) {
+  @see_term(leadership.term)
+  @leadership = leadership
+
+  // Only the first commit at an index looks back at a win, so committed indexes needn't be kept.
+  @wins.add(leadership, @log.memory, max(@unchanged, committed_size))
+  @unchanged = @log.memory.size
+}
+
 fn Replica.append(edit self, index: Int, entry: Entry, number: Int) {
   @see_term(entry.term)
 
@@ -101,6 +110,7 @@ fn Replica.append(edit self, index: Int, entry: Entry, number: Int) {
 fn Replica.truncate(edit self, size: Size) {
   @commit_index = min(@commit_index, size)
   @agreed = min(@agreed, size)
+  @unchanged = min(@unchanged, size)
   @log.truncate(size)
 }
 
@@ -110,6 +120,7 @@ fn Replica.crash(edit self, number: Int) {
   @crashed_at = number
   @current = @saved
   @agreed = min(@agreed, @log.saved)
+  @unchanged = min(@unchanged, @log.saved)
   @leadership = none
   @commit_index = 0
   @applied = none

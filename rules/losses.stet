@@ -1,8 +1,11 @@
 // The rules against losing a committed entry. Each finds the first entry that its event lost.
 
 import ../cluster { Cluster }
-import ../entry { Commit }
+import ../entry { Commit, Entry }
 import ../fault { Finding, Loss }
+import ../log { Stored }
+import ../replica { Replica }
+import ../wins { Leadership }
 
 // A member that hasn't yet heard of the commit's term may be told to truncate by an outdated
 // leader, and is right to obey, since the commit didn't rely on it. `term` is the latest that the
@@ -53,31 +56,52 @@ pub fn elected(cluster: Cluster, member: Str, term: Int) -> Finding? {
 }
 
 // The same rule, where the commit comes after the election: an outdated leader commits an entry
-// that a sitting leader of a later term doesn't have.
+// that a later term's leader lacked. Each member is found at most once.
 pub fn committed_late(cluster: Cluster, member: Str, through: Int) -> List<Finding> {
   committer = cluster.replica(member)
+  log = committer.log.memory[..min(through, committer.log.memory.size)]
   var findings = List<Finding>()
   for name, other in cluster.replicas {
-    leadership = other.leadership else continue
-    if leadership.term <= committer.commit_term() { continue }
-    for index in cluster.committed.size + 1..=min(through, committer.log.memory.size) {
-      stored = committer.log.memory[index - 1]
-      if other.log.holds(index, stored.entry.value) { continue }
-      findings.push(Finding {
-        violation: :lost_entry(
-          name,
-          index,
-          stored.entry.value,
-          :missing_from_leader(leadership.term),
-        ),
-        earlier: [stored.appended_at, leadership.elected_at],
-      })
-
-      break
-    }
+    (leadership, index) =
+      latest_failure(other, log, cluster.committed.size, committer.commit_term()) else continue
+    stored = log[index - 1]
+    findings.push(Finding {
+      violation: :lost_entry(
+        name,
+        index,
+        stored.entry.value,
+        :missing_from_leader(leadership.term),
+      ),
+      earlier: [stored.appended_at, leadership.elected_at],
+    })
   }
 
   findings
+}
+
+// The member's most recent election that fails when `log[from..]` is committed in this term, and
+// the first index where that one fails.
+fn latest_failure(replica: Replica, log: [Stored], from: Size, term: Int) -> (Leadership, Int)? {
+  var latest: (Leadership, Int)? = none
+  for index in from + 1..=log.size {
+    failed = failed_election(replica, index, log[index - 1].entry.value, term) else continue
+    if latest is some((known, _)) and known.elected_at >= failed.elected_at { continue }
+    latest = (failed, index)
+  }
+
+  latest
+}
+
+// A leader of a later term needs the entry when it's elected, and also now if it still leads. The
+// election that it leads by is its most recent.
+fn failed_election(replica: Replica, index: Int, entry: Entry, term: Int) -> Leadership? {
+  if replica.leadership is some(sitting)
+      and sitting.term > term
+      and not replica.log.holds(index, entry) {
+    return sitting
+  }
+
+  replica.wins.latest_without(index, entry, term)
 }
 
 fn is_last_copy(cluster: Cluster, member: Str, index: Int) -> Bool {

@@ -156,8 +156,9 @@ test "the auditor agrees with the model on a buggy Raft with events missing" (
 }
 
 test "the auditor agrees with the model on a Raft that obeys old leaders" {
+  // The bug does harm in about one run of forty.
   runs = List.filled_by(
-    40,
+    120,
     seed => compare(first_membership(), simulate_raft(seed, 1500, :obeys_old_leader)),
   )
   expect runs.count(kinds => kinds.first() == "missing_from_leader") >= 3
