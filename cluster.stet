@@ -20,6 +20,7 @@ pub type Cluster {
   claim every _, replica in @replicas {
     replica.commit_index <= @committed.size and replica.agrees_with(@committed)
   }
+  claim every _, replica in @replicas { replica.tracks_wins(@committed.size) }
 
 // Stands for any member that has had no events.
 const unseen: Replica = Replica.new()
@@ -64,6 +65,7 @@ pub fn Cluster.advance(edit self, event: Event, number: Int) {
 
   claim @replica(member).follows((old self).replica(member), event)
   claim @replica(member).keeps_disk((old self).replica(member), event)
+  claim @replica(member).keeps_wins((old self).replica(member), event, old @committed.size)
   claim every other: Text {
     other == member or identical(@replicas.get(other), (old @replicas).get(other))
   }
@@ -77,6 +79,7 @@ pub fn Cluster.advance(edit self, event: Event, number: Int) {
   claim identical(@committed[..old @committed.size], old @committed)
   claim every i in old @committed.size..@committed.size {
     identical(@committed[i].entry, @replica(member).log.memory[i].entry)
+      and @committed[i].term == (old self).replica(member).commit_term()
   }
 
   if event is :vote(voter, term, candidate) and not @has_voted(voter, term, candidate) {

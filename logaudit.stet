@@ -12,6 +12,7 @@ import ./refusal as refusals
 import ./replica as replicas
 import ./rules/commits
 import ./rules/elections
+import ./rules/losses
 import ./rules/matching
 import ./rules/rules
 
@@ -123,10 +124,40 @@ pub fn Auditor.record(edit self, take event: Event) fails InvalidEvent {
     }
   }
 
+  claim if succeeds and old event is :commit(member, through) {
+    every index in (old self).committed_size() + 1..=through {
+      if (old self).entry(member, index) is some(entry) {
+        @committed_in(index, entry, (old self).commit_term(member))
+      }
+    }
+  }
+
   // A commit is on a majority's disks, or it's reported.
   claim if succeeds and old event is :commit(member, through) {
     commits.is_supported(old @cluster, member, through)
       or @faults[old @faults.size..].any(fault => fault.violation is :unsupported_commit(_, _, _))
+  }
+
+  // A later term's leader that lacks an entry is reported at its election or at the entry's first
+  // commit, whichever is second.
+  claim if succeeds {
+    name = (old event).member()
+    @cluster.replica(name)
+      .keeps_wins((old @cluster).replica(name), old event, old @cluster.committed.size)
+  }
+
+  claim if succeeds
+      and old event is :elect(member, term)
+      and losses.lacks_committed(old @cluster, member, term) {
+    has_blame(@faults[old @faults.size..], member)
+  }
+
+  claim if succeeds and old event is :commit(member, through) {
+    every name: Text {
+      if losses.was_lacking(old @cluster, name, member, through) {
+        has_blame(@faults[old @faults.size..], name)
+      }
+    }
   }
 
   // A vote is at fault only after a vote for someone else.
@@ -193,6 +224,23 @@ pub spec fn Auditor.entry(self, member: Str, index: Int) -> Entry? {
   if 1 <= index <= log.size { log[index - 1].entry.value } else { none }
 }
 
+pub spec fn Auditor.committed_size(self) -> Int { @cluster.committed.size }
+
+// The term that a commit by this member would belong to.
+pub spec fn Auditor.commit_term(self, member: Str) -> Int { @cluster.replica(member).commit_term() }
+
+// The member has won a later term than `term` without this entry.
+pub spec fn Auditor.won_without(self, member: Str, index: Int, entry: Entry, term: Int) -> Bool {
+  @cluster.replica(member).wins.lacked(index, entry, term)
+}
+
+// This entry was the first committed at its index, in this term.
+pub spec fn Auditor.committed_in(self, index: Int, entry: Entry, term: Int) -> Bool {
+  1 <= index <= @cluster.committed.size
+    and @cluster.committed[index - 1].entry.value == entry
+    and @cluster.committed[index - 1].term == term
+}
+
 // The entry is the first that was committed at its index, or else a conflict is reported there.
 pub spec fn Auditor.accounts_for(self, index: Int, entry: Entry) -> Bool {
   1 <= index <= @cluster.committed.size
@@ -203,4 +251,9 @@ pub spec fn has_conflict(faults: [Fault], index: Int) -> Bool {
   any fault in faults {
     fault.violation is :conflicting_commit(at, _, _) and at == index
   }
+}
+
+// One of the faults is an entry that is missing from this leader.
+pub spec fn has_blame(faults: [Fault], leader: Str) -> Bool {
+  any fault in faults { losses.blames_leader(fault.violation, leader) }
 }

@@ -1,8 +1,9 @@
 // Laws about several calls. This file is only here for its proofs, and users can't import it.
 
-import ./logaudit { Auditor, Event, has_conflict }
+import ./logaudit { Auditor, Entry, Event, has_blame, has_conflict }
 
 pub data Commit { member: Text, through: Int }
+pub data Election { member: Text, term: Int }
 
 // Two different entries that are committed at one index are reported, whatever came before the
 // first commit or between the two.
@@ -28,4 +29,70 @@ pub fn conflicts_are_reported(
   spec other = auditor.entry(second.member, index)
   auditor.record(:commit(second.member, second.through))
   proof_only(one is none or other is none or one == other or has_conflict(auditor.faults, index))
+}
+
+// If a leader is elected without an entry, and an earlier term is then the first to commit it, that
+// commit reports the leader, whatever came between the two.
+pub fn late_commits_are_reported(
+  edit auditor: Auditor,
+  election: Election,
+  between: [Event],
+  commit: Commit,
+  index: Int,
+) -> ProofOnly<Bool> {
+  require 1 <= index <= commit.through
+
+  claim if succeeds { result }
+
+  spec held = auditor.entry(election.member, index)
+  auditor.record(:elect(election.member, election.term))
+  for event in between {
+    invariant index <= auditor.committed_size() or every entry: Entry, term: Int {
+      if held != entry and term < election.term {
+        auditor.won_without(election.member, index, entry, term)
+      }
+    }
+
+    auditor.record(event) catch _ { continue }
+  }
+
+  spec committed = auditor.entry(commit.member, index)
+  spec is_lost = index > auditor.committed_size()
+    and auditor.commit_term(commit.member) < election.term
+    and committed is not none
+    and held != committed
+  known = auditor.faults.size
+  auditor.record(:commit(commit.member, commit.through))
+  proof_only(not is_lost or has_blame(auditor.faults[known..], election.member))
+}
+
+// The same in the other order, where it's the election that reports the leader.
+pub fn late_elections_are_reported(
+  edit auditor: Auditor,
+  commit: Commit,
+  between: [Event],
+  election: Election,
+  index: Int,
+) -> ProofOnly<Bool> {
+  require 1 <= index <= commit.through
+
+  claim if succeeds { result }
+
+  spec committed = auditor.entry(commit.member, index)
+  spec term = auditor.commit_term(commit.member)
+  spec is_first = index > auditor.committed_size()
+  auditor.record(:commit(commit.member, commit.through))
+  for event in between {
+    invariant if is_first and committed is some(entry) { auditor.committed_in(index, entry, term) }
+
+    auditor.record(event) catch _ { continue }
+  }
+
+  spec is_lost = is_first
+    and term < election.term
+    and committed is not none
+    and auditor.entry(election.member, index) != committed
+  known = auditor.faults.size
+  auditor.record(:elect(election.member, election.term))
+  proof_only(not is_lost or has_blame(auditor.faults[known..], election.member))
 }

@@ -46,6 +46,9 @@ pub fn Replica.advance(edit self, event: Event, number: Int, committed_size: Siz
   claim every i in 0..@agreed { identical(@log.memory[i], (old @log.memory)[i]) }
   claim @follows(old self, event)
   claim @keeps_disk(old self, event)
+  claim if (old self).tracks_wins(committed_size) {
+    @tracks_wins(committed_size) and @keeps_wins(old self, event, committed_size)
+  }
 
   match event {
     :see_term(_, term) => @see_term(term)
@@ -130,6 +133,19 @@ fn Replica.crash(edit self, number: Int) {
 pub spec fn Replica.agrees_with(self, committed: [Commit]) -> Bool {
   @agreed <= committed.size
     and every i in 0..@agreed { @log.memory[i].entry.value == committed[i].entry.value }
+}
+
+pub spec fn Replica.tracks_wins(self, committed_size: Size) -> Bool {
+  @wins.tracks(@log.memory, @unchanged, committed_size)
+}
+
+// An election notes each uncommitted entry that its winner lacks, and no event erases that.
+pub spec fn Replica.keeps_wins(self, before: Replica, event: Event, committed_size: Size) -> Bool {
+  if event is :elect(_, term) {
+    @wins.remembers(before.wins) and @wins.knows_of(term, before.log.memory, committed_size)
+  } else {
+    identical(@wins, before.wins)
+  }
 }
 
 // Only a commit raises the commit index, and the entries up to it stay as they were.

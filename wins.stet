@@ -15,13 +15,18 @@ data Win {
 }
 
 // What the log held at one offset, from the win with this number until the next version's.
-data Version { since: Size, entry: Frozen<Entry>? }
+data Version { since: Size, entry: Frozen<Entry>? } where since >= 1
+
+type Versions { by_offset: Map<Int, List<Version>> = Map() }
 
 // Wins are numbered from 1, in the order that they happened, which needn't be that of their terms.
-pub type Wins {
-  all: List<Win> = [],
-  versions: Map<Int, List<Version>> = Map(),  // By offset in the log.
-}
+pub type Wins { all: List<Win> = [], versions: Versions = Versions {} }
+  claim every i, win in @all {
+    win.higher <= i and every j in win.higher..i { @all[j].leadership.term <= win.leadership.term }
+  }
+  claim every offset: Int, number: Size {
+    number <= @all.size or identical(@versions.at(offset, number), @versions.at(offset, @all.size))
+  }
 
 const absent: Version = Version { since: 1, entry: none }
 
@@ -30,22 +35,43 @@ pub fn Wins.new() -> Wins { Wins {} }
 // The entries before the offset `from` aren't read. Each has to be the same as at the last win, or
 // else never be asked about again.
 pub fn Wins.add(edit self, leadership: Leadership, log: [Stored], from: Size) {
-  count = @all.size
-  for offset in from..max(log.size, @all.last()?.log_size else 0) {
-    entry = log.get(offset)?.entry
-    if @version(offset, count).entry == entry { continue }
-    @versions.get_or_insert(offset, []).push(Version { since: count + 1, entry })
+  claim @remembers(old self)
+  claim every floor: Size, unchanged: Size {
+    if from == max(unchanged, floor) and (old self).tracks(log, unchanged, floor) {
+      @tracks(log, log.size, floor) and @knows_of(leadership.term, log, floor)
+    }
   }
 
+  count = @all.size
   higher = @latest_above(leadership.term, count)
+  for offset in from..max(log.size, @all.last()?.log_size else 0) {
+    invariant every at: Int, number: Size {
+      if from <= at < offset and number > count {
+        identical(@versions.at(at, number), @versions.at(at, count + 1))
+          and @versions.at(at, number).entry == log.get(at)?.entry
+      } else {
+        identical(@versions.at(at, number), (old @versions).at(at, number))
+      }
+    }
+
+    entry = log.get(offset)?.entry
+    if @versions.at(offset, count).entry == entry { continue }
+    @versions.add(offset, Version { since: count + 1, entry })
+  }
+
   @all.push(Win { leadership, log_size: log.size, higher })
 }
 
 // The most recent win of a later term than `term`, at which the log lacked this entry.
 pub fn Wins.latest_without(self, index: Int, entry: Entry, term: Int) -> Leadership? {
+  claim if @lacked(index, entry, term) { result is not none }
+
   var number = @latest_above(term, @all.size)
   while number > 0 {
-    version = @version(index - 1, number)
+    invariant number <= @all.size
+    invariant every later in number + 1..=@all.size { not @is_without(later, index, entry, term) }
+
+    version = @versions.at(index - 1, number)
     if version.entry?.value != entry { return @all[number - 1].leadership }
     number = @latest_above(term, version.since - 1)
   }
@@ -55,12 +81,69 @@ pub fn Wins.latest_without(self, index: Int, entry: Entry, term: Int) -> Leaders
 
 // The number of the latest of the first `count` wins whose term is above `term`, or else 0.
 fn Wins.latest_above(self, term: Int, count: Size) -> Size {
+  require count <= @all.size
+
+  claim result <= count and every i in result..count { @all[i].leadership.term <= term }
+
   var number = count
   while number > 0 and @all[number - 1].leadership.term <= term { number = @all[number - 1].higher }
   number
 }
 
-fn Wins.version(self, offset: Int, number: Size) -> read Version {
-  versions = @versions.get(offset) else return absent
+// The version in force at the win with this number.
+fn Versions.at(self, offset: Int, number: Size) -> read Version {
+  versions = @by_offset.get(offset) else return absent
   versions.last_where(version => version.since <= number) else absent
+}
+
+fn Versions.add(edit self, offset: Int, take version: Version) {
+  claim every at: Int, number: Size {
+    identical(
+      @at(at, number),
+      if at == offset and number >= (old version).since {
+        old version
+      } else {
+        (old self).at(at, number)
+      },
+    )
+  }
+
+  @by_offset.get_or_insert(offset, []).push(version)
+}
+
+// At some win of a later term than `term`, the log lacked this entry.
+pub spec fn Wins.lacked(self, index: Int, entry: Entry, term: Int) -> Bool {
+  index >= 1 and any number in 1..=@all.size { @is_without(number, index, entry, term) }
+}
+
+pub spec fn Wins.remembers(self, before: Wins) -> Bool {
+  every index: Int, entry: Entry, term: Int {
+    if before.lacked(index, entry, term) { @lacked(index, entry, term) }
+  }
+}
+
+// Whatever this log lacks past the index `floor` is known to be missing at a win of this term.
+pub spec fn Wins.knows_of(self, won: Int, log: [Stored], floor: Size) -> Bool {
+  every index: Int, entry: Entry, term: Int {
+    if index > floor and term < won and (index > log.size or log[index - 1].entry.value != entry) {
+      @lacked(index, entry, term)
+    }
+  }
+}
+
+// From the offset `floor` on, the latest win has the first `unchanged` entries of this log, and
+// nothing past its own end.
+pub spec fn Wins.tracks(self, log: [Stored], unchanged: Size, floor: Size) -> Bool {
+  unchanged <= log.size
+    and (every offset in floor..unchanged {
+      @versions.at(offset, @all.size).entry == log[offset].entry
+    })
+    and every offset: Int {
+      offset < max(floor, @all.last()?.log_size else 0)
+        or @versions.at(offset, @all.size).entry is none
+    }
+}
+
+spec fn Wins.is_without(self, number: Size, index: Int, entry: Entry, term: Int) -> Bool {
+  @all[number - 1].leadership.term > term and @versions.at(index - 1, number).entry?.value != entry
 }

@@ -2,7 +2,7 @@
 
 import ../cluster { Cluster }
 import ../entry { Commit, Entry }
-import ../fault { Finding, Loss }
+import ../fault { Finding, Loss, Violation }
 import ../log { Stored }
 import ../replica { Replica }
 import ../wins { Leadership }
@@ -44,6 +44,10 @@ pub fn crashed(cluster: Cluster, member: Str) -> Finding? {
 // A leader needs every entry that was committed in an earlier term. One that is elected by late
 // votes can't be blamed for what later terms have committed since.
 pub fn elected(cluster: Cluster, member: Str, term: Int) -> Finding? {
+  claim if lacks_committed(cluster, member, term) {
+    result is some(found) and blames_leader(found.violation, member)
+  }
+
   replica = cluster.replica(member)
   for index in replica.agreed + 1..=cluster.committed.size {
     commit = cluster.committed[index - 1]
@@ -58,6 +62,12 @@ pub fn elected(cluster: Cluster, member: Str, term: Int) -> Finding? {
 // The same rule, where the commit comes after the election: an outdated leader commits an entry
 // that a later term's leader lacked. Each member is found at most once.
 pub fn committed_late(cluster: Cluster, member: Str, through: Int) -> List<Finding> {
+  claim every name: Text {
+    if was_lacking(cluster, name, member, through) {
+      result.any(found => blames_leader(found.violation, name))
+    }
+  }
+
   committer = cluster.replica(member)
   log = committer.log.memory[..min(through, committer.log.memory.size)]
   var findings = List<Finding>()
@@ -82,6 +92,10 @@ pub fn committed_late(cluster: Cluster, member: Str, through: Int) -> List<Findi
 // The member's most recent election that fails when `log[from..]` is committed in this term, and
 // the first index where that one fails.
 fn latest_failure(replica: Replica, log: [Stored], from: Size, term: Int) -> (Leadership, Int)? {
+  claim result is not none or every index in from + 1..=log.size {
+    not replica.wins.lacked(index, log[index - 1].entry.value, term)
+  }
+
   var latest: (Leadership, Int)? = none
   for index in from + 1..=log.size {
     failed = failed_election(replica, index, log[index - 1].entry.value, term) else continue
@@ -114,4 +128,24 @@ fn lost(member: Str, index: Int, commit: Commit, loss: Loss, also: [Int]) -> Fin
     violation: :lost_entry(member, index, commit.entry.value, loss),
     earlier: [commit.appended_at, commit.at] + also,
   }
+}
+
+// The member's log lacks an entry that was committed before this term.
+pub spec fn lacks_committed(cluster: Cluster, member: Str, term: Int) -> Bool {
+  any offset, commit in cluster.committed {
+    commit.term < term and not cluster.replica(member).log.holds(offset + 1, commit.entry.value)
+  }
+}
+
+// The leader won a later term without an entry that this commit is the first to cover.
+pub spec fn was_lacking(cluster: Cluster, leader: Str, member: Str, through: Int) -> Bool {
+  committer = cluster.replica(member)
+  any offset in cluster.committed.size..min(through, committer.log.memory.size) {
+    cluster.replica(leader).wins
+      .lacked(offset + 1, committer.log.memory[offset].entry.value, committer.commit_term())
+  }
+}
+
+pub spec fn blames_leader(violation: Violation, leader: Str) -> Bool {
+  violation is :lost_entry(member, _, _, :missing_from_leader(_)) and member == leader
 }

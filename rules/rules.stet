@@ -17,6 +17,18 @@ pub fn judge(cluster: Cluster, event: Event) -> List<Finding> {
         or result.any(finding => finding.violation is :unsupported_commit(_, _, _)))
   }
 
+  claim if event is :commit(member, through) {
+    every name: Text {
+      if losses.was_lacking(cluster, name, member, through) {
+        result.any(finding => losses.blames_leader(finding.violation, name))
+      }
+    }
+  }
+
+  claim if event is :elect(member, term) and losses.lacks_committed(cluster, member, term) {
+    result.any(finding => losses.blames_leader(finding.violation, member))
+  }
+
   claim if event is :vote(member, term, candidate) {
     if elections.is_second_vote(cluster, member, term, candidate) {
       result.size == 1 and elections.is_double_vote(result[0].violation, member, term)
