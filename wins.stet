@@ -69,6 +69,8 @@ pub fn Wins.latest_without(self, index: Int, entry: Entry, term: Int) -> Leaders
   var number = @latest_above(term, @all.size)
   while number > 0 {
     invariant number <= @all.size
+
+    // A win that was passed over either isn't of a later term, or shares a version with the entry.
     invariant every later in number + 1..=@all.size { not @is_without(later, index, entry, term) }
 
     version = @versions.at(index - 1, number)
@@ -116,6 +118,7 @@ pub spec fn Wins.lacked(self, index: Int, entry: Entry, term: Int) -> Bool {
   index >= 1 and any number in 1..=@all.size { @is_without(number, index, entry, term) }
 }
 
+// Nothing that was known to be lacking has been forgotten.
 pub spec fn Wins.remembers(self, before: Wins) -> Bool {
   every index: Int, entry: Entry, term: Int {
     if before.lacked(index, entry, term) { @lacked(index, entry, term) }
