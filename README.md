@@ -83,7 +83,7 @@ Being outdated is no fault: an old leader may go on appending, and may commit wh
 These are proved for every trace, of each call that returns:
 - Two different entries committed at one index are reported, whatever else has gone wrong. No fault is ever withdrawn.
 - Unless a commit is reported as unsupported, each entry that it's the first to commit is on the disks of a majority of the latest membership in the committer's log, and of both groups if that is joint.
-- If an entry is the first committed at its index, and the leader of a later term lacked it when elected, that leader is reported for a lost entry at the election or the commit, whichever is second.
+- If an entry is the first committed at its index, and the leader of a later term lacked it when elected, that leader is reported for a lost entry at the election or the commit, whichever is second. Working out the commit's term is only tested.
 - Only a member's own `save` changes its log on disk, and a crash leaves exactly that log.
 - Two votes by a member for different candidates in one term are reported, and no other vote is a fault.
 - Truncating uncommitted entries is never a fault. Overwriting them can only be a log mismatch, where another member has the new entry's index and term.
@@ -91,4 +91,4 @@ These are proved for every trace, of each call that returns:
 
 The rest is only tested: the other faults (including the other ways to lose an entry), which election and index a lost entry names, the evidence, and that a correct run gets no complaint. The tests compare the package with a plain model on arbitrary events, and audit a simulated Raft with lost messages, crashes and membership changes, both correct and with nine planted bugs. No trace of a real system has been tried. Internal indexes are checked at run time.
 
-The auditor keeps the whole trace in memory. Two million events from five members took about a second and 470 MB (test/long_trace.stet). Committing 200,000 entries after 20,000 later elections took about the same (test/late_commits.stet).
+The auditor keeps the whole trace in memory. Two million events from five members took about a second and 470 MB (test/long_trace.stet). Committing 200,000 entries after 20,000 later elections took about the same time and memory (test/late_commits.stet).
