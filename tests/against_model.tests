@@ -1,4 +1,4 @@
-import logaudit { Auditor, Entry, Event, Fault, Membership, Violation }
+import logaudit { Auditor, Entry, Event, Fault, InvalidEvent, Membership, Violation }
 import random
 import ./model { Model, Verdict, missing_from }
 import ./raft { Bug, first_membership, simulate_raft }
@@ -34,26 +34,34 @@ fn check_evidence(fault: Fault, trace: [Event], members: Int) {
   expect fault.evidence.all(cited => cited.event == trace[cited.number - 1])
 }
 
+fn refusal(edit auditor: Auditor, event: Event) -> InvalidEvent? {
+  auditor.record(event) catch invalid { return invalid }
+  none
+}
+
 // Runs the events through both, and returns the kinds of fault that they found.
 fn compare(initial: Membership, events: [Event]) -> List<Text> {
   var auditor = Auditor.new(initial), model = Model { initial }, kinds = List<Text>()
   for event in events {
     name: Text = event.member()
     known = auditor.faults.size
-    expected = model.step(name, event) else {
-      expect auditor.record(event) fails _
+    if model.problem(name, event) is some(problem) {
+      expect refusal(edit auditor, event) == InvalidEvent { number: model.past.size + 1, problem }
+      expect auditor.faults.size == known and auditor.member(name) == model.state(name)
       continue
     }
 
+    expected = model.step(name, event)
     auditor.record(event)
     expect auditor.faults[known..].map(fault => verdict(fault)) == expected
     for fault in auditor.faults[known..] { check_evidence(fault, model.past, model.members.size) }
     kinds += expected.map(((kind, _)) => copy kind.cut(' ').0)
+    expect auditor.member(name) == model.state(name)
+  }
 
-    state = auditor.member(name)
-    plain = model.members[name]
-    expect state.log == plain.entries() and state.saved_log == plain.disk
-    expect state.current.term == plain.term and state.leads == plain.leads
+  expect model.members.all((name, _) => auditor.member(name) == model.state(name))
+  for index in 0..=model.committed.size + 1 {
+    expect auditor.committed(index) == model.committed_at(index)
   }
 
   // Whatever the rules say, no committed entry vanishes from every log without a word.
@@ -78,16 +86,16 @@ fn compare(initial: Membership, events: [Event]) -> List<Text> {
   kinds
 }
 
-// Few names, terms and indexes, so that events often meet.
+// Few names, terms and indexes, so that events often meet. Now and then a number is too low.
 fn any_event(edit rng: random.Rng) -> Event {
   names: List<Text> = ["a", "b", "c", "d"]
   member = names[rng.below(4)]
-  term = rng.below(4)
-  index = 1 + rng.below(1 + rng.below(4))
+  term = if rng.chance(0.01) { -1 } else { rng.below(4) }
+  index = if rng.chance(0.02) { 0 } else { 1 + rng.below(1 + rng.below(4)) }
   match rng.below(24) {
     0 => :see_term(member, term)
     1..=3 => :vote(member, term, names[rng.below(2)])
-    4 => :save_vote(member, term, none)
+    4 => :save_vote(member, term, if rng.chance(0.5) { none } else { names[rng.below(2)] })
     5..=6 => :elect(member, term)
     7..=12 => :append(member, index, Entry.command(term, if rng.chance(0.9) { "x" } else { "y" }))
     13 => {

@@ -1,7 +1,7 @@
 // A slow, plain auditor, written from the rules in README.md. It keeps whole lists, reads them from
 // the start each time, and calls nothing of the package's.
 
-import logaudit { Entry, Event, Membership }
+import logaudit { Entry, Event, MemberState, Membership, Problem, TermState }
 
 // A fault's kind, and the term or index that it's about.
 pub type Verdict = (Text, Int)
@@ -17,7 +17,8 @@ pub data Election { name: Text, term: Int, at: Int, winner: Member }
 pub data Member {
   is_up: Bool = true,
   term: Int = 0,
-  saved_term: Int = 0,
+  vote: Text? = none,
+  saved: TermState = TermState {},
   leads: Int? = none,
   log: List<(Entry, Bool)> = [],  // Each entry, and whether it has been saved.
   disk: List<Entry> = [],
@@ -39,14 +40,34 @@ fn Member.at(self, index: Int) -> Entry? { (try @log.get(index - 1)).0 }
 
 fn Member.latest_term(self) -> Int { max(@term, @at(@log.size)?.term else 0) }
 
-fn Model.committed_at(self, index: Int) -> Entry? { (try @committed.get(index - 1)).0 }
+pub fn Model.committed_at(self, index: Int) -> Entry? { (try @committed.get(index - 1)).0 }
 
-fn Model.has_quorum(self, me: Member, agrees: fn(Text) -> Bool) -> Bool {
+fn Model.membership(self, me: Member) -> Membership {
   var membership = @initial
   for entry in me.entries() {
     if entry.content is :membership(later) { membership = later }
   }
 
+  membership
+}
+
+pub fn Model.state(self, name: Str) -> MemberState {
+  me = @members.get(name) else Member {}
+  MemberState {
+    is_up: me.is_up,
+    current: TermState { term: me.term, vote: me.vote },
+    saved: me.saved,
+    log: me.entries(),
+    saved_log: me.disk,
+    membership: @membership(me),
+    leads: me.leads,
+    commit_index: me.commit,
+    applied_index: me.applied,
+  }
+}
+
+fn Model.has_quorum(self, me: Member, agrees: fn(Text) -> Bool) -> Bool {
+  membership = @membership(me)
   [membership.voters, membership.outgoing].all(
     group => group.is_empty() or group.count(agrees) > group.count(name => not agrees(name))
   ) and not membership.voters.is_empty()
@@ -64,26 +85,43 @@ fn Model.nobody_else_has(self, name: Str, index: Int) -> Bool {
   @members.all((other, state) => other == name or state.at(index) != @committed_at(index))
 }
 
-// Returns the faults of an event, or none if it's invalid. Its terms and indexes are in range.
-pub fn Model.step(edit self, name: Text, event: Event) -> List<Verdict>? {
-  var me = @members.get(name) else Member {}
-  if not me.is_up and event is not (:crash(_) | :restart(_)) { return none }
-  if event is :append(_, index, _) and index > me.log.size + 1 { return none }
-  if event is :save(_, through) and through > me.log.size { return none }
-
-  term = match event {
-    :see_term(_, seen) | :vote(_, seen, _) | :save_vote(_, seen, _) | :elect(_, seen) => seen
+fn term_of(event: Event) -> Int {
+  match event {
+    :see_term(_, term) | :vote(_, term, _) | :save_vote(_, term, _) | :elect(_, term) => term
     :append(_, _, entry) => entry.term
     else => 0
   }
+}
 
-  if term > me.term { me = Member { ..me, term, leads: none } }
+// Says why an event can't have happened, if it can't.
+pub fn Model.problem(self, name: Str, event: Event) -> Problem? {
+  me = @members.get(name) else Member {}
+  if not me.is_up and event is not (:crash(_) | :restart(_)) { return :member_is_down }
+  if term_of(event) < 0 { return :negative_term }
+  match event {
+    :append(_, index, _) | :truncate(_, index) | :apply(_, index) if index <= 0 => :index_too_low
+    :save(_, through) | :commit(_, through) if through < 0 => :index_too_low
+    :append(_, index, _) if index > me.log.size + 1 => :append_leaves_gap(me.log.size)
+    :save(_, through) if through > me.log.size => :save_past_end(me.log.size)
+    else => none
+  }
+}
+
+// Returns the faults of an event that has no problem.
+pub fn Model.step(edit self, name: Text, event: Event) -> List<Verdict> {
+  var me = @members.get(name) else Member {}
+  term = term_of(event)
+  if term > me.term { me = Member { ..me, term, vote: none, leads: none } }
 
   var verdicts = List<Verdict>()
   match event {
     :see_term(_, _) => {}
-    :save_vote(_, _, _) => me.saved_term = term
-    :vote(_, _, _) => {
+    :save_vote(_, _, vote) => {
+      me.saved = TermState { term, vote }
+      if term == me.term and vote is not none { me.vote = vote }
+    }
+    :vote(_, _, candidate) => {
+      if term == me.term { me.vote = candidate }
       voted =
         @past.any(old_event => old_event is :vote(who, when, _) and who == name and when == term)
       if voted and not @past.has(event) { verdicts.push(("double_vote", term)) }
@@ -117,8 +155,9 @@ pub fn Model.step(edit self, name: Text, event: Event) -> List<Verdict>? {
       before = copy me
       me = Member {
         is_up: event is :restart(_),
-        term: me.saved_term,
-        saved_term: me.saved_term,
+        term: me.saved.term,
+        vote: me.saved.vote,
+        saved: me.saved,
         log: me.disk.map(entry => (entry, true)),
         disk: me.disk,
       }

@@ -25,6 +25,19 @@ test "a crash leaves the saved term, vote and entries, and nothing else" {
   expect after.commit_index == 0 and after.applied_index == 0
 }
 
+test "a vote in an old term leaves the current vote alone" {
+  late = each(Event.vote("a", 1, "c"), :save_vote("a", 1, "c"))
+  expect run([:vote("a", 2, "b"), late]).member("a").current == TermState { term: 2, vote: "b" }
+  expect run([:see_term("a", 2), late]).member("a").current == TermState { term: 2 }
+}
+
+test "a vote that is saved is the current one, until a later term" {
+  var auditor = run([:save_vote("a", 1, "b")])
+  expect auditor.member("a").current == TermState { term: 1, vote: "b" }
+  auditor.record(:see_term("a", 2))
+  expect auditor.member("a").current == TermState { term: 2 }
+}
+
 test "a restart of a running member is a crash too" {
   state = run([:append("a", 1, x()), :restart("a")]).member("a")
   expect state.is_up and state.log.is_empty()
