@@ -1,27 +1,24 @@
 import logaudit { Auditor, Entry, Event, Fault, InvalidEvent, Membership, Violation }
 import random
-import ./model { Model, Verdict, missing_from }
+import ./model { Model }
 import ./raft { Bug, first_membership, simulate_raft }
 
-fn verdict(fault: Fault) -> Verdict {
-  match fault.violation {
-    :double_vote(_, term, _, _) => ("double_vote", term)
-    :unsupported_election(_, term, _, _) => ("unsupported_election", term)
-    :two_leaders(term, _, _) => ("two_leaders", term)
-    :log_mismatch(_, _, index, _) => ("log_mismatch", index)
-    :conflicting_commit(index, _, _) => ("conflicting_commit", index)
-    :unsupported_commit(_, index, :not_leader) => ("not_leader", index)
-    :unsupported_commit(_, index, :no_majority(_, _, _)) => ("no_majority", index)
-    :unsupported_commit(_, index, :earlier_term(_, _)) => ("earlier_term", index)
-    :unsupported_commit(_, index, :not_in_log) => ("not_in_log", index)
-    :lost_entry(_, index, _, :truncated) => ("truncated", index)
-    :lost_entry(_, index, _, :last_copy_crashed) => ("last_copy_crashed", index)
-    :lost_entry(member, index, _, :missing_from_leader(term)) => {
-      election = fault.evidence.first_where(cited => cited.event == :elect(member, term))
-      (missing_from(member, term, election?.number else panic("the election is cited")), index)
-    }
-    :unsupported_apply(_, index, _, _) => ("unsupported_apply", index)
-    :apply_out_of_order(_, index, _) => ("apply_out_of_order", index)
+fn kind(violation: Violation) -> Text {
+  match violation {
+    :double_vote(_, _, _, _) => "double_vote"
+    :unsupported_election(_, _, _, _) => "unsupported_election"
+    :two_leaders(_, _, _) => "two_leaders"
+    :log_mismatch(_, _, _, _) => "log_mismatch"
+    :conflicting_commit(_, _, _) => "conflicting_commit"
+    :unsupported_commit(_, _, :not_leader) => "not_leader"
+    :unsupported_commit(_, _, :no_majority(_, _, _)) => "no_majority"
+    :unsupported_commit(_, _, :earlier_term(_, _)) => "earlier_term"
+    :unsupported_commit(_, _, :not_in_log) => "not_in_log"
+    :lost_entry(_, _, _, :truncated) => "truncated"
+    :lost_entry(_, _, _, :last_copy_crashed) => "last_copy_crashed"
+    :lost_entry(_, _, _, :missing_from_leader(_)) => "missing_from_leader"
+    :unsupported_apply(_, _, _, _) => "unsupported_apply"
+    :apply_out_of_order(_, _, _) => "apply_out_of_order"
   }
 }
 
@@ -53,9 +50,15 @@ fn compare(initial: Membership, events: [Event]) -> List<Text> {
 
     expected = model.step(name, event)
     auditor.record(event)
-    expect auditor.faults[known..].map(fault => verdict(fault)) == expected
-    for fault in auditor.faults[known..] { check_evidence(fault, model.past, model.members.size) }
-    kinds += expected.map(((kind, _)) => copy kind.cut(' ').0)
+    faults = auditor.faults[known..]
+    expect faults.map(fault => fault.violation) == expected.map(((violation, _)) => violation)
+    for position, (violation, earlier) in expected {
+      cited = faults[position].evidence.map(cited => cited.number)
+      expect Set.of(cited) == Set.of(earlier + [model.past.size])
+      check_evidence(faults[position], model.past, model.members.size)
+      kinds.push(kind(violation))
+    }
+
     expect auditor.member(name) == model.state(name)
   }
 
@@ -66,15 +69,15 @@ fn compare(initial: Membership, events: [Event]) -> List<Text> {
 
   // Whatever the rules say, no committed entry vanishes from every log without a word.
   if not auditor.faults.any(fault => fault.violation is :lost_entry(_, _, _, _)) {
-    for offset, (entry, _) in model.committed {
-      expect model.members.any((_, member) => member.entries().get(offset) == entry)
+    for offset, commit in model.committed {
+      expect model.members.any((_, member) => member.at(offset + 1) == commit.entry)
     }
   }
 
   // Nor does a later leader get away with having lacked one, whichever came first.
   for election in model.elections {
-    for offset, (entry, term) in model.committed {
-      if term >= election.term or election.winner.entries().get(offset) == entry { continue }
+    for offset, commit in model.committed {
+      if commit.term >= election.term or election.winner.at(offset + 1) == commit.entry { continue }
       expect auditor.faults.any(
         fault => fault.at >= election.at
           and fault.violation is :lost_entry(member, _, _, :missing_from_leader(_))

@@ -45,6 +45,16 @@ test "a commit is counted under the leader's latest membership" {
   expect found(events + store(["e"], 1, change) + [:commit("a", 1)]).is_empty()
 }
 
+test "a commit without a majority cites the membership in force, and no other" {
+  four = Membership.of(["a", "b", "c", "d"])
+  events = win("a", 1, "b")
+    + store(["a", "b", "c"], 1, Entry.membership(1, abc()))
+    + store(["a", "b", "c"], 2, Entry.membership(1, four))
+    + store(["a", "b"], 3, x())
+  expect found(events + [:commit("a", 3)])
+    == [(:unsupported_commit("a", 3, :no_majority(["a", "b"], [], four)), [3, 10, 16, 20])]
+}
+
 test "a leader that has removed itself doesn't count" {
   rest = Membership.of(["b", "c"])
   expect found(

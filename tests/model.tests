@@ -1,18 +1,19 @@
-// A slow, plain auditor, written from the rules in README.md. It keeps whole lists, reads them from
-// the start each time, and calls nothing of the package's.
+// A slow, plain auditor, written from the rules in README.md and NOTES.md. It keeps whole lists,
+// reads them from the start each time, and calls nothing of the package's.
 
-import logaudit { Entry, Event, MemberState, Membership, Problem, TermState }
+import logaudit { Entry, Event, Loss, MemberState, Membership, Problem, TermState, Violation }
 
-// A fault's kind, and the term or index that it's about.
-pub type Verdict = (Text, Int)
+// A fault's violation, and the numbers of the earlier events that show it, in any order.
+pub type Verdict = (Violation, List<Int>)
 
-// The kind for a leader that lacks an entry, which also says what election is to blame.
-pub fn missing_from(leader: Str, term: Int, elected_at: Int) -> Text {
-  "missing_from_leader {leader}, elected in term {term} at event {elected_at}"
-}
+// A member's copy of an entry, and the number of its append.
+pub data Held { entry: Entry, at: Int, is_saved: Bool = false }
 
 // An election, and a copy of its winner as it then was.
 pub data Election { name: Text, term: Int, at: Int, winner: Member }
+
+// The first commit at an index, and the numbers of the committer's append and of the commit.
+pub data Commit { entry: Entry, term: Int, events: List<Int> }
 
 pub data Member {
   is_up: Bool = true,
@@ -20,10 +21,11 @@ pub data Member {
   vote: Text? = none,
   saved: TermState = TermState {},
   leads: Int? = none,
-  log: List<(Entry, Bool)> = [],  // Each entry, and whether it has been saved.
-  disk: List<Entry> = [],
+  log: List<Held> = [],
+  disk: List<Held> = [],
   commit: Int = 0,
   applied: Int = 0,
+  crashed_at: Int = 0,
 }
 
 pub data Model {
@@ -31,21 +33,37 @@ pub data Model {
   members: Map<Text, Member> = Map(),
   past: List<Event> = [],
   elections: List<Election> = [],
-  committed: List<(Entry, Int)> = [],  // Each entry, and the term that first committed it.
+  committed: List<Commit> = [],
 }
 
-pub fn Member.entries(self) -> List<Entry> { @log.map(((entry, _)) => entry) }
+fn entries_of(log: [Held]) -> List<Entry> { log.map(held => held.entry) }
 
-fn Member.at(self, index: Int) -> Entry? { (try @log.get(index - 1)).0 }
+pub fn Member.at(self, index: Int) -> Entry? { @log.get(index - 1)?.entry }
+
+fn Member.has_saved(self, index: Int, entry: Entry) -> Bool {
+  @at(index) == entry and @log[index - 1].is_saved
+}
 
 fn Member.latest_term(self) -> Int { max(@term, @at(@log.size)?.term else 0) }
 
-pub fn Model.committed_at(self, index: Int) -> Entry? { (try @committed.get(index - 1)).0 }
+// The append of the membership in force, unless that is the initial one.
+pub fn Member.membership_events(self) -> List<Int> {
+  if @log.last_where(held => held.entry.content is :membership(_)) is some(held) {
+    [held.at]
+  } else {
+    []
+  }
+}
+
+pub fn Model.committed_at(self, index: Int) -> Entry? { @committed.get(index - 1)?.entry }
+
+// The number of the event that is being judged.
+fn Model.now(self) -> Int { @past.size + 1 }
 
 fn Model.membership(self, me: Member) -> Membership {
   var membership = @initial
-  for entry in me.entries() {
-    if entry.content is :membership(later) { membership = later }
+  for held in me.log {
+    if held.entry.content is :membership(later) { membership = later }
   }
 
   membership
@@ -57,8 +75,8 @@ pub fn Model.state(self, name: Str) -> MemberState {
     is_up: me.is_up,
     current: TermState { term: me.term, vote: me.vote },
     saved: me.saved,
-    log: me.entries(),
-    saved_log: me.disk,
+    log: entries_of(me.log),
+    saved_log: entries_of(me.disk),
     membership: @membership(me),
     leads: me.leads,
     commit_index: me.commit,
@@ -74,11 +92,8 @@ fn Model.has_quorum(self, me: Member, agrees: fn(Text) -> Bool) -> Bool {
 }
 
 fn Model.is_durable(self, leader: Member, index: Int) -> Bool {
-  saved = (leader.log[index - 1].0, true)
-  @has_quorum(
-    leader,
-    name => @members.get(name) is some(other) and other.log.get(index - 1) == saved,
-  )
+  entry = leader.log[index - 1].entry
+  @has_quorum(leader, name => @members.get(name) is some(other) and other.has_saved(index, entry))
 }
 
 fn Model.nobody_else_has(self, name: Str, index: Int) -> Bool {
@@ -122,53 +137,24 @@ pub fn Model.step(edit self, name: Text, event: Event) -> List<Verdict> {
     }
     :vote(_, _, candidate) => {
       if term == me.term { me.vote = candidate }
-      voted =
-        @past.any(old_event => old_event is :vote(who, when, _) and who == name and when == term)
-      if voted and not @past.has(event) { verdicts.push(("double_vote", term)) }
+      verdicts = @double_vote(name, me, term, candidate)
     }
     :elect(_, _) => verdicts = @elect(name, edit me, term)
     :append(_, index, entry) => if me.at(index) != entry {
       verdicts = @truncate(name, edit me, index)
-      me.log.push((entry, false))
-      if @members.any(
-        (other, state) => other != name
-          and (differ(me.entries(), state.entries()) or differ(me.entries(), state.disk))
-      ) {
-        verdicts.push(("log_mismatch", index))
-      }
+      me.log.push(Held { entry, at: @now() })
+      verdicts += @mismatch(name, me)
     }
     :truncate(_, from) => verdicts = @truncate(name, edit me, from)
-    :save(_, through) => if me.log[through..].all(((_, is_saved)) => not is_saved) {
-      me.disk = copy me.entries()[..through]
-      for offset in 0..through { me.log[offset].1 = true }
+    :save(_, through) => if me.log[through..].all(held => not held.is_saved) {
+      for offset in 0..through { me.log[offset].is_saved = true }
+      me.disk = copy me.log[..through]
     }
-    :commit(_, through) => verdicts = @commit(edit me, through)
-    :apply(_, index) => {
-      if me.at(index) is none or me.at(index) != @committed_at(index) {
-        verdicts.push(("unsupported_apply", index))
-      }
-
-      if index <= me.applied { verdicts.push(("apply_out_of_order", index)) }
-      me.applied = index
-    }
+    :commit(_, through) => verdicts = @commit(name, edit me, through)
+    :apply(_, index) => verdicts = @apply(name, edit me, index)
     :crash(_) | :restart(_) => {
-      before = copy me
-      me = Member {
-        is_up: event is :restart(_),
-        term: me.saved.term,
-        vote: me.saved.vote,
-        saved: me.saved,
-        log: me.disk.map(entry => (entry, true)),
-        disk: me.disk,
-      }
-
-      verdicts = first_index(
-        "last_copy_crashed",
-        @committed.size,
-        index => before.at(index) == @committed_at(index)
-          and me.at(index) != before.at(index)
-          and @nobody_else_has(name, index),
-      )
+      verdicts = @crash(name, edit me)
+      me.is_up = event is :restart(_)
     }
   }
 
@@ -177,102 +163,211 @@ pub fn Model.step(edit self, name: Text, event: Event) -> List<Verdict> {
   verdicts
 }
 
-fn first_index(kind: Text, size: Int, is_bad: fn(Int) -> Bool) -> List<Verdict> {
+fn first_index(size: Int, is_bad: fn(Int) -> Bool) -> Int? {
   for index in 1..=size {
-    if is_bad(index) { return [(kind, index)] }
+    if is_bad(index) { return index }
+  }
+
+  none
+}
+
+fn Model.double_vote(self, name: Text, me: Member, term: Int, candidate: Text) -> List<Verdict> {
+  if @past.has(:vote(name, term, candidate)) { return [] }
+  for offset, event in @past {
+    if event is :vote(who, when, first) and who == name and when == term {
+      crash: List<Int> = if me.crashed_at > offset { [me.crashed_at] } else { [] }
+      return [(:double_vote(name, term, first, candidate), [offset + 1] + crash)]
+    }
   }
 
   []
 }
 
-// Whether another log has the term of our last entry at its index, and yet isn't like ours there.
-fn differ(ours: [Entry], theirs: [Entry]) -> Bool {
+// Finds another log that has the term of our last entry at its index, and yet isn't like ours
+// there.
+fn Model.mismatch(self, name: Text, me: Member) -> List<Verdict> {
+  ours = me.log
   last = ours.size - 1
-  if theirs.size < ours.size or theirs[last].term != ours[last].term { return false }
-  theirs[last] != ours[last] or (last > 0 and theirs[last - 1].term != ours[last - 1].term)
+  for other, state in @members {
+    for theirs in [state.log, state.disk] {
+      if other == name or theirs.get(last)?.entry.term != ours[last].entry.term { continue }
+      violation = Violation.log_mismatch(name, other, ours.size, ours[last].entry.term)
+      if theirs[last].entry != ours[last].entry { return [(violation, [theirs[last].at])] }
+      if last > 0 and theirs[last - 1].entry.term != ours[last - 1].entry.term {
+        return [(violation, [theirs[last].at, theirs[last - 1].at, ours[last - 1].at])]
+      }
+    }
+  }
+
+  []
+}
+
+fn Model.lost(self, name: Text, index: Int, loss: Loss, also: [Int]) -> Verdict {
+  commit = @committed[index - 1]
+  (:lost_entry(name, index, commit.entry, loss), commit.events + also)
 }
 
 fn Model.elect(edit self, name: Text, edit me: Member, term: Int) -> List<Verdict> {
-  var verdicts = List<Verdict>()
-  if not @has_quorum(me, voter => @past.has(:vote(voter, term, name))) {
-    verdicts.push(("unsupported_election", term))
+  var verdicts = List<Verdict>(), voters = List<Text>(), cited = me.membership_events()
+  for offset, event in @past {
+    if event is :vote(voter, _, _) and event == :vote(voter, term, name) and not voters.has(voter) {
+      voters.push(voter)
+      cited.push(offset + 1)
+    }
   }
 
-  if @past.first_where(event => event is :elect(_, when) and when == term) is some(first)
-      and first != :elect(name, term) {
-    verdicts.push(("two_leaders", term))
+  if not @has_quorum(me, voter => voters.has(voter)) {
+    verdicts.push((:unsupported_election(name, term, voters, @membership(me)), cited))
+  }
+
+  if @elections.first_where(election => election.term == term) is some(first)
+      and first.name != name {
+    verdicts.push((:two_leaders(term, first.name, name), [first.at]))
+  }
+
+  lacked = first_index(
+    @committed.size,
+    index => @committed[index - 1].term < term and me.at(index) != @committed_at(index),
+  )
+  if lacked is some(index) {
+    verdicts.push(@lost(name, index, :missing_from_leader(term), []))
   }
 
   me.leads = term
-  @elections.push(Election { name, term, at: @past.size + 1, winner: me })
-  verdicts + first_index(
-    missing_from(name, term, @past.size + 1),
-    @committed.size,
-    index => @committed[index - 1].1 < term and me.at(index) != @committed_at(index),
-  )
-}
-
-fn Model.truncate(self, name: Text, edit me: Member, from: Int) -> List<Verdict> {
-  verdicts = first_index("truncated", @committed.size, index => {
-    knows = index <= me.commit or me.latest_term() >= @committed[index - 1].1
-    index >= from
-      and me.at(index) == @committed_at(index)
-      and (knows or @nobody_else_has(name, index))
-  })
-
-  me.log.truncate(from - 1)
-  me.commit = min(me.commit, from - 1)
+  @elections.push(Election { name, term, at: @now(), winner: me })
   verdicts
 }
 
-fn Model.commit(edit self, edit me: Member, through: Int) -> List<Verdict> {
+fn Model.truncate(self, name: Text, edit me: Member, from: Int) -> List<Verdict> {
+  before = copy me
+  me.log.truncate(from - 1)
+  me.commit = min(me.commit, from - 1)
+
+  lost = first_index(@committed.size, index => {
+    knows = index <= before.commit or before.latest_term() >= @committed[index - 1].term
+    index >= from
+      and before.at(index) == @committed_at(index)
+      and (knows or @nobody_else_has(name, index))
+  }) else return []
+
+  [@lost(name, lost, :truncated, [before.log[lost - 1].at])]
+}
+
+fn Model.crash(self, name: Text, edit me: Member) -> List<Verdict> {
+  before = copy me
+  me = Member {
+    term: me.saved.term,
+    vote: me.saved.vote,
+    saved: me.saved,
+    log: me.disk,
+    disk: me.disk,
+    crashed_at: if me.is_up { @now() } else { me.crashed_at },
+  }
+
+  lost = first_index(
+    @committed.size,
+    index => before.at(index) == @committed_at(index)
+      and me.at(index) != before.at(index)
+      and @nobody_else_has(name, index),
+  ) else return []
+  [@lost(name, lost, :last_copy_crashed, [before.log[lost - 1].at])]
+}
+
+fn Model.apply(self, name: Text, edit me: Member, index: Int) -> List<Verdict> {
+  var verdicts = List<Verdict>()
+  if me.at(index) is none or me.at(index) != @committed_at(index) {
+    var cited: List<Int> = @committed.get(index - 1)?.events else []
+    if me.log.get(index - 1) is some(held) { cited.push(held.at) }
+    verdicts.push((:unsupported_apply(name, index, me.at(index), @committed_at(index)), cited))
+  }
+
+  if index <= me.applied {
+    offset = @past.find_last_where(event => event == :apply(name, me.applied)) else panic("applied")
+    verdicts.push((:apply_out_of_order(name, index, me.applied), [offset + 1]))
+  }
+
+  me.applied = index
+  verdicts
+}
+
+fn Model.commit(edit self, name: Text, edit me: Member, through: Int) -> List<Verdict> {
   last = min(through, me.log.size)
   known = @committed.size
   var verdicts = List<Verdict>()
   for index in me.commit + 1..=min(last, known) {
-    if me.at(index) != @committed_at(index) { verdicts.push(("conflicting_commit", index)) }
+    first = @committed[index - 1]
+    mine = me.log[index - 1]
+    if mine.entry != first.entry {
+      verdicts.push((:conflicting_commit(index, first.entry, mine.entry), first.events + [mine.at]))
+    }
   }
 
-  verdicts += @shortfall(me, through)
+  if @shortfall(name, me, through) is some(verdict) { verdicts.push(verdict) }
 
   term = me.leads else me.latest_term()
-  for name, other in @members {
+  for leader, other in @members {
     var latest = List<Verdict>()
     for election in @elections {
-      if election.name != name or election.term <= term { continue }
-      failure = first_index(missing_from(name, election.term, election.at), last, index => {
+      if election.name != leader or election.term <= term { continue }
+      failed = first_index(last, index => {
         lacked = election.winner.at(index) != me.at(index)
         lacks = other.leads == election.term and other.at(index) != me.at(index)
         index > known and (lacked or lacks)
-      })
+      }) else continue
 
-      if not failure.is_empty() { latest = failure }
+      mine = me.log[failed - 1]
+      loss = Loss.missing_from_leader(election.term)
+      latest = [(:lost_entry(leader, failed, mine.entry, loss), [mine.at, election.at])]
     }
 
     verdicts += latest
   }
 
-  for offset in known..last { @committed.push((me.log[offset].0, term)) }
+  for offset in known..last {
+    mine = me.log[offset]
+    @committed.push(Commit { entry: mine.entry, term, events: [mine.at, @now()] })
+  }
+
   me.commit = max(me.commit, last)
   verdicts
 }
 
-fn Model.shortfall(self, me: Member, through: Int) -> List<Verdict> {
+fn Model.shortfall(self, name: Text, me: Member, through: Int) -> Verdict? {
   last = min(through, me.log.size)
-  if last > @committed.size {
-    term = me.leads else return [("not_leader", @committed.size + 1)]
-    weak = first_index(
-      "no_majority",
-      last,
-      index => index > @committed.size and not @is_durable(me, index),
-    )
-    if not weak.is_empty() { return weak }
+  known = @committed.size
+  if last > known {
+    term =
+      me.leads else return (:unsupported_commit(name, known + 1, :not_leader), [me.log[known].at])
+    election = @elections.last_where(election => election.name == name) else panic("it was elected")
+    if first_index(last, index => index > known and not @is_durable(me, index)) is some(weak) {
+      return @no_majority(name, me, weak, election.at)
+    }
 
     var own = me.log.size + 1
     while me.at(own - 1)?.term == term { own -= 1 }
-    is_covered = me.at(last)?.term == term or (own <= me.log.size and @is_durable(me, own))
-    if not is_covered { return [("earlier_term", last)] }
+    mine = me.log[last - 1]
+    is_covered = mine.entry.term == term or (own <= me.log.size and @is_durable(me, own))
+    if not is_covered {
+      violation = Violation.unsupported_commit(name, last, :earlier_term(mine.entry.term, term))
+      return (violation, [mine.at, election.at])
+    }
   }
 
-  if through > last { [("not_in_log", last + 1)] } else { [] }
+  if through > last { (:unsupported_commit(name, last + 1, :not_in_log), []) } else { none }
+}
+
+fn Model.no_majority(self, name: Text, me: Member, index: Int, elected_at: Int) -> Verdict {
+  mine = me.log[index - 1]
+  var saved_by = List<Text>(), unsaved_by = List<Text>()
+  var cited = me.membership_events() + [elected_at, mine.at]
+  for other, state in @members {
+    if state.has_saved(index, mine.entry) {
+      saved_by.push(other)
+    } else if state.at(index) == mine.entry {
+      unsaved_by.push(other)
+      cited.push(state.log[index - 1].at)
+    }
+  }
+
+  (:unsupported_commit(name, index, :no_majority(saved_by, unsaved_by, @membership(me))), cited)
 }
