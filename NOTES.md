@@ -19,6 +19,7 @@ None.
 - A commit's term is the one that its member leads, or else the latest that it knows of. Only the first commit at an index is held against leaders. A later one is either a repeat or a conflict.
 - A leader that had an entry when elected, and no longer leads, isn't blamed for lacking it when it's committed.
 - The evidence that a leader lacked an entry is the committer's append, the election and the commit.
+- If a crash brings back an entry that its member had overwritten with one that it then committed, a conflict or a bad apply of the old entry also cites that member's latest crash.
 - A vote that is saved but never given doesn't count, either for an election or as a double vote. A vote that is given needn't have been saved.
 - A double vote is reported once for each new candidate, and counts for that candidate all the same.
 - A conflict is reported again when another member commits the losing entry, or the same one does after a restart.

@@ -2,7 +2,7 @@
 
 import ./entry { Commit, Entry }
 import ./event { Event }
-import ./log { is_change, is_latest }
+import ./log { Stored, is_change, is_latest }
 import ./membership { Membership }
 import ./replica { Replica }
 
@@ -53,6 +53,19 @@ pub fn Cluster.savers(self, index: Int, entry: Entry) -> List<Text> {
   names
 }
 
+// The events that show a member's entry to differ from the first commit at its index. If the member
+// overwrote this entry to make that very commit, they include the crash that brought it back.
+pub fn Cluster.rival_evidence(self, member: Str, stored: Stored, first: Commit) -> List<Int> {
+  var numbers: List<Int> = [first.appended_at, first.at, stored.appended_at]
+  if first.member == member
+      and stored.appended_at < first.appended_at
+      and @replica(member).crashed_at is some(crash) {
+    numbers.push(crash)
+  }
+
+  numbers
+}
+
 pub fn Cluster.ballots_in(self, term: Int) -> [Ballot] { @ballots.get(term) else [] }
 
 pub fn Cluster.has_voted(self, voter: Str, term: Int, candidate: Str) -> Bool {
@@ -92,11 +105,12 @@ pub fn Cluster.advance(edit self, event: Event, number: Int) {
 
   edit replica = @replicas.get_or_insert_by(event.member(), () => Replica.new())
   replica.advance(event, number, @committed.size)
-  if event is :commit(_, _) {
+  if event is :commit(committer, _) {
     term = replica.commit_term()
     for offset in @committed.size..replica.commit_index {
       stored = replica.log.memory[offset]
       @committed.push(Commit {
+        member: committer,
         entry: stored.entry,
         term,
         at: number,

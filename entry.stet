@@ -12,7 +12,7 @@ pub data Entry { term: Int, content: Content }
 pub Entry is Json
 
 // The first commit of an entry, with the numbers of its event and of the committer's append.
-pub data Commit { entry: Frozen<Entry>, term: Int, at: Int, appended_at: Int }
+pub data Commit { member: Text, entry: Frozen<Entry>, term: Int, at: Int, appended_at: Int }
 
 pub fn Entry.command(term: Int, command: Str) -> Entry {
   Entry { term, content: :command(command) }

@@ -12,9 +12,13 @@ pub fn unsupported(cluster: Cluster, member: Str, index: Int) -> Finding? {
   committed = commit?.entry.value
   if applied is not none and applied == committed { return none }
 
-  var earlier = List<Int>()
-  if stored is some(own) { earlier.push(own.appended_at) }
-  if commit is some(first) { earlier.extend([first.appended_at, first.at]) }
+  earlier: List<Int> = match (stored, commit) {
+    (some(own), some(first)) => cluster.rival_evidence(member, own, first)
+    (some(own), none) => [own.appended_at]
+    (none, some(first)) => [first.appended_at, first.at]
+    (none, none) => []
+  }
+
   Finding { violation: :unsupported_apply(member, index, applied, committed), earlier }
 }
 

@@ -23,7 +23,7 @@ pub fn conflicts(cluster: Cluster, member: Str, through: Int) -> List<Finding> {
     if stored.entry.value == first.entry.value { continue }
     findings.push(Finding {
       violation: :conflicting_commit(offset + 1, first.entry.value, stored.entry.value),
-      earlier: [first.appended_at, first.at, stored.appended_at],
+      earlier: cluster.rival_evidence(member, stored, first),
     })
   }
 

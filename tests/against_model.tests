@@ -1,5 +1,6 @@
 import logaudit { Auditor, Entry, Event, Fault, InvalidEvent, Membership, Violation }
 import random
+import ./evidence { check_is_shown }
 import ./model { Model }
 import ./raft { Bug, first_membership, simulate_raft }
 
@@ -56,6 +57,7 @@ fn compare(initial: Membership, events: [Event]) -> List<Text> {
       cited = faults[position].evidence.map(cited => cited.number)
       expect Set.of(cited) == Set.of(earlier + [model.past.size])
       check_evidence(faults[position], model.past, model.members.size)
+      check_is_shown(faults[position], initial)
       kinds.push(kind(violation))
     }
 

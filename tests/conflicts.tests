@@ -41,6 +41,14 @@ test "an entry that a crash brings back is compared afresh" {
   expect conflicts(events) == [(:conflicting_commit(1, x(), y()), [1, 6, 10, 14])]
 }
 
+test "a member that contradicts its own commit after a crash has that crash cited" {
+  events = store(["a"], 1, x()) + [:append("a", 1, y()), :commit("a", 1), :restart("a")]
+  expect conflicts(events + [:commit("a", 1)])
+    == [(:conflicting_commit(1, y(), x()), [1, 3, 4, 5, 6])]
+  expect found(events + [:apply("a", 1)]).last()
+    == (:unsupported_apply("a", 1, x(), y()), [1, 3, 4, 5, 6])
+}
+
 test "each index that differs is reported, and not only the last" {
   var events = List<Event>()
   for index, command in ["p", "q", "r", "s"] {

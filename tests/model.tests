@@ -273,11 +273,19 @@ fn Model.crash(self, name: Text, edit me: Member) -> List<Verdict> {
   [@lost(name, lost, :last_copy_crashed, [before.log[lost - 1].at])]
 }
 
+// A copy's append, and the member's crash too if one of the cited events had overwritten that copy.
+fn Model.holding_events(self, name: Text, me: Member, held: Held, cited: [Int]) -> List<Int> {
+  was_overwritten = cited.any(
+    number => number > held.at and @past[number - 1] is :append(who, _, _) and who == name
+  )
+  if was_overwritten { [held.at, me.crashed_at] } else { [held.at] }
+}
+
 fn Model.apply(self, name: Text, edit me: Member, index: Int) -> List<Verdict> {
   var verdicts = List<Verdict>()
   if me.at(index) is none or me.at(index) != @committed_at(index) {
     var cited: List<Int> = @committed.get(index - 1)?.events else []
-    if me.log.get(index - 1) is some(held) { cited.push(held.at) }
+    if me.log.get(index - 1) is some(held) { cited += @holding_events(name, me, held, cited) }
     verdicts.push((:unsupported_apply(name, index, me.at(index), @committed_at(index)), cited))
   }
 
@@ -298,7 +306,8 @@ fn Model.commit(edit self, name: Text, edit me: Member, through: Int) -> List<Ve
     first = @committed[index - 1]
     mine = me.log[index - 1]
     if mine.entry != first.entry {
-      verdicts.push((:conflicting_commit(index, first.entry, mine.entry), first.events + [mine.at]))
+      cited = first.events + @holding_events(name, me, mine, first.events)
+      verdicts.push((:conflicting_commit(index, first.entry, mine.entry), cited))
     }
   }
 

@@ -1,0 +1,164 @@
+// Reads a fault as its user would, from the cited events alone, and says whether they show it. The
+// model chooses its evidence by the auditor's rules, so it would share a mistake in those.
+
+import logaudit { Entry, Event, Fault, Loss, Membership, Shortfall }
+import ./helpers { abc, commit_x, run, store, win, x, y }
+
+pub fn check_is_shown(fault: Fault, initial: Membership) {
+  if not is_shown(fault, initial) { panic("the evidence doesn't show {fault}") }
+}
+
+fn is_shown(fault: Fault, initial: Membership) -> Bool {
+  cited = fault.evidence.map(cited => cited.event)
+  cause = cited.last() else return false
+  match fault.violation {
+    :double_vote(member, term, first, second) => first != second
+      and cited.has(:vote(member, term, first))
+      and cause == :vote(member, term, second)
+    :unsupported_election(member, term, voters, membership) => cause == :elect(member, term)
+      and voters.all(voter => cited.has(:vote(voter, term, member)))
+      and membership == latest_membership(cited, member, initial)
+      and is_short(voters, membership)
+    :two_leaders(term, first, second) =>
+      first != second and cited.has(:elect(first, term)) and cause == :elect(second, term)
+    :log_mismatch(member, other, index, term) => shows_mismatch(cited, member, other, index, term)
+    :conflicting_commit(index, first, second) => first != second
+      and has_commit(cited[..cited.size - 1], index, first)
+      and ends_with_commit(cited, index, second)
+    :unsupported_commit(member, index, shortfall) => cause is :commit(committer, through)
+      and committer == member
+      and through >= index
+      and shows_shortfall(cited, member, index, shortfall, initial)
+    :lost_entry(member, index, entry, loss) =>
+      has_commit(cited, index, entry) and shows_loss(cited, member, index, entry, loss)
+    :unsupported_apply(member, index, applied, committed) => cause == :apply(member, index)
+      and (applied is none or applied != committed)
+      and (if applied is some(entry) { holds(cited, member, index, entry) } else { true })
+      and (if committed is some(entry) { has_commit(cited, index, entry) } else { true })
+    :apply_out_of_order(member, index, previous) =>
+      index <= previous and cited == [:apply(member, previous), :apply(member, index)]
+  }
+}
+
+fn shows_mismatch(cited: [Event], member: Text, other: Text, index: Int, term: Int) -> Bool {
+  ours = appended(cited, member, index) else return false
+  theirs = appended(cited, other, index) else return false
+  if member == other or ours.term != term or theirs.term != term { return false }
+  if cited.last() != :append(member, index, ours) { return false }
+  if ours != theirs { return true }
+
+  ours_before = appended(cited, member, index - 1) else return false
+  theirs_before = appended(cited, other, index - 1) else return false
+  ours_before.term != theirs_before.term
+}
+
+fn shows_shortfall(
+  cited: [Event],
+  member: Text,
+  index: Int,
+  shortfall: Shortfall,
+  initial: Membership,
+) -> Bool {
+  is_elected = cited.any(event => event is :elect(leader, _) and leader == member)
+  entry = appended(cited, member, index) else return shortfall is :not_in_log
+  match shortfall {
+    :not_leader => not is_elected
+    :no_majority(saved_by, unsaved_by, membership) => is_elected
+      and unsaved_by.all(name => appended(cited, name, index) == entry and not saved_by.has(name))
+      and membership == latest_membership(cited, member, initial)
+      and is_short(saved_by, membership)
+    :earlier_term(entry_term, leader_term) => entry.term == entry_term
+      and entry_term != leader_term
+      and cited.has(:elect(member, leader_term))
+    :not_in_log => false
+  }
+}
+
+fn shows_loss(cited: [Event], member: Text, index: Int, entry: Entry, loss: Loss) -> Bool {
+  cause = cited[cited.size - 1]
+  had_it = cited.has(:append(member, index, entry)) and cause.member() == member
+  match loss {
+    :truncated => had_it and match cause {
+      :truncate(_, from) => from <= index
+      :append(_, from, other) => from < index or (from == index and other != entry)
+      else => false
+    }
+    :last_copy_crashed => had_it and cause is (:crash(_) | :restart(_))
+    :missing_from_leader(term) => cause == :elect(member, term)
+      or (cited.has(:elect(member, term)) and ends_with_commit(cited, index, entry))
+  }
+}
+
+fn appended(cited: [Event], member: Text, index: Int) -> Entry? {
+  for event in reverse cited {
+    if event is :append(name, at, entry) and name == member and at == index { return entry }
+  }
+
+  none
+}
+
+// The member appended this entry, and then either didn't overwrite it, or crashed after it had.
+fn holds(cited: [Event], member: Text, index: Int, entry: Entry) -> Bool {
+  var was_appended = false, is_held = false
+  for event in cited.filter(event => event.member() == member) {
+    if event is :append(_, at, new) and at <= index { is_held = at == index and new == entry }
+    if event is (:crash(_) | :restart(_)) { is_held = was_appended }
+    if is_held { was_appended = true }
+  }
+
+  is_held
+}
+
+// The last event commits this index, and its member appended this entry there.
+fn ends_with_commit(cited: [Event], index: Int, entry: Entry) -> Bool {
+  cited.last() is some(:commit(member, through))
+    and through >= index
+    and holds(cited, member, index, entry)
+}
+
+fn has_commit(cited: [Event], index: Int, entry: Entry) -> Bool {
+  any size in 1..=cited.size { ends_with_commit(cited[..size], index, entry) }
+}
+
+fn latest_membership(cited: [Event], member: Text, initial: Membership) -> Membership {
+  for event in reverse cited {
+    if event is :append(name, _, entry) and name == member and entry.content is :membership(found) {
+      return found
+    }
+  }
+
+  initial
+}
+
+fn is_short(supporters: [Text], membership: Membership) -> Bool {
+  2 * membership.voters.count(name => supporters.has(name)) <= membership.voters.size
+    or (membership.outgoing.size > 0
+      and 2 * membership.outgoing.count(name => supporters.has(name)) <= membership.outgoing.size)
+}
+
+// Without this, `is_shown` could accept anything.
+test "a fault isn't shown once any of its events is left out" {
+  four = Entry.membership(1, Membership.of(["a", "b", "c", "d"]))
+  events = each(
+    [Event.vote("a", 1, "a"), :vote("a", 1, "b")],
+    [:append("a", 1, four)] + win("a", 1, "b"),
+    win("a", 1, "b") + [:vote("c", 1, "c"), :elect("c", 1)],
+    store(["a"], 1, x()) + store(["a"], 2, y()) + store(["b"], 1, y()) + store(["b"], 2, y()),
+    commit_x() + [:append("c", 1, y()), :commit("c", 1)],
+    commit_x()
+      + store(["a"], 2, x())
+      + [:append("b", 2, x()), :append("a", 3, four), :commit("a", 2)],
+    win("a", 1, "b") + store(["a", "b"], 1, x()) + win("a", 2, "b") + [:commit("a", 1)],
+    store(["a"], 1, x()) + [:append("a", 1, y()), :commit("a", 1), :restart("a"), :commit("a", 1)],
+    commit_x() + [:truncate("b", 1)],
+    commit_x() + win("c", 2, "b"),
+    commit_x() + [:append("c", 1, y()), :apply("c", 1)],
+    commit_x() + [:apply("a", 1), :apply("a", 1)],
+  )
+  fault = run(events).faults.last() else panic("the events have a fault")
+  expect is_shown(fault, abc())
+  for position in 0..fault.evidence.size {
+    evidence = fault.evidence[..position] + fault.evidence[position + 1..]
+    expect not is_shown(Fault { ..fault, evidence }, abc())
+  }
+}
