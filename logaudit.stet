@@ -46,8 +46,23 @@ InvalidTrace is Shown {
 
 // Returns a trace's faults in order, so the first is the moment when a promise was first broken.
 pub fn audit(initial: Membership, trace: [Event]) -> List<Fault> fails InvalidTrace {
+  // The faults are exactly those of an Auditor, so all that it claims holds of them too.
+  claim if succeeds {
+    replay(initial, trace) is some(auditor) and identical(result, auditor.faults)
+  }
+
+  // Only a refused event stops the audit, and the faults before it are all kept.
+  claim if fails InvalidTrace { invalid, faults } {
+    1 <= invalid.number <= trace.size
+      and replay(initial, trace[..invalid.number - 1]) is some(auditor)
+      and identical(faults, auditor.faults)
+      and auditor.refusal(trace[invalid.number - 1]) == invalid.problem
+  }
+
   var auditor = Auditor.new(initial)
-  for event in trace {
+  for offset, event in trace {
+    invariant identical(replay(initial, trace[..offset]), auditor)
+
     auditor.record(event) catch invalid { fail InvalidTrace { invalid, faults: auditor.faults } }
   }
 
@@ -102,6 +117,10 @@ pub fn Auditor.new(take initial: Membership) -> Auditor {
 // no number.
 pub fn Auditor.record(edit self, take event: Event) fails InvalidEvent {
   claim if fails { identical(self, old self) }
+  claim if fails InvalidEvent { number, problem } {
+    number == @history.size + 1 and @refusal(old event) == problem
+  }
+
   claim if succeeds { identical(@history, old @history + [old event]) }
   claim @faults.size >= old @faults.size and identical(@faults[..old @faults.size], old @faults)
 
@@ -215,6 +234,24 @@ pub fn Auditor.committed(self, index: Int) -> Entry? {
 }
 
 // The claims are written in these terms.
+
+// The Auditor that has recorded every event of a trace, or none if it refused one.
+pub spec fn replay(initial: Membership, trace: [Event]) -> Auditor? {
+  claim if result is some(auditor) { identical(auditor.history, trace) }
+
+  last = trace.last() else return Auditor.new(initial)
+  (try replay(initial, trace[..trace.size - 1])).after(last)
+}
+
+fn Auditor.after(self, event: Event) -> Auditor? {
+  var next = copy self
+  next.record(event) catch _ { return none }
+  next
+}
+
+pub spec fn Auditor.refusal(self, event: Event) -> Problem? {
+  refusals.refusal(@cluster.replica(event.member()), event)
+}
 
 pub spec fn Auditor.is_up(self, member: Str) -> Bool { @cluster.replica(member).is_up }
 

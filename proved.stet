@@ -1,9 +1,69 @@
 // Laws about several calls. This file is only here for its proofs, and users can't import it.
 
-import ./logaudit { Auditor, Entry, Event, has_blame, has_conflict }
+import ./logaudit { Auditor, Entry, Event, Membership, audit, has_blame, has_conflict, replay }
+import ./rules/elections { is_double_vote }
 
 pub data Commit { member: Text, through: Int }
 pub data Election { member: Text, term: Int }
+
+// However long a trace is, its audit has each index where two of its events commit different
+// entries.
+pub proof fn audit_reports_conflicts(
+  initial: Membership,
+  trace: [Event],
+  one: Int,
+  other: Int,
+  index: Int,
+) {
+  require 0 <= one < trace.size, 0 <= other < trace.size
+
+  claim if audit(initial, trace) returns faults
+      and committed_by(initial, trace[..one], trace[one], index) is some(first)
+      and committed_by(initial, trace[..other], trace[other], index) is some(second)
+      and first != second {
+    has_conflict(faults, index)
+  }
+
+  replay_accounts_for(initial, trace, one, index)
+  replay_accounts_for(initial, trace, other, index)
+}
+
+// The entry that an event commits at an index, after these earlier events.
+pub spec fn committed_by(
+  initial: Membership,
+  earlier: [Event],
+  event: Event,
+  index: Int,
+) -> Entry? {
+  :commit(member, through) = event else return none
+  if index <= through { (try replay(initial, earlier)).entry(member, index) } else { none }
+}
+
+proof fn replay_accounts_for(initial: Membership, trace: [Event], offset: Int, index: Int) {
+  require 0 <= offset < trace.size
+
+  claim if replay(initial, trace) is some(auditor)
+      and committed_by(initial, trace[..offset], trace[offset], index) is some(entry) {
+    auditor.accounts_for(index, entry)
+  }
+
+  if offset < trace.size - 1 {
+    replay_accounts_for(initial, trace[..trace.size - 1], offset, index)
+  }
+}
+
+// It also has each member that votes for two candidates in a term.
+pub proof fn audit_reports_double_votes(initial: Membership, trace: [Event]) {
+  claim if audit(initial, trace) returns faults {
+    every member: Text, term: Int, one: Text, other: Text {
+      if one != other
+          and trace.has(:vote(member, term, one))
+          and trace.has(:vote(member, term, other)) {
+        faults.any(fault => is_double_vote(fault.violation, member, term))
+      }
+    }
+  }
+}
 
 // Two different entries that are committed at one index are reported, whatever came before the
 // first commit or between the two.

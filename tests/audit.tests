@@ -1,6 +1,6 @@
 import json
 import logaudit { Entry, Event, Fault, InvalidEvent, InvalidTrace, Membership, audit }
-import ./helpers { abc, commit_x, run, x }
+import ./helpers { abc, commit_x, run, x, y }
 
 test "an empty trace and a correct one have no faults" {
   expect audit(abc(), []).is_empty()
@@ -13,6 +13,17 @@ test "an invalid event doesn't hide the faults before it" {
     invalid: InvalidEvent { number: 3, problem: :save_past_end(0) },
     faults: [Fault { at: 2, .. }],
   }
+}
+
+test "a conflict is reported after thousands of other faults, even if an invalid event follows" {
+  noise = List.filled(5000, Event.apply("c", 1))
+  trace = commit_x() + noise + [:append("c", 1, y()), :commit("c", 1)]
+  faults = audit(abc(), trace)
+  expect faults.size == 10_000 and faults == run(trace).faults
+  expect faults.last()?.violation == :conflicting_commit(1, x(), y())
+
+  kept = audit(abc(), trace + [:save("c", 2)]) catch stopped { stopped.faults }
+  expect kept == faults
 }
 
 test "a trace can be read from JSON" {
