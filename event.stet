@@ -39,6 +39,14 @@ pub fn Event.member(self) -> Str {
   }
 }
 
+pub spec fn Event.named_term(self) -> Int? {
+  match self {
+    :see_term(_, term) | :vote(_, term, _) | :save_vote(_, term, _) | :elect(_, term) => term
+    :append(_, _, entry) => entry.term
+    else => none
+  }
+}
+
 Event is Shown {
   fn text(self) -> Text {
     match self {

@@ -107,6 +107,13 @@ pub fn Log.crash(edit self) {
   @saved = @disk.size
 }
 
+// The first `size` entries are the other log's, and no others count as saved.
+pub spec fn Log.starts_as(self, other: Log, size: Int) -> Bool {
+  0 <= size <= min(@memory.size, other.memory.size)
+    and identical(@memory[..size], other.memory[..size])
+    and @saved == min(other.saved, size)
+}
+
 pub spec fn is_change(stored: Stored) -> Bool { stored.entry.content is :membership(_) }
 
 // The log has an entry with this membership, and no other change after it.

@@ -116,6 +116,7 @@ pub fn Auditor.new(take initial: Membership) -> Auditor {
 // Takes the next event. Events are numbered from 1. One that is refused changes nothing, and gets
 // no number.
 pub fn Auditor.record(edit self, take event: Event) fails InvalidEvent {
+  claim succeeds == (old self).can_happen(old event)
   claim if fails { identical(self, old self) }
   claim if fails InvalidEvent { number, problem } {
     number == @history.size + 1 and @refusal(old event) == problem
@@ -133,6 +134,12 @@ pub fn Auditor.record(edit self, take event: Event) fails InvalidEvent {
         identical(@cluster.replica(name), (old @cluster).replica(name))
       }
     }
+  }
+
+  claim if succeeds {
+    name = (old event).member()
+    @cluster.replica(name).keeps_memory((old @cluster).replica(name), old event)
+      and @cluster.replica(name).keeps_term((old @cluster).replica(name), old event)
   }
 
   // A commit stands, whatever is wrong with it, and a different one at its index is reported.
@@ -255,6 +262,20 @@ pub spec fn Auditor.refusal(self, event: Event) -> Problem? {
 
 pub spec fn Auditor.is_up(self, member: Str) -> Bool { @cluster.replica(member).is_up }
 
+pub spec fn Auditor.can_happen(self, event: Event) -> Bool {
+  size = @cluster.replica(event.member()).log.memory.size
+  is_in_range = match event {
+    :append(_, index, _) => 1 <= index <= size + 1
+    :truncate(_, index) | :apply(_, index) => index >= 1
+    :save(_, through) => 0 <= through <= size
+    :commit(_, through) => through >= 0
+    else => true
+  }
+
+  event is (:crash(_) | :restart(_))
+    or (@is_up(event.member()) and is_in_range and (event.named_term() else 0) >= 0)
+}
+
 // The entry at an index of a member's log, saved or not.
 pub spec fn Auditor.entry(self, member: Str, index: Int) -> Entry? {
   log = @cluster.replica(member).log.memory
@@ -264,7 +285,11 @@ pub spec fn Auditor.entry(self, member: Str, index: Int) -> Entry? {
 pub spec fn Auditor.committed_size(self) -> Int { @cluster.committed.size }
 
 // The term that a commit by this member would belong to.
-pub spec fn Auditor.commit_term(self, member: Str) -> Int { @cluster.replica(member).commit_term() }
+pub spec fn Auditor.commit_term(self, member: Str) -> Int {
+  replica = @cluster.replica(member)
+  if replica.leadership is some(leadership) { return leadership.term }
+  max(replica.current.term, @entry(member, replica.log.memory.size)?.term else 0)
+}
 
 // The member has won a later term than `term` without this entry.
 pub spec fn Auditor.won_without(self, member: Str, index: Int, entry: Entry, term: Int) -> Bool {

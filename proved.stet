@@ -1,6 +1,8 @@
 // Laws about several calls. This file is only here for its proofs, and users can't import it.
 
-import ./logaudit { Auditor, Entry, Event, Membership, audit, has_blame, has_conflict, replay }
+import ./logaudit {
+  Auditor, Entry, Event, Membership, TermState, audit, has_blame, has_conflict, replay,
+}
 import ./rules/elections { is_double_vote }
 
 pub data Commit { member: Text, through: Int }
@@ -155,4 +157,44 @@ pub fn late_elections_are_reported(
   known = auditor.faults.size
   auditor.record(:elect(election.member, election.term))
   proof_only(not is_lost or has_blame(auditor.faults[known..], election.member))
+}
+
+// What `member` returns after a crash is what it said was saved before, no more and no less.
+pub fn crashes_take_only_the_unsaved(
+  edit auditor: Auditor,
+  member: Text,
+  restarts: Bool,
+) -> ProofOnly<Bool> {
+  require auditor.member(member).is_up
+
+  claim succeeds and result
+
+  before = auditor.member(member)
+  auditor.record(if restarts { :restart(member) } else { :crash(member) })
+  after = auditor.member(member)
+  proof_only(
+    after.is_up == restarts
+      and identical(after.log, before.saved_log)
+      and identical(after.saved_log, before.saved_log)
+      and after.current == before.saved
+      and after.saved == before.saved
+      and after.leads is none
+      and after.commit_index == 0
+      and after.applied_index == 0
+  )
+}
+
+// A vote is the one that `member` returns, unless its term is already over.
+pub fn old_votes_change_nothing(
+  edit auditor: Auditor,
+  member: Text,
+  term: Int,
+  candidate: Text,
+) -> Bool {
+  claim if succeeds { result }
+
+  before = auditor.member(member).current
+  auditor.record(:vote(member, term, candidate))
+  auditor.member(member).current
+    == if term < before.term { before } else { TermState { term, vote: candidate } }
 }

@@ -45,7 +45,8 @@ pub fn Replica.advance(edit self, event: Event, number: Int, committed_size: Siz
   claim @agreed <= old @agreed
   claim every i in 0..@agreed { identical(@log.memory[i], (old @log.memory)[i]) }
   claim @follows(old self, event)
-  claim @keeps_disk(old self, event)
+  claim @keeps_disk(old self, event) and @keeps_memory(old self, event)
+  claim @keeps_term(old self, event)
   claim if (old self).tracks_wins(committed_size) {
     @tracks_wins(committed_size) and @keeps_wins(old self, event, committed_size)
   }
@@ -171,4 +172,54 @@ pub spec fn Replica.keeps_disk(self, before: Replica, event: Event) -> Bool {
       and (not before.is_up or identical(@log.memory, before.log.disk))
     else => identical(@log.disk, before.log.disk)
   }
+}
+
+// An event changes the log in memory just as it says, and only a save or a crash makes more of it
+// count as saved.
+pub spec fn Replica.keeps_memory(self, before: Replica, event: Event) -> Bool {
+  match event {
+    :append(_, index, entry) if not before.log.holds(index, entry) => @log.memory.size
+        == min(index, before.log.memory.size + 1)
+      and @log.starts_as(before.log, @log.memory.size - 1)
+      and identical(@log.memory[@log.memory.size - 1].entry.value, entry)
+    :truncate(_, from) => @log.memory.size == min(from - 1, before.log.memory.size)
+      and @log.starts_as(before.log, @log.memory.size)
+    :save(_, through) =>
+      identical(@log.memory, before.log.memory) and @log.saved == max(before.log.saved, through)
+    :crash(_) | :restart(_) if before.is_up => @log.saved == @log.memory.size
+    else => identical(@log, before.log)
+  }
+}
+
+// A crash goes back to the saved term and vote. Otherwise the term only rises, which ends a vote
+// and a leadership, and a vote in an old term changes neither.
+pub spec fn Replica.keeps_term(self, before: Replica, event: Event) -> Bool {
+  saved = if event is :save_vote(_, term, vote) { TermState { term, vote } } else { before.saved }
+  if @saved != saved { return false }
+  if event is (:crash(_) | :restart(_)) {
+    return @is_up == (event is :restart(_))
+      and if before.is_up {
+        @current == saved and @leadership is none and @commit_index == 0 and @applied is none
+      } else {
+        @current == before.current and @leadership == before.leadership
+      }
+  }
+
+  latest = max(before.current.term, event.named_term() else before.current.term)
+  is_later = latest > before.current.term
+  chosen = match event {
+    :vote(_, term, candidate) | :save_vote(_, term, some(candidate)) if term == latest =>
+      some(candidate)
+    else => if is_later { none } else { before.current.vote }
+  }
+
+  leads = match event {
+    :elect(_, term) => some(term)
+    else => if is_later { none } else { before.leadership?.term }
+  }
+
+  @is_up == before.is_up
+    and @current.term == latest
+    and @current.vote == chosen
+    and @leadership?.term == leads
 }
