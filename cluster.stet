@@ -129,6 +129,12 @@ pub spec fn Cluster.has_on_disk(self, member: Str, index: Int, entry: Entry) -> 
   1 <= index <= disk.size and disk[index - 1].entry.value == entry
 }
 
+// A member's log has the entry that was committed at this index, saved or not.
+pub spec fn Cluster.has_copy(self, member: Str, index: Int) -> Bool {
+  1 <= index <= @committed.size
+    and @replica(member).log.holds(index, @committed[index - 1].entry.value)
+}
+
 // A member's log has a committed entry at this index or a later one.
 pub spec fn Cluster.holds_committed(self, member: Str, from: Int) -> Bool {
   any i in 0..@committed.size {

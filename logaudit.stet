@@ -158,6 +158,11 @@ pub fn Auditor.record(edit self, take event: Event) fails InvalidEvent {
     }
   }
 
+  // Nothing else becomes committed.
+  claim every index in (old self).committed_size() + 1..=@committed_size() {
+    old event is :commit(member, through) and index <= through and @cluster.has_copy(member, index)
+  }
+
   // A commit is on a majority's disks, or it's reported.
   claim if succeeds and old event is :commit(member, through) {
     commits.is_supported(old @cluster, member, through)
@@ -208,13 +213,32 @@ pub fn Auditor.record(edit self, take event: Event) fails InvalidEvent {
     }
   }
 
+  // A truncation, an overwrite or a crash is a loss exactly when it takes an entry that its member
+  // had to keep.
+  claim if succeeds and losses.loses_entry(old @cluster, old event) {
+    has_loss(@faults[old @faults.size..], (old event).member())
+  } else if old event is (:truncate(_, _) | :append(_, _, _) | :crash(_) | :restart(_)) {
+    every fault in @faults[old @faults.size..] {
+      old event is :append(_, _, _) and fault.violation is :log_mismatch(_, _, _, _)
+    }
+  }
+
+  // Whatever that rule says, no event takes a committed entry's last copy without a word.
+  claim every index in 1..=old @cluster.committed.size {
+    if (old self).has_any_copy(index) and not @has_any_copy(index) {
+      has_loss(@faults[old @faults.size..], (old event).member())
+    }
+  }
+
   number = @history.size + 1
   if refusals.refusal(@cluster.replica(event.member()), event) is some(problem) {
     fail InvalidEvent { number, problem }
   }
 
   findings = rules.judge(@cluster, event)
+  spec before = @cluster
   @cluster.advance(event, number)
+  proof losses.last_copies_are_needed(before, @cluster, event)
   @history.push(event)
   @faults.append(findings.map(finding => finding.to_fault(@history)))
 }
@@ -284,6 +308,11 @@ pub spec fn Auditor.entry(self, member: Str, index: Int) -> Entry? {
 
 pub spec fn Auditor.committed_size(self) -> Int { @cluster.committed.size }
 
+// Some member's log has the entry that was committed at this index.
+pub spec fn Auditor.has_any_copy(self, index: Int) -> Bool {
+  any name: Text { @cluster.has_copy(name, index) }
+}
+
 // The term that a commit by this member would belong to.
 pub spec fn Auditor.commit_term(self, member: Str) -> Int {
   replica = @cluster.replica(member)
@@ -318,4 +347,9 @@ pub spec fn has_conflict(faults: [Fault], index: Int) -> Bool {
 // One of the faults is an entry that is missing from this leader.
 pub spec fn has_blame(faults: [Fault], leader: Str) -> Bool {
   any fault in faults { losses.blames_leader(fault.violation, leader) }
+}
+
+// One of the faults is an entry that this member removed, or lost in a crash.
+pub spec fn has_loss(faults: [Fault], member: Str) -> Bool {
+  any fault in faults { losses.blames_holder(fault.violation, member) }
 }

@@ -1,7 +1,7 @@
 // Laws about several calls. This file is only here for its proofs, and users can't import it.
 
 import ./logaudit {
-  Auditor, Entry, Event, Membership, TermState, audit, has_blame, has_conflict, replay,
+  Auditor, Entry, Event, Membership, TermState, audit, has_blame, has_conflict, has_loss, replay,
 }
 import ./rules/elections { is_double_vote }
 
@@ -65,6 +65,25 @@ pub proof fn audit_reports_double_votes(initial: Membership, trace: [Event]) {
       }
     }
   }
+}
+
+// Unless it has a loss, each committed entry is still in some member's log at the end of the trace.
+pub proof fn audit_reports_losses(initial: Membership, trace: [Event], index: Int) {
+  claim if audit(initial, trace) returns faults
+      and replay(initial, trace) is some(auditor)
+      and 1 <= index <= auditor.committed_size() {
+    auditor.has_any_copy(index) or any member: Text { has_loss(faults, member) }
+  }
+
+  replay_keeps_copy(initial, trace, index)
+}
+
+proof fn replay_keeps_copy(initial: Membership, trace: [Event], index: Int) {
+  claim if replay(initial, trace) is some(auditor) and 1 <= index <= auditor.committed_size() {
+    auditor.has_any_copy(index) or any member: Text { has_loss(auditor.faults, member) }
+  }
+
+  if trace.size > 0 { replay_keeps_copy(initial, trace[..trace.size - 1], index) }
 }
 
 // Two different entries that are committed at one index are reported, whatever came before the

@@ -2,6 +2,7 @@
 
 import ../cluster { Cluster }
 import ../entry { Commit, Entry }
+import ../event { Event }
 import ../fault { Finding, Loss, Violation }
 import ../log { Stored }
 import ../replica { Replica }
@@ -12,6 +13,8 @@ import ../wins { Leadership }
 // member knows of.
 pub fn truncated(cluster: Cluster, member: Str, from: Int, term: Int) -> Finding? {
   claim if not cluster.holds_committed(member, from) { result is none }
+  claim (result is not none) == removes_needed(cluster, member, from, term)
+  claim if result is some(found) { blames_holder(found.violation, member) }
 
   replica = cluster.replica(member)
   for index in from..=min(replica.log.memory.size, cluster.committed.size) {
@@ -28,6 +31,9 @@ pub fn truncated(cluster: Cluster, member: Str, from: Int, term: Int) -> Finding
 
 // Losing an unsaved copy is ordinary, as long as there's another.
 pub fn crashed(cluster: Cluster, member: Str) -> Finding? {
+  claim (result is not none) == has_unsaved_last_copy(cluster, member)
+  claim if result is some(found) { blames_holder(found.violation, member) }
+
   log = cluster.replica(member).log
   for index in log.saved + 1..=min(log.memory.size, cluster.committed.size) {
     commit = cluster.committed[index - 1]
@@ -119,7 +125,13 @@ fn failed_election(replica: Replica, index: Int, entry: Entry, term: Int) -> Lea
 }
 
 fn is_last_copy(cluster: Cluster, member: Str, index: Int) -> Bool {
+  claim result == no_other_copy(cluster, member, index)
+
   entry = cluster.committed[index - 1].entry
+  prove every name, other in cluster.replicas {
+    cluster.has_copy(name, index) == other.log.holds(index, entry.value)
+  }
+
   cluster.replicas.all((name, other) => name == member or not other.log.holds(index, entry.value))
 }
 
@@ -128,6 +140,41 @@ fn lost(member: Str, index: Int, commit: Commit, loss: Loss, also: [Int]) -> Fin
     violation: :lost_entry(member, index, commit.entry.value, loss),
     earlier: [commit.appended_at, commit.at] + also,
   }
+}
+
+// The event takes from its member a committed entry that the member had to keep.
+pub spec fn loses_entry(cluster: Cluster, event: Event) -> Bool {
+  replica = cluster.replica(event.member())
+  match event {
+    :truncate(member, from) => removes_needed(cluster, member, from, replica.known_term())
+    :append(member, index, entry) => not replica.log.holds(index, entry)
+      and removes_needed(cluster, member, index, max(replica.known_term(), entry.term))
+    :crash(member) | :restart(member) => has_unsaved_last_copy(cluster, member)
+    else => false
+  }
+}
+
+// From this index on, the member has a committed entry that it has committed too, or whose commit
+// isn't of a later term than it knows, or that nobody else has.
+pub spec fn removes_needed(cluster: Cluster, member: Str, from: Int, term: Int) -> Bool {
+  any index in max(from, 1)..=cluster.committed.size {
+    cluster.has_copy(member, index)
+      and (index <= cluster.replica(member).commit_index
+        or cluster.committed[index - 1].term <= term
+        or no_other_copy(cluster, member, index))
+  }
+}
+
+pub spec fn has_unsaved_last_copy(cluster: Cluster, member: Str) -> Bool {
+  any offset, commit in cluster.committed {
+    cluster.has_copy(member, offset + 1)
+      and no_other_copy(cluster, member, offset + 1)
+      and not cluster.has_on_disk(member, offset + 1, commit.entry.value)
+  }
+}
+
+spec fn no_other_copy(cluster: Cluster, member: Str, index: Int) -> Bool {
+  every name: Text { name == member or not cluster.has_copy(name, index) }
 }
 
 // The member's log lacks an entry that was committed before this term.
@@ -148,4 +195,30 @@ pub spec fn was_lacking(cluster: Cluster, leader: Str, member: Str, through: Int
 
 pub spec fn blames_leader(violation: Violation, leader: Str) -> Bool {
   violation is :lost_entry(member, _, _, :missing_from_leader(_)) and member == leader
+}
+
+pub spec fn blames_holder(violation: Violation, holder: Str) -> Bool {
+  violation is :lost_entry(member, _, _, :truncated | :last_copy_crashed) and member == holder
+}
+
+// An event that takes a committed entry's last copy is one that `loses_entry`.
+pub proof fn last_copies_are_needed(before: Cluster, after: Cluster, event: Event) {
+  spec member = event.member()
+
+  require identical(
+    after.committed[..min(before.committed.size, after.committed.size)],
+    before.committed,
+  )
+  require after.replica(member).keeps_memory(before.replica(member), event)
+  require after.replica(member).keeps_disk(before.replica(member), event)
+  require every other: Text {
+    other == member or identical(after.replica(other), before.replica(other))
+  }
+
+  claim every index in 1..=before.committed.size {
+    if (any name: Text { before.has_copy(name, index) })
+        and not any name: Text { after.has_copy(name, index) } {
+      loses_entry(before, event)
+    }
+  }
 }

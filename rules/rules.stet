@@ -48,6 +48,14 @@ pub fn judge(cluster: Cluster, event: Event) -> List<Finding> {
     }
   }
 
+  claim if losses.loses_entry(cluster, event) {
+    result.any(finding => losses.blames_holder(finding.violation, event.member()))
+  } else if event is (:truncate(_, _) | :append(_, _, _) | :crash(_) | :restart(_)) {
+    every finding in result {
+      event is :append(_, _, _) and finding.violation is :log_mismatch(_, _, _, _)
+    }
+  }
+
   replica = cluster.replica(event.member())
   var findings = List<Finding>()
   match event {
