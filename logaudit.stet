@@ -110,6 +110,13 @@ pub type Auditor {
 
 // Every member starts out running, in term 0, with an empty log.
 pub fn Auditor.new(take initial: Membership) -> Auditor {
+  claim result.faults.is_empty() and result.committed_size() == 0
+  claim every name: Text, index: Int, entry: Entry, term: Int {
+    result.is_up(name)
+      and result.entry(name, index) is none
+      and not result.won_without(name, index, entry, term)
+  }
+
   Auditor { cluster: Cluster.new(initial), history: [], faults: [] }
 }
 
@@ -177,6 +184,17 @@ pub fn Auditor.record(edit self, take event: Event) fails InvalidEvent {
       .keeps_wins((old @cluster).replica(name), old event, old @cluster.committed.size)
   }
 
+  // Only such an election is held against a member.
+  claim every name: Text, index: Int, entry: Entry, term: Int {
+    if index > (old self).committed_size() and @won_without(name, index, entry, term) {
+      (old self).won_without(name, index, entry, term)
+        or (old event is :elect(winner, won)
+          and winner == name
+          and won > term
+          and (old self).entry(name, index) != entry)
+    }
+  }
+
   claim if succeeds
       and old event is :elect(member, term)
       and losses.lacks_committed(old @cluster, member, term) {
@@ -185,7 +203,8 @@ pub fn Auditor.record(edit self, take event: Event) fails InvalidEvent {
 
   claim if succeeds and old event is :commit(member, through) {
     every name: Text {
-      if losses.was_lacking(old @cluster, name, member, through) {
+      if losses.was_lacking(old @cluster, name, member, through)
+          or losses.is_lacking(old @cluster, name, member, through) {
         has_blame(@faults[old @faults.size..], name)
       }
     }

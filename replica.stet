@@ -140,10 +140,13 @@ pub spec fn Replica.tracks_wins(self, committed_size: Size) -> Bool {
   @wins.tracks(@log.memory, @unchanged, committed_size)
 }
 
-// An election notes each uncommitted entry that its winner lacks, and no event erases that.
+// An election notes each uncommitted entry that its winner lacks and no other, and no event erases
+// that.
 pub spec fn Replica.keeps_wins(self, before: Replica, event: Event, committed_size: Size) -> Bool {
   if event is :elect(_, term) {
-    @wins.remembers(before.wins) and @wins.knows_of(term, before.log.memory, committed_size)
+    @wins.remembers(before.wins)
+      and @wins.knows_of(term, before.log.memory, committed_size)
+      and @wins.adds_only(before.wins, term, before.log.memory, committed_size)
   } else {
     identical(@wins, before.wins)
   }

@@ -38,7 +38,9 @@ pub fn Wins.add(edit self, leadership: Leadership, log: [Stored], from: Size) {
   claim @remembers(old self)
   claim every floor: Size, unchanged: Size {
     if from == max(unchanged, floor) and (old self).tracks(log, unchanged, floor) {
-      @tracks(log, log.size, floor) and @knows_of(leadership.term, log, floor)
+      @tracks(log, log.size, floor)
+        and @knows_of(leadership.term, log, floor)
+        and @adds_only(old self, leadership.term, log, floor)
     }
   }
 
@@ -64,11 +66,11 @@ pub fn Wins.add(edit self, leadership: Leadership, log: [Stored], from: Size) {
 
 // The most recent win of a later term than `term`, at which the log lacked this entry.
 pub fn Wins.latest_without(self, index: Int, entry: Entry, term: Int) -> Leadership? {
-  claim if @lacked(index, entry, term) { result is not none }
+  claim index < 1 or (result is not none) == @lacked(index, entry, term)
 
   var number = @latest_above(term, @all.size)
   while number > 0 {
-    invariant number <= @all.size
+    invariant number <= @all.size and (number == 0 or @all[number - 1].leadership.term > term)
 
     // A win that was passed over either isn't of a later term, or shares a version with the entry.
     invariant every later in number + 1..=@all.size { not @is_without(later, index, entry, term) }
@@ -86,6 +88,7 @@ fn Wins.latest_above(self, term: Int, count: Size) -> Size {
   require count <= @all.size
 
   claim result <= count and every i in result..count { @all[i].leadership.term <= term }
+  claim result == 0 or @all[result - 1].leadership.term > term
 
   var number = count
   while number > 0 and @all[number - 1].leadership.term <= term { number = @all[number - 1].higher }
@@ -130,6 +133,15 @@ pub spec fn Wins.knows_of(self, won: Int, log: [Stored], floor: Size) -> Bool {
   every index: Int, entry: Entry, term: Int {
     if index > floor and term < won and (index > log.size or log[index - 1].entry.value != entry) {
       @lacked(index, entry, term)
+    }
+  }
+}
+
+// And past the index `floor`, nothing else is newly taken to be missing.
+pub spec fn Wins.adds_only(self, before: Wins, won: Int, log: [Stored], floor: Size) -> Bool {
+  every index: Int, entry: Entry, term: Int {
+    if index > floor and @lacked(index, entry, term) and not before.lacked(index, entry, term) {
+      term < won and (index > log.size or log[index - 1].entry.value != entry)
     }
   }
 }

@@ -69,9 +69,13 @@ pub fn elected(cluster: Cluster, member: Str, term: Int) -> Finding? {
 // that a later term's leader lacked. Each member is found at most once.
 pub fn committed_late(cluster: Cluster, member: Str, through: Int) -> List<Finding> {
   claim every name: Text {
-    if was_lacking(cluster, name, member, through) {
+    if was_lacking(cluster, name, member, through) or is_lacking(cluster, name, member, through) {
       result.any(found => blames_leader(found.violation, name))
     }
+  }
+
+  claim result.is_empty() == not any name: Text {
+    was_lacking(cluster, name, member, through) or is_lacking(cluster, name, member, through)
   }
 
   committer = cluster.replica(member)
@@ -98,8 +102,9 @@ pub fn committed_late(cluster: Cluster, member: Str, through: Int) -> List<Findi
 // The member's most recent election that fails when `log[from..]` is committed in this term, and
 // the first index where that one fails.
 fn latest_failure(replica: Replica, log: [Stored], from: Size, term: Int) -> (Leadership, Int)? {
-  claim result is not none or every index in from + 1..=log.size {
-    not replica.wins.lacked(index, log[index - 1].entry.value, term)
+  claim (result is not none) == any index in from + 1..=log.size {
+    replica.wins.lacked(index, log[index - 1].entry.value, term)
+      or leads_without(replica, index, log[index - 1].entry.value, term)
   }
 
   var latest: (Leadership, Int)? = none
@@ -191,6 +196,25 @@ pub spec fn was_lacking(cluster: Cluster, leader: Str, member: Str, through: Int
     cluster.replica(leader).wins
       .lacked(offset + 1, committer.log.memory[offset].entry.value, committer.commit_term())
   }
+}
+
+// The leader still leads a later term, and doesn't have such an entry now.
+pub spec fn is_lacking(cluster: Cluster, leader: Str, member: Str, through: Int) -> Bool {
+  committer = cluster.replica(member)
+  any offset in cluster.committed.size..min(through, committer.log.memory.size) {
+    leads_without(
+      cluster.replica(leader),
+      offset + 1,
+      committer.log.memory[offset].entry.value,
+      committer.commit_term(),
+    )
+  }
+}
+
+spec fn leads_without(replica: Replica, index: Int, entry: Entry, term: Int) -> Bool {
+  replica.leadership is some(sitting)
+    and sitting.term > term
+    and not replica.log.holds(index, entry)
 }
 
 pub spec fn blames_leader(violation: Violation, leader: Str) -> Bool {

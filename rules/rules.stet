@@ -19,7 +19,8 @@ pub fn judge(cluster: Cluster, event: Event) -> List<Finding> {
 
   claim if event is :commit(member, through) {
     every name: Text {
-      if losses.was_lacking(cluster, name, member, through) {
+      if losses.was_lacking(cluster, name, member, through)
+          or losses.is_lacking(cluster, name, member, through) {
         result.any(finding => losses.blames_leader(finding.violation, name))
       }
     }
