@@ -27,6 +27,7 @@ None.
 - One event's unsupported commit or lost entry names only the first index affected, for each member that it blames. A conflict names each index.
 - A member may replace its own uncommitted entry with another of the same term. That is a log mismatch only while another member holds the old one.
 - A leader's own log needn't have saved an entry, if a majority of the others have.
+- Of a leader's own entries, only the first of those that end its log can cover an earlier term's. So a log whose terms go back down after them has no cover.
 - A member that is down still counts toward a majority, with what it saved.
 - An entry stops counting as soon as it's truncated, even while the truncation is unsaved.
 - A `save` that names less than was already saved is taken as a late report, and changes nothing.

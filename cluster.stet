@@ -43,6 +43,7 @@ pub fn Cluster.membership(self, replica: Replica) -> Membership {
 
 // The members that have saved an entry, including any that are down.
 pub fn Cluster.savers(self, index: Int, entry: Entry) -> List<Text> {
+  claim every name: Text { result.has(name) == @counts(name, index, entry) }
   claim every name in result { @has_on_disk(name, index, entry) }
 
   var names = List<Text>()
@@ -153,4 +154,32 @@ pub spec fn Cluster.is_durable(self, member: Str, index: Int) -> Bool {
 
 spec fn Cluster.most_have(self, voters: Set<Text>, index: Int, entry: Entry) -> Bool {
   2 * voters.keys().count(voter => @has_on_disk(voter, index, entry)) > voters.size
+}
+
+// The member has saved this entry, and hasn't truncated it since.
+pub spec fn Cluster.counts(self, member: Str, index: Int, entry: Entry) -> Bool {
+  @has_on_disk(member, index, entry) and index <= @replica(member).log.saved
+}
+
+// The same as `is_durable`, but only of copies that count.
+pub spec fn Cluster.is_backed(self, member: Str, index: Int) -> Bool {
+  membership = @membership(@replica(member))
+  entry = @replica(member).log.memory[index - 1].entry.value
+  @most_count(membership.voters, index, entry)
+    and (membership.outgoing.is_empty() or @most_count(membership.outgoing, index, entry))
+}
+
+spec fn Cluster.most_count(self, voters: Set<Text>, index: Int, entry: Entry) -> Bool {
+  2 * voters.keys().count(voter => @counts(voter, index, entry)) > voters.size
+}
+
+// A majority among the savers of a member's entry is just what `is_backed` asks for.
+pub proof fn Cluster.savers_decide(self, member: Str, index: Int, savers: [Text]) {
+  require 1 <= index <= @replica(member).log.memory.size
+  require every name: Text {
+    savers.has(name) == @counts(name, index, @replica(member).log.memory[index - 1].entry.value)
+  }
+
+  claim @membership(@replica(member)).is_majority(savers) == @is_backed(member, index)
+  claim if @is_backed(member, index) { @is_durable(member, index) }
 }

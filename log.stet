@@ -22,6 +22,7 @@ pub type Log {
 } where saved <= memory.size and saved <= disk.size
   claim identical(@memory[..@saved], @disk[..@saved])
   claim tracks_memberships(@memory) and tracks_memberships(@disk)
+  claim tracks_terms(@memory) and tracks_terms(@disk)
 
 pub fn Log.new() -> Log { Log {} }
 
@@ -131,5 +132,21 @@ spec fn tracks_memberships(log: [Stored]) -> Bool {
     index <= i + 1
       and (index == 0 or is_change(log[index - 1]))
       and every later in index..=i { not is_change(log[later]) }
+  }
+}
+
+// The entries of the log from this index to its end have this term, and the one before doesn't.
+pub spec fn ends_in_term(log: [Stored], from: Int, term: Int) -> Bool {
+  1 <= from <= log.size
+    and (from == 1 or log[from - 2].entry.term != term)
+    and every i in from - 1..log.size { log[i].entry.term == term }
+}
+
+spec fn tracks_terms(log: [Stored]) -> Bool {
+  every i in 0..log.size {
+    start = log[i].term_start
+    1 <= start <= i + 1
+      and (start == 1 or log[start - 2].entry.term != log[i].entry.term)
+      and every same in start - 1..i { log[same].entry.term == log[i].entry.term }
   }
 }

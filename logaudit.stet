@@ -176,6 +176,11 @@ pub fn Auditor.record(edit self, take event: Event) fails InvalidEvent {
       or @faults[old @faults.size..].any(fault => fault.violation is :unsupported_commit(_, _, _))
   }
 
+  // A commit draws a complaint exactly when it breaks a rule.
+  claim if succeeds and old event is :commit(member, through) {
+    (@faults.size == old @faults.size) == rules.is_safe_commit(old @cluster, member, through)
+  }
+
   // A later term's leader that lacks an entry is reported at its election or at the entry's first
   // commit, whichever is second.
   claim if succeeds {

@@ -2,11 +2,13 @@
 
 import ../cluster { Cluster }
 import ../fault { Finding, Shortfall }
+import ../log { ends_in_term }
 import ../replica { Replica }
 
 // Finds each index where this commit differs from the first one there.
 pub fn conflicts(cluster: Cluster, member: Str, through: Int) -> List<Finding> {
   claim finds_conflicts(result, cluster, member, through)
+  claim result.is_empty() == agrees(cluster, member, through)
 
   replica = cluster.replica(member)
   start = max(replica.commit_index, replica.agreed)
@@ -39,6 +41,8 @@ pub fn unsupported(cluster: Cluster, member: Str, through: Int) -> Finding? {
     is_supported(cluster, member, through)
   }
 
+  claim (result is none) == has_right(cluster, member, through)
+
   replica = cluster.replica(member)
   size = replica.log.memory.size
   first = cluster.committed.size + 1
@@ -69,13 +73,18 @@ fn no_majority(cluster: Cluster, member: Str, first: Int, last: Int) -> Finding?
     every index in first..=last { cluster.is_durable(member, index) }
   }
 
+  claim (result is none) == every index in first..=last { cluster.is_backed(member, index) }
+
   leader = cluster.replica(member)
   membership = cluster.membership(leader)
   for index in first..=last {
-    invariant every done in first..index { cluster.is_durable(member, done) }
+    invariant every done in first..index {
+      cluster.is_backed(member, done) and cluster.is_durable(member, done)
+    }
 
     stored = leader.log.memory[index - 1]
     saved_by = cluster.savers(index, stored.entry.value)
+    proof cluster.savers_decide(member, index, saved_by)  // This keeps the search short.
     if membership.is_majority(saved_by) { continue }
 
     var unsaved_by = List<Text>(), earlier = [stored.appended_at] + leader.membership_evidence()
@@ -97,6 +106,10 @@ fn no_majority(cluster: Cluster, member: Str, first: Int, last: Int) -> Finding?
 // (figure 8 of the Raft paper). It's safe once a majority has saved one of this leader's own after
 // it, even if the commit stops short of that one.
 fn earlier_term(cluster: Cluster, member: Str, term: Int, index: Int) -> Finding? {
+  require 1 <= index <= cluster.replica(member).log.memory.size
+
+  claim (result is none) == is_covered(cluster, member, term, index)
+
   leader = cluster.replica(member)
   stored = leader.log.memory[index - 1]
   if stored.entry.term == term { return none }
@@ -142,4 +155,34 @@ spec fn has_conflict(findings: [Finding], index: Int) -> Bool {
 pub spec fn is_supported(cluster: Cluster, member: Str, through: Int) -> Bool {
   through <= cluster.replica(member).log.memory.size
     and every index in cluster.committed.size + 1..=through { cluster.is_durable(member, index) }
+}
+
+// Each index that the member newly commits has no other committed entry.
+pub spec fn agrees(cluster: Cluster, member: Str, through: Int) -> Bool {
+  replica = cluster.replica(member)
+  every i in replica.commit_index..min(
+    through,
+    min(replica.log.memory.size, cluster.committed.size),
+  ) {
+    is_same(cluster, replica, i)
+  }
+}
+
+// The commit is within the member's log. If it's the first to cover any entries, the member leads,
+// and a majority has saved each of them.
+pub spec fn has_right(cluster: Cluster, member: Str, through: Int) -> Bool {
+  replica = cluster.replica(member)
+  if through > replica.log.memory.size { return false }
+  if through <= cluster.committed.size { return true }
+  replica.leadership is some(leadership)
+    and (every index in cluster.committed.size + 1..=through { cluster.is_backed(member, index) })
+    and is_covered(cluster, member, leadership.term, through)
+}
+
+// The entry is of the leader's term, or a majority has saved the first of its own that end its log.
+spec fn is_covered(cluster: Cluster, member: Str, term: Int, index: Int) -> Bool {
+  log = cluster.replica(member).log.memory
+  log[index - 1].entry.term == term or any own in index + 1..=log.size {
+    ends_in_term(log, own, term) and cluster.is_backed(member, own)
+  }
 }

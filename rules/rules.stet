@@ -26,6 +26,10 @@ pub fn judge(cluster: Cluster, event: Event) -> List<Finding> {
     }
   }
 
+  claim if event is :commit(member, through) {
+    result.is_empty() == is_safe_commit(cluster, member, through)
+  }
+
   claim if event is :elect(member, term) and losses.lacks_committed(cluster, member, term) {
     result.any(finding => losses.blames_leader(finding.violation, member))
   }
@@ -94,4 +98,14 @@ pub fn judge(cluster: Cluster, event: Event) -> List<Finding> {
 
 fn note(edit findings: List<Finding>, take finding: Finding?) {
   if take finding is some(found) { findings.push(found) }
+}
+
+// The commit is supported, contradicts no other, and has no entry that a later leader lacked.
+pub spec fn is_safe_commit(cluster: Cluster, member: Str, through: Int) -> Bool {
+  commits.has_right(cluster, member, through)
+    and commits.agrees(cluster, member, through)
+    and not any name: Text {
+      losses.was_lacking(cluster, name, member, through)
+        or losses.is_lacking(cluster, name, member, through)
+    }
 }

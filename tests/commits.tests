@@ -93,6 +93,13 @@ test "an entry of an earlier term needs one of the leader's own after it" {
   ).is_empty()
 }
 
+test "the leader's own entry covers an earlier one only if its log ends in its own term" {
+  events = win("a", 2, "b") + store(["a", "b"], 1, x()) + store(["a", "b"], 2, y())
+  expect found(events + [:commit("a", 1)]).is_empty()
+  expect found(events + store(["a", "b"], 3, x()) + [:commit("a", 1)])
+    == [(:unsupported_commit("a", 1, :earlier_term(1, 2)), [3, 4, 16])]
+}
+
 test "a commit past the end of the log is a fault" {
   expect found(commit_x() + [:commit("c", 1)]) == [(:unsupported_commit("c", 1, :not_in_log), [9])]
   expect found(commit_x() + [:commit("a", Int.max_value())])
