@@ -91,6 +91,15 @@ pub fn Cluster.advance(edit self, event: Event, number: Int) {
       == ((old self).has_voted(voter, term, candidate) or event == :vote(voter, term, candidate))
   }
 
+  claim every term: Int {
+    @first_leader(term)
+      == if event is :elect(leader, won) and won == term {
+        (old self).first_leader(term) else leader
+      } else {
+        (old self).first_leader(term)
+      }
+  }
+
   claim @committed.size == max(old @committed.size, @replica(member).commit_index)
   claim identical(@committed[..old @committed.size], old @committed)
   claim every i in old @committed.size..@committed.size {
@@ -124,6 +133,8 @@ pub fn Cluster.advance(edit self, event: Event, number: Int) {
 
   replica.compare_with(@committed)
 }
+
+pub spec fn Cluster.first_leader(self, term: Int) -> Text? { @leaders.get(term)?.member }
 
 pub spec fn Cluster.has_on_disk(self, member: Str, index: Int, entry: Entry) -> Bool {
   disk = @replica(member).log.disk

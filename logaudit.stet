@@ -108,6 +108,18 @@ pub type Auditor {
     }
   }
 
+  // A term's first leader is one that was elected, and any other is reported.
+  claim every term: Int {
+    if @cluster.first_leader(term) is some(first) { @history.has(:elect(first, term)) }
+  }
+
+  claim every member: Text, term: Int {
+    if @history.has(:elect(member, term)) {
+      @cluster.first_leader(term) == member
+        or @faults.any(fault => elections.is_two_leaders(fault.violation, term))
+    }
+  }
+
 // Every member starts out running, in term 0, with an empty log.
 pub fn Auditor.new(take initial: Membership) -> Auditor {
   claim result.faults.is_empty() and result.committed_size() == 0
@@ -213,6 +225,15 @@ pub fn Auditor.record(edit self, take event: Event) fails InvalidEvent {
         has_blame(@faults[old @faults.size..], name)
       }
     }
+  }
+
+  // An election draws a complaint exactly when it breaks a rule.
+  claim if succeeds and old event is :elect(member, term) {
+    (@faults.size == old @faults.size) == rules.is_safe_election(old @cluster, member, term)
+      and (elections.has_votes(old @cluster, member, term)
+        or @faults[old @faults.size..].any(
+          fault => fault.violation is :unsupported_election(_, _, _, _)
+        ))
   }
 
   // A vote is at fault only after a vote for someone else.

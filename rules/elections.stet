@@ -18,10 +18,14 @@ pub fn double_vote(cluster: Cluster, member: Str, term: Int, candidate: Str) -> 
 }
 
 pub fn unsupported_election(cluster: Cluster, member: Str, term: Int) -> Finding? {
+  claim (result is none) == has_votes(cluster, member, term)
+  claim if result is some(found) { found.violation is :unsupported_election(_, _, _, _) }
+
   replica = cluster.replica(member)
   membership = cluster.membership(replica)
   ballots = cluster.ballots_in(term).filter(ballot => ballot.candidate == member)
   voters = ballots.map(ballot => ballot.voter)
+  prove every voter: Text { voters.has(voter) == cluster.has_voted(voter, term, member) }
   if membership.is_majority(voters) { return none }
 
   Finding {
@@ -44,4 +48,24 @@ pub spec fn is_second_vote(cluster: Cluster, member: Str, term: Int, candidate: 
 
 pub spec fn is_double_vote(violation: Violation, member: Str, term: Int) -> Bool {
   violation is :double_vote(voter, when, _, _) and voter == member and when == term
+}
+
+// A majority of the member's membership has voted for it in this term, and of both groups if that
+// is joint.
+pub spec fn has_votes(cluster: Cluster, member: Str, term: Int) -> Bool {
+  membership = cluster.membership(cluster.replica(member))
+  most_chose(cluster, membership.voters, member, term)
+    and (membership.outgoing.is_empty() or most_chose(cluster, membership.outgoing, member, term))
+}
+
+spec fn most_chose(cluster: Cluster, voters: Set<Text>, member: Str, term: Int) -> Bool {
+  2 * voters.keys().count(voter => cluster.has_voted(voter, term, member)) > voters.size
+}
+
+pub spec fn is_second_leader(cluster: Cluster, member: Str, term: Int) -> Bool {
+  cluster.first_leader(term) is some(first) and first != member
+}
+
+pub spec fn is_two_leaders(violation: Violation, term: Int) -> Bool {
+  violation is :two_leaders(when, _, _) and when == term
 }

@@ -52,6 +52,8 @@ pub fn crashed(cluster: Cluster, member: Str) -> Finding? {
 pub fn elected(cluster: Cluster, member: Str, term: Int) -> Finding? {
   claim if lacks_committed(cluster, member, term) {
     result is some(found) and blames_leader(found.violation, member)
+  } else {
+    result is none
   }
 
   replica = cluster.replica(member)

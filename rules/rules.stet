@@ -34,6 +34,14 @@ pub fn judge(cluster: Cluster, event: Event) -> List<Finding> {
     result.any(finding => losses.blames_leader(finding.violation, member))
   }
 
+  claim if event is :elect(member, term) {
+    result.is_empty() == is_safe_election(cluster, member, term)
+      and (elections.has_votes(cluster, member, term)
+        or result.any(finding => finding.violation is :unsupported_election(_, _, _, _)))
+      and (not elections.is_second_leader(cluster, member, term)
+        or result.any(finding => elections.is_two_leaders(finding.violation, term)))
+  }
+
   claim if event is :vote(member, term, candidate) {
     if elections.is_second_vote(cluster, member, term, candidate) {
       result.size == 1 and elections.is_double_vote(result[0].violation, member, term)
@@ -108,4 +116,10 @@ pub spec fn is_safe_commit(cluster: Cluster, member: Str, through: Int) -> Bool 
       losses.was_lacking(cluster, name, member, through)
         or losses.is_lacking(cluster, name, member, through)
     }
+}
+
+pub spec fn is_safe_election(cluster: Cluster, member: Str, term: Int) -> Bool {
+  elections.has_votes(cluster, member, term)
+    and not elections.is_second_leader(cluster, member, term)
+    and not losses.lacks_committed(cluster, member, term)
 }
