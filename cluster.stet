@@ -81,6 +81,7 @@ pub fn Cluster.advance(edit self, event: Event, number: Int) {
   claim @replica(member).keeps_disk((old self).replica(member), event)
   claim @replica(member).keeps_memory((old self).replica(member), event)
   claim @replica(member).keeps_term((old self).replica(member), event)
+  claim @replica(member).keeps_progress((old self).replica(member), event)
   claim @replica(member).keeps_wins((old self).replica(member), event, old @committed.size)
   claim every other: Text {
     other == member or identical(@replicas.get(other), (old @replicas).get(other))

@@ -10,6 +10,7 @@ import ./fault as reports
 import ./membership as memberships
 import ./refusal as refusals
 import ./replica as replicas
+import ./rules/applying
 import ./rules/commits
 import ./rules/elections
 import ./rules/losses
@@ -159,6 +160,7 @@ pub fn Auditor.record(edit self, take event: Event) fails InvalidEvent {
     name = (old event).member()
     @cluster.replica(name).keeps_memory((old @cluster).replica(name), old event)
       and @cluster.replica(name).keeps_term((old @cluster).replica(name), old event)
+      and @cluster.replica(name).keeps_progress((old @cluster).replica(name), old event)
   }
 
   // A commit stands, whatever is wrong with it, and a different one at its index is reported.
@@ -254,7 +256,7 @@ pub fn Auditor.record(edit self, take event: Event) fails InvalidEvent {
       and not (old @cluster).holds_committed(member, index) {
     every fault in @faults[old @faults.size..] {
       fault.violation is :log_mismatch(_, _, _, _)
-        and matching.is_term_taken(old @cluster, member, index, entry.term)
+        and matching.is_contradicted(old @cluster, member, index, entry)
     }
   }
 
@@ -273,6 +275,22 @@ pub fn Auditor.record(edit self, take event: Event) fails InvalidEvent {
     if (old self).has_any_copy(index) and not @has_any_copy(index) {
       has_loss(@faults[old @faults.size..], (old event).member())
     }
+  }
+
+  // An append or an apply draws a complaint exactly when it breaks a rule, and the rest never do.
+  claim if succeeds and old event is :append(member, index, entry) {
+    (@faults.size == old @faults.size)
+      == ((old self).entry(member, index) == entry
+        or not (losses.loses_entry(old @cluster, old event)
+          or matching.is_contradicted(old @cluster, member, index, entry)))
+  }
+
+  claim if succeeds and old event is :apply(member, index) {
+    (@faults.size == old @faults.size) == applying.is_safe(old @cluster, member, index)
+  }
+
+  claim if old event is (:see_term(_, _) | :save_vote(_, _, _) | :save(_, _)) {
+    @faults.size == old @faults.size
   }
 
   number = @history.size + 1

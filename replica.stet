@@ -46,7 +46,7 @@ pub fn Replica.advance(edit self, event: Event, number: Int, committed_size: Siz
   claim every i in 0..@agreed { identical(@log.memory[i], (old @log.memory)[i]) }
   claim @follows(old self, event)
   claim @keeps_disk(old self, event) and @keeps_memory(old self, event)
-  claim @keeps_term(old self, event)
+  claim @keeps_term(old self, event) and @keeps_progress(old self, event)
   claim if (old self).tracks_wins(committed_size) {
     @tracks_wins(committed_size) and @keeps_wins(old self, event, committed_size)
   }
@@ -225,4 +225,20 @@ pub spec fn Replica.keeps_term(self, before: Replica, event: Event) -> Bool {
     and @current.term == latest
     and @current.vote == chosen
     and @leadership?.term == leads
+}
+
+// Short of a crash, the commit index falls only as far as the log is cut, and only an apply changes
+// the applied index.
+pub spec fn Replica.keeps_progress(self, before: Replica, event: Event) -> Bool {
+  if event is (:crash(_) | :restart(_)) and before.is_up { return true }
+  commit_index = match event {
+    :commit(_, through) => max(before.commit_index, min(through, before.log.memory.size))
+    :append(_, index, entry) if not before.log.holds(index, entry) =>
+      min(before.commit_index, index - 1)
+    :truncate(_, from) => min(before.commit_index, from - 1)
+    else => before.commit_index
+  }
+
+  applied_index = if event is :apply(_, index) { some(index) } else { before.applied?.index }
+  @commit_index == commit_index and @applied?.index == applied_index
 }

@@ -28,3 +28,8 @@ pub fn out_of_order(cluster: Cluster, member: Str, index: Int) -> Finding? {
   if index > previous.index { return none }
   Finding { violation: :apply_out_of_order(member, index, previous.index), earlier: [previous.at] }
 }
+
+// The member has the committed entry at this index, and hasn't yet applied that far.
+pub spec fn is_safe(cluster: Cluster, member: Str, index: Int) -> Bool {
+  cluster.has_copy(member, index) and index > (cluster.replica(member).applied?.index else 0)
+}

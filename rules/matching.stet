@@ -8,10 +8,8 @@ import ../log { Stored }
 // Judges an entry that is new to this member's log. It's enough to compare the entry and the term
 // before it, since each earlier entry was judged in the same way when it was appended.
 pub fn mismatch(cluster: Cluster, member: Str, index: Int, entry: Entry) -> Finding? {
-  claim if result is some(found) {
-    found.violation is :log_mismatch(_, _, _, _)
-      and is_term_taken(cluster, member, index, entry.term)
-  }
+  claim (result is not none) == is_contradicted(cluster, member, index, entry)
+  claim if result is some(found) { found.violation is :log_mismatch(_, _, _, _) }
 
   before = cluster.replica(member).log.memory[..index - 1]
   for name, other in cluster.replicas {
@@ -39,14 +37,20 @@ fn clash(before: [Stored], entry: Entry, other: [Stored]) -> List<Int>? {
   [ours.appended_at, theirs.appended_at, twin.appended_at]
 }
 
-// Another member has an entry of this term at this index, in memory or on disk.
-pub spec fn is_term_taken(cluster: Cluster, member: Str, index: Int, term: Int) -> Bool {
+// Another member has an entry of this term at this index, in memory or on disk, but with other
+// content, or after an entry of another term.
+pub spec fn is_contradicted(cluster: Cluster, member: Str, index: Int, entry: Entry) -> Bool {
+  ours = cluster.replica(member).log.memory
   any name, other in cluster.replicas {
     name != member
-      and (has_term(other.log.memory, index, term) or has_term(other.log.disk, index, term))
+      and (differs(ours, other.log.memory, index, entry)
+        or differs(ours, other.log.disk, index, entry))
   }
 }
 
-spec fn has_term(log: [Stored], index: Int, term: Int) -> Bool {
-  1 <= index <= log.size and log[index - 1].entry.term == term
+spec fn differs(ours: [Stored], theirs: [Stored], index: Int, entry: Entry) -> Bool {
+  1 <= index <= min(ours.size + 1, theirs.size)
+    and theirs[index - 1].entry.term == entry.term
+    and (theirs[index - 1].entry.content != entry.content
+      or (index > 1 and theirs[index - 2].entry.term != ours[index - 2].entry.term))
 }

@@ -57,7 +57,7 @@ pub fn judge(cluster: Cluster, event: Event) -> List<Finding> {
   claim if event is :append(member, index, entry) and not cluster.holds_committed(member, index) {
     every finding in result {
       finding.violation is :log_mismatch(_, _, _, _)
-        and matching.is_term_taken(cluster, member, index, entry.term)
+        and matching.is_contradicted(cluster, member, index, entry)
     }
   }
 
@@ -68,6 +68,19 @@ pub fn judge(cluster: Cluster, event: Event) -> List<Finding> {
       event is :append(_, _, _) and finding.violation is :log_mismatch(_, _, _, _)
     }
   }
+
+  claim if event is :append(member, index, entry) {
+    result.is_empty()
+      == (cluster.replica(member).log.holds(index, entry)
+        or not (losses.loses_entry(cluster, event)
+          or matching.is_contradicted(cluster, member, index, entry)))
+  }
+
+  claim if event is :apply(member, index) {
+    result.is_empty() == applying.is_safe(cluster, member, index)
+  }
+
+  claim if event is (:see_term(_, _) | :save_vote(_, _, _) | :save(_, _)) { result.is_empty() }
 
   replica = cluster.replica(event.member())
   var findings = List<Finding>()
