@@ -54,6 +54,7 @@ pub data Finding { violation: Violation, earlier: List<Int> }
 // The history ends with the event that the finding is about.
 pub fn Finding.to_fault(self, history: [Event]) -> Fault {
   claim identical(result.violation, @violation) and result.at == history.size
+  claim result.cites(history)
 
   var numbers = @earlier.sorted()
   numbers.push(history.size)
@@ -118,4 +119,14 @@ fn describe_loss(loss: Loss) -> Text {
     :last_copy_crashed => "crashed without saving the last copy"
     :missing_from_leader(term) => "led term {term} without it"
   }
+}
+
+// The evidence is real events of this trace, in order and without repeats, and ends with the
+// fault's own.
+pub spec fn Fault.cites(self, trace: [Event]) -> Bool {
+  @evidence.last()?.number == @at
+    and (every i in 1..@evidence.size { @evidence[i - 1].number < @evidence[i].number })
+    and every cited in @evidence {
+      1 <= cited.number <= trace.size and identical(cited.event, trace[cited.number - 1])
+    }
 }

@@ -121,6 +121,10 @@ pub type Auditor {
     }
   }
 
+  // The faults are in the order of their events, and each cites real ones.
+  claim every fault in @faults { fault.cites(@history) }
+  claim every i in 1..@faults.size { @faults[i - 1].at <= @faults[i].at }
+
 // Every member starts out running, in term 0, with an empty log.
 pub fn Auditor.new(take initial: Membership) -> Auditor {
   claim result.faults.is_empty() and result.committed_size() == 0
@@ -144,6 +148,7 @@ pub fn Auditor.record(edit self, take event: Event) fails InvalidEvent {
 
   claim if succeeds { identical(@history, old @history + [old event]) }
   claim @faults.size >= old @faults.size and identical(@faults[..old @faults.size], old @faults)
+  claim every fault in @faults[old @faults.size..] { fault.at == @history.size }
 
   // An entry reaches a disk only by that member's save, and a crash keeps only what has.
   claim if succeeds {

@@ -86,6 +86,14 @@ proof fn replay_keeps_copy(initial: Membership, trace: [Event], index: Int) {
   if trace.size > 0 { replay_keeps_copy(initial, trace[..trace.size - 1], index) }
 }
 
+// Its faults are in order, and each cites real events of the trace, ending with its own.
+pub proof fn audit_cites_the_trace(initial: Membership, trace: [Event]) {
+  claim if audit(initial, trace) returns faults {
+    (every fault in faults { fault.cites(trace) })
+      and every i in 1..faults.size { faults[i - 1].at <= faults[i].at }
+  }
+}
+
 // Two different entries that are committed at one index are reported, whatever came before the
 // first commit or between the two.
 pub fn conflicts_are_reported(
