@@ -80,15 +80,36 @@ An event that can't have happened is refused: one by a member that is down, a ne
 Being outdated is no fault: an old leader may go on appending, and may commit whatever these rules allow. When an entry is first committed, every election so far of a later term is judged by its winner's log at that election, saved or not, whatever has happened since. The commit reports each member at most once: for its most recent election that fails, at the first index where that one fails.
 
 ## What's proved, and what's only tested
-These are proved for every trace, of each call that returns:
-- Two different entries committed at one index are reported, whatever else has gone wrong. No fault is ever withdrawn.
-- Unless a commit is reported as unsupported, each entry that it's the first to commit is on the disks of a majority of the latest membership in the committer's log, and of both groups if that is joint.
-- If an entry is the first committed at its index, and the leader of a later term lacked it when elected, that leader is reported for a lost entry at the election or the commit, whichever is second. Working out the commit's term is only tested.
-- Only a member's own `save` changes its log on disk, and a crash leaves exactly that log.
-- Two votes by a member for different candidates in one term are reported, and no other vote is a fault.
-- Truncating uncommitted entries is never a fault. Overwriting them can only be a log mismatch, where another member has the new entry's index and term.
-- An event that `record` refuses changes nothing.
+These are proved for every trace, of each call that returns. The claims are on `audit` and `Auditor` in logaudit.stet, and the laws about several events are in proved.stet.
 
-The rest is only tested: the other faults (including the other ways to lose an entry), which election and index a lost entry names, the evidence, and that a correct run gets no complaint. The tests compare the package with a plain model on arbitrary events, and audit a simulated Raft with lost messages, crashes and membership changes, both correct and with nine planted bugs. No trace of a real system has been tried. Internal indexes are checked at run time.
+**The calls**
+- `audit` returns exactly the faults that an `Auditor` finds in the same events, so all that follows holds of both. If it stops at an invalid event, it keeps every fault before that.
+- An event is refused only if it can't have happened, and then it changes nothing.
+- No fault is ever withdrawn, and they come in the order of their events.
+- A fault's evidence is real events of the trace, in order, and ends with the one that caused it.
+
+**A member's state**
+- Each event changes its member's log, term, vote, leadership, and commit and applied indexes as described above, and changes no other member. A vote in an old term leaves the current vote alone.
+- Only a member's own `save` changes its log on disk. A crash leaves exactly that log, and the saved term and vote.
+
+**What's always reported**
+- Two different entries committed at one index, whatever else has gone wrong.
+- Two votes by a member for different candidates in one term, two leaders of one term, and an election without a majority's votes.
+- A first commit of an entry that isn't on the disks of a majority of the latest membership in the committer's log, and of both groups if that is joint.
+- An event that takes a committed entry out of the last log that had it. That event reports its member for a lost entry. So does a truncation or an overwrite by a member that had committed the entry too, or knew of the commit's term or a later one.
+- A later term's leader that lacked the first entry committed at an index when it was elected. It's reported for a lost entry at the election or the commit, whichever is second. So is one that still leads, and lacks the entry when the commit comes.
+
+**What draws no complaint**
+- A commit, an election, an append, a truncation, a crash or an apply draws a complaint exactly when it breaks a rule in the table of faults, as NOTES.md refines it. So a supported commit draws none, even an outdated leader's, unless it conflicts with another or a later leader lacks its entry.
+- A vote is a fault only after one for someone else in that term. `see_term`, `save_vote` and `save` never are.
+- Truncating uncommitted entries is never a fault. Overwriting them can only be a log mismatch, where another member's log contradicts the new entry.
+
+These are only tested:
+- That the evidence shows the fault, and is only a few events. Evidence can't show that something didn't happen, so that a log lacked an entry, or that nobody else saved it, is the auditor's word.
+- A fault's details beyond those above, such as the index, entry and election that a lost entry names, the kind of an unsupported commit's shortfall, the kind of a bad apply, and how many faults one event has.
+- That a correct Raft never breaks these rules. The proofs say that the auditor follows them, and not that they're the right ones.
+- The starting term and membership, the rest of what `member` and `committed` return, which problem a refusal names, the wording, and JSON.
+
+The tests compare every fault, with its evidence, and every member's state with a plain model on arbitrary events. They also read each of those faults from its evidence alone. They audit a simulated Raft with lost messages, crashes and membership changes, both correct and with nine planted bugs. No trace of a real system has been tried. That no call panics isn't proved: internal indexes are checked at run time.
 
 The auditor keeps the whole trace in memory. Two million events from five members took about a second and 470 MB (test/long_trace.stet). Committing 200,000 entries after 20,000 later elections took about the same time and memory (test/late_commits.stet).

@@ -161,6 +161,7 @@ pub fn Auditor.record(edit self, take event: Event) fails InvalidEvent {
     }
   }
 
+  // The rest of the member's state follows the event too.
   claim if succeeds {
     name = (old event).member()
     @cluster.replica(name).keeps_memory((old @cluster).replica(name), old event)
