@@ -62,3 +62,19 @@ test "each index that differs is reported, and not only the last" {
   events.extend([:commit("a", 4), :commit("b", 4), :commit("b", 4)])
   expect conflicts(events).map(((_, evidence)) => evidence) == [[1, 5, 9, 10], [3, 7, 9, 10]]
 }
+
+test "a member that commits the same entries after a restart has only the first named again" {
+  var events = List<Event>()
+  for index in 1..=4 {
+    events += store(["a"], index, x()) + store(["b"], index, y())
+  }
+
+  events += [:commit("a", 4), :commit("b", 3), :restart("b"), :commit("b", 4)]
+  expect conflicts(events).map(((violation, evidence)) => (violation, evidence.last())) == [
+    (:conflicting_commit(1, x(), y()), 18),
+    (:conflicting_commit(2, x(), y()), 18),
+    (:conflicting_commit(3, x(), y()), 18),
+    (:conflicting_commit(1, x(), y()), 20),
+    (:conflicting_commit(4, x(), y()), 20),
+  ]
+}
