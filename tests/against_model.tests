@@ -32,6 +32,14 @@ fn check_evidence(fault: Fault, trace: [Event], members: Int) {
   expect fault.evidence.all(cited => cited.event == trace[cited.number - 1])
 }
 
+// A report grows no faster than its trace. An event may have a fault for each member and two more,
+// and any others have to be paid for by an append.
+fn check_size(faults: [Fault], trace: [Event], members: Int) {
+  faulty_events = Set.of(faults.map(fault => fault.at)).size
+  appends = trace.count(event => event is :append(_, _, _))
+  expect faults.size <= faulty_events * (members + 2) + appends
+}
+
 fn refusal(edit auditor: Auditor, event: Event) -> InvalidEvent? {
   auditor.record(event) catch invalid { return invalid }
   none
@@ -61,9 +69,20 @@ fn compare(initial: Membership, events: [Event]) -> List<Text> {
       kinds.push(kind(violation))
     }
 
+    // However few faults there are, each entry that lost to another's commit is named in one.
+    if event is :commit(_, through) {
+      for offset, entry in model.state(name).log.first_items(through) {
+        first = model.committed[offset].entry
+        if entry == first { continue }
+        conflict = Violation.conflicting_commit(offset + 1, first, entry)
+        expect auditor.faults.any(fault => fault.violation == conflict)
+      }
+    }
+
     expect auditor.member(name) == model.state(name)
   }
 
+  check_size(auditor.faults, model.past, model.members.size)
   expect model.members.all((name, _) => auditor.member(name) == model.state(name))
   for index in 0..=model.committed.size + 1 {
     expect auditor.committed(index) == model.committed_at(index)
@@ -158,6 +177,35 @@ fn unsteady_leaders(seed: Int) -> List<Event> {
 
 test "the auditor agrees with the model on commits that follow many elections" (seed: Int) {
   _ = compare(first_membership(), unsteady_leaders(seed))
+}
+
+// Two members commit long logs that mostly differ, again and again. Meanwhile their entries are
+// saved, cut, replaced and brought back from disk.
+fn rival_logs(seed: Int) -> List<Event> {
+  var rng = random.new(seed), auditor = Auditor.new(first_membership()), events = List<Event>()
+  for _ in 0..40 {
+    member = rng.sample<Text>(["a", "b"], 1)[0]
+    size = auditor.member(member).log.size
+    batch: List<Event> = match rng.below(10) {
+      0..=2 if size < 30 => List.filled_by(
+        15,
+        offset => Event.append(member, size + offset + 1, Entry.command(rng.below(8), "x")),
+      )
+      0..=2 | 3 => [:save(member, size - rng.below(min(size, 3) + 1))]
+      4 => [:truncate(member, rng.between(1, size + 1))]
+      5 => [:commit(member, rng.between(0, size))]
+      else => [:commit(member, size), :restart(member)]
+    }
+
+    for event in batch { auditor.record(event) }
+    events += batch
+  }
+
+  events
+}
+
+test "the auditor agrees with the model on rival logs that are committed many times" (seed: Int) {
+  _ = compare(first_membership(), rival_logs(seed))
 }
 
 test "the auditor agrees with the model on a buggy Raft with events missing" (
