@@ -22,9 +22,9 @@ None.
 - If a crash brings back an entry that its member had overwritten with one that it then committed, a conflict or a bad apply of the old entry also cites that member's latest crash.
 - A vote that is saved but never given doesn't count, either for an election or as a double vote. A vote that is given needn't have been saved.
 - A double vote is reported once for each new candidate, and counts for that candidate all the same.
-- A conflict is reported again when another member commits the losing entry, or the same one does after a restart.
+- A conflict is reported again when another member commits the losing entry. When the same one does after a restart, each commit names only the first of the conflicts that it repeats.
 - An unsupported commit still counts as a commit, so losing or contradicting its entry is a further fault.
-- One event's unsupported commit or lost entry names only the first index affected, for each member that it blames. A conflict names each index.
+- One event's unsupported commit or lost entry names only the first index affected, for each member that it blames. Each new conflict is a fault of its own.
 - A member may replace its own uncommitted entry with another of the same term. That is a log mismatch only while another member holds the old one.
 - A leader's own log needn't have saved an entry, if a majority of the others have.
 - Of a leader's own entries, only the first of those that end its log can cover an earlier term's. So a log whose terms go back down after them has no cover.

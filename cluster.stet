@@ -18,7 +18,8 @@ pub type Cluster {
   pub readonly committed: List<Commit> = [],
 }
   claim every _, replica in @replicas {
-    replica.commit_index <= @committed.size and replica.agrees_with(@committed)
+    max(replica.ever_committed, replica.ever_committed_on_disk) <= @committed.size
+      and replica.agrees_with(@committed)
   }
   claim every _, replica in @replicas { replica.tracks_wins(@committed.size) }
 
@@ -78,6 +79,7 @@ pub fn Cluster.advance(edit self, event: Event, number: Int) {
   spec member = event.member()
 
   claim @replica(member).follows((old self).replica(member), event)
+  claim @replica(member).keeps_committed((old self).replica(member), event)
   claim @replica(member).keeps_disk((old self).replica(member), event)
   claim @replica(member).keeps_memory((old self).replica(member), event)
   claim @replica(member).keeps_term((old self).replica(member), event)

@@ -7,6 +7,7 @@ import ./cluster { Cluster }
 import ./entry as entries
 import ./event as events
 import ./fault as reports
+import ./log { Stored }
 import ./membership as memberships
 import ./refusal as refusals
 import ./replica as replicas
@@ -89,13 +90,8 @@ pub type Auditor {
   history: List<Event>,
   pub readonly faults: List<Fault>,  // In the order that they happened.
 }
-  // Whatever a member has committed is the first entry committed there, or is reported.
-  claim every _, replica in @cluster.replicas {
-    every i in 0..replica.commit_index {
-      replica.log.memory[i].entry.value == @cluster.committed[i].entry.value
-        or has_conflict(@faults, i + 1)
-    }
-  }
+  // Whatever a member has ever committed is the first entry committed there, or is reported.
+  claim reports_conflicts(@cluster, @faults)
   claim every member: Text, term: Int, candidate: Text {
     @cluster.has_voted(member, term, candidate) == @history.has(:vote(member, term, candidate))
   }
@@ -310,6 +306,7 @@ pub fn Auditor.record(edit self, take event: Event) fails InvalidEvent {
   proof losses.last_copies_are_needed(before, @cluster, event)
   @history.push(event)
   @faults.append(findings.map(finding => finding.to_fault(@history)))
+  proof conflicts_stay_reported(before, @cluster, old event, old @faults, @faults)
 }
 
 // Returns a copy of a member's state, with both of its logs.
@@ -405,6 +402,51 @@ pub spec fn Auditor.committed_in(self, index: Int, entry: Entry, term: Int) -> B
 pub spec fn Auditor.accounts_for(self, index: Int, entry: Entry) -> Bool {
   1 <= index <= @cluster.committed.size
     and (@cluster.committed[index - 1].entry.value == entry or has_conflict(@faults, index))
+}
+
+// Each entry that a member has ever committed, and still has in its log or on its disk, is settled.
+spec fn reports_conflicts(cluster: Cluster, faults: [Fault]) -> Bool {
+  every name: Text {
+    replica = cluster.replica(name)
+    are_settled(cluster, faults, replica.log.memory, 0, replica.ever_committed)
+      and are_settled(cluster, faults, replica.log.disk, 0, replica.ever_committed_on_disk)
+  }
+}
+
+// At each of these offsets, the log has the first entry committed, or else a conflict is reported.
+spec fn are_settled(cluster: Cluster, faults: [Fault], log: [Stored], from: Int, to: Int) -> Bool {
+  0 <= from and to <= min(log.size, cluster.committed.size) and every i in from..to {
+    log[i].entry.value == cluster.committed[i].entry.value or has_conflict(faults, i + 1)
+  }
+}
+
+// So a commit only has to judge the entries that its member has never committed.
+proof fn conflicts_stay_reported(
+  before: Cluster,
+  after: Cluster,
+  event: Event,
+  earlier: [Fault],
+  faults: [Fault],
+) {
+  spec member = event.member()
+  spec was = before.replica(member)
+  spec now = after.replica(member)
+
+  require reports_conflicts(before, earlier)
+  require earlier.size <= faults.size and identical(faults[..earlier.size], earlier)
+  require before.committed.size <= after.committed.size
+  require identical(after.committed[..before.committed.size], before.committed)
+  require now.keeps_committed(was, event)
+  require every other: Text {
+    other == member or identical(after.replica(other), before.replica(other))
+  }
+
+  require if event is :commit(_, _) {
+    identical(now.log, was.log)
+      and are_settled(after, faults, now.log.memory, was.ever_committed, now.commit_index)
+  }
+
+  claim reports_conflicts(after, faults)
 }
 
 pub spec fn has_conflict(faults: [Fault], index: Int) -> Bool {

@@ -2,7 +2,7 @@
 
 import ./entry { Commit, Entry }
 import ./event { Event }
-import ./log { Log }
+import ./log { Log, Stored }
 import ./wins { Leadership, Wins }
 
 // A member's current term, and whom it has voted for in that term.
@@ -17,6 +17,10 @@ pub type Replica {
   pub readonly log: Log = Log.new(),
   pub readonly leadership: Leadership? = none,
   pub readonly commit_index: Size = 0,
+  // The member has committed this many entries at the start of its log, and of its disk, at some
+  // time. A crash doesn't erase that, so their conflicts needn't all be reported again.
+  pub readonly ever_committed: Size = 0,
+  pub readonly ever_committed_on_disk: Size = 0,
   pub readonly applied: Applied? = none,
   pub readonly crashed_at: Int? = none,  // The number of the latest crash.
   // This many entries at the start of the log are known to be the committed ones. It saves the
@@ -25,6 +29,8 @@ pub type Replica {
   pub readonly wins: Wins = Wins.new(),  // A crash doesn't erase them.
   unchanged: Size = 0,  // This many entries at the start of the log are as at the latest win.
 } where commit_index <= log.memory.size and agreed <= log.memory.size
+  claim @commit_index <= @ever_committed <= @log.memory.size
+  claim @ever_committed_on_disk <= @log.disk.size
 
 pub fn Replica.new() -> Replica { Replica {} }
 
@@ -44,7 +50,7 @@ pub fn Replica.membership_evidence(self) -> List<Int> {
 pub fn Replica.advance(edit self, event: Event, number: Int, committed_size: Size) {
   claim @agreed <= old @agreed
   claim every i in 0..@agreed { identical(@log.memory[i], (old @log.memory)[i]) }
-  claim @follows(old self, event)
+  claim @follows(old self, event) and @keeps_committed(old self, event)
   claim @keeps_disk(old self, event) and @keeps_memory(old self, event)
   claim @keeps_term(old self, event) and @keeps_progress(old self, event)
   claim if (old self).tracks_wins(committed_size) {
@@ -62,8 +68,8 @@ pub fn Replica.advance(edit self, event: Event, number: Int, committed_size: Siz
     :elect(_, term) => @elect(Leadership { term, elected_at: number }, committed_size)
     :append(_, index, entry) => @append(index, entry, number)
     :truncate(_, from) => if from <= @log.memory.size { @truncate(from - 1) }
-    :save(_, through) => @log.save(through)
-    :commit(_, through) => @commit_index = max(@commit_index, min(through, @log.memory.size))
+    :save(_, through) => @save(through)
+    :commit(_, through) => @commit(min(through, @log.memory.size))
     :apply(_, index) => @applied = Applied { index, at: number }
     :crash(_) => @crash(number)
     :restart(_) => {
@@ -113,9 +119,21 @@ fn Replica.append(edit self, index: Int, entry: Entry, number: Int) {
 
 fn Replica.truncate(edit self, size: Size) {
   @commit_index = min(@commit_index, size)
+  @ever_committed = min(@ever_committed, size)
   @agreed = min(@agreed, size)
   @unchanged = min(@unchanged, size)
   @log.truncate(size)
+}
+
+fn Replica.save(edit self, size: Size) {
+  if size >= @log.saved { @ever_committed_on_disk = min(@ever_committed, size) }
+  @log.save(size)
+}
+
+fn Replica.commit(edit self, size: Size) {
+  @commit_index = max(@commit_index, size)
+  @ever_committed = max(@ever_committed, size)
+  @ever_committed_on_disk = max(@ever_committed_on_disk, min(size, @log.saved))
 }
 
 fn Replica.crash(edit self, number: Int) {
@@ -127,6 +145,7 @@ fn Replica.crash(edit self, number: Int) {
   @unchanged = min(@unchanged, @log.saved)
   @leadership = none
   @commit_index = 0
+  @ever_committed = @ever_committed_on_disk
   @applied = none
   @log.crash()
 }
@@ -161,6 +180,24 @@ pub spec fn Replica.follows(self, before: Replica, event: Event) -> Bool {
     @commit_index <= before.commit_index
       and every i in 0..@commit_index { identical(@log.memory[i], before.log.memory[i]) }
   }
+}
+
+// Apart from what this event commits, an entry counts as committed only if it did before, in the
+// log or on the disk.
+pub spec fn Replica.keeps_committed(self, before: Replica, event: Event) -> Bool {
+  if event is :commit(_, _) {
+    @ever_committed <= max(before.ever_committed, @commit_index)
+      and @ever_committed_on_disk
+        <= max(before.ever_committed_on_disk, min(@commit_index, @log.saved))
+  } else {
+    (every i in 0..@ever_committed { before.has_committed(i, @log.memory[i]) })
+      and every i in 0..@ever_committed_on_disk { before.has_committed(i, @log.disk[i]) }
+  }
+}
+
+spec fn Replica.has_committed(self, offset: Int, stored: Stored) -> Bool {
+  (offset < @ever_committed and identical(@log.memory[offset], stored))
+    or (offset < @ever_committed_on_disk and identical(@log.disk[offset], stored))
 }
 
 // Only a save changes the disk, which then holds no more than was saved. A crash leaves the disk's

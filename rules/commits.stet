@@ -5,7 +5,8 @@ import ../fault { Finding, Shortfall }
 import ../log { ends_in_term }
 import ../replica { Replica }
 
-// Finds each index where this commit differs from the first one there.
+// Finds each index where this commit differs from the first one there. Of the entries that the
+// member had committed before a restart, it finds only the first, since the rest are old news.
 pub fn conflicts(cluster: Cluster, member: Str, through: Int) -> List<Finding> {
   claim finds_conflicts(result, cluster, member, through)
   claim result.is_empty() == agrees(cluster, member, through)
@@ -14,19 +15,25 @@ pub fn conflicts(cluster: Cluster, member: Str, through: Int) -> List<Finding> {
   start = max(replica.commit_index, replica.agreed)
   end = min(through, min(replica.log.memory.size, cluster.committed.size))
 
-  var findings = List<Finding>()
-  for offset in start..end {
-    invariant every i in start..offset {
+  var findings = List<Finding>(), offset = start
+  while offset < end {
+    invariant every i in max(start, replica.ever_committed)..min(offset, end) {
       is_same(cluster, replica, i) or has_conflict(findings, i + 1)
     }
 
     first = cluster.committed[offset]
     stored = replica.log.memory[offset]
-    if stored.entry.value == first.entry.value { continue }
+    if stored.entry.value == first.entry.value {
+      offset += 1
+      continue
+    }
+
     findings.push(Finding {
       violation: :conflicting_commit(offset + 1, first.entry.value, stored.entry.value),
       earlier: cluster.rival_evidence(member, stored, first),
     })
+
+    offset = max(offset + 1, replica.ever_committed)
   }
 
   findings
@@ -125,7 +132,8 @@ fn earlier_term(cluster: Cluster, member: Str, term: Int, index: Int) -> Finding
   }
 }
 
-// Each index that the commit newly covers has the first committed entry, or else a finding.
+// Each entry that the member has never committed before is the first committed at its index, or
+// else has a finding.
 pub spec fn finds_conflicts(
   findings: [Finding],
   cluster: Cluster,
@@ -133,7 +141,7 @@ pub spec fn finds_conflicts(
   through: Int,
 ) -> Bool {
   replica = cluster.replica(member)
-  every i in replica.commit_index..min(
+  every i in replica.ever_committed..min(
     through,
     min(replica.log.memory.size, cluster.committed.size),
   ) {

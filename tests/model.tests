@@ -34,6 +34,7 @@ pub data Model {
   past: List<Event> = [],
   elections: List<Election> = [],
   committed: List<Commit> = [],
+  disputed: Set<Int> = Set(),  // The appends whose entries a conflict has named.
 }
 
 fn entries_of(log: [Held]) -> List<Entry> { log.map(held => held.entry) }
@@ -305,7 +306,8 @@ fn Model.commit(edit self, name: Text, edit me: Member, through: Int) -> List<Ve
   for index in me.commit + 1..=min(last, known) {
     first = @committed[index - 1]
     mine = me.log[index - 1]
-    if mine.entry != first.entry {
+    if mine.entry != first.entry and (verdicts.is_empty() or not @disputed.has(mine.at)) {
+      @disputed.add(mine.at)
       cited = first.events + @holding_events(name, me, mine, first.events)
       verdicts.push((:conflicting_commit(index, first.entry, mine.entry), cited))
     }
