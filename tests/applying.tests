@@ -24,3 +24,9 @@ test "a member may skip an index, but not repeat one or go backward" {
   index = each(1, 2)
   expect found(events + [:apply("a", index)]) == [(:apply_out_of_order("a", index, 2), [14, 15])]
 }
+
+test "each index that a member applies again is reported, and not only the first" {
+  events = commit_x() + store(["a", "b"], 2, x()) + [:commit("a", 2)]
+  expect found(events + [:apply("a", 1), :apply("a", 2), :apply("a", 1), :apply("a", 2)])
+    == [(:apply_out_of_order("a", 1, 2), [15, 16]), (:apply_out_of_order("a", 2, 2), [15, 17])]
+}
