@@ -186,6 +186,32 @@ pub fn late_elections_are_reported(
   proof_only(not is_lost or has_blame(auditor.faults[known..], election.member))
 }
 
+// Once a member has applied an index, it can't apply that one or a lower one without a complaint,
+// whatever came between the two, short of its own crash.
+pub fn repeated_applies_are_reported(
+  edit auditor: Auditor,
+  member: Text,
+  index: Int,
+  between: [Event],
+  again: Int,
+) -> Bool {
+  require again <= index
+  require not between.has(:crash(member)), not between.has(:restart(member))
+
+  claim if succeeds { result }
+
+  auditor.record(:apply(member, index))
+  for event in between {
+    invariant auditor.member(member).applied_index >= index
+
+    auditor.record(event) catch _ { continue }
+  }
+
+  known = auditor.faults.size
+  auditor.record(:apply(member, again))
+  auditor.faults.size > known
+}
+
 // What `member` returns after a crash is what it said was saved before, no more and no less.
 pub fn crashes_take_only_the_unsaved(
   edit auditor: Auditor,
