@@ -81,7 +81,7 @@ pub data MemberState {
   membership: Membership,
   leads: Int?,  // The term that it takes itself to be the leader of.
   commit_index: Int,
-  applied_index: Int,
+  applied_index: Int,  // The highest since it started.
 }
 
 // Audits a trace one event at a time.

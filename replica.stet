@@ -21,8 +21,8 @@ pub type Replica {
   // time. A crash doesn't erase that, so their conflicts needn't all be reported again.
   pub readonly ever_committed: Size = 0,
   pub readonly ever_committed_on_disk: Size = 0,
-  pub readonly applied: Applied? = none,
-  pub readonly crashed_at: Int? = none,  // The number of the latest crash.
+  pub readonly applied: Applied? = none,  // The highest index since the latest crash.
+  pub readonly crashed_at: Int? = none,   // The number of the latest crash.
   // This many entries at the start of the log are known to be the committed ones. It saves the
   // rules from reading the whole log again after each restart.
   pub readonly agreed: Size = 0,
@@ -70,7 +70,9 @@ pub fn Replica.advance(edit self, event: Event, number: Int, committed_size: Siz
     :truncate(_, from) => if from <= @log.memory.size { @truncate(from - 1) }
     :save(_, through) => @save(through)
     :commit(_, through) => @commit(min(through, @log.memory.size))
-    :apply(_, index) => @applied = Applied { index, at: number }
+    :apply(_, index) => if index >= (@applied?.index else 0) {
+      @applied = Applied { index, at: number }
+    }
     :crash(_) => @crash(number)
     :restart(_) => {
       @crash(number)
@@ -264,8 +266,8 @@ pub spec fn Replica.keeps_term(self, before: Replica, event: Event) -> Bool {
     and @leadership?.term == leads
 }
 
-// Short of a crash, the commit index falls only as far as the log is cut, and only an apply changes
-// the applied index.
+// Short of a crash, the commit index falls only as far as the log is cut, and the applied index
+// only rises, by an apply.
 pub spec fn Replica.keeps_progress(self, before: Replica, event: Event) -> Bool {
   if event is (:crash(_) | :restart(_)) and before.is_up { return true }
   commit_index = match event {
@@ -276,6 +278,10 @@ pub spec fn Replica.keeps_progress(self, before: Replica, event: Event) -> Bool 
     else => before.commit_index
   }
 
-  applied_index = if event is :apply(_, index) { some(index) } else { before.applied?.index }
+  applied_index = match event {
+    :apply(_, index) if index >= (before.applied?.index else 0) => some(index)
+    else => before.applied?.index
+  }
+
   @commit_index == commit_index and @applied?.index == applied_index
 }

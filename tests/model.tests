@@ -295,7 +295,7 @@ fn Model.apply(self, name: Text, edit me: Member, index: Int) -> List<Verdict> {
     verdicts.push((:apply_out_of_order(name, index, me.applied), [offset + 1]))
   }
 
-  me.applied = index
+  me.applied = max(me.applied, index)
   verdicts
 }
 
