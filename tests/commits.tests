@@ -93,6 +93,13 @@ test "an entry of an earlier term needs one of the leader's own after it" {
   ).is_empty()
 }
 
+test "a commit of several entries of an earlier term names the first" {
+  var events = commit_x()
+  for index in 2..=4 { events += store(["a", "b"], index, x()) }
+  expect found(events + win("a", 2, "b") + [:commit("a", 4)])
+    == [(:unsupported_commit("a", 2, :earlier_term(1, 2)), [9, 23, 24])]
+}
+
 test "the leader's own entry covers an earlier one only if its log ends in its own term" {
   events = win("a", 2, "b") + store(["a", "b"], 1, x()) + store(["a", "b"], 2, y())
   expect found(events + [:commit("a", 1)]).is_empty()
