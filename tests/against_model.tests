@@ -1,4 +1,4 @@
-import logaudit { Auditor, Entry, Event, Fault, InvalidEvent, Membership, Violation }
+import logaudit { Auditor, Entry, Event, Fault, InvalidEvent, Membership, Violation, audit }
 import random
 import ./evidence { check_is_shown }
 import ./model { Model }
@@ -40,6 +40,22 @@ fn check_size(faults: [Fault], trace: [Event], members: Int) {
   expect faults.size <= faulty_events * (members + 2) + appends
 }
 
+// The faults that a commit would have drawn after these events.
+fn faults_of(initial: Membership, before: [Event], commit: Event) -> List<Violation> {
+  audit(initial, before + [commit])
+    .filter(fault => fault.at > before.size)
+    .map(fault => fault.violation)
+}
+
+// An unsupported commit names the index where its trouble starts. A commit that stopped there would
+// have had the same fault, and one that stopped just short wouldn't have had its kind.
+fn check_is_first(violation: Violation, initial: Membership, before: [Event]) {
+  :unsupported_commit(member, index, _) = violation else return
+  expect faults_of(initial, before, :commit(member, index)).has(violation)
+  expect faults_of(initial, before, :commit(member, index - 1))
+    .all(other => kind(other) != kind(violation))
+}
+
 fn refusal(edit auditor: Auditor, event: Event) -> InvalidEvent? {
   auditor.record(event) catch invalid { return invalid }
   none
@@ -66,6 +82,7 @@ fn compare(initial: Membership, events: [Event]) -> List<Text> {
       expect Set.of(cited) == Set.of(earlier + [model.past.size])
       check_evidence(faults[position], model.past, model.members.size)
       check_is_shown(faults[position], initial)
+      check_is_first(violation, initial, model.past[..model.past.size - 1])
       kinds.push(kind(violation))
     }
 
