@@ -25,6 +25,7 @@ None.
 - A conflict is reported again when another member commits the losing entry. When the same one does after a restart, each commit names only the first of the conflicts that it repeats.
 - An unsupported commit still counts as a commit, so losing or contradicting its entry is a further fault.
 - One event's unsupported commit or lost entry names only the first index affected, for each member that it blames. Each new conflict is a fault of its own.
+- A commit has one shortfall. If a leader's new entries lack both a majority and the cover of its own term, the fault names the first without a majority.
 - A member's applied index is the highest since it started, even if that apply was a fault. Each apply that doesn't raise it is out of order.
 - A member may replace its own uncommitted entry with another of the same term. That is a log mismatch only while another member holds the old one.
 - A leader's own log needn't have saved an entry, if a majority of the others have.

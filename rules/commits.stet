@@ -61,7 +61,7 @@ pub fn unsupported(cluster: Cluster, member: Str, through: Int) -> Finding? {
     }
 
     finding = no_majority(cluster, member, first, last)
-      else earlier_term(cluster, member, leadership.term, last)
+      else earlier_term(cluster, member, leadership.term, first, last)
     if finding is some(found) {
       return Finding { ..found, earlier: found.earlier + [leadership.elected_at] }
     }
@@ -112,20 +112,26 @@ fn no_majority(cluster: Cluster, member: Str, first: Int, last: Int) -> Finding?
 // A majority isn't enough for an entry of an earlier term, which a later leader may still replace
 // (figure 8 of the Raft paper). It's safe once a majority has saved one of this leader's own after
 // it, even if the commit stops short of that one.
-fn earlier_term(cluster: Cluster, member: Str, term: Int, index: Int) -> Finding? {
-  require 1 <= index <= cluster.replica(member).log.memory.size
+fn earlier_term(cluster: Cluster, member: Str, term: Int, first: Int, last: Int) -> Finding? {
+  require 1 <= first <= last <= cluster.replica(member).log.memory.size
 
-  claim (result is none) == is_covered(cluster, member, term, index)
+  claim (result is none) == is_covered(cluster, member, term, last)
 
   leader = cluster.replica(member)
-  stored = leader.log.memory[index - 1]
-  if stored.entry.term == term { return none }
+  log = leader.log.memory
+  if log[last - 1].entry.term == term { return none }
 
-  if leader.log.memory.last() is some(last) and last.entry.term == term {
-    own = leader.log.memory[last.term_start - 1].entry.value
-    if cluster.membership(leader).is_majority(cluster.savers(last.term_start, own)) { return none }
+  if log.last() is some(newest) and newest.entry.term == term {
+    own = log[newest.term_start - 1].entry.value
+    if cluster.membership(leader).is_majority(cluster.savers(newest.term_start, own)) {
+      return none
+    }
   }
 
+  // If the commit includes one of the leader's own, the entries up to that one are safe.
+  var index = last
+  while index > first and log[index - 2].entry.term != term { index -= 1 }
+  stored = log[index - 1]
   Finding {
     violation: :unsupported_commit(member, index, :earlier_term(stored.entry.term, term)),
     earlier: [stored.appended_at],

@@ -356,10 +356,14 @@ fn Model.shortfall(self, name: Text, me: Member, through: Int) -> Verdict? {
 
     var own = me.log.size + 1
     while me.at(own - 1)?.term == term { own -= 1 }
-    mine = me.log[last - 1]
-    is_covered = mine.entry.term == term or (own <= me.log.size and @is_durable(me, own))
-    if not is_covered {
-      violation = Violation.unsupported_commit(name, last, :earlier_term(mine.entry.term, term))
+    is_covered = own <= me.log.size and @is_durable(me, own)
+    exposed = first_index(
+      last,
+      index => index > known and me.log[index - 1..last].all(held => held.entry.term != term),
+    )
+    if not is_covered and exposed is some(index) {
+      mine = me.log[index - 1]
+      violation = Violation.unsupported_commit(name, index, :earlier_term(mine.entry.term, term))
       return (violation, [mine.at, election.at])
     }
   }
