@@ -100,6 +100,14 @@ test "a commit of several entries of an earlier term names the first" {
     == [(:unsupported_commit("a", 2, :earlier_term(1, 2)), [9, 23, 24])]
 }
 
+test "an entry of an earlier term is reported with the membership that left it uncovered" {
+  four = Entry.membership(2, Membership.of(["a", "b", "c", "d"]))
+  events = store(["a", "b", "c"], 1, x()) + win("a", 2, "b") + store(["a", "b"], 2, y())
+  expect found(events + [:commit("a", 1)]).is_empty()
+  expect found(events + [:append("a", 3, four), :commit("a", 1)])
+    == [(:unsupported_commit("a", 1, :earlier_term(1, 2)), [1, 9, 14, 15])]
+}
+
 test "the leader's own entry covers an earlier one only if its log ends in its own term" {
   events = win("a", 2, "b") + store(["a", "b"], 1, x()) + store(["a", "b"], 2, y())
   expect found(events + [:commit("a", 1)]).is_empty()
