@@ -1,6 +1,6 @@
 import logaudit { Auditor, Entry, Event, Fault, InvalidEvent, Membership, Violation, audit }
 import random
-import ./evidence { check_is_shown }
+import ./evidence { check_is_shown, check_shows_membership }
 import ./model { Model }
 import ./raft { Bug, first_membership, simulate_raft }
 
@@ -82,6 +82,7 @@ fn compare(initial: Membership, events: [Event]) -> List<Text> {
       expect Set.of(cited) == Set.of(earlier + [model.past.size])
       check_evidence(faults[position], model.past, model.members.size)
       check_is_shown(faults[position], initial)
+      check_shows_membership(faults[position], initial, model.state(name).membership)
       check_is_first(violation, initial, model.past[..model.past.size - 1])
       kinds.push(kind(violation))
     }

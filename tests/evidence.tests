@@ -8,6 +8,19 @@ pub fn check_is_shown(fault: Fault, initial: Membership) {
   if not is_shown(fault, initial) { panic("the evidence doesn't show {fault}") }
 }
 
+// A fault that comes of counting a majority has to show whose majority it was.
+pub fn check_shows_membership(fault: Fault, initial: Membership, in_force: Membership) {
+  counter = match fault.violation {
+    :unsupported_election(member, _, _, _) => member
+    :unsupported_commit(member, _, :no_majority(_, _, _) | :earlier_term(_, _)) => member
+    else => return
+  }
+
+  if latest_membership(fault.evidence.map(cited => cited.event), counter, initial) != in_force {
+    panic("the evidence doesn't show the membership {in_force} behind {fault}")
+  }
+}
+
 fn is_shown(fault: Fault, initial: Membership) -> Bool {
   cited = fault.evidence.map(cited => cited.event)
   cause = cited.last() else return false
