@@ -63,7 +63,9 @@ pub fn unsupported(cluster: Cluster, member: Str, through: Int) -> Finding? {
     finding = no_majority(cluster, member, first, last)
       else earlier_term(cluster, member, leadership.term, first, last)
     if finding is some(found) {
-      return Finding { ..found, earlier: found.earlier + [leadership.elected_at] }
+      // Both shortfalls come of counting a majority of the leader's membership.
+      earlier = found.earlier + [leadership.elected_at] + replica.membership_evidence()
+      return Finding { ..found, earlier }
     }
   }
 
@@ -94,7 +96,7 @@ fn no_majority(cluster: Cluster, member: Str, first: Int, last: Int) -> Finding?
     proof cluster.savers_decide(member, index, saved_by)  // This keeps the search short.
     if membership.is_majority(saved_by) { continue }
 
-    var unsaved_by = List<Text>(), earlier = [stored.appended_at] + leader.membership_evidence()
+    var unsaved_by = List<Text>(), earlier: List<Int> = [stored.appended_at]
     for name, replica in cluster.replicas {
       if replica.log.holds(index, stored.entry.value) and not saved_by.has(name) {
         unsaved_by.push(name)

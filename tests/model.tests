@@ -364,7 +364,7 @@ fn Model.shortfall(self, name: Text, me: Member, through: Int) -> Verdict? {
     if not is_covered and exposed is some(index) {
       mine = me.log[index - 1]
       violation = Violation.unsupported_commit(name, index, :earlier_term(mine.entry.term, term))
-      return (violation, [mine.at, election.at])
+      return (violation, me.membership_events() + [mine.at, election.at])
     }
   }
 
