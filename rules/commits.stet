@@ -17,6 +17,7 @@ pub fn conflicts(cluster: Cluster, member: Str, through: Int) -> List<Finding> {
 
   var findings = List<Finding>(), offset = start
   while offset < end {
+    // The skip below passes over no entry that the member is committing for the first time.
     invariant every i in max(start, replica.ever_committed)..min(offset, end) {
       is_same(cluster, replica, i) or has_conflict(findings, i + 1)
     }
