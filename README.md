@@ -73,7 +73,7 @@ An event that can't have happened is refused: one by a member that is down, a ne
 | `log_mismatch` | A member appended an entry whose index and term another member has, but with other content, or after an entry of another term. |
 | `conflicting_commit` | Two different entries were committed at one index. |
 | `unsupported_commit` | A member committed past the end of its log. Or it was the first to commit an entry, and it wasn't a leader, or no majority of its membership had saved the entry, or the entry was of an earlier term and no majority had saved one of the leader's own after it. |
-| `lost_entry` | A member removed a committed entry, though it had committed it too or knew of the commit's term or a later one. Or a truncation or a crash took the last copy. Or the leader of a later term lacked the entry when it was elected, whether that was before the commit or after it, or still led that term and lacked the entry when the commit came. |
+| `lost_entry` | A member removed a committed entry, though it had committed it too since it last started, or still knew of the commit's term or a later one. Or a truncation or a crash took the last copy. Or the leader of a later term lacked the entry when it was elected, whether that was before the commit or after it, or still led that term and lacked the entry when the commit came. |
 | `unsupported_apply` | A member applied something other than the committed entry. |
 | `apply_out_of_order` | A member applied an index no higher than one that it had already applied, without restarting. It may skip. |
 
@@ -97,7 +97,7 @@ These are proved for every trace, of each call that returns. The claims are on `
 - Two votes by a member for different candidates in one term, two leaders of one term, and an election without a majority's votes.
 - A member that applies an index again, or a lower one, without restarting.
 - A first commit of an entry that isn't on the disks of a majority of the latest membership in the committer's log, and of both groups if that is joint.
-- An event that takes a committed entry out of the last log that had it. That event reports its member for a lost entry. So does a truncation or an overwrite by a member that had committed the entry too, or knew of the commit's term or a later one.
+- An event that takes a committed entry out of the last log that had it. That event reports its member for a lost entry. So does a truncation or an overwrite by a member that had committed the entry too since it last started, or still knew of the commit's term or a later one.
 - A later term's leader that lacked the first entry committed at an index when it was elected. It's reported for a lost entry at the election or the commit, whichever is second. So is one that still leads, and lacks the entry when the commit comes.
 
 **What draws no complaint**

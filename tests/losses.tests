@@ -47,6 +47,15 @@ test "a member that is behind the commit may still obey an outdated leader" {
     == [:lost_entry("e", 2, x(), :truncated)]
 }
 
+// A correct follower can hear of a commit, and crash before it has saved that leader's term.
+test "a member that forgot the commit in a crash may obey an outdated leader again" {
+  informed = commit_behind_e() + [:see_term("e", 3), :commit("e", 2)]
+  obeys: List<Event> = [:restart("e"), :append("e", 2, y())]
+  expect found(informed + obeys).is_empty()
+  expect found(informed + [:save_vote("e", 3, none)] + obeys).map(((violation, _)) => violation)
+    == [:lost_entry("e", 2, x(), :truncated)]
+}
+
 test "nobody may truncate the last copy" {
   events =
     store(["b"], 1, x()) + [:append("a", 1, x()), :see_term("a", 2), :commit("a", 1), :crash("a")]
