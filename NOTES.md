@@ -1,7 +1,13 @@
 # Notes
 
 ## Open questions
-None.
+1. Should a later commit of an entry be held against leaders too? Say that c wins term 2 without x, b takes x from the outdated leader a, b wins term 3 and commits x, and then a commits x in term 1. There's no fault, since x was already safe. Had a committed first, there would be one. Judging every commit would catch b's habit in more runs.
+2. Is it a fault to be elected twice in one term? A leader can commit an entry that only its followers saved, restart without it, and be elected in that term again on the same votes. There's no fault until it does harm, as by appending another entry there. The alternative is to report that election.
+3. May a member that has been removed wipe its log? That's reported as a lost entry, so one that rejoins empty needs a new name. The alternative is to excuse a member outside the committed membership.
+4. Should the evidence show why a member lacked an entry, or no longer led? It leaves out the truncation, crash or later term behind that. Citing it would lengthen the evidence for a leader that lacked an entry, which was asked for as three events.
+5. Should any of a leader's own entries cover an earlier term's, even if its log's terms then go back down? They don't, since voters go by a log's last term. But the fault then says that no majority had saved an entry of the leader's term, though one may have. No correct Raft has such a log.
+6. Should an unsafe membership change, or a vote that is given unsaved, be a fault in itself? Each is reported only once it does harm, so a leader may shrink the membership to itself and commit alone.
+7. Will a trace have hundreds of member names? It's slow if so, as README.md says. An index of entries by position and term would mend that, at a cost in memory.
 
 ## Rules that must always hold
 1. If two different entries are committed at one position, I'm told, whatever went wrong before.
