@@ -120,3 +120,27 @@ test "a commit past the end of the log is a fault" {
   expect found(commit_x() + [:commit("a", Int.max_value())])
     == [(:unsupported_commit("a", 2, :not_in_log), [9])]
 }
+
+test "a commit without a majority cites the truncation that took a saved copy" {
+  events = win("a", 1, "b") + store(["a", "b"], 1, x()) + [:truncate("b", 1), :commit("a", 1)]
+  expect found(events)
+    == [(:unsupported_commit("a", 1, :no_majority(["a"], [], abc())), [3, 4, 6, 8, 9])]
+}
+
+test "a commit without a majority cites only a member's latest removal" {
+  events = win("a", 1, "b")
+    + store(["a"], 1, x())
+    + [:append("b", 1, x()), :restart("b"), :append("b", 1, x()), :crash("b"), :restart("b")]
+    + [:append("c", 1, x()), :commit("a", 1)]
+  expect found(events)
+    == [(:unsupported_commit("a", 1, :no_majority(["a"], ["c"], abc())), [3, 4, 8, 9, 11, 12])]
+}
+
+test "a commit without a majority cites removals from both groups, and none from outside them" {
+  joint = Membership.joint(["a", "b"], ["a", "c"])
+  events = win("a", 1, "b")
+    + store(["a", "b", "c", "d"], 1, Entry.membership(1, joint))
+    + [:truncate("b", 1), :truncate("c", 1), :truncate("d", 1), :commit("a", 1)]
+  expect found(events)
+    == [(:unsupported_commit("a", 1, :no_majority(["a"], [], joint)), [3, 4, 6, 8, 12, 13, 15])]
+}

@@ -158,3 +158,37 @@ test "a member's most recent election may be of a lower term, or fail at a highe
     (:lost_entry("c", 2, w, :missing_from_leader(2)), [10, 15, 21]),
   ]
 }
+
+test "a leader's missing entry cites the restart that took it before the election" {
+  events = win("a", 1, "b")
+    + store(["a", "b"], 1, x())
+    + [:append("c", 1, x()), :commit("a", 1), :restart("c")]
+    + win("c", 2, "b")
+  expect found(events) == [(:lost_entry("c", 1, x(), :missing_from_leader(2)), [4, 8, 9, 10, 13])]
+}
+
+test "a leader that had the entry when elected has its later removal cited" {
+  events = win("a", 1, "b")
+    + store(["a", "c"], 1, x())
+    + [:append("b", 1, x())]
+    + win("b", 2, "c")
+    + [:truncate("b", 1), :commit("a", 1)]
+  expect found(events) == [(:lost_entry("b", 1, x(), :missing_from_leader(2)), [4, 8, 11, 12, 13])]
+}
+
+test "a leader that had never held the entry when elected has no removal cited" {
+  events = a_is_outdated()
+    + [:append("c", 1, x()), each(Event.restart("c"), :truncate("c", 1))]
+    + store(["a", "b"], 1, x())
+    + [:commit("a", 1)]
+  expect found(events) == [(:lost_entry("c", 1, x(), :missing_from_leader(2)), [6, 9, 13])]
+}
+
+test "a copy that is removed both before and after an election has the first removal cited" {
+  events = win("a", 1, "b")
+    + store(["a", "b", "c"], 1, x())
+    + [:truncate("c", 1)]
+    + win("c", 2, "b")
+    + [:restart("c"), :truncate("c", 1), :commit("a", 1)]
+  expect found(events) == [(:lost_entry("c", 1, x(), :missing_from_leader(2)), [4, 8, 10, 13, 16])]
+}
