@@ -1,5 +1,6 @@
 import logaudit { Auditor, Entry, Event, Fault, InvalidEvent, Membership, Violation, audit }
 import random
+import ./changes { Step, check_shows_removals }
 import ./evidence { check_is_shown, check_shows_membership }
 import ./model { Model }
 import ./raft { Bug, first_membership, simulate_raft }
@@ -64,6 +65,7 @@ fn refusal(edit auditor: Auditor, event: Event) -> InvalidEvent? {
 // Runs the events through both, and returns the kinds of fault that they found.
 fn compare(initial: Membership, events: [Event]) -> List<Text> {
   var auditor = Auditor.new(initial), model = Model { initial }, kinds = List<Text>()
+  var steps = List<Step>()
   for event in events {
     name: Text = event.member()
     known = auditor.faults.size
@@ -74,7 +76,9 @@ fn compare(initial: Membership, events: [Event]) -> List<Text> {
     }
 
     expected = model.step(name, event)
+    before = auditor.member(name)
     auditor.record(event)
+    steps.push(Step { event, before, after: auditor.member(name) })
     faults = auditor.faults[known..]
     expect faults.map(fault => fault.violation) == expected.map(((violation, _)) => violation)
     for position, (violation, earlier) in expected {
@@ -83,6 +87,7 @@ fn compare(initial: Membership, events: [Event]) -> List<Text> {
       check_evidence(faults[position], model.past, model.members.size)
       check_is_shown(faults[position], initial)
       check_shows_membership(faults[position], initial, model.state(name).membership)
+      check_shows_removals(faults[position], steps)
       check_is_first(violation, initial, model.past[..model.past.size - 1])
       kinds.push(kind(violation))
     }

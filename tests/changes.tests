@@ -1,0 +1,54 @@
+// Reads a fault beside its whole trace, as a user who doubts it would. If a member's state was once
+// other than the fault says, the evidence has to show what changed it. These checks go by the
+// member's state before and after each event, and know nothing of which events change what.
+
+import logaudit { Entry, Event, Fault, MemberState }
+
+// An event, and the state of its member on either side of it.
+pub data Step { event: Event, before: MemberState, after: MemberState }
+
+// The steps end with the fault's own.
+pub fn check_shows_removals(fault: Fault, steps: [Step]) {
+  match fault.violation {
+    :unsupported_commit(_, index, :no_majority(_, _, membership)) => {
+      entry = steps[steps.size - 1].before.log[index - 1]
+      for member in membership.voters.union(membership.outgoing) {
+        if not holds_after(steps, member, index, entry) {
+          check_shows_removal(fault, steps, member, index, entry)
+        }
+      }
+    }
+    :lost_entry(member, index, entry, :missing_from_leader(term)) => {
+      election = fault.evidence.last_where(cited => cited.event == :elect(member, term))
+        else panic("the election is cited")
+      until_elected = steps[..election.number]
+      until_lacking = if holds_after(until_elected, member, index, entry) { steps } else { until_elected }
+      check_shows_removal(fault, until_lacking, member, index, entry)
+    }
+    else => {}
+  }
+}
+
+// The member lacks the entry after these steps. If it ever had it, the evidence has an append of
+// it, and then the last event before which it had it.
+fn check_shows_removal(fault: Fault, steps: [Step], member: Text, index: Int, entry: Entry) {
+  removed_at = latest(steps, member, step => holds(step.before, index, entry)) else return
+  expect cites(fault, removed_at)
+  expect fault.evidence.any(
+    cited => cited.number < removed_at and cited.event == :append(member, index, entry)
+  )
+}
+
+// The number of the member's latest step of some kind.
+fn latest(steps: [Step], member: Text, is_wanted: fn(Step) -> Bool) -> Int? {
+  1 + try steps.find_last_where(step => step.event.member() == member and is_wanted(step))
+}
+
+fn holds(state: MemberState, index: Int, entry: Entry) -> Bool { state.log.get(index - 1) == entry }
+
+fn holds_after(steps: [Step], member: Text, index: Int, entry: Entry) -> Bool {
+  steps.last_where(step => step.event.member() == member) is some(step)
+    and holds(step.after, index, entry)
+}
+
+fn cites(fault: Fault, number: Int) -> Bool { fault.evidence.any(cited => cited.number == number) }
