@@ -3,6 +3,7 @@
 import ./entry { Commit, Entry }
 import ./event { Event }
 import ./log { Log, Stored }
+import ./removals { Removals }
 import ./wins { Leadership, Wins }
 
 // A member's current term, and whom it has voted for in that term.
@@ -26,6 +27,7 @@ pub type Replica {
   // This many entries at the start of the log are known to be the committed ones. It saves the
   // rules from reading the whole log again after each restart.
   pub readonly agreed: Size = 0,
+  pub readonly removals: Removals = Removals.new(),
   pub readonly wins: Wins = Wins.new(),  // A crash doesn't erase them.
   unchanged: Size = 0,  // This many entries at the start of the log are as at the latest win.
 } where commit_index <= log.memory.size and agreed <= log.memory.size
@@ -67,7 +69,7 @@ pub fn Replica.advance(edit self, event: Event, number: Int, committed_size: Siz
     }
     :elect(_, term) => @elect(Leadership { term, elected_at: number }, committed_size)
     :append(_, index, entry) => @append(index, entry, number)
-    :truncate(_, from) => if from <= @log.memory.size { @truncate(from - 1) }
+    :truncate(_, from) => if from <= @log.memory.size { @truncate(from - 1, number) }
     :save(_, through) => @save(through)
     :commit(_, through) => @commit(min(through, @log.memory.size))
     :apply(_, index) => if index >= (@applied?.index else 0) {
@@ -115,15 +117,16 @@ fn Replica.append(edit self, index: Int, entry: Entry, number: Int) {
 
   // A message that's delivered twice leaves the log alone, and the entries after this one too.
   if @log.holds(index, entry) { return }
-  @truncate(index - 1)
+  @truncate(index - 1, number)
   @log.push(entry, number)
 }
 
-fn Replica.truncate(edit self, size: Size) {
+fn Replica.truncate(edit self, size: Size, number: Int) {
   @commit_index = min(@commit_index, size)
   @ever_committed = min(@ever_committed, size)
   @agreed = min(@agreed, size)
   @unchanged = min(@unchanged, size)
+  @removals.add(@log.memory, size, number, @wins.latest_election())
   @log.truncate(size)
 }
 
@@ -149,6 +152,7 @@ fn Replica.crash(edit self, number: Int) {
   @commit_index = 0
   @ever_committed = @ever_committed_on_disk
   @applied = none
+  @removals.add(@log.memory, @log.saved, number, @wins.latest_election())
   @log.crash()
 }
 

@@ -64,6 +64,9 @@ pub fn Wins.add(edit self, leadership: Leadership, log: [Stored], from: Size) {
   @all.push(Win { leadership, log_size: log.size, higher })
 }
 
+// The number of the event of the most recent win, or 0 if there is none.
+pub fn Wins.latest_election(self) -> Int { @all.last()?.leadership.elected_at else 0 }
+
 // The most recent win of a later term than `term`, at which the log lacked this entry.
 pub fn Wins.latest_without(self, index: Int, entry: Entry, term: Int) -> Leadership? {
   claim index < 1 or (result is not none) == @lacked(index, entry, term)

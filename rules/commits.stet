@@ -99,7 +99,11 @@ fn no_majority(cluster: Cluster, member: Str, first: Int, last: Int) -> Finding?
 
     var unsaved_by = List<Text>(), earlier: List<Int> = [stored.appended_at]
     for name, replica in cluster.replicas {
-      if replica.log.holds(index, stored.entry.value) and not saved_by.has(name) {
+      if not replica.log.holds(index, stored.entry.value) {
+        if membership.voters.has(name) or membership.outgoing.has(name) {
+          earlier += replica.removals.evidence(index, stored.entry.value)
+        }
+      } else if not saved_by.has(name) {
         unsaved_by.push(name)
         earlier.push(replica.log.memory[index - 1].appended_at)
       }

@@ -60,7 +60,8 @@ pub fn elected(cluster: Cluster, member: Str, term: Int) -> Finding? {
   for index in replica.agreed + 1..=cluster.committed.size {
     commit = cluster.committed[index - 1]
     if commit.term < term and not replica.log.holds(index, commit.entry.value) {
-      return lost(member, index, commit, :missing_from_leader(term), [])
+      removal = replica.removals.evidence(index, commit.entry.value)
+      return lost(member, index, commit, :missing_from_leader(term), removal)
     }
   }
 
@@ -94,7 +95,8 @@ pub fn committed_late(cluster: Cluster, member: Str, through: Int) -> List<Findi
         stored.entry.value,
         :missing_from_leader(leadership.term),
       ),
-      earlier: [stored.appended_at, leadership.elected_at],
+      earlier: [stored.appended_at, leadership.elected_at]
+        + removal_from_leader(other, leadership, index, stored.entry.value),
     })
   }
 
@@ -129,6 +131,20 @@ fn failed_election(replica: Replica, index: Int, entry: Entry, term: Int) -> Lea
   }
 
   replica.wins.latest_without(index, entry, term)
+}
+
+// How a leader came to lack an entry: by the time of its failed election, or else since.
+fn removal_from_leader(
+  replica: Replica,
+  failed: Leadership,
+  index: Int,
+  entry: Entry,
+) -> List<Int> {
+  if replica.wins.latest_without(index, entry, failed.term - 1) == failed {
+    replica.removals.evidence(index, entry, before: failed.elected_at)
+  } else {
+    replica.removals.evidence(index, entry)
+  }
 }
 
 fn is_last_copy(cluster: Cluster, member: Str, index: Int) -> Bool {

@@ -22,7 +22,12 @@ pub fn check_shows_removals(fault: Fault, steps: [Step]) {
       election = fault.evidence.last_where(cited => cited.event == :elect(member, term))
         else panic("the election is cited")
       until_elected = steps[..election.number]
-      until_lacking = if holds_after(until_elected, member, index, entry) { steps } else { until_elected }
+      until_lacking = if holds_after(until_elected, member, index, entry) {
+        steps
+      } else {
+        until_elected
+      }
+
       check_shows_removal(fault, until_lacking, member, index, entry)
     }
     else => {}

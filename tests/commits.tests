@@ -24,7 +24,7 @@ test "a saved copy counts while its member is down, but not once it's truncated 
     [:append("b", 1, y()), :save("b", 1)],
   )
   expect found(events + removal + [:commit("a", 1)])
-    == [(:unsupported_commit("a", 1, :no_majority(["a"], [], abc())), [3, 4, 10])]
+    == [(:unsupported_commit("a", 1, :no_majority(["a"], [], abc())), [3, 4, 6, 8, 10])]
 }
 
 test "a save covers only the entries that it names" {

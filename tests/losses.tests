@@ -139,7 +139,7 @@ test "a later leader that had the entry, even unsaved, needs it only while it st
   events = win("a", 1, "b") + store(["a", "c"], 1, x()) + [:append("b", 1, x())] + win("b", 2, "c")
   expect found(events + [:restart("b"), :commit("a", 1)]).is_empty()
   expect found(events + [:truncate("b", 1), :commit("a", 1)])
-    == [(:lost_entry("b", 1, x(), :missing_from_leader(2)), [4, 11, 13])]
+    == [(:lost_entry("b", 1, x(), :missing_from_leader(2)), [4, 8, 11, 12, 13])]
 }
 
 test "a member's most recent election may be of a lower term, or fail at a higher index" {
@@ -165,15 +165,6 @@ test "a leader's missing entry cites the restart that took it before the electio
     + [:append("c", 1, x()), :commit("a", 1), :restart("c")]
     + win("c", 2, "b")
   expect found(events) == [(:lost_entry("c", 1, x(), :missing_from_leader(2)), [4, 8, 9, 10, 13])]
-}
-
-test "a leader that had the entry when elected has its later removal cited" {
-  events = win("a", 1, "b")
-    + store(["a", "c"], 1, x())
-    + [:append("b", 1, x())]
-    + win("b", 2, "c")
-    + [:truncate("b", 1), :commit("a", 1)]
-  expect found(events) == [(:lost_entry("b", 1, x(), :missing_from_leader(2)), [4, 8, 11, 12, 13])]
 }
 
 test "a leader that had never held the entry when elected has no removal cited" {

@@ -15,6 +15,9 @@ pub data Election { name: Text, term: Int, at: Int, winner: Member }
 // The first commit at an index, and the numbers of the committer's append and of the commit.
 pub data Commit { entry: Entry, term: Int, events: List<Int> }
 
+// A copy that left its member's log, and the number of the event that took it out.
+pub data Removal { name: Text, index: Int, held: Held, at: Int }
+
 pub data Member {
   is_up: Bool = true,
   term: Int = 0,
@@ -34,6 +37,7 @@ pub data Model {
   past: List<Event> = [],
   elections: List<Election> = [],
   committed: List<Commit> = [],
+  removals: List<Removal> = [],
   disputed: Set<Int> = Set(),  // The appends whose entries a conflict has named.
 }
 
@@ -159,6 +163,12 @@ pub fn Model.step(edit self, name: Text, event: Event) -> List<Verdict> {
     }
   }
 
+  for offset, held in (@members.get(name) else Member {}).log {
+    if me.at(offset + 1) != held.entry {
+      @removals.push(Removal { name, index: offset + 1, held, at: @now() })
+    }
+  }
+
   @members[name] = me
   @past.push(event)
   verdicts
@@ -203,6 +213,15 @@ fn Model.mismatch(self, name: Text, me: Member) -> List<Verdict> {
   []
 }
 
+// The latest removal of an entry from a member before some event, and the append of that copy.
+fn Model.removal_events(self, name: Text, index: Int, entry: Entry, before: Int) -> List<Int> {
+  latest = @removals.last_where(
+    removal => (removal.name, removal.index, removal.held.entry) == (name, index, entry)
+      and removal.at < before
+  ) else return []
+  [latest.held.at, latest.at]
+}
+
 fn Model.lost(self, name: Text, index: Int, loss: Loss, also: [Int]) -> Verdict {
   commit = @committed[index - 1]
   (:lost_entry(name, index, commit.entry, loss), commit.events + also)
@@ -231,7 +250,8 @@ fn Model.elect(edit self, name: Text, edit me: Member, term: Int) -> List<Verdic
     index => @committed[index - 1].term < term and me.at(index) != @committed_at(index),
   )
   if lacked is some(index) {
-    verdicts.push(@lost(name, index, :missing_from_leader(term), []))
+    removal = @removal_events(name, index, @committed[index - 1].entry, @now())
+    verdicts.push(@lost(name, index, :missing_from_leader(term), removal))
   }
 
   me.leads = term
@@ -328,7 +348,9 @@ fn Model.commit(edit self, name: Text, edit me: Member, through: Int) -> List<Ve
 
       mine = me.log[failed - 1]
       loss = Loss.missing_from_leader(election.term)
-      latest = [(:lost_entry(leader, failed, mine.entry, loss), [mine.at, election.at])]
+      before = if election.winner.at(failed) == mine.entry { @now() } else { election.at }
+      cited = @removal_events(leader, failed, mine.entry, before) + [mine.at, election.at]
+      latest = [(:lost_entry(leader, failed, mine.entry, loss), cited)]
     }
 
     verdicts += latest
@@ -381,6 +403,8 @@ fn Model.no_majority(self, name: Text, me: Member, index: Int, elected_at: Int) 
     } else if state.at(index) == mine.entry {
       unsaved_by.push(other)
       cited.push(state.log[index - 1].at)
+    } else if @membership(me).voters.union(@membership(me).outgoing).has(other) {
+      cited += @removal_events(other, index, mine.entry, @now())
     }
   }
 
