@@ -144,3 +144,24 @@ test "a commit without a majority cites removals from both groups, and none from
   expect found(events)
     == [(:unsupported_commit("a", 1, :no_majority(["a"], [], joint)), [3, 4, 6, 8, 12, 13, 15])]
 }
+
+test "a commit by a former leader cites its election, and the first event that ended it" {
+  ending = each(
+    Event.see_term("a", 2),
+    :vote("a", 2, "c"),
+    :save_vote("a", 2, none),
+    :append("a", 2, y()),
+    :crash("a"),
+    :restart("a"),
+  )
+  events = win("a", 1, "b") + store(["a", "b"], 1, x()) + [ending, :restart("a"), :commit("a", 1)]
+  expect found(events) == [(:unsupported_commit("a", 1, :not_leader), [3, 4, 8, 10])]
+}
+
+test "a commit by a former leader cites only its latest election" {
+  events = win("a", 1, "b")
+    + store(["a", "b"], 1, x())
+    + win("a", 2, "b")
+    + [:see_term("a", 2), :see_term("a", 3), :see_term("a", 4), :commit("a", 1)]
+  expect found(events) == [(:unsupported_commit("a", 1, :not_leader), [4, 10, 12, 14])]
+}
