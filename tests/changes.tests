@@ -44,6 +44,15 @@ fn check_shows_removal(fault: Fault, steps: [Step], member: Text, index: Int, en
   )
 }
 
+// A member that is said not to lead may have led. If so, the evidence has its latest election, and
+// the last event before which it led.
+pub fn check_shows_lost_leadership(fault: Fault, steps: [Step]) {
+  :unsupported_commit(member, _, :not_leader) = fault.violation else return
+  elected_at = latest(steps, member, step => step.event is :elect(_, _)) else return
+  ended_at = latest(steps, member, step => step.before.leads is not none) else panic("it led")
+  expect cites(fault, elected_at) and cites(fault, ended_at)
+}
+
 // The number of the member's latest step of some kind.
 fn latest(steps: [Step], member: Text, is_wanted: fn(Step) -> Bool) -> Int? {
   1 + try steps.find_last_where(step => step.event.member() == member and is_wanted(step))
