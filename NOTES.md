@@ -22,7 +22,7 @@
 6. A crash takes away exactly what wasn't saved.
 7. Each fault comes with a few real events of my trace that show it, however long the run, and ends with the one that caused it.
 8. If an entry is committed that a later term's leader lacked when elected, I'm told, whichever came first.
-9. If a fault rests on a member's lacking an entry that it had, the evidence shows the event that took it away. Question 4 has the exceptions.
+9. If a fault rests on a member's lacking an entry or a leadership that it had, the evidence shows the event that took it away. Question 4 has the exceptions.
 
 ## Other rules
 - The rules are Raft's.
@@ -32,6 +32,7 @@
 - A removal is the event that took an entry out of a member's log at an index, saved or not: a truncation, an overwrite there or earlier, a crash, or a restart with no crash before it. It's cited along with the append that stored that copy.
 - A commit with no majority cites the latest removal of its entry, if any, from each member that lacks it now and is in the membership in force, in either group if that's joint.
 - The evidence that a leader lacked an entry is the committer's append, the election, the commit, and the entry's latest removal from that leader before the election, if any. If the leader had it when elected, it's the latest removal before the commit.
+- A commit by a member that isn't a leader cites its latest election, if any, and the event that ended that leadership.
 - If a crash brings back an entry that its member had overwritten with one that it then committed, a conflict or a bad apply of the old entry also cites that member's latest crash.
 - A vote that is saved but never given doesn't count, either for an election or as a double vote. A vote that is given needn't have been saved.
 - A double vote is reported once for each new candidate, and counts for that candidate all the same.

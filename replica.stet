@@ -17,6 +17,7 @@ pub type Replica {
   pub readonly saved: TermState = TermState {},
   pub readonly log: Log = Log.new(),
   pub readonly leadership: Leadership? = none,
+  deposed_at: Int? = none,  // The number of the latest event that ended a leadership.
   pub readonly commit_index: Size = 0,
   // The member has committed this many entries at the start of its log, and of its disk, at some
   // time. A crash doesn't erase that, so their conflicts needn't all be reported again.
@@ -47,6 +48,12 @@ pub fn Replica.membership_evidence(self) -> List<Int> {
   if @log.latest_membership() is some((_, appended_at)) { [appended_at] } else { [] }
 }
 
+// The latest election of a member that doesn't lead, and the event that ended that leadership,
+// unless it has never led.
+pub fn Replica.deposal_evidence(self) -> List<Int> {
+  if @deposed_at is some(ending) { [@wins.latest_election(), ending] } else { [] }
+}
+
 // Follows an event of this member's, which `refusal` has accepted. `committed_size` is how
 // many indexes any member has committed.
 pub fn Replica.advance(edit self, event: Event, number: Int, committed_size: Size) {
@@ -59,6 +66,7 @@ pub fn Replica.advance(edit self, event: Event, number: Int, committed_size: Siz
     @tracks_wins(committed_size) and @keeps_wins(old self, event, committed_size)
   }
 
+  was_leader = @leadership is not none
   match event {
     :see_term(_, term) => @see_term(term)
     :vote(_, term, candidate) => @vote(term, candidate)
@@ -81,6 +89,8 @@ pub fn Replica.advance(edit self, event: Event, number: Int, committed_size: Siz
       @is_up = true
     }
   }
+
+  if was_leader and @leadership is none { @deposed_at = number }
 }
 
 pub fn Replica.compare_with(edit self, committed: [Commit]) {

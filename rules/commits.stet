@@ -58,7 +58,7 @@ pub fn unsupported(cluster: Cluster, member: Str, through: Int) -> Finding? {
   if first <= last {
     leadership = replica.leadership else return Finding {
       violation: :unsupported_commit(member, first, :not_leader),
-      earlier: [replica.log.memory[first - 1].appended_at],
+      earlier: [replica.log.memory[first - 1].appended_at] + replica.deposal_evidence(),
     }
 
     finding = no_majority(cluster, member, first, last)

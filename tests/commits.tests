@@ -66,7 +66,7 @@ test "only a leader may be the first to commit an entry" {
   events = win("a", 1, "b") + store(["a", "b"], 1, x())
   expect found(events + [:commit("b", 1)]) == [(:unsupported_commit("b", 1, :not_leader), [6, 8])]
   expect found(events + [each(Event.restart("a"), :see_term("a", 2)), :commit("a", 1)])
-    == [(:unsupported_commit("a", 1, :not_leader), [4, 9])]
+    == [(:unsupported_commit("a", 1, :not_leader), [3, 4, 8, 9])]
 }
 
 test "an outdated leader may commit what a majority has saved, and go on appending" {

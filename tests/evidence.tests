@@ -75,7 +75,7 @@ fn shows_shortfall(
   is_elected = cited.any(event => event is :elect(leader, _) and leader == member)
   entry = appended(cited, member, index) else return shortfall is :not_in_log
   match shortfall {
-    :not_leader => not is_elected
+    :not_leader => not leads(cited, member)
     :no_majority(saved_by, unsaved_by, membership) => is_elected
       and unsaved_by.all(name => appended(cited, name, index) == entry and not saved_by.has(name))
       and membership == latest_membership(cited, member, initial)
@@ -85,6 +85,26 @@ fn shows_shortfall(
       and cited.has(:elect(member, leader_term))
     :not_in_log => false
   }
+}
+
+// The member was elected, and hasn't since crashed or heard of a later term.
+fn leads(cited: [Event], member: Text) -> Bool {
+  var term: Int? = none
+  for event in cited.filter(event => event.member() == member) {
+    match event {
+      :elect(_, won) => term = won
+      :crash(_) | :restart(_) => term = none
+      :see_term(_, heard)
+          | :vote(_, heard, _)
+          | :save_vote(_, heard, _)
+          | :append(_, _, Entry { term: heard, .. }) => {
+        if term is some(led) and heard > led { term = none }
+      }
+      else => {}
+    }
+  }
+
+  term is not none
 }
 
 fn shows_loss(cited: [Event], member: Text, index: Int, entry: Entry, loss: Loss) -> Bool {

@@ -369,8 +369,11 @@ fn Model.shortfall(self, name: Text, me: Member, through: Int) -> Verdict? {
   last = min(through, me.log.size)
   known = @committed.size
   if last > known {
-    term =
-      me.leads else return (:unsupported_commit(name, known + 1, :not_leader), [me.log[known].at])
+    term = me.leads else {
+      cited = @former_leader_events(name) + [me.log[known].at]
+      return (:unsupported_commit(name, known + 1, :not_leader), cited)
+    }
+
     election = @elections.last_where(election => election.name == name) else panic("it was elected")
     if first_index(last, index => index > known and not @is_durable(me, index)) is some(weak) {
       return @no_majority(name, me, weak, election.at)
@@ -391,6 +394,16 @@ fn Model.shortfall(self, name: Text, me: Member, through: Int) -> Verdict? {
   }
 
   if through > last { (:unsupported_commit(name, last + 1, :not_in_log), []) } else { none }
+}
+
+// A member's latest election, and its first crash or later term after that.
+fn Model.former_leader_events(self, name: Text) -> List<Int> {
+  election = @elections.last_where(election => election.name == name) else return []
+  offset = @past[election.at..].find_where(
+    event => event.member() == name
+      and (event is (:crash(_) | :restart(_)) or term_of(event) > election.winner.term)
+  ) else panic("it no longer leads")
+  [election.at, election.at + offset + 1]
 }
 
 fn Model.no_majority(self, name: Text, me: Member, index: Int, elected_at: Int) -> Verdict {
