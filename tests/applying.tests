@@ -30,3 +30,18 @@ test "each index that a member applies again is reported, and not only the first
   expect found(events + [:apply("a", 1), :apply("a", 2), :apply("a", 1), :apply("a", 2)])
     == [(:apply_out_of_order("a", 1, 2), [15, 16]), (:apply_out_of_order("a", 2, 2), [15, 17])]
 }
+
+test "an entry that came back has the latest crash cited, even if nothing is committed" {
+  events = store(["a"], 1, x()) + [:truncate("a", 1), :restart("a"), :crash("a"), :restart("a")]
+  expect found(events + [:apply("a", 1)]) == [(:unsupported_apply("a", 1, x(), none), [1, 5, 7])]
+}
+
+test "a copy that was never removed has no crash cited, even if an earlier copy was" {
+  events = store(["a"], 1, x()) + [:truncate("a", 1)] + store(["a"], 1, x()) + [:restart("a")]
+  expect found(events + [:apply("a", 1)]) == [(:unsupported_apply("a", 1, x(), none), [4, 7])]
+}
+
+test "a copy that came back in place of a later one of the same entry has the crash cited" {
+  events = store(["a"], 1, x()) + [:truncate("a", 1), :append("a", 1, x()), :restart("a")]
+  expect found(events + [:apply("a", 1)]) == [(:unsupported_apply("a", 1, x(), none), [1, 5, 6])]
+}

@@ -1,5 +1,5 @@
 import logaudit { Entry, Event, Violation }
-import ./helpers { commit_x, found, run, store, x, y }
+import ./helpers { commit_x, found, run, store, win, x, y }
 
 fn conflicts(events: [Event]) -> List<(Violation, List<Int>)> {
   found(events).filter(((violation, _)) => violation is :conflicting_commit(_, _, _))
@@ -77,4 +77,16 @@ test "a member that commits the same entries after a restart has only the first 
     (:conflicting_commit(1, x(), y()), 20),
     (:conflicting_commit(4, x(), y()), 20),
   ]
+}
+
+test "a follower's entry that came back has the restart cited, whoever committed first" {
+  events = win("a", 1, "b")
+    + store(["b"], 1, x())
+    + win("c", 2, "a")
+    + store(["c", "a"], 1, y())
+    + [:commit("c", 1), :append("b", 1, y()), :commit("b", 1), :restart("b")]
+  expect found(events + [:apply("b", 1)])
+    == [(:unsupported_apply("b", 1, x(), y()), [4, 9, 13, 16, 17])]
+  expect found(events + [:commit("b", 1)])
+    == [(:conflicting_commit(1, y(), x()), [4, 9, 13, 16, 17])]
 }
