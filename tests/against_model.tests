@@ -1,6 +1,6 @@
 import logaudit { Auditor, Entry, Event, Fault, InvalidEvent, Membership, Violation, audit }
 import random
-import ./changes { Step, check_shows_lost_leadership, check_shows_removals }
+import ./changes { Step, check_shows_lost_leadership, check_shows_removals, check_shows_return }
 import ./evidence { check_is_shown, check_shows_membership }
 import ./model { Model }
 import ./raft { Bug, first_membership, simulate_raft }
@@ -94,6 +94,7 @@ fn compare(initial: Membership, events: [Event]) -> List<Text> {
       check_shows_membership(faults[position], initial, model.state(name).membership)
       check_shows_removals(faults[position], steps)
       check_shows_lost_leadership(faults[position], steps)
+      check_shows_return(faults[position], steps)
       check_is_first(violation, initial, model.past[..model.past.size - 1])
       kinds.push(kind(violation))
     }

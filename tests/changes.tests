@@ -53,6 +53,24 @@ pub fn check_shows_lost_leadership(fault: Fault, steps: [Step]) {
   expect cites(fault, elected_at) and cites(fault, ended_at)
 }
 
+// A conflict or a bad apply cites the append of its member's entry. If the member has been without
+// that entry since, the evidence has the event that brought it back, or a later crash.
+pub fn check_shows_return(fault: Fault, steps: [Step]) {
+  (index, entry) = match fault.violation {
+    :conflicting_commit(index, _, entry) | :unsupported_apply(_, index, some(entry), _) => (index, entry)
+    else => return
+  }
+
+  member: Text = steps[steps.size - 1].event.member()
+  append = fault.evidence.last_where(cited => cited.event == :append(member, index, entry))
+    else panic("the append is cited")
+  returned_at = latest(steps, member, step => not holds(step.before, index, entry))
+    else panic("a log starts empty")
+  expect returned_at == append.number or fault.evidence.any(
+    cited => cited.number >= returned_at and (cited.event == :crash(member) or cited.event == :restart(member))
+  )
+}
+
 // The number of the member's latest step of some kind.
 fn latest(steps: [Step], member: Text, is_wanted: fn(Step) -> Bool) -> Int? {
   1 + try steps.find_last_where(step => step.event.member() == member and is_wanted(step))
