@@ -33,7 +33,7 @@
 - A commit with no majority cites the latest removal of its entry, if any, from each member that lacks it now and is in the membership in force, in either group if that's joint.
 - The evidence that a leader lacked an entry is the committer's append, the election, the commit, and the entry's latest removal from that leader before the election, if any. If the leader had it when elected, it's the latest removal before the commit.
 - A commit by a member that isn't a leader cites its latest election, if any, and the event that ended that leadership.
-- If a crash brings back an entry that its member had overwritten with one that it then committed, a conflict or a bad apply of the old entry also cites that member's latest crash.
+- A conflict or an unsupported apply also cites its member's latest crash, if that member's copy was once removed and came back from its disk.
 - A vote that is saved but never given doesn't count, either for an election or as a double vote. A vote that is given needn't have been saved.
 - A double vote is reported once for each new candidate, and counts for that candidate all the same.
 - A conflict is reported again when another member commits the losing entry. When the same one does after a restart, each commit names only the first of the conflicts that it repeats.

@@ -2,7 +2,7 @@
 
 import ./entry { Commit, Entry }
 import ./event { Event }
-import ./log { Stored, is_change, is_latest }
+import ./log { is_change, is_latest }
 import ./membership { Membership }
 import ./replica { Replica }
 
@@ -53,19 +53,6 @@ pub fn Cluster.savers(self, index: Int, entry: Entry) -> List<Text> {
   }
 
   names
-}
-
-// The events that show a member's entry to differ from the first commit at its index. If the member
-// overwrote this entry to make that very commit, they include the crash that brought it back.
-pub fn Cluster.rival_evidence(self, member: Str, stored: Stored, first: Commit) -> List<Int> {
-  var numbers: List<Int> = [first.appended_at, first.at, stored.appended_at]
-  if first.member == member
-      and stored.appended_at < first.appended_at
-      and @replica(member).crashed_at is some(crash) {
-    numbers.push(crash)
-  }
-
-  numbers
 }
 
 pub fn Cluster.ballots_in(self, term: Int) -> [Ballot] { @ballots.get(term) else [] }

@@ -30,6 +30,9 @@ pub fn Removals.add(edit self, log: [Stored], size: Size, number: Int, elected_a
   }
 }
 
+// The number of the latest event that removed anything from this index.
+pub fn Removals.latest_at(self, index: Int) -> Int? { (try @latest.get(index - 1))?.at }
+
 // The latest removal of an entry and the append of that copy, or nothing if there was none.
 // `before` may be the number of one of the member's elections, to leave out what came after it.
 pub fn Removals.evidence(self, index: Int, entry: Entry, before: Int? = none) -> List<Int> {

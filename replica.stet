@@ -48,6 +48,17 @@ pub fn Replica.membership_evidence(self) -> List<Int> {
   if @log.latest_membership() is some((_, appended_at)) { [appended_at] } else { [] }
 }
 
+// The append of the member's entry at an index, if it has one. A copy that has been removed since
+// must have come back from the disk, so then the latest crash is cited too.
+pub fn Replica.entry_evidence(self, index: Int) -> List<Int> {
+  stored = @log.get(index) else return []
+  if @removals.latest_at(index) is some(removal) and removal > stored.appended_at {
+    [stored.appended_at, @crashed_at else panic("only a crash brings a copy back")]
+  } else {
+    [stored.appended_at]
+  }
+}
+
 // The latest election of a member that doesn't lead, and the event that ended that leadership,
 // unless it has never led.
 pub fn Replica.deposal_evidence(self) -> List<Int> {

@@ -6,19 +6,14 @@ import ../fault { Finding }
 // It's enough that some member has committed the entry, so a trace may leave out followers'
 // commits.
 pub fn unsupported(cluster: Cluster, member: Str, index: Int) -> Finding? {
-  stored = cluster.replica(member).log.get(index)
+  replica = cluster.replica(member)
   commit = cluster.committed.get(index - 1)
-  applied = stored?.entry.value
+  applied = replica.log.get(index)?.entry.value
   committed = commit?.entry.value
   if applied is not none and applied == committed { return none }
 
-  earlier: List<Int> = match (stored, commit) {
-    (some(own), some(first)) => cluster.rival_evidence(member, own, first)
-    (some(own), none) => [own.appended_at]
-    (none, some(first)) => [first.appended_at, first.at]
-    (none, none) => []
-  }
-
+  var earlier = replica.entry_evidence(index)
+  if commit is some(first) { earlier.extend([first.appended_at, first.at]) }
   Finding { violation: :unsupported_apply(member, index, applied, committed), earlier }
 }
 

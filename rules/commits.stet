@@ -31,7 +31,7 @@ pub fn conflicts(cluster: Cluster, member: Str, through: Int) -> List<Finding> {
 
     findings.push(Finding {
       violation: :conflicting_commit(offset + 1, first.entry.value, stored.entry.value),
-      earlier: cluster.rival_evidence(member, stored, first),
+      earlier: [first.appended_at, first.at] + replica.entry_evidence(offset + 1),
     })
 
     offset = max(offset + 1, replica.ever_committed)

@@ -57,7 +57,8 @@ pub fn check_shows_lost_leadership(fault: Fault, steps: [Step]) {
 // that entry since, the evidence has the event that brought it back, or a later crash.
 pub fn check_shows_return(fault: Fault, steps: [Step]) {
   (index, entry) = match fault.violation {
-    :conflicting_commit(index, _, entry) | :unsupported_apply(_, index, some(entry), _) => (index, entry)
+    :conflicting_commit(index, _, entry) | :unsupported_apply(_, index, some(entry), _) =>
+      (index, entry)
     else => return
   }
 
@@ -66,9 +67,11 @@ pub fn check_shows_return(fault: Fault, steps: [Step]) {
     else panic("the append is cited")
   returned_at = latest(steps, member, step => not holds(step.before, index, entry))
     else panic("a log starts empty")
-  expect returned_at == append.number or fault.evidence.any(
-    cited => cited.number >= returned_at and (cited.event == :crash(member) or cited.event == :restart(member))
-  )
+  expect returned_at == append.number
+    or fault.evidence.any(
+      cited => cited.number >= returned_at
+        and (cited.event == :crash(member) or cited.event == :restart(member))
+    )
 }
 
 // The number of the member's latest step of some kind.

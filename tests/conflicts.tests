@@ -38,7 +38,7 @@ test "an entry that a crash brings back is compared afresh" {
   events = store(["c"], 1, y())
     + commit_x()
     + [:append("c", 1, x()), :commit("c", 1), :restart("c"), :commit("c", 1)]
-  expect conflicts(events) == [(:conflicting_commit(1, x(), y()), [1, 6, 10, 14])]
+  expect conflicts(events) == [(:conflicting_commit(1, x(), y()), [1, 6, 10, 13, 14])]
 }
 
 test "a member that contradicts its own commit after a crash has that crash cited" {

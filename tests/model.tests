@@ -7,7 +7,7 @@ import logaudit { Entry, Event, Loss, MemberState, Membership, Problem, TermStat
 pub type Verdict = (Violation, List<Int>)
 
 // A member's copy of an entry, and the number of its append.
-pub data Held { entry: Entry, at: Int, is_saved: Bool = false }
+pub data Held { entry: Entry, at: Int, is_saved: Bool = false, came_back: Bool = false }
 
 // An election, and a copy of its winner as it then was.
 pub data Election { name: Text, term: Int, at: Int, winner: Member }
@@ -275,6 +275,10 @@ fn Model.truncate(self, name: Text, edit me: Member, from: Int) -> List<Verdict>
 }
 
 fn Model.crash(self, name: Text, edit me: Member) -> List<Verdict> {
+  for edit held in me.disk {
+    if me.log.all(kept => kept.at != held.at) { held.came_back = true }
+  }
+
   before = copy me
   me = Member {
     term: me.saved.term,
@@ -294,19 +298,16 @@ fn Model.crash(self, name: Text, edit me: Member) -> List<Verdict> {
   [@lost(name, lost, :last_copy_crashed, [before.log[lost - 1].at])]
 }
 
-// A copy's append, and the member's crash too if one of the cited events had overwritten that copy.
-fn Model.holding_events(self, name: Text, me: Member, held: Held, cited: [Int]) -> List<Int> {
-  was_overwritten = cited.any(
-    number => number > held.at and @past[number - 1] is :append(who, _, _) and who == name
-  )
-  if was_overwritten { [held.at, me.crashed_at] } else { [held.at] }
+// A copy's append, and the member's latest crash too if that copy ever came back from its disk.
+fn Member.holding_events(self, held: Held) -> List<Int> {
+  if held.came_back { [held.at, @crashed_at] } else { [held.at] }
 }
 
 fn Model.apply(self, name: Text, edit me: Member, index: Int) -> List<Verdict> {
   var verdicts = List<Verdict>()
   if me.at(index) is none or me.at(index) != @committed_at(index) {
     var cited: List<Int> = @committed.get(index - 1)?.events else []
-    if me.log.get(index - 1) is some(held) { cited += @holding_events(name, me, held, cited) }
+    if me.log.get(index - 1) is some(held) { cited += me.holding_events(held) }
     verdicts.push((:unsupported_apply(name, index, me.at(index), @committed_at(index)), cited))
   }
 
@@ -328,7 +329,7 @@ fn Model.commit(edit self, name: Text, edit me: Member, through: Int) -> List<Ve
     mine = me.log[index - 1]
     if mine.entry != first.entry and (verdicts.is_empty() or not @disputed.has(mine.at)) {
       @disputed.add(mine.at)
-      cited = first.events + @holding_events(name, me, mine, first.events)
+      cited = first.events + me.holding_events(mine)
       verdicts.push((:conflicting_commit(index, first.entry, mine.entry), cited))
     }
   }
