@@ -1,5 +1,5 @@
 import logaudit { Entry, Event, InvalidEvent, Membership, Problem, Violation }
-import ./helpers { abc, run, x, y }
+import ./helpers { abc, run, store, win, x, y }
 
 test "a fault is printed with its evidence" {
   auditor = run([:vote("a", 1, "b"), :crash("a"), :restart("a"), :vote("a", 1, "c")])
@@ -62,6 +62,19 @@ test "faults of commits are put in words" {
     start + "that is from term 1, and no majority had saved an entry of term 2",
   )
   reads(:unsupported_commit("a", 3, :not_in_log), start + "its log has no such entry")
+}
+
+test "an uncovered commit doesn't deny that a majority saved an entry of the leader's term" {
+  events = win("a", 1, "b")
+    + store(["a", "b"], 1, x())
+    + win("a", 2, "b")
+    + store(["a", "b"], 2, y())
+    + [:append("a", 3, x()), :commit("a", 1)]
+  [fault] = run(events).faults else panic("there is one fault")
+  expect fault.evidence.map(cited => cited.number) == [4, 10, 16]
+  expect "{fault}".lines()[0]
+    == "event 16: unsupported commit: a committed index 1, but that is from term 1, "
+      + "and no majority had saved an entry of term 2 that covers it"
 }
 
 test "faults of losses and applies are put in words" {
