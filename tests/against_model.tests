@@ -2,6 +2,7 @@ import logaudit { Auditor, Entry, Event, Fault, InvalidEvent, Membership, Violat
 import random
 import ./changes { Step, check_shows_lost_leadership, check_shows_removals, check_shows_return }
 import ./evidence { check_is_shown, check_shows_membership }
+import ./helpers { abc, store, win }
 import ./model { Model }
 import ./raft { Bug, first_membership, simulate_raft }
 
@@ -62,6 +63,22 @@ fn check_is_first(violation: Violation, initial: Membership, before: [Event]) {
     .all(other => kind(other) != kind(violation))
 }
 
+// An uncovered commit's words say which of the leader's own entries no majority had saved: either
+// all of them, or those that would cover the named one. That has to be so.
+fn check_words_are_true(violation: Violation, commit: Event, model: Model) {
+  :unsupported_commit(member, index, :earlier_term(_, term)) = violation else return
+  :commit(_, through) = commit else panic("the fault is a commit's")
+  leader = model.members[member]
+  is_own = leader.log.map(held => held.entry.term == term)
+  for own in 1..=leader.log.size {
+    if not is_own[own - 1] or not model.is_durable(leader, own) { continue }
+    expect "{violation}".ends_with("no majority had saved an entry of term {term} that covers it")
+
+    starts_last_run = own > 1 and not is_own[own - 2] and not is_own[own..].has(false)
+    expect own < index or (own > through and not starts_last_run)
+  }
+}
+
 fn refusal(edit auditor: Auditor, event: Event) -> InvalidEvent? {
   auditor.record(event) catch invalid { return invalid }
   none
@@ -95,6 +112,7 @@ fn compare(initial: Membership, events: [Event]) -> List<Text> {
       check_shows_removals(faults[position], steps)
       check_shows_lost_leadership(faults[position], steps)
       check_shows_return(faults[position], steps)
+      check_words_are_true(violation, event, model)
       check_is_first(violation, initial, model.past[..model.past.size - 1])
       kinds.push(kind(violation))
     }
@@ -207,6 +225,24 @@ fn unsteady_leaders(seed: Int) -> List<Event> {
 
 test "the auditor agrees with the model on commits that follow many elections" (seed: Int) {
   _ = compare(first_membership(), unsteady_leaders(seed))
+}
+
+// A leader's log has its own term and earlier ones in any order. A follower saves the start of it,
+// and the leader commits a few times.
+fn mixed_terms(seed: Int) -> List<Event> {
+  var rng = random.new(seed), events = win("a", 2, "b")
+  size = rng.between(1, 8)
+  shared = rng.between(0, size)
+  for index in 1..=size {
+    holders: List<Text> = if index <= shared { ["a", "b"] } else { ["a"] }
+    events += store(holders, index, Entry.command(rng.between(1, 2), "x"))
+  }
+
+  events + List.filled_by(3, _ => Event.commit("a", rng.between(1, size)))
+}
+
+test "the auditor agrees with the model on a leader whose terms go up and down" (seed: Int) {
+  _ = compare(abc(), mixed_terms(seed))
 }
 
 // Two members commit long logs that mostly differ, again and again. Meanwhile their entries are

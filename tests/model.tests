@@ -96,7 +96,7 @@ fn Model.has_quorum(self, me: Member, agrees: fn(Text) -> Bool) -> Bool {
   ) and not membership.voters.is_empty()
 }
 
-fn Model.is_durable(self, leader: Member, index: Int) -> Bool {
+pub fn Model.is_durable(self, leader: Member, index: Int) -> Bool {
   entry = leader.log[index - 1].entry
   @has_quorum(leader, name => @members.get(name) is some(other) and other.has_saved(index, entry))
 }
