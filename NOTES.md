@@ -9,9 +9,8 @@
    - The loss of a last copy, where other members had lost theirs before.
    - An uncovered entry of an earlier term, where a member had removed the entry that would cover it.
    - A majority that is counted under an old membership, because the member had removed a newer one.
-5. Should any of a leader's own entries cover an earlier term's, even if its log's terms then go back down? They don't, since voters go by a log's last term. But the fault then says that no majority had saved an entry of the leader's term, though one may have. No correct Raft has such a log.
-6. Should an unsafe membership change, or a vote that is given unsaved, be a fault in itself? Each is reported only once it does harm, so a leader may shrink the membership to itself and commit alone.
-7. Will a trace have hundreds of member names? It's slow if so, as README.md says. An index of entries by position and term would mend that, at a cost in memory.
+5. Should an unsafe membership change, or a vote that is given unsaved, be a fault in itself? Each is reported only once it does harm, so a leader may shrink the membership to itself and commit alone.
+6. Will a trace have hundreds of member names? It's slow if so, as README.md says. An index of entries by position and term would mend that, at a cost in memory.
 
 ## Rules that must always hold
 1. If two different entries are committed at one position, I'm told, whatever went wrong before.
@@ -43,7 +42,6 @@
 - A member's applied index is the highest since it started, even if that apply was a fault. Each apply that doesn't raise it is out of order.
 - A member may replace its own uncommitted entry with another of the same term. That is a log mismatch only while another member holds the old one.
 - A leader's own log needn't have saved an entry, if a majority of the others have.
-- Of a leader's own entries, only the first of those that end its log can cover an earlier term's. So a log whose terms go back down after them has no cover.
 - A member that is down still counts toward a majority, with what it saved.
 - An entry stops counting as soon as it's truncated, even while the truncation is unsaved.
 - A `save` that names less than was already saved is taken as a late report, and changes nothing.

@@ -30,7 +30,7 @@ pub type Shortfall =
   | not_leader
   // Too few members had saved the entry. Those in `unsaved_by` held it only in memory.
   | no_majority(saved_by: List<Text>, unsaved_by: List<Text>, membership: Membership)
-  // The entry is from an earlier term, and no majority had saved one of the leader's own after it.
+  // The entry is from an earlier term, and no majority had saved a leader's entry that covers it.
   | earlier_term(entry_term: Int, leader_term: Int)
   // The member's log doesn't reach the index.
   | not_in_log
@@ -108,7 +108,8 @@ fn describe_shortfall(shortfall: Shortfall) -> Text {
       if unsaved_by.is_empty() { text } else { "{text} (it was unsaved on {unsaved_by})" }
     }
     :earlier_term(entry_term, leader_term) =>
-      "that is from term {entry_term}, and no majority had saved an entry of term {leader_term}"
+      "that is from term {entry_term}, and no majority had saved an entry of term {leader_term} "
+        + "that covers it"
     :not_in_log => "its log has no such entry"
   }
 }

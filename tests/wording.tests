@@ -59,7 +59,7 @@ test "faults of commits are put in words" {
   )
   reads(
     :unsupported_commit("a", 3, :earlier_term(1, 2)),
-    start + "that is from term 1, and no majority had saved an entry of term 2",
+    start + "that is from term 1, and no majority had saved an entry of term 2 that covers it",
   )
   reads(:unsupported_commit("a", 3, :not_in_log), start + "its log has no such entry")
 }
