@@ -1,16 +1,11 @@
 # Notes
 
 ## Open questions
-1. Should a later commit of an entry be held against leaders too? Say that c wins term 2 without x, b takes x from the outdated leader a, b wins term 3 and commits x, and then a commits x in term 1. There's no fault, since x was already safe. Had a committed first, there would be one. Judging every commit would catch b's habit in more runs.
-2. Is it a fault to be elected twice in one term? A leader can commit an entry that only its followers saved, restart without it, and be elected in that term again on the same votes. There's no fault until it does harm, as by appending another entry there. The alternative is to report that election.
-3. May a member that has been removed wipe its log? That's reported as a lost entry, so one that rejoins empty needs a new name. The alternative is to excuse a member outside the committed membership.
-4. Should rule 9 reach the faults below too? Its words do, but the ticket that gave it also says that all other evidence stays, so theirs is as it was. Each can rest on an entry that a member once had, and doesn't cite its removal:
+1. Should rule 9 reach the faults below too? Its words do, but the ticket that gave it also says that all other evidence stays, so theirs is as it was. Each can rest on an entry that a member once had, and doesn't cite its removal:
    - An apply of an entry that the member lacks, or a commit past the end of its log.
    - The loss of a last copy, where other members had lost theirs before.
    - An uncovered entry of an earlier term, where a member had removed the entry that would cover it.
    - A majority that is counted under an old membership, because the member had removed a newer one.
-5. Should an unsafe membership change, or a vote that is given unsaved, be a fault in itself? Each is reported only once it does harm, so a leader may shrink the membership to itself and commit alone.
-6. Will a trace have hundreds of member names? It's slow if so, as README.md says. An index of entries by position and term would mend that, at a cost in memory.
 
 ## Rules that must always hold
 1. If two different entries are committed at one position, I'm told, whatever went wrong before.
@@ -20,13 +15,13 @@
 5. A correct run gets no complaint, even when uncommitted entries are overwritten or an outdated leader carries on.
 6. A crash takes away exactly what wasn't saved.
 7. Each fault comes with a few real events of my trace that show it, however long the run, and ends with the one that caused it.
-8. If an entry is committed that a later term's leader lacked when elected, I'm told, whichever came first.
-9. If a fault rests on a member's lacking an entry or a leadership that it had, the evidence shows the event that took it away. Question 4 has the exceptions.
+8. If the first commit at an index is of an entry that a later term's leader lacked when elected, I'm told, whichever came first. Only that commit is held against leaders.
+9. If a fault rests on a member's lacking an entry or a leadership that it had, the evidence shows the event that took it away. Question 1 has the exceptions.
 
 ## Other rules
 - The rules are Raft's.
 - The audit goes on after a fault, and lists every one in order.
-- A commit's term is the one that its member leads, or else the latest that it knows of. Only the first commit at an index is held against leaders. A later one is either a repeat or a conflict.
+- A commit's term is the one that its member leads, or else the latest that it knows of. Any but the first commit at an index is either a repeat or a conflict.
 - A leader that had an entry when elected, and no longer leads, isn't blamed for lacking it when it's committed.
 - A removal is the event that took an entry out of a member's log at an index, saved or not: a truncation, an overwrite there or earlier, a crash, or a restart with no crash before it. It's cited along with the append that stored that copy.
 - A commit with no majority cites the latest removal of its entry, if any, from each member that lacks it now and is in the membership in force, in either group if that's joint.
@@ -47,4 +42,3 @@
 - A `save` that names less than was already saved is taken as a late report, and changes nothing.
 - A `truncate` past the end of a log, a `see_term` of an old term and a `crash` of a member that is down change nothing.
 - A member exists from its first event. Membership decides only whose votes and copies count, and one with no voters has no majority.
-- The size of a membership change isn't judged. An unsafe one is reported when it does harm.

@@ -60,6 +60,8 @@ Each event starts with its member's name. Log indexes start at 1, and terms at 0
 
 Leave log compaction out, and record an installed snapshot as appends and a save. If a crash spares unsaved entries, record a `save` just before it.
 
+Wiping a committed entry is a loss, even for a member that has been removed. So a member that rejoins empty needs a new name, and you don't record its old name's wipe.
+
 A system in another language can write its events as JSON, such as `{"vote": ["b", 1, "a"]}`, `{"append": ["a", 1, {"term": 1, "content": {"command": "x"}}]}` and `{"crash": "a"}`. Read an array of them with `json.decode_strict<List<Event>>(text)`.
 
 An event that can't have happened is refused: one by a member that is down, a negative term, an index that is too low, an append that leaves a gap, or a save past the end of the log. `record` then fails with `InvalidEvent`. `audit` stops, and fails with `InvalidTrace`, which holds the faults so far.
@@ -80,6 +82,8 @@ An event that can't have happened is refused: one by a member that is down, a ne
 An entry of an earlier term is covered by a later one of the leader's own term that the same commit includes. If the commit stops short of those, just one entry can cover it: the first of the unbroken run of the leader's own that ends its log. So a log whose terms go back down after the leader's own has no such cover, since voters go by a log's last term.
 
 Being outdated is no fault: an old leader may go on appending, and may commit whatever these rules allow. When an entry is first committed, every election so far of a later term is judged by its winner's log at that election, saved or not, whatever has happened since. The commit reports each member at most once: for its most recent election that fails, at the first index where that one fails.
+
+A member's second election in one term, an unsafe membership change and a vote that is given unsaved aren't faults in themselves. Each is reported only when it does harm, by breaking a rule in the table.
 
 ## What's proved, and what's only tested
 These are proved for every trace, of each call that returns. The claims are on `audit` and `Auditor` in logaudit.stet, and the laws about several events are in proved.stet.

@@ -165,3 +165,12 @@ test "a commit by a former leader cites only its latest election" {
     + [:see_term("a", 2), :see_term("a", 3), :see_term("a", 4), :commit("a", 1)]
   expect found(events) == [(:unsupported_commit("a", 1, :not_leader), [4, 10, 12, 14])]
 }
+
+test "a second election in one term and an unsafe change are no fault until they do harm" {
+  alone = Entry.membership(1, Membership.of(["a"]))
+  events =
+    win("a", 1, "b") + [:restart("a"), :elect("a", 1)] + store(["a"], 1, alone) + [:commit("a", 1)]
+  expect found(events).is_empty()
+  expect found(events + win("b", 2, "c"))
+    == [(:lost_entry("b", 1, alone, :missing_from_leader(2)), [6, 8, 11])]
+}

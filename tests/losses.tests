@@ -183,3 +183,22 @@ test "a copy that is removed both before and after an election has the first rem
     + [:restart("c"), :truncate("c", 1), :commit("a", 1)]
   expect found(events) == [(:lost_entry("c", 1, x(), :missing_from_leader(2)), [4, 8, 10, 13, 16])]
 }
+
+test "only an index's first commit is held against a later leader" {
+  z = Entry.command(3, "z")
+  events =
+    a_is_outdated() + store(["a", "b", "c"], 1, x()) + win("b", 3, "c") + store(["b", "c"], 2, z)
+  expect found(events + [:commit("b", 2), :commit("a", 1)]).is_empty()
+  expect found(events + [:commit("a", 1), :commit("b", 2)])
+    == [(:lost_entry("c", 1, x(), :missing_from_leader(2)), [6, 7, 20])]
+}
+
+test "a member that has been removed may not wipe a committed entry" {
+  events = commit_x()
+    + store(["a", "c"], 1, x())
+    + store(["a", "c"], 2, Entry.membership(1, Membership.of(["a", "c"])))
+    + [:commit("a", 2)]
+  expect found(events).is_empty()
+  expect found(events + [:truncate("b", 1)])
+    == [(:lost_entry("b", 1, x(), :truncated), [4, 6, 8, 18])]
+}
