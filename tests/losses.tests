@@ -202,3 +202,10 @@ test "a member that has been removed may not wipe a committed entry" {
   expect found(events + [:truncate("b", 1)])
     == [(:lost_entry("b", 1, x(), :truncated), [4, 6, 8, 18])]
 }
+
+test "a leader that gets its missing entry back and commits it has the crash cited" {
+  removal = each(Event.truncate("c", 1), :append("c", 1, y()))
+  events = store(["c"], 1, x()) + [removal] + win("c", 2, "b") + [:restart("c"), :commit("c", 1)]
+  expect found(events).last()
+    == (:lost_entry("c", 1, x(), :missing_from_leader(2)), [1, 3, 6, 7, 8])
+}
