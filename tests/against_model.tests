@@ -227,6 +227,32 @@ test "the auditor agrees with the model on commits that follow many elections" (
   _ = compare(first_membership(), unsteady_leaders(seed))
 }
 
+// One member is both the committer and the later leader, since its crashes take it back to term 0.
+fn lone_member(seed: Int) -> List<Event> {
+  var rng = random.new(seed), auditor = Auditor.new(abc()), events = List<Event>()
+  for _ in 0..60 {
+    size = auditor.member("a").log.size
+    entry = Entry.command(0, if rng.chance(0.7) { "x" } else { "y" })
+    event: Event = match rng.below(12) {
+      0..=3 => :append("a", max(size + 1 - rng.below(2), 1), entry)
+      4..=5 => :truncate("a", max(size - rng.below(2), 1))
+      6 => :save("a", size)
+      7..=8 => :elect("a", rng.below(3))
+      9..=10 => :restart("a")
+      else => :commit("a", size)
+    }
+
+    auditor.record(event)
+    events.push(event)
+  }
+
+  events
+}
+
+test "the auditor agrees with the model on a member that loses and regains entries" (seed: Int) {
+  _ = compare(abc(), lone_member(seed))
+}
+
 // A leader's log has its own term and earlier ones in any order. A follower saves the start of it,
 // and the leader commits a few times.
 fn mixed_terms(seed: Int) -> List<Event> {

@@ -130,11 +130,12 @@ fn appended(cited: [Event], member: Text, index: Int) -> Entry? {
   none
 }
 
-// The member appended this entry, and then either didn't overwrite it, or crashed after it had.
+// The member appended this entry, and then either didn't remove it, or crashed after it had.
 fn holds(cited: [Event], member: Text, index: Int, entry: Entry) -> Bool {
   var was_appended = false, is_held = false
   for event in cited.filter(event => event.member() == member) {
     if event is :append(_, at, new) and at <= index { is_held = at == index and new == entry }
+    if event is :truncate(_, from) and from <= index { is_held = false }
     if event is (:crash(_) | :restart(_)) { is_held = was_appended }
     if is_held { was_appended = true }
   }
