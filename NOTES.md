@@ -25,7 +25,7 @@
 - A leader that had an entry when elected, and no longer leads, isn't blamed for lacking it when it's committed.
 - A removal is the event that took an entry out of a member's log at an index, saved or not: a truncation, an overwrite there or earlier, a crash, or a restart with no crash before it. It's cited along with the append that stored that copy.
 - A commit with no majority cites the latest removal of its entry, if any, from each member that lacks it now and is in the membership in force, in either group if that's joint.
-- The evidence that a leader lacked an entry is the committer's append, the election, the commit, and the entry's latest removal from that leader before the election, if any. If the leader had it when elected, it's the latest removal before the commit.
+- The evidence that a leader lacked an entry is the committer's append, the election, the commit, and the entry's latest removal from that leader before the election, if any. If the leader had it when elected, it's the latest removal before the commit. If that leader is the committer too, and the copy that it commits was stored before that removal, its latest crash shows how the copy came back.
 - A commit by a member that isn't a leader cites its latest election, if any, and the event that ended that leadership.
 - A conflict or an unsupported apply also cites its member's latest crash, if that member's copy was once removed and came back from its disk.
 - A vote that is saved but never given doesn't count, either for an election or as a double vote. A vote that is given needn't have been saved.

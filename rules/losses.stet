@@ -88,6 +88,15 @@ pub fn committed_late(cluster: Cluster, member: Str, through: Int) -> List<Findi
     (leadership, index) =
       latest_failure(other, log, cluster.committed.size, committer.commit_term()) else continue
     stored = log[index - 1]
+    removal = removal_from_leader(other, leadership, index, stored.entry.value)
+
+    // If the committer is shown losing its copy, it has to be shown getting that back.
+    holding: List<Int> = if name == member and removal.any(number => number > stored.appended_at) {
+      committer.entry_evidence(index)
+    } else {
+      [stored.appended_at]
+    }
+
     findings.push(Finding {
       violation: :lost_entry(
         name,
@@ -95,8 +104,7 @@ pub fn committed_late(cluster: Cluster, member: Str, through: Int) -> List<Findi
         stored.entry.value,
         :missing_from_leader(leadership.term),
       ),
-      earlier: [stored.appended_at, leadership.elected_at]
-        + removal_from_leader(other, leadership, index, stored.entry.value),
+      earlier: holding + removal + [leadership.elected_at],
     })
   }
 

@@ -30,10 +30,10 @@ fn check_evidence(fault: Fault, trace: [Event], members: Int) {
   numbers = fault.evidence.map(cited => cited.number)
   expect fault.at == trace.size and numbers.last() == fault.at
   expect numbers.is_sorted() and Set.of(numbers).size == numbers.size
-  if fault.violation is :unsupported_commit(_, _, :no_majority(_, _, _)) {
-    expect numbers.size <= 2 * members + 2
-  } else {
-    expect numbers.size <= members + 4
+  expect numbers.size <= match fault.violation {
+    :unsupported_commit(_, _, :no_majority(_, _, _)) => 2 * members + 2
+    :lost_entry(_, _, _, :missing_from_leader(_)) => 6
+    else => members + 4
   }
 
   expect fault.evidence.all(cited => cited.event == trace[cited.number - 1])

@@ -350,7 +350,9 @@ fn Model.commit(edit self, name: Text, edit me: Member, through: Int) -> List<Ve
       mine = me.log[failed - 1]
       loss = Loss.missing_from_leader(election.term)
       before = if election.winner.at(failed) == mine.entry { @now() } else { election.at }
-      cited = @removal_events(leader, failed, mine.entry, before) + [mine.at, election.at]
+      removal = @removal_events(leader, failed, mine.entry, before)
+      var cited = removal + [mine.at, election.at]
+      if leader == name and (removal.last() else 0) > mine.at { cited.push(me.crashed_at) }
       latest = [(:lost_entry(leader, failed, mine.entry, loss), cited)]
     }
 
