@@ -1,5 +1,6 @@
 // The entries that have left one member's log, and the events that took them out.
 
+import fnv
 import ./entry { Entry }
 import ./log { Stored }
 
@@ -7,9 +8,8 @@ import ./log { Stored }
 data Removal { entry: Frozen<Entry>, appended_at: Int, at: Int }
 
 pub type Removals {
-  latest: List<Removal?> = [],  // By offset. Most offsets never have a second.
-  // The rest, oldest first, by offset and term. An entry can't be a key, but few share both.
-  earlier: Map<(Int, Int), List<Removal>> = Map(),
+  latest: List<Removal?> = [],                      // By offset. Most offsets never have a second.
+  earlier: Map<(Int, u64), List<Removal>> = Map(),  // The rest, by offset and digest, oldest first.
 }
 
 pub fn Removals.new() -> Removals { Removals {} }
@@ -25,7 +25,7 @@ pub fn Removals.add(edit self, log: [Stored], size: Size, number: Int, elected_a
     removal = Removal { entry: stored.entry, appended_at: stored.appended_at, at: number }
     previous = replace(edit @latest[offset], removal) else continue
     if previous.appended_at != stored.appended_at or previous.at < elected_at {
-      @earlier.get_or_insert((offset, previous.entry.term), []).push(previous)
+      @earlier.get_or_insert((offset, digest(previous.entry.value)), []).push(previous)
     }
   }
 }
@@ -39,11 +39,17 @@ pub fn Removals.evidence(self, index: Int, entry: Entry, before: Int? = none) ->
   some(some(latest)) = @latest.get(index - 1) else return []
   if latest.is_of(entry, before) { return [latest.appended_at, latest.at] }
 
-  earlier = @earlier.get((index - 1, entry.term)) else return []
+  earlier = @earlier.get((index - 1, digest(entry))) else return []
   found = earlier.last_where(removal => removal.is_of(entry, before)) else return []
   [found.appended_at, found.at]
 }
 
 fn Removal.is_of(self, entry: Entry, before: Int?) -> Bool {
   (before is not some(limit) or @at < limit) and @entry.value == entry
+}
+
+// An entry can't be a key, so this stands for it. Different entries may share a digest.
+fn digest(entry: Entry) -> u64 {
+  term = fnv.hash_64(u64(entry.term).le_bytes())
+  if entry.content is :command(command) { fnv.hash_64(command.bytes, earlier: term) } else { term }
 }

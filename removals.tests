@@ -7,7 +7,7 @@ test "a copy that is removed again and again takes room only for each election i
   for number in 2..100 { removals.add(log.memory, 0, number, elected_at: 0) }
   for number in 101..200 { removals.add(log.memory, 0, number, elected_at: 100) }
 
-  expect removals.earlier[(0, 1)].size == 1
+  expect removals.earlier[(0, digest(entry))].size == 1
   expect removals.evidence(1, entry) == [1, 199]
   expect removals.evidence(1, entry, before: 100) == [1, 99]
 }
