@@ -1,51 +1,80 @@
 // The entries that have left one member's log, and the events that took them out.
+//
+// Crashes can bring a long log back any number of times. So a copy that is removed again and again
+// has just one record, and the removals between its first and its last are found among the cuts.
 
 import fnv
 import ./entry { Entry }
 import ./log { Stored }
 
-// A copy of an entry, with the numbers of the events that stored it and that removed it.
-data Removal { entry: Frozen<Entry>, appended_at: Int, at: Int }
+// A copy of an entry, with the numbers of the event that stored it, and of the first and the last
+// to remove it. No other copy left its offset between those two.
+data Removed { entry: Frozen<Entry>, appended_at: Int, first_at: Int, last_at: Int }
+
+// An event that removed the entries at the offsets `from..to`.
+data Cut { at: Int, from: Size, to: Size }
 
 pub type Removals {
-  latest: List<Removal?> = [],                      // By offset. Most offsets never have a second.
-  earlier: Map<(Int, u64), List<Removal>> = Map(),  // The rest, by offset and digest, oldest first.
+  latest: List<Removed?> = [],  // By offset. Most offsets never have a second.
+  // The rest, by offset and digest, oldest first.
+  earlier: Map<(Int, u64), List<Removed>> = Map(),
+  cuts: List<Cut> = [],
 }
 
 pub fn Removals.new() -> Removals { Removals {} }
 
 // Notes that the event with this number removes all but the first `size` entries of the log.
-//
-// Crashes can bring one copy back any number of times. So its removal replaces the one before,
-// unless that came before the member's latest election, and may yet be needed to explain it.
-pub fn Removals.add(edit self, log: [Stored], size: Size, number: Int, elected_at: Int) {
+pub fn Removals.add(edit self, log: [Stored], size: Size, number: Int) {
+  if size >= log.size { return }
+  @cuts.push(Cut { at: number, from: size, to: log.size })
+  @latest.grow_to(log.size, none)
   for offset in size..log.size {
     stored = log[offset]
-    @latest.grow_to(offset + 1, none)
-    removal = Removal { entry: stored.entry, appended_at: stored.appended_at, at: number }
-    previous = replace(edit @latest[offset], removal) else continue
-    if previous.appended_at != stored.appended_at or previous.at < elected_at {
-      @earlier.get_or_insert((offset, digest(previous.entry.value)), []).push(previous)
+    if edit @latest[offset] is some(same) and same.appended_at == stored.appended_at {
+      same.last_at = number
+      continue
     }
+
+    removed = Removed {
+      entry: stored.entry,
+      appended_at: stored.appended_at,
+      first_at: number,
+      last_at: number,
+    }
+
+    previous = replace(edit @latest[offset], removed) else continue
+    @earlier.get_or_insert((offset, digest(previous.entry.value)), []).push(previous)
   }
 }
 
 // The number of the latest event that removed anything from this index.
-pub fn Removals.latest_at(self, index: Int) -> Int? { (try @latest.get(index - 1))?.at }
+pub fn Removals.latest_at(self, index: Int) -> Int? { (try @latest.get(index - 1))?.last_at }
 
-// The latest removal of an entry and the append of that copy, or nothing if there was none.
-// `before` may be the number of one of the member's elections, to leave out what came after it.
-pub fn Removals.evidence(self, index: Int, entry: Entry, before: Int? = none) -> List<Int> {
-  some(some(latest)) = @latest.get(index - 1) else return []
-  if latest.is_of(entry, before) { return [latest.appended_at, latest.at] }
+// The latest removal of an entry and the append of that copy, or nothing if there was none. With
+// `before`, only the events before that one count.
+pub fn Removals.evidence(
+  self,
+  index: Int,
+  entry: Entry,
+  before: Int = Int.max_value(),
+) -> List<Int> {
+  offset = index - 1
+  removed = @find(offset, entry, before) else return []
+  if removed.last_at < before { return [removed.appended_at, removed.last_at] }
 
-  earlier = @earlier.get((index - 1, digest(entry))) else return []
-  found = earlier.last_where(removal => removal.is_of(entry, before)) else return []
-  [found.appended_at, found.at]
+  cut = @cuts.last_where(cut => cut.at < before and cut.from <= offset < cut.to)
+    else panic("the copy's first removal is such a cut")
+  [removed.appended_at, cut.at]
 }
 
-fn Removal.is_of(self, entry: Entry, before: Int?) -> Bool {
-  (before is not some(limit) or @at < limit) and @entry.value == entry
+fn Removals.find(self, offset: Int, entry: Entry, before: Int) -> read Removed? {
+  some(some(latest)) = @latest.get(offset) else return none
+  if latest.matches(entry, before) { return latest }
+  (try @earlier.get((offset, digest(entry)))).last_where(removed => removed.matches(entry, before))
+}
+
+fn Removed.matches(self, entry: Entry, before: Int) -> Bool {
+  @first_at < before and @entry.value == entry
 }
 
 // An entry can't be a key, so this stands for it. Different entries may share a digest.

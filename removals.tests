@@ -1,13 +1,17 @@
 import ./log { Log }
 
-test "a copy that is removed again and again takes room only for each election in between" {
+test "a copy that is removed again and again has one record, and each removal can be found" {
   entry = Entry.command(1, "x")
   var log = Log.new(), removals = Removals.new()
   log.push(entry, 1)
-  for number in 2..100 { removals.add(log.memory, 0, number, elected_at: 0) }
-  for number in 101..200 { removals.add(log.memory, 0, number, elected_at: 100) }
+  log.push(entry, 2)
 
-  expect removals.earlier[(0, digest(entry))].size == 1
-  expect removals.evidence(1, entry) == [1, 199]
-  expect removals.evidence(1, entry, before: 100) == [1, 99]
+  // The odd events remove only the second entry.
+  for number in 3..100 { removals.add(log.memory, number % 2, number) }
+
+  expect removals.earlier.is_empty()
+  expect removals.evidence(1, entry) == [1, 98] and removals.evidence(2, entry) == [2, 99]
+  expect removals.evidence(1, entry, before: 50) == [1, 48]
+  expect removals.evidence(2, entry, before: 50) == [2, 49]
+  expect removals.evidence(1, entry, before: 4) == []
 }

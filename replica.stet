@@ -147,7 +147,7 @@ fn Replica.truncate(edit self, size: Size, number: Int) {
   @ever_committed = min(@ever_committed, size)
   @agreed = min(@agreed, size)
   @unchanged = min(@unchanged, size)
-  @removals.add(@log.memory, size, number, @wins.latest_election())
+  @removals.add(@log.memory, size, number)
   @log.truncate(size)
 }
 
@@ -173,7 +173,7 @@ fn Replica.crash(edit self, number: Int) {
   @commit_index = 0
   @ever_committed = @ever_committed_on_disk
   @applied = none
-  @removals.add(@log.memory, @log.saved, number, @wins.latest_election())
+  @removals.add(@log.memory, @log.saved, number)
   @log.crash()
 }
 
