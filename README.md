@@ -112,14 +112,16 @@ These are proved for every trace, of each call that returns. The claims are on `
 - Truncating uncommitted entries is never a fault. Overwriting them can only be a log mismatch, where another member's log contradicts the new entry.
 
 These are only tested:
-- That the evidence shows the fault, and is only a few events. Evidence can't show that something didn't happen, so that a log lacked an entry, or that nobody else saved it, is the auditor's word.
+- That the evidence shows the fault, and is only a few events. It cites the removals behind a missing majority or a leader's missing entry, the end of a committer's leadership, and the crash that brought back a wrongly committed or applied entry. NOTES.md has the exact rules, and lists the faults that cite no removal. Evidence can't show that something didn't happen, so that a log never had an entry, or that nobody else saved it, is the auditor's word.
 - A fault's details beyond those above, such as the two entries that a conflict names, the index, entry and election that a lost entry names, an unsupported commit's index and shortfall, and the kind of a bad apply.
 - How many faults one event has, and that their number grows no faster than the trace.
 - That a correct Raft never breaks these rules. The proofs say that the auditor follows them, and not that they're the right ones.
 - The starting term and membership, the rest of what `member` and `committed` return, which problem a refusal names, the wording, and JSON.
 
-The tests compare every fault, with its evidence, and every member's state with a plain model on arbitrary events. They also read each of those faults from its evidence alone. They audit a simulated Raft with lost messages, crashes and membership changes, both correct and with nine planted bugs. No trace of a real system has been tried. That no call panics isn't proved: internal indexes are checked at run time.
+The tests compare every fault, with its evidence, and every member's state with a plain model on arbitrary events. They also read each of those faults from its evidence alone, and then beside the members' earlier states. They audit a simulated Raft with lost messages, crashes and membership changes, both correct and with nine planted bugs. No trace of a real system has been tried. That no call panics isn't proved: internal indexes are checked at run time.
 
-The auditor keeps the whole trace in memory. Two million events from five members took about a second and 470 MB (test/long_trace.stet). Committing 200,000 entries after 20,000 later elections took about the same time and memory (test/late_commits.stet). A split brain of 600,000 events and 4,000 restarts gave 104,000 faults in half a second and 270 MB (test/split_brain.stet).
+The auditor keeps the whole trace in memory. Two million events from five members took about a second and 470 MB (test/long_trace.stet). Committing 200,000 entries after 20,000 later elections took about the same time and memory (test/late_commits.stet). A split brain of 600,000 events and 4,000 restarts gave 104,000 faults in half a second and 270 MB (test/split_brain.stet). A run of 1.1 million events whose 200,000 faults each cite a removal took 0.6 seconds and 590 MB (test/many_removals.stet).
 
 Each append is compared with every member that has ever had an event, so time grows with the number of names too. Two million events took 2 seconds with 20 names, 16 with 200, and 110 with 1,000.
+
+Removed entries are kept too. So a run that does nothing but remove entries costs the most for its length: two million appends, nearly all overwritten, took about a second and 870 MB.
