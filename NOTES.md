@@ -1,11 +1,9 @@
 # Notes
 
 ## Open questions
-1. Should rule 9 reach the faults below too? Its words do, but the ticket that gave it also says that all other evidence stays, so theirs is as it was. Each can rest on an entry that a member once had, and doesn't cite its removal:
-   - An apply of an entry that the member lacks, or a commit past the end of its log.
-   - The loss of a last copy, where other members had lost theirs before.
-   - An uncovered entry of an earlier term, where a member had removed the entry that would cover it.
-   - A majority that is counted under an old membership, because the member had removed a newer one.
+1. A save may wait for the entries of two installs. When a snapshot saves only the first one's, does any of the save take effect? It does here, as far as the next unsaved brought entry, just as if it had been recorded then.
+2. Is a last copy that is lost in a crash "reported as unsaved"? It is here, so if its save was waiting, the install that held it up is cited.
+3. Should a member that installs the same losing entries again have every conflict listed again? Here only the first is, since a crash loop would otherwise list a whole log at each restart.
 
 ## Rules that must always hold
 1. If two different entries are committed at one position, I'm told, whatever went wrong before.
@@ -16,14 +14,20 @@
 6. A crash takes away exactly what wasn't saved.
 7. Each fault comes with a few real events of my trace that show it, however long the run, and ends with the one that caused it.
 8. If the first commit at an index is of an entry that a later term's leader lacked when elected, I'm told, whichever came first. Only that commit is held against leaders.
-9. If a fault rests on a member's lacking an entry or a leadership that it had, the evidence shows the event that took it away. Question 1 has the exceptions.
+9. If a fault rests on a member's lacking an entry or a leadership that it had, the evidence shows the event that took it away. There are three exceptions:
+   - The loss of a last copy, where other members had lost theirs before.
+   - An uncovered entry of an earlier term, where a member had removed the entry that would cover it.
+   - A majority that is counted under an old membership, because the member had removed a newer one.
+10. If a member compacts further than its saved snapshots reach, I'm told.
+11. Until a snapshot has saved a brought entry, neither it nor any entry after it counts toward a majority or survives a crash.
 
 ## Other rules
 - The rules are Raft's.
 - The audit goes on after a fault, and lists every one in order.
 - A commit's term is the one that its member leads, or else the latest that it knows of. Any but the first commit at an index is either a repeat or a conflict.
 - A leader that had an entry when elected, and no longer leads, isn't blamed for lacking it when it's committed.
-- A removal is the event that took an entry out of a member's log at an index, saved or not: a truncation, an overwrite there or earlier, a crash, or a restart with no crash before it. It's cited along with the append that stored that copy.
+- A removal is the event that took an entry out of a member's log at an index, saved or not: a truncation, an overwrite there or earlier, an install's cut, a crash, or a restart with no crash before it. It's cited along with the append that stored that copy.
+- An apply of a missing entry cites the latest removal at its index, if any, whatever entry that took. So does a commit past the end of the log, at the first index past the end.
 - A commit with no majority cites the latest removal of its entry, if any, from each member that lacks it now and is in the membership in force, in either group if that's joint.
 - The evidence that a leader lacked an entry is the committer's append, the election, the commit, and the entry's latest removal from that leader before the election, if any. If the leader had it when elected, it's the latest removal before the commit. If that leader is the committer too, and the copy that it commits was stored before that removal, its latest crash shows how the copy came back.
 - A commit by a member that isn't a leader cites its latest election, if any, and the event that ended that leadership.
@@ -34,11 +38,18 @@
 - An unsupported commit still counts as a commit, so losing or contradicting its entry is a further fault.
 - One event's unsupported commit or lost entry names only the first index affected, for each member that it blames. Each new conflict is a fault of its own.
 - A commit has one shortfall. If a leader's new entries lack both a majority and the cover of its own term, the fault names the first without a majority.
-- A member's applied index is the highest since it started, even if that apply was a fault. Each apply that doesn't raise it is out of order.
+- A member's applied index is the highest since it started, even if that apply was a fault. Each apply that doesn't raise it is out of order, and so is an install below it. The fault cites the latest apply or install at that index.
 - A member may replace its own uncommitted entry with another of the same term. That is a log mismatch only while another member holds the old one.
 - A leader's own log needn't have saved an entry, if a majority of the others have.
 - A member that is down still counts toward a majority, with what it saved.
 - An entry stops counting as soon as it's truncated, even while the truncation is unsaved.
 - A `save` that names less than was already saved is taken as a late report, and changes nothing.
 - A `truncate` past the end of a log, a `see_term` of an old term and a `crash` of a member that is down change nothing.
+- Where evidence would cite a brought copy's append, it cites the install, and the append that the copy goes back to. The snapshots in between aren't cited. Evidence that has an install also has that snapshot's taking.
+- A copy that is reported as unsaved while its save waits also cites the install of the log's first unsaved brought entry.
+- An unsafe compaction cites its member's latest taking or install, if any, even from before a crash.
+- An install's faults come in this order: a lost entry, conflicts, and an apply out of order. Its cut is judged before anything is brought, so it can lose an entry that the snapshot has too.
+- An install repeats the conflicts in the entries that its snapshot starts with in common with the member's previous taking or install, as well as those in the entries that it keeps and had committed. It names only the first.
+- An append of a brought entry that the log already has changes nothing, so that entry still needs a snapshot to save it.
+- A snapshot that is saved while the log lacks some of its entries saves nothing of the log until it's installed, or saved again.
 - A member exists from its first event. Membership decides only whose votes and copies count, and one with no voters has no majority.
