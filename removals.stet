@@ -50,6 +50,13 @@ pub fn Removals.add(edit self, log: [Stored], size: Size, number: Int) {
 // The number of the latest event that removed anything from this index.
 pub fn Removals.latest_at(self, index: Int) -> Int? { (try @latest.get(index - 1))?.last_at }
 
+// The latest removal of anything from this index and the append of that copy, or nothing if there
+// was none.
+pub fn Removals.evidence_at(self, index: Int) -> List<Int> {
+  some(some(removed)) = @latest.get(index - 1) else return []
+  [removed.appended_at, removed.last_at]
+}
+
 // The latest removal of an entry and the append of that copy, or nothing if there was none. With
 // `before`, only the events before that one count.
 pub fn Removals.evidence(

@@ -12,7 +12,12 @@ pub fn unsupported(cluster: Cluster, member: Str, index: Int) -> Finding? {
   committed = commit?.entry.value
   if applied is not none and applied == committed { return none }
 
-  var earlier = replica.entry_evidence(index)
+  var earlier = if applied is none {
+    replica.removals.evidence_at(index)
+  } else {
+    replica.entry_evidence(index)
+  }
+
   if commit is some(first) { earlier.extend([first.appended_at, first.at]) }
   Finding { violation: :unsupported_apply(member, index, applied, committed), earlier }
 }

@@ -71,7 +71,10 @@ pub fn unsupported(cluster: Cluster, member: Str, through: Int) -> Finding? {
   }
 
   if through <= size { return none }
-  Finding { violation: :unsupported_commit(member, size + 1, :not_in_log), earlier: [] }
+  Finding {
+    violation: :unsupported_commit(member, size + 1, :not_in_log),
+    earlier: replica.removals.evidence_at(size + 1),
+  }
 }
 
 fn no_majority(cluster: Cluster, member: Str, first: Int, last: Int) -> Finding? {

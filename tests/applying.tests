@@ -1,3 +1,4 @@
+import logaudit { Event }
 import ./helpers { commit_x, found, store, x, y }
 
 test "any member may apply a committed entry, and again after a restart" {
@@ -44,4 +45,11 @@ test "a copy that was never removed has no crash cited, even if an earlier copy 
 test "a copy that came back in place of a later one of the same entry has the crash cited" {
   events = store(["a"], 1, x()) + [:truncate("a", 1), :append("a", 1, x()), :restart("a")]
   expect found(events + [:apply("a", 1)]) == [(:unsupported_apply("a", 1, x(), none), [1, 5, 6])]
+}
+
+test "an apply of a missing entry cites the latest removal at its index, whatever that took" {
+  removal = each(Event.truncate("c", 1), :restart("c"))
+  events = commit_x() + [:append("c", 1, x()), :restart("c"), :append("c", 1, y()), removal]
+  expect found(events + [:apply("c", 1)]).last()
+    == (:unsupported_apply("c", 1, none, x()), [4, 8, 11, 12, 13])
 }

@@ -30,6 +30,11 @@ pub fn check_shows_removals(fault: Fault, steps: [Step]) {
 
       check_shows_removal(fault, until_lacking, member, index, entry)
     }
+    :unsupported_apply(member, index, none, _)
+        | :unsupported_commit(member, index, :not_in_log) => {
+      removed_at = latest(steps, member, step => step.before.log.size >= index) else return
+      check_shows_removal(fault, steps, member, index, steps[removed_at - 1].before.log[index - 1])
+    }
     else => {}
   }
 }

@@ -174,3 +174,14 @@ test "a second election in one term and an unsafe change are no fault until they
   expect found(events + win("b", 2, "c"))
     == [(:lost_entry("b", 1, alone, :missing_from_leader(2)), [6, 8, 11])]
 }
+
+test "a commit past the end of a log cites the latest removal at the first missing index" {
+  events: List<Event> = [
+    :append("c", 1, x()),
+    :append("c", 2, x()),
+    :truncate("c", 2),
+    :truncate("c", 1),
+  ]
+  expect found(events + [:commit("c", each(1, 2, 3))])
+    == [(:unsupported_commit("c", 1, :not_in_log), [1, 4, 5])]
+}

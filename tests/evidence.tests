@@ -83,8 +83,22 @@ fn shows_shortfall(
     :earlier_term(entry_term, leader_term) => entry.term == entry_term
       and entry_term != leader_term
       and cited.has(:elect(member, leader_term))
-    :not_in_log => false
+    :not_in_log => is_removed(cited, member, index)
   }
+}
+
+// After the member's last append at this index, an event of its own could have left nothing there.
+fn is_removed(cited: [Event], member: Text, index: Int) -> Bool {
+  for event in reverse cited.filter(event => event.member() == member) {
+    match event {
+      :append(_, at, _) if at <= index => return at < index
+      :truncate(_, from) if from <= index => return true
+      :crash(_) | :restart(_) => return true
+      else => {}
+    }
+  }
+
+  false
 }
 
 // The member was elected, and hasn't since crashed or heard of a later term.

@@ -222,6 +222,13 @@ fn Model.removal_events(self, name: Text, index: Int, entry: Entry, before: Int)
   [latest.held.at, latest.at]
 }
 
+// The same, of whatever entry was last at an index.
+fn Model.gap_events(self, name: Text, index: Int) -> List<Int> {
+  latest =
+    @removals.last_where(removal => removal.name == name and removal.index == index) else return []
+  [latest.held.at, latest.at]
+}
+
 fn Model.lost(self, name: Text, index: Int, loss: Loss, also: [Int]) -> Verdict {
   commit = @committed[index - 1]
   (:lost_entry(name, index, commit.entry, loss), commit.events + also)
@@ -307,7 +314,12 @@ fn Model.apply(self, name: Text, edit me: Member, index: Int) -> List<Verdict> {
   var verdicts = List<Verdict>()
   if me.at(index) is none or me.at(index) != @committed_at(index) {
     var cited: List<Int> = @committed.get(index - 1)?.events else []
-    if me.log.get(index - 1) is some(held) { cited += me.holding_events(held) }
+    cited += if me.log.get(index - 1) is some(held) {
+      me.holding_events(held)
+    } else {
+      @gap_events(name, index)
+    }
+
     verdicts.push((:unsupported_apply(name, index, me.at(index), @committed_at(index)), cited))
   }
 
@@ -396,7 +408,8 @@ fn Model.shortfall(self, name: Text, me: Member, through: Int) -> Verdict? {
     }
   }
 
-  if through > last { (:unsupported_commit(name, last + 1, :not_in_log), []) } else { none }
+  if through <= last { return none }
+  (:unsupported_commit(name, last + 1, :not_in_log), @gap_events(name, last + 1))
 }
 
 // A member's latest election, and its first crash or later term after that.
