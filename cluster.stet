@@ -32,8 +32,8 @@ pub fn Cluster.replica(self, member: Str) -> read Replica { @replicas.get(member
 
 // The membership in force for a member is the latest in its own log, committed or not.
 pub fn Cluster.membership(self, replica: Replica) -> Membership {
-  claim if replica.log.memory.any(stored => is_change(stored)) {
-    is_latest(replica.log.memory, result)
+  claim if replica.log.memory.items.any(stored => is_change(stored)) {
+    is_latest(replica.log.memory.items, result)
   } else {
     identical(result, @initial)
   }
@@ -93,7 +93,7 @@ pub fn Cluster.advance(edit self, event: Event, number: Int) {
   claim @committed.size == max(old @committed.size, @replica(member).commit_index)
   claim identical(@committed[..old @committed.size], old @committed)
   claim every i in old @committed.size..@committed.size {
-    identical(@committed[i].entry, @replica(member).log.memory[i].entry)
+    identical(@committed[i].entry, @replica(member).log.memory.items[i].entry)
       and @committed[i].term == (old self).replica(member).commit_term()
   }
 
@@ -110,7 +110,7 @@ pub fn Cluster.advance(edit self, event: Event, number: Int) {
   if event is :commit(committer, _) {
     term = replica.commit_term()
     for offset in @committed.size..replica.commit_index {
-      stored = replica.log.memory[offset]
+      stored = replica.log.memory.at(offset)
       @committed.push(Commit {
         member: committer,
         entry: stored.entry,
@@ -127,7 +127,7 @@ pub fn Cluster.advance(edit self, event: Event, number: Int) {
 pub spec fn Cluster.first_leader(self, term: Int) -> Text? { @leaders.get(term)?.member }
 
 pub spec fn Cluster.has_on_disk(self, member: Str, index: Int, entry: Entry) -> Bool {
-  disk = @replica(member).log.disk
+  disk = @replica(member).log.disk.items
   1 <= index <= disk.size and disk[index - 1].entry.value == entry
 }
 
@@ -148,7 +148,7 @@ pub spec fn Cluster.holds_committed(self, member: Str, from: Int) -> Bool {
 // joint.
 pub spec fn Cluster.is_durable(self, member: Str, index: Int) -> Bool {
   membership = @membership(@replica(member))
-  entry = @replica(member).log.memory[index - 1].entry.value
+  entry = @replica(member).log.memory.items[index - 1].entry.value
   @most_have(membership.voters, index, entry)
     and (membership.outgoing.is_empty() or @most_have(membership.outgoing, index, entry))
 }
@@ -165,7 +165,7 @@ pub spec fn Cluster.counts(self, member: Str, index: Int, entry: Entry) -> Bool 
 // The same as `is_durable`, but only of copies that count.
 pub spec fn Cluster.is_backed(self, member: Str, index: Int) -> Bool {
   membership = @membership(@replica(member))
-  entry = @replica(member).log.memory[index - 1].entry.value
+  entry = @replica(member).log.memory.items[index - 1].entry.value
   @most_count(membership.voters, index, entry)
     and (membership.outgoing.is_empty() or @most_count(membership.outgoing, index, entry))
 }
@@ -178,7 +178,8 @@ spec fn Cluster.most_count(self, voters: Set<Text>, index: Int, entry: Entry) ->
 pub proof fn Cluster.savers_decide(self, member: Str, index: Int, savers: [Text]) {
   require 1 <= index <= @replica(member).log.memory.size
   require every name: Text {
-    savers.has(name) == @counts(name, index, @replica(member).log.memory[index - 1].entry.value)
+    savers.has(name)
+      == @counts(name, index, @replica(member).log.memory.items[index - 1].entry.value)
   }
 
   claim @membership(@replica(member)).is_majority(savers) == @is_backed(member, index)

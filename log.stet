@@ -4,6 +4,7 @@
 
 import ./entry { Entry }
 import ./membership { Membership }
+import ./shared_list { SharedList }
 
 // One member's copy of an entry.
 pub data Stored {
@@ -13,16 +14,18 @@ pub data Stored {
   term_start: Size,        // The index where this run of entries with one term begins.
 }
 
+pub type Copies = SharedList<Stored>
+
 // The first `saved` entries in memory are on the disk. The disk has more than those while a
 // truncation is still unsaved.
 pub type Log {
-  pub readonly memory: List<Stored> = [],
-  pub readonly disk: List<Stored> = [],
+  pub readonly memory: Copies = SharedList.new(),
+  pub readonly disk: Copies = SharedList.new(),
   pub readonly saved: Size = 0,
 } where saved <= memory.size and saved <= disk.size
-  claim identical(@memory[..@saved], @disk[..@saved])
-  claim tracks_memberships(@memory) and tracks_memberships(@disk)
-  claim tracks_terms(@memory) and tracks_terms(@disk)
+  claim identical(@memory.items[..@saved], @disk.items[..@saved])
+  claim tracks_memberships(@memory.items) and tracks_memberships(@disk.items)
+  claim tracks_terms(@memory.items) and tracks_terms(@disk.items)
 
 pub fn Log.new() -> Log { Log {} }
 
@@ -38,7 +41,7 @@ pub fn Log.holds(self, index: Int, entry: Entry) -> Bool {
 // will remove it.
 pub fn Log.has_saved(self, index: Int, entry: Entry) -> Bool {
   claim if result {
-    1 <= index <= @disk.size and @disk[index - 1].entry.value == entry
+    1 <= index <= @disk.size and @disk.items[index - 1].entry.value == entry
   }
 
   index <= @saved and @holds(index, entry)
@@ -47,9 +50,9 @@ pub fn Log.has_saved(self, index: Int, entry: Entry) -> Bool {
 // The latest membership entry, and the number of the event that stored it.
 pub fn Log.latest_membership(self) -> (Membership, Int)? {
   claim if result is some((membership, _)) {
-    is_latest(@memory, membership)
+    is_latest(@memory.items, membership)
   } else {
-    every stored in @memory { not is_change(stored) }
+    every stored in @memory.items { not is_change(stored) }
   }
 
   stored = try @get((try @memory.last()).membership_index)
@@ -60,8 +63,9 @@ pub fn Log.latest_membership(self) -> (Membership, Int)? {
 
 pub fn Log.push(edit self, take entry: Entry, appended_at: Int) {
   claim identical(@disk, old @disk) and @saved == old @saved
-  claim @memory.size == old @memory.size + 1 and identical(@memory[..@memory.size - 1], old @memory)
-  claim identical(@memory[@memory.size - 1].entry.value, old entry)
+  claim @memory.size == old @memory.size + 1
+    and identical(@memory.items[..@memory.size - 1], old @memory.items)
+  claim identical(@memory.items[@memory.size - 1].entry.value, old entry)
 
   membership_index = match entry.content {
     :membership(_) => @memory.size + 1
@@ -80,7 +84,7 @@ pub fn Log.push(edit self, take entry: Entry, appended_at: Int) {
 // Keeps at most the first `size` entries. A crash before the next save brings the saved ones back.
 pub fn Log.truncate(edit self, size: Size) {
   claim identical(@disk, old @disk) and @saved == min(old @saved, size)
-  claim identical(@memory, (old @memory)[..min(size, old @memory.size)])
+  claim identical(@memory.items, (old @memory.items)[..min(size, old @memory.size)])
 
   @saved = min(@saved, size)
   @memory.truncate(size)
@@ -92,26 +96,29 @@ pub fn Log.save(edit self, size: Size) {
   require size <= @memory.size
 
   claim identical(@memory, old @memory) and @saved == max(old @saved, size)
-  claim identical(@disk, if size < old @saved { old @disk } else { @memory[..size] })
+  claim identical(
+    @disk.items,
+    if size < old @saved { old @disk.items } else { @memory.items[..size] },
+  )
 
   if size < @saved { return }
-  @disk.truncate(@saved)
-  @disk.extend(@memory[@saved..size])
+  @disk.splice(@memory, @saved, size)
   @saved = size
 }
 
 pub fn Log.crash(edit self) {
-  claim identical(@memory, old @disk) and identical(@disk, old @disk) and @saved == @disk.size
+  claim identical(@memory.items, old @disk.items)
+    and identical(@disk, old @disk)
+    and @saved == @disk.size
 
-  @memory.truncate(@saved)
-  @memory.extend(@disk[@saved..])
+  @memory.splice(@disk, @saved, @disk.size)
   @saved = @disk.size
 }
 
 // The first `size` entries are the other log's, and no others count as saved.
 pub spec fn Log.starts_as(self, other: Log, size: Int) -> Bool {
   0 <= size <= min(@memory.size, other.memory.size)
-    and identical(@memory[..size], other.memory[..size])
+    and identical(@memory.items[..size], other.memory.items[..size])
     and @saved == min(other.saved, size)
 }
 

@@ -368,7 +368,7 @@ pub spec fn Auditor.can_happen(self, event: Event) -> Bool {
 
 // The entry at an index of a member's log, saved or not.
 pub spec fn Auditor.entry(self, member: Str, index: Int) -> Entry? {
-  log = @cluster.replica(member).log.memory
+  log = @cluster.replica(member).log.memory.items
   if 1 <= index <= log.size { log[index - 1].entry.value } else { none }
 }
 
@@ -408,8 +408,8 @@ pub spec fn Auditor.accounts_for(self, index: Int, entry: Entry) -> Bool {
 spec fn reports_conflicts(cluster: Cluster, faults: [Fault]) -> Bool {
   every name: Text {
     replica = cluster.replica(name)
-    are_settled(cluster, faults, replica.log.memory, 0, replica.ever_committed)
-      and are_settled(cluster, faults, replica.log.disk, 0, replica.ever_committed_on_disk)
+    are_settled(cluster, faults, replica.log.memory.items, 0, replica.ever_committed)
+      and are_settled(cluster, faults, replica.log.disk.items, 0, replica.ever_committed_on_disk)
   }
 }
 
@@ -443,7 +443,7 @@ proof fn conflicts_stay_reported(
 
   require if event is :commit(_, _) {
     identical(now.log, was.log)
-      and are_settled(after, faults, now.log.memory, was.ever_committed, now.commit_index)
+      and are_settled(after, faults, now.log.memory.items, was.ever_committed, now.commit_index)
   }
 
   claim reports_conflicts(after, faults)

@@ -5,7 +5,7 @@
 
 import fnv
 import ./entry { Entry }
-import ./log { Stored }
+import ./log { Copies }
 
 // A copy of an entry, with the numbers of the event that stored it, and of the first and the last
 // to remove it. No other copy left its offset between those two.
@@ -24,12 +24,12 @@ pub type Removals {
 pub fn Removals.new() -> Removals { Removals {} }
 
 // Notes that the event with this number removes all but the first `size` entries of the log.
-pub fn Removals.add(edit self, log: [Stored], size: Size, number: Int) {
+pub fn Removals.add(edit self, log: Copies, size: Size, number: Int) {
   if size >= log.size { return }
   @cuts.push(Cut { at: number, from: size, to: log.size })
   @latest.grow_to(log.size, none)
   for offset in size..log.size {
-    stored = log[offset]
+    stored = log.at(offset)
     if edit @latest[offset] is some(same) and same.appended_at == stored.appended_at {
       same.last_at = number
       continue

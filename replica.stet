@@ -69,7 +69,7 @@ pub fn Replica.deposal_evidence(self) -> List<Int> {
 // many indexes any member has committed.
 pub fn Replica.advance(edit self, event: Event, number: Int, committed_size: Size) {
   claim @agreed <= old @agreed
-  claim every i in 0..@agreed { identical(@log.memory[i], (old @log.memory)[i]) }
+  claim every i in 0..@agreed { identical(@log.memory.items[i], (old @log.memory.items)[i]) }
   claim @follows(old self, event) and @keeps_committed(old self, event)
   claim @keeps_disk(old self, event) and @keeps_memory(old self, event)
   claim @keeps_term(old self, event) and @keeps_progress(old self, event)
@@ -179,11 +179,11 @@ fn Replica.crash(edit self, number: Int) {
 
 pub spec fn Replica.agrees_with(self, committed: [Commit]) -> Bool {
   @agreed <= committed.size
-    and every i in 0..@agreed { @log.memory[i].entry.value == committed[i].entry.value }
+    and every i in 0..@agreed { @log.memory.items[i].entry.value == committed[i].entry.value }
 }
 
 pub spec fn Replica.tracks_wins(self, committed_size: Size) -> Bool {
-  @wins.tracks(@log.memory, @unchanged, committed_size)
+  @wins.tracks(@log.memory.items, @unchanged, committed_size)
 }
 
 // An election notes each uncommitted entry that its winner lacks and no other, and no event erases
@@ -191,8 +191,8 @@ pub spec fn Replica.tracks_wins(self, committed_size: Size) -> Bool {
 pub spec fn Replica.keeps_wins(self, before: Replica, event: Event, committed_size: Size) -> Bool {
   if event is :elect(_, term) {
     @wins.remembers(before.wins)
-      and @wins.knows_of(term, before.log.memory, committed_size)
-      and @wins.adds_only(before.wins, term, before.log.memory, committed_size)
+      and @wins.knows_of(term, before.log.memory.items, committed_size)
+      and @wins.adds_only(before.wins, term, before.log.memory.items, committed_size)
   } else {
     identical(@wins, before.wins)
   }
@@ -204,8 +204,9 @@ pub spec fn Replica.follows(self, before: Replica, event: Event) -> Bool {
     identical(@log, before.log)
       and @commit_index == max(before.commit_index, min(through, @log.memory.size))
   } else {
-    @commit_index <= before.commit_index
-      and every i in 0..@commit_index { identical(@log.memory[i], before.log.memory[i]) }
+    @commit_index <= before.commit_index and every i in 0..@commit_index {
+      identical(@log.memory.items[i], before.log.memory.items[i])
+    }
   }
 }
 
@@ -217,14 +218,14 @@ pub spec fn Replica.keeps_committed(self, before: Replica, event: Event) -> Bool
       and @ever_committed_on_disk
         <= max(before.ever_committed_on_disk, min(@commit_index, @log.saved))
   } else {
-    (every i in 0..@ever_committed { before.has_committed(i, @log.memory[i]) })
-      and every i in 0..@ever_committed_on_disk { before.has_committed(i, @log.disk[i]) }
+    (every i in 0..@ever_committed { before.has_committed(i, @log.memory.items[i]) })
+      and every i in 0..@ever_committed_on_disk { before.has_committed(i, @log.disk.items[i]) }
   }
 }
 
 spec fn Replica.has_committed(self, offset: Int, stored: Stored) -> Bool {
-  (offset < @ever_committed and identical(@log.memory[offset], stored))
-    or (offset < @ever_committed_on_disk and identical(@log.disk[offset], stored))
+  (offset < @ever_committed and identical(@log.memory.items[offset], stored))
+    or (offset < @ever_committed_on_disk and identical(@log.disk.items[offset], stored))
 }
 
 // Only a save changes the disk, which then holds no more than was saved. A crash leaves the disk's
@@ -232,11 +233,15 @@ spec fn Replica.has_committed(self, offset: Int, stored: Stored) -> Bool {
 pub spec fn Replica.keeps_disk(self, before: Replica, event: Event) -> Bool {
   match event {
     :save(_, through) => identical(
-      @log.disk,
-      if through < before.log.saved { before.log.disk } else { before.log.memory[..through] },
+      @log.disk.items,
+      if through < before.log.saved {
+        before.log.disk.items
+      } else {
+        before.log.memory.items[..through]
+      },
     )
     :crash(_) | :restart(_) => identical(@log.disk, before.log.disk)
-      and (not before.is_up or identical(@log.memory, before.log.disk))
+      and (not before.is_up or identical(@log.memory.items, before.log.disk.items))
     else => identical(@log.disk, before.log.disk)
   }
 }
@@ -248,7 +253,7 @@ pub spec fn Replica.keeps_memory(self, before: Replica, event: Event) -> Bool {
     :append(_, index, entry) if not before.log.holds(index, entry) => @log.memory.size
         == min(index, before.log.memory.size + 1)
       and @log.starts_as(before.log, @log.memory.size - 1)
-      and identical(@log.memory[@log.memory.size - 1].entry.value, entry)
+      and identical(@log.memory.items[@log.memory.size - 1].entry.value, entry)
     :truncate(_, from) => @log.memory.size == min(from - 1, before.log.memory.size)
       and @log.starts_as(before.log, @log.memory.size)
     :save(_, through) =>

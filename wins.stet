@@ -4,7 +4,7 @@
 // changed since the one before, and a search passes over many of them at a time.
 
 import ./entry { Entry }
-import ./log { Stored }
+import ./log { Copies, Stored }
 
 pub data Leadership { term: Int, elected_at: Int }
 
@@ -34,13 +34,13 @@ pub fn Wins.new() -> Wins { Wins {} }
 
 // The entries before the offset `from` aren't read. Each has to be the same as at the last win, or
 // else never be asked about again.
-pub fn Wins.add(edit self, leadership: Leadership, log: [Stored], from: Size) {
+pub fn Wins.add(edit self, leadership: Leadership, log: Copies, from: Size) {
   claim @remembers(old self)
   claim every floor: Size, unchanged: Size {
-    if from == max(unchanged, floor) and (old self).tracks(log, unchanged, floor) {
-      @tracks(log, log.size, floor)
-        and @knows_of(leadership.term, log, floor)
-        and @adds_only(old self, leadership.term, log, floor)
+    if from == max(unchanged, floor) and (old self).tracks(log.items, unchanged, floor) {
+      @tracks(log.items, log.size, floor)
+        and @knows_of(leadership.term, log.items, floor)
+        and @adds_only(old self, leadership.term, log.items, floor)
     }
   }
 

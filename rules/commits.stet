@@ -23,7 +23,7 @@ pub fn conflicts(cluster: Cluster, member: Str, through: Int) -> List<Finding> {
     }
 
     first = cluster.committed[offset]
-    stored = replica.log.memory[offset]
+    stored = replica.log.memory.at(offset)
     if stored.entry.value == first.entry.value {
       offset += 1
       continue
@@ -58,7 +58,7 @@ pub fn unsupported(cluster: Cluster, member: Str, through: Int) -> Finding? {
   if first <= last {
     leadership = replica.leadership else return Finding {
       violation: :unsupported_commit(member, first, :not_leader),
-      earlier: [replica.log.memory[first - 1].appended_at] + replica.deposal_evidence(),
+      earlier: [replica.log.memory.at(first - 1).appended_at] + replica.deposal_evidence(),
     }
 
     finding = no_majority(cluster, member, first, last)
@@ -95,7 +95,7 @@ fn no_majority(cluster: Cluster, member: Str, first: Int, last: Int) -> Finding?
       cluster.is_backed(member, done) and cluster.is_durable(member, done)
     }
 
-    stored = leader.log.memory[index - 1]
+    stored = leader.log.memory.at(index - 1)
     saved_by = cluster.savers(index, stored.entry.value)
     proof cluster.savers_decide(member, index, saved_by)  // This keeps the search short.
     if membership.is_majority(saved_by) { continue }
@@ -108,7 +108,7 @@ fn no_majority(cluster: Cluster, member: Str, first: Int, last: Int) -> Finding?
         }
       } else if not saved_by.has(name) {
         unsaved_by.push(name)
-        earlier.push(replica.log.memory[index - 1].appended_at)
+        earlier.push(replica.log.memory.at(index - 1).appended_at)
       }
     }
 
@@ -129,10 +129,10 @@ fn earlier_term(cluster: Cluster, member: Str, term: Int, first: Int, last: Int)
 
   leader = cluster.replica(member)
   log = leader.log.memory
-  if log[last - 1].entry.term == term { return none }
+  if log.at(last - 1).entry.term == term { return none }
 
   if log.last() is some(newest) and newest.entry.term == term {
-    own = log[newest.term_start - 1].entry.value
+    own = log.at(newest.term_start - 1).entry.value
     if cluster.membership(leader).is_majority(cluster.savers(newest.term_start, own)) {
       return none
     }
@@ -140,8 +140,8 @@ fn earlier_term(cluster: Cluster, member: Str, term: Int, first: Int, last: Int)
 
   // If the commit includes one of the leader's own, the entries up to that one are safe.
   var index = last
-  while index > first and log[index - 2].entry.term != term { index -= 1 }
-  stored = log[index - 1]
+  while index > first and log.at(index - 2).entry.term != term { index -= 1 }
+  stored = log.at(index - 1)
   Finding {
     violation: :unsupported_commit(member, index, :earlier_term(stored.entry.term, term)),
     earlier: [stored.appended_at],
@@ -166,7 +166,7 @@ pub spec fn finds_conflicts(
 }
 
 spec fn is_same(cluster: Cluster, replica: Replica, offset: Int) -> Bool {
-  replica.log.memory[offset].entry.value == cluster.committed[offset].entry.value
+  replica.log.memory.items[offset].entry.value == cluster.committed[offset].entry.value
 }
 
 spec fn has_conflict(findings: [Finding], index: Int) -> Bool {
@@ -205,7 +205,7 @@ pub spec fn has_right(cluster: Cluster, member: Str, through: Int) -> Bool {
 
 // The entry is of the leader's term, or a majority has saved the first of its own that end its log.
 spec fn is_covered(cluster: Cluster, member: Str, term: Int, index: Int) -> Bool {
-  log = cluster.replica(member).log.memory
+  log = cluster.replica(member).log.memory.items
   log[index - 1].entry.term == term or any own in index + 1..=log.size {
     ends_in_term(log, own, term) and cluster.is_backed(member, own)
   }

@@ -4,7 +4,7 @@ import ../cluster { Cluster }
 import ../entry { Commit, Entry }
 import ../event { Event }
 import ../fault { Finding, Loss, Violation }
-import ../log { Stored }
+import ../log { Copies }
 import ../replica { Replica }
 import ../wins { Leadership }
 
@@ -22,7 +22,7 @@ pub fn truncated(cluster: Cluster, member: Str, from: Int, term: Int) -> Finding
     if not replica.log.holds(index, commit.entry.value) { continue }
     should_know = index <= replica.commit_index or term >= commit.term
     if should_know or is_last_copy(cluster, member, index) {
-      return lost(member, index, commit, :truncated, [replica.log.memory[index - 1].appended_at])
+      return lost(member, index, commit, :truncated, [replica.log.memory.at(index - 1).appended_at])
     }
   }
 
@@ -40,7 +40,7 @@ pub fn crashed(cluster: Cluster, member: Str) -> Finding? {
     if not log.holds(index, commit.entry.value) { continue }
     if log.disk.get(index - 1) is some(kept) and kept.entry.value == commit.entry.value { continue }
     if is_last_copy(cluster, member, index) {
-      return lost(member, index, commit, :last_copy_crashed, [log.memory[index - 1].appended_at])
+      return lost(member, index, commit, :last_copy_crashed, [log.memory.at(index - 1).appended_at])
     }
   }
 
@@ -82,12 +82,18 @@ pub fn committed_late(cluster: Cluster, member: Str, through: Int) -> List<Findi
   }
 
   committer = cluster.replica(member)
-  log = committer.log.memory[..min(through, committer.log.memory.size)]
+  log = committer.log.memory
+  last = min(through, log.size)
   var findings = List<Finding>()
   for name, other in cluster.replicas {
-    (leadership, index) =
-      latest_failure(other, log, cluster.committed.size, committer.commit_term()) else continue
-    stored = log[index - 1]
+    (leadership, index) = latest_failure(
+      other,
+      log,
+      cluster.committed.size,
+      last,
+      committer.commit_term(),
+    ) else continue
+    stored = log.at(index - 1)
     removal = removal_from_leader(other, leadership, index, stored.entry.value)
 
     // If the committer is shown losing its copy, it has to be shown getting that back.
@@ -111,17 +117,25 @@ pub fn committed_late(cluster: Cluster, member: Str, through: Int) -> List<Findi
   findings
 }
 
-// The member's most recent election that fails when `log[from..]` is committed in this term, and
-// the first index where that one fails.
-fn latest_failure(replica: Replica, log: [Stored], from: Size, term: Int) -> (Leadership, Int)? {
-  claim (result is not none) == any index in from + 1..=log.size {
-    replica.wins.lacked(index, log[index - 1].entry.value, term)
-      or leads_without(replica, index, log[index - 1].entry.value, term)
+// The member's most recent election that fails when the entries at the offsets `from..to` are
+// committed in this term, and the first index where that one fails.
+fn latest_failure(
+  replica: Replica,
+  log: Copies,
+  from: Size,
+  to: Int,
+  term: Int,
+) -> (Leadership, Int)? {
+  require to <= log.size
+
+  claim (result is not none) == any index in from + 1..=to {
+    replica.wins.lacked(index, log.items[index - 1].entry.value, term)
+      or leads_without(replica, index, log.items[index - 1].entry.value, term)
   }
 
   var latest: (Leadership, Int)? = none
-  for index in from + 1..=log.size {
-    failed = failed_election(replica, index, log[index - 1].entry.value, term) else continue
+  for index in from + 1..=to {
+    failed = failed_election(replica, index, log.at(index - 1).entry.value, term) else continue
     if latest is some((known, _)) and known.elected_at >= failed.elected_at { continue }
     latest = (failed, index)
   }
@@ -220,7 +234,7 @@ pub spec fn was_lacking(cluster: Cluster, leader: Str, member: Str, through: Int
   committer = cluster.replica(member)
   any offset in cluster.committed.size..min(through, committer.log.memory.size) {
     cluster.replica(leader).wins
-      .lacked(offset + 1, committer.log.memory[offset].entry.value, committer.commit_term())
+      .lacked(offset + 1, committer.log.memory.items[offset].entry.value, committer.commit_term())
   }
 }
 
@@ -231,7 +245,7 @@ pub spec fn is_lacking(cluster: Cluster, leader: Str, member: Str, through: Int)
     leads_without(
       cluster.replica(leader),
       offset + 1,
-      committer.log.memory[offset].entry.value,
+      committer.log.memory.items[offset].entry.value,
       committer.commit_term(),
     )
   }

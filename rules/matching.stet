@@ -3,20 +3,22 @@
 import ../cluster { Cluster }
 import ../entry { Entry }
 import ../fault { Finding }
-import ../log { Stored }
+import ../log { Copies, Stored }
 
 // Judges an entry that is new to this member's log. It's enough to compare the entry and the term
 // before it, since each earlier entry was judged in the same way when it was appended.
 pub fn mismatch(cluster: Cluster, member: Str, index: Int, entry: Entry) -> Finding? {
+  require 1 <= index <= cluster.replica(member).log.memory.size + 1
+
   claim (result is not none) == is_contradicted(cluster, member, index, entry)
   claim if result is some(found) { found.violation is :log_mismatch(_, _, _, _) }
 
-  before = cluster.replica(member).log.memory[..index - 1]
+  ours = cluster.replica(member).log.memory
   for name, other in cluster.replicas {
     if name == member { continue }
 
     // A crash can bring back what is only on the disk.
-    if (clash(before, entry, other.log.memory) else clash(before, entry, other.log.disk))
+    if (clash(ours, index, entry, other.log.memory) else clash(ours, index, entry, other.log.disk))
         is some(earlier) {
       return Finding { violation: :log_mismatch(member, name, index, entry.term), earlier }
     }
@@ -25,14 +27,15 @@ pub fn mismatch(cluster: Cluster, member: Str, index: Int, entry: Entry) -> Find
   none
 }
 
-// If a log of `before` and then `entry` contradicts `other`, returns the appends that show it.
-fn clash(before: [Stored], entry: Entry, other: [Stored]) -> List<Int>? {
-  twin = try other.get(before.size)
+// If putting the entry at this index of a log contradicts `other`, returns the appends that show
+// it.
+fn clash(log: Copies, index: Int, entry: Entry, other: Copies) -> List<Int>? {
+  twin = try other.get(index - 1)
   if twin.entry.term != entry.term { return none }
   if twin.entry.content != entry.content { return [twin.appended_at] }
 
-  ours = try before.last()
-  theirs = other[before.size - 1]
+  ours = try log.get(index - 2)
+  theirs = other.at(index - 2)
   if ours.entry.term == theirs.entry.term { return none }
   [ours.appended_at, theirs.appended_at, twin.appended_at]
 }
@@ -40,11 +43,11 @@ fn clash(before: [Stored], entry: Entry, other: [Stored]) -> List<Int>? {
 // Another member has an entry of this term at this index, in memory or on disk, but with other
 // content, or after an entry of another term.
 pub spec fn is_contradicted(cluster: Cluster, member: Str, index: Int, entry: Entry) -> Bool {
-  ours = cluster.replica(member).log.memory
+  ours = cluster.replica(member).log.memory.items
   any name, other in cluster.replicas {
     name != member
-      and (differs(ours, other.log.memory, index, entry)
-        or differs(ours, other.log.disk, index, entry))
+      and (differs(ours, other.log.memory.items, index, entry)
+        or differs(ours, other.log.disk.items, index, entry))
   }
 }
 
