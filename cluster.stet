@@ -5,6 +5,7 @@ import ./event { Event }
 import ./log { is_change, is_latest }
 import ./membership { Membership }
 import ./replica { Replica }
+import ./snapshots { Snapshots }
 
 pub data Ballot { voter: Text, candidate: Text, at: Int }
 pub data Election { member: Text, at: Int }
@@ -16,6 +17,7 @@ pub type Cluster {
   pub readonly leaders: Map<Int, Election> = Map(),  // The first of each term.
   // The first commit at each index, whether or not it was supported. It's never replaced.
   pub readonly committed: List<Commit> = [],
+  pub readonly snapshots: Snapshots = Snapshots.new(),
 }
   claim every _, replica in @replicas {
     max(replica.ever_committed, replica.ever_committed_on_disk) <= @committed.size
@@ -107,7 +109,7 @@ pub fn Cluster.advance(edit self, event: Event, number: Int) {
 
   edit replica = @replicas.get_or_insert_by(event.member(), () => Replica.new())
   replica.advance(event, number, @committed.size)
-  if event is :commit(committer, _) {
+  if event is (:commit(committer, _) | :snapshot(committer, _, _)) {
     term = replica.commit_term()
     for offset in @committed.size..replica.commit_index {
       stored = replica.log.memory.at(offset)
@@ -122,6 +124,9 @@ pub fn Cluster.advance(edit self, event: Event, number: Int) {
   }
 
   replica.compare_with(@committed)
+  if event is :snapshot(_, name, through) {
+    @snapshots.add(name, replica.log.memory, through, number)
+  }
 }
 
 pub spec fn Cluster.first_leader(self, term: Int) -> Text? { @leaders.get(term)?.member }

@@ -27,6 +27,8 @@ pub type Event =
   | crash(member: Text)
   // The member started again from its disk. If it was running, it crashed first.
   | restart(member: Text)
+  // The member took a snapshot of its log through an index. That commits as far, and saves nothing.
+  | snapshot(member: Text, name: Text, through: Int)
 
 pub Event is Json
 
@@ -36,6 +38,7 @@ pub fn Event.member(self) -> Str {
     :vote(member, _, _) | :save_vote(member, _, _) | :append(member, _, _) => member
     :truncate(member, _) | :save(member, _) | :commit(member, _) | :apply(member, _) => member
     :crash(member) | :restart(member) => member
+    :snapshot(member, _, _) => member
   }
 }
 
@@ -63,6 +66,7 @@ Event is Shown {
       :apply(member, index) => "{member} applies index {index}"
       :crash(member) => "{member} crashes"
       :restart(member) => "{member} restarts"
+      :snapshot(member, name, through) => "{member} takes snapshot {name} through index {through}"
     }
   }
 }

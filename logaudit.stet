@@ -168,12 +168,16 @@ pub fn Auditor.record(edit self, take event: Event) fails InvalidEvent {
   // A commit stands, whatever is wrong with it, and a different one at its index is reported.
   claim identical(@cluster.committed[..old @cluster.committed.size], old @cluster.committed)
   claim if old event is :commit(member, through) and through >= 0 and (old self).is_up(member) {
-    succeeds and every index in 1..=through {
+    succeeds
+  }
+
+  claim if succeeds and old event is (:commit(member, through) | :snapshot(member, _, through)) {
+    every index in 1..=through {
       if (old self).entry(member, index) is some(entry) { @accounts_for(index, entry) }
     }
   }
 
-  claim if succeeds and old event is :commit(member, through) {
+  claim if succeeds and old event is (:commit(member, through) | :snapshot(member, _, through)) {
     every index in (old self).committed_size() + 1..=through {
       if (old self).entry(member, index) is some(entry) {
         @committed_in(index, entry, (old self).commit_term(member))
@@ -183,17 +187,19 @@ pub fn Auditor.record(edit self, take event: Event) fails InvalidEvent {
 
   // Nothing else becomes committed.
   claim every index in (old self).committed_size() + 1..=@committed_size() {
-    old event is :commit(member, through) and index <= through and @cluster.has_copy(member, index)
+    old event is (:commit(member, through) | :snapshot(member, _, through))
+      and index <= through
+      and @cluster.has_copy(member, index)
   }
 
   // A commit is on a majority's disks, or it's reported.
-  claim if succeeds and old event is :commit(member, through) {
+  claim if succeeds and old event is (:commit(member, through) | :snapshot(member, _, through)) {
     commits.is_supported(old @cluster, member, through)
       or @faults[old @faults.size..].any(fault => fault.violation is :unsupported_commit(_, _, _))
   }
 
   // A commit draws a complaint exactly when it breaks a rule.
-  claim if succeeds and old event is :commit(member, through) {
+  claim if succeeds and old event is (:commit(member, through) | :snapshot(member, _, through)) {
     (@faults.size == old @faults.size) == rules.is_safe_commit(old @cluster, member, through)
   }
 
@@ -222,7 +228,7 @@ pub fn Auditor.record(edit self, take event: Event) fails InvalidEvent {
     has_blame(@faults[old @faults.size..], member)
   }
 
-  claim if succeeds and old event is :commit(member, through) {
+  claim if succeeds and old event is (:commit(member, through) | :snapshot(member, _, through)) {
     every name: Text {
       if losses.was_lacking(old @cluster, name, member, through)
           or losses.is_lacking(old @cluster, name, member, through) {
@@ -296,9 +302,7 @@ pub fn Auditor.record(edit self, take event: Event) fails InvalidEvent {
   }
 
   number = @history.size + 1
-  if refusals.refusal(@cluster.replica(event.member()), event) is some(problem) {
-    fail InvalidEvent { number, problem }
-  }
+  if refusals.refusal(@cluster, event) is some(problem) { fail InvalidEvent { number, problem } }
 
   findings = rules.judge(@cluster, event)
   spec before = @cluster
@@ -346,9 +350,7 @@ fn Auditor.after(self, event: Event) -> Auditor? {
   next
 }
 
-pub spec fn Auditor.refusal(self, event: Event) -> Problem? {
-  refusals.refusal(@cluster.replica(event.member()), event)
-}
+pub spec fn Auditor.refusal(self, event: Event) -> Problem? { refusals.refusal(@cluster, event) }
 
 pub spec fn Auditor.is_up(self, member: Str) -> Bool { @cluster.replica(member).is_up }
 
@@ -359,6 +361,7 @@ pub spec fn Auditor.can_happen(self, event: Event) -> Bool {
     :truncate(_, index) | :apply(_, index) => index >= 1
     :save(_, through) => 0 <= through <= size
     :commit(_, through) => through >= 0
+    :snapshot(_, name, through) => 1 <= through <= size and @cluster.snapshots.get(name) is none
     else => true
   }
 
@@ -441,7 +444,7 @@ proof fn conflicts_stay_reported(
     other == member or identical(after.replica(other), before.replica(other))
   }
 
-  require if event is :commit(_, _) {
+  require if event is (:commit(_, _) | :snapshot(_, _, _)) {
     identical(now.log, was.log)
       and are_settled(after, faults, now.log.memory.items, was.ever_committed, now.commit_index)
   }

@@ -37,7 +37,7 @@ pub spec fn committed_by(
   event: Event,
   index: Int,
 ) -> Entry? {
-  :commit(member, through) = event else return none
+  :commit(member, through) | :snapshot(member, _, through) = event else return none
   if index <= through { (try replay(initial, earlier)).entry(member, index) } else { none }
 }
 

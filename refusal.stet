@@ -1,7 +1,7 @@
 // Events that can't have happened. They mean that the recording is wrong, and not the protocol.
 
+import ./cluster { Cluster }
 import ./event { Event }
-import ./replica { Replica }
 
 pub type Problem =
   | member_is_down
@@ -9,6 +9,8 @@ pub type Problem =
   | index_too_low
   | append_leaves_gap(log_size: Int)
   | save_past_end(log_size: Int)
+  | snapshot_past_end(log_size: Int)
+  | snapshot_name_reused
 
 Problem is Shown {
   fn text(self) -> Text {
@@ -18,12 +20,15 @@ Problem is Shown {
       :index_too_low => "indexes start at 1"
       :append_leaves_gap(size) => "the append leaves a gap, since the log ends at index {size}"
       :save_past_end(size) => "the save goes past the log, which ends at index {size}"
+      :snapshot_past_end(size) => "the snapshot goes past the log, which ends at index {size}"
+      :snapshot_name_reused => "a snapshot of that name has already been taken"
     }
   }
 }
 
-// Says why this member's state can't follow an event, or returns none if it can.
-pub fn refusal(replica: Replica, event: Event) -> Problem? {
+// Says why the cluster's state can't follow an event, or returns none if it can.
+pub fn refusal(cluster: Cluster, event: Event) -> Problem? {
+  replica = cluster.replica(event.member())
   if not replica.is_up and event is not (:crash(_) | :restart(_)) { return :member_is_down }
   size = replica.log.memory.size
   match event {
@@ -42,6 +47,11 @@ pub fn refusal(replica: Replica, event: Event) -> Problem? {
     }
     :commit(_, through) => if through < 0 { return :index_too_low }
     :crash(_) | :restart(_) => {}
+    :snapshot(_, name, through) => {
+      if cluster.snapshots.get(name) is not none { return :snapshot_name_reused }
+      if through < 1 { return :index_too_low }
+      if through > size { return :snapshot_past_end(size) }
+    }
   }
 
   none

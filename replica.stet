@@ -90,7 +90,7 @@ pub fn Replica.advance(edit self, event: Event, number: Int, committed_size: Siz
     :append(_, index, entry) => @append(index, entry, number)
     :truncate(_, from) => if from <= @log.memory.size { @truncate(from - 1, number) }
     :save(_, through) => @save(through)
-    :commit(_, through) => @commit(min(through, @log.memory.size))
+    :commit(_, through) | :snapshot(_, _, through) => @commit(min(through, @log.memory.size))
     :apply(_, index) => if index >= (@applied?.index else 0) {
       @applied = Applied { index, at: number }
     }
@@ -200,7 +200,7 @@ pub spec fn Replica.keeps_wins(self, before: Replica, event: Event, committed_si
 
 // Only a commit raises the commit index, and the entries up to it stay as they were.
 pub spec fn Replica.follows(self, before: Replica, event: Event) -> Bool {
-  if event is :commit(_, through) {
+  if event is (:commit(_, through) | :snapshot(_, _, through)) {
     identical(@log, before.log)
       and @commit_index == max(before.commit_index, min(through, @log.memory.size))
   } else {
@@ -213,7 +213,7 @@ pub spec fn Replica.follows(self, before: Replica, event: Event) -> Bool {
 // Apart from what this event commits, an entry counts as committed only if it did before, in the
 // log or on the disk.
 pub spec fn Replica.keeps_committed(self, before: Replica, event: Event) -> Bool {
-  if event is :commit(_, _) {
+  if event is (:commit(_, _) | :snapshot(_, _, _)) {
     @ever_committed <= max(before.ever_committed, @commit_index)
       and @ever_committed_on_disk
         <= max(before.ever_committed_on_disk, min(@commit_index, @log.saved))
@@ -301,7 +301,8 @@ pub spec fn Replica.keeps_term(self, before: Replica, event: Event) -> Bool {
 pub spec fn Replica.keeps_progress(self, before: Replica, event: Event) -> Bool {
   if event is (:crash(_) | :restart(_)) and before.is_up { return true }
   commit_index = match event {
-    :commit(_, through) => max(before.commit_index, min(through, before.log.memory.size))
+    :commit(_, through) | :snapshot(_, _, through) =>
+      max(before.commit_index, min(through, before.log.memory.size))
     :append(_, index, entry) if not before.log.holds(index, entry) =>
       min(before.commit_index, index - 1)
     :truncate(_, from) => min(before.commit_index, from - 1)

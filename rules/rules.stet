@@ -11,13 +11,13 @@ import ./matching
 
 // Judges an event that `refusal` has accepted, by the state of the cluster just before it.
 pub fn judge(cluster: Cluster, event: Event) -> List<Finding> {
-  claim if event is :commit(member, through) {
+  claim if event is (:commit(member, through) | :snapshot(member, _, through)) {
     commits.finds_conflicts(result, cluster, member, through)
       and (commits.is_supported(cluster, member, through)
         or result.any(finding => finding.violation is :unsupported_commit(_, _, _)))
   }
 
-  claim if event is :commit(member, through) {
+  claim if event is (:commit(member, through) | :snapshot(member, _, through)) {
     every name: Text {
       if losses.was_lacking(cluster, name, member, through)
           or losses.is_lacking(cluster, name, member, through) {
@@ -26,7 +26,7 @@ pub fn judge(cluster: Cluster, event: Event) -> List<Finding> {
     }
   }
 
-  claim if event is :commit(member, through) {
+  claim if event is (:commit(member, through) | :snapshot(member, _, through)) {
     result.is_empty() == is_safe_commit(cluster, member, through)
   }
 
@@ -101,7 +101,7 @@ pub fn judge(cluster: Cluster, event: Event) -> List<Finding> {
     :truncate(member, from) => {
       note(edit findings, losses.truncated(cluster, member, from, replica.known_term()))
     }
-    :commit(member, through) => {
+    :commit(member, through) | :snapshot(member, _, through) => {
       findings = commits.conflicts(cluster, member, through)
       note(edit findings, commits.unsupported(cluster, member, through))
       findings.append(losses.committed_late(cluster, member, through))

@@ -67,7 +67,7 @@ fn check_is_first(violation: Violation, initial: Membership, before: [Event]) {
 // all of them, or those that would cover the named one. That has to be so.
 fn check_words_are_true(violation: Violation, commit: Event, model: Model) {
   :unsupported_commit(member, index, :earlier_term(_, term)) = violation else return
-  :commit(_, through) = commit else panic("the fault is a commit's")
+  :commit(_, through) | :snapshot(_, _, through) = commit else panic("the fault is a commit's")
   leader = model.members[member]
   is_own = leader.log.map(held => held.entry.term == term)
   for own in 1..=leader.log.size {
@@ -118,7 +118,7 @@ fn compare(initial: Membership, events: [Event]) -> List<Text> {
     }
 
     // However few faults there are, each entry that lost to another's commit is named in one.
-    if event is :commit(_, through) {
+    if event is (:commit(_, through) | :snapshot(_, _, through)) {
       for offset, entry in model.state(name).log.first_items(through) {
         first = model.committed[offset].entry
         if entry == first { continue }
@@ -198,6 +198,40 @@ test "arbitrary events reach every kind of fault" {
   var kinds = Set<Text>()
   for seed in 0..500 { kinds.extend(compare_arbitrary(seed)) }
   expect kinds.size == 14
+}
+
+// Three members with short logs that are mostly alike, among whom snapshots are frequent. Now and
+// then an event has to be refused.
+fn with_snapshots(seed: Int) -> List<Event> {
+  var rng = random.new(seed), auditor = Auditor.new(abc()), events = List<Event>(), taken = 0
+  oddity = rng.sample([0.0, 0.1, 0.4], 1)[0]
+  for _ in 0..120 {
+    member = rng.sample<Text>(["a", "b", "c"], 1)[0]
+    size = auditor.member(member).log.size
+    term = if rng.chance(oddity) { rng.below(3) } else { 1 }
+    near_end = max(size - rng.below(1 + rng.below(4)), 0)
+    event: Event = match rng.below(20) {
+      0..=5 =>
+        :append(member, size + 1, Entry.command(term, if rng.chance(oddity) { "y" } else { "x" }))
+      6 => :append(member, near_end + 1, Entry.membership(term, Membership.of([member])))
+      7 => :truncate(member, near_end)
+      8..=10 => :save(member, near_end)
+      11 => :elect(member, rng.below(3))
+      12 => :commit(member, near_end + rng.below(2))
+      13 => :apply(member, near_end + rng.below(2))
+      14..=15 => if rng.chance(0.1) { :crash(member) } else { :restart(member) }
+      else => :snapshot(member, "s{taken - rng.below(10) / 9}", rng.between(0, size + 1))
+    }
+
+    if refusal(edit auditor, event) is none and event is :snapshot(_, _, _) { taken += 1 }
+    events.push(event)
+  }
+
+  events
+}
+
+test "the auditor agrees with the model on runs with many snapshots" (seed: Int) {
+  _ = compare(abc(), with_snapshots(seed))
 }
 
 // Members win often and in any order of terms, while their logs grow, shrink and come back from

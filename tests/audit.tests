@@ -66,6 +66,7 @@ test "the most extreme numbers are audited or refused, and never panic" {
     :save("a", n),
     :commit("a", n),
     :apply("a", n),
+    :snapshot("a", "s", n),
   )
   var auditor = run(commit_x())
   auditor.record(event) catch invalid { expect invalid.number == 9 }

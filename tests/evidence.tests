@@ -38,7 +38,8 @@ fn is_shown(fault: Fault, initial: Membership) -> Bool {
     :conflicting_commit(index, first, second) => first != second
       and has_commit(cited[..cited.size - 1], index, first)
       and ends_with_commit(cited, index, second)
-    :unsupported_commit(member, index, shortfall) => cause is :commit(committer, through)
+    :unsupported_commit(member, index, shortfall) => cause is (:commit(committer, through)
+        | :snapshot(committer, _, through))
       and committer == member
       and through >= index
       and shows_shortfall(cited, member, index, shortfall, initial)
@@ -159,7 +160,7 @@ fn holds(cited: [Event], member: Text, index: Int, entry: Entry) -> Bool {
 
 // The last event commits this index, and its member appended this entry there.
 fn ends_with_commit(cited: [Event], index: Int, entry: Entry) -> Bool {
-  cited.last() is some(:commit(member, through))
+  cited.last() is some(:commit(member, through) | :snapshot(member, _, through))
     and through >= index
     and holds(cited, member, index, entry)
 }

@@ -18,6 +18,9 @@ pub data Commit { entry: Entry, term: Int, events: List<Int> }
 // A copy that left its member's log, and the number of the event that took it out.
 pub data Removal { name: Text, index: Int, held: Held, at: Int }
 
+// The entries that a snapshot stands for, and the number of its taking.
+pub data Snapshot { log: List<Held>, at: Int }
+
 pub data Member {
   is_up: Bool = true,
   term: Int = 0,
@@ -38,6 +41,7 @@ pub data Model {
   elections: List<Election> = [],
   committed: List<Commit> = [],
   removals: List<Removal> = [],
+  snapshots: Map<Text, Snapshot> = Map(),
   disputed: Set<Int> = Set(),  // The appends whose entries a conflict has named.
 }
 
@@ -123,6 +127,9 @@ pub fn Model.problem(self, name: Str, event: Event) -> Problem? {
     :save(_, through) | :commit(_, through) if through < 0 => :index_too_low
     :append(_, index, _) if index > me.log.size + 1 => :append_leaves_gap(me.log.size)
     :save(_, through) if through > me.log.size => :save_past_end(me.log.size)
+    :snapshot(_, label, _) if @snapshots.has(label) => :snapshot_name_reused
+    :snapshot(_, _, through) if through <= 0 => :index_too_low
+    :snapshot(_, _, through) if through > me.log.size => :snapshot_past_end(me.log.size)
     else => none
   }
 }
@@ -160,6 +167,10 @@ pub fn Model.step(edit self, name: Text, event: Event) -> List<Verdict> {
     :crash(_) | :restart(_) => {
       verdicts = @crash(name, edit me)
       me.is_up = event is :restart(_)
+    }
+    :snapshot(_, label, through) => {
+      @snapshots[label] = Snapshot { log: copy me.log[..through], at: @now() }
+      verdicts = @commit(name, edit me, through)
     }
   }
 

@@ -25,6 +25,7 @@ test event_text {
   :commit("a", 3)                           => "a commits through index 3"
   :apply("a", 3)                            => "a applies index 3"
   :restart("a")                             => "a restarts"
+  :snapshot("a", "s", 2)                    => "a takes snapshot s through index 2"
 }
 
 fn reads(violation: Violation, text: Str) { expect "{violation}" == text }
@@ -105,4 +106,6 @@ test refusal_text {
   :index_too_low        => "event 7 is invalid: indexes start at 1"
   :append_leaves_gap(2) => "event 7 is invalid: the append leaves a gap, since the log ends at index 2"
   :save_past_end(2)     => "event 7 is invalid: the save goes past the log, which ends at index 2"
+  :snapshot_past_end(2) => "event 7 is invalid: the snapshot goes past the log, which ends at index 2"
+  :snapshot_name_reused => "event 7 is invalid: a snapshot of that name has already been taken"
 }

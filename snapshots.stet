@@ -1,0 +1,16 @@
+// The snapshots that have been taken, by anyone.
+
+import ./log { Copies }
+
+// The start of a member's log, as it was when the event `taken_at` happened.
+pub data Snapshot { copies: Frozen<Copies>, taken_at: Int } where copies.size >= 1
+
+pub type Snapshots { pub readonly by_name: Map<Text, Snapshot> = Map() }
+
+pub fn Snapshots.new() -> Snapshots { Snapshots {} }
+
+pub fn Snapshots.get(self, name: Str) -> read Snapshot? { @by_name.get(name) }
+
+pub fn Snapshots.add(edit self, name: Str, log: Copies, through: Size, taken_at: Int) {
+  @by_name[name] = Snapshot { copies: Frozen.of(log.prefix(through)), taken_at }
+}
