@@ -2,10 +2,10 @@
 
 import ./entry { Commit, Entry }
 import ./event { Event }
-import ./log { is_change, is_latest }
+import ./log { common_size, is_change, is_latest }
 import ./membership { Membership }
 import ./replica { Replica }
-import ./snapshots { Snapshots }
+import ./snapshots { Overlap, Snapshots }
 
 pub data Ballot { voter: Text, candidate: Text, at: Int }
 pub data Election { member: Text, at: Int }
@@ -55,6 +55,13 @@ pub fn Cluster.savers(self, index: Int, entry: Entry) -> List<Text> {
   }
 
   names
+}
+
+// How the snapshot that an event saves compares with its member's log.
+pub fn Cluster.overlap(self, event: Event) -> Overlap? {
+  :save_snapshot(member, name) = event else return none
+  snapshot = try @snapshots.get(name)
+  Overlap { snapshot, size: common_size(@replica(member).log.memory, snapshot.copies.value) }
 }
 
 pub fn Cluster.ballots_in(self, term: Int) -> [Ballot] { @ballots.get(term) else [] }
@@ -107,8 +114,9 @@ pub fn Cluster.advance(edit self, event: Event, number: Int) {
     @leaders[term] = Election { member: leader, at: number }
   }
 
+  overlap = @overlap(event)
   edit replica = @replicas.get_or_insert_by(event.member(), () => Replica.new())
-  replica.advance(event, number, @committed.size)
+  replica.advance(event, number, @committed.size, overlap)
   if event is (:commit(committer, _) | :snapshot(committer, _, _)) {
     term = replica.commit_term()
     for offset in @committed.size..replica.commit_index {

@@ -29,6 +29,10 @@ pub type Event =
   | restart(member: Text)
   // The member took a snapshot of its log through an index. That commits as far, and saves nothing.
   | snapshot(member: Text, name: Text, through: Int)
+  // A snapshot reached the member's disk. If the log has all of its entries, that saves them.
+  | save_snapshot(member: Text, name: Text)
+  // The member discarded its entries through an index. It still holds them for every rule.
+  | compact(member: Text, through: Int)
 
 pub Event is Json
 
@@ -38,7 +42,7 @@ pub fn Event.member(self) -> Str {
     :vote(member, _, _) | :save_vote(member, _, _) | :append(member, _, _) => member
     :truncate(member, _) | :save(member, _) | :commit(member, _) | :apply(member, _) => member
     :crash(member) | :restart(member) => member
-    :snapshot(member, _, _) => member
+    :snapshot(member, _, _) | :save_snapshot(member, _) | :compact(member, _) => member
   }
 }
 
@@ -67,6 +71,8 @@ Event is Shown {
       :crash(member) => "{member} crashes"
       :restart(member) => "{member} restarts"
       :snapshot(member, name, through) => "{member} takes snapshot {name} through index {through}"
+      :save_snapshot(member, name) => "{member} saves snapshot {name}"
+      :compact(member, through) => "{member} compacts through index {through}"
     }
   }
 }

@@ -24,6 +24,8 @@ pub type Violation =
   | unsupported_apply(member: Text, index: Int, applied: Entry?, committed: Entry?)
   // A member applied an index again, or went backward, with no restart in between.
   | apply_out_of_order(member: Text, index: Int, previous: Int)
+  // A member discarded entries that none of its saved snapshots stands for.
+  | unsafe_compaction(member: Text, through: Int)
 
 pub type Shortfall =
   // The member wasn't a leader, and no leader had committed the entry.
@@ -96,6 +98,9 @@ Violation is Shown {
       }
       :apply_out_of_order(member, index, previous) =>
         "apply out of order: {member} applied index {index} after index {previous}"
+      :unsafe_compaction(member, through) =>
+        "unsafe compaction: {member} compacted through index {through}, "
+          + "but had saved no snapshot that reaches it"
     }
   }
 }

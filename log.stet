@@ -115,6 +115,16 @@ pub fn Log.crash(edit self) {
   @saved = @disk.size
 }
 
+// How many entries two logs start with in common.
+pub fn common_size(one: Copies, other: Copies) -> Size {
+  var size = 0
+  while size < min(one.size, other.size) and one.at(size).entry == other.at(size).entry {
+    size += 1
+  }
+
+  size
+}
+
 // The first `size` entries are the other log's, and no others count as saved.
 pub spec fn Log.starts_as(self, other: Log, size: Int) -> Bool {
   0 <= size <= min(@memory.size, other.memory.size)

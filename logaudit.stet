@@ -297,7 +297,10 @@ pub fn Auditor.record(edit self, take event: Event) fails InvalidEvent {
     (@faults.size == old @faults.size) == applying.is_safe(old @cluster, member, index)
   }
 
-  claim if old event is (:see_term(_, _) | :save_vote(_, _, _) | :save(_, _)) {
+  claim if old event is (:see_term(_, _)
+      | :save_vote(_, _, _)
+      | :save(_, _)
+      | :save_snapshot(_, _)) {
     @faults.size == old @faults.size
   }
 
@@ -360,7 +363,8 @@ pub spec fn Auditor.can_happen(self, event: Event) -> Bool {
     :append(_, index, _) => 1 <= index <= size + 1
     :truncate(_, index) | :apply(_, index) => index >= 1
     :save(_, through) => 0 <= through <= size
-    :commit(_, through) => through >= 0
+    :commit(_, through) | :compact(_, through) => through >= 0
+    :save_snapshot(_, name) => @cluster.snapshots.get(name) is not none
     :snapshot(_, name, through) => 1 <= through <= size and @cluster.snapshots.get(name) is none
     else => true
   }

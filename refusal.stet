@@ -11,6 +11,7 @@ pub type Problem =
   | save_past_end(log_size: Int)
   | snapshot_past_end(log_size: Int)
   | snapshot_name_reused
+  | unknown_snapshot
 
 Problem is Shown {
   fn text(self) -> Text {
@@ -22,6 +23,7 @@ Problem is Shown {
       :save_past_end(size) => "the save goes past the log, which ends at index {size}"
       :snapshot_past_end(size) => "the snapshot goes past the log, which ends at index {size}"
       :snapshot_name_reused => "a snapshot of that name has already been taken"
+      :unknown_snapshot => "no snapshot of that name has been taken"
     }
   }
 }
@@ -45,13 +47,14 @@ pub fn refusal(cluster: Cluster, event: Event) -> Problem? {
       if through < 0 { return :index_too_low }
       if through > size { return :save_past_end(size) }
     }
-    :commit(_, through) => if through < 0 { return :index_too_low }
+    :commit(_, through) | :compact(_, through) => if through < 0 { return :index_too_low }
     :crash(_) | :restart(_) => {}
     :snapshot(_, name, through) => {
       if cluster.snapshots.get(name) is not none { return :snapshot_name_reused }
       if through < 1 { return :index_too_low }
       if through > size { return :snapshot_past_end(size) }
     }
+    :save_snapshot(_, name) => if cluster.snapshots.get(name) is none { return :unknown_snapshot }
   }
 
   none

@@ -4,12 +4,16 @@ import ./entry { Commit, Entry }
 import ./event { Event }
 import ./log { Log, Stored }
 import ./removals { Removals }
+import ./snapshots { Overlap }
 import ./wins { Leadership, Wins }
 
 // A member's current term, and whom it has voted for in that term.
 pub data TermState { term: Int = 0, vote: Text? = none }
 
 pub data Applied { index: Int, at: Int }
+
+// An event that took or installed the snapshot of this name.
+pub data Used { name: Text, at: Int }
 
 pub type Replica {
   pub readonly is_up: Bool = true,
@@ -31,6 +35,10 @@ pub type Replica {
   pub readonly removals: Removals = Removals.new(),
   pub readonly wins: Wins = Wins.new(),  // A crash doesn't erase them.
   unchanged: Size = 0,  // This many entries at the start of the log are as at the latest win.
+  // A crash erases none of these three.
+  pub readonly saved_snapshots: Set<Text> = Set(),
+  pub readonly snapshot_reach: Size = 0,  // The highest index among those.
+  pub readonly latest_snapshot: Used? = none,
 } where commit_index <= log.memory.size and agreed <= log.memory.size
   claim @commit_index <= @ever_committed <= @log.memory.size
   claim @ever_committed_on_disk <= @log.disk.size
@@ -66,8 +74,14 @@ pub fn Replica.deposal_evidence(self) -> List<Int> {
 }
 
 // Follows an event of this member's, which `refusal` has accepted. `committed_size` is how
-// many indexes any member has committed.
-pub fn Replica.advance(edit self, event: Event, number: Int, committed_size: Size) {
+// many indexes any member has committed, and `overlap` is of the snapshot that the event saves.
+pub fn Replica.advance(
+  edit self,
+  event: Event,
+  number: Int,
+  committed_size: Size,
+  overlap: Overlap?,
+) {
   claim @agreed <= old @agreed
   claim every i in 0..@agreed { identical(@log.memory.items[i], (old @log.memory.items)[i]) }
   claim @follows(old self, event) and @keeps_committed(old self, event)
@@ -90,7 +104,7 @@ pub fn Replica.advance(edit self, event: Event, number: Int, committed_size: Siz
     :append(_, index, entry) => @append(index, entry, number)
     :truncate(_, from) => if from <= @log.memory.size { @truncate(from - 1, number) }
     :save(_, through) => @save(through)
-    :commit(_, through) | :snapshot(_, _, through) => @commit(min(through, @log.memory.size))
+    :commit(_, through) => @commit(min(through, @log.memory.size))
     :apply(_, index) => if index >= (@applied?.index else 0) {
       @applied = Applied { index, at: number }
     }
@@ -99,6 +113,12 @@ pub fn Replica.advance(edit self, event: Event, number: Int, committed_size: Siz
       @crash(number)
       @is_up = true
     }
+    :snapshot(_, name, through) => {
+      @commit(through)
+      @latest_snapshot = Used { name, at: number }
+    }
+    :save_snapshot(_, name) => @save_snapshot(name, overlap else panic("the snapshot is known"))
+    :compact(_, _) => {}
   }
 
   if was_leader and @leadership is none { @deposed_at = number }
@@ -154,6 +174,12 @@ fn Replica.truncate(edit self, size: Size, number: Int) {
 fn Replica.save(edit self, size: Size) {
   if size >= @log.saved { @ever_committed_on_disk = min(@ever_committed, size) }
   @log.save(size)
+}
+
+fn Replica.save_snapshot(edit self, name: Str, overlap: Overlap) {
+  @saved_snapshots.add(name)
+  @snapshot_reach = max(@snapshot_reach, overlap.snapshot.copies.size)
+  if overlap.is_whole() and overlap.size > @log.saved { @save(overlap.size) }
 }
 
 fn Replica.commit(edit self, size: Size) {

@@ -5,6 +5,7 @@ import ../event { Event }
 import ../fault { Finding }
 import ./applying
 import ./commits
+import ./compacting
 import ./elections
 import ./losses
 import ./matching
@@ -80,7 +81,9 @@ pub fn judge(cluster: Cluster, event: Event) -> List<Finding> {
     result.is_empty() == applying.is_safe(cluster, member, index)
   }
 
-  claim if event is (:see_term(_, _) | :save_vote(_, _, _) | :save(_, _)) { result.is_empty() }
+  claim if event is (:see_term(_, _) | :save_vote(_, _, _) | :save(_, _) | :save_snapshot(_, _)) {
+    result.is_empty()
+  }
 
   replica = cluster.replica(event.member())
   var findings = List<Finding>()
@@ -111,7 +114,8 @@ pub fn judge(cluster: Cluster, event: Event) -> List<Finding> {
       note(edit findings, applying.out_of_order(cluster, member, index))
     }
     :crash(member) | :restart(member) => note(edit findings, losses.crashed(cluster, member))
-    :see_term(_, _) | :save_vote(_, _, _) | :save(_, _) => {}
+    :compact(member, through) => note(edit findings, compacting.unsafe(cluster, member, through))
+    :see_term(_, _) | :save_vote(_, _, _) | :save(_, _) | :save_snapshot(_, _) => {}
   }
 
   findings

@@ -22,6 +22,7 @@ fn kind(violation: Violation) -> Text {
     :lost_entry(_, _, _, :missing_from_leader(_)) => "missing_from_leader"
     :unsupported_apply(_, _, _, _) => "unsupported_apply"
     :apply_out_of_order(_, _, _) => "apply_out_of_order"
+    :unsafe_compaction(_, _) => "unsafe_compaction"
   }
 }
 
@@ -210,7 +211,8 @@ fn with_snapshots(seed: Int) -> List<Event> {
     size = auditor.member(member).log.size
     term = if rng.chance(oddity) { rng.below(3) } else { 1 }
     near_end = max(size - rng.below(1 + rng.below(4)), 0)
-    event: Event = match rng.below(20) {
+    known = "s{taken - rng.below(1 + rng.below(5))}"
+    event: Event = match rng.below(24) {
       0..=5 =>
         :append(member, size + 1, Entry.command(term, if rng.chance(oddity) { "y" } else { "x" }))
       6 => :append(member, near_end + 1, Entry.membership(term, Membership.of([member])))
@@ -220,6 +222,8 @@ fn with_snapshots(seed: Int) -> List<Event> {
       12 => :commit(member, near_end + rng.below(2))
       13 => :apply(member, near_end + rng.below(2))
       14..=15 => if rng.chance(0.1) { :crash(member) } else { :restart(member) }
+      16..=18 => :save_snapshot(member, known)
+      19 => :compact(member, rng.between(-1, size + 1))
       else => :snapshot(member, "s{taken - rng.below(10) / 9}", rng.between(0, size + 1))
     }
 
@@ -232,6 +236,12 @@ fn with_snapshots(seed: Int) -> List<Event> {
 
 test "the auditor agrees with the model on runs with many snapshots" (seed: Int) {
   _ = compare(abc(), with_snapshots(seed))
+}
+
+test "runs with many snapshots reach every kind of fault but a double vote" {
+  var kinds = Set<Text>()
+  for seed in 0..200 { kinds.extend(compare(abc(), with_snapshots(seed))) }
+  expect kinds.size == 14 and not kinds.has("double_vote")
 }
 
 // Members win often and in any order of terms, while their logs grow, shrink and come back from

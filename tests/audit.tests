@@ -67,6 +67,7 @@ test "the most extreme numbers are audited or refused, and never panic" {
     :commit("a", n),
     :apply("a", n),
     :snapshot("a", "s", n),
+    :compact("a", n),
   )
   var auditor = run(commit_x())
   auditor.record(event) catch invalid { expect invalid.number == 9 }

@@ -51,6 +51,7 @@ fn is_shown(fault: Fault, initial: Membership) -> Bool {
       and (if committed is some(entry) { has_commit(cited, index, entry) } else { true })
     :apply_out_of_order(member, index, previous) =>
       index <= previous and cited == [:apply(member, previous), :apply(member, index)]
+    :unsafe_compaction(member, through) => through > 0 and cause == :compact(member, through)
   }
 }
 

@@ -124,12 +124,13 @@ pub fn Model.problem(self, name: Str, event: Event) -> Problem? {
   if term_of(event) < 0 { return :negative_term }
   match event {
     :append(_, index, _) | :truncate(_, index) | :apply(_, index) if index <= 0 => :index_too_low
-    :save(_, through) | :commit(_, through) if through < 0 => :index_too_low
+    :save(_, through) | :commit(_, through) | :compact(_, through) if through < 0 => :index_too_low
     :append(_, index, _) if index > me.log.size + 1 => :append_leaves_gap(me.log.size)
     :save(_, through) if through > me.log.size => :save_past_end(me.log.size)
     :snapshot(_, label, _) if @snapshots.has(label) => :snapshot_name_reused
     :snapshot(_, _, through) if through <= 0 => :index_too_low
     :snapshot(_, _, through) if through > me.log.size => :snapshot_past_end(me.log.size)
+    :save_snapshot(_, label) if not @snapshots.has(label) => :unknown_snapshot
     else => none
   }
 }
@@ -158,10 +159,7 @@ pub fn Model.step(edit self, name: Text, event: Event) -> List<Verdict> {
       verdicts += @mismatch(name, me)
     }
     :truncate(_, from) => verdicts = @truncate(name, edit me, from)
-    :save(_, through) => if me.log[through..].all(held => not held.is_saved) {
-      for offset in 0..through { me.log[offset].is_saved = true }
-      me.disk = copy me.log[..through]
-    }
+    :save(_, through) => me.save(through)
     :commit(_, through) => verdicts = @commit(name, edit me, through)
     :apply(_, index) => verdicts = @apply(name, edit me, index)
     :crash(_) | :restart(_) => {
@@ -172,6 +170,8 @@ pub fn Model.step(edit self, name: Text, event: Event) -> List<Verdict> {
       @snapshots[label] = Snapshot { log: copy me.log[..through], at: @now() }
       verdicts = @commit(name, edit me, through)
     }
+    :save_snapshot(_, label) => me.save_snapshot(@snapshots[label])
+    :compact(_, through) => verdicts = @compact(name, through)
   }
 
   for offset, held in (@members.get(name) else Member {}).log {
@@ -183,6 +183,28 @@ pub fn Model.step(edit self, name: Text, event: Event) -> List<Verdict> {
   @members[name] = me
   @past.push(event)
   verdicts
+}
+
+fn Member.save(edit self, through: Int) {
+  if @log[through..].any(held => held.is_saved) { return }
+  for offset in 0..through { @log[offset].is_saved = true }
+  @disk = copy @log[..through]
+}
+
+fn Member.save_snapshot(edit self, snapshot: Snapshot) {
+  size = snapshot.log.size
+  if entries_of(@log.first_items(size)) != entries_of(snapshot.log) { return }
+  if not @log[size - 1].is_saved { @save(size) }
+}
+
+fn Model.compact(self, name: Text, through: Int) -> List<Verdict> {
+  is_safe = through == 0
+    or @snapshots.any(
+      (label, snapshot) => snapshot.log.size >= through and @past.has(:save_snapshot(name, label))
+    )
+  if is_safe { return [] }
+  latest = @past.find_last_where(event => event.member() == name and event is :snapshot(_, _, _))
+  [(:unsafe_compaction(name, through), if latest is some(offset) { [offset + 1] } else { [] })]
 }
 
 fn first_index(size: Int, is_bad: fn(Int) -> Bool) -> Int? {

@@ -26,6 +26,8 @@ test event_text {
   :apply("a", 3)                            => "a applies index 3"
   :restart("a")                             => "a restarts"
   :snapshot("a", "s", 2)                    => "a takes snapshot s through index 2"
+  :save_snapshot("a", "s")                  => "a saves snapshot s"
+  :compact("a", 2)                          => "a compacts through index 2"
 }
 
 fn reads(violation: Violation, text: Str) { expect "{violation}" == text }
@@ -108,4 +110,5 @@ test refusal_text {
   :save_past_end(2)     => "event 7 is invalid: the save goes past the log, which ends at index 2"
   :snapshot_past_end(2) => "event 7 is invalid: the snapshot goes past the log, which ends at index 2"
   :snapshot_name_reused => "event 7 is invalid: a snapshot of that name has already been taken"
+  :unknown_snapshot     => "event 7 is invalid: no snapshot of that name has been taken"
 }
