@@ -57,9 +57,9 @@ pub fn Cluster.savers(self, index: Int, entry: Entry) -> List<Text> {
   names
 }
 
-// How the snapshot that an event saves compares with its member's log.
+// How the snapshot that an event installs or saves compares with its member's log.
 pub fn Cluster.overlap(self, event: Event) -> Overlap? {
-  :save_snapshot(member, name) = event else return none
+  :install(member, name) | :save_snapshot(member, name) = event else return none
   snapshot = try @snapshots.get(name)
   Overlap { snapshot, size: common_size(@replica(member).log.memory, snapshot.copies.value) }
 }

@@ -17,7 +17,8 @@ pub type Event =
   | append(member: Text, index: Int, entry: Entry)
   // The member removed the entry at an index, and all that follow. This is unsaved too.
   | truncate(member: Text, from: Int)
-  // The member's log reached its disk as far as an index, along with any truncation.
+  // The member's log reached its disk as far as an index, along with any truncation. Only a saved
+  // snapshot saves brought entries, so from the first unsaved one on, this waits for that.
   | save(member: Text, through: Int)
   // The member took its log to be committed as far as an index.
   | commit(member: Text, through: Int)
@@ -29,6 +30,9 @@ pub type Event =
   | restart(member: Text)
   // The member took a snapshot of its log through an index. That commits as far, and saves nothing.
   | snapshot(member: Text, name: Text, through: Int)
+  // The member loaded anyone's snapshot into its state machine. Unless its log has all of those
+  // entries, it's cut where it first falls short, and the snapshot brings the rest, unsaved.
+  | install(member: Text, name: Text)
   // A snapshot reached the member's disk. If the log has all of its entries, that saves them.
   | save_snapshot(member: Text, name: Text)
   // The member discarded its entries through an index. It still holds them for every rule.
@@ -42,7 +46,8 @@ pub fn Event.member(self) -> Str {
     :vote(member, _, _) | :save_vote(member, _, _) | :append(member, _, _) => member
     :truncate(member, _) | :save(member, _) | :commit(member, _) | :apply(member, _) => member
     :crash(member) | :restart(member) => member
-    :snapshot(member, _, _) | :save_snapshot(member, _) | :compact(member, _) => member
+    :snapshot(member, _, _) | :install(member, _) => member
+    :save_snapshot(member, _) | :compact(member, _) => member
   }
 }
 
@@ -71,6 +76,7 @@ Event is Shown {
       :crash(member) => "{member} crashes"
       :restart(member) => "{member} restarts"
       :snapshot(member, name, through) => "{member} takes snapshot {name} through index {through}"
+      :install(member, name) => "{member} installs snapshot {name}"
       :save_snapshot(member, name) => "{member} saves snapshot {name}"
       :compact(member, through) => "{member} compacts through index {through}"
     }

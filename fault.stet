@@ -3,6 +3,7 @@
 import ./entry { Entry }
 import ./event { Event }
 import ./membership { Membership }
+import ./snapshots { Snapshots }
 
 pub type Violation =
   // A member voted for two candidates in one term.
@@ -53,13 +54,20 @@ pub data Fault { at: Int, violation: Violation, evidence: List<NumberedEvent> }
 // What a rule returns: a violation, and the numbers of the earlier events that show it.
 pub data Finding { violation: Violation, earlier: List<Int> }
 
-// The history ends with the event that the finding is about.
-pub fn Finding.to_fault(self, history: [Event]) -> Fault {
+// The history ends with the event that the finding is about. Each install that is cited brings its
+// snapshot's taking with it.
+pub fn Finding.to_fault(self, history: [Event], snapshots: Snapshots) -> Fault {
   claim identical(result.violation, @violation) and result.at == history.size
   claim result.cites(history)
 
-  var numbers = @earlier.sorted()
-  numbers.push(history.size)
+  var numbers = @earlier + [history.size]
+  for position in 0..numbers.size {
+    if history[numbers[position] - 1] is :install(_, name) {
+      numbers.push(snapshots.by_name[name].taken_at)
+    }
+  }
+
+  numbers.sort()
   numbers.dedup()
   evidence = numbers.map(number => NumberedEvent { number, event: history[number - 1] })
   Fault { at: history.size, violation: @violation, evidence }

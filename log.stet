@@ -3,13 +3,15 @@
 // An index counts from 1, as the protocol's do, and an offset into a list counts from 0.
 
 import ./entry { Entry }
+import ./installs { Brought, Installs }
 import ./membership { Membership }
 import ./shared_list { SharedList }
 
-// One member's copy of an entry.
+// One member's copy of an entry. Any snapshot of it shares it, and so does a log that one brings
+// it to.
 pub data Stored {
   entry: Frozen<Entry>,
-  appended_at: Int,        // The number of the event that stored it.
+  appended_at: Int,        // The number of the append that it goes back to.
   membership_index: Size,  // The latest membership entry up to here, or 0 if there is none.
   term_start: Size,        // The index where this run of entries with one term begins.
 }
@@ -22,6 +24,11 @@ pub type Log {
   pub readonly memory: Copies = SharedList.new(),
   pub readonly disk: Copies = SharedList.new(),
   pub readonly saved: Size = 0,
+  // How far ordinary saves have named, of the entries that are still there. Any that is beyond
+  // `saved` is waiting for a snapshot to save the first unsaved entry, which was brought.
+  pub readonly waiting: Size = 0,
+  pub readonly installs: Installs = Installs.new(),
+  pub readonly disk_installs: Installs = Installs.new(),
 } where saved <= memory.size and saved <= disk.size
   claim identical(@memory.items[..@saved], @disk.items[..@saved])
   claim tracks_memberships(@memory.items) and tracks_memberships(@disk.items)
@@ -37,6 +44,15 @@ pub fn Log.holds(self, index: Int, entry: Entry) -> Bool {
   @get(index) is some(stored) and stored.entry.value == entry
 }
 
+// The append that the copy at an index goes back to, and then its install, if it was brought.
+pub fn Log.origin(self, index: Int) -> List<Int> { @installs.origin(@memory, index - 1) }
+
+// The origin of an unsaved copy, and the install that holds up its save, if that is waiting.
+pub fn Log.unsaved_evidence(self, index: Int) -> List<Int> {
+  if index > @waiting { return @origin(index) }
+  @origin(index) + [@installs.at(@saved) else panic("only a brought entry holds up a save")]
+}
+
 // An entry that was truncated doesn't count, even while it's still on the disk, since the next save
 // will remove it.
 pub fn Log.has_saved(self, index: Int, entry: Entry) -> Bool {
@@ -47,7 +63,7 @@ pub fn Log.has_saved(self, index: Int, entry: Entry) -> Bool {
   index <= @saved and @holds(index, entry)
 }
 
-// The latest membership entry, and the number of the event that stored it.
+// The latest membership entry, and its index.
 pub fn Log.latest_membership(self) -> (Membership, Int)? {
   claim if result is some((membership, _)) {
     is_latest(@memory.items, membership)
@@ -55,10 +71,11 @@ pub fn Log.latest_membership(self) -> (Membership, Int)? {
     every stored in @memory.items { not is_change(stored) }
   }
 
-  stored = try @get((try @memory.last()).membership_index)
+  index = (try @memory.last()).membership_index
+  stored = try @get(index)
   :membership(membership) =
     stored.entry.content else panic("membership_index leads to a membership")
-  (membership, stored.appended_at)
+  (membership, index)
 }
 
 pub fn Log.push(edit self, take entry: Entry, appended_at: Int) {
@@ -81,28 +98,49 @@ pub fn Log.push(edit self, take entry: Entry, appended_at: Int) {
   @memory.push(Stored { entry: Frozen.of(entry), appended_at, membership_index, term_start })
 }
 
+// Adds the rest of a snapshot's entries to a log that has only the start of them.
+pub fn Log.bring(edit self, copies: Frozen<Copies>, installed_at: Int) {
+  from = @memory.size
+  @memory.splice(copies.value, from, copies.size)
+  @installs.push(Brought { copies, from, to: copies.size, at: installed_at })
+}
+
 // Keeps at most the first `size` entries. A crash before the next save brings the saved ones back.
 pub fn Log.truncate(edit self, size: Size) {
   claim identical(@disk, old @disk) and @saved == min(old @saved, size)
   claim identical(@memory.items, (old @memory.items)[..min(size, old @memory.size)])
 
   @saved = min(@saved, size)
+  @waiting = min(@waiting, size)
   @memory.truncate(size)
+  @installs.truncate(size)
 }
 
-// Makes the disk hold exactly the first `size` entries. A report of less than is known to be saved
-// is just late, and changes nothing.
+// An ordinary save, of the first `size` entries. It stops short of any that were brought and are
+// unsaved, and the rest of it waits. A report of less than is known to be saved is just late, and
+// changes nothing.
 pub fn Log.save(edit self, size: Size) {
   require size <= @memory.size
 
-  claim identical(@memory, old @memory) and @saved == max(old @saved, size)
-  claim identical(
-    @disk.items,
-    if size < old @saved { old @disk.items } else { @memory.items[..size] },
-  )
-
   if size < @saved { return }
+  @waiting = max(@waiting, size)
+  @write(@installs.first_in(@saved, size))
+}
+
+// A saved snapshot has the first `size` entries, which is more than were saved. A save that was
+// waiting goes on from there.
+pub fn Log.save_snapshot(edit self, size: Size) {
+  require @saved < size <= @memory.size
+
+  @write(@installs.first_in(size, max(size, @waiting)))
+}
+
+// Makes the disk hold exactly the first `size` entries.
+fn Log.write(edit self, size: Size) {
+  require @saved <= size <= @memory.size
+
   @disk.splice(@memory, @saved, size)
+  @disk_installs.splice(@installs, @saved, size)
   @saved = size
 }
 
@@ -112,7 +150,9 @@ pub fn Log.crash(edit self) {
     and @saved == @disk.size
 
   @memory.splice(@disk, @saved, @disk.size)
+  @installs.splice(@disk_installs, @saved, @disk.size)
   @saved = @disk.size
+  @waiting = 0
 }
 
 // How many entries two logs start with in common.

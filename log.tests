@@ -49,9 +49,9 @@ test "the latest membership follows truncations and crashes" {
   log.save(2)
   log.push(Entry.membership(1, Membership.of(["a", "b"])), 8)
   log.push(Entry.command(1, "y"), 9)
-  expect log.latest_membership() == (Membership.of(["a", "b"]), 8)
+  expect log.latest_membership() == (Membership.of(["a", "b"]), 3)
   log.truncate(1)
   expect log.latest_membership() is none
   log.crash()
-  expect log.latest_membership() == (Membership.of(["a"]), 7)
+  expect log.latest_membership() == (Membership.of(["a"]), 2)
 }

@@ -312,7 +312,7 @@ pub fn Auditor.record(edit self, take event: Event) fails InvalidEvent {
   @cluster.advance(event, number)
   proof losses.last_copies_are_needed(before, @cluster, event)
   @history.push(event)
-  @faults.append(findings.map(finding => finding.to_fault(@history)))
+  @faults.append(findings.map(finding => finding.to_fault(@history, @cluster.snapshots)))
   proof conflicts_stay_reported(before, @cluster, old event, old @faults, @faults)
 }
 
@@ -364,7 +364,7 @@ pub spec fn Auditor.can_happen(self, event: Event) -> Bool {
     :truncate(_, index) | :apply(_, index) => index >= 1
     :save(_, through) => 0 <= through <= size
     :commit(_, through) | :compact(_, through) => through >= 0
-    :save_snapshot(_, name) => @cluster.snapshots.get(name) is not none
+    :install(_, name) | :save_snapshot(_, name) => @cluster.snapshots.get(name) is not none
     :snapshot(_, name, through) => 1 <= through <= size and @cluster.snapshots.get(name) is none
     else => true
   }

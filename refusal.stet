@@ -54,7 +54,9 @@ pub fn refusal(cluster: Cluster, event: Event) -> Problem? {
       if through < 1 { return :index_too_low }
       if through > size { return :snapshot_past_end(size) }
     }
-    :save_snapshot(_, name) => if cluster.snapshots.get(name) is none { return :unknown_snapshot }
+    :install(_, name) | :save_snapshot(_, name) => {
+      if cluster.snapshots.get(name) is none { return :unknown_snapshot }
+    }
   }
 
   none

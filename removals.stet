@@ -2,44 +2,62 @@
 //
 // Crashes can bring a long log back any number of times. So a copy that is removed again and again
 // has just one record, and the removals between its first and its last are found among the cuts.
+// An install can bring a long log any number of times too, so brought copies are kept by the run.
 
 import fnv
 import ./entry { Entry }
-import ./log { Copies }
+import ./installs { Brought }
+import ./log { Copies, Log }
 
-// A copy of an entry, with the numbers of the event that stored it, and of the first and the last
-// to remove it. No other copy left its offset between those two.
+// An appended copy of an entry, with the numbers of its append, and of the first and the last event
+// to remove it. No other such copy left its offset between those two.
 data Removed { entry: Frozen<Entry>, appended_at: Int, first_at: Int, last_at: Int }
 
-// An event that removed the entries at the offsets `from..to`.
+// An event that removed appended copies at the offsets `from..to`.
 data Cut { at: Int, from: Size, to: Size }
+
+// An event that removed brought copies.
+data Drop { at: Int, run: Brought }
 
 pub type Removals {
   latest: List<Removed?> = [],  // By offset. Most offsets never have a second.
   // The rest, by offset and digest, oldest first.
   earlier: Map<(Int, u64), List<Removed>> = Map(),
   cuts: List<Cut> = [],
+  drops: List<Drop> = [],
 }
 
 pub fn Removals.new() -> Removals { Removals {} }
 
 // Notes that the event with this number removes all but the first `size` entries of the log.
-pub fn Removals.add(edit self, log: Copies, size: Size, number: Int) {
-  if size >= log.size { return }
-  @cuts.push(Cut { at: number, from: size, to: log.size })
-  @latest.grow_to(log.size, none)
-  for offset in size..log.size {
+pub fn Removals.add(edit self, log: Log, size: Size, number: Int) {
+  if size >= log.memory.size { return }
+  var from = size
+  for run in log.installs.within(size, log.memory.size) {
+    @add_cut(log.memory, Cut { at: number, from, to: run.from })
+    @drops.push(Drop { at: number, run })
+    from = run.to
+  }
+
+  @add_cut(log.memory, Cut { at: number, from, to: log.memory.size })
+}
+
+fn Removals.add_cut(edit self, log: Copies, cut: Cut) {
+  if cut.from == cut.to { return }
+  @cuts.push(cut)
+  @latest.grow_to(cut.to, none)
+  for offset in cut.from..cut.to {
     stored = log.at(offset)
     if edit @latest[offset] is some(same) and same.appended_at == stored.appended_at {
-      same.last_at = number
+      same.last_at = cut.at
       continue
     }
 
     removed = Removed {
       entry: stored.entry,
       appended_at: stored.appended_at,
-      first_at: number,
-      last_at: number,
+      first_at: cut.at,
+      last_at: cut.at,
     }
 
     previous = replace(edit @latest[offset], removed) else continue
@@ -48,17 +66,21 @@ pub fn Removals.add(edit self, log: Copies, size: Size, number: Int) {
 }
 
 // The number of the latest event that removed anything from this index.
-pub fn Removals.latest_at(self, index: Int) -> Int? { (try @latest.get(index - 1))?.last_at }
+pub fn Removals.latest_at(self, index: Int) -> Int? { @evidence_at(index).last() }
 
-// The latest removal of anything from this index and the append of that copy, or nothing if there
-// was none.
+// The origin of the copy that last left this index and then its removal, or nothing if none has.
 pub fn Removals.evidence_at(self, index: Int) -> List<Int> {
-  some(some(removed)) = @latest.get(index - 1) else return []
-  [removed.appended_at, removed.last_at]
+  offset = index - 1
+  own: List<Int> = if @latest.get(offset) is some(some(removed)) {
+    [removed.appended_at, removed.last_at]
+  } else {
+    []
+  }
+
+  @or_later_drop(own, offset, _ => true)
 }
 
-// The latest removal of an entry and the append of that copy, or nothing if there was none. With
-// `before`, only the events before that one count.
+// The same, of the last copy of one entry. With `before`, only the events before that one count.
 pub fn Removals.evidence(
   self,
   index: Int,
@@ -66,6 +88,31 @@ pub fn Removals.evidence(
   before: Int = Int.max_value(),
 ) -> List<Int> {
   offset = index - 1
+  @or_later_drop(
+    @own_evidence(offset, entry, before),
+    offset,
+    drop => drop.at < before and drop.run.copies.at(offset).entry.value == entry,
+  )
+}
+
+// The evidence for an appended copy's removal, unless a wanted drop at that offset came after it.
+fn Removals.or_later_drop(
+  self,
+  take own: List<Int>,
+  offset: Int,
+  is_wanted: fn(Drop) -> Bool,
+) -> List<Int> {
+  for drop in reverse @drops {
+    if own.last() is some(removal) and removal > drop.at { break }
+    if drop.run.from <= offset < drop.run.to and is_wanted(drop) {
+      return [drop.run.copies.at(offset).appended_at, drop.run.at, drop.at]
+    }
+  }
+
+  own
+}
+
+fn Removals.own_evidence(self, offset: Int, entry: Entry, before: Int) -> List<Int> {
   removed = @find(offset, entry, before) else return []
   if removed.last_at < before { return [removed.appended_at, removed.last_at] }
 

@@ -7,7 +7,7 @@ test "a copy that is removed again and again has one record, and each removal ca
   log.push(entry, 2)
 
   // The odd events remove only the second entry.
-  for number in 3..100 { removals.add(log.memory, number % 2, number) }
+  for number in 3..100 { removals.add(log, number % 2, number) }
 
   expect removals.earlier.is_empty()
   expect removals.evidence(1, entry) == [1, 98] and removals.evidence(2, entry) == [2, 99]

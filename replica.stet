@@ -51,19 +51,19 @@ pub fn Replica.known_term(self) -> Int { max(@current.term, @log.memory.last()?.
 // The term that a commit by this member belongs to.
 pub fn Replica.commit_term(self) -> Int { @leadership?.term else @known_term() }
 
-// The event that stored the membership in force, unless that is still the initial one.
+// The events that stored the membership in force, unless that is still the initial one.
 pub fn Replica.membership_evidence(self) -> List<Int> {
-  if @log.latest_membership() is some((_, appended_at)) { [appended_at] } else { [] }
+  if @log.latest_membership() is some((_, index)) { @log.origin(index) } else { [] }
 }
 
-// The append of the member's entry at an index, if it has one. A copy that has been removed since
+// The origin of the member's entry at an index, which it has. A copy that has been removed since
 // must have come back from the disk, so then the latest crash is cited too.
 pub fn Replica.entry_evidence(self, index: Int) -> List<Int> {
-  stored = @log.get(index) else return []
-  if @removals.latest_at(index) is some(removal) and removal > stored.appended_at {
-    [stored.appended_at, @crashed_at else panic("only a crash brings a copy back")]
+  origin = @log.origin(index)
+  if @removals.latest_at(index) is some(removal) and origin.all(number => number < removal) {
+    origin + [@crashed_at else panic("only a crash brings a copy back")]
   } else {
-    [stored.appended_at]
+    origin
   }
 }
 
@@ -74,7 +74,8 @@ pub fn Replica.deposal_evidence(self) -> List<Int> {
 }
 
 // Follows an event of this member's, which `refusal` has accepted. `committed_size` is how
-// many indexes any member has committed, and `overlap` is of the snapshot that the event saves.
+// many indexes any member has committed, and `overlap` is of the snapshot that the event installs
+// or saves.
 pub fn Replica.advance(
   edit self,
   event: Event,
@@ -105,9 +106,7 @@ pub fn Replica.advance(
     :truncate(_, from) => if from <= @log.memory.size { @truncate(from - 1, number) }
     :save(_, through) => @save(through)
     :commit(_, through) => @commit(min(through, @log.memory.size))
-    :apply(_, index) => if index >= (@applied?.index else 0) {
-      @applied = Applied { index, at: number }
-    }
+    :apply(_, index) => @apply(index, number)
     :crash(_) => @crash(number)
     :restart(_) => {
       @crash(number)
@@ -117,6 +116,7 @@ pub fn Replica.advance(
       @commit(through)
       @latest_snapshot = Used { name, at: number }
     }
+    :install(_, name) => @install(name, overlap else panic("the snapshot is known"), number)
     :save_snapshot(_, name) => @save_snapshot(name, overlap else panic("the snapshot is known"))
     :compact(_, _) => {}
   }
@@ -167,25 +167,51 @@ fn Replica.truncate(edit self, size: Size, number: Int) {
   @ever_committed = min(@ever_committed, size)
   @agreed = min(@agreed, size)
   @unchanged = min(@unchanged, size)
-  @removals.add(@log.memory, size, number)
+  @removals.add(@log, size, number)
   @log.truncate(size)
 }
 
 fn Replica.save(edit self, size: Size) {
-  if size >= @log.saved { @ever_committed_on_disk = min(@ever_committed, size) }
+  if size < @log.saved { return }
   @log.save(size)
+  @ever_committed_on_disk = min(@ever_committed, @log.saved)
+}
+
+// The log starts with the `size` entries of a snapshot that the member has saved.
+fn Replica.save_as_snapshot(edit self, size: Size) {
+  if size <= @log.saved { return }
+  @log.save_snapshot(size)
+  @ever_committed_on_disk = min(@ever_committed, @log.saved)
 }
 
 fn Replica.save_snapshot(edit self, name: Str, overlap: Overlap) {
   @saved_snapshots.add(name)
-  @snapshot_reach = max(@snapshot_reach, overlap.snapshot.copies.size)
-  if overlap.is_whole() and overlap.size > @log.saved { @save(overlap.size) }
+  @snapshot_reach = max(@snapshot_reach, overlap.snapshot.size())
+  if overlap.is_whole() { @save_as_snapshot(overlap.size) }
 }
 
 fn Replica.commit(edit self, size: Size) {
   @commit_index = max(@commit_index, size)
   @ever_committed = max(@ever_committed, size)
   @ever_committed_on_disk = max(@ever_committed_on_disk, min(size, @log.saved))
+}
+
+fn Replica.apply(edit self, index: Int, number: Int) {
+  if index >= (@applied?.index else 0) { @applied = Applied { index, at: number } }
+}
+
+fn Replica.install(edit self, name: Str, overlap: Overlap, number: Int) {
+  size = overlap.snapshot.size()
+  @see_term(overlap.snapshot.term())
+  if not overlap.is_whole() {
+    @truncate(overlap.size, number)
+    @log.bring(overlap.snapshot.copies, number)
+  }
+
+  if @saved_snapshots.has(name) { @save_as_snapshot(size) }
+  @commit(size)
+  @apply(size, number)
+  @latest_snapshot = Used { name, at: number }
 }
 
 fn Replica.crash(edit self, number: Int) {
@@ -199,7 +225,7 @@ fn Replica.crash(edit self, number: Int) {
   @commit_index = 0
   @ever_committed = @ever_committed_on_disk
   @applied = none
-  @removals.add(@log.memory, @log.saved, number)
+  @removals.add(@log, @log.saved, number)
   @log.crash()
 }
 

@@ -29,6 +29,12 @@ pub fn out_of_order(cluster: Cluster, member: Str, index: Int) -> Finding? {
   Finding { violation: :apply_out_of_order(member, index, previous.index), earlier: [previous.at] }
 }
 
+// The same rule for an install, which may load the state that the member is already in.
+pub fn rewound(cluster: Cluster, member: Str, index: Int) -> Finding? {
+  if cluster.replica(member).applied?.index == index { return none }
+  out_of_order(cluster, member, index)
+}
+
 // The member has the committed entry at this index, and hasn't yet applied that far.
 pub spec fn is_safe(cluster: Cluster, member: Str, index: Int) -> Bool {
   cluster.has_copy(member, index) and index > (cluster.replica(member).applied?.index else 0)

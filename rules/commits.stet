@@ -2,8 +2,8 @@
 
 import ../cluster { Cluster }
 import ../fault { Finding, Shortfall }
-import ../log { ends_in_term }
-import ../replica { Replica }
+import ../log { Copies, common_size, ends_in_term }
+import ../snapshots { Overlap }
 
 // Finds each index where this commit differs from the first one there. Of the entries that the
 // member had committed before a restart, it finds only the first, since the rest are old news.
@@ -14,34 +14,69 @@ pub fn conflicts(cluster: Cluster, member: Str, through: Int) -> List<Finding> {
   replica = cluster.replica(member)
   start = max(replica.commit_index, replica.agreed)
   end = min(through, min(replica.log.memory.size, cluster.committed.size))
+  disputed(cluster, replica.log.memory, start, end, replica.ever_committed).map(
+    offset => conflict(cluster, replica.log.memory, offset, replica.entry_evidence(offset + 1))
+  )
+}
 
-  var findings = List<Finding>(), offset = start
-  while offset < end {
-    // The skip below passes over no entry that the member is committing for the first time.
-    invariant every i in max(start, replica.ever_committed)..min(offset, end) {
-      is_same(cluster, replica, i) or has_conflict(findings, i + 1)
+// The same for an install. It can't be unsupported, since the taking has committed as far.
+pub fn installed(cluster: Cluster, member: Str, overlap: Overlap) -> List<Finding> {
+  replica = cluster.replica(member)
+  copies = overlap.snapshot.copies.value
+  kept = overlap.size
+  start = min(max(replica.commit_index, replica.agreed), kept)
+
+  // A member that loses a snapshot's entries in each crash repeats them with each install.
+  var repeated = min(replica.ever_committed, kept)
+  if replica.latest_snapshot is some(used) {
+    repeated = max(repeated, common_size(cluster.snapshots.by_name[used.name].copies.value, copies))
+  }
+
+  disputed(cluster, copies, start, copies.size, repeated).map(offset => {
+    holding: List<Int> = if offset < kept {
+      replica.entry_evidence(offset + 1)
+    } else {
+      [copies.at(offset).appended_at]
     }
 
-    first = cluster.committed[offset]
-    stored = replica.log.memory.at(offset)
-    if stored.entry.value == first.entry.value {
+    conflict(cluster, copies, offset, holding)
+  })
+}
+
+// The offsets in `start..end` where a log differs from the first commits. Of those before
+// `repeated`, it returns only the first.
+fn disputed(cluster: Cluster, log: Copies, start: Size, end: Int, repeated: Size) -> List<Size> {
+  require end <= min(log.size, cluster.committed.size)
+
+  var offsets = List<Size>(), offset = start
+  while offset < end {
+    // The skip below passes over no entry that the member is committing for the first time.
+    invariant every i in max(start, repeated)..min(offset, end) {
+      is_same(cluster, log, i) or offsets.has(i)
+    }
+
+    if log.at(offset).entry.value == cluster.committed[offset].entry.value {
       offset += 1
       continue
     }
 
-    findings.push(Finding {
-      violation: :conflicting_commit(offset + 1, first.entry.value, stored.entry.value),
-      earlier: [first.appended_at, first.at] + replica.entry_evidence(offset + 1),
-    })
-
-    offset = max(offset + 1, replica.ever_committed)
+    offsets.push(offset)
+    offset = max(offset + 1, repeated)
   }
 
-  findings
+  offsets
+}
+
+fn conflict(cluster: Cluster, log: Copies, offset: Size, holding: [Int]) -> Finding {
+  first = cluster.committed[offset]
+  Finding {
+    violation: :conflicting_commit(offset + 1, first.entry.value, log.at(offset).entry.value),
+    earlier: [first.appended_at, first.at] + holding,
+  }
 }
 
 // Finds the first entry that this commit has no right to. Any member may repeat what has already
-// been committed, so only the entries beyond that need support.
+// been committed, so only the entries beyond that need support. No snapshot can have brought those.
 pub fn unsupported(cluster: Cluster, member: Str, through: Int) -> Finding? {
   claim if result is some(found) {
     found.violation is :unsupported_commit(_, _, _)
@@ -108,7 +143,7 @@ fn no_majority(cluster: Cluster, member: Str, first: Int, last: Int) -> Finding?
         }
       } else if not saved_by.has(name) {
         unsaved_by.push(name)
-        earlier.push(replica.log.memory.at(index - 1).appended_at)
+        earlier += replica.log.unsaved_evidence(index)
       }
     }
 
@@ -161,12 +196,12 @@ pub spec fn finds_conflicts(
     through,
     min(replica.log.memory.size, cluster.committed.size),
   ) {
-    is_same(cluster, replica, i) or has_conflict(findings, i + 1)
+    is_same(cluster, replica.log.memory, i) or has_conflict(findings, i + 1)
   }
 }
 
-spec fn is_same(cluster: Cluster, replica: Replica, offset: Int) -> Bool {
-  replica.log.memory.items[offset].entry.value == cluster.committed[offset].entry.value
+spec fn is_same(cluster: Cluster, log: Copies, offset: Int) -> Bool {
+  log.items[offset].entry.value == cluster.committed[offset].entry.value
 }
 
 spec fn has_conflict(findings: [Finding], index: Int) -> Bool {
@@ -188,7 +223,7 @@ pub spec fn agrees(cluster: Cluster, member: Str, through: Int) -> Bool {
     through,
     min(replica.log.memory.size, cluster.committed.size),
   ) {
-    is_same(cluster, replica, i)
+    is_same(cluster, replica.log.memory, i)
   }
 }
 

@@ -22,7 +22,7 @@ pub fn truncated(cluster: Cluster, member: Str, from: Int, term: Int) -> Finding
     if not replica.log.holds(index, commit.entry.value) { continue }
     should_know = index <= replica.commit_index or term >= commit.term
     if should_know or is_last_copy(cluster, member, index) {
-      return lost(member, index, commit, :truncated, [replica.log.memory.at(index - 1).appended_at])
+      return lost(member, index, commit, :truncated, replica.log.origin(index))
     }
   }
 
@@ -40,7 +40,7 @@ pub fn crashed(cluster: Cluster, member: Str) -> Finding? {
     if not log.holds(index, commit.entry.value) { continue }
     if log.disk.get(index - 1) is some(kept) and kept.entry.value == commit.entry.value { continue }
     if is_last_copy(cluster, member, index) {
-      return lost(member, index, commit, :last_copy_crashed, [log.memory.at(index - 1).appended_at])
+      return lost(member, index, commit, :last_copy_crashed, log.unsaved_evidence(index))
     }
   }
 

@@ -3,7 +3,8 @@
 import ../cluster { Cluster }
 import ../entry { Entry }
 import ../fault { Finding }
-import ../log { Copies, Stored }
+import ../installs { Installs }
+import ../log { Copies, Log, Stored }
 
 // Judges an entry that is new to this member's log. It's enough to compare the entry and the term
 // before it, since each earlier entry was judged in the same way when it was appended.
@@ -13,12 +14,13 @@ pub fn mismatch(cluster: Cluster, member: Str, index: Int, entry: Entry) -> Find
   claim (result is not none) == is_contradicted(cluster, member, index, entry)
   claim if result is some(found) { found.violation is :log_mismatch(_, _, _, _) }
 
-  ours = cluster.replica(member).log.memory
+  ours = cluster.replica(member).log
   for name, other in cluster.replicas {
     if name == member { continue }
 
     // A crash can bring back what is only on the disk.
-    if (clash(ours, index, entry, other.log.memory) else clash(ours, index, entry, other.log.disk))
+    if (clash(ours, index, entry, other.log.memory, other.log.installs)
+          else clash(ours, index, entry, other.log.disk, other.log.disk_installs))
         is some(earlier) {
       return Finding { violation: :log_mismatch(member, name, index, entry.term), earlier }
     }
@@ -27,17 +29,17 @@ pub fn mismatch(cluster: Cluster, member: Str, index: Int, entry: Entry) -> Find
   none
 }
 
-// If putting the entry at this index of a log contradicts `other`, returns the appends that show
+// If putting the entry at this index of a log contradicts `other`, returns the events that show
 // it.
-fn clash(log: Copies, index: Int, entry: Entry, other: Copies) -> List<Int>? {
+fn clash(log: Log, index: Int, entry: Entry, other: Copies, installs: Installs) -> List<Int>? {
   twin = try other.get(index - 1)
   if twin.entry.term != entry.term { return none }
-  if twin.entry.content != entry.content { return [twin.appended_at] }
+  if twin.entry.content != entry.content { return installs.origin(other, index - 1) }
 
-  ours = try log.get(index - 2)
+  ours = try log.get(index - 1)
   theirs = other.at(index - 2)
   if ours.entry.term == theirs.entry.term { return none }
-  [ours.appended_at, theirs.appended_at, twin.appended_at]
+  log.origin(index - 1) + installs.origin(other, index - 2) + installs.origin(other, index - 1)
 }
 
 // Another member has an entry of this term at this index, in memory or on disk, but with other

@@ -114,6 +114,16 @@ pub fn judge(cluster: Cluster, event: Event) -> List<Finding> {
       note(edit findings, applying.out_of_order(cluster, member, index))
     }
     :crash(member) | :restart(member) => note(edit findings, losses.crashed(cluster, member))
+    :install(member, _) => {
+      overlap = cluster.overlap(event) else panic("the snapshot is known")
+      if not overlap.is_whole() {
+        term = max(replica.known_term(), overlap.snapshot.term())
+        note(edit findings, losses.truncated(cluster, member, overlap.size + 1, term))
+      }
+
+      findings.append(commits.installed(cluster, member, overlap))
+      note(edit findings, applying.rewound(cluster, member, overlap.snapshot.size()))
+    }
     :compact(member, through) => note(edit findings, compacting.unsafe(cluster, member, through))
     :see_term(_, _) | :save_vote(_, _, _) | :save(_, _) | :save_snapshot(_, _) => {}
   }

@@ -31,21 +31,27 @@ fn check_evidence(fault: Fault, trace: [Event], members: Int) {
   numbers = fault.evidence.map(cited => cited.number)
   expect fault.at == trace.size and numbers.last() == fault.at
   expect numbers.is_sorted() and Set.of(numbers).size == numbers.size
-  expect numbers.size <= match fault.violation {
+  most = match fault.violation {
     :unsupported_commit(_, _, :no_majority(_, _, _)) => 2 * members + 2
     :lost_entry(_, _, _, :missing_from_leader(_)) => 6
     else => members + 4
   }
 
+  // A brought copy takes three events to cite, where an appended one takes one.
+  has_install = fault.evidence.any(cited => cited.event is :install(_, _))
+  expect numbers.size <= if has_install { 3 * most } else { most }
   expect fault.evidence.all(cited => cited.event == trace[cited.number - 1])
 }
 
 // A report grows no faster than its trace. An event may have a fault for each member and two more,
-// and any others have to be paid for by an append.
-fn check_size(faults: [Fault], trace: [Event], members: Int) {
+// and any others have to be paid for by an append, or by an entry that an install brought.
+fn check_size(faults: [Fault], steps: [Step], members: Int) {
   faulty_events = Set.of(faults.map(fault => fault.at)).size
-  appends = trace.count(event => event is :append(_, _, _))
-  expect faults.size <= faulty_events * (members + 2) + appends
+  appends = steps.count(step => step.event is :append(_, _, _))
+  installs =
+    steps.filter(step => step.event is :install(_, _) and step.after.log != step.before.log)
+  expect faults.size
+    <= faulty_events * (members + 2) + appends + installs.sum(step => step.after.log.size)
 }
 
 // The faults that a commit would have drawn after these events.
@@ -131,7 +137,7 @@ fn compare(initial: Membership, events: [Event]) -> List<Text> {
     expect auditor.member(name) == model.state(name)
   }
 
-  check_size(auditor.faults, model.past, model.members.size)
+  check_size(auditor.faults, steps, model.members.size)
   expect model.members.all((name, _) => auditor.member(name) == model.state(name))
   for index in 0..=model.committed.size + 1 {
     expect auditor.committed(index) == model.committed_at(index)
@@ -212,7 +218,7 @@ fn with_snapshots(seed: Int) -> List<Event> {
     term = if rng.chance(oddity) { rng.below(3) } else { 1 }
     near_end = max(size - rng.below(1 + rng.below(4)), 0)
     known = "s{taken - rng.below(1 + rng.below(5))}"
-    event: Event = match rng.below(24) {
+    event: Event = match rng.below(28) {
       0..=5 =>
         :append(member, size + 1, Entry.command(term, if rng.chance(oddity) { "y" } else { "x" }))
       6 => :append(member, near_end + 1, Entry.membership(term, Membership.of([member])))
@@ -223,7 +229,8 @@ fn with_snapshots(seed: Int) -> List<Event> {
       13 => :apply(member, near_end + rng.below(2))
       14..=15 => if rng.chance(0.1) { :crash(member) } else { :restart(member) }
       16..=18 => :save_snapshot(member, known)
-      19 => :compact(member, rng.between(-1, size + 1))
+      19..=22 => :install(member, known)
+      23 => :compact(member, rng.between(-1, size + 1))
       else => :snapshot(member, "s{taken - rng.below(10) / 9}", rng.between(0, size + 1))
     }
 

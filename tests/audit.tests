@@ -32,6 +32,10 @@ test "a trace can be read from JSON" {
       {"save_vote": ["a", 1, null]},
       {"append": ["a", 1, {"term": 1, "content": {"command": "x"}}]},
       {"append": ["a", 2, {"term": 1, "content": {"membership": {"voters": ["b", "a"]}}}]},
+      {"snapshot": ["a", "s", 2]},
+      {"install": ["c", "s"]},
+      {"save_snapshot": ["c", "s"]},
+      {"compact": ["a", 2]},
       {"crash": "a"}
     ]
     `
@@ -40,6 +44,10 @@ test "a trace can be read from JSON" {
     :save_vote("a", 1, none),
     :append("a", 1, Entry.command(1, "x")),
     :append("a", 2, Entry.membership(1, Membership.of(["a", "b"]))),
+    :snapshot("a", "s", 2),
+    :install("c", "s"),
+    :save_snapshot("c", "s"),
+    :compact("a", 2),
     :crash("a"),
   ]
 }

@@ -39,14 +39,31 @@ pub fn check_shows_removals(fault: Fault, steps: [Step]) {
   }
 }
 
-// The member lacks the entry after these steps. If it ever had it, the evidence has an append of
+// The member lacks the entry after these steps. If it ever had it, the evidence shows it getting
 // it, and then the last event before which it had it.
 fn check_shows_removal(fault: Fault, steps: [Step], member: Text, index: Int, entry: Entry) {
   removed_at = latest(steps, member, step => holds(step.before, index, entry)) else return
   expect cites(fault, removed_at)
-  expect fault.evidence.any(
-    cited => cited.number < removed_at and cited.event == :append(member, index, entry)
-  )
+  expect stored_at(fault, steps[..removed_at - 1], member, index, entry) is not none
+}
+
+// The last cited step that gave the member this entry. An install counts only if an append of the
+// entry is cited before it.
+fn stored_at(fault: Fault, steps: [Step], member: Text, index: Int, entry: Entry) -> Int? {
+  for position, cited in reverse fault.evidence {
+    step = steps.get(cited.number - 1) else continue
+    if step.event == :append(member, index, entry) { return cited.number }
+    is_brought = step.event is :install(installer, _)
+      and installer == member
+      and holds(step.after, index, entry)
+      and step.before.log.first_items(index) != step.after.log[..index]
+    has_origin = fault.evidence[..position].any(
+      origin => origin.event == :append(origin.event.member(), index, entry)
+    )
+    if is_brought and has_origin { return cited.number }
+  }
+
+  none
 }
 
 // A member that is said not to lead may have led. If so, the evidence has its latest election, and
@@ -58,7 +75,7 @@ pub fn check_shows_lost_leadership(fault: Fault, steps: [Step]) {
   expect cites(fault, elected_at) and cites(fault, ended_at)
 }
 
-// A conflict or a bad apply cites the append of its member's entry. If the member has been without
+// A conflict or a bad apply shows its member getting its entry. If the member has been without
 // that entry since, the evidence has the event that brought it back, or a later crash.
 pub fn check_shows_return(fault: Fault, steps: [Step]) {
   (index, entry) = match fault.violation {
@@ -68,11 +85,13 @@ pub fn check_shows_return(fault: Fault, steps: [Step]) {
   }
 
   member: Text = steps[steps.size - 1].event.member()
-  append = fault.evidence.last_where(cited => cited.event == :append(member, index, entry))
-    else panic("the append is cited")
+  stored = stored_at(fault, steps, member, index, entry) else panic("its origin is cited")
   returned_at = latest(steps, member, step => not holds(step.before, index, entry))
     else panic("a log starts empty")
-  expect returned_at == append.number
+
+  // An install's cut can take an entry that the snapshot then brings again.
+  expect returned_at == stored
+    or (returned_at < stored and steps[stored - 1].event is :install(_, _))
     or fault.evidence.any(
       cited => cited.number >= returned_at
         and (cited.event == :crash(member) or cited.event == :restart(member))

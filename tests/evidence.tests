@@ -16,7 +16,7 @@ pub fn check_shows_membership(fault: Fault, initial: Membership, in_force: Membe
     else => return
   }
 
-  if latest_membership(fault.evidence.map(cited => cited.event), counter, initial) != in_force {
+  if not has_membership(fault.evidence.map(cited => cited.event), counter, initial, in_force) {
     panic("the evidence doesn't show the membership {in_force} behind {fault}")
   }
 }
@@ -24,13 +24,15 @@ pub fn check_shows_membership(fault: Fault, initial: Membership, in_force: Membe
 fn is_shown(fault: Fault, initial: Membership) -> Bool {
   cited = fault.evidence.map(cited => cited.event)
   cause = cited.last() else return false
+  if fault.evidence.last()?.number != fault.at { return false }
+  if cited.any(event => event is :install(_, name) and taking(cited, name) is none) { return false }
   match fault.violation {
     :double_vote(member, term, first, second) => first != second
       and cited.has(:vote(member, term, first))
       and cause == :vote(member, term, second)
     :unsupported_election(member, term, voters, membership) => cause == :elect(member, term)
       and voters.all(voter => cited.has(:vote(voter, term, member)))
-      and membership == latest_membership(cited, member, initial)
+      and has_membership(cited, member, initial, membership)
       and is_short(voters, membership)
     :two_leaders(term, first, second) =>
       first != second and cited.has(:elect(first, term)) and cause == :elect(second, term)
@@ -49,22 +51,65 @@ fn is_shown(fault: Fault, initial: Membership) -> Bool {
       and (applied is none or applied != committed)
       and (if applied is some(entry) { holds(cited, member, index, entry) } else { true })
       and (if committed is some(entry) { has_commit(cited, index, entry) } else { true })
-    :apply_out_of_order(member, index, previous) =>
-      index <= previous and cited == [:apply(member, previous), :apply(member, index)]
+    :apply_out_of_order(member, index, previous) => (index < previous
+        or (index == previous and cause is :apply(_, _)))
+      and as_applies(cited) == [:apply(member, previous), :apply(member, index)]
     :unsafe_compaction(member, through) => through > 0 and cause == :compact(member, through)
   }
 }
 
+// The position of a snapshot's taking, and its index.
+fn taking(cited: [Event], name: Text) -> (Int, Int)? {
+  for position, event in cited {
+    if event is :snapshot(_, taken, through) and taken == name { return (position, through) }
+  }
+
+  none
+}
+
+// The entries that an event may have brought to an index. It has to be an install of a snapshot
+// that reaches there, and was taken after someone appended them.
+fn brought(cited: [Event], install: Event, index: Int) -> List<Entry> {
+  :install(_, name) = install else return []
+  (position, through) = taking(cited, name) else return []
+  cited[..position].filter_map(
+    event => if event is :append(_, at, entry) and at == index <= through {
+      some(entry)
+    } else {
+      none
+    }
+  )
+}
+
+// The entries that the member is shown getting at an index.
+fn received(cited: [Event], member: Text, index: Int) -> List<Entry> {
+  var entries =
+    cited.filter(event => event.member() == member).flat_map(event => brought(cited, event, index))
+  if appended(cited, member, index) is some(entry) { entries.push(entry) }
+  entries
+}
+
+// Reads each install as an apply of its snapshot's index, and leaves out the takings.
+fn as_applies(cited: [Event]) -> List<Event> {
+  cited.filter(event => event is not :snapshot(_, _, _)).map(event => {
+    if event is :install(member, name) and taking(cited, name) is some((_, through)) {
+      Event.apply(member, through)
+    } else {
+      event
+    }
+  })
+}
+
 fn shows_mismatch(cited: [Event], member: Text, other: Text, index: Int, term: Int) -> Bool {
   ours = appended(cited, member, index) else return false
-  theirs = appended(cited, other, index) else return false
-  if member == other or ours.term != term or theirs.term != term { return false }
+  theirs = received(cited, other, index).filter(entry => entry.term == term)
+  if member == other or ours.term != term or theirs.is_empty() { return false }
   if cited.last() != :append(member, index, ours) { return false }
-  if ours != theirs { return true }
+  if theirs.any(entry => entry != ours) { return true }
 
-  ours_before = appended(cited, member, index - 1) else return false
-  theirs_before = appended(cited, other, index - 1) else return false
-  ours_before.term != theirs_before.term
+  received(cited, member, index - 1).any(
+    ours_before => received(cited, other, index - 1).any(entry => entry.term != ours_before.term)
+  )
 }
 
 fn shows_shortfall(
@@ -80,7 +125,7 @@ fn shows_shortfall(
     :not_leader => not leads(cited, member)
     :no_majority(saved_by, unsaved_by, membership) => is_elected
       and unsaved_by.all(name => appended(cited, name, index) == entry and not saved_by.has(name))
-      and membership == latest_membership(cited, member, initial)
+      and has_membership(cited, member, initial, membership)
       and is_short(saved_by, membership)
     :earlier_term(entry_term, leader_term) => entry.term == entry_term
       and entry_term != leader_term
@@ -95,7 +140,7 @@ fn is_removed(cited: [Event], member: Text, index: Int) -> Bool {
     match event {
       :append(_, at, _) if at <= index => return at < index
       :truncate(_, from) if from <= index => return true
-      :crash(_) | :restart(_) => return true
+      :crash(_) | :restart(_) | :install(_, _) => return true
       else => {}
     }
   }
@@ -103,13 +148,14 @@ fn is_removed(cited: [Event], member: Text, index: Int) -> Bool {
   false
 }
 
-// The member was elected, and hasn't since crashed or heard of a later term.
+// The member was elected, and hasn't since crashed or heard of a later term, as an install may tell
+// it.
 fn leads(cited: [Event], member: Text) -> Bool {
   var term: Int? = none
   for event in cited.filter(event => event.member() == member) {
     match event {
       :elect(_, won) => term = won
-      :crash(_) | :restart(_) => term = none
+      :crash(_) | :restart(_) | :install(_, _) => term = none
       :see_term(_, heard)
           | :vote(_, heard, _)
           | :save_vote(_, heard, _)
@@ -125,11 +171,14 @@ fn leads(cited: [Event], member: Text) -> Bool {
 
 fn shows_loss(cited: [Event], member: Text, index: Int, entry: Entry, loss: Loss) -> Bool {
   cause = cited[cited.size - 1]
-  had_it = cited.has(:append(member, index, entry)) and cause.member() == member
+  had_it = cause.member() == member
+    and (cited.has(:append(member, index, entry))
+      or received(cited[..cited.size - 1], member, index).has(entry))
   match loss {
     :truncated => had_it and match cause {
       :truncate(_, from) => from <= index
       :append(_, from, other) => from < index or (from == index and other != entry)
+      :install(_, _) => true
       else => false
     }
     :last_copy_crashed => had_it and cause is (:crash(_) | :restart(_))
@@ -146,11 +195,12 @@ fn appended(cited: [Event], member: Text, index: Int) -> Entry? {
   none
 }
 
-// The member appended this entry, and then either didn't remove it, or crashed after it had.
+// The member was given this entry, and then either didn't remove it, or crashed after it had.
 fn holds(cited: [Event], member: Text, index: Int, entry: Entry) -> Bool {
   var was_appended = false, is_held = false
   for event in cited.filter(event => event.member() == member) {
     if event is :append(_, at, new) and at <= index { is_held = at == index and new == entry }
+    if brought(cited, event, index).has(entry) { is_held = true }
     if event is :truncate(_, from) and from <= index { is_held = false }
     if event is (:crash(_) | :restart(_)) { is_held = was_appended }
     if is_held { was_appended = true }
@@ -159,15 +209,36 @@ fn holds(cited: [Event], member: Text, index: Int, entry: Entry) -> Bool {
   is_held
 }
 
-// The last event commits this index, and its member appended this entry there.
+// The last event commits this index, and its member was given this entry there.
 fn ends_with_commit(cited: [Event], index: Int, entry: Entry) -> Bool {
-  cited.last() is some(:commit(member, through) | :snapshot(member, _, through))
-    and through >= index
-    and holds(cited, member, index, entry)
+  last = cited.last() else return false
+  through = match last {
+    :commit(_, through) | :snapshot(_, _, through) => through
+    :install(_, name) => taking(cited, name)?.1 else 0
+    else => 0
+  }
+
+  through >= index and holds(cited, last.member(), index, entry)
 }
 
 fn has_commit(cited: [Event], index: Int, entry: Entry) -> Bool {
   any size in 1..=cited.size { ends_with_commit(cited[..size], index, entry) }
+}
+
+fn has_membership(
+  cited: [Event],
+  member: Text,
+  initial: Membership,
+  membership: Membership,
+) -> Bool {
+  latest_membership(cited, member, initial) == membership
+    or cited.any(
+      event => event is :append(_, index, entry)
+        and entry.content == :membership(membership)
+        and cited.any(
+          install => install.member() == member and brought(cited, install, index).has(entry)
+        )
+    )
 }
 
 fn latest_membership(cited: [Event], member: Text, initial: Membership) -> Membership {
@@ -204,6 +275,10 @@ test "a fault isn't shown once any of its events is left out" {
     commit_x() + win("c", 2, "b"),
     commit_x() + [:append("c", 1, y()), :apply("c", 1)],
     commit_x() + [:apply("a", 1), :apply("a", 1)],
+    commit_x() + [:snapshot("b", "s", 1), :install("c", "s"), :apply("c", 1)],
+    store(["a"], 1, x()) + [:snapshot("a", "s", 1), :install("c", "s"), :truncate("c", 1)],
+    commit_x() + [:append("c", 1, y()), :snapshot("c", "s", 1), :install("d", "s")],
+    [:append("a", 1, four), :snapshot("a", "s", 1), :install("b", "s")] + win("b", 1, "a"),
   )
   fault = run(events).faults.last() else panic("the events have a fault")
   expect is_shown(fault, abc())

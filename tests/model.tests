@@ -6,8 +6,16 @@ import logaudit { Entry, Event, Loss, MemberState, Membership, Problem, TermStat
 // A fault's violation, and the numbers of the earlier events that show it, in any order.
 pub type Verdict = (Violation, List<Int>)
 
-// A member's copy of an entry, and the number of its append.
-pub data Held { entry: Entry, at: Int, is_saved: Bool = false, came_back: Bool = false }
+// A member's copy of an entry, and the numbers of the event that stored it and of the append that
+// it goes back to. Those differ if an install brought it.
+pub data Held {
+  entry: Entry,
+  at: Int,
+  origin: Int,
+  is_saved: Bool = false,
+  is_waiting: Bool = false,  // A save has named it, but couldn't reach it then.
+  came_back: Bool = false,
+}
 
 // An election, and a copy of its winner as it then was.
 pub data Election { name: Text, term: Int, at: Int, winner: Member }
@@ -42,10 +50,12 @@ pub data Model {
   committed: List<Commit> = [],
   removals: List<Removal> = [],
   snapshots: Map<Text, Snapshot> = Map(),
-  disputed: Set<Int> = Set(),  // The appends whose entries a conflict has named.
+  disputed: Set<(Int, Int)> = Set(),  // The copies whose conflicts are old news, by `at` and index.
 }
 
 fn entries_of(log: [Held]) -> List<Entry> { log.map(held => held.entry) }
+
+fn Held.events(self) -> List<Int> { [@origin, @at] }
 
 pub fn Member.at(self, index: Int) -> Entry? { @log.get(index - 1)?.entry }
 
@@ -58,7 +68,7 @@ fn Member.latest_term(self) -> Int { max(@term, @at(@log.size)?.term else 0) }
 // The append of the membership in force, unless that is the initial one.
 pub fn Member.membership_events(self) -> List<Int> {
   if @log.last_where(held => held.entry.content is :membership(_)) is some(held) {
-    [held.at]
+    held.events()
   } else {
     []
   }
@@ -109,10 +119,11 @@ fn Model.nobody_else_has(self, name: Str, index: Int) -> Bool {
   @members.all((other, state) => other == name or state.at(index) != @committed_at(index))
 }
 
-fn term_of(event: Event) -> Int {
+fn Model.term_of(self, event: Event) -> Int {
   match event {
     :see_term(_, term) | :vote(_, term, _) | :save_vote(_, term, _) | :elect(_, term) => term
     :append(_, _, entry) => entry.term
+    :install(_, label) => @snapshots.get(label)?.log.last()?.entry.term else 0
     else => 0
   }
 }
@@ -121,7 +132,7 @@ fn term_of(event: Event) -> Int {
 pub fn Model.problem(self, name: Str, event: Event) -> Problem? {
   me = @members.get(name) else Member {}
   if not me.is_up and event is not (:crash(_) | :restart(_)) { return :member_is_down }
-  if term_of(event) < 0 { return :negative_term }
+  if @term_of(event) < 0 { return :negative_term }
   match event {
     :append(_, index, _) | :truncate(_, index) | :apply(_, index) if index <= 0 => :index_too_low
     :save(_, through) | :commit(_, through) | :compact(_, through) if through < 0 => :index_too_low
@@ -130,7 +141,7 @@ pub fn Model.problem(self, name: Str, event: Event) -> Problem? {
     :snapshot(_, label, _) if @snapshots.has(label) => :snapshot_name_reused
     :snapshot(_, _, through) if through <= 0 => :index_too_low
     :snapshot(_, _, through) if through > me.log.size => :snapshot_past_end(me.log.size)
-    :save_snapshot(_, label) if not @snapshots.has(label) => :unknown_snapshot
+    :install(_, label) | :save_snapshot(_, label) if not @snapshots.has(label) => :unknown_snapshot
     else => none
   }
 }
@@ -138,7 +149,7 @@ pub fn Model.problem(self, name: Str, event: Event) -> Problem? {
 // Returns the faults of an event that has no problem.
 pub fn Model.step(edit self, name: Text, event: Event) -> List<Verdict> {
   var me = @members.get(name) else Member {}
-  term = term_of(event)
+  term = @term_of(event)
   if term > me.term { me = Member { ..me, term, vote: none, leads: none } }
 
   var verdicts = List<Verdict>()
@@ -155,7 +166,7 @@ pub fn Model.step(edit self, name: Text, event: Event) -> List<Verdict> {
     :elect(_, _) => verdicts = @elect(name, edit me, term)
     :append(_, index, entry) => if me.at(index) != entry {
       verdicts = @truncate(name, edit me, index)
-      me.log.push(Held { entry, at: @now() })
+      me.log.push(Held { entry, at: @now(), origin: @now() })
       verdicts += @mismatch(name, me)
     }
     :truncate(_, from) => verdicts = @truncate(name, edit me, from)
@@ -170,6 +181,7 @@ pub fn Model.step(edit self, name: Text, event: Event) -> List<Verdict> {
       @snapshots[label] = Snapshot { log: copy me.log[..through], at: @now() }
       verdicts = @commit(name, edit me, through)
     }
+    :install(_, label) => verdicts = @install(name, edit me, label)
     :save_snapshot(_, label) => me.save_snapshot(@snapshots[label])
     :compact(_, through) => verdicts = @compact(name, through)
   }
@@ -182,10 +194,35 @@ pub fn Model.step(edit self, name: Text, event: Event) -> List<Verdict> {
 
   @members[name] = me
   @past.push(event)
-  verdicts
+  verdicts.map(((violation, cited)) => (violation, cited + @takings(cited + [@past.size])))
+}
+
+// The takings of the snapshots that any of these events install.
+fn Model.takings(self, numbers: [Int]) -> List<Int> {
+  numbers.filter_map(number => {
+    :install(_, label) = @past[number - 1] else return none
+    some(@snapshots[label].at)
+  })
+}
+
+fn Member.first_unsaved_brought(self) -> Int? {
+  @log.find_where(held => held.at != held.origin and not held.is_saved)
+}
+
+// An unsaved copy's events, and the install that its save is waiting on.
+fn Member.unsaved_events(self, index: Int) -> List<Int> {
+  held = @log[index - 1]
+  if not held.is_waiting { return held.events() }
+  held.events() + [@log[@first_unsaved_brought() else panic("it waits")].at]
 }
 
 fn Member.save(edit self, through: Int) {
+  before = min(through, @first_unsaved_brought() else through)
+  @write(before)
+  for offset in before..through { @log[offset].is_waiting = true }
+}
+
+fn Member.write(edit self, through: Int) {
   if @log[through..].any(held => held.is_saved) { return }
   for offset in 0..through { @log[offset].is_saved = true }
   @disk = copy @log[..through]
@@ -194,7 +231,10 @@ fn Member.save(edit self, through: Int) {
 fn Member.save_snapshot(edit self, snapshot: Snapshot) {
   size = snapshot.log.size
   if entries_of(@log.first_items(size)) != entries_of(snapshot.log) { return }
-  if not @log[size - 1].is_saved { @save(size) }
+  if not @log[size - 1].is_saved { @write(size) }
+  if @log.find_last_where(held => held.is_waiting and not held.is_saved) is some(last) {
+    @save(last + 1)
+  }
 }
 
 fn Model.compact(self, name: Text, through: Int) -> List<Verdict> {
@@ -203,8 +243,48 @@ fn Model.compact(self, name: Text, through: Int) -> List<Verdict> {
       (label, snapshot) => snapshot.log.size >= through and @past.has(:save_snapshot(name, label))
     )
   if is_safe { return [] }
-  latest = @past.find_last_where(event => event.member() == name and event is :snapshot(_, _, _))
-  [(:unsafe_compaction(name, through), if latest is some(offset) { [offset + 1] } else { [] })]
+  [
+    (
+      :unsafe_compaction(name, through),
+      if @latest_snapshot(name) is some((_, at)) { [at] } else { [] },
+    ),
+  ]
+}
+
+// The snapshot that a member last took or installed, and the number of that event.
+fn Model.latest_snapshot(self, name: Text) -> (Snapshot, Int)? {
+  for offset, event in reverse @past {
+    if event is (:snapshot(who, label, _) | :install(who, label)) and who == name {
+      return (@snapshots[label], offset + 1)
+    }
+  }
+
+  none
+}
+
+fn Model.install(edit self, name: Text, edit me: Member, label: Text) -> List<Verdict> {
+  snapshot = @snapshots[label]
+  size = snapshot.log.size
+  var verdicts = List<Verdict>()
+  if first_index(size, index => me.at(index) != snapshot.log[index - 1].entry) is some(cut) {
+    verdicts = @truncate(name, edit me, cut)
+    for held in snapshot.log[cut - 1..] {
+      me.log.push(Held { entry: held.entry, at: @now(), origin: held.origin })
+    }
+  }
+
+  if @past.has(:save_snapshot(name, label)) { me.save_snapshot(snapshot) }
+  if @latest_snapshot(name) is some((previous, _)) {
+    for offset, held in previous.log.first_items(size) {
+      if me.log[offset].entry != held.entry { break }
+      @disputed.add((me.log[offset].at, offset + 1))
+    }
+  }
+
+  verdicts += @commit(name, edit me, size)
+  if size < me.applied { verdicts.push(@out_of_order(name, me, size)) }
+  me.applied = max(me.applied, size)
+  verdicts
 }
 
 fn first_index(size: Int, is_bad: fn(Int) -> Bool) -> Int? {
@@ -236,9 +316,11 @@ fn Model.mismatch(self, name: Text, me: Member) -> List<Verdict> {
     for theirs in [state.log, state.disk] {
       if other == name or theirs.get(last)?.entry.term != ours[last].entry.term { continue }
       violation = Violation.log_mismatch(name, other, ours.size, ours[last].entry.term)
-      if theirs[last].entry != ours[last].entry { return [(violation, [theirs[last].at])] }
+      if theirs[last].entry != ours[last].entry { return [(violation, theirs[last].events())] }
       if last > 0 and theirs[last - 1].entry.term != ours[last - 1].entry.term {
-        return [(violation, [theirs[last].at, theirs[last - 1].at, ours[last - 1].at])]
+        return [
+          (violation, theirs[last].events() + theirs[last - 1].events() + ours[last - 1].events()),
+        ]
       }
     }
   }
@@ -252,14 +334,14 @@ fn Model.removal_events(self, name: Text, index: Int, entry: Entry, before: Int)
     removal => (removal.name, removal.index, removal.held.entry) == (name, index, entry)
       and removal.at < before
   ) else return []
-  [latest.held.at, latest.at]
+  latest.held.events() + [latest.at]
 }
 
 // The same, of whatever entry was last at an index.
 fn Model.gap_events(self, name: Text, index: Int) -> List<Int> {
   latest =
     @removals.last_where(removal => removal.name == name and removal.index == index) else return []
-  [latest.held.at, latest.at]
+  latest.held.events() + [latest.at]
 }
 
 fn Model.lost(self, name: Text, index: Int, loss: Loss, also: [Int]) -> Verdict {
@@ -311,12 +393,12 @@ fn Model.truncate(self, name: Text, edit me: Member, from: Int) -> List<Verdict>
       and (knows or @nobody_else_has(name, index))
   }) else return []
 
-  [@lost(name, lost, :truncated, [before.log[lost - 1].at])]
+  [@lost(name, lost, :truncated, before.log[lost - 1].events())]
 }
 
 fn Model.crash(self, name: Text, edit me: Member) -> List<Verdict> {
-  for edit held in me.disk {
-    if me.log.all(kept => kept.at != held.at) { held.came_back = true }
+  for offset, edit held in me.disk {
+    if me.log.get(offset)?.at != held.at { held.came_back = true }
   }
 
   before = copy me
@@ -335,12 +417,12 @@ fn Model.crash(self, name: Text, edit me: Member) -> List<Verdict> {
       and me.at(index) != before.at(index)
       and @nobody_else_has(name, index),
   ) else return []
-  [@lost(name, lost, :last_copy_crashed, [before.log[lost - 1].at])]
+  [@lost(name, lost, :last_copy_crashed, before.unsaved_events(lost))]
 }
 
 // A copy's append, and the member's latest crash too if that copy ever came back from its disk.
 fn Member.holding_events(self, held: Held) -> List<Int> {
-  if held.came_back { [held.at, @crashed_at] } else { [held.at] }
+  if held.came_back { held.events() + [@crashed_at] } else { held.events() }
 }
 
 fn Model.apply(self, name: Text, edit me: Member, index: Int) -> List<Verdict> {
@@ -356,13 +438,19 @@ fn Model.apply(self, name: Text, edit me: Member, index: Int) -> List<Verdict> {
     verdicts.push((:unsupported_apply(name, index, me.at(index), @committed_at(index)), cited))
   }
 
-  if index <= me.applied {
-    offset = @past.find_last_where(event => event == :apply(name, me.applied)) else panic("applied")
-    verdicts.push((:apply_out_of_order(name, index, me.applied), [offset + 1]))
-  }
-
+  if index <= me.applied { verdicts.push(@out_of_order(name, me, index)) }
   me.applied = max(me.applied, index)
   verdicts
+}
+
+fn Model.out_of_order(self, name: Text, me: Member, index: Int) -> Verdict {
+  offset = @past.find_last_where(
+    event => event == :apply(name, me.applied)
+      or (event is :install(who, label)
+        and who == name
+        and @snapshots[label].log.size == me.applied)
+  ) else panic("applied")
+  (:apply_out_of_order(name, index, me.applied), [offset + 1])
 }
 
 fn Model.commit(edit self, name: Text, edit me: Member, through: Int) -> List<Verdict> {
@@ -372,8 +460,8 @@ fn Model.commit(edit self, name: Text, edit me: Member, through: Int) -> List<Ve
   for index in me.commit + 1..=min(last, known) {
     first = @committed[index - 1]
     mine = me.log[index - 1]
-    if mine.entry != first.entry and (verdicts.is_empty() or not @disputed.has(mine.at)) {
-      @disputed.add(mine.at)
+    if mine.entry != first.entry and (verdicts.is_empty() or not @disputed.has((mine.at, index))) {
+      @disputed.add((mine.at, index))
       cited = first.events + me.holding_events(mine)
       verdicts.push((:conflicting_commit(index, first.entry, mine.entry), cited))
     }
@@ -396,7 +484,7 @@ fn Model.commit(edit self, name: Text, edit me: Member, through: Int) -> List<Ve
       loss = Loss.missing_from_leader(election.term)
       before = if election.winner.at(failed) == mine.entry { @now() } else { election.at }
       removal = @removal_events(leader, failed, mine.entry, before)
-      var cited = removal + [mine.at, election.at]
+      var cited = removal + mine.events() + [election.at]
       if leader == name and (removal.last() else 0) > mine.at { cited.push(me.crashed_at) }
       latest = [(:lost_entry(leader, failed, mine.entry, loss), cited)]
     }
@@ -406,7 +494,7 @@ fn Model.commit(edit self, name: Text, edit me: Member, through: Int) -> List<Ve
 
   for offset in known..last {
     mine = me.log[offset]
-    @committed.push(Commit { entry: mine.entry, term, events: [mine.at, @now()] })
+    @committed.push(Commit { entry: mine.entry, term, events: mine.events() + [@now()] })
   }
 
   me.commit = max(me.commit, last)
@@ -418,7 +506,7 @@ fn Model.shortfall(self, name: Text, me: Member, through: Int) -> Verdict? {
   known = @committed.size
   if last > known {
     term = me.leads else {
-      cited = @former_leader_events(name) + [me.log[known].at]
+      cited = @former_leader_events(name) + me.log[known].events()
       return (:unsupported_commit(name, known + 1, :not_leader), cited)
     }
 
@@ -437,7 +525,7 @@ fn Model.shortfall(self, name: Text, me: Member, through: Int) -> Verdict? {
     if not is_covered and exposed is some(index) {
       mine = me.log[index - 1]
       violation = Violation.unsupported_commit(name, index, :earlier_term(mine.entry.term, term))
-      return (violation, me.membership_events() + [mine.at, election.at])
+      return (violation, me.membership_events() + mine.events() + [election.at])
     }
   }
 
@@ -450,7 +538,7 @@ fn Model.former_leader_events(self, name: Text) -> List<Int> {
   election = @elections.last_where(election => election.name == name) else return []
   offset = @past[election.at..].find_where(
     event => event.member() == name
-      and (event is (:crash(_) | :restart(_)) or term_of(event) > election.winner.term)
+      and (event is (:crash(_) | :restart(_)) or @term_of(event) > election.winner.term)
   ) else panic("it no longer leads")
   [election.at, election.at + offset + 1]
 }
@@ -458,13 +546,13 @@ fn Model.former_leader_events(self, name: Text) -> List<Int> {
 fn Model.no_majority(self, name: Text, me: Member, index: Int, elected_at: Int) -> Verdict {
   mine = me.log[index - 1]
   var saved_by = List<Text>(), unsaved_by = List<Text>()
-  var cited = me.membership_events() + [elected_at, mine.at]
+  var cited = me.membership_events() + mine.events() + [elected_at]
   for other, state in @members {
     if state.has_saved(index, mine.entry) {
       saved_by.push(other)
     } else if state.at(index) == mine.entry {
       unsaved_by.push(other)
-      cited.push(state.log[index - 1].at)
+      cited += state.unsaved_events(index)
     } else if @membership(me).voters.union(@membership(me).outgoing).has(other) {
       cited += @removal_events(other, index, mine.entry, @now())
     }

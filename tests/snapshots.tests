@@ -1,4 +1,4 @@
-import logaudit { Entry, Event, InvalidEvent, Problem }
+import logaudit { Entry, Event, InvalidEvent, Membership, Problem }
 import ./helpers { abc, found, run, store, win, x }
 
 fn y() -> Entry { Entry.command(1, "y") }
@@ -80,16 +80,157 @@ test "a member still holds what it has compacted" {
   expect run(events + [:compact("a", 2)]).member("a") == run(events).member("a")
 }
 
+test "a member catches up by a snapshot, and loads it again after a restart" {
+  auditor = run(
+    take_s()
+      + [:save_snapshot("a", "s"), :compact("a", 2), :save_snapshot("c", "s"), :install("c", "s")]
+      + store(["a", "c"], 3, z())
+      + [:commit("a", 3), :restart("c"), :install("c", "s"), :apply("c", 3)]
+  )
+  state = auditor.member("c")
+  expect auditor.faults.is_empty()
+  expect state.log == [x(), y(), z()] and state.saved_log == state.log
+  expect state.commit_index == 2 and state.applied_index == 3
+}
+
+test "a snapshot stands for its entries, whatever happens to its taker" {
+  events = take_s() + [:truncate("a", 1), :append("a", 1, w()), :crash("a"), :install("c", "s")]
+  expect run(events).member("c").log == [x(), y()]
+}
+
+test "a crash takes what an unsaved snapshot brought, and the evidence shows it" {
+  events = take_s() + [:install("c", "s"), :restart("c"), :apply("c", 2), :commit("c", 1)]
+  expect found(events) == [
+    (:unsupported_apply("c", 2, none, y()), [8, 12, 13, 14, 15, 16]),
+    (:unsupported_commit("c", 1, :not_in_log), [4, 13, 14, 15, 17]),
+  ]
+}
+
+test "an install may repeat the applied index, but not go below it" {
+  events = take_s()
+    + store(["a", "b"], 3, z())
+    + [:commit("a", 3), :install("b", "s"), :apply("b", 3), :install("b", "s")]
+  expect found(events) == [(:apply_out_of_order("b", 2, 3), [13, 20, 21])]
+  state = run(events).member("b")
+  expect state.log == [x(), y(), z()] and state.saved_log == state.log and state.applied_index == 3
+
+  expect found(take_s() + [:apply("b", 2), :install("b", "s"), :install("b", "s"), :apply("b", 2)])
+    == [(:apply_out_of_order("b", 2, 2), [13, 16, 17])]
+}
+
+test "a snapshot brings its memberships" {
+  abd = Membership.of(["a", "b", "d"])
+  events = take_s()
+    + store(["a", "b"], 3, Entry.membership(1, abd))
+    + [:commit("a", 3), :snapshot("a", "t", 3), :install("c", "t")]
+    + win("c", 2, "b")
+  expect found(events)
+    == [(:unsupported_election("c", 2, ["c", "b"], abd), [14, 19, 20, 21, 22, 23])]
+}
+
+test "an install's cut is judged as an overwrite, and then its commit" {
+  events = take_s() + [:append("c", 1, w()), :snapshot("c", "t", 1), :install("b", "t")]
+  expect found(events) == [
+    (:conflicting_commit(1, x(), w()), [4, 12, 14, 15]),
+    (:lost_entry("b", 1, x(), :truncated), [4, 6, 12, 15, 16]),
+    (:conflicting_commit(1, x(), w()), [4, 12, 14, 15, 16]),
+  ]
+
+  state = run(events).member("b")
+  expect state.log == [w()] and state.saved_log == [x(), y()] and state.current.term == 2
+}
+
+test "a brought copy is traced to its append through any number of snapshots" {
+  events = take_s()
+    + [:install("c", "s"), :snapshot("c", "t", 2), :install("d", "t"), :snapshot("d", "u", 2)]
+    + [:install("e", "u"), :restart("e"), :commit("e", 1)]
+  expect found(events) == [(:unsupported_commit("e", 1, :not_in_log), [4, 17, 18, 19, 20])]
+}
+
+test "an unsafe compaction cites an install, if that came last" {
+  expect found(take_s() + [:install("c", "s"), :restart("c"), :compact("c", 1)])
+    == [(:unsafe_compaction("c", 1), [13, 14, 16])]
+}
+
+test "a member that installs losing entries again has only the first conflict named again" {
+  rival = take_s() + [:append("c", 1, w()), :append("c", 2, w()), :snapshot("c", "t", 2)]
+  faults = found(rival + [:install("d", "t"), :restart("d"), :install("d", "t")])
+  expect faults.map(((violation, cited)) => (violation, cited.max() else 0))[2..] == [
+    (:conflicting_commit(1, x(), w()), 17),
+    (:conflicting_commit(2, y(), w()), 17),
+    (:conflicting_commit(1, x(), w()), 19),
+  ]
+}
+
 test "an event about a snapshot is refused if it can't have happened" {
   events = take_s() + [:append("b", 3, z()), :snapshot("b", "t", 3)]
   check_refused(events, :snapshot("b", "s", 1), :snapshot_name_reused)
   check_refused(events, :snapshot("c", "u", 1), :snapshot_past_end(0))
   check_refused(events, :snapshot("a", "u", 0), :index_too_low)
+  check_refused(events, :install("c", "u"), :unknown_snapshot)
   check_refused(events, :save_snapshot("c", "u"), :unknown_snapshot)
   check_refused(events, :compact("a", -1), :index_too_low)
 }
 
 test "a member that is down does nothing with snapshots" {
-  event = each(Event.snapshot("a", "t", 1), :save_snapshot("a", "s"), :compact("a", 0))
+  event = each(
+    Event.snapshot("a", "t", 1),
+    :install("a", "s"),
+    :save_snapshot("a", "s"),
+    :compact("a", 0),
+  )
   check_refused(take_s() + [:crash("a")], event, :member_is_down)
+}
+
+// Five more events, in which a stores z, and so does c, after an install that it hasn't saved.
+fn wait_for_s() -> List<Event> { take_s() + [:install("c", "s")] + store(["a", "c"], 3, z()) }
+
+test "an entry after unsaved brought ones doesn't count until a snapshot saves those" {
+  expect found(wait_for_s() + [:commit("a", 3)])
+    == [(:unsupported_commit("a", 3, :no_majority(["a"], ["c"], abc())), [3, 13, 14, 15, 17, 19])]
+  expect found(wait_for_s() + [:save_snapshot("c", "s"), :commit("a", 3)]).is_empty()
+}
+
+test "an unsaved copy cites no install if no save of it is waiting" {
+  events = take_s() + [:install("c", "s"), :save("c", 2)] + store(["a"], 3, z())
+  expect found(events + [:append("c", 3, z()), :commit("a", 3)])
+    == [(:unsupported_commit("a", 3, :no_majority(["a"], ["c"], abc())), [3, 16, 18, 19])]
+}
+
+test "a last copy that is lost while its save waits cites the install that held it up" {
+  events = wait_for_s() + [:commit("a", 3), :truncate("a", 3), :crash("c")]
+  expect found(events).last()
+    == (:lost_entry("c", 3, z(), :last_copy_crashed), [13, 14, 15, 17, 19, 21])
+}
+
+test "a save that reaches unsaved brought entries saves those before them, and the cut" {
+  events = take_s() + [:append("c", 1, x()), :install("c", "s"), :save("c", 2)]
+  expect run(events).member("c").saved_log == [x()]
+
+  stale = take_s() + store(["c"], 1, Entry.command(0, "v")) + [:install("c", "s")]
+  expect run(stale).member("c").saved_log.size == 1
+  expect run(stale + [:save("c", 2)]).member("c").saved_log.is_empty()
+}
+
+test "a waiting save doesn't cover an entry that was removed since, or outlast a crash" {
+  again: List<Event> = each([Event.truncate("c", 3)], [:restart("c"), :install("c", "s")])
+  events = wait_for_s() + again + [:append("c", 3, z()), :save_snapshot("c", "s")]
+  expect run(events).member("c").saved_log == [x(), y()]
+}
+
+test "a waiting save goes on as far as the next unsaved brought entry" {
+  events = wait_for_s()
+    + store(["b"], 3, z())
+    + store(["a", "b"], 4, x())
+    + [:snapshot("a", "t", 4), :install("c", "t")]
+    + store(["c"], 5, y())
+    + [:save_snapshot("c", "s")]
+  expect run(events).member("c").saved_log == [x(), y(), z()]
+  expect run(events + [:save_snapshot("c", "t")]).member("c").saved_log == [x(), y(), z(), x(), y()]
+}
+
+test "any saved snapshot of brought entries saves them, as far as it goes" {
+  events = wait_for_s() + [:snapshot("c", "t", 1), :snapshot("b", "u", 2)]
+  expect run(events + [:save_snapshot("c", "t")]).member("c").saved_log == [x()]
+  expect run(events + [:save_snapshot("c", "u")]).member("c").saved_log == [x(), y(), z()]
 }

@@ -26,6 +26,7 @@ test event_text {
   :apply("a", 3)                            => "a applies index 3"
   :restart("a")                             => "a restarts"
   :snapshot("a", "s", 2)                    => "a takes snapshot s through index 2"
+  :install("a", "s")                        => "a installs snapshot s"
   :save_snapshot("a", "s")                  => "a saves snapshot s"
   :compact("a", 2)                          => "a compacts through index 2"
 }
