@@ -2,7 +2,7 @@
 
 import ./entry { Commit, Entry }
 import ./event { Event }
-import ./log { common_size, is_change, is_latest }
+import ./log { is_change, is_latest }
 import ./membership { Membership }
 import ./replica { Replica }
 import ./snapshots { Overlap, Snapshots }
@@ -61,7 +61,8 @@ pub fn Cluster.savers(self, index: Int, entry: Entry) -> List<Text> {
 pub fn Cluster.overlap(self, event: Event) -> Overlap? {
   :install(member, name) | :save_snapshot(member, name) = event else return none
   snapshot = try @snapshots.get(name)
-  Overlap { snapshot, size: common_size(@replica(member).log.memory, snapshot.copies.value) }
+  replica = @replica(member)
+  Overlap { snapshot, size: snapshot.shared_with(replica.log.memory, replica.place) }
 }
 
 pub fn Cluster.ballots_in(self, term: Int) -> [Ballot] { @ballots.get(term) else [] }
@@ -131,9 +132,17 @@ pub fn Cluster.advance(edit self, event: Event, number: Int) {
     }
   }
 
-  replica.compare_with(@committed)
+  known = if event is :install(_, _) and overlap is some(installed) {
+    installed.snapshot.agreed
+  } else {
+    0
+  }
+
+  replica.compare_with(@committed, known)
   if event is :snapshot(_, name, through) {
-    @snapshots.add(name, replica.log.memory, through, number)
+    copies = Frozen.of(replica.log.memory.prefix(through))
+    place = @snapshots.add(name, copies, replica.place, min(replica.agreed, through), number)
+    replica.reach(place)
   }
 }
 

@@ -155,9 +155,9 @@ pub fn Log.crash(edit self) {
   @waiting = 0
 }
 
-// How many entries two logs start with in common.
-pub fn common_size(one: Copies, other: Copies) -> Size {
-  var size = 0
+// How many entries two logs start with in common, given that it's at least `known`.
+pub fn common_size(one: Copies, other: Copies, known: Size) -> Size {
+  var size = known
   while size < min(one.size, other.size) and one.at(size).entry == other.at(size).entry {
     size += 1
   }

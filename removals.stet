@@ -25,6 +25,7 @@ pub type Removals {
   earlier: Map<(Int, u64), List<Removed>> = Map(),
   cuts: List<Cut> = [],
   drops: List<Drop> = [],
+  drops_end: Size = 0,  // No drop reaches this offset.
 }
 
 pub fn Removals.new() -> Removals { Removals {} }
@@ -36,6 +37,7 @@ pub fn Removals.add(edit self, log: Log, size: Size, number: Int) {
   for run in log.installs.within(size, log.memory.size) {
     @add_cut(log.memory, Cut { at: number, from, to: run.from })
     @drops.push(Drop { at: number, run })
+    @drops_end = max(@drops_end, run.to)
     from = run.to
   }
 
@@ -102,6 +104,7 @@ fn Removals.or_later_drop(
   offset: Int,
   is_wanted: fn(Drop) -> Bool,
 ) -> List<Int> {
+  if offset >= @drops_end { return own }
   for drop in reverse @drops {
     if own.last() is some(removal) and removal > drop.at { break }
     if drop.run.from <= offset < drop.run.to and is_wanted(drop) {

@@ -4,7 +4,7 @@ import ./entry { Commit, Entry }
 import ./event { Event }
 import ./log { Log, Stored }
 import ./removals { Removals }
-import ./snapshots { Overlap }
+import ./snapshots { Overlap, Place }
 import ./wins { Leadership, Wins }
 
 // A member's current term, and whom it has voted for in that term.
@@ -35,6 +35,7 @@ pub type Replica {
   pub readonly removals: Removals = Removals.new(),
   pub readonly wins: Wins = Wins.new(),  // A crash doesn't erase them.
   unchanged: Size = 0,  // This many entries at the start of the log are as at the latest win.
+  pub readonly place: Place = Place {},  // How far the log is known to follow a line of snapshots.
   // A crash erases none of these three.
   pub readonly saved_snapshots: Set<Text> = Set(),
   pub readonly snapshot_reach: Size = 0,  // The highest index among those.
@@ -124,13 +125,20 @@ pub fn Replica.advance(
   if was_leader and @leadership is none { @deposed_at = number }
 }
 
-pub fn Replica.compare_with(edit self, committed: [Commit]) {
+// The log is known to start with the first `known` committed entries.
+pub fn Replica.compare_with(edit self, committed: [Commit], known: Size) {
   claim identical(self, Replica { ..old self, agreed: @agreed })
   claim if (old self).agrees_with(committed) { @agrees_with(committed) }
 
+  @agreed = max(@agreed, known)
   while committed.get(@agreed) is some(commit) and @log.holds(@agreed + 1, commit.entry.value) {
     @agreed += 1
   }
+}
+
+// The log has been found to follow a line this far.
+pub fn Replica.reach(edit self, place: Place) {
+  if place.size >= @place.size { @place = place }
 }
 
 fn Replica.see_term(edit self, term: Int) {
@@ -167,6 +175,7 @@ fn Replica.truncate(edit self, size: Size, number: Int) {
   @ever_committed = min(@ever_committed, size)
   @agreed = min(@agreed, size)
   @unchanged = min(@unchanged, size)
+  @place.size = min(@place.size, size)
   @removals.add(@log, size, number)
   @log.truncate(size)
 }
@@ -187,6 +196,7 @@ fn Replica.save_as_snapshot(edit self, size: Size) {
 fn Replica.save_snapshot(edit self, name: Str, overlap: Overlap) {
   @saved_snapshots.add(name)
   @snapshot_reach = max(@snapshot_reach, overlap.snapshot.size())
+  @reach(Place { line: overlap.snapshot.line, size: overlap.size })
   if overlap.is_whole() { @save_as_snapshot(overlap.size) }
 }
 
@@ -208,6 +218,7 @@ fn Replica.install(edit self, name: Str, overlap: Overlap, number: Int) {
     @log.bring(overlap.snapshot.copies, number)
   }
 
+  @reach(overlap.snapshot.place())
   if @saved_snapshots.has(name) { @save_as_snapshot(size) }
   @commit(size)
   @apply(size, number)
@@ -221,6 +232,7 @@ fn Replica.crash(edit self, number: Int) {
   @current = @saved
   @agreed = min(@agreed, @log.saved)
   @unchanged = min(@unchanged, @log.saved)
+  @place.size = min(@place.size, @log.saved)
   @leadership = none
   @commit_index = 0
   @ever_committed = @ever_committed_on_disk

@@ -2,7 +2,7 @@
 
 import ../cluster { Cluster }
 import ../fault { Finding, Shortfall }
-import ../log { Copies, common_size, ends_in_term }
+import ../log { Copies, ends_in_term }
 import ../snapshots { Overlap }
 
 // Finds each index where this commit differs from the first one there. Of the entries that the
@@ -24,12 +24,13 @@ pub fn installed(cluster: Cluster, member: Str, overlap: Overlap) -> List<Findin
   replica = cluster.replica(member)
   copies = overlap.snapshot.copies.value
   kept = overlap.size
-  start = min(max(replica.commit_index, replica.agreed), kept)
+  start = max(min(replica.commit_index, kept), overlap.snapshot.agreed)
 
   // A member that loses a snapshot's entries in each crash repeats them with each install.
   var repeated = min(replica.ever_committed, kept)
   if replica.latest_snapshot is some(used) {
-    repeated = max(repeated, common_size(cluster.snapshots.by_name[used.name].copies.value, copies))
+    previous = cluster.snapshots.by_name[used.name]
+    repeated = max(repeated, overlap.snapshot.shared_with(previous.copies.value, previous.place()))
   }
 
   disputed(cluster, copies, start, copies.size, repeated).map(offset => {

@@ -35,7 +35,15 @@ pub fn crashed(cluster: Cluster, member: Str) -> Finding? {
   claim if result is some(found) { blames_holder(found.violation, member) }
 
   log = cluster.replica(member).log
-  for index in log.saved + 1..=min(log.memory.size, cluster.committed.size) {
+
+  // An install can leave a long log unsaved, so the entries that others are known to have aren't
+  // read.
+  var safe = log.saved
+  for name, other in cluster.replicas {
+    if name != member { safe = max(safe, other.agreed) }
+  }
+
+  for index in safe + 1..=min(log.memory.size, cluster.committed.size) {
     commit = cluster.committed[index - 1]
     if not log.holds(index, commit.entry.value) { continue }
     if log.disk.get(index - 1) is some(kept) and kept.entry.value == commit.entry.value { continue }
