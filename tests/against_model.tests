@@ -354,9 +354,13 @@ test "the auditor agrees with the model on rival logs that are committed many ti
 test "the auditor agrees with the model on a buggy Raft with events missing" (
   seed: Int,
   bug: Bug?,
+  has_snapshots: Bool,
 ) {
   var rng = random.new(seed)
-  _ = compare(first_membership(), simulate_raft(seed, 1500, bug).filter(_ => rng.chance(0.99)))
+  _ = compare(
+    first_membership(),
+    simulate_raft(seed, 1500, bug, has_snapshots).filter(_ => rng.chance(0.99)),
+  )
 }
 
 test "the auditor agrees with the model on a Raft that obeys old leaders" {

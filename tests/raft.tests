@@ -1,6 +1,6 @@
 // A small Raft with joint membership changes, which records its events. Its messages are lost,
-// repeated and reordered, its members crash, and their logs are saved late. It shares no logic with
-// the auditor.
+// repeated and reordered, its members crash, and their logs are saved late. In some runs they also
+// compact their logs, and catch up by snapshot. It shares no logic with the auditor.
 
 import logaudit { Entry, Event, Membership }
 import random
@@ -15,21 +15,33 @@ pub type Bug =
   | always_truncates
   | applies_early
   | obeys_old_leader
+  | compacts_unsaved
+  | acknowledges_unsaved_snapshot
+  | installs_old_snapshot
+  | install_drops_tail
+
+pub fn Bug.needs_snapshots(self) -> Bool {
+  self is (:compacts_unsaved | :acknowledges_unsaved_snapshot | :installs_old_snapshot
+    | :install_drops_tail)
+}
 
 const names: List<Text> = ["a", "b", "c", "d", "e"]
 
 pub fn first_membership() -> Membership { Membership.of(["a", "b", "c"]) }
+
+data Snapshot { name: Text, log: List<Entry> }
 
 type Body =
   | ask_vote(last_term: Int, size: Int)
   | grant
   | entries(after: Int, after_term: Int, entries: List<Entry>, commit: Int)
   | acknowledge(through: Int)
+  | snapshot(Snapshot)
 
 data Message { from: Text, to: Int, term: Int, body: Body }
 
 // What a member keeps through a crash.
-data Disk { term: Int = 0, vote: Text? = none, log: List<Entry> = [] }
+data Disk { term: Int = 0, vote: Text? = none, log: List<Entry> = [], snapshot: Snapshot? = none }
 
 data Node {
   name: Text,
@@ -43,11 +55,20 @@ data Node {
   is_leader: Bool = false,
   votes: List<Text> = [],  // Empty unless it's a candidate.
   matched: Map<Text, Int> = Map(),
+  snapshot: Snapshot? = none,
+  compacted: Int = 0,  // The log keeps these entries, but a leader can't send them.
+  // While an installed snapshot is unsaved, how far the log's file goes. A restart can't use that.
+  written: Int? = none,
 }
 
 type World { bug: Bug?, rng: random.Rng, network: List<Message> = [], trace: List<Event> = [] }
 
-pub fn simulate_raft(seed: Int, steps: Int, bug: Bug? = none) -> List<Event> {
+pub fn simulate_raft(
+  seed: Int,
+  steps: Int,
+  bug: Bug? = none,
+  has_snapshots: Bool = false,
+) -> List<Event> {
   var world = World { bug, rng: random.new(seed) }, nodes = names.map(name => Node { name })
   for _ in 0..steps {
     edit node = nodes[world.rng.below(nodes.size)]
@@ -55,6 +76,8 @@ pub fn simulate_raft(seed: Int, steps: Int, bug: Bug? = none) -> List<Event> {
       0..=2 => world.campaign(edit node)
       3..=5 => world.restart(edit node)
       6..=49 => world.save(edit node)
+      50..=59 if has_snapshots => world.take_snapshot(edit node)
+      60..=69 if has_snapshots => world.compact(edit node)
       50..=99 => world.propose(edit node)
       100..=219 => world.replicate(node)
       else => if not world.network.is_empty() {
@@ -114,6 +137,10 @@ fn World.restart(edit self, edit node: Node) {
   }
 
   @trace.extend([:crash(node.name), :restart(node.name)])
+  if disk.snapshot is some(snapshot) {
+    @install(edit node, snapshot)
+    node.compacted = snapshot.log.size
+  }
 }
 
 fn World.save_vote(edit self, edit node: Node) {
@@ -123,9 +150,60 @@ fn World.save_vote(edit self, edit node: Node) {
 }
 
 fn World.save(edit self, edit node: Node) {
-  node.saved = @rng.between(node.saved, node.log.size)
+  through = @rng.between(node.written else node.saved, node.log.size)
+  if node.written is none { node.saved = through } else { node.written = through }
   node.disk.log = copy node.log[..node.saved]
-  @trace.push(:save(node.name, node.saved))
+  @trace.push(:save(node.name, through))
+}
+
+fn World.take_snapshot(edit self, edit node: Node) {
+  size = min(node.applied, node.log.size)
+  if size <= (node.snapshot?.log.size else 0) { return }
+  name = "s{@trace.size}"
+  node.snapshot = Snapshot { name, log: copy node.log[..size] }
+  @trace.push(:snapshot(node.name, name, size))
+}
+
+fn World.save_snapshot(edit self, edit node: Node, snapshot: Snapshot) {
+  node.disk.snapshot = snapshot
+  node.use_saved(snapshot)
+  @trace.push(:save_snapshot(node.name, snapshot.name))
+}
+
+fn Node.use_saved(edit self, snapshot: Snapshot) {
+  if not @log.starts_with(snapshot.log) or @saved >= snapshot.log.size { return }
+  @saved = max(snapshot.log.size, @written else 0)
+  @written = none
+  @disk.log = copy @log[..@saved]
+}
+
+fn World.compact(edit self, edit node: Node) {
+  snapshot = copy node.snapshot else return
+  if @bug != :compacts_unsaved { @save_snapshot(edit node, snapshot) }
+  node.compacted = snapshot.log.size
+  @trace.push(:compact(node.name, node.compacted))
+}
+
+fn World.install(edit self, edit node: Node, snapshot: Snapshot) {
+  size = snapshot.log.size
+  if not node.log.starts_with(snapshot.log) {
+    var kept = 0
+    while node.log.get(kept) == snapshot.log[kept] { kept += 1 }
+    node.cut(kept)
+    node.log = snapshot.log
+    node.written = node.written else node.saved
+  }
+
+  if node.disk.snapshot == snapshot { node.use_saved(snapshot) }
+  node = Node { ..node, snapshot, commit: max(node.commit, size), applied: size }
+  @trace.push(:install(node.name, snapshot.name))
+}
+
+fn Node.cut(edit self, size: Int) {
+  @log.truncate(size)
+  @saved = min(@saved, size)
+  @commit = min(@commit, size)
+  @written = @written.map(written => min(written, size))
 }
 
 fn World.enter_term(edit self, edit node: Node, term: Int) {
@@ -179,6 +257,11 @@ fn World.replicate(edit self, node: Node) {
     }
 
     after = @rng.between(node.matched.get(name) else 0, node.log.size)
+    if after < node.compacted and node.snapshot is some(snapshot) {
+      @send(node, name, :snapshot(snapshot))
+      continue
+    }
+
     entries = copy node.log[after..@rng.between(after, node.log.size)]
     @send(node, name, :entries(after, node.term_at(after), entries, node.commit))
   }
@@ -207,11 +290,32 @@ fn World.receive(edit self, edit node: Node, message: Message) {
       @accept(edit node, after, entries)
       through = after + entries.size
       if @rng.chance(0.5) { @save(edit node) }
-      durable = if @bug == :acknowledges_unsaved { through } else { min(through, node.saved) }
+      durable = match @bug {
+        :acknowledges_unsaved => through
+        :acknowledges_unsaved_snapshot => min(through, node.written else node.saved)
+        else => min(through, node.saved)
+      }
+
       @send(Node { name: node.name, term: message.term }, message.from, :acknowledge(durable))
       @commit(edit node, min(commit, through))
     }
+    :snapshot(snapshot) => {
+      size = snapshot.log.size
+      if size > node.commit or @bug == :installs_old_snapshot {
+        node.is_leader = false
+        if @rng.chance(0.3) { @save_snapshot(edit node, snapshot) }
+        @install(edit node, snapshot)
+        if @bug == :install_drops_tail {
+          node.cut(size)
+          @trace.push(:truncate(node.name, size + 1))
+        }
+      }
+
+      durable = if @bug == :acknowledges_unsaved_snapshot { size } else { min(size, node.saved) }
+      @send(node, message.from, :acknowledge(durable))
+    }
     :acknowledge(through) => if node.is_leader {
+      if through > node.log.size { return }  // Only a bug has it send a snapshot past its log.
       node.matched[message.from] = max(through, node.matched.get(message.from) else 0)
       if node.term_at(through) != node.term and @bug != :commits_earlier_term { return }
       if @has_quorum(node, name => (node.matched.get(name) else 0) >= through) {
@@ -226,9 +330,7 @@ fn World.accept(edit self, edit node: Node, after: Int, entries: [Entry]) {
     size = after + offset
     if size < node.log.size {
       if node.log[size].term == entry.term and @bug != :always_truncates { continue }
-      node.log.truncate(size)
-      node.saved = min(node.saved, size)
-      node.commit = min(node.commit, size)
+      node.cut(size)
       @trace.push(:truncate(node.name, size + 1))
     }
 

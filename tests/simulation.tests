@@ -1,4 +1,4 @@
-import logaudit { Violation, audit }
+import logaudit { Auditor, Violation, audit }
 import ./raft { Bug, first_membership, simulate_raft }
 
 test "a correct Raft gets no complaint" (seed: Int) {
@@ -21,6 +21,28 @@ test "the correct runs commit, overwrite and change their membership" {
   expect commits > 300 and truncations > 30 and changes > 100
 }
 
+test "a correct Raft with snapshots gets no complaint" (seed: Int) {
+  expect audit(first_membership(), simulate_raft(seed, 2000, has_snapshots: true)) == []
+}
+
+test "the correct runs catch up by snapshot, and have saves that wait" {
+  var catches = 0, waits = 0
+  for seed in 0..100 {
+    var auditor = Auditor.new(first_membership())
+    for event in simulate_raft(seed, 3000, has_snapshots: true) {
+      before = auditor.member(event.member())
+      auditor.record(event)
+      after = auditor.member(event.member())
+      if event is :install(_, _) and after.log != before.log { catches += 1 }
+      if event is :save(_, through) and after.saved_log.size < through { waits += 1 }
+    }
+
+    expect auditor.faults == []
+  }
+
+  expect catches > 30 and waits > 30
+}
+
 fn is_symptom(bug: Bug, violation: Violation) -> Bool {
   match bug {
     :forgets_vote => violation is :double_vote(_, _, _, _)
@@ -32,12 +54,16 @@ fn is_symptom(bug: Bug, violation: Violation) -> Bool {
     :always_truncates => violation is :lost_entry(_, _, _, :truncated)
     :applies_early => violation is :unsupported_apply(_, _, _, none)
     :obeys_old_leader => violation is :lost_entry(_, _, _, :missing_from_leader(_))
+    :compacts_unsaved => violation is :unsafe_compaction(_, _)
+    :acknowledges_unsaved_snapshot => violation is :unsupported_commit(_, _, :no_majority(_, _, _))
+    :installs_old_snapshot => violation is :apply_out_of_order(_, _, _)
+    :install_drops_tail => violation is :lost_entry(_, _, _, :truncated)
   }
 }
 
 fn is_caught(bug: Bug) -> Bool {
   for seed in 0..300 {
-    faults = audit(first_membership(), simulate_raft(seed, 2000, bug))
+    faults = audit(first_membership(), simulate_raft(seed, 2000, bug, bug.needs_snapshots()))
     if faults.first() is some(first) and is_symptom(bug, first.violation) { return true }
   }
 
