@@ -2,9 +2,9 @@
 
 import ./entry { Commit, Entry }
 import ./event { Event }
-import ./log { is_change, is_latest }
+import ./log { first_difference, is_common_size, is_change, is_latest, starts_alike }
 import ./membership { Membership }
-import ./replica { Replica }
+import ./replica { Replica, starts_as_committed }
 import ./snapshots { Overlap, Snapshots }
 
 pub data Ballot { voter: Text, candidate: Text, at: Int }
@@ -24,6 +24,12 @@ pub type Cluster {
       and replica.agrees_with(@committed)
   }
   claim every _, replica in @replicas { replica.tracks_wins(@committed.size) }
+  claim every _, replica in @replicas { @snapshots.is_at(replica.place, replica.log.memory.items) }
+  claim every _, snapshot in @snapshots.by_name {
+    snapshot.size() <= @committed.size
+      and starts_as_committed(snapshot.copies.items, @committed, snapshot.agreed)
+  }
+  claim every _, replica in @replicas { replica.knows_reach(@snapshots) }
 
 // Stands for any member that has had no events.
 const unseen: Replica = Replica.new()
@@ -58,7 +64,9 @@ pub fn Cluster.savers(self, index: Int, entry: Entry) -> List<Text> {
 }
 
 // How the snapshot that an event installs or saves compares with its member's log.
-pub fn Cluster.overlap(self, event: Event) -> Overlap? {
+pub fn Cluster.find_overlap(self, event: Event) -> Overlap? {
+  claim identical(result, @overlap(event))
+
   :install(member, name) | :save_snapshot(member, name) = event else return none
   snapshot = try @snapshots.get(name)
   replica = @replica(member)
@@ -74,14 +82,23 @@ pub fn Cluster.has_voted(self, voter: Str, term: Int, candidate: Str) -> Bool {
 // Follows an event that `refusal` has accepted.
 pub fn Cluster.advance(edit self, event: Event, number: Int) {
   spec member = event.member()
+  spec named = (old self).overlap(event)
+
+  require if event is :snapshot(_, name, _) { @snapshots.get(name) is none }
 
   claim @replica(member).follows((old self).replica(member), event)
-  claim @replica(member).keeps_committed((old self).replica(member), event)
-  claim @replica(member).keeps_disk((old self).replica(member), event)
-  claim @replica(member).keeps_memory((old self).replica(member), event)
-  claim @replica(member).keeps_term((old self).replica(member), event)
-  claim @replica(member).keeps_progress((old self).replica(member), event)
+  claim @replica(member).keeps_committed((old self).replica(member), event, named)
+  claim @replica(member).keeps_disk((old self).replica(member), event, named)
+  claim @replica(member).keeps_memory((old self).replica(member), event, named)
+  claim @replica(member).keeps_term((old self).replica(member), event, named)
+  claim @replica(member).keeps_progress((old self).replica(member), event, named)
   claim @replica(member).keeps_wins((old self).replica(member), event, old @committed.size)
+  claim @replica(member).keeps_unsaved((old self).replica(member), event)
+  claim @replica(member).keeps_snapshots((old self).replica(member), event, named)
+  claim every name: Text {
+    @snapshots.keeps(old @snapshots, name, event, (old self).replica(member).log.memory.items)
+  }
+
   claim every other: Text {
     other == member or identical(@replicas.get(other), (old @replicas).get(other))
   }
@@ -101,12 +118,15 @@ pub fn Cluster.advance(edit self, event: Event, number: Int) {
   }
 
   claim @committed.size == max(old @committed.size, @replica(member).commit_index)
+  claim @committed.size == old @committed.size
+    or (event is (:commit(_, through) | :snapshot(_, _, through)) and @committed.size <= through)
   claim identical(@committed[..old @committed.size], old @committed)
   claim every i in old @committed.size..@committed.size {
     identical(@committed[i].entry, @replica(member).log.memory.items[i].entry)
       and @committed[i].term == (old self).replica(member).commit_term()
   }
 
+  overlap = @find_overlap(event)
   if event is :vote(voter, term, candidate) and not @has_voted(voter, term, candidate) {
     @ballots.get_or_insert(term, []).push(Ballot { voter, candidate, at: number })
   }
@@ -115,22 +135,18 @@ pub fn Cluster.advance(edit self, event: Event, number: Int) {
     @leaders[term] = Election { member: leader, at: number }
   }
 
-  overlap = @overlap(event)
   edit replica = @replicas.get_or_insert_by(event.member(), () => Replica.new())
   replica.advance(event, number, @committed.size, overlap)
-  if event is (:commit(committer, _) | :snapshot(committer, _, _)) {
-    term = replica.commit_term()
-    for offset in @committed.size..replica.commit_index {
-      stored = replica.log.memory.at(offset)
-      @committed.push(Commit {
-        member: committer,
-        entry: stored.entry,
-        term,
-        at: number,
-        appended_at: stored.appended_at,
-      })
+  prove @snapshots.is_at(replica.place, replica.log.memory.items) by {
+    was = (old self).replica(member)
+    prove @snapshots.is_at(was.place, was.log.memory.items)
+    if overlap is some(found) {
+      prove @snapshots.is_at(found.snapshot.place(), found.snapshot.copies.items)
     }
   }
+
+  prove replica.commit_index <= @committed.size or event is (:commit(_, _) | :snapshot(_, _, _))
+  add_first_commits(edit @committed, event.member(), replica, number)
 
   known = if event is :install(_, _) and overlap is some(installed) {
     installed.snapshot.agreed
@@ -138,11 +154,71 @@ pub fn Cluster.advance(edit self, event: Event, number: Int) {
     0
   }
 
+  prove replica.agrees_with(@committed)
+  prove starts_as_committed(replica.log.memory.items, @committed, known) by {
+    if event is :install(_, _) and overlap is some(installed) {
+      prove starts_alike(replica.log.memory.items, installed.snapshot.copies.items, known)
+      prove starts_as_committed(installed.snapshot.copies.items, @committed, known)
+    }
+  }
+
   replica.compare_with(@committed, known)
   if event is :snapshot(_, name, through) {
-    copies = Frozen.of(replica.log.memory.prefix(through))
-    place = @snapshots.add(name, copies, replica.place, min(replica.agreed, through), number)
-    replica.reach(place)
+    replica.add_snapshot(edit @snapshots, name, through, number)
+  }
+
+  prove @snapshots.extends(old @snapshots)
+  prove every name, other in @replicas {
+    @snapshots.is_at(other.place, other.log.memory.items)
+  } by {
+    if name != member {
+      @snapshots.keeps_places(old @snapshots, other.place, other.log.memory.items)
+    }
+  }
+}
+
+// Adds whatever the member has committed that nobody had before.
+fn add_first_commits(edit committed: List<Commit>, member: Str, replica: Replica, at: Int) {
+  claim committed.size == max(old committed.size, replica.commit_index)
+  claim identical(committed[..old committed.size], old committed)
+  claim every i in old committed.size..committed.size {
+    identical(committed[i].entry, replica.log.memory.items[i].entry)
+      and committed[i].term == replica.commit_term()
+  }
+
+  for offset in committed.size..replica.commit_index {
+    stored = replica.log.memory.at(offset)
+    committed.push(Commit {
+      member,
+      entry: stored.entry,
+      term: replica.commit_term(),
+      at,
+      appended_at: stored.appended_at,
+    })
+  }
+}
+
+// What `find_overlap` returns, by comparing the log and the snapshot from their start.
+pub spec fn Cluster.overlap(self, event: Event) -> Overlap? {
+  claim if event is (:install(_, name) | :save_snapshot(_, name)) {
+    identical(result?.snapshot, @snapshots.get(name))
+  } else {
+    result is none
+  }
+
+  claim if result is some(found) {
+    is_common_size(
+      @replica(event.member()).log.memory.items,
+      found.snapshot.copies.items,
+      found.size,
+    )
+  }
+
+  :install(member, name) | :save_snapshot(member, name) = event else return none
+  snapshot = try @snapshots.get(name)
+  Overlap {
+    snapshot,
+    size: first_difference(@replica(member).log.memory.items, snapshot.copies.items),
   }
 }
 

@@ -59,6 +59,15 @@ pub spec fn Event.named_term(self) -> Int? {
   }
 }
 
+// The event neither installs nor saves a snapshot, and can't remove the entry at this index.
+pub spec fn Event.is_ordinary_at(self, index: Int) -> Bool {
+  match self {
+    :append(_, from, _) | :truncate(_, from) => from > index
+    :install(_, _) | :save_snapshot(_, _) | :crash(_) | :restart(_) => false
+    else => true
+  }
+}
+
 Event is Shown {
   fn text(self) -> Text {
     match self {

@@ -29,10 +29,11 @@ pub type Log {
   pub readonly waiting: Size = 0,
   pub readonly installs: Installs = Installs.new(),
   pub readonly disk_installs: Installs = Installs.new(),
-} where saved <= memory.size and saved <= disk.size
+} where saved <= memory.size and saved <= disk.size and waiting <= memory.size
   claim identical(@memory.items[..@saved], @disk.items[..@saved])
   claim tracks_memberships(@memory.items) and tracks_memberships(@disk.items)
   claim tracks_terms(@memory.items) and tracks_terms(@disk.items)
+  claim every offset: Int { offset < @memory.size or not @is_brought(offset) }
 
 pub fn Log.new() -> Log { Log {} }
 
@@ -83,6 +84,7 @@ pub fn Log.push(edit self, take entry: Entry, appended_at: Int) {
   claim @memory.size == old @memory.size + 1
     and identical(@memory.items[..@memory.size - 1], old @memory.items)
   claim identical(@memory.items[@memory.size - 1].entry.value, old entry)
+  claim identical(@installs, old @installs) and @waiting == old @waiting
 
   membership_index = match entry.content {
     :membership(_) => @memory.size + 1
@@ -100,6 +102,17 @@ pub fn Log.push(edit self, take entry: Entry, appended_at: Int) {
 
 // Adds the rest of a snapshot's entries to a log that has only the start of them.
 pub fn Log.bring(edit self, copies: Frozen<Copies>, installed_at: Int) {
+  require @memory.size < copies.size
+  proved require starts_alike(@memory.items, copies.items, @memory.size)
+  proved require tracks_memberships(copies.items) and tracks_terms(copies.items)
+
+  claim identical(@disk, old @disk) and @saved == old @saved and @waiting == old @waiting
+  claim identical(@memory.items, old @memory.items + copies.items[old @memory.size..])
+  claim every offset: Int {
+    @is_brought(offset)
+      == ((old self).is_brought(offset) or old @memory.size <= offset < copies.size)
+  }
+
   from = @memory.size
   @memory.splice(copies.value, from, copies.size)
   @installs.push(Brought { copies, from, to: copies.size, at: installed_at })
@@ -109,6 +122,10 @@ pub fn Log.bring(edit self, copies: Frozen<Copies>, installed_at: Int) {
 pub fn Log.truncate(edit self, size: Size) {
   claim identical(@disk, old @disk) and @saved == min(old @saved, size)
   claim identical(@memory.items, (old @memory.items)[..min(size, old @memory.size)])
+  claim @waiting == min(old @waiting, size)
+  claim every offset: Int {
+    @is_brought(offset) == (offset < size and (old self).is_brought(offset))
+  }
 
   @saved = min(@saved, size)
   @waiting = min(@waiting, size)
@@ -122,6 +139,13 @@ pub fn Log.truncate(edit self, size: Size) {
 pub fn Log.save(edit self, size: Size) {
   require size <= @memory.size
 
+  claim identical(@memory, old @memory) and identical(@installs, old @installs)
+  claim if size < old @saved {
+    identical(self, old self)
+  } else {
+    @is_written(old @saved, size) and @waiting == max(old @waiting, size)
+  }
+
   if size < @saved { return }
   @waiting = max(@waiting, size)
   @write(@installs.first_in(@saved, size))
@@ -132,12 +156,18 @@ pub fn Log.save(edit self, size: Size) {
 pub fn Log.save_snapshot(edit self, size: Size) {
   require @saved < size <= @memory.size
 
+  claim identical(@memory, old @memory) and identical(@installs, old @installs)
+  claim @is_written(size, @waiting) and @waiting == old @waiting
+
   @write(@installs.first_in(size, max(size, @waiting)))
 }
 
 // Makes the disk hold exactly the first `size` entries.
 fn Log.write(edit self, size: Size) {
   require @saved <= size <= @memory.size
+
+  claim identical(self, Log { ..old self, disk: @disk, disk_installs: @disk_installs, saved: size })
+  claim identical(@disk.items, @memory.items[..size])
 
   @disk.splice(@memory, @saved, size)
   @disk_installs.splice(@installs, @saved, size)
@@ -148,6 +178,7 @@ pub fn Log.crash(edit self) {
   claim identical(@memory.items, old @disk.items)
     and identical(@disk, old @disk)
     and @saved == @disk.size
+  claim @waiting == 0
 
   @memory.splice(@disk, @saved, @disk.size)
   @installs.splice(@disk_installs, @saved, @disk.size)
@@ -157,12 +188,52 @@ pub fn Log.crash(edit self) {
 
 // How many entries two logs start with in common, given that it's at least `known`.
 pub fn common_size(one: Copies, other: Copies, known: Size) -> Size {
+  proved require starts_alike(one.items, other.items, known)
+
+  claim is_common_size(one.items, other.items, result)
+
   var size = known
-  while size < min(one.size, other.size) and one.at(size).entry == other.at(size).entry {
+  while size < min(one.size, other.size)
+      and one.at(size).entry.value == other.at(size).entry.value {
     size += 1
   }
 
   size
+}
+
+pub spec fn starts_alike(one: [Stored], other: [Stored], size: Int) -> Bool {
+  0 <= size <= min(one.size, other.size)
+    and every i in 0..size { one[i].entry.value == other[i].entry.value }
+}
+
+// The logs start with this many entries in common, and no more.
+pub spec fn is_common_size(one: [Stored], other: [Stored], size: Int) -> Bool {
+  starts_alike(one, other, size)
+    and (size == min(one.size, other.size) or one[size].entry.value != other[size].entry.value)
+}
+
+// The first offset where two logs differ, or where one of them ends.
+pub spec fn first_difference(one: [Stored], other: [Stored]) -> Int {
+  claim is_common_size(one, other, result)
+
+  size = min(one.size, other.size)
+  range_list(0, size).find_where(i => one[i].entry.value != other[i].entry.value) else size
+}
+
+pub spec fn Log.is_brought(self, offset: Int) -> Bool { @installs.covers(offset) }
+
+// The entry at this index was brought, and is still unsaved.
+pub spec fn Log.needs_snapshot(self, index: Int) -> Bool {
+  @saved < index and @is_brought(index - 1)
+}
+
+// The disk has exactly the first `from` entries, and then those as far as the index `through`, but
+// it stops short of the first of those that was brought.
+pub spec fn Log.is_written(self, from: Int, through: Int) -> Bool {
+  from <= @saved <= max(from, through)
+    and identical(@disk.items, @memory.items[..@saved])
+    and (every offset in from..@saved { not @is_brought(offset) })
+    and (@saved >= through or @is_brought(@saved))
 }
 
 // The first `size` entries are the other log's, and no others count as saved.
@@ -183,7 +254,7 @@ pub spec fn is_latest(log: [Stored], membership: Membership) -> Bool {
   }
 }
 
-spec fn tracks_memberships(log: [Stored]) -> Bool {
+pub spec fn tracks_memberships(log: [Stored]) -> Bool {
   every i in 0..log.size {
     index = log[i].membership_index
     index <= i + 1
@@ -199,7 +270,7 @@ pub spec fn ends_in_term(log: [Stored], from: Int, term: Int) -> Bool {
     and every i in from - 1..log.size { log[i].entry.term == term }
 }
 
-spec fn tracks_terms(log: [Stored]) -> Bool {
+pub spec fn tracks_terms(log: [Stored]) -> Bool {
   every i in 0..log.size {
     start = log[i].term_start
     1 <= start <= i + 1

@@ -17,6 +17,7 @@ import ./rules/elections
 import ./rules/losses
 import ./rules/matching
 import ./rules/rules
+import ./snapshots { Overlap }
 
 pub type Content = entries.Content
 pub type Entry = entries.Entry
@@ -117,6 +118,11 @@ pub type Auditor {
     }
   }
 
+  // No crash takes a saved snapshot away.
+  claim every member: Text, name: Text {
+    @cluster.replica(member).saved_snapshots.has(name) == @history.has(:save_snapshot(member, name))
+  }
+
   // The faults are in the order of their events, and each cites real ones.
   claim every fault in @faults { fault.cites(@history) }
   claim every i in 1..@faults.size { @faults[i - 1].at <= @faults[i].at }
@@ -127,6 +133,7 @@ pub fn Auditor.new(take initial: Membership) -> Auditor {
   claim every name: Text, index: Int, entry: Entry, term: Int {
     result.is_up(name)
       and result.entry(name, index) is none
+      and result.snapshot_entry(name, index) is none
       and not result.won_without(name, index, entry, term)
   }
 
@@ -136,6 +143,8 @@ pub fn Auditor.new(take initial: Membership) -> Auditor {
 // Takes the next event. Events are numbered from 1. One that is refused changes nothing, and gets
 // no number.
 pub fn Auditor.record(edit self, take event: Event) fails InvalidEvent {
+  spec overlap = (old @cluster).overlap(old event)
+
   claim succeeds == (old self).can_happen(old event)
   claim if fails { identical(self, old self) }
   claim if fails InvalidEvent { number, problem } {
@@ -146,11 +155,12 @@ pub fn Auditor.record(edit self, take event: Event) fails InvalidEvent {
   claim @faults.size >= old @faults.size and identical(@faults[..old @faults.size], old @faults)
   claim every fault in @faults[old @faults.size..] { fault.at == @history.size }
 
-  // An entry reaches a disk only by that member's save, and a crash keeps only what has.
+  // An entry reaches a disk only by that member's save or saved snapshot, and a crash keeps only
+  // what has.
   claim if succeeds {
     every name: Text {
       if name == (old event).member() {
-        @cluster.replica(name).keeps_disk((old @cluster).replica(name), old event)
+        @cluster.replica(name).keeps_disk((old @cluster).replica(name), old event, overlap)
       } else {
         identical(@cluster.replica(name), (old @cluster).replica(name))
       }
@@ -160,9 +170,23 @@ pub fn Auditor.record(edit self, take event: Event) fails InvalidEvent {
   // The rest of the member's state follows the event too.
   claim if succeeds {
     name = (old event).member()
-    @cluster.replica(name).keeps_memory((old @cluster).replica(name), old event)
-      and @cluster.replica(name).keeps_term((old @cluster).replica(name), old event)
-      and @cluster.replica(name).keeps_progress((old @cluster).replica(name), old event)
+    @cluster.replica(name).keeps_memory((old @cluster).replica(name), old event, overlap)
+      and @cluster.replica(name).keeps_term((old @cluster).replica(name), old event, overlap)
+      and @cluster.replica(name).keeps_progress((old @cluster).replica(name), old event, overlap)
+  }
+
+  // No ordinary event saves a brought entry, or puts any after it on the disk.
+  claim if succeeds {
+    name = (old event).member()
+    @cluster.replica(name).keeps_unsaved((old @cluster).replica(name), old event)
+  }
+
+  // A snapshot stands for the entries that it was taken of, for good.
+  claim if succeeds {
+    log = (old @cluster).replica((old event).member()).log.memory.items
+    every name: Text {
+      @cluster.snapshots.keeps(old @cluster.snapshots, name, old event, log)
+    }
   }
 
   // A commit stands, whatever is wrong with it, and a different one at its index is reported.
@@ -182,6 +206,12 @@ pub fn Auditor.record(edit self, take event: Event) fails InvalidEvent {
       if (old self).entry(member, index) is some(entry) {
         @committed_in(index, entry, (old self).commit_term(member))
       }
+    }
+  }
+
+  claim if succeeds and old event is :install(_, name) {
+    every index: Int {
+      if (old self).snapshot_entry(name, index) is some(entry) { @accounts_for(index, entry) }
     }
   }
 
@@ -246,6 +276,21 @@ pub fn Auditor.record(edit self, take event: Event) fails InvalidEvent {
         ))
   }
 
+  // So does an install.
+  claim if succeeds and old event is :install(member, _) and overlap is some(found) {
+    (@faults.size == old @faults.size) == rules.is_safe_install(old @cluster, member, found)
+  }
+
+  // A compaction is reported exactly when no snapshot that its member has saved reaches that far.
+  claim if succeeds and old event is :compact(member, through) {
+    if through == 0 or (old self).has_saved_through(member, through) {
+      @faults.size == old @faults.size
+    } else {
+      @faults.size == old @faults.size + 1
+        and @faults[old @faults.size].violation == :unsafe_compaction(member, through)
+    }
+  }
+
   // A vote is at fault only after a vote for someone else.
   claim if old event is :vote(member, term, candidate) and term >= 0 and (old self).is_up(member) {
     succeeds
@@ -269,7 +314,7 @@ pub fn Auditor.record(edit self, take event: Event) fails InvalidEvent {
   }
 
   // A truncation, an overwrite or a crash is a loss exactly when it takes an entry that its member
-  // had to keep.
+  // had to keep. An install that takes one is a loss too.
   claim if succeeds and losses.loses_entry(old @cluster, old event) {
     has_loss(@faults[old @faults.size..], (old event).member())
   } else if old event is (:truncate(_, _) | :append(_, _, _) | :crash(_) | :restart(_)) {
@@ -307,13 +352,15 @@ pub fn Auditor.record(edit self, take event: Event) fails InvalidEvent {
   number = @history.size + 1
   if refusals.refusal(@cluster, event) is some(problem) { fail InvalidEvent { number, problem } }
 
+  proof if event is :compact(member, through) { @reach_decides(member, through) }
   findings = rules.judge(@cluster, event)
   spec before = @cluster
   @cluster.advance(event, number)
-  proof losses.last_copies_are_needed(before, @cluster, event)
+  proof losses.last_copies_are_needed(before, @cluster, event, overlap)
   @history.push(event)
   @faults.append(findings.map(finding => finding.to_fault(@history, @cluster.snapshots)))
-  proof conflicts_stay_reported(before, @cluster, old event, old @faults, @faults)
+  proof conflicts_stay_reported(before, @cluster, old event, overlap, old @faults, @faults)
+  proof if old event is :install(_, name) { snapshot_is_settled(@cluster, @faults, name) }
 }
 
 // Returns a copy of a member's state, with both of its logs.
@@ -379,6 +426,65 @@ pub spec fn Auditor.entry(self, member: Str, index: Int) -> Entry? {
   if 1 <= index <= log.size { log[index - 1].entry.value } else { none }
 }
 
+// The entry that a snapshot has at an index.
+pub spec fn Auditor.snapshot_entry(self, name: Str, index: Int) -> Entry? {
+  log = (try @cluster.snapshots.get(name)).copies.items
+  if 1 <= index <= log.size { log[index - 1].entry.value } else { none }
+}
+
+// At some time, the member has saved a snapshot that reaches this index.
+pub spec fn Auditor.has_saved_through(self, member: Text, index: Int) -> Bool {
+  any name: Text {
+    @has_saved(member, name) and @snapshot_entry(name, index) is not none
+  }
+}
+
+// So a compaction needn't look through the member's snapshots.
+proof fn Auditor.reach_decides(self, member: Text, index: Int) {
+  spec replica = @cluster.replica(member)
+
+  claim index < 1 or @has_saved_through(member, index) == (index <= replica.snapshot_reach)
+
+  prove replica.knows_reach(@cluster.snapshots)
+  prove every name: Text {
+    @has_saved(member, name) == replica.saved_snapshots.has(name)
+  }
+}
+
+// The member's entry at this index, whatever it is, can count toward a majority.
+pub spec fn Auditor.counts(self, member: Str, index: Int) -> Bool {
+  @entry(member, index) is some(entry) and @cluster.counts(member, index, entry)
+}
+
+pub spec fn Auditor.needs_snapshot(self, member: Str, index: Int) -> Bool {
+  @cluster.replica(member).log.needs_snapshot(index)
+}
+
+pub spec fn Auditor.has_saved(self, member: Text, name: Text) -> Bool {
+  @history.has(:save_snapshot(member, name))
+}
+
+// An install would cut the log before any index where that lacks the snapshot's entry.
+pub proof fn Auditor.install_brings(self, member: Text, name: Text, index: Int) {
+  require @snapshot_entry(name, index) is some(entry) and @entry(member, index) != entry
+  require not @has_saved(member, name)
+
+  claim @cluster.overlap(:install(member, name)) is some(found)
+    and found.size < index <= found.snapshot.size()
+    and found.snapshot.size() == found.snapshot.copies.items.size
+  claim not @cluster.replica(member).saved_snapshots.has(name)
+}
+
+// The member's disk has nothing from this index on, unless it's just as it was earlier.
+pub spec fn Auditor.wrote_only_before(self, earlier: Auditor, member: Str, index: Int) -> Bool {
+  disk = @cluster.replica(member).log.disk
+  disk.size < index or identical(disk, earlier.cluster.replica(member).log.disk)
+}
+
+pub spec fn Auditor.applied_index(self, member: Str) -> Int {
+  @cluster.replica(member).applied?.index else 0
+}
+
 pub spec fn Auditor.committed_size(self) -> Int { @cluster.committed.size }
 
 // Some member's log has the entry that was committed at this index.
@@ -398,6 +504,10 @@ pub spec fn Auditor.won_without(self, member: Str, index: Int, entry: Entry, ter
   @cluster.replica(member).wins.lacked(index, entry, term)
 }
 
+pub spec fn Auditor.lacks_committed(self, member: Str, term: Int) -> Bool {
+  losses.lacks_committed(@cluster, member, term)
+}
+
 // This entry was the first committed at its index, in this term.
 pub spec fn Auditor.committed_in(self, index: Int, entry: Entry, term: Int) -> Bool {
   1 <= index <= @cluster.committed.size
@@ -412,12 +522,18 @@ pub spec fn Auditor.accounts_for(self, index: Int, entry: Entry) -> Bool {
 }
 
 // Each entry that a member has ever committed, and still has in its log or on its disk, is settled.
+// So is each entry of a snapshot, since its taking committed it.
 spec fn reports_conflicts(cluster: Cluster, faults: [Fault]) -> Bool {
-  every name: Text {
-    replica = cluster.replica(name)
-    are_settled(cluster, faults, replica.log.memory.items, 0, replica.ever_committed)
-      and are_settled(cluster, faults, replica.log.disk.items, 0, replica.ever_committed_on_disk)
-  }
+  (every name: Text {
+    if cluster.snapshots.get(name) is some(snapshot) {
+      are_settled(cluster, faults, snapshot.copies.items, 0, snapshot.size())
+    }
+  })
+    and every name: Text {
+      replica = cluster.replica(name)
+      are_settled(cluster, faults, replica.log.memory.items, 0, replica.ever_committed)
+        and are_settled(cluster, faults, replica.log.disk.items, 0, replica.ever_committed_on_disk)
+    }
 }
 
 // At each of these offsets, the log has the first entry committed, or else a conflict is reported.
@@ -427,11 +543,20 @@ spec fn are_settled(cluster: Cluster, faults: [Fault], log: [Stored], from: Int,
   }
 }
 
+proof fn snapshot_is_settled(cluster: Cluster, faults: [Fault], name: Text) {
+  require reports_conflicts(cluster, faults)
+
+  claim if cluster.snapshots.get(name) is some(snapshot) {
+    are_settled(cluster, faults, snapshot.copies.items, 0, snapshot.copies.items.size)
+  }
+}
+
 // So a commit only has to judge the entries that its member has never committed.
 proof fn conflicts_stay_reported(
   before: Cluster,
   after: Cluster,
   event: Event,
+  overlap: Overlap?,
   earlier: [Fault],
   faults: [Fault],
 ) {
@@ -443,7 +568,13 @@ proof fn conflicts_stay_reported(
   require earlier.size <= faults.size and identical(faults[..earlier.size], earlier)
   require before.committed.size <= after.committed.size
   require identical(after.committed[..before.committed.size], before.committed)
-  require now.keeps_committed(was, event)
+  require now.keeps_committed(was, event, overlap)
+  require if event is :install(_, name) { identical(overlap?.snapshot, before.snapshots.get(name)) }
+  require every name: Text {
+    after.snapshots.keeps(before.snapshots, name, event, was.log.memory.items)
+  }
+
+  require if event is :snapshot(_, _, through) { through <= now.commit_index }
   require every other: Text {
     other == member or identical(after.replica(other), before.replica(other))
   }
@@ -454,6 +585,14 @@ proof fn conflicts_stay_reported(
   }
 
   claim reports_conflicts(after, faults)
+
+  if event is :install(_, name) and before.snapshots.get(name) is some(snapshot) {
+    prove are_settled(after, faults, snapshot.copies.items, 0, snapshot.size())
+    prove are_settled(after, faults, was.log.memory.items, 0, was.ever_committed)
+    prove are_settled(after, faults, was.log.disk.items, 0, was.ever_committed_on_disk)
+    prove are_settled(after, faults, now.log.memory.items, 0, now.ever_committed)
+    prove are_settled(after, faults, now.log.disk.items, 0, now.ever_committed_on_disk)
+  }
 }
 
 pub spec fn has_conflict(faults: [Fault], index: Int) -> Bool {

@@ -37,6 +37,10 @@ pub spec fn committed_by(
   event: Event,
   index: Int,
 ) -> Entry? {
+  if event is :install(_, name) {
+    return (try replay(initial, earlier)).snapshot_entry(name, index)
+  }
+
   :commit(member, through) | :snapshot(member, _, through) = event else return none
   if index <= through { (try replay(initial, earlier)).entry(member, index) } else { none }
 }
@@ -182,6 +186,7 @@ pub fn late_elections_are_reported(
     and committed is not none
     and auditor.entry(election.member, index) != committed
   known = auditor.faults.size
+  prove not is_lost or auditor.lacks_committed(election.member, election.term)
   auditor.record(:elect(election.member, election.term))
   proof_only(not is_lost or has_blame(auditor.faults[known..], election.member))
 }
@@ -202,7 +207,7 @@ pub fn repeated_applies_are_reported(
 
   auditor.record(:apply(member, index))
   for event in between {
-    invariant auditor.member(member).applied_index >= index
+    invariant auditor.applied_index(member) >= index
 
     auditor.record(event) catch _ { continue }
   }
@@ -234,6 +239,39 @@ pub fn crashes_take_only_the_unsaved(
       and after.leads is none
       and after.commit_index == 0
       and after.applied_index == 0
+  )
+}
+
+// A member installs a snapshot that it hasn't saved, and that brings the entry at an index.
+// Whatever it saves or appends after that, neither that entry nor any later one counts toward a
+// majority, or reaches the disk that a crash would leave it with.
+pub fn brought_entries_need_a_snapshot(
+  edit auditor: Auditor,
+  member: Text,
+  name: Text,
+  index: Int,
+  between: [Event],
+) -> ProofOnly<Bool> {
+  proved require not auditor.has_saved(member, name)
+  proved require auditor.snapshot_entry(name, index) is some(entry)
+    and auditor.entry(member, index) != entry
+  proved require every event in between { event.member() != member or event.is_ordinary_at(index) }
+
+  claim if succeeds { result }
+
+  spec before = auditor
+  proof auditor.install_brings(member, name, index)
+  auditor.record(:install(member, name))
+  for event in between {
+    invariant auditor.needs_snapshot(member, index)
+      and auditor.wrote_only_before(before, member, index)
+
+    auditor.record(event) catch _ { continue }
+  }
+
+  proof_only(
+    auditor.wrote_only_before(before, member, index)
+      and every later: Int { later < index or not auditor.counts(member, later) }
   )
 }
 

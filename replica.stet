@@ -2,9 +2,9 @@
 
 import ./entry { Commit, Entry }
 import ./event { Event }
-import ./log { Log, Stored }
+import ./log { Log, Stored, is_common_size, starts_alike }
 import ./removals { Removals }
-import ./snapshots { Overlap, Place }
+import ./snapshots { Overlap, Place, Snapshots }
 import ./wins { Leadership, Wins }
 
 // A member's current term, and whom it has voted for in that term.
@@ -40,7 +40,10 @@ pub type Replica {
   pub readonly saved_snapshots: Set<Text> = Set(),
   pub readonly snapshot_reach: Size = 0,  // The highest index among those.
   pub readonly latest_snapshot: Used? = none,
-} where commit_index <= log.memory.size and agreed <= log.memory.size
+}
+  where commit_index <= log.memory.size
+    and agreed <= log.memory.size
+    and place.size <= log.memory.size
   claim @commit_index <= @ever_committed <= @log.memory.size
   claim @ever_committed_on_disk <= @log.disk.size
 
@@ -84,11 +87,17 @@ pub fn Replica.advance(
   committed_size: Size,
   overlap: Overlap?,
 ) {
+  proved require if overlap is some(found) {
+    is_common_size(@log.memory.items, found.snapshot.copies.items, found.size)
+  }
+
   claim @agreed <= old @agreed
   claim every i in 0..@agreed { identical(@log.memory.items[i], (old @log.memory.items)[i]) }
-  claim @follows(old self, event) and @keeps_committed(old self, event)
-  claim @keeps_disk(old self, event) and @keeps_memory(old self, event)
-  claim @keeps_term(old self, event) and @keeps_progress(old self, event)
+  claim @follows(old self, event) and @keeps_committed(old self, event, overlap)
+  claim @keeps_disk(old self, event, overlap) and @keeps_memory(old self, event, overlap)
+  claim @keeps_term(old self, event, overlap) and @keeps_progress(old self, event, overlap)
+  claim @keeps_unsaved(old self, event)
+  claim @keeps_snapshots(old self, event, overlap) and @keeps_place(old self, overlap)
   claim if (old self).tracks_wins(committed_size) {
     @tracks_wins(committed_size) and @keeps_wins(old self, event, committed_size)
   }
@@ -128,7 +137,10 @@ pub fn Replica.advance(
 // The log is known to start with the first `known` committed entries.
 pub fn Replica.compare_with(edit self, committed: [Commit], known: Size) {
   claim identical(self, Replica { ..old self, agreed: @agreed })
-  claim if (old self).agrees_with(committed) { @agrees_with(committed) }
+  claim if (old self).agrees_with(committed)
+      and starts_as_committed(@log.memory.items, committed, known) {
+    @agrees_with(committed)
+  }
 
   @agreed = max(@agreed, known)
   while committed.get(@agreed) is some(commit) and @log.holds(@agreed + 1, commit.entry.value) {
@@ -136,8 +148,35 @@ pub fn Replica.compare_with(edit self, committed: [Commit], known: Size) {
   }
 }
 
+// Adds a snapshot of the start of the log, which the member has just committed.
+pub fn Replica.add_snapshot(
+  edit self,
+  edit snapshots: Snapshots,
+  name: Str,
+  through: Size,
+  at: Int,
+) {
+  proved require snapshots.is_at(@place, @log.memory.items)
+
+  claim identical(self, Replica { ..old self, place: @place })
+  claim snapshots.extends(old snapshots) and snapshots.is_at(@place, @log.memory.items)
+  claim every other: Text {
+    other == name or identical(snapshots.get(other), (old snapshots).get(other))
+  }
+
+  claim snapshots.get(name) is some(added)
+    and 1 <= through <= @log.memory.size
+    and identical(added.copies.items, @log.memory.items[..through])
+    and added.agreed <= @agreed
+
+  copies = Frozen.of(@log.memory.prefix(through))
+  place = snapshots.add(name, copies, @place, min(@agreed, through), at)
+  proof snapshots.keeps_places(old snapshots, @place, @log.memory.items)
+  @reach(place)
+}
+
 // The log has been found to follow a line this far.
-pub fn Replica.reach(edit self, place: Place) {
+fn Replica.reach(edit self, place: Place) {
   if place.size >= @place.size { @place = place }
 }
 
@@ -211,6 +250,8 @@ fn Replica.apply(edit self, index: Int, number: Int) {
 }
 
 fn Replica.install(edit self, name: Str, overlap: Overlap, number: Int) {
+  proved require is_common_size(@log.memory.items, overlap.snapshot.copies.items, overlap.size)
+
   size = overlap.snapshot.size()
   @see_term(overlap.snapshot.term())
   if not overlap.is_whole() {
@@ -242,8 +283,49 @@ fn Replica.crash(edit self, number: Int) {
 }
 
 pub spec fn Replica.agrees_with(self, committed: [Commit]) -> Bool {
-  @agreed <= committed.size
-    and every i in 0..@agreed { @log.memory.items[i].entry.value == committed[i].entry.value }
+  starts_as_committed(@log.memory.items, committed, @agreed)
+}
+
+pub spec fn starts_as_committed(log: [Stored], committed: [Commit], size: Int) -> Bool {
+  size <= min(log.size, committed.size)
+    and every i in 0..size { log[i].entry.value == committed[i].entry.value }
+}
+
+// The reach is the highest index among the member's saved snapshots.
+pub spec fn Replica.knows_reach(self, snapshots: Snapshots) -> Bool {
+  (every name in @saved_snapshots {
+    snapshots.get(name) is some(snapshot) and snapshot.size() <= @snapshot_reach
+  })
+    and (@snapshot_reach == 0
+      or any name in @saved_snapshots { snapshots.get(name)?.size() == @snapshot_reach })
+}
+
+// A place is either what is left of the last one, or was found by a snapshot.
+pub spec fn Replica.keeps_place(self, before: Replica, overlap: Overlap?) -> Bool {
+  (@place.line == before.place.line
+      and @place.size <= before.place.size
+      and starts_alike(@log.memory.items, before.log.memory.items, @place.size))
+    or (overlap is some(found)
+      and @place.line == found.snapshot.line
+      and starts_alike(@log.memory.items, found.snapshot.copies.items, @place.size))
+}
+
+// Only a `save_snapshot` adds to the member's saved snapshots, and nothing takes one away.
+pub spec fn Replica.keeps_snapshots(
+  self,
+  before: Replica,
+  event: Event,
+  overlap: Overlap?,
+) -> Bool {
+  if event is :save_snapshot(_, saved) {
+    overlap is some(found)
+      and @snapshot_reach == max(before.snapshot_reach, found.snapshot.size())
+      and every name: Text {
+        @saved_snapshots.has(name) == (name == saved or before.saved_snapshots.has(name))
+      }
+  } else {
+    identical(@saved_snapshots, before.saved_snapshots) and @snapshot_reach == before.snapshot_reach
+  }
 }
 
 pub spec fn Replica.tracks_wins(self, committed_size: Size) -> Bool {
@@ -262,66 +344,134 @@ pub spec fn Replica.keeps_wins(self, before: Replica, event: Event, committed_si
   }
 }
 
-// Only a commit raises the commit index, and the entries up to it stay as they were.
+// Short of an install, only a commit or a taking raises the commit index, and the entries up to it
+// stay as they were.
 pub spec fn Replica.follows(self, before: Replica, event: Event) -> Bool {
   if event is (:commit(_, through) | :snapshot(_, _, through)) {
     identical(@log, before.log)
       and @commit_index == max(before.commit_index, min(through, @log.memory.size))
   } else {
-    @commit_index <= before.commit_index and every i in 0..@commit_index {
-      identical(@log.memory.items[i], before.log.memory.items[i])
-    }
+    event is :install(_, _)
+      or (@commit_index <= before.commit_index and every i in 0..@commit_index {
+        identical(@log.memory.items[i], before.log.memory.items[i])
+      })
   }
 }
 
 // Apart from what this event commits, an entry counts as committed only if it did before, in the
 // log or on the disk.
-pub spec fn Replica.keeps_committed(self, before: Replica, event: Event) -> Bool {
+pub spec fn Replica.keeps_committed(
+  self,
+  before: Replica,
+  event: Event,
+  overlap: Overlap?,
+) -> Bool {
   if event is (:commit(_, _) | :snapshot(_, _, _)) {
     @ever_committed <= max(before.ever_committed, @commit_index)
       and @ever_committed_on_disk
         <= max(before.ever_committed_on_disk, min(@commit_index, @log.saved))
   } else {
-    (every i in 0..@ever_committed { before.has_committed(i, @log.memory.items[i]) })
-      and every i in 0..@ever_committed_on_disk { before.has_committed(i, @log.disk.items[i]) }
+    (every i in 0..@ever_committed {
+      before.has_committed(i, @log.memory.items[i], event, overlap)
+    })
+      and every i in 0..@ever_committed_on_disk {
+        before.has_committed(i, @log.disk.items[i], event, overlap)
+      }
   }
 }
 
-spec fn Replica.has_committed(self, offset: Int, stored: Stored) -> Bool {
+spec fn Replica.has_committed(
+  self,
+  offset: Int,
+  stored: Stored,
+  event: Event,
+  overlap: Overlap?,
+) -> Bool {
   (offset < @ever_committed and identical(@log.memory.items[offset], stored))
     or (offset < @ever_committed_on_disk and identical(@log.disk.items[offset], stored))
+    or (event is :install(_, _)
+      and overlap is some(found)
+      and offset < found.snapshot.size()
+      and found.snapshot.copies.items[offset].entry.value == stored.entry.value)
 }
 
-// Only a save changes the disk, which then holds no more than was saved. A crash leaves the disk's
-// entries and no others.
-pub spec fn Replica.keeps_disk(self, before: Replica, event: Event) -> Bool {
+// How many entries an event leaves in place, unless it's a crash.
+pub spec fn Replica.kept_by(self, event: Event, overlap: Overlap?) -> Int {
   match event {
-    :save(_, through) => identical(
-      @log.disk.items,
-      if through < before.log.saved {
-        before.log.disk.items
-      } else {
-        before.log.memory.items[..through]
-      },
-    )
-    :crash(_) | :restart(_) => identical(@log.disk, before.log.disk)
-      and (not before.is_up or identical(@log.memory.items, before.log.disk.items))
-    else => identical(@log.disk, before.log.disk)
+    :append(_, index, entry) if not @log.holds(index, entry) => min(index - 1, @log.memory.size)
+    :truncate(_, from) => min(from - 1, @log.memory.size)
+    :install(_, _) if overlap is some(found) and not found.is_whole() => found.size
+    else => @log.memory.size
   }
 }
 
-// An event changes the log in memory just as it says, and only a save or a crash makes more of it
-// count as saved.
-pub spec fn Replica.keeps_memory(self, before: Replica, event: Event) -> Bool {
+// The index of the snapshot that an event saves the log by, or else 0.
+pub spec fn Replica.saved_by(self, event: Event, overlap: Overlap?) -> Int {
+  found = overlap else return 0
   match event {
+    :save_snapshot(_, _) if found.is_whole() => found.snapshot.size()
+    :install(_, name) if @saved_snapshots.has(name) => found.snapshot.size()
+    else => 0
+  }
+}
+
+// Only a save or a saved snapshot changes the disk, which then holds no more than was saved. Either
+// stops short of any brought entry that the snapshot doesn't have, and the rest of a save waits
+// until it's removed. A crash leaves the disk's entries and no others.
+pub spec fn Replica.keeps_disk(self, before: Replica, event: Event, overlap: Overlap?) -> Bool {
+  if event is (:crash(_) | :restart(_)) {
+    return identical(@log.disk, before.log.disk)
+      and (not before.is_up
+        or (identical(@log.memory.items, before.log.disk.items) and @log.waiting == 0))
+  }
+
+  saved = min(before.log.saved, before.kept_by(event, overlap))
+  waiting = min(before.log.waiting, before.kept_by(event, overlap))
+  if event is :save(_, through) and through >= saved {
+    @log.is_written(saved, through) and @log.waiting == max(waiting, through)
+  } else if before.saved_by(event, overlap) > saved {
+    @log.is_written(before.saved_by(event, overlap), waiting) and @log.waiting == waiting
+  } else {
+    identical(@log.disk, before.log.disk) and @log.saved == saved and @log.waiting == waiting
+  }
+}
+
+// A brought entry stays unsaved, and any write to the disk stops short of it.
+pub spec fn Replica.keeps_unsaved(self, before: Replica, event: Event) -> Bool {
+  every index: Int {
+    if before.log.needs_snapshot(index) and event.is_ordinary_at(index) {
+      @log.needs_snapshot(index)
+        and (@log.disk.size < index or identical(@log.disk, before.log.disk))
+    }
+  }
+}
+
+// An event changes the log in memory just as it says, and only an install brings entries.
+pub spec fn Replica.keeps_memory(self, before: Replica, event: Event, overlap: Overlap?) -> Bool {
+  kept = before.kept_by(event, overlap)
+  marks_brought = event is (:crash(_) | :restart(_)) or every offset in 0..@log.memory.size {
+    @log.is_brought(offset)
+      == if offset < kept { before.log.is_brought(offset) } else { event is :install(_, _) }
+  }
+
+  marks_brought and match event {
     :append(_, index, entry) if not before.log.holds(index, entry) => @log.memory.size
         == min(index, before.log.memory.size + 1)
       and @log.starts_as(before.log, @log.memory.size - 1)
-      and identical(@log.memory.items[@log.memory.size - 1].entry.value, entry)
+      and @log.memory.items.last() is some(last)
+      and identical(last.entry.value, entry)
     :truncate(_, from) => @log.memory.size == min(from - 1, before.log.memory.size)
       and @log.starts_as(before.log, @log.memory.size)
-    :save(_, through) =>
-      identical(@log.memory, before.log.memory) and @log.saved == max(before.log.saved, through)
+    :save(_, _) | :save_snapshot(_, _) => identical(@log.memory, before.log.memory)
+    :install(_, _) => overlap is some(found)
+      and if found.is_whole() {
+        identical(@log.memory, before.log.memory)
+      } else {
+        identical(
+          @log.memory.items,
+          before.log.memory.items[..found.size] + found.snapshot.copies.items[found.size..],
+        )
+      }
     :crash(_) | :restart(_) if before.is_up => @log.saved == @log.memory.size
     else => identical(@log, before.log)
   }
@@ -329,7 +479,7 @@ pub spec fn Replica.keeps_memory(self, before: Replica, event: Event) -> Bool {
 
 // A crash goes back to the saved term and vote. Otherwise the term only rises, which ends a vote
 // and a leadership, and a vote in an old term changes neither.
-pub spec fn Replica.keeps_term(self, before: Replica, event: Event) -> Bool {
+pub spec fn Replica.keeps_term(self, before: Replica, event: Event, overlap: Overlap?) -> Bool {
   saved = if event is :save_vote(_, term, vote) { TermState { term, vote } } else { before.saved }
   if @saved != saved { return false }
   if event is (:crash(_) | :restart(_)) {
@@ -341,7 +491,13 @@ pub spec fn Replica.keeps_term(self, before: Replica, event: Event) -> Bool {
       }
   }
 
-  latest = max(before.current.term, event.named_term() else before.current.term)
+  heard = if event is :install(_, _) and overlap is some(found) {
+    some(found.snapshot.term())
+  } else {
+    event.named_term()
+  }
+
+  latest = max(before.current.term, heard else before.current.term)
   is_later = latest > before.current.term
   chosen = match event {
     :vote(_, term, candidate) | :save_vote(_, term, some(candidate)) if term == latest =>
@@ -361,8 +517,8 @@ pub spec fn Replica.keeps_term(self, before: Replica, event: Event) -> Bool {
 }
 
 // Short of a crash, the commit index falls only as far as the log is cut, and the applied index
-// only rises, by an apply.
-pub spec fn Replica.keeps_progress(self, before: Replica, event: Event) -> Bool {
+// only rises, by an apply or an install.
+pub spec fn Replica.keeps_progress(self, before: Replica, event: Event, overlap: Overlap?) -> Bool {
   if event is (:crash(_) | :restart(_)) and before.is_up { return true }
   commit_index = match event {
     :commit(_, through) | :snapshot(_, _, through) =>
@@ -370,11 +526,15 @@ pub spec fn Replica.keeps_progress(self, before: Replica, event: Event) -> Bool 
     :append(_, index, entry) if not before.log.holds(index, entry) =>
       min(before.commit_index, index - 1)
     :truncate(_, from) => min(before.commit_index, from - 1)
+    :install(_, _) if overlap is some(found) =>
+      max(min(before.commit_index, before.kept_by(event, overlap)), found.snapshot.size())
     else => before.commit_index
   }
 
   applied_index = match event {
     :apply(_, index) if index >= (before.applied?.index else 0) => some(index)
+    :install(_, _) if overlap is some(found) =>
+      some(max(found.snapshot.size(), before.applied?.index else 0))
     else => before.applied?.index
   }
 

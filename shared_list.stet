@@ -28,6 +28,8 @@ pub fn SharedList.at(self, offset: Int) -> read T {
 }
 
 pub fn SharedList.get(self, offset: Int) -> read T? {
+  claim identical(result, @items.get(offset))
+
   if 0 <= offset < @size { @at(offset) } else { none }
 }
 

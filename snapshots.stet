@@ -4,7 +4,10 @@
 // sorted into lines, within which each is the start of any longer one, and a member remembers how
 // far its log follows a line. A run with no conflicting commit has just one line.
 
-import ./log { Copies, common_size }
+import ./event { Event }
+import ./log {
+  Copies, Stored, common_size, is_common_size, starts_alike, tracks_memberships, tracks_terms,
+}
 
 // A log starts with the first `size` entries of a line.
 pub data Place { line: Size = 0, size: Size = 0 }
@@ -16,8 +19,13 @@ fn Place.along(self, line: Size) -> Size {
 
 // The start of a member's log, as it was when the event `taken_at` happened. Its first `agreed`
 // entries are the committed ones.
-pub data Snapshot { copies: Frozen<Copies>, taken_at: Int, line: Size, agreed: Size }
-  where copies.size >= 1 and agreed <= copies.size
+pub type Snapshot {
+  pub readonly copies: Frozen<Copies>,
+  pub readonly taken_at: Int,
+  pub readonly line: Size,
+  pub readonly agreed: Size,
+} where copies.size >= 1 and agreed <= copies.size
+  claim tracks_memberships(@copies.items) and tracks_terms(@copies.items)
 
 pub fn Snapshot.size(self) -> Size { @copies.size }
 
@@ -28,6 +36,10 @@ pub fn Snapshot.place(self) -> Place { Place { line: @line, size: @size() } }
 
 // How many of the snapshot's entries a log starts with.
 pub fn Snapshot.shared_with(self, log: Copies, place: Place) -> Size {
+  proved require starts_alike(log.items, @copies.items, min(place.along(@line), @size()))
+
+  claim is_common_size(log.items, @copies.items, result)
+
   common_size(log, @copies.value, min(place.along(@line), @size()))
 }
 
@@ -41,6 +53,7 @@ pub type Snapshots {
   pub readonly by_name: Map<Text, Snapshot> = Map(),
   lines: List<Frozen<Copies>> = [],  // The longest snapshot of each.
 }
+  claim every _, snapshot in @by_name { @is_at(snapshot.place(), snapshot.copies.items) }
 
 pub fn Snapshots.new() -> Snapshots { Snapshots {} }
 
@@ -55,6 +68,19 @@ pub fn Snapshots.add(
   agreed: Size,
   taken_at: Int,
 ) -> Place {
+  proved require tracks_memberships(copies.items) and tracks_terms(copies.items)
+  proved require @is_at(Place { ..place, size: min(place.size, copies.size) }, copies.items)
+
+  claim @get(name) is some(added)
+    and identical(added.copies, old copies)
+    and added.agreed == agreed
+    and result == added.place()
+  claim every other: Text {
+    other == name or identical(@get(other), (old self).get(other))
+  }
+
+  claim @extends(old self)
+
   // After a conflict, the members that go on together meet again on the newest line.
   line = if @fits(copies.value, place, place.line) {
     place.line
@@ -77,7 +103,49 @@ pub fn Snapshots.add(
 
 // The copies are the start of the line, or carry it on.
 fn Snapshots.fits(self, copies: Copies, place: Place, line: Size) -> Bool {
+  proved require @is_at(Place { ..place, size: min(place.size, copies.size) }, copies.items)
+
+  claim if result {
+    line < @lines.size
+      and starts_alike(copies.items, @lines[line].items, min(copies.size, @lines[line].size))
+  }
+
   longest = @lines.get(line) else return false
   known = min(place.along(line), copies.size)
   common_size(copies, longest.value, known) == min(copies.size, longest.size)
+}
+
+pub spec fn Snapshots.is_at(self, place: Place, log: [Stored]) -> Bool {
+  place.size == 0
+    or (place.line < @lines.size and starts_alike(log, @lines[place.line].items, place.size))
+}
+
+// No line has lost or changed an entry.
+pub spec fn Snapshots.extends(self, before: Snapshots) -> Bool {
+  before.lines.size <= @lines.size and every line, longest in before.lines {
+    starts_alike(longest.items, @lines[line].items, longest.size)
+  }
+}
+
+// A taking makes its name stand for the start of its member's log, and nothing else changes a name.
+pub spec fn Snapshots.keeps(
+  self,
+  before: Snapshots,
+  name: Str,
+  event: Event,
+  log: [Stored],
+) -> Bool {
+  if event is :snapshot(_, taken, through) and taken == name {
+    1 <= through <= log.size
+      and @get(name) is some(snapshot)
+      and identical(snapshot.copies.items, log[..through])
+  } else {
+    identical(@get(name), before.get(name))
+  }
+}
+
+pub proof fn Snapshots.keeps_places(self, before: Snapshots, place: Place, log: [Stored]) {
+  require @extends(before), before.is_at(place, log)
+
+  claim @is_at(place, log)
 }

@@ -50,7 +50,7 @@ pub fn Wins.add(edit self, leadership: Leadership, log: Copies, from: Size) {
     invariant every at: Int, number: Size {
       if from <= at < offset and number > count {
         identical(@versions.at(at, number), @versions.at(at, count + 1))
-          and @versions.at(at, number).entry == log.get(at)?.entry
+          and @versions.at(at, number).entry == log.items.get(at)?.entry
       } else {
         identical(@versions.at(at, number), (old @versions).at(at, number))
       }

@@ -21,6 +21,10 @@ pub fn conflicts(cluster: Cluster, member: Str, through: Int) -> List<Finding> {
 
 // The same for an install. It can't be unsupported, since the taking has committed as far.
 pub fn installed(cluster: Cluster, member: Str, overlap: Overlap) -> List<Finding> {
+  proved require any name: Text { identical(cluster.snapshots.get(name), overlap.snapshot) }
+
+  claim result.is_empty() == install_agrees(cluster, member, overlap)
+
   replica = cluster.replica(member)
   copies = overlap.snapshot.copies.value
   kept = overlap.size
@@ -48,6 +52,9 @@ pub fn installed(cluster: Cluster, member: Str, overlap: Overlap) -> List<Findin
 // `repeated`, it returns only the first.
 fn disputed(cluster: Cluster, log: Copies, start: Size, end: Int, repeated: Size) -> List<Size> {
   require end <= min(log.size, cluster.committed.size)
+
+  claim result.is_empty() == every i in start..end { is_same(cluster, log, i) }
+  claim every i in max(start, repeated)..end { is_same(cluster, log, i) or result.has(i) }
 
   var offsets = List<Size>(), offset = start
   while offset < end {
@@ -225,6 +232,14 @@ pub spec fn agrees(cluster: Cluster, member: Str, through: Int) -> Bool {
     min(replica.log.memory.size, cluster.committed.size),
   ) {
     is_same(cluster, replica.log.memory, i)
+  }
+}
+
+// The same of an install, which newly commits all that it brings.
+pub spec fn install_agrees(cluster: Cluster, member: Str, overlap: Overlap) -> Bool {
+  start = min(cluster.replica(member).commit_index, overlap.size)
+  every i in start..min(overlap.snapshot.size(), cluster.committed.size) {
+    is_same(cluster, overlap.snapshot.copies.value, i)
   }
 }
 

@@ -6,6 +6,7 @@ import ../event { Event }
 import ../fault { Finding, Loss, Violation }
 import ../log { Copies }
 import ../replica { Replica }
+import ../snapshots { Overlap }
 import ../wins { Leadership }
 
 // A member that hasn't yet heard of the commit's term may be told to truncate by an outdated
@@ -92,37 +93,54 @@ pub fn committed_late(cluster: Cluster, member: Str, through: Int) -> List<Findi
   committer = cluster.replica(member)
   log = committer.log.memory
   last = min(through, log.size)
+  term = committer.commit_term()
   var findings = List<Finding>()
   for name, other in cluster.replicas {
-    (leadership, index) = latest_failure(
-      other,
-      log,
-      cluster.committed.size,
-      last,
-      committer.commit_term(),
-    ) else continue
-    stored = log.at(index - 1)
-    removal = removal_from_leader(other, leadership, index, stored.entry.value)
-
-    // If the committer is shown losing its copy, it has to be shown getting that back.
-    holding: List<Int> = if name == member and removal.any(number => number > stored.appended_at) {
-      committer.entry_evidence(index)
-    } else {
-      [stored.appended_at]
+    invariant every done: Text {
+      if not _rest.has(done)
+          and (was_lacking(cluster, done, member, through)
+            or is_lacking(cluster, done, member, through)) {
+        findings.any(found => blames_leader(found.violation, done))
+      }
     }
 
-    findings.push(Finding {
-      violation: :lost_entry(
-        name,
-        index,
-        stored.entry.value,
-        :missing_from_leader(leadership.term),
-      ),
-      earlier: holding + removal + [leadership.elected_at],
-    })
+    invariant findings.is_empty() or any done: Text {
+      was_lacking(cluster, done, member, through) or is_lacking(cluster, done, member, through)
+    }
+
+    (leadership, index) =
+      latest_failure(other, log, cluster.committed.size, last, term) else continue
+    findings.push(missing_from(cluster, name, leadership, member, index))
   }
 
   findings
+}
+
+// A leader lacks the entry that a member is the first to commit at this index.
+fn missing_from(
+  cluster: Cluster,
+  name: Str,
+  leadership: Leadership,
+  member: Str,
+  index: Int,
+) -> Finding {
+  claim blames_leader(result.violation, name)
+
+  committer = cluster.replica(member)
+  stored = committer.log.memory.at(index - 1)
+  removal = removal_from_leader(cluster.replica(name), leadership, index, stored.entry.value)
+
+  // If the committer is shown losing its copy, it has to be shown getting that back.
+  holding: List<Int> = if name == member and removal.any(number => number > stored.appended_at) {
+    committer.entry_evidence(index)
+  } else {
+    [stored.appended_at]
+  }
+
+  Finding {
+    violation: :lost_entry(name, index, stored.entry.value, :missing_from_leader(leadership.term)),
+    earlier: holding + removal + [leadership.elected_at],
+  }
 }
 
 // The member's most recent election that fails when the entries at the offsets `from..to` are
@@ -203,8 +221,16 @@ pub spec fn loses_entry(cluster: Cluster, event: Event) -> Bool {
     :append(member, index, entry) => not replica.log.holds(index, entry)
       and removes_needed(cluster, member, index, max(replica.known_term(), entry.term))
     :crash(member) | :restart(member) => has_unsaved_last_copy(cluster, member)
+    :install(member, _) =>
+      cluster.overlap(event) is some(overlap) and cuts_needed(cluster, member, overlap)
     else => false
   }
+}
+
+// An install of this snapshot would cut the log, as an overwrite in its last entry's term does.
+pub spec fn cuts_needed(cluster: Cluster, member: Str, overlap: Overlap) -> Bool {
+  term = max(cluster.replica(member).known_term(), overlap.snapshot.term())
+  not overlap.is_whole() and removes_needed(cluster, member, overlap.size + 1, term)
 }
 
 // From this index on, the member has a committed entry that it has committed too, or whose commit
@@ -274,15 +300,21 @@ pub spec fn blames_holder(violation: Violation, holder: Str) -> Bool {
 }
 
 // An event that takes a committed entry's last copy is one that `loses_entry`.
-pub proof fn last_copies_are_needed(before: Cluster, after: Cluster, event: Event) {
+pub proof fn last_copies_are_needed(
+  before: Cluster,
+  after: Cluster,
+  event: Event,
+  overlap: Overlap?,
+) {
   spec member = event.member()
 
   require identical(
     after.committed[..min(before.committed.size, after.committed.size)],
     before.committed,
   )
-  require after.replica(member).keeps_memory(before.replica(member), event)
-  require after.replica(member).keeps_disk(before.replica(member), event)
+  require identical(overlap, before.overlap(event))
+  require after.replica(member).keeps_memory(before.replica(member), event, overlap)
+  require after.replica(member).keeps_disk(before.replica(member), event, overlap)
   require every other: Text {
     other == member or identical(after.replica(other), before.replica(other))
   }

@@ -3,6 +3,7 @@
 import ../cluster { Cluster }
 import ../event { Event }
 import ../fault { Finding }
+import ../snapshots { Overlap }
 import ./applying
 import ./commits
 import ./compacting
@@ -81,6 +82,18 @@ pub fn judge(cluster: Cluster, event: Event) -> List<Finding> {
     result.is_empty() == applying.is_safe(cluster, member, index)
   }
 
+  claim if event is :install(member, _) and cluster.overlap(event) is some(overlap) {
+    result.is_empty() == is_safe_install(cluster, member, overlap)
+  }
+
+  claim if event is :compact(member, through) {
+    if through <= cluster.replica(member).snapshot_reach {
+      result.is_empty()
+    } else {
+      result.size == 1 and result[0].violation == :unsafe_compaction(member, through)
+    }
+  }
+
   claim if event is (:see_term(_, _) | :save_vote(_, _, _) | :save(_, _) | :save_snapshot(_, _)) {
     result.is_empty()
   }
@@ -115,7 +128,7 @@ pub fn judge(cluster: Cluster, event: Event) -> List<Finding> {
     }
     :crash(member) | :restart(member) => note(edit findings, losses.crashed(cluster, member))
     :install(member, _) => {
-      overlap = cluster.overlap(event) else panic("the snapshot is known")
+      overlap = cluster.find_overlap(event) else panic("the snapshot is known")
       if not overlap.is_whole() {
         term = max(replica.known_term(), overlap.snapshot.term())
         note(edit findings, losses.truncated(cluster, member, overlap.size + 1, term))
@@ -143,6 +156,14 @@ pub spec fn is_safe_commit(cluster: Cluster, member: Str, through: Int) -> Bool 
       losses.was_lacking(cluster, name, member, through)
         or losses.is_lacking(cluster, name, member, through)
     }
+}
+
+// The install cuts nothing that the member had to keep, newly commits nothing that contradicts
+// another commit, and doesn't take the state machine back.
+pub spec fn is_safe_install(cluster: Cluster, member: Str, overlap: Overlap) -> Bool {
+  not losses.cuts_needed(cluster, member, overlap)
+    and commits.install_agrees(cluster, member, overlap)
+    and overlap.snapshot.size() >= (cluster.replica(member).applied?.index else 0)
 }
 
 pub spec fn is_safe_election(cluster: Cluster, member: Str, term: Int) -> Bool {
