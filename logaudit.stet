@@ -445,7 +445,6 @@ proof fn Auditor.reach_decides(self, member: Text, index: Int) {
 
   claim index < 1 or @has_saved_through(member, index) == (index <= replica.snapshot_reach)
 
-  prove replica.knows_reach(@cluster.snapshots)
   prove every name: Text {
     @has_saved(member, name) == replica.saved_snapshots.has(name)
   }

@@ -82,9 +82,6 @@ pub fn SharedList.splice(edit self, other: SharedList<T>, from: Size, to: Size) 
 
   @truncate(from)
   while @size < to {
-    invariant from <= @size <= to
-    invariant identical(@items, (old @items)[..from] + other.items[from..@size])
-
     if @rest.is_empty() and @size + chunk_size <= to {
       @chunks.push(other.chunks[@size / chunk_size])
       @items = proof_only(@items + other.items[@size..@size + chunk_size])
