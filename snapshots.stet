@@ -13,7 +13,7 @@ import ./log {
 pub data Place { line: Size = 0, size: Size = 0 }
 
 // How many entries the log is known to have in common with a line.
-fn Place.along(self, line: Size) -> Size {
+pub fn Place.along(self, line: Size) -> Size {
   if line == @line { @size } else { 0 }
 }
 

@@ -4,7 +4,7 @@ import ../cluster { Cluster }
 import ../entry { Commit, Entry }
 import ../event { Event }
 import ../fault { Finding, Loss, Violation }
-import ../log { Copies }
+import ../log { Copies, starts_alike }
 import ../replica { Replica }
 import ../snapshots { Overlap }
 import ../wins { Leadership }
@@ -36,14 +36,7 @@ pub fn crashed(cluster: Cluster, member: Str) -> Finding? {
   claim if result is some(found) { blames_holder(found.violation, member) }
 
   log = cluster.replica(member).log
-
-  // An install can leave a long log unsaved, so the entries that others are known to have aren't
-  // read.
-  var safe = log.saved
-  for name, other in cluster.replicas {
-    if name != member { safe = max(safe, other.agreed) }
-  }
-
+  safe = max(log.saved, held_elsewhere(cluster, member))
   for index in safe + 1..=min(log.memory.size, cluster.committed.size) {
     commit = cluster.committed[index - 1]
     if not log.holds(index, commit.entry.value) { continue }
@@ -54,6 +47,25 @@ pub fn crashed(cluster: Cluster, member: Str) -> Finding? {
   }
 
   none
+}
+
+// The member is known to have no last copy up to this index. An install can leave a long log
+// unsaved before every crash, so those entries mustn't be read.
+fn held_elsewhere(cluster: Cluster, member: Str) -> Size {
+  claim every index in 1..=result { is_spare(cluster, member, index) }
+
+  place = cluster.replica(member).place
+  var size = 0
+  for name, other in cluster.replicas {
+    invariant every index in 1..=size { is_spare(cluster, member, index) }
+
+    if name == member { continue }
+    alike = min(place.size, other.place.along(place.line))
+    proof shares_copies(cluster, member, name, max(other.agreed, alike))
+    size = max(size, max(other.agreed, alike))
+  }
+
+  size
 }
 
 // A leader needs every entry that was committed in an earlier term. One that is elected by late
@@ -250,6 +262,33 @@ pub spec fn has_unsaved_last_copy(cluster: Cluster, member: Str) -> Bool {
       and no_other_copy(cluster, member, offset + 1)
       and not cluster.has_on_disk(member, offset + 1, commit.entry.value)
   }
+}
+
+// Another member has any committed entry that this one has, as far as that member agrees with the
+// commits, or both follow one line of snapshots.
+proof fn shares_copies(cluster: Cluster, member: Str, name: Str, size: Int) {
+  spec ours = cluster.replica(member)
+  spec theirs = cluster.replica(name)
+  spec alike = min(ours.place.size, theirs.place.along(ours.place.line))
+
+  require size == max(theirs.agreed, alike)
+
+  claim every index in 1..=size {
+    not cluster.has_copy(member, index) or cluster.has_copy(name, index)
+  }
+
+  prove cluster.snapshots.is_at(ours.place, ours.log.memory.items)
+  prove cluster.snapshots.is_at(theirs.place, theirs.log.memory.items)
+  prove starts_alike(ours.log.memory.items, theirs.log.memory.items, alike)
+  prove theirs.agrees_with(cluster.committed)
+  prove every index in 1..=theirs.agreed { cluster.has_copy(name, index) }
+  prove every index in 1..=alike {
+    cluster.has_copy(member, index) == cluster.has_copy(name, index)
+  }
+}
+
+spec fn is_spare(cluster: Cluster, member: Str, index: Int) -> Bool {
+  not (cluster.has_copy(member, index) and no_other_copy(cluster, member, index))
 }
 
 spec fn no_other_copy(cluster: Cluster, member: Str, index: Int) -> Bool {

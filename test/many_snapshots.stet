@@ -1,4 +1,4 @@
-// Audits three long runs, each of 200,000 entries, with 10,000 snapshots and 10,000 restarts that
+// Audits four long runs, each of 200,000 entries, with 10,000 snapshots and 10,000 restarts that
 // install one. They would take far too long, or fill the memory, if any of those events read or
 // copied a whole log.
 
@@ -62,17 +62,25 @@ fn is_traced_when_unsaved() -> Bool {
 }
 
 // Another entry was the first committed at index 1, so no later log agrees with what is committed.
-fn repeats_one_conflict() -> Bool {
+fn repeats_one_conflict(installer: Text, saves: Bool) -> Bool {
   var auditor = cluster()
   auditor.record(:append("d", 1, Entry.command(0, "rival")))
   auditor.record(:snapshot("d", "rival", 1))
-  run(edit auditor, "b", saves: true)
+  run(edit auditor, installer, saves)
   conflicts = auditor.faults.count(fault => fault.violation is :conflicting_commit(1, _, _))
+
+  // Each install repeats it, and a and b each commit it once. The rival's commit and a's election
+  // are the other two faults.
   conflicts == rounds + 2 and auditor.faults.size == conflicts + 2
 }
 
 fn main() -> u8 {
-  results = [is_correct_when_saved(), is_traced_when_unsaved(), repeats_one_conflict()]
+  results = [
+    is_correct_when_saved(),
+    is_traced_when_unsaved(),
+    repeats_one_conflict("b", saves: true),
+    repeats_one_conflict("c", saves: false),
+  ]
   Console.print("{results}")
   if results.has(false) { 1 } else { 0 }
 }
