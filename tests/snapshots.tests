@@ -234,3 +234,24 @@ test "any saved snapshot of brought entries saves them, as far as it goes" {
   expect run(events + [:save_snapshot("c", "t")]).member("c").saved_log == [x()]
   expect run(events + [:save_snapshot("c", "u")]).member("c").saved_log == [x(), y(), z()]
 }
+
+test "the run in README.md has the fault that it shows, unless c saves the snapshot" {
+  events = win("a", 1, "b")
+    + store(["a", "b"], 1, Entry.command(1, "pay ann"))
+    + [:snapshot("a", "s", 1), :save_snapshot("a", "s"), :compact("a", 1), :install("c", "s")]
+    + store(["a", "c"], 2, Entry.command(1, "pay bob"))
+    + [:commit("a", 2)]
+  [fault] = run(events).faults else panic("there is one fault")
+  expect "{fault}" == """
+    event 16: unsupported commit: a committed index 2, but it was saved by ["a"], which isn't a majority of ["a", "b", "c"] (it was unsaved on ["c"])
+      3. a becomes leader of term 1
+      8. a takes snapshot s through index 1
+      11. c installs snapshot s
+      12. a appends "pay bob" of term 1 at index 2
+      14. c appends "pay bob" of term 1 at index 2
+      16. a commits through index 2
+    """
+
+  at = each(8..16)
+  expect found(events[..at] + [:save_snapshot("c", "s")] + events[at..]).is_empty()
+}
