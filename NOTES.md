@@ -1,9 +1,7 @@
 # Notes
 
 ## Open questions
-1. A save may wait for the entries of two installs. When a snapshot saves only the first one's, does any of the save take effect? It does here, as far as the next unsaved brought entry, just as if it had been recorded then.
-2. Is a last copy that is lost in a crash "reported as unsaved"? It is here, so if its save was waiting, the install that held it up is cited.
-3. Should a member that installs the same losing entries again have every conflict listed again? Here only the first is, since a crash loop would otherwise list a whole log at each restart.
+None.
 
 ## Rules that must always hold
 1. If two different entries are committed at one position, I'm told, whatever went wrong before.
@@ -46,10 +44,11 @@
 - A `save` that names less than was already saved is taken as a late report, and changes nothing.
 - A `truncate` past the end of a log, a `see_term` of an old term and a `crash` of a member that is down change nothing.
 - Where evidence would cite a brought copy's append, it cites the install, and the append that the copy goes back to. The snapshots in between aren't cited. Evidence that has an install also has that snapshot's taking.
-- A copy that is reported as unsaved while its save waits also cites the install of the log's first unsaved brought entry.
+- A copy that is reported as unsaved while its save waits also cites the install of the log's first unsaved brought entry. A last copy that is lost in a crash counts as reported so.
 - An unsafe compaction cites its member's latest taking or install, if any, even from before a crash.
 - An install's faults come in this order: a lost entry, conflicts, and an apply out of order. Its cut is judged before anything is brought, so it can lose an entry that the snapshot has too.
-- An install repeats the conflicts in the entries that its snapshot starts with in common with the member's previous taking or install, as well as those in the entries that it keeps and had committed. It names only the first.
+- An install repeats the conflicts in the entries that its snapshot starts with in common with the member's previous taking or install, as well as those in the entries that it keeps and had committed. It names only the first, so a member that installs the same losing entries again doesn't have them all listed again.
 - An append of a brought entry that the log already has changes nothing, so that entry still needs a snapshot to save it.
+- If a save waits for the entries of two installs, and a snapshot saves only the first one's, the save takes effect as far as the next unsaved brought entry, just as if it had been recorded then.
 - A snapshot that is saved while the log lacks some of its entries saves nothing of the log until it's installed, or saved again.
 - A member exists from its first event. Membership decides only whose votes and copies count, and one with no voters has no majority.
