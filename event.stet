@@ -37,6 +37,8 @@ pub type Event =
   | save_snapshot(member: Text, name: Text)
   // The member discarded its entries through an index. It still holds them for every rule.
   | compact(member: Text, through: Int)
+  // The member's disk was replaced by an empty one. It remembers nothing, and is down.
+  | wipe(member: Text)
 
 pub Event is Json
 
@@ -45,7 +47,7 @@ pub fn Event.member(self) -> Str {
     :see_term(member, _) | :elect(member, _) => member
     :vote(member, _, _) | :save_vote(member, _, _) | :append(member, _, _) => member
     :truncate(member, _) | :save(member, _) | :commit(member, _) | :apply(member, _) => member
-    :crash(member) | :restart(member) => member
+    :crash(member) | :restart(member) | :wipe(member) => member
     :snapshot(member, _, _) | :install(member, _) => member
     :save_snapshot(member, _) | :compact(member, _) => member
   }
@@ -63,7 +65,7 @@ pub spec fn Event.named_term(self) -> Int? {
 pub spec fn Event.is_ordinary_at(self, index: Int) -> Bool {
   match self {
     :append(_, from, _) | :truncate(_, from) => from > index
-    :install(_, _) | :save_snapshot(_, _) | :crash(_) | :restart(_) => false
+    :install(_, _) | :save_snapshot(_, _) | :crash(_) | :restart(_) | :wipe(_) => false
     else => true
   }
 }
@@ -88,6 +90,7 @@ Event is Shown {
       :install(member, name) => "{member} installs snapshot {name}"
       :save_snapshot(member, name) => "{member} saves snapshot {name}"
       :compact(member, through) => "{member} compacts through index {through}"
+      :wipe(member) => "{member} is wiped"
     }
   }
 }

@@ -31,7 +31,10 @@ Problem is Shown {
 // Says why the cluster's state can't follow an event, or returns none if it can.
 pub fn refusal(cluster: Cluster, event: Event) -> Problem? {
   replica = cluster.replica(event.member())
-  if not replica.is_up and event is not (:crash(_) | :restart(_)) { return :member_is_down }
+  if not replica.is_up and event is not (:crash(_) | :restart(_) | :wipe(_)) {
+    return :member_is_down
+  }
+
   size = replica.log.memory.size
   match event {
     :see_term(_, term) | :vote(_, term, _) | :save_vote(_, term, _) | :elect(_, term) => {
@@ -48,7 +51,7 @@ pub fn refusal(cluster: Cluster, event: Event) -> Problem? {
       if through > size { return :save_past_end(size) }
     }
     :commit(_, through) | :compact(_, through) => if through < 0 { return :index_too_low }
-    :crash(_) | :restart(_) => {}
+    :crash(_) | :restart(_) | :wipe(_) => {}
     :snapshot(_, name, through) => {
       if cluster.snapshots.get(name) is not none { return :snapshot_name_reused }
       if through < 1 { return :index_too_low }

@@ -29,6 +29,7 @@ pub type Replica {
   pub readonly ever_committed_on_disk: Size = 0,
   pub readonly applied: Applied? = none,  // The highest index since the latest crash.
   pub readonly crashed_at: Int? = none,   // The number of the latest crash.
+  pub readonly wiped_at: Int? = none,     // The number of the latest wipe.
   // This many entries at the start of the log are known to be the committed ones. It saves the
   // rules from reading the whole log again after each restart.
   pub readonly agreed: Size = 0,
@@ -129,6 +130,7 @@ pub fn Replica.advance(
     :install(_, name) => @install(name, overlap else panic("the snapshot is known"), number)
     :save_snapshot(_, name) => @save_snapshot(name, overlap else panic("the snapshot is known"))
     :compact(_, _) => {}
+    :wipe(_) => @wipe(number)
   }
 
   if was_leader and @leadership is none { @deposed_at = number }
@@ -280,6 +282,20 @@ fn Replica.crash(edit self, number: Int) {
   @applied = none
   @removals.add(@log, @log.saved, number)
   @log.crash()
+}
+
+// The member is as a new one, but down. All that stays is the audit's record of what it did.
+fn Replica.wipe(edit self, number: Int) {
+  @removals.add(@log, 0, number)
+  self = Replica {
+    is_up: false,
+    wiped_at: number,
+    crashed_at: @crashed_at,
+    deposed_at: @deposed_at,
+    removals: replace(edit @removals, Removals.new()),
+    wins: replace(edit @wins, Wins.new()),
+    latest_snapshot: @latest_snapshot,
+  }
 }
 
 pub spec fn Replica.agrees_with(self, committed: [Commit]) -> Bool {

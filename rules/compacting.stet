@@ -7,8 +7,9 @@ import ../fault { Finding }
 pub fn unsafe(cluster: Cluster, member: Str, through: Int) -> Finding? {
   replica = cluster.replica(member)
   if through <= replica.snapshot_reach { return none }
-  Finding {
-    violation: :unsafe_compaction(member, through),
-    earlier: if replica.latest_snapshot is some(used) { [used.at] } else { [] },
-  }
+
+  var earlier = List<Int>()
+  if replica.latest_snapshot is some(used) { earlier.push(used.at) }
+  if replica.wiped_at is some(wipe) { earlier.push(wipe) }
+  Finding { violation: :unsafe_compaction(member, through), earlier }
 }

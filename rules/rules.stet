@@ -138,7 +138,7 @@ pub fn judge(cluster: Cluster, event: Event) -> List<Finding> {
       note(edit findings, applying.rewound(cluster, member, overlap.snapshot.size()))
     }
     :compact(member, through) => note(edit findings, compacting.unsafe(cluster, member, through))
-    :see_term(_, _) | :save_vote(_, _, _) | :save(_, _) | :save_snapshot(_, _) => {}
+    :see_term(_, _) | :save_vote(_, _, _) | :save(_, _) | :save_snapshot(_, _) | :wipe(_) => {}
   }
 
   findings

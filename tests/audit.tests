@@ -36,7 +36,8 @@ test "a trace can be read from JSON" {
       {"install": ["c", "s"]},
       {"save_snapshot": ["c", "s"]},
       {"compact": ["a", 2]},
-      {"crash": "a"}
+      {"crash": "a"},
+      {"wipe": "c"}
     ]
     `
 
@@ -49,6 +50,7 @@ test "a trace can be read from JSON" {
     :save_snapshot("c", "s"),
     :compact("a", 2),
     :crash("a"),
+    :wipe("c"),
   ]
 }
 

@@ -193,7 +193,7 @@ test "only an index's first commit is held against a later leader" {
     == [(:lost_entry("c", 1, x(), :missing_from_leader(2)), [6, 7, 20])]
 }
 
-test "a member that has been removed may not wipe a committed entry" {
+test "a member that has been removed may not truncate a committed entry" {
   events = commit_x()
     + store(["a", "c"], 1, x())
     + store(["a", "c"], 2, Entry.membership(1, Membership.of(["a", "c"])))

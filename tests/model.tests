@@ -131,7 +131,7 @@ fn Model.term_of(self, event: Event) -> Int {
 // Says why an event can't have happened, if it can't.
 pub fn Model.problem(self, name: Str, event: Event) -> Problem? {
   me = @members.get(name) else Member {}
-  if not me.is_up and event is not (:crash(_) | :restart(_)) { return :member_is_down }
+  if not me.is_up and event is not (:crash(_) | :restart(_) | :wipe(_)) { return :member_is_down }
   if @term_of(event) < 0 { return :negative_term }
   match event {
     :append(_, index, _) | :truncate(_, index) | :apply(_, index) if index <= 0 => :index_too_low
@@ -184,6 +184,7 @@ pub fn Model.step(edit self, name: Text, event: Event) -> List<Verdict> {
     :install(_, label) => verdicts = @install(name, edit me, label)
     :save_snapshot(_, label) => me.save_snapshot(@snapshots[label])
     :compact(_, through) => verdicts = @compact(name, through)
+    :wipe(_) => me = Member { is_up: false, crashed_at: me.crashed_at }
   }
 
   for offset, held in (@members.get(name) else Member {}).log {
@@ -237,18 +238,23 @@ fn Member.save_snapshot(edit self, snapshot: Snapshot) {
   }
 }
 
+// The number of the member's latest wipe, if it has had one.
+fn Model.latest_wipe(self, name: Text) -> Int? {
+  1 + try @past.find_last_where(event => event == :wipe(name))
+}
+
+fn Model.has_saved_snapshot(self, name: Text, label: Text) -> Bool {
+  @past[(@latest_wipe(name) else 0)..].has(:save_snapshot(name, label))
+}
+
 fn Model.compact(self, name: Text, through: Int) -> List<Verdict> {
   is_safe = through == 0
     or @snapshots.any(
-      (label, snapshot) => snapshot.log.size >= through and @past.has(:save_snapshot(name, label))
+      (label, snapshot) => snapshot.log.size >= through and @has_saved_snapshot(name, label)
     )
   if is_safe { return [] }
-  [
-    (
-      :unsafe_compaction(name, through),
-      if @latest_snapshot(name) is some((_, at)) { [at] } else { [] },
-    ),
-  ]
+  cited = [@latest_snapshot(name)?.1, @latest_wipe(name)].filter_map(number => number)
+  [(:unsafe_compaction(name, through), cited)]
 }
 
 // The snapshot that a member last took or installed, and the number of that event.
@@ -273,7 +279,7 @@ fn Model.install(edit self, name: Text, edit me: Member, label: Text) -> List<Ve
     }
   }
 
-  if @past.has(:save_snapshot(name, label)) { me.save_snapshot(snapshot) }
+  if @has_saved_snapshot(name, label) { me.save_snapshot(snapshot) }
   if @latest_snapshot(name) is some((previous, _)) {
     for offset, held in previous.log.first_items(size) {
       if me.log[offset].entry != held.entry { break }
@@ -533,12 +539,12 @@ fn Model.shortfall(self, name: Text, me: Member, through: Int) -> Verdict? {
   (:unsupported_commit(name, last + 1, :not_in_log), @gap_events(name, last + 1))
 }
 
-// A member's latest election, and its first crash or later term after that.
+// A member's latest election, and its first crash, wipe or later term after that.
 fn Model.former_leader_events(self, name: Text) -> List<Int> {
   election = @elections.last_where(election => election.name == name) else return []
   offset = @past[election.at..].find_where(
     event => event.member() == name
-      and (event is (:crash(_) | :restart(_)) or @term_of(event) > election.winner.term)
+      and (event is (:crash(_) | :restart(_) | :wipe(_)) or @term_of(event) > election.winner.term)
   ) else panic("it no longer leads")
   [election.at, election.at + offset + 1]
 }

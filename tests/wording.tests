@@ -29,6 +29,7 @@ test event_text {
   :install("a", "s")                        => "a installs snapshot s"
   :save_snapshot("a", "s")                  => "a saves snapshot s"
   :compact("a", 2)                          => "a compacts through index 2"
+  :wipe("c")                                => "c is wiped"
 }
 
 fn reads(violation: Violation, text: Str) { expect "{violation}" == text }

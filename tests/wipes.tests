@@ -1,0 +1,132 @@
+import logaudit { Entry, Event, InvalidEvent, MemberState, Membership, TermState }
+import ./helpers { abc, found, run, store, win, x }
+
+fn y() -> Entry { Entry.command(1, "y") }
+
+// Ten events, in which a leads term 1, all three members store x, and a commits it.
+fn share_x() -> List<Event> {
+  win("a", 1, "b") + store(["a", "b", "c"], 1, x()) + [:commit("a", 1)]
+}
+
+// Two events, in which a member comes back with an empty disk.
+fn replace_disk(member: Text) -> List<Event> { [:wipe(member), :restart(member)] }
+
+fn blank() -> MemberState {
+  MemberState {
+    is_up: false,
+    current: TermState { term: 0, vote: none },
+    saved: TermState { term: 0, vote: none },
+    log: [],
+    saved_log: [],
+    membership: abc(),
+    leads: none,
+    commit_index: 0,
+    applied_index: 0,
+  }
+}
+
+test "a wiped member catches up as a new one would, though it had committed what it held" {
+  use_x: List<Event> = [:commit("c", 1), :apply("c", 1)]
+  expect found(share_x() + use_x + replace_disk("c") + store(["c"], 1, x()) + use_x).is_empty()
+}
+
+test "a wiped member forgets its logs, its vote and its membership" {
+  abd = Entry.membership(1, Membership.of(["a", "b", "d"]))
+  auditor = run(share_x() + [:save_vote("b", 1, "a")] + store(["a", "b"], 2, abd) + [:wipe("b")])
+  expect auditor.faults.is_empty() and auditor.member("b") == blank()
+}
+
+test "a leader, a member that is down and a new one can each be wiped, and restart with nothing" {
+  member = each<Text>("a", "b", "d")
+  events = share_x() + [:save_vote("a", 1, "a"), :apply("a", 1), :crash("b"), :wipe(member)]
+  expect run(events).member(member) == blank()
+
+  restarted = run(events + [:restart(member)])
+  expect restarted.member(member) == MemberState { ..blank(), is_up: true }
+  expect restarted.faults.is_empty()
+}
+
+test "what was saved before a wipe doesn't count toward a majority" {
+  events = share_x() + store(["a", "b"], 2, y()) + [:wipe("b"), :commit("a", 2)]
+  expect found(events)
+    == [(:unsupported_commit("a", 2, :no_majority(["a"], [], abc())), [3, 11, 13, 15, 16])]
+  expect "{run(events).faults[0]}".lines().has("  15. b is wiped")
+}
+
+test "a leader that lacks an entry has its wipe cited" {
+  events = share_x() + replace_disk("b") + win("b", 2, "c")
+  expect found(events) == [(:lost_entry("b", 1, x(), :missing_from_leader(2)), [4, 6, 10, 11, 15])]
+  expect "{run(events).faults[0].violation}".ends_with("but b led term 2 without it")
+}
+
+test "a snapshot that was saved before a wipe has to be saved again" {
+  events = share_x()
+    + [:snapshot("a", "s", 1), :save_snapshot("a", "s")]
+    + replace_disk("a")
+    + [:install("a", "s")]
+  expect run(events).member("a").log == [x()] and run(events).member("a").saved_log.is_empty()
+  expect found(events + [:compact("a", 1)]) == [(:unsafe_compaction("a", 1), [11, 13, 15, 16])]
+  expect found(events + [:save_snapshot("a", "s"), :compact("a", 1)]).is_empty()
+}
+
+test "an unsafe compaction cites the latest wipe, and a taking from before it" {
+  events = share_x() + [:snapshot("a", "s", 1)] + replace_disk("a") + replace_disk("a")
+  expect found(events + [:compact("a", 1)]) == [(:unsafe_compaction("a", 1), [11, 14, 16])]
+}
+
+test "a wipe ends a leadership" {
+  events = share_x()
+    + replace_disk("a")
+    + store(["a"], 1, x())
+    + store(["a", "b"], 2, y())
+    + [:commit("a", 2)]
+  expect found(events) == [(:unsupported_commit("a", 2, :not_leader), [3, 11, 15, 19])]
+  expect "{run(events).faults[0].violation}".ends_with(
+    "but it isn't a leader, and no leader had committed that"
+  )
+}
+
+test "a wiped member is down, and the wipe that took its entry is the one that is cited" {
+  events = share_x() + [:crash("c"), :wipe("c"), :wipe("c")]
+  var auditor = run(events)
+  expect auditor.record(:apply("c", 1)) fails InvalidEvent { number: 14, problem: :member_is_down }
+  expect found(events + [:restart("c"), :apply("c", 1)])
+    == [(:unsupported_apply("c", 1, none, x()), [4, 8, 10, 12, 15])]
+}
+
+test "no save waits through a wipe" {
+  catch_up: List<Event> = [:install("d", "s"), :append("d", 2, y())]
+  events = share_x()
+    + [:snapshot("a", "s", 1)]
+    + catch_up
+    + [:save("d", 2)]
+    + replace_disk("d")
+    + catch_up
+    + [:save_snapshot("d", "s")]
+  expect run(events).member("d").saved_log == [x()]
+}
+
+test "an entry that was only on the disk doesn't come back" {
+  events = store(["c"], 1, x()) + [:truncate("c", 1)] + replace_disk("c") + [:restart("c")]
+  expect found(events + [:append("b", 1, y()), :apply("c", 1)])
+    == [(:unsupported_apply("c", 1, none, none), [1, 3, 8])]
+}
+
+test "a wipe doesn't excuse a double vote" {
+  expect found(share_x() + replace_disk("b") + [:vote("b", 1, "c")])
+    == [(:double_vote("b", 1, "a", "c"), [2, 13])]
+  expect found(share_x() + [:crash("b")] + replace_disk("b") + [:vote("b", 1, "c")])
+    == [(:double_vote("b", 1, "a", "c"), [2, 11, 14])]
+}
+
+test "a wipe doesn't excuse a leader that was elected without an entry" {
+  events = win("a", 1, "b") + store(["a", "b"], 1, x()) + win("c", 2, "b") + [:wipe("c")]
+  expect found(events + [:commit("a", 1)])
+    == [(:lost_entry("c", 1, x(), :missing_from_leader(2)), [4, 10, 12])]
+}
+
+test "a wipe doesn't hide a conflict with what the member had committed" {
+  other = Entry.command(2, "w")
+  expect found(share_x() + replace_disk("a") + [:append("a", 1, other), :commit("a", 1)])
+    == [(:conflicting_commit(1, x(), other), [4, 10, 13, 14])]
+}
