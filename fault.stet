@@ -43,6 +43,8 @@ pub type Loss =
   | truncated
   // The member had the only copy, unsaved, and crashed.
   | last_copy_crashed
+  // The member had the only copy, and was wiped.
+  | last_copy_wiped
   // The member led a later term than the commit's, and its log lacked the entry.
   | missing_from_leader(term: Int)
 
@@ -131,6 +133,7 @@ fn describe_loss(loss: Loss) -> Text {
   match loss {
     :truncated => "removed it"
     :last_copy_crashed => "crashed without saving the last copy"
+    :last_copy_wiped => "was wiped while it had the last copy"
     :missing_from_leader(term) => "led term {term} without it"
   }
 }

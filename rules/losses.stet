@@ -49,8 +49,22 @@ pub fn crashed(cluster: Cluster, member: Str) -> Finding? {
   none
 }
 
-// The member is known to have no last copy up to this index. An install can leave a long log
-// unsaved before every crash, so those entries mustn't be read.
+// Replacing a disk is routine, whatever the member had committed, as long as there's another copy
+// to catch up from.
+pub fn wiped(cluster: Cluster, member: Str) -> Finding? {
+  log = cluster.replica(member).log
+  for index in held_elsewhere(cluster, member) + 1..=min(log.memory.size, cluster.committed.size) {
+    commit = cluster.committed[index - 1]
+    if log.holds(index, commit.entry.value) and is_last_copy(cluster, member, index) {
+      return lost(member, index, commit, :last_copy_wiped, log.origin(index))
+    }
+  }
+
+  none
+}
+
+// The member is known to have no last copy up to this index. An install can bring a long log
+// before every crash or wipe, so those entries mustn't be read.
 fn held_elsewhere(cluster: Cluster, member: Str) -> Size {
   claim every index in 1..=result { is_spare(cluster, member, index) }
 

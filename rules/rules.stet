@@ -127,6 +127,7 @@ pub fn judge(cluster: Cluster, event: Event) -> List<Finding> {
       note(edit findings, applying.out_of_order(cluster, member, index))
     }
     :crash(member) | :restart(member) => note(edit findings, losses.crashed(cluster, member))
+    :wipe(member) => note(edit findings, losses.wiped(cluster, member))
     :install(member, _) => {
       overlap = cluster.find_overlap(event) else panic("the snapshot is known")
       if not overlap.is_whole() {
@@ -138,7 +139,7 @@ pub fn judge(cluster: Cluster, event: Event) -> List<Finding> {
       note(edit findings, applying.rewound(cluster, member, overlap.snapshot.size()))
     }
     :compact(member, through) => note(edit findings, compacting.unsafe(cluster, member, through))
-    :see_term(_, _) | :save_vote(_, _, _) | :save(_, _) | :save_snapshot(_, _) | :wipe(_) => {}
+    :see_term(_, _) | :save_vote(_, _, _) | :save(_, _) | :save_snapshot(_, _) => {}
   }
 
   findings

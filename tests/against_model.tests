@@ -19,6 +19,7 @@ fn kind(violation: Violation) -> Text {
     :unsupported_commit(_, _, :not_in_log) => "not_in_log"
     :lost_entry(_, _, _, :truncated) => "truncated"
     :lost_entry(_, _, _, :last_copy_crashed) => "last_copy_crashed"
+    :lost_entry(_, _, _, :last_copy_wiped) => "last_copy_wiped"
     :lost_entry(_, _, _, :missing_from_leader(_)) => "missing_from_leader"
     :unsupported_apply(_, _, _, _) => "unsupported_apply"
     :apply_out_of_order(_, _, _) => "apply_out_of_order"

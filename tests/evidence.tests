@@ -182,6 +182,7 @@ fn shows_loss(cited: [Event], member: Text, index: Int, entry: Entry, loss: Loss
       else => false
     }
     :last_copy_crashed => had_it and cause is (:crash(_) | :restart(_))
+    :last_copy_wiped => had_it and cause is :wipe(_)
     :missing_from_leader(term) => cause == :elect(member, term)
       or (cited.has(:elect(member, term)) and ends_with_commit(cited, index, entry))
   }
@@ -272,6 +273,7 @@ test "a fault isn't shown once any of its events is left out" {
     win("a", 1, "b") + store(["a", "b"], 1, x()) + win("a", 2, "b") + [:commit("a", 1)],
     store(["a"], 1, x()) + [:append("a", 1, y()), :commit("a", 1), :restart("a"), :commit("a", 1)],
     commit_x() + [:truncate("b", 1)],
+    commit_x() + [:wipe("a"), :wipe("b")],
     commit_x() + win("c", 2, "b"),
     commit_x() + [:append("c", 1, y()), :apply("c", 1)],
     commit_x() + [:apply("a", 1), :apply("a", 1)],

@@ -184,7 +184,7 @@ pub fn Model.step(edit self, name: Text, event: Event) -> List<Verdict> {
     :install(_, label) => verdicts = @install(name, edit me, label)
     :save_snapshot(_, label) => me.save_snapshot(@snapshots[label])
     :compact(_, through) => verdicts = @compact(name, through)
-    :wipe(_) => me = Member { is_up: false, crashed_at: me.crashed_at }
+    :wipe(_) => verdicts = @wipe(name, edit me)
   }
 
   for offset, held in (@members.get(name) else Member {}).log {
@@ -424,6 +424,17 @@ fn Model.crash(self, name: Text, edit me: Member) -> List<Verdict> {
       and @nobody_else_has(name, index),
   ) else return []
   [@lost(name, lost, :last_copy_crashed, before.unsaved_events(lost))]
+}
+
+fn Model.wipe(self, name: Text, edit me: Member) -> List<Verdict> {
+  before = copy me
+  me = Member { is_up: false, crashed_at: me.crashed_at }
+
+  lost = first_index(
+    @committed.size,
+    index => before.at(index) == @committed_at(index) and @nobody_else_has(name, index),
+  ) else return []
+  [@lost(name, lost, :last_copy_wiped, before.log[lost - 1].events())]
 }
 
 // A copy's append, and the member's latest crash too if that copy ever came back from its disk.

@@ -130,3 +130,29 @@ test "a wipe doesn't hide a conflict with what the member had committed" {
   expect found(share_x() + replace_disk("a") + [:append("a", 1, other), :commit("a", 1)])
     == [(:conflicting_commit(1, x(), other), [4, 10, 13, 14])]
 }
+
+test "only the wipe that takes a committed entry's last copy is a loss" {
+  events = share_x() + [:wipe("a"), :wipe("b")]
+  expect found(events).is_empty()
+  expect found(events + [:wipe("c"), :wipe("c")])
+    == [(:lost_entry("c", 1, x(), :last_copy_wiped), [4, 8, 10, 13])]
+  expect found(events + [:crash("c"), :wipe("c")])
+    == [(:lost_entry("c", 1, x(), :last_copy_wiped), [4, 8, 10, 14])]
+}
+
+test "an unsaved copy excuses a wipe, and then it's the one that mustn't be lost" {
+  events = share_x() + [:append("d", 1, x()), :wipe("a"), :wipe("b"), :wipe("c")]
+  expect found(events).is_empty()
+  expect found(events + [:crash("d")])
+    == [(:lost_entry("d", 1, x(), :last_copy_crashed), [4, 10, 11, 15])]
+}
+
+test "a wipe may take the last copy of an uncommitted entry" {
+  expect found(share_x() + store(["a"], 2, y()) + [:wipe("a")]).is_empty()
+}
+
+test "every disk may be replaced, if each member catches up before the next one's turn" {
+  var events = share_x()
+  for member in ["a", "b", "c"] { events += replace_disk(member) + store([member], 1, x()) }
+  expect found(events).is_empty()
+}

@@ -89,6 +89,7 @@ test "faults of losses and applies are put in words" {
     :lost_entry("a", 3, x(), :last_copy_crashed),
     start + "crashed without saving the last copy",
   )
+  reads(:lost_entry("a", 3, x(), :last_copy_wiped), start + "was wiped while it had the last copy")
   reads(:lost_entry("a", 3, x(), :missing_from_leader(2)), start + "led term 2 without it")
 
   reads(
