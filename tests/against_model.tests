@@ -208,13 +208,32 @@ test "arbitrary events reach every kind of fault" {
   expect kinds.size == 14
 }
 
+test "the auditor agrees with the model on arbitrary events with wipes" (seed: Int) {
+  var rng = random.new(seed)
+  events = List.filled_by(150, _ => {
+    event = any_event(edit rng)
+    if rng.chance(0.04) { Event.wipe(event.member()) } else { event }
+  })
+
+  _ = compare(Membership.of(rng.sample<Text>(["a", "b", "c"], rng.between(1, 3))), events)
+}
+
+// Now and then, records and returns the events by which a member comes back with an empty disk.
+fn maybe_wipe(edit rng: random.Rng, edit auditor: Auditor, member: Text) -> List<Event> {
+  if not rng.chance(0.04) { return [] }
+  events: List<Event> = [:wipe(member), :restart(member)]
+  for event in events { auditor.record(event) }
+  events
+}
+
 // Three members with short logs that are mostly alike, among whom snapshots are frequent. Now and
 // then an event has to be refused.
-fn with_snapshots(seed: Int) -> List<Event> {
+fn with_snapshots(seed: Int, has_wipes: Bool = false) -> List<Event> {
   var rng = random.new(seed), auditor = Auditor.new(abc()), events = List<Event>(), taken = 0
   oddity = rng.sample([0.0, 0.1, 0.4], 1)[0]
   for _ in 0..120 {
     member = rng.sample<Text>(["a", "b", "c"], 1)[0]
+    if has_wipes { events += maybe_wipe(edit rng, edit auditor, member) }
     size = auditor.member(member).log.size
     term = if rng.chance(oddity) { rng.below(3) } else { 1 }
     near_end = max(size - rng.below(1 + rng.below(4)), 0)
@@ -254,10 +273,11 @@ test "runs with many snapshots reach every kind of fault but a double vote" {
 
 // Members win often and in any order of terms, while their logs grow, shrink and come back from
 // disk. Now and then one of them commits a few entries.
-fn unsteady_leaders(seed: Int) -> List<Event> {
+fn unsteady_leaders(seed: Int, has_wipes: Bool = false) -> List<Event> {
   var rng = random.new(seed), auditor = Auditor.new(first_membership()), events = List<Event>()
   for _ in 0..200 {
     member = rng.sample<Text>(["a", "b", "c"], 1)[0]
+    if has_wipes { events += maybe_wipe(edit rng, edit auditor, member) }
     size = auditor.member(member).log.size
     event: Event = match rng.below(20) {
       0..=3 => :elect(member, rng.below(6))
@@ -280,9 +300,10 @@ test "the auditor agrees with the model on commits that follow many elections" (
 }
 
 // One member is both the committer and the later leader, since its crashes take it back to term 0.
-fn lone_member(seed: Int) -> List<Event> {
+fn lone_member(seed: Int, has_wipes: Bool = false) -> List<Event> {
   var rng = random.new(seed), auditor = Auditor.new(abc()), events = List<Event>()
   for _ in 0..60 {
+    if has_wipes { events += maybe_wipe(edit rng, edit auditor, "a") }
     size = auditor.member("a").log.size
     entry = Entry.command(0, if rng.chance(0.7) { "x" } else { "y" })
     event: Event = match rng.below(12) {
@@ -325,10 +346,11 @@ test "the auditor agrees with the model on a leader whose terms go up and down" 
 
 // Two members commit long logs that mostly differ, again and again. Meanwhile their entries are
 // saved, cut, replaced and brought back from disk.
-fn rival_logs(seed: Int) -> List<Event> {
+fn rival_logs(seed: Int, has_wipes: Bool = false) -> List<Event> {
   var rng = random.new(seed), auditor = Auditor.new(first_membership()), events = List<Event>()
   for _ in 0..40 {
     member = rng.sample<Text>(["a", "b"], 1)[0]
+    if has_wipes { events += maybe_wipe(edit rng, edit auditor, member) }
     size = auditor.member(member).log.size
     batch: List<Event> = match rng.below(10) {
       0..=2 if size < 30 => List.filled_by(
@@ -350,6 +372,29 @@ fn rival_logs(seed: Int) -> List<Event> {
 
 test "the auditor agrees with the model on rival logs that are committed many times" (seed: Int) {
   _ = compare(first_membership(), rival_logs(seed))
+}
+
+test "the auditor agrees with the model on such runs with wipes" (seed: Int) {
+  _ = compare(abc(), with_snapshots(seed, has_wipes: true))
+  _ = compare(first_membership(), unsteady_leaders(seed, has_wipes: true))
+  _ = compare(abc(), lone_member(seed, has_wipes: true))
+  _ = compare(first_membership(), rival_logs(seed, has_wipes: true))
+}
+
+test "runs with wipes cite one in each kind of fault that can rest on it" {
+  var kinds = Set<Text>()
+  for seed in 0..100 {
+    var auditor = Auditor.new(abc())
+    for event in with_snapshots(seed, has_wipes: true) { _ = refusal(edit auditor, event) }
+    for fault in auditor.faults {
+      if fault.evidence.any(cited => cited.event is :wipe(_)) { kinds.add(kind(fault.violation)) }
+    }
+  }
+
+  expect kinds.keys().sorted() == [
+    "last_copy_wiped", "missing_from_leader", "no_majority", "not_in_log", "not_leader",
+    "unsafe_compaction", "unsupported_apply",
+  ]
 }
 
 test "the auditor agrees with the model on a buggy Raft with events missing" (

@@ -140,7 +140,7 @@ fn is_removed(cited: [Event], member: Text, index: Int) -> Bool {
     match event {
       :append(_, at, _) if at <= index => return at < index
       :truncate(_, from) if from <= index => return true
-      :crash(_) | :restart(_) | :install(_, _) => return true
+      :crash(_) | :restart(_) | :install(_, _) | :wipe(_) => return true
       else => {}
     }
   }
@@ -148,14 +148,14 @@ fn is_removed(cited: [Event], member: Text, index: Int) -> Bool {
   false
 }
 
-// The member was elected, and hasn't since crashed or heard of a later term, as an install may tell
-// it.
+// The member was elected, and hasn't since crashed, been wiped or heard of a later term, as an
+// install may tell it.
 fn leads(cited: [Event], member: Text) -> Bool {
   var term: Int? = none
   for event in cited.filter(event => event.member() == member) {
     match event {
       :elect(_, won) => term = won
-      :crash(_) | :restart(_) | :install(_, _) => term = none
+      :crash(_) | :restart(_) | :install(_, _) | :wipe(_) => term = none
       :see_term(_, heard)
           | :vote(_, heard, _)
           | :save_vote(_, heard, _)
@@ -196,7 +196,8 @@ fn appended(cited: [Event], member: Text, index: Int) -> Entry? {
   none
 }
 
-// The member was given this entry, and then either didn't remove it, or crashed after it had.
+// The member was given this entry, and then either didn't remove it, or crashed after it had. No
+// crash undoes a wipe.
 fn holds(cited: [Event], member: Text, index: Int, entry: Entry) -> Bool {
   var was_appended = false, is_held = false
   for event in cited.filter(event => event.member() == member) {
@@ -204,6 +205,11 @@ fn holds(cited: [Event], member: Text, index: Int, entry: Entry) -> Bool {
     if brought(cited, event, index).has(entry) { is_held = true }
     if event is :truncate(_, from) and from <= index { is_held = false }
     if event is (:crash(_) | :restart(_)) { is_held = was_appended }
+    if event is :wipe(_) {
+      is_held = false
+      was_appended = false
+    }
+
     if is_held { was_appended = true }
   }
 
