@@ -401,11 +401,12 @@ test "the auditor agrees with the model on a buggy Raft with events missing" (
   seed: Int,
   bug: Bug?,
   has_snapshots: Bool,
+  has_wipes: Bool,
 ) {
   var rng = random.new(seed)
   _ = compare(
     first_membership(),
-    simulate_raft(seed, 1500, bug, has_snapshots).filter(_ => rng.chance(0.99)),
+    simulate_raft(seed, 1500, bug, has_snapshots, has_wipes).filter(_ => rng.chance(0.99)),
   )
 }
 

@@ -1,6 +1,7 @@
 // A small Raft with joint membership changes, which records its events. Its messages are lost,
 // repeated and reordered, its members crash, and their logs are saved late. In some runs they also
-// compact their logs, and catch up by snapshot. It shares no logic with the auditor.
+// compact their logs, and catch up by snapshot, or have their disks replaced. It shares no logic
+// with the auditor.
 
 import logaudit { Entry, Event, Membership }
 import random
@@ -19,11 +20,15 @@ pub type Bug =
   | acknowledges_unsaved_snapshot
   | installs_old_snapshot
   | install_drops_tail
+  | counts_wiped_copies
+  | votes_before_catching_up
 
 pub fn Bug.needs_snapshots(self) -> Bool {
   self is (:compacts_unsaved | :acknowledges_unsaved_snapshot | :installs_old_snapshot
     | :install_drops_tail)
 }
+
+pub fn Bug.needs_wipes(self) -> Bool { self is (:counts_wiped_copies | :votes_before_catching_up) }
 
 const names: List<Text> = ["a", "b", "c", "d", "e"]
 
@@ -61,16 +66,27 @@ data Node {
   written: Int? = none,
 }
 
-type World { bug: Bug?, rng: random.Rng, network: List<Message> = [], trace: List<Event> = [] }
+// A member with a new disk, which stays out of elections until it has saved this many entries.
+data Newcomer { name: Text, needs: Int }
+
+type World {
+  bug: Bug?,
+  rng: random.Rng,
+  network: List<Message> = [],
+  trace: List<Event> = [],
+  newcomer: Newcomer? = none,
+}
 
 pub fn simulate_raft(
   seed: Int,
   steps: Int,
   bug: Bug? = none,
   has_snapshots: Bool = false,
+  has_wipes: Bool = false,
 ) -> List<Event> {
   var world = World { bug, rng: random.new(seed) }, nodes = names.map(name => Node { name })
   for _ in 0..steps {
+    if has_wipes and world.rng.chance(0.02) { world.replace_disk(edit nodes) }
     edit node = nodes[world.rng.below(nodes.size)]
     match world.rng.below(500) {
       0..=2 => world.campaign(edit node)
@@ -141,6 +157,36 @@ fn World.restart(edit self, edit node: Node) {
     @install(edit node, snapshot)
     node.compacted = snapshot.log.size
   }
+}
+
+// One disk is replaced at a time, under a leader of the latest term that has saved its whole log.
+// Nobody goes on relying on what the old disk had.
+fn World.replace_disk(edit self, edit nodes: List<Node>) {
+  at = @rng.below(nodes.size)
+  name = names[at]
+  leader = copy nodes.first_where(node => node.is_leader and node.name != name) else return
+  if leader.saved < leader.log.size { return }
+  if nodes.any(node => node.term > leader.term or @is_catching_up(node)) { return }
+
+  @newcomer = Newcomer { name, needs: leader.log.size }
+  @network.retain(message => message.from != name and message.to != at)
+  for edit node in nodes {
+    node.votes.retain(voter => voter != name)
+    if @bug != :counts_wiped_copies { _ = node.matched.swap_remove(name) }
+  }
+
+  // It may have voted in the leader's term, so it takes that vote to be spent.
+  nodes[at] = Node { name, term: leader.term, vote: leader.name }
+  @trace.extend([:wipe(name), :restart(name)])
+  @save_vote(edit nodes[at])
+}
+
+fn World.is_catching_up(self, node: Node) -> Bool {
+  @newcomer is some(newcomer) and newcomer.name == node.name and node.saved < newcomer.needs
+}
+
+fn World.abstains(self, node: Node) -> Bool {
+  @is_catching_up(node) and @bug != :votes_before_catching_up
 }
 
 fn World.save_vote(edit self, edit node: Node) {
@@ -219,6 +265,7 @@ fn World.vote(edit self, edit node: Node, candidate: Text) {
 }
 
 fn World.campaign(edit self, edit node: Node) {
+  if @abstains(node) { return }
   @enter_term(edit node, node.term + 1)
   @vote(edit node, copy node.name)
   node.votes = [node.name]
@@ -273,6 +320,7 @@ fn World.receive(edit self, edit node: Node, message: Message) {
   if message.term < node.term and not is_obeyed { return }
   match message.body {
     :ask_vote(last_term, size) => {
+      if @abstains(node) { return }
       is_current = (last_term, size) >= (node.term_at(node.log.size), node.log.size)
       is_free = node.vote is none or node.vote == message.from
       if is_free and (is_current or @bug == :votes_for_short_log) { @vote(edit node, message.from) }

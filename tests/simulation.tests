@@ -43,6 +43,26 @@ test "the correct runs catch up by snapshot, and have saves that wait" {
   expect catches > 30 and waits > 30
 }
 
+test "a correct Raft whose disks are replaced gets no complaint" (seed: Int, has_snapshots: Bool) {
+  events = simulate_raft(seed, 2000, has_snapshots: has_snapshots, has_wipes: true)
+  expect audit(first_membership(), events) == []
+}
+
+test "the correct runs wipe members that had committed entries" {
+  var wipes = 0
+  for seed in 0..100 {
+    var auditor = Auditor.new(first_membership())
+    for event in simulate_raft(seed, 3000, has_snapshots: true, has_wipes: true) {
+      if event is :wipe(member) and auditor.member(member).commit_index > 0 { wipes += 1 }
+      auditor.record(event)
+    }
+
+    expect auditor.faults == []
+  }
+
+  expect wipes > 30
+}
+
 fn is_symptom(bug: Bug, violation: Violation) -> Bool {
   match bug {
     :forgets_vote => violation is :double_vote(_, _, _, _)
@@ -58,12 +78,15 @@ fn is_symptom(bug: Bug, violation: Violation) -> Bool {
     :acknowledges_unsaved_snapshot => violation is :unsupported_commit(_, _, :no_majority(_, _, _))
     :installs_old_snapshot => violation is :apply_out_of_order(_, _, _)
     :install_drops_tail => violation is :lost_entry(_, _, _, :truncated)
+    :counts_wiped_copies => violation is :unsupported_commit(_, _, :no_majority(_, _, _))
+    :votes_before_catching_up => violation is :lost_entry(_, _, _, :missing_from_leader(_))
   }
 }
 
 fn is_caught(bug: Bug) -> Bool {
   for seed in 0..300 {
-    faults = audit(first_membership(), simulate_raft(seed, 2000, bug, bug.needs_snapshots()))
+    events = simulate_raft(seed, 2000, bug, bug.needs_snapshots(), bug.needs_wipes())
+    faults = audit(first_membership(), events)
     if faults.first() is some(first) and is_symptom(bug, first.violation) { return true }
   }
 
