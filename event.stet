@@ -70,6 +70,10 @@ pub spec fn Event.is_ordinary_at(self, index: Int) -> Bool {
   }
 }
 
+pub spec fn Event.is_save(self) -> Bool {
+  self is (:save(_, _) | :save_vote(_, _, _) | :save_snapshot(_, _))
+}
+
 Event is Shown {
   fn text(self) -> Text {
     match self {

@@ -118,9 +118,9 @@ pub type Auditor {
     }
   }
 
-  // No crash takes a saved snapshot away.
+  // Only a wipe takes a saved snapshot away.
   claim every member: Text, name: Text {
-    @cluster.replica(member).saved_snapshots.has(name) == @history.has(:save_snapshot(member, name))
+    @cluster.replica(member).saved_snapshots.has(name) == @has_saved(member, name)
   }
 
   // The faults are in the order of their events, and each cites real ones.
@@ -179,6 +179,15 @@ pub fn Auditor.record(edit self, take event: Event) fails InvalidEvent {
   claim if succeeds {
     name = (old event).member()
     @cluster.replica(name).keeps_unsaved((old @cluster).replica(name), old event)
+  }
+
+  // A wipe empties a disk, and only its member's saves put anything back.
+  claim if old event is :wipe(member) { @has_empty_disk(member) }
+  claim every name: Text {
+    if (old self).has_empty_disk(name)
+        and not (name == (old event).member() and (old event).is_save()) {
+      @has_empty_disk(name)
+    }
   }
 
   // A snapshot stands for the entries that it was taken of, for good.
@@ -313,11 +322,11 @@ pub fn Auditor.record(edit self, take event: Event) fails InvalidEvent {
     }
   }
 
-  // A truncation, an overwrite or a crash is a loss exactly when it takes an entry that its member
-  // had to keep. An install that takes one is a loss too.
+  // A truncation, an overwrite, a crash or a wipe is a loss exactly when it takes an entry that its
+  // member had to keep. An install that takes one is a loss too.
   claim if succeeds and losses.loses_entry(old @cluster, old event) {
     has_loss(@faults[old @faults.size..], (old event).member())
-  } else if old event is (:truncate(_, _) | :append(_, _, _) | :crash(_) | :restart(_)) {
+  } else if old event is (:truncate(_, _) | :append(_, _, _) | :crash(_) | :restart(_) | :wipe(_)) {
     every fault in @faults[old @faults.size..] {
       old event is :append(_, _, _) and fault.violation is :log_mismatch(_, _, _, _)
     }
@@ -327,6 +336,13 @@ pub fn Auditor.record(edit self, take event: Event) fails InvalidEvent {
   claim every index in 1..=old @cluster.committed.size {
     if (old self).has_any_copy(index) and not @has_any_copy(index) {
       has_loss(@faults[old @faults.size..], (old event).member())
+    }
+  }
+
+  // And a wipe that leaves a copy of each draws no complaint.
+  claim if old event is :wipe(_) and @faults.size > old @faults.size {
+    any index in 1..=@committed_size() {
+      (old self).has_any_copy(index) and not @has_any_copy(index)
     }
   }
 
@@ -416,7 +432,7 @@ pub spec fn Auditor.can_happen(self, event: Event) -> Bool {
     else => true
   }
 
-  event is (:crash(_) | :restart(_))
+  event is (:crash(_) | :restart(_) | :wipe(_))
     or (@is_up(event.member()) and is_in_range and (event.named_term() else 0) >= 0)
 }
 
@@ -432,7 +448,7 @@ pub spec fn Auditor.snapshot_entry(self, name: Str, index: Int) -> Entry? {
   if 1 <= index <= log.size { log[index - 1].entry.value } else { none }
 }
 
-// At some time, the member has saved a snapshot that reaches this index.
+// The member has a saved snapshot that reaches this index.
 pub spec fn Auditor.has_saved_through(self, member: Text, index: Int) -> Bool {
   any name: Text {
     @has_saved(member, name) and @snapshot_entry(name, index) is not none
@@ -459,8 +475,12 @@ pub spec fn Auditor.needs_snapshot(self, member: Str, index: Int) -> Bool {
   @cluster.replica(member).log.needs_snapshot(index)
 }
 
+// The member has saved this snapshot, and hasn't been wiped since.
 pub spec fn Auditor.has_saved(self, member: Text, name: Text) -> Bool {
-  @history.has(:save_snapshot(member, name))
+  any i in 0..@history.size {
+    @history[i] == :save_snapshot(member, name)
+      and every later in i + 1..@history.size { @history[later] != :wipe(member) }
+  }
 }
 
 // An install would cut the log before any index where that lacks the snapshot's entry.
@@ -478,6 +498,14 @@ pub proof fn Auditor.install_brings(self, member: Text, name: Text, index: Int) 
 pub spec fn Auditor.wrote_only_before(self, earlier: Auditor, member: Str, index: Int) -> Bool {
   disk = @cluster.replica(member).log.disk
   disk.size < index or identical(disk, earlier.cluster.replica(member).log.disk)
+}
+
+// The member has no entry, term, vote or snapshot on its disk.
+pub spec fn Auditor.has_empty_disk(self, member: Text) -> Bool {
+  replica = @cluster.replica(member)
+  replica.log.disk.size == 0
+    and replica.saved == TermState { term: 0, vote: none }
+    and every name: Text { not replica.saved_snapshots.has(name) }
 }
 
 pub spec fn Auditor.applied_index(self, member: Str) -> Int {

@@ -192,7 +192,7 @@ pub fn late_elections_are_reported(
 }
 
 // Once a member has applied an index, it can't apply that one or a lower one without a complaint,
-// whatever came between the two, short of its own crash.
+// whatever came between the two, short of its own crash or wipe.
 pub fn repeated_applies_are_reported(
   edit auditor: Auditor,
   member: Text,
@@ -202,6 +202,7 @@ pub fn repeated_applies_are_reported(
 ) -> Bool {
   require again <= index
   require not between.has(:crash(member)), not between.has(:restart(member))
+  require not between.has(:wipe(member))
 
   claim if succeeds { result }
 
@@ -239,6 +240,58 @@ pub fn crashes_take_only_the_unsaved(
       and after.leads is none
       and after.commit_index == 0
       and after.applied_index == 0
+  )
+}
+
+// Any member can be wiped, and `member` then says that it's down and remembers nothing.
+pub fn wipes_take_everything(edit auditor: Auditor, member: Text) -> Bool {
+  claim succeeds and result
+
+  auditor.record(:wipe(member))
+  after = auditor.member(member)
+  not after.is_up
+    and after.log.is_empty()
+    and after.saved_log.is_empty()
+    and after.current == TermState { term: 0, vote: none }
+    and after.saved == after.current
+    and after.leads is none
+    and after.commit_index == 0
+    and after.applied_index == 0
+}
+
+// Whatever a member had saved before a wipe, and whatever it appends or installs afterward, until
+// it saves again none of its entries counts toward a majority, any compaction is reported, and a
+// restart leaves it with nothing.
+pub fn wiped_saves_are_gone(
+  edit auditor: Auditor,
+  member: Text,
+  between: [Event],
+  through: Int,
+) -> ProofOnly<Bool> {
+  require through >= 1
+  proved require every event in between { event.member() != member or not event.is_save() }
+
+  claim if succeeds { result }
+
+  auditor.record(:wipe(member))
+  for event in between {
+    invariant auditor.has_empty_disk(member)
+
+    auditor.record(event) catch _ { continue }
+  }
+
+  spec counts = any index: Int { auditor.counts(member, index) }
+  known = auditor.faults.size
+  auditor.record(:compact(member, through))
+  is_reported = auditor.faults.get(known)?.violation == :unsafe_compaction(member, through)
+
+  auditor.record(:restart(member))
+  after = auditor.member(member)
+  proof_only(
+    not counts
+      and is_reported
+      and after.log.is_empty()
+      and after.current == TermState { term: 0, vote: none }
   )
 }
 

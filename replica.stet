@@ -94,7 +94,8 @@ pub fn Replica.advance(
 
   claim @agreed <= old @agreed
   claim every i in 0..@agreed { identical(@log.memory.items[i], (old @log.memory.items)[i]) }
-  claim @follows(old self, event) and @keeps_committed(old self, event, overlap)
+  claim @follows(old self, event)
+  claim @keeps_committed(old self, event, overlap) by { cases event }
   claim @keeps_disk(old self, event, overlap) and @keeps_memory(old self, event, overlap)
   claim @keeps_term(old self, event, overlap) and @keeps_progress(old self, event, overlap)
   claim @keeps_unsaved(old self, event)
@@ -316,9 +317,10 @@ pub spec fn Replica.knows_reach(self, snapshots: Snapshots) -> Bool {
       or any name in @saved_snapshots { snapshots.get(name)?.size() == @snapshot_reach })
 }
 
-// A place is either what is left of the last one, or was found by a snapshot.
+// A place is empty, or what is left of the last one, or was found by a snapshot.
 pub spec fn Replica.keeps_place(self, before: Replica, overlap: Overlap?) -> Bool {
-  (@place.line == before.place.line
+  @place.size == 0
+    or (@place.line == before.place.line
       and @place.size <= before.place.size
       and starts_alike(@log.memory.items, before.log.memory.items, @place.size))
     or (overlap is some(found)
@@ -326,7 +328,7 @@ pub spec fn Replica.keeps_place(self, before: Replica, overlap: Overlap?) -> Boo
       and starts_alike(@log.memory.items, found.snapshot.copies.items, @place.size))
 }
 
-// Only a `save_snapshot` adds to the member's saved snapshots, and nothing takes one away.
+// Only a `save_snapshot` adds to the member's saved snapshots, and only a wipe takes any away.
 pub spec fn Replica.keeps_snapshots(
   self,
   before: Replica,
@@ -339,6 +341,8 @@ pub spec fn Replica.keeps_snapshots(
       and every name: Text {
         @saved_snapshots.has(name) == (name == saved or before.saved_snapshots.has(name))
       }
+  } else if event is :wipe(_) {
+    @saved_snapshots.is_empty() and @snapshot_reach == 0
   } else {
     identical(@saved_snapshots, before.saved_snapshots) and @snapshot_reach == before.snapshot_reach
   }
@@ -417,6 +421,7 @@ pub spec fn Replica.kept_by(self, event: Event, overlap: Overlap?) -> Int {
     :append(_, index, entry) if not @log.holds(index, entry) => min(index - 1, @log.memory.size)
     :truncate(_, from) => min(from - 1, @log.memory.size)
     :install(_, _) if overlap is some(found) and not found.is_whole() => found.size
+    :wipe(_) => 0
     else => @log.memory.size
   }
 }
@@ -431,10 +436,11 @@ pub spec fn Replica.saved_by(self, event: Event, overlap: Overlap?) -> Int {
   }
 }
 
-// Only a save or a saved snapshot changes the disk, which then holds no more than was saved. Either
+// Only a save or a saved snapshot writes the disk, which then holds no more than was saved. Either
 // stops short of any brought entry that the snapshot doesn't have, and the rest of a save waits
-// until it's removed. A crash leaves the disk's entries and no others.
+// until it's removed. A crash leaves the disk's entries and no others, and a wipe leaves none.
 pub spec fn Replica.keeps_disk(self, before: Replica, event: Event, overlap: Overlap?) -> Bool {
+  if event is :wipe(_) { return @log.disk.size == 0 and @log.waiting == 0 }
   if event is (:crash(_) | :restart(_)) {
     return identical(@log.disk, before.log.disk)
       and (not before.is_up
@@ -489,13 +495,19 @@ pub spec fn Replica.keeps_memory(self, before: Replica, event: Event, overlap: O
         )
       }
     :crash(_) | :restart(_) if before.is_up => @log.saved == @log.memory.size
+    :wipe(_) => @log.memory.size == 0
     else => identical(@log, before.log)
   }
 }
 
-// A crash goes back to the saved term and vote. Otherwise the term only rises, which ends a vote
-// and a leadership, and a vote in an old term changes neither.
+// A crash goes back to the saved term and vote, and a wipe to term 0. Otherwise the term only
+// rises, which ends a vote and a leadership, and a vote in an old term changes neither.
 pub spec fn Replica.keeps_term(self, before: Replica, event: Event, overlap: Overlap?) -> Bool {
+  if event is :wipe(_) {
+    blank = TermState { term: 0, vote: none }
+    return not @is_up and @current == blank and @saved == blank and @leadership is none
+  }
+
   saved = if event is :save_vote(_, term, vote) { TermState { term, vote } } else { before.saved }
   if @saved != saved { return false }
   if event is (:crash(_) | :restart(_)) {
@@ -532,9 +544,10 @@ pub spec fn Replica.keeps_term(self, before: Replica, event: Event, overlap: Ove
     and @leadership?.term == leads
 }
 
-// Short of a crash, the commit index falls only as far as the log is cut, and the applied index
-// only rises, by an apply or an install.
+// Short of a crash or a wipe, the commit index falls only as far as the log is cut, and the applied
+// index only rises, by an apply or an install.
 pub spec fn Replica.keeps_progress(self, before: Replica, event: Event, overlap: Overlap?) -> Bool {
+  if event is :wipe(_) { return @commit_index == 0 and @applied is none }
   if event is (:crash(_) | :restart(_)) and before.is_up { return true }
   commit_index = match event {
     :commit(_, through) | :snapshot(_, _, through) =>

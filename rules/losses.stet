@@ -52,6 +52,9 @@ pub fn crashed(cluster: Cluster, member: Str) -> Finding? {
 // Replacing a disk is routine, whatever the member had committed, as long as there's another copy
 // to catch up from.
 pub fn wiped(cluster: Cluster, member: Str) -> Finding? {
+  claim (result is not none) == has_last_copy(cluster, member)
+  claim if result is some(found) { blames_holder(found.violation, member) }
+
   log = cluster.replica(member).log
   for index in held_elsewhere(cluster, member) + 1..=min(log.memory.size, cluster.committed.size) {
     commit = cluster.committed[index - 1]
@@ -247,6 +250,7 @@ pub spec fn loses_entry(cluster: Cluster, event: Event) -> Bool {
     :append(member, index, entry) => not replica.log.holds(index, entry)
       and removes_needed(cluster, member, index, max(replica.known_term(), entry.term))
     :crash(member) | :restart(member) => has_unsaved_last_copy(cluster, member)
+    :wipe(member) => has_last_copy(cluster, member)
     :install(member, _) =>
       cluster.overlap(event) is some(overlap) and cuts_needed(cluster, member, overlap)
     else => false
@@ -267,6 +271,12 @@ pub spec fn removes_needed(cluster: Cluster, member: Str, from: Int, term: Int) 
       and (index <= cluster.replica(member).commit_index
         or cluster.committed[index - 1].term <= term
         or no_other_copy(cluster, member, index))
+  }
+}
+
+spec fn has_last_copy(cluster: Cluster, member: Str) -> Bool {
+  any index in 1..=cluster.committed.size {
+    cluster.has_copy(member, index) and no_other_copy(cluster, member, index)
   }
 }
 
@@ -348,7 +358,8 @@ pub spec fn blames_leader(violation: Violation, leader: Str) -> Bool {
 }
 
 pub spec fn blames_holder(violation: Violation, holder: Str) -> Bool {
-  violation is :lost_entry(member, _, _, :truncated | :last_copy_crashed) and member == holder
+  violation is :lost_entry(member, _, _, :truncated | :last_copy_crashed | :last_copy_wiped)
+    and member == holder
 }
 
 // An event that takes a committed entry's last copy is one that `loses_entry`.

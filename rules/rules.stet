@@ -65,7 +65,7 @@ pub fn judge(cluster: Cluster, event: Event) -> List<Finding> {
 
   claim if losses.loses_entry(cluster, event) {
     result.any(finding => losses.blames_holder(finding.violation, event.member()))
-  } else if event is (:truncate(_, _) | :append(_, _, _) | :crash(_) | :restart(_)) {
+  } else if event is (:truncate(_, _) | :append(_, _, _) | :crash(_) | :restart(_) | :wipe(_)) {
     every finding in result {
       event is :append(_, _, _) and finding.violation is :log_mismatch(_, _, _, _)
     }
