@@ -1,6 +1,6 @@
 # logaudit
 
-A Stet package that audits a test run of a Raft-like replicated log. Give it the members' votes, appends, saves, commits, snapshots and crashes, in order. It rebuilds what each member held in memory and on disk, and reports each broken safety promise, earliest first, with the few events that show it.
+A Stet package that audits a test run of a Raft-like replicated log. Give it the members' votes, appends, saves, commits, snapshots, crashes and wipes, in order. It rebuilds what each member held in memory and on disk, and reports each broken safety promise, earliest first, with the few events that show it.
 
 Add it with `stet add PATH/TO/THIS/FOLDER you/logaudit`, and then:
 
@@ -61,14 +61,17 @@ Each event starts with its member's name. Log indexes start at 1, and terms at 0
 | `save_snapshot(member, name)` | has a snapshot on disk, before or after installing it. |
 | `compact(member, through)` | discards its entries through an index, even one past its log. |
 | `crash(member)`, `restart(member)` | stops, losing all that is unsaved, and starts again. `restart` alone means both. |
+| `wipe(member)` | has its disk replaced by an empty one, whether it's running, down or new. It's then down until it restarts. |
 
 If a crash spares unsaved entries, record a `save` just before it.
 
-Wiping a committed entry is a loss, even for a member that has been removed. So a member that rejoins empty needs a new name, and you don't record its old name's wipe.
+If a member comes back empty, record a `wipe` and then a `restart`, under its old name. It remembers nothing. Both of its logs are empty, both of its terms are 0 with no vote, and it doesn't lead. Its commit and applied indexes are 0, its membership is the initial one, it has no saved snapshot, and no save waits. Anyone can still install and save the snapshots that it took.
 
-A system in another language can write its events as JSON, such as `{"vote": ["b", 1, "a"]}`, `{"append": ["a", 1, {"term": 1, "content": {"command": "x"}}]}`, `{"snapshot": ["a", "s", 2]}` and `{"crash": "a"}`. Read an array of them with `json.decode_strict<List<Event>>(text)`.
+A wipe is no fault, even if the member had committed what it held, unless it takes the last copy of a committed entry. What the member did before still stands, so a vote for someone else in the same term is a double vote. Don't record a wipe as a `truncate`, which is judged even for a member that has been removed.
 
-An event that can't have happened is refused: one by a member that is down, a negative term, an index that is too low, an append that leaves a gap, a save or a snapshot past the end of the log, a snapshot's name that was used before, or an install or a save of an unknown snapshot. `record` then fails with `InvalidEvent`. `audit` stops, and fails with `InvalidTrace`, which holds the faults so far.
+A system in another language can write its events as JSON, such as `{"vote": ["b", 1, "a"]}`, `{"append": ["a", 1, {"term": 1, "content": {"command": "x"}}]}`, `{"snapshot": ["a", "s", 2]}`, `{"crash": "a"}` and `{"wipe": "c"}`. Read an array of them with `json.decode_strict<List<Event>>(text)`.
+
+An event that can't have happened is refused: one by a member that is down (other than a crash, a restart or a wipe), a negative term, an index that is too low, an append that leaves a gap, a save or a snapshot past the end of the log, a snapshot's name that was used before, or an install or a save of an unknown snapshot. `record` then fails with `InvalidEvent`. `audit` stops, and fails with `InvalidTrace`, which holds the faults so far.
 
 ## Snapshots
 Here c catches up by a snapshot, and acknowledges the next entry before that snapshot is on its disk:
@@ -112,7 +115,7 @@ With `:save_snapshot("c", name: "s")` anywhere between the taking and that commi
 3. It commits through the snapshot's index.
 4. That index becomes its applied index. If it has applied a higher one since it started, that one stays, and this is an apply out of order.
 
-**Saving.** No crash undoes a `save_snapshot`. At that event, and at any later install of that snapshot, a log that has all of its entries is saved through its index. If that much was saved already, the log on disk stays as it is.
+**Saving.** Only a wipe undoes a `save_snapshot`. At that event, and at any later install of that snapshot, a log that has all of its entries is saved through its index. If that much was saved already, the log on disk stays as it is.
 
 Only a saved snapshot saves brought entries. An ordinary `save` that reaches unsaved ones acts as a save through the index before them. The rest of it *waits*, and takes effect once they're saved, for the entries that haven't been removed since. A crash forgets it.
 
@@ -127,7 +130,7 @@ Only a saved snapshot saves brought entries. An ordinary `save` that reaches uns
 | `log_mismatch` | A member appended an entry whose index and term another member has, but with other content, or after an entry of another term. |
 | `conflicting_commit` | Two different entries were committed at one index. |
 | `unsupported_commit` | A member committed past the end of its log. Or it was the first to commit an entry, and it wasn't a leader, or no majority of its membership had saved the entry, or the entry was of an earlier term and no majority had saved one of the leader's own that covers it. |
-| `lost_entry` | A member removed a committed entry, though it had committed it too since it last started, or still knew of the commit's term or a later one. Or a truncation, an install's cut or a crash took the last copy. Or the leader of a later term lacked the entry when it was elected, whether that was before the commit or after it, or still led that term and lacked the entry when the commit came. |
+| `lost_entry` | A member truncated or overwrote a committed entry, though it had committed it too since it last started, or still knew of the commit's term or a later one. Or a truncation, an install's cut, a crash or a wipe took the last copy. Or the leader of a later term lacked the entry when it was elected, whether that was before the commit or after it, or still led that term and lacked the entry when the commit came. |
 | `unsupported_apply` | A member applied something other than the committed entry. |
 | `apply_out_of_order` | A member applied an index no higher than one that it had already applied, without restarting. It may skip. Or it installed a snapshot of a lower index. |
 | `unsafe_compaction` | A member compacted through an index above 0 that none of its saved snapshots reaches. |
@@ -149,7 +152,8 @@ These are proved for every trace, of each call that returns. The claims are on `
 
 **A member's state**
 - Each event changes its member's log, term, vote, leadership, and commit and applied indexes as described above, and changes no other member. A vote in an old term leaves the current vote alone.
-- Only a member's own `save`, or a snapshot that it has saved, changes its log on disk. A crash leaves exactly that log, and the saved term and vote.
+- Only a member's own `save`, or a snapshot that it has saved, writes its log on disk. A crash leaves exactly that log, and the saved term and vote.
+- A wipe is always accepted, and leaves its member down, with no entry, term, vote, leadership, saved snapshot or waiting save. Until the member saves again, whatever it appends or installs, none of its entries counts toward a majority, each compaction above 0 is reported, and a restart leaves it empty.
 - A snapshot always stands for the entries that it was taken of.
 - No `save` gets an unsaved brought entry, or any entry after it, to count toward a majority or onto the disk. A snapshot that the member has saved does so only as far as its own index, and then as far as a waiting save goes without passing another unsaved brought entry.
 
@@ -157,28 +161,31 @@ These are proved for every trace, of each call that returns. The claims are on `
 - Two different entries committed at one index, by commits, takings or installs, whatever else has gone wrong.
 - Two votes by a member for different candidates in one term, two leaders of one term, and an election without a majority's votes.
 - A member that applies an index again, or a lower one, without restarting.
-- A compaction past every snapshot that its member has saved.
+- A compaction past every snapshot that its member has saved since its latest wipe, if any.
 - A first commit of an entry that isn't on the disks of a majority of the latest membership in the committer's log, and of both groups if that is joint.
 - An event that takes a committed entry out of the last log that had it. That event reports its member for a lost entry. So does a truncation, an overwrite or an install's cut by a member that had committed the entry too since it last started, or still knew of the commit's term or a later one.
 - A later term's leader that lacked the first entry committed at an index when it was elected. It's reported for a lost entry at the election or the commit, whichever is second. So is one that still leads, and lacks the entry when the commit comes.
 
 **What draws no complaint**
-- A commit, a taking, an install, a compaction, an election, an append, a truncation, a crash or an apply draws a complaint exactly when it breaks a rule in the table of faults, as NOTES.md refines it. So a supported commit draws none, even an outdated leader's, unless it conflicts with another or a later leader lacks its entry.
+- A commit, a taking, an install, a compaction, an election, an append, a truncation, a crash, a wipe or an apply draws a complaint exactly when it breaks a rule in the table of faults, as NOTES.md refines it. So a supported commit draws none, even an outdated leader's, unless it conflicts with another or a later leader lacks its entry.
 - A vote is a fault only after one for someone else in that term. `see_term`, `save_vote`, `save` and `save_snapshot` never are.
+- A wipe is never a fault if each committed entry that it takes is in another member's log.
 - Truncating uncommitted entries is never a fault. Overwriting them can only be a log mismatch, where another member's log contradicts the new entry.
 
 These are only tested:
-- That the evidence shows the fault, and is only a few events. It cites the removals behind a missing majority, a leader's missing entry and an apply or a commit of a missing one, the end of a committer's leadership, and the crash that brought back a wrongly committed or applied entry. It traces a brought copy to its append. NOTES.md has the exact rules, and lists the faults that cite no removal. Evidence can't show that something didn't happen, so that a log never had an entry, or that nobody else saved it, is the auditor's word.
+- That the evidence shows the fault, and is only a few events. It cites the removals behind a missing majority, a leader's missing entry and an apply or a commit of a missing one, the end of a committer's leadership, the crash that brought back a wrongly committed or applied entry, and the wipe before an unsafe compaction. It traces a brought copy to its append. NOTES.md has the exact rules, and lists the faults that cite no removal. Evidence can't show that something didn't happen, so that a log never had an entry, or that nobody else saved it, is the auditor's word.
 - A fault's details beyond those above, such as the two entries that a conflict names, the index, entry and election that a lost entry names, an unsupported commit's index and shortfall, the kind of a bad apply, and which faults a bad install has.
 - How many faults one event has, and that their number grows no faster than the trace and the entries that installs bring.
 - That a correct Raft never breaks these rules. The proofs say that the auditor follows them, and not that they're the right ones.
-- The starting term and membership, the rest of what `member` and `committed` return, which problem a refusal names, the wording, and JSON.
+- The starting term and membership, the membership after a wipe, the rest of what `member` and `committed` return, which problem a refusal names, the wording, and JSON.
 
-The tests compare every fault, with its evidence, and every member's state with a plain model on arbitrary events. They also read each of those faults from its evidence alone, and then beside the members' earlier states. They audit a simulated Raft with lost messages, crashes, membership changes and snapshots, both correct and with thirteen planted bugs. No trace of a real system has been tried. That no call panics isn't proved: internal indexes are checked at run time.
+The tests compare every fault, with its evidence, and every member's state with a plain model on arbitrary events. They also read each of those faults from its evidence alone, and then beside the members' earlier states. They audit a simulated Raft with lost messages, crashes, membership changes, snapshots and replaced disks, both correct and with fifteen planted bugs. No trace of a real system has been tried. That no call panics isn't proved: internal indexes are checked at run time.
 
 The auditor keeps the whole trace in memory. Two million events from five members took about a second and 470 MB (test/long_trace.stet). Committing 200,000 entries after 20,000 later elections took about the same time and memory (test/late_commits.stet). A split brain of 600,000 events and 4,000 restarts gave 104,000 faults in half a second and 270 MB (test/split_brain.stet). A run of 1.1 million events whose 200,000 faults each cite a removal took 0.6 seconds and 590 MB (test/many_removals.stet).
 
 A log of 200,000 entries with 10,000 snapshots, and 10,000 restarts that install one, took 0.35 seconds and 360 MB, against 0.26 seconds and 270 MB without them (test/many_snapshots.stet). That holds whether or not the snapshots are saved, and after an early conflict too. Each snapshot costs about 4 KB, and 8 bytes more for each 256 entries. So ten times that run took 12 seconds and 6.3 GB, against 3 seconds and 2.7 GB. A member that keeps switching between snapshots that conflict has its log read at each switch.
+
+The same log with 10,000 snapshots, each installed after a wipe, took 0.4 seconds and 370 MB (test/many_wipes.stet). A wipe does read its member's log if there was an early conflict and no other member has taken, installed or saved a snapshot of that log. Such a run took 34 seconds.
 
 Each append is compared with every member that has ever had an event, so time grows with the number of names too. Two million events took 2 seconds with 20 names, 16 with 200, and 110 with 1,000.
 
