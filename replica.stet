@@ -95,6 +95,8 @@ pub fn Replica.advance(
   claim @agreed <= old @agreed
   claim every i in 0..@agreed { identical(@log.memory.items[i], (old @log.memory.items)[i]) }
   claim @follows(old self, event)
+
+  // This keeps the search short.
   claim @keeps_committed(old self, event, overlap) by { cases event }
   claim @keeps_disk(old self, event, overlap) and @keeps_memory(old self, event, overlap)
   claim @keeps_term(old self, event, overlap) and @keeps_progress(old self, event, overlap)

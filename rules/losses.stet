@@ -304,7 +304,6 @@ proof fn shares_copies(cluster: Cluster, member: Str, name: Str, size: Int) {
   prove cluster.snapshots.is_at(ours.place, ours.log.memory.items)
   prove cluster.snapshots.is_at(theirs.place, theirs.log.memory.items)
   prove starts_alike(ours.log.memory.items, theirs.log.memory.items, alike)
-  prove theirs.agrees_with(cluster.committed)
   prove every index in 1..=alike {
     cluster.has_copy(member, index) == cluster.has_copy(name, index)
   }
