@@ -130,7 +130,7 @@ Only a saved snapshot saves brought entries. An ordinary `save` that reaches uns
 | `log_mismatch` | A member appended an entry whose index and term another member has, but with other content, or after an entry of another term. |
 | `conflicting_commit` | Two different entries were committed at one index. |
 | `unsupported_commit` | A member committed past the end of its log. Or it was the first to commit an entry, and it wasn't a leader, or no majority of its membership had saved the entry, or the entry was of an earlier term and no majority had saved one of the leader's own that covers it. |
-| `lost_entry` | A member truncated or overwrote a committed entry, though it had committed it too since it last started, or still knew of the commit's term or a later one. Or a truncation, an install's cut, a crash or a wipe took the last copy. Or the leader of a later term lacked the entry when it was elected, whether that was before the commit or after it, or still led that term and lacked the entry when the commit came. |
+| `lost_entry` | A member removed a committed entry by a truncation, an overwrite or an install's cut, though it had committed it too since it last started, or still knew of the commit's term or a later one. Or a truncation, an install's cut, a crash or a wipe took the last copy. Or the leader of a later term lacked the entry when it was elected, whether that was before the commit or after it, or still led that term and lacked the entry when the commit came. |
 | `unsupported_apply` | A member applied something other than the committed entry. |
 | `apply_out_of_order` | A member applied an index no higher than one that it had already applied, without restarting. It may skip. Or it installed a snapshot of a lower index. |
 | `unsafe_compaction` | A member compacted through an index above 0 that none of its saved snapshots reaches. |
