@@ -144,6 +144,8 @@ A member's second election in one term, an unsafe membership change and a vote t
 ## What's proved, and what's only tested
 These are proved for every trace, of each call that returns. The claims are on `audit` and `Auditor` in logaudit.stet, and the laws about several events are in proved.stet.
 
+If two entries are committed at one index, the conflict is reported, and from then on only the first counts as *the committed entry*. Losing the second isn't reported, even if it was the one that had a majority.
+
 **The calls**
 - `audit` returns exactly the faults that an `Auditor` finds in the same events, so all that follows holds of both. If it stops at an invalid event, it keeps every fault before that.
 - An event is refused only if it can't have happened, and then it changes nothing.
@@ -152,10 +154,12 @@ These are proved for every trace, of each call that returns. The claims are on `
 
 **A member's state**
 - Each event changes its member's log, term, vote, leadership, and commit and applied indexes as described above, and changes no other member. A vote in an old term leaves the current vote alone.
-- Only a member's own `save`, or a snapshot that it has saved, writes its log on disk. A crash leaves exactly that log, and the saved term and vote.
-- A wipe is always accepted, and leaves its member down, with no entry, term, vote, leadership, saved snapshot or waiting save. Until the member saves again, whatever it appends or installs, none of its entries counts toward a majority, each compaction above 0 is reported, and a restart leaves it empty.
+- Only a member's own `save`, or a snapshot that it has saved, puts entries on its disk. A crash leaves exactly the log, term and vote that were saved.
+- A wipe is always accepted, and leaves its member down, with no entry, term, vote, leadership, saved snapshot or waiting save.
+- Until a wiped member saves something, whatever it appends or installs, none of its entries counts toward a majority, each compaction above 0 is reported, and a restart leaves it empty.
 - A snapshot always stands for the entries that it was taken of.
-- No `save` gets an unsaved brought entry, or any entry after it, to count toward a majority or onto the disk. A snapshot that the member has saved does so only as far as its own index, and then as far as a waiting save goes without passing another unsaved brought entry.
+- An entry that an install brought needs a saved snapshot. Until it has one, neither it nor any entry after it reaches the disk or counts toward a majority.
+- A saved snapshot saves the log only through its own index. A waiting save then goes on, but stops at the next unsaved brought entry.
 
 **What's always reported**
 - Two different entries committed at one index, by commits, takings or installs, whatever else has gone wrong.
@@ -163,8 +167,9 @@ These are proved for every trace, of each call that returns. The claims are on `
 - A member that applies an index again, or a lower one, without restarting.
 - A compaction past every snapshot that its member has saved since its latest wipe, if any.
 - A first commit of an entry that isn't on the disks of a majority of the latest membership in the committer's log, and of both groups if that is joint.
-- An event that takes a committed entry out of the last log that had it. That event reports its member for a lost entry. So does a truncation, an overwrite or an install's cut by a member that had committed the entry too since it last started, or still knew of the commit's term or a later one.
-- A later term's leader that lacked the first entry committed at an index when it was elected. It's reported for a lost entry at the election or the commit, whichever is second. So is one that still leads, and lacks the entry when the commit comes.
+- An event that takes a committed entry out of the last log that had it. Any member's log counts, even if it's unsaved, or that member is down or has left the membership. A snapshot doesn't count, even a saved one.
+- A member that removes a committed entry by a truncation, an overwrite or an install's cut, when it should know better. That is when it has committed the entry itself since it last started, or knows of the commit's term or a later one.
+- A leader that lacked a committed entry when it won a later term than the commit's. It's reported at the election or the commit, whichever is second. So is one that still leads such a term, and lacks the entry when the commit comes.
 
 **What draws no complaint**
 - A commit, a taking, an install, a compaction, an election, an append, a truncation, a crash, a wipe or an apply draws a complaint exactly when it breaks a rule in the table of faults, as NOTES.md refines it. So a supported commit draws none, even an outdated leader's, unless it conflicts with another or a later leader lacks its entry.
@@ -177,7 +182,7 @@ These are only tested:
 - A fault's details beyond those above, such as the two entries that a conflict names, the index, entry and election that a lost entry names, an unsupported commit's index and shortfall, the kind of a bad apply, and which faults a bad install has.
 - How many faults one event has, and that their number grows no faster than the trace and the entries that installs bring.
 - That a correct Raft never breaks these rules. The proofs say that the auditor follows them, and not that they're the right ones.
-- The starting term and membership, the membership after a wipe, the rest of what `member` and `committed` return, which problem a refusal names, the wording, and JSON.
+- The starting term and membership, the membership after a wipe, which term an install teaches its member, the rest of what `member` and `committed` return, which problem a refusal names, the wording, and JSON.
 
 The tests compare every fault, with its evidence, and every member's state with a plain model on arbitrary events. They also read each of those faults from its evidence alone, and then beside the members' earlier states. They audit a simulated Raft with lost messages, crashes, membership changes, snapshots and replaced disks, both correct and with fifteen planted bugs. No trace of a real system has been tried. That no call panics isn't proved: internal indexes are checked at run time.
 
@@ -185,7 +190,9 @@ The auditor keeps the whole trace in memory. Two million events from five member
 
 A log of 200,000 entries with 10,000 snapshots, and 10,000 restarts that install one, took 0.35 seconds and 360 MB, against 0.26 seconds and 270 MB without them (test/many_snapshots.stet). That holds whether or not the snapshots are saved, and after an early conflict too. Each snapshot costs about 4 KB, and 8 bytes more for each 256 entries. So ten times that run took 12 seconds and 6.3 GB, against 3 seconds and 2.7 GB. A member that keeps switching between snapshots that conflict has its log read at each switch.
 
-The same log with 10,000 snapshots, each installed after a wipe, took 0.4 seconds and 370 MB (test/many_wipes.stet). A wipe does read its member's log if there was an early conflict and no other member has taken, installed or saved a snapshot of that log. Such a run took 34 seconds.
+The same log with 10,000 snapshots, each installed after a wipe, took 0.4 seconds and 370 MB (test/many_wipes.stet). After an early conflict, though, a wipe reads its member's log beyond the latest snapshot that another member has taken, installed or saved. Where the others hardly used snapshots, such a run took up to a minute, and one twice as long took four.
+
+After a conflict, a member that keeps installing an old snapshot and then a new one has the conflicts between the two listed again each time. With 20,000 conflicting entries, 1,000 such rounds gave 10 million faults and took 12.6 GB.
 
 Each append is compared with every member that has ever had an event, so time grows with the number of names too. Two million events took 2 seconds with 20 names, 16 with 200, and 110 with 1,000.
 
