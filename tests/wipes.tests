@@ -112,11 +112,22 @@ test "an entry that was only on the disk doesn't come back" {
     == [(:unsupported_apply("c", 1, none, none), [1, 3, 8])]
 }
 
-test "a wipe doesn't excuse a double vote" {
+test "a wipe doesn't excuse a double vote, and is cited in place of any crash" {
   expect found(share_x() + replace_disk("b") + [:vote("b", 1, "c")])
-    == [(:double_vote("b", 1, "a", "c"), [2, 13])]
+    == [(:double_vote("b", 1, "a", "c"), [2, 11, 13])]
   expect found(share_x() + [:crash("b")] + replace_disk("b") + [:vote("b", 1, "c")])
-    == [(:double_vote("b", 1, "a", "c"), [2, 11, 14])]
+    == [(:double_vote("b", 1, "a", "c"), [2, 12, 14])]
+}
+
+test "a double vote doesn't blame a restart that kept the vote, when a wipe took it" {
+  events: List<Event> = [:vote("c", 1, "a"), :save_vote("c", 1, "a"), :restart("c")]
+  expect found(events + replace_disk("c") + [:vote("c", 1, "b")])
+    == [(:double_vote("c", 1, "a", "b"), [1, 4, 6])]
+}
+
+test "a double vote doesn't cite a wipe from before both votes" {
+  expect found(replace_disk("c") + [:vote("c", 1, "a"), :restart("c"), :vote("c", 1, "b")])
+    == [(:double_vote("c", 1, "a", "b"), [3, 4, 5])]
 }
 
 test "a wipe doesn't excuse a leader that was elected without an entry" {
