@@ -1,6 +1,9 @@
 import logaudit { Auditor, Entry, Event, Fault, InvalidEvent, Membership, Violation, audit }
 import random
-import ./changes { Step, check_shows_lost_leadership, check_shows_removals, check_shows_return }
+import ./changes {
+  Step, check_shows_lost_leadership, check_shows_lost_vote, check_shows_removals,
+  check_shows_return,
+}
 import ./evidence { check_is_shown, check_shows_membership }
 import ./helpers { abc, store, win }
 import ./model { Model }
@@ -119,6 +122,7 @@ fn compare(initial: Membership, events: [Event]) -> List<Text> {
       check_shows_membership(faults[position], initial, model.state(name).membership)
       check_shows_removals(faults[position], steps)
       check_shows_lost_leadership(faults[position], steps)
+      check_shows_lost_vote(faults[position], steps)
       check_shows_return(faults[position], steps)
       check_words_are_true(violation, event, model)
       check_is_first(violation, initial, model.past[..model.past.size - 1])
@@ -216,6 +220,21 @@ test "the auditor agrees with the model on arbitrary events with wipes" (seed: I
   })
 
   _ = compare(Membership.of(rng.sample<Text>(["a", "b", "c"], rng.between(1, 3))), events)
+}
+
+test "the auditor agrees with the model on a voter that restarts and is wiped" (seed: Int) {
+  var rng = random.new(seed)
+  events = List.filled_by(40, _ => {
+    (term, candidate) = (rng.below(3), rng.sample<Text>(["a", "b", "c"], 1)[0])
+    match rng.below(10) {
+      0..=2 => Event.vote("a", term, candidate)
+      3..=5 => :save_vote("a", term, candidate)
+      6 => if rng.chance(0.3) { :crash("a") } else { :wipe("a") }
+      else => :restart("a")
+    }
+  })
+
+  _ = compare(abc(), events)
 }
 
 // Now and then, records and returns the events by which a member comes back with an empty disk.

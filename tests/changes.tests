@@ -2,7 +2,7 @@
 // other than the fault says, the evidence has to show what changed it. These checks go by the
 // member's state before and after each event, and know nothing of which events change what.
 
-import logaudit { Entry, Event, Fault, MemberState }
+import logaudit { Entry, Event, Fault, MemberState, TermState }
 
 // An event, and the state of its member on either side of it.
 pub data Step { event: Event, before: MemberState, after: MemberState }
@@ -73,6 +73,25 @@ pub fn check_shows_lost_leadership(fault: Fault, steps: [Step]) {
   elected_at = latest(steps, member, step => step.event is :elect(_, _)) else return
   ended_at = latest(steps, member, step => step.before.leads is not none) else panic("it led")
   expect cites(fault, elected_at) and cites(fault, ended_at)
+}
+
+// A member that votes twice may have had its first vote on disk. If that left the disk, and not by
+// a save of its own, the evidence has such an event, and nothing that could only clear its memory.
+pub fn check_shows_lost_vote(fault: Fault, steps: [Step]) {
+  :double_vote(member, term, first, _) = fault.violation else return
+  vote = TermState { term, vote: first }
+  lost_at = latest(
+    steps,
+    member,
+    step => step.before.saved == vote
+      and step.after.saved != vote
+      and step.event is not :save_vote(_, _, _),
+  ) else return
+  if lost_at < fault.evidence[0].number { return }
+
+  between = fault.evidence[1..fault.evidence.size - 1]
+  expect between.map(cited => cited.event) == [steps[lost_at - 1].event]
+  expect between[0].number >= lost_at
 }
 
 // A conflict or a bad apply shows its member getting its entry. If the member has been without

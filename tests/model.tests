@@ -305,8 +305,8 @@ fn Model.double_vote(self, name: Text, me: Member, term: Int, candidate: Text) -
   if @past.has(:vote(name, term, candidate)) { return [] }
   for offset, event in @past {
     if event is :vote(who, when, first) and who == name and when == term {
-      crash: List<Int> = if me.crashed_at > offset { [me.crashed_at] } else { [] }
-      return [(:double_vote(name, term, first, candidate), [offset + 1] + crash)]
+      since = [@latest_wipe(name) else 0, me.crashed_at].filter(number => number > offset)
+      return [(:double_vote(name, term, first, candidate), [offset + 1] + since.first_items(1))]
     }
   }
 
