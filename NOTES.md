@@ -1,14 +1,13 @@
 # Notes
 
 ## Open questions
-1. Should a wipe that takes the last copy of a committed entry be reported? The ticket says that a wipe isn't judged as a truncation is, but rule 4 says that I'm told of every loss. Rule 4 is kept here, so that wipe is a lost entry, and no other wipe is a fault.
-2. Should a double vote cite a wipe between the two votes, as it does a crash? It doesn't here, since the ticket lists what a wipe is in evidence, and a forgotten vote isn't among those.
+None.
 
 ## Rules that must always hold
 1. If two different entries are committed at one position, I'm told, whatever went wrong before.
 2. An entry that isn't saved never counts toward a majority, and a commit without a majority of the membership in force is reported.
 3. If a member votes for two candidates in one term, I'm told, even if it crashed or was wiped in between.
-4. If a committed entry is lost, I'm told at the event that lost it.
+4. If a committed entry is lost, I'm told at the event that lost it, even if that is a wipe. Only the first entry committed at an index is watched.
 5. A correct run gets no complaint, even when uncommitted entries are overwritten or an outdated leader carries on.
 6. A crash takes away exactly what wasn't saved.
 7. Each fault comes with a few real events of my trace that show it, however long the run, and ends with the one that caused it.
@@ -34,6 +33,7 @@
 - A conflict or an unsupported apply also cites its member's latest crash, if that member's copy was once removed and came back from its disk.
 - A vote that is saved but never given doesn't count, either for an election or as a double vote. A vote that is given needn't have been saved.
 - A double vote is reported once for each new candidate, and counts for that candidate all the same.
+- A double vote cites its member's latest wipe, if that came after the earlier vote that it names, and then no crash. Otherwise it cites the latest crash since that vote, if any.
 - A conflict is reported again when another member commits the losing entry. When the same one does after a restart, each commit names only the first of the conflicts that it repeats.
 - An unsupported commit still counts as a commit, so losing or contradicting its entry is a further fault.
 - One event's unsupported commit or lost entry names only the first index affected, for each member that it blames. Each new conflict is a fault of its own.

@@ -12,8 +12,15 @@ pub fn double_vote(cluster: Cluster, member: Str, term: Int, candidate: Str) -> 
   first = try cluster.ballots_in(term).first_where(ballot => ballot.voter == member)
   prove cluster.has_voted(member, term, first.candidate)
 
+  // A wipe takes even a saved vote, so no crash is needed to explain that it was forgotten.
+  replica = cluster.replica(member)
   var earlier: List<Int> = [first.at]
-  if cluster.replica(member).crashed_at is some(crash) and crash > first.at { earlier.push(crash) }
+  if replica.wiped_at is some(wipe) and wipe > first.at {
+    earlier.push(wipe)
+  } else if replica.crashed_at is some(crash) and crash > first.at {
+    earlier.push(crash)
+  }
+
   Finding { violation: :double_vote(member, term, first.candidate, candidate), earlier }
 }
 
