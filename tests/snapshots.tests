@@ -62,7 +62,7 @@ test "a compaction needs a snapshot that its own member has saved" {
   [fault] = run(take_s() + [:save_snapshot("b", "s"), :compact("a", 2)]).faults
     else panic("there is one fault")
   expect "{fault}" == """
-    event 15: unsafe compaction: a compacted through index 2, but had saved no snapshot that reaches it
+    event 15: unsafe compaction: a compacted through index 2, but has no saved snapshot that reaches it
       13. a takes snapshot s through index 2
       15. a compacts through index 2
     """

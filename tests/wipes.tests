@@ -94,6 +94,27 @@ test "a wiped member is down, and the wipe that took its entry is the one that i
     == [(:unsupported_apply("c", 1, none, x()), [4, 8, 10, 12, 15])]
 }
 
+test "a member that is down is refused in words that fit a wipe as well as a crash" {
+  var auditor = run([each(Event.wipe("c"), :crash("c"))])
+  expect auditor.record(:vote("c", 1, "c")) fails invalid
+    and "{invalid}"
+      == "event 2 is invalid: the member is down after a crash or a wipe, and hasn't restarted"
+}
+
+test "a member whose saved snapshot was wiped isn't told that it never saved one" {
+  events = win("a", 1, "b")
+    + store(["a", "b"], 1, x())
+    + [:snapshot("a", "s", 1), :save_snapshot("a", "s")]
+    + replace_disk("a")
+  [fault] = run(events + [:compact("a", 1)]).faults else panic("there is one fault")
+  expect "{fault}" == """
+    event 12: unsafe compaction: a compacted through index 1, but has no saved snapshot that reaches it
+      8. a takes snapshot s through index 1
+      10. a is wiped
+      12. a compacts through index 1
+    """
+}
+
 test "no save waits through a wipe" {
   catch_up: List<Event> = [:install("d", "s"), :append("d", 2, y())]
   events = share_x()

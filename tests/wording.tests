@@ -106,7 +106,7 @@ test "faults of losses and applies are put in words" {
 fn refusal_text(problem: Problem) -> Text { "{InvalidEvent { number: 7, problem }}" }
 
 test refusal_text {
-  :member_is_down       => "event 7 is invalid: the member has crashed, and hasn't restarted"
+  :member_is_down       => "event 7 is invalid: the member is down after a crash or a wipe, and hasn't restarted"
   :negative_term        => "event 7 is invalid: a term can't be negative"
   :index_too_low        => "event 7 is invalid: indexes start at 1"
   :append_leaves_gap(2) => "event 7 is invalid: the append leaves a gap, since the log ends at index 2"
