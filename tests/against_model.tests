@@ -1,4 +1,6 @@
-import logaudit { Auditor, Entry, Event, Fault, InvalidEvent, Membership, Violation, audit }
+import logaudit {
+  Auditor, Entry, Event, Fault, InvalidEvent, Membership, Problem, Violation, audit,
+}
 import random
 import ./changes {
   Step, check_shows_lost_leadership, check_shows_lost_vote, check_shows_removals,
@@ -90,6 +92,27 @@ fn check_words_are_true(violation: Violation, commit: Event, model: Model) {
   }
 }
 
+// A member that is refused for being down is told of the kind of event that took it down.
+fn check_refusal_is_true(problem: Problem, member: Text, steps: [Step]) {
+  if problem != :member_is_down { return }
+  stop = steps.last_where(step => step.event.member() == member) else panic("it went down")
+  expect "{problem}".contains(if stop.event is :wipe(_) { "wipe" } else { "crash" })
+}
+
+// A member that compacts too far may once have saved a snapshot that reached. Then the words have
+// to speak of what it has now, and the evidence has to show what took that snapshot.
+fn check_compaction_is_true(fault: Fault, model: Model) {
+  :unsafe_compaction(member, through) = fault.violation else return
+  saved_at = 1
+    + (model.past.find_last_where(
+      event => event is :save_snapshot(saver, name)
+        and saver == member
+        and model.snapshots[name].log.size >= through
+    ) else return)
+  expect "{fault.violation}".contains("has no saved snapshot")
+  expect fault.evidence.any(cited => cited.event == :wipe(member) and cited.number > saved_at)
+}
+
 fn refusal(edit auditor: Auditor, event: Event) -> InvalidEvent? {
   auditor.record(event) catch invalid { return invalid }
   none
@@ -105,6 +128,7 @@ fn compare(initial: Membership, events: [Event]) -> List<Text> {
     if model.problem(name, event) is some(problem) {
       expect refusal(edit auditor, event) == InvalidEvent { number: model.past.size + 1, problem }
       expect auditor.faults.size == known and auditor.member(name) == model.state(name)
+      check_refusal_is_true(problem, name, steps)
       continue
     }
 
@@ -125,6 +149,7 @@ fn compare(initial: Membership, events: [Event]) -> List<Text> {
       check_shows_lost_vote(faults[position], steps)
       check_shows_return(faults[position], steps)
       check_words_are_true(violation, event, model)
+      check_compaction_is_true(faults[position], model)
       check_is_first(violation, initial, model.past[..model.past.size - 1])
       kinds.push(kind(violation))
     }
