@@ -110,7 +110,7 @@ Violation is Shown {
         "apply out of order: {member} applied index {index} after index {previous}"
       :unsafe_compaction(member, through) =>
         "unsafe compaction: {member} compacted through index {through}, "
-          + "but had saved no snapshot that reaches it"
+          + "but has no saved snapshot that reaches it"
     }
   }
 }

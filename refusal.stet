@@ -16,7 +16,7 @@ pub type Problem =
 Problem is Shown {
   fn text(self) -> Text {
     match self {
-      :member_is_down => "the member has crashed, and hasn't restarted"
+      :member_is_down => "the member is down after a crash or a wipe, and hasn't restarted"
       :negative_term => "a term can't be negative"
       :index_too_low => "indexes start at 1"
       :append_leaves_gap(size) => "the append leaves a gap, since the log ends at index {size}"
