@@ -11,6 +11,15 @@ test "a fault is printed with its evidence" {
     """
 }
 
+test "a name with a line break is quoted, and doesn't split a line" {
+  auditor = run([:vote("p\nq", 1, "a"), :vote("p\nq", 1, "b")])
+  expect "{auditor.faults[0]}".lines() == [
+    `event 2: double vote: "p\nq" voted for both a and b in term 1`,
+    `  1. "p\nq" votes for a in term 1`,
+    `  2. "p\nq" votes for b in term 1`,
+  ]
+}
+
 fn event_text(event: Event) -> Text { "{event}" }
 
 test event_text {
