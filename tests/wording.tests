@@ -1,4 +1,5 @@
-import logaudit { Entry, Event, InvalidEvent, Membership, Problem, Violation }
+import json
+import logaudit { Entry, Event, Fault, InvalidEvent, Membership, Problem, Violation }
 import ./helpers { abc, run, store, win, x, y }
 
 test "a fault is printed with its evidence" {
@@ -18,6 +19,66 @@ test "a name with a line break is quoted, and doesn't split a line" {
     `  1. "p\nq" votes for a in term 1`,
     `  2. "p\nq" votes for b in term 1`,
   ]
+}
+
+test "any fault has one line, and one more for each event of its evidence" (fault: Fault) {
+  expect "{fault}".bytes.filter(byte => byte < ' ') == List.filled(fault.evidence.size, u8('\n'))
+}
+
+// Each sentence that has a name outside a list, with this one in all of its places.
+fn sentences(name: Text) -> List<Text> {
+  events: List<Event> = [
+    :see_term(name, 1),
+    :vote(name, 1, name),
+    :save_vote(name, 1, name),
+    :save_vote(name, 1, none),
+    :elect(name, 1),
+    :append(name, 1, x()),
+    :truncate(name, 1),
+    :save(name, 1),
+    :commit(name, 1),
+    :apply(name, 1),
+    :crash(name),
+    :restart(name),
+    :snapshot(name, name, 1),
+    :install(name, name),
+    :save_snapshot(name, name),
+    :compact(name, 1),
+    :wipe(name),
+  ]
+
+  violations: List<Violation> = [
+    :double_vote(name, 1, name, name),
+    :unsupported_election(name, 1, [], abc()),
+    :two_leaders(1, name, name),
+    :log_mismatch(name, name, 1, 1),
+    :unsupported_commit(name, 1, :not_leader),
+    :lost_entry(name, 1, x(), :truncated),
+    :unsupported_apply(name, 1, none, none),
+    :apply_out_of_order(name, 1, 1),
+    :unsafe_compaction(name, 1),
+  ]
+
+  events.map(event => "{event}") + violations.map(violation => "{violation}")
+}
+
+test "a name with any character below a space is quoted as a command is" {
+  name = "p{Char(u8(each(0..32)))}\"q"
+  expect sentences(name) == sentences("NAME").map(text => text.replace("NAME", json.quote(name)))
+}
+
+test "any other name is printed as it is" {
+  name = each<Text>("", "p q", `"p\nq"`, "é\u{7f}\u{85}\u{2028}")
+  expect sentences(name) == sentences("NAME").map(text => text.replace("NAME", name))
+}
+
+test "a list of names has no line break either" {
+  odd = Membership.joint(["p\nq"], ["p\rq"])
+  reads(
+    :unsupported_commit("a", 1, :no_majority(["p\nq"], ["p\rq"], odd)),
+    `unsupported commit: a committed index 1, but it was saved by ["p\nq"], which isn't a majority `
+      + `of ["p\nq"] joint with ["p\x0dq"] (it was unsaved on ["p\x0dq"])`,
+  )
 }
 
 fn event_text(event: Event) -> Text { "{event}" }
