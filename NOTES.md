@@ -19,6 +19,7 @@ None.
 10. If a member compacts further than its saved snapshots reach, I'm told.
 11. Until a snapshot has saved a brought entry, neither it nor any entry after it counts toward a majority or survives a crash.
 12. Nothing that a member had saved before a wipe counts toward a commit's majority, makes a compaction safe, or comes back at a restart.
+13. Whatever the names, a printed fault has one line, and one more for each event of its evidence.
 
 ## Other rules
 - The rules are Raft's.
@@ -55,4 +56,5 @@ None.
 - A snapshot that is saved while the log lacks some of its entries saves nothing of the log until it's installed, or saved again.
 - A wipe is a fault only if it takes a committed entry out of the last log that has it. As for any other loss, a snapshot or an entry that is only on a disk isn't a copy.
 - A wipe doesn't undo what its member did. Its votes still count, its commits stand, and its elections are still judged. One that is wiped while running hasn't crashed, so a wipe is never cited as the latest crash.
+- A name with a character below U+0020 is printed quoted and escaped, as a command is. Any other is printed bare, except in a list of names, where all are quoted.
 - A member exists from its first event. Membership decides only whose votes and copies count, and one with no voters has no majority.

@@ -74,27 +74,35 @@ pub spec fn Event.is_save(self) -> Bool {
   self is (:save(_, _) | :save_vote(_, _, _) | :save_snapshot(_, _))
 }
 
+// A name as a report prints it. One with a control character could split a line and so fake a
+// fault, and is quoted as a command is.
+pub fn printed(name: Str) -> Text {
+  if name.bytes.any(byte => byte < ' ') { json.quote(name) } else { name }
+}
+
 Event is Shown {
   fn text(self) -> Text {
-    match self {
-      :see_term(member, term) => "{member} sees term {term}"
-      :vote(member, term, candidate) => "{member} votes for {candidate} in term {term}"
-      :save_vote(member, term, some(candidate)) =>
-        "{member} saves its vote for {candidate} in term {term}"
-      :save_vote(member, term, none) => "{member} saves term {term}, with no vote"
-      :elect(member, term) => "{member} becomes leader of term {term}"
-      :append(member, index, entry) => "{member} appends {entry} at index {index}"
-      :truncate(member, from) => "{member} truncates from index {from}"
-      :save(member, through) => "{member} saves through index {through}"
-      :commit(member, through) => "{member} commits through index {through}"
-      :apply(member, index) => "{member} applies index {index}"
-      :crash(member) => "{member} crashes"
-      :restart(member) => "{member} restarts"
-      :snapshot(member, name, through) => "{member} takes snapshot {name} through index {through}"
-      :install(member, name) => "{member} installs snapshot {name}"
-      :save_snapshot(member, name) => "{member} saves snapshot {name}"
-      :compact(member, through) => "{member} compacts through index {through}"
-      :wipe(member) => "{member} is wiped"
+    action: Text = match self {
+      :see_term(_, term) => "sees term {term}"
+      :vote(_, term, candidate) => "votes for {printed(candidate)} in term {term}"
+      :save_vote(_, term, some(candidate)) =>
+        "saves its vote for {printed(candidate)} in term {term}"
+      :save_vote(_, term, none) => "saves term {term}, with no vote"
+      :elect(_, term) => "becomes leader of term {term}"
+      :append(_, index, entry) => "appends {entry} at index {index}"
+      :truncate(_, from) => "truncates from index {from}"
+      :save(_, through) => "saves through index {through}"
+      :commit(_, through) => "commits through index {through}"
+      :apply(_, index) => "applies index {index}"
+      :crash(_) => "crashes"
+      :restart(_) => "restarts"
+      :snapshot(_, name, through) => "takes snapshot {printed(name)} through index {through}"
+      :install(_, name) => "installs snapshot {printed(name)}"
+      :save_snapshot(_, name) => "saves snapshot {printed(name)}"
+      :compact(_, through) => "compacts through index {through}"
+      :wipe(_) => "is wiped"
     }
+
+    "{printed(@member())} {action}"
   }
 }

@@ -1,7 +1,7 @@
 // What the audit reports.
 
 import ./entry { Entry }
-import ./event { Event }
+import ./event { Event, printed }
 import ./membership { Membership }
 import ./snapshots { Snapshots }
 
@@ -87,29 +87,34 @@ Violation is Shown {
   fn text(self) -> Text {
     match self {
       :double_vote(member, term, first, second) =>
-        "double vote: {member} voted for both {first} and {second} in term {term}"
+        "double vote: {printed(member)} voted for both {printed(first)} and {printed(second)} "
+          + "in term {term}"
       :unsupported_election(member, term, voters, membership) =>
-        "unsupported election: {member} leads term {term} with the votes of {voters}, "
+        "unsupported election: {printed(member)} leads term {term} with the votes of {voters}, "
           + "which isn't a majority of {membership}"
-      :two_leaders(term, first, second) => "two leaders: {first} and {second} both led term {term}"
+      :two_leaders(term, first, second) =>
+        "two leaders: {printed(first)} and {printed(second)} both led term {term}"
       :log_mismatch(member, other, index, term) =>
-        "log mismatch: {member} and {other} both have term {term} at index {index}, "
-          + "but their logs differ by then"
+        "log mismatch: {printed(member)} and {printed(other)} both have term {term} "
+          + "at index {index}, but their logs differ by then"
       :conflicting_commit(index, first, second) =>
         "conflicting commit: both {first} and {second} were committed at index {index}"
       :unsupported_commit(member, index, shortfall) =>
-        "unsupported commit: {member} committed index {index}, but {describe_shortfall(shortfall)}"
+        "unsupported commit: {printed(member)} committed index {index}, "
+          + "but {describe_shortfall(shortfall)}"
       :lost_entry(member, index, entry, loss) =>
-        "lost entry: {entry} was committed at index {index}, but {member} {describe_loss(loss)}"
+        "lost entry: {entry} was committed at index {index}, "
+          + "but {printed(member)} {describe_loss(loss)}"
       :unsupported_apply(member, index, applied, committed) => {
         own = if applied is some(entry) { "{entry}" } else { "an entry that it lacks" }
         agreed = if committed is some(entry) { "{entry}" } else { "nothing" }
-        "unsupported apply: {member} applied {own} at index {index}, where {agreed} is committed"
+        "unsupported apply: {printed(member)} applied {own} at index {index}, "
+          + "where {agreed} is committed"
       }
       :apply_out_of_order(member, index, previous) =>
-        "apply out of order: {member} applied index {index} after index {previous}"
+        "apply out of order: {printed(member)} applied index {index} after index {previous}"
       :unsafe_compaction(member, through) =>
-        "unsafe compaction: {member} compacted through index {through}, "
+        "unsafe compaction: {printed(member)} compacted through index {through}, "
           + "but has no saved snapshot that reaches it"
     }
   }
