@@ -2,9 +2,9 @@
 
 import ./entry { Commit, Entry }
 import ./event { Event }
-import ./log { first_difference, is_common_size, is_change, is_latest, starts_alike }
+import ./log { first_difference, is_common_size, is_change, is_latest }
 import ./membership { Membership }
-import ./replica { Replica, starts_as_committed }
+import ./replica { Replica }
 import ./snapshots { Overlap, Snapshots }
 
 pub data Ballot { voter: Text, candidate: Text, at: Int }
@@ -25,10 +25,7 @@ pub type Cluster {
   }
   claim every _, replica in @replicas { replica.tracks_wins(@committed.size) }
   claim every _, replica in @replicas { @snapshots.is_at(replica.place, replica.log.memory.items) }
-  claim every _, snapshot in @snapshots.by_name {
-    snapshot.size() <= @committed.size
-      and starts_as_committed(snapshot.copies.items, @committed, snapshot.agreed)
-  }
+  claim every _, snapshot in @snapshots.by_name { snapshot.agrees_with(@committed) }
   claim every _, replica in @replicas { replica.knows_reach(@snapshots) }
 
 // Stands for any member that has had no events.
@@ -136,7 +133,7 @@ pub fn Cluster.advance(edit self, event: Event, number: Int) {
   }
 
   edit replica = @replicas.get_or_insert_by(event.member(), () => Replica.new())
-  replica.advance(event, number, @committed.size, overlap)
+  replica.advance(event, number, @committed, overlap)
   prove @snapshots.is_at(replica.place, replica.log.memory.items) by {
     was = (old self).replica(member)
     prove @snapshots.is_at(was.place, was.log.memory.items)
@@ -147,22 +144,7 @@ pub fn Cluster.advance(edit self, event: Event, number: Int) {
 
   prove replica.commit_index <= @committed.size or event is (:commit(_, _) | :snapshot(_, _, _))
   add_first_commits(edit @committed, event.member(), replica, number)
-
-  known = if event is :install(_, _) and overlap is some(installed) {
-    installed.snapshot.agreed
-  } else {
-    0
-  }
-
-  prove replica.agrees_with(@committed)
-  prove starts_as_committed(replica.log.memory.items, @committed, known) by {
-    if event is :install(_, _) and overlap is some(installed) {
-      prove starts_alike(replica.log.memory.items, installed.snapshot.copies.items, known)
-      prove starts_as_committed(installed.snapshot.copies.items, @committed, known)
-    }
-  }
-
-  replica.compare_with(@committed, known)
+  replica.compare_with(@committed)
   if event is :snapshot(_, name, through) {
     replica.add_snapshot(edit @snapshots, name, through, number)
   }

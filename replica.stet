@@ -1,5 +1,6 @@
 // One member's state, rebuilt from its events. Nothing here judges whether they were right.
 
+import ./agreement { Agreement }
 import ./entry { Commit, Entry }
 import ./event { Event }
 import ./log { Log, Stored, is_common_size, starts_alike }
@@ -30,9 +31,11 @@ pub type Replica {
   pub readonly applied: Applied? = none,  // The highest index since the latest crash.
   pub readonly crashed_at: Int? = none,   // The number of the latest crash.
   pub readonly wiped_at: Int? = none,     // The number of the latest wipe.
-  // This many entries at the start of the log are known to be the committed ones. It saves the
+  // How the log compares with the committed entries, as of the member's latest event. It saves the
   // rules from reading the whole log again after each restart.
-  pub readonly agreed: Size = 0,
+  pub readonly agreement: Agreement = Agreement.new(),
+  // The same of the disk, as of a truncation that a crash may undo.
+  disk_agreement: Agreement = Agreement.new(),
   pub readonly removals: Removals = Removals.new(),
   pub readonly wins: Wins = Wins.new(),  // A crash doesn't erase them.
   unchanged: Size = 0,  // This many entries at the start of the log are as at the latest win.
@@ -41,10 +44,7 @@ pub type Replica {
   pub readonly saved_snapshots: Set<Text> = Set(),
   pub readonly snapshot_reach: Size = 0,  // The highest index among those.
   pub readonly latest_snapshot: Used? = none,
-}
-  where commit_index <= log.memory.size
-    and agreed <= log.memory.size
-    and place.size <= log.memory.size
+} where commit_index <= log.memory.size and place.size <= log.memory.size
   claim @commit_index <= @ever_committed <= @log.memory.size
   claim @ever_committed_on_disk <= @log.disk.size
 
@@ -78,22 +78,24 @@ pub fn Replica.deposal_evidence(self) -> List<Int> {
   if @deposed_at is some(ending) { [@wins.latest_election(), ending] } else { [] }
 }
 
-// Follows an event of this member's, which `refusal` has accepted. `committed_size` is how
-// many indexes any member has committed, and `overlap` is of the snapshot that the event installs
-// or saves.
+// Follows an event of this member's, which `refusal` has accepted. `committed` is the first commit
+// at each index, and `overlap` is of the snapshot that the event installs or saves.
 pub fn Replica.advance(
   edit self,
   event: Event,
   number: Int,
-  committed_size: Size,
+  committed: [Commit],
   overlap: Overlap?,
 ) {
   proved require if overlap is some(found) {
     is_common_size(@log.memory.items, found.snapshot.copies.items, found.size)
   }
 
-  claim @agreed <= old @agreed
-  claim every i in 0..@agreed { identical(@log.memory.items[i], (old @log.memory.items)[i]) }
+  claim if (old self).agrees_with(committed)
+      and (overlap is none or overlap is some(found) and found.snapshot.agrees_with(committed)) {
+    @agrees_with(committed)
+  }
+
   claim @follows(old self, event)
 
   // This keeps the search short.
@@ -102,8 +104,8 @@ pub fn Replica.advance(
   claim @keeps_term(old self, event, overlap) and @keeps_progress(old self, event, overlap)
   claim @keeps_unsaved(old self, event)
   claim @keeps_snapshots(old self, event, overlap) and @keeps_place(old self, overlap)
-  claim if (old self).tracks_wins(committed_size) {
-    @tracks_wins(committed_size) and @keeps_wins(old self, event, committed_size)
+  claim if (old self).tracks_wins(committed.size) {
+    @tracks_wins(committed.size) and @keeps_wins(old self, event, committed.size)
   }
 
   was_leader = @leadership is not none
@@ -115,7 +117,7 @@ pub fn Replica.advance(
       if candidate is some(chosen) { @vote(term, chosen) }
       @saved = TermState { term, vote: candidate }
     }
-    :elect(_, term) => @elect(Leadership { term, elected_at: number }, committed_size)
+    :elect(_, term) => @elect(Leadership { term, elected_at: number }, committed.size)
     :append(_, index, entry) => @append(index, entry, number)
     :truncate(_, from) => if from <= @log.memory.size { @truncate(from - 1, number) }
     :save(_, through) => @save(through)
@@ -139,17 +141,13 @@ pub fn Replica.advance(
   if was_leader and @leadership is none { @deposed_at = number }
 }
 
-// The log is known to start with the first `known` committed entries.
-pub fn Replica.compare_with(edit self, committed: [Commit], known: Size) {
-  claim identical(self, Replica { ..old self, agreed: @agreed })
-  claim if (old self).agrees_with(committed)
-      and starts_as_committed(@log.memory.items, committed, known) {
-    @agrees_with(committed)
-  }
+// Compares the log with the committed entries, from where that last stopped.
+pub fn Replica.compare_with(edit self, committed: [Commit]) {
+  claim identical(self, Replica { ..old self, agreement: @agreement })
+  claim if (old self).agrees_with(committed) { @agrees_with(committed) }
 
-  @agreed = max(@agreed, known)
-  while committed.get(@agreed) is some(commit) and @log.holds(@agreed + 1, commit.entry.value) {
-    @agreed += 1
+  for offset in @agreement.size..min(@log.memory.size, committed.size) {
+    @agreement.push(@log.memory.at(offset).entry.value == committed[offset].entry.value)
   }
 }
 
@@ -172,10 +170,10 @@ pub fn Replica.add_snapshot(
   claim snapshots.get(name) is some(added)
     and 1 <= through <= @log.memory.size
     and identical(added.copies.items, @log.memory.items[..through])
-    and added.agreed <= @agreed
+    and identical(added.agreement.agrees, @agreement.agrees[..min(through, @agreement.size)])
 
   copies = Frozen.of(@log.memory.prefix(through))
-  place = snapshots.add(name, copies, @place, min(@agreed, through), at)
+  place = snapshots.add(name, copies, @place, @agreement.prefix(through), at)
   proof snapshots.keeps_places(old snapshots, @place, @log.memory.items)
   @reach(place)
 }
@@ -183,6 +181,11 @@ pub fn Replica.add_snapshot(
 // The log has been found to follow a line this far.
 fn Replica.reach(edit self, place: Place) {
   if place.size >= @place.size { @place = place }
+}
+
+// The log starts with entries that have been compared already, in a snapshot or on the disk.
+fn Replica.adopt(edit self, known: Agreement) {
+  if known.size > @agreement.size { @agreement = known }
 }
 
 fn Replica.see_term(edit self, term: Int) {
@@ -215,9 +218,13 @@ fn Replica.append(edit self, index: Int, entry: Entry, number: Int) {
 }
 
 fn Replica.truncate(edit self, size: Size, number: Int) {
+  if max(size, @disk_agreement.size) < min(@agreement.size, @log.saved) {
+    @disk_agreement = @agreement.prefix(@log.saved)
+  }
+
   @commit_index = min(@commit_index, size)
   @ever_committed = min(@ever_committed, size)
-  @agreed = min(@agreed, size)
+  @agreement.truncate(size)
   @unchanged = min(@unchanged, size)
   @place.size = min(@place.size, size)
   @removals.add(@log, size, number)
@@ -226,6 +233,7 @@ fn Replica.truncate(edit self, size: Size, number: Int) {
 
 fn Replica.save(edit self, size: Size) {
   if size < @log.saved { return }
+  @disk_agreement.truncate(@log.saved)
   @log.save(size)
   @ever_committed_on_disk = min(@ever_committed, @log.saved)
 }
@@ -233,6 +241,7 @@ fn Replica.save(edit self, size: Size) {
 // The log starts with the `size` entries of a snapshot that the member has saved.
 fn Replica.save_as_snapshot(edit self, size: Size) {
   if size <= @log.saved { return }
+  @disk_agreement.truncate(@log.saved)
   @log.save_snapshot(size)
   @ever_committed_on_disk = min(@ever_committed, @log.saved)
 }
@@ -265,6 +274,7 @@ fn Replica.install(edit self, name: Str, overlap: Overlap, number: Int) {
   }
 
   @reach(overlap.snapshot.place())
+  @adopt(overlap.snapshot.agreement)
   if @saved_snapshots.has(name) { @save_as_snapshot(size) }
   @commit(size)
   @apply(size, number)
@@ -276,7 +286,8 @@ fn Replica.crash(edit self, number: Int) {
   @is_up = false
   @crashed_at = number
   @current = @saved
-  @agreed = min(@agreed, @log.saved)
+  @agreement.truncate(@log.saved)
+  @adopt(@disk_agreement)
   @unchanged = min(@unchanged, @log.saved)
   @place.size = min(@place.size, @log.saved)
   @leadership = none
@@ -302,12 +313,8 @@ fn Replica.wipe(edit self, number: Int) {
 }
 
 pub spec fn Replica.agrees_with(self, committed: [Commit]) -> Bool {
-  starts_as_committed(@log.memory.items, committed, @agreed)
-}
-
-pub spec fn starts_as_committed(log: [Stored], committed: [Commit], size: Int) -> Bool {
-  size <= min(log.size, committed.size)
-    and every i in 0..size { log[i].entry.value == committed[i].entry.value }
+  @agreement.describes(@log.memory.items, committed)
+    and @disk_agreement.describes(@log.disk.items, committed)
 }
 
 // The reach is the highest index among the member's saved snapshots.

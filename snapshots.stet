@@ -4,6 +4,8 @@
 // sorted into lines, within which each is the start of any longer one, and a member remembers how
 // far its log follows a line. A run with no conflicting commit has just one line.
 
+import ./agreement { Agreement }
+import ./entry { Commit }
 import ./event { Event }
 import ./log {
   Copies, Stored, common_size, is_common_size, starts_alike, tracks_memberships, tracks_terms,
@@ -17,14 +19,13 @@ pub fn Place.along(self, line: Size) -> Size {
   if line == @line { @size } else { 0 }
 }
 
-// The start of a member's log, as it was when the event `taken_at` happened. Its first `agreed`
-// entries are the committed ones.
+// The start of a member's log, as it was when the event `taken_at` happened.
 pub type Snapshot {
   pub readonly copies: Frozen<Copies>,
   pub readonly taken_at: Int,
   pub readonly line: Size,
-  pub readonly agreed: Size,
-} where copies.size >= 1 and agreed <= copies.size
+  pub readonly agreement: Agreement,
+} where copies.size >= 1
   claim tracks_memberships(@copies.items) and tracks_terms(@copies.items)
 
 pub fn Snapshot.size(self) -> Size { @copies.size }
@@ -65,7 +66,7 @@ pub fn Snapshots.add(
   name: Str,
   take copies: Frozen<Copies>,
   place: Place,
-  agreed: Size,
+  take agreement: Agreement,
   taken_at: Int,
 ) -> Place {
   proved require tracks_memberships(copies.items) and tracks_terms(copies.items)
@@ -73,7 +74,7 @@ pub fn Snapshots.add(
 
   claim @get(name) is some(added)
     and identical(added.copies, old copies)
-    and added.agreed == agreed
+    and identical(added.agreement, old agreement)
     and result == added.place()
   claim every other: Text {
     other == name or identical(@get(other), (old self).get(other))
@@ -96,7 +97,7 @@ pub fn Snapshots.add(
     @lines[line] = copies
   }
 
-  snapshot = Snapshot { copies, taken_at, line, agreed }
+  snapshot = Snapshot { copies, taken_at, line, agreement }
   @by_name[name] = snapshot
   snapshot.place()
 }
@@ -113,6 +114,10 @@ fn Snapshots.fits(self, copies: Copies, place: Place, line: Size) -> Bool {
   longest = @lines.get(line) else return false
   known = min(place.along(line), copies.size)
   common_size(copies, longest.value, known) == min(copies.size, longest.size)
+}
+
+pub spec fn Snapshot.agrees_with(self, committed: [Commit]) -> Bool {
+  @size() <= committed.size and @agreement.describes(@copies.items, committed)
 }
 
 pub spec fn Snapshots.is_at(self, place: Place, log: [Stored]) -> Bool {

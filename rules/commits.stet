@@ -1,5 +1,6 @@
 // The rules for commits.
 
+import ../agreement { Agreement }
 import ../cluster { Cluster }
 import ../fault { Finding, Shortfall }
 import ../log { Copies, ends_in_term }
@@ -12,9 +13,9 @@ pub fn conflicts(cluster: Cluster, member: Str, through: Int) -> List<Finding> {
   claim result.is_empty() == agrees(cluster, member, through)
 
   replica = cluster.replica(member)
-  start = max(replica.commit_index, replica.agreed)
+  start = replica.commit_index
   end = min(through, min(replica.log.memory.size, cluster.committed.size))
-  disputed(cluster, replica.log.memory, start, end, replica.ever_committed).map(
+  disputed(cluster, replica.log.memory, replica.agreement, start, end, replica.ever_committed).map(
     offset => conflict(cluster, replica.log.memory, offset, replica.entry_evidence(offset + 1))
   )
 }
@@ -28,7 +29,7 @@ pub fn installed(cluster: Cluster, member: Str, overlap: Overlap) -> List<Findin
   replica = cluster.replica(member)
   copies = overlap.snapshot.copies.value
   kept = overlap.size
-  start = max(min(replica.commit_index, kept), overlap.snapshot.agreed)
+  start = min(replica.commit_index, kept)
 
   // A member that loses a snapshot's entries in each crash repeats them with each install.
   var repeated = min(replica.ever_committed, kept)
@@ -37,26 +38,35 @@ pub fn installed(cluster: Cluster, member: Str, overlap: Overlap) -> List<Findin
     repeated = max(repeated, overlap.snapshot.shared_with(previous.copies.value, previous.place()))
   }
 
-  disputed(cluster, copies, start, copies.size, repeated).map(offset => {
-    holding: List<Int> = if offset < kept {
-      replica.entry_evidence(offset + 1)
-    } else {
-      [copies.at(offset).appended_at]
-    }
+  disputed(cluster, copies, overlap.snapshot.agreement, start, copies.size, repeated)
+    .map(offset => {
+      holding: List<Int> = if offset < kept {
+        replica.entry_evidence(offset + 1)
+      } else {
+        [copies.at(offset).appended_at]
+      }
 
-    conflict(cluster, copies, offset, holding)
-  })
+      conflict(cluster, copies, offset, holding)
+    })
 }
 
 // The offsets in `start..end` where a log differs from the first commits. Of those before
 // `repeated`, it returns only the first.
-fn disputed(cluster: Cluster, log: Copies, start: Size, end: Int, repeated: Size) -> List<Size> {
+fn disputed(
+  cluster: Cluster,
+  log: Copies,
+  agreement: Agreement,
+  start: Size,
+  end: Int,
+  repeated: Size,
+) -> List<Size> {
   require end <= min(log.size, cluster.committed.size)
+  proved require agreement.describes(log.items, cluster.committed)
 
   claim result.is_empty() == every i in start..end { is_same(cluster, log, i) }
   claim every i in max(start, repeated)..end { is_same(cluster, log, i) or result.has(i) }
 
-  var offsets = List<Size>(), offset = start
+  var offsets = List<Size>(), offset = agreement.skip_agreed(start)
   while offset < end {
     // The skip below passes over no entry that the member is committing for the first time.
     invariant every i in max(start, repeated)..min(offset, end) {
@@ -69,7 +79,7 @@ fn disputed(cluster: Cluster, log: Copies, start: Size, end: Int, repeated: Size
     }
 
     offsets.push(offset)
-    offset = max(offset + 1, repeated)
+    offset = agreement.skip_agreed(max(offset + 1, repeated))
   }
 
   offsets

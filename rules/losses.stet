@@ -9,6 +9,10 @@ import ../replica { Replica }
 import ../snapshots { Overlap }
 import ../wins { Leadership }
 
+// A search through a log's conflicts costs more than reading an entry. So a rule that has had to
+// start reading searches again only this often, in case the conflicts are dense.
+const search_interval = 64
+
 // A member that hasn't yet heard of the commit's term may be told to truncate by an outdated
 // leader, and is right to obey, since the commit didn't rely on it. `term` is the latest that the
 // member knows of.
@@ -36,17 +40,8 @@ pub fn crashed(cluster: Cluster, member: Str) -> Finding? {
   claim if result is some(found) { blames_holder(found.violation, member) }
 
   log = cluster.replica(member).log
-  safe = max(log.saved, held_elsewhere(cluster, member))
-  for index in safe + 1..=min(log.memory.size, cluster.committed.size) {
-    commit = cluster.committed[index - 1]
-    if not log.holds(index, commit.entry.value) { continue }
-    if log.disk.get(index - 1) is some(kept) and kept.entry.value == commit.entry.value { continue }
-    if is_last_copy(cluster, member, index) {
-      return lost(member, index, commit, :last_copy_crashed, log.unsaved_evidence(index))
-    }
-  }
-
-  none
+  index = try first_lost(cluster, member, keeps_disk: true)
+  lost(member, index, cluster.committed[index - 1], :last_copy_crashed, log.unsaved_evidence(index))
 }
 
 // Replacing a disk is routine, whatever the member had committed, as long as there's another copy
@@ -56,33 +51,56 @@ pub fn wiped(cluster: Cluster, member: Str) -> Finding? {
   claim if result is some(found) { blames_holder(found.violation, member) }
 
   log = cluster.replica(member).log
-  for index in held_elsewhere(cluster, member) + 1..=min(log.memory.size, cluster.committed.size) {
-    commit = cluster.committed[index - 1]
-    if log.holds(index, commit.entry.value) and is_last_copy(cluster, member, index) {
-      return lost(member, index, commit, :last_copy_wiped, log.origin(index))
+  index = try first_lost(cluster, member, keeps_disk: false)
+  lost(member, index, cluster.committed[index - 1], :last_copy_wiped, log.origin(index))
+}
+
+// The first committed entry that no log would have if the member lost its memory, and perhaps its
+// disk too.
+fn first_lost(cluster: Cluster, member: Str, keeps_disk: Bool) -> Int? {
+  claim (result is not none)
+    == if keeps_disk {
+      has_unsaved_last_copy(cluster, member)
+    } else {
+      has_last_copy(cluster, member)
     }
+
+  log = cluster.replica(member).log
+  var offset = skip_spares(cluster, member, if keeps_disk { log.saved } else { 0 })
+  while offset < min(log.memory.size, cluster.committed.size) {
+    entry = cluster.committed[offset].entry
+    if log.holds(offset + 1, entry.value)
+        and not (keeps_disk
+          and log.disk.get(offset) is some(kept)
+          and kept.entry.value == entry.value)
+        and is_last_copy(cluster, member, offset + 1) {
+      return offset + 1
+    }
+
+    offset += 1
+    if offset % search_interval == 0 { offset = skip_spares(cluster, member, offset) }
   }
 
   none
 }
 
-// The member is known to have no last copy up to this index. An install can bring a long log
-// before every crash or wipe, so those entries mustn't be read.
-fn held_elsewhere(cluster: Cluster, member: Str) -> Size {
-  claim every index in 1..=result { is_spare(cluster, member, index) }
+// The member is known to have no last copy from this offset until the one returned. An install can
+// bring a long log before every crash or wipe, so those entries mustn't be read.
+fn skip_spares(cluster: Cluster, member: Str, from: Size) -> Size {
+  claim result >= from and every index in from + 1..=result { is_spare(cluster, member, index) }
 
-  place = cluster.replica(member).place
-  var size = 0
+  ours = cluster.replica(member)
+  var end = ours.agreement.skip_conflicts(from)
   for name, other in cluster.replicas {
-    invariant every index in 1..=size { is_spare(cluster, member, index) }
+    invariant end >= from and every index in from + 1..=end { is_spare(cluster, member, index) }
 
     if name == member { continue }
-    alike = min(place.size, other.place.along(place.line))
-    proof shares_copies(cluster, member, name, max(other.agreed, alike))
-    size = max(size, max(other.agreed, alike))
+    alike = min(ours.place.size, other.place.along(ours.place.line))
+    proof shares_copies(cluster, member, name, alike)
+    end = max(end, other.agreement.skip_agreed(max(from, alike)))
   }
 
-  size
+  end
 }
 
 // A leader needs every entry that was committed in an earlier term. One that is elected by late
@@ -95,12 +113,16 @@ pub fn elected(cluster: Cluster, member: Str, term: Int) -> Finding? {
   }
 
   replica = cluster.replica(member)
-  for index in replica.agreed + 1..=cluster.committed.size {
-    commit = cluster.committed[index - 1]
+  var offset = replica.agreement.skip_agreed(0)
+  while cluster.committed.get(offset) is some(commit) {
+    index = offset + 1
     if commit.term < term and not replica.log.holds(index, commit.entry.value) {
       removal = replica.removals.evidence(index, commit.entry.value)
       return lost(member, index, commit, :missing_from_leader(term), removal)
     }
+
+    offset += 1
+    if offset % search_interval == 0 { offset = replica.agreement.skip_agreed(offset) }
   }
 
   none
@@ -288,16 +310,15 @@ pub spec fn has_unsaved_last_copy(cluster: Cluster, member: Str) -> Bool {
   }
 }
 
-// Another member has any committed entry that this one has, as far as that member agrees with the
-// commits, or both follow one line of snapshots.
-proof fn shares_copies(cluster: Cluster, member: Str, name: Str, size: Int) {
+// Another member has any committed entry that this one has, as far as both follow one line of
+// snapshots.
+proof fn shares_copies(cluster: Cluster, member: Str, name: Str, alike: Int) {
   spec ours = cluster.replica(member)
   spec theirs = cluster.replica(name)
-  spec alike = min(ours.place.size, theirs.place.along(ours.place.line))
 
-  require size == max(theirs.agreed, alike)
+  require alike == min(ours.place.size, theirs.place.along(ours.place.line))
 
-  claim every index in 1..=size {
+  claim every index in 1..=alike {
     not cluster.has_copy(member, index) or cluster.has_copy(name, index)
   }
 
