@@ -25,7 +25,8 @@ pub type Removals {
   earlier: Map<(Int, u64), List<Removed>> = Map(),
   cuts: List<Cut> = [],
   drops: List<Drop> = [],
-  drops_end: Size = 0,  // No drop reaches this offset.
+  drops_end: Size = 0,    // No drop reaches this offset.
+  lows: List<Size> = [],  // The positions of the drops that start lower than every later one.
 }
 
 pub fn Removals.new() -> Removals { Removals {} }
@@ -36,12 +37,18 @@ pub fn Removals.add(edit self, log: Log, size: Size, number: Int) {
   var from = size
   for run in log.installs.within(size, log.memory.size) {
     @add_cut(log.memory, Cut { at: number, from, to: run.from })
-    @drops.push(Drop { at: number, run })
-    @drops_end = max(@drops_end, run.to)
+    @add_drop(Drop { at: number, run })
     from = run.to
   }
 
   @add_cut(log.memory, Cut { at: number, from, to: log.memory.size })
+}
+
+fn Removals.add_drop(edit self, take drop: Drop) {
+  while @lows.last() is some(low) and @drops[low].run.from >= drop.run.from { _ = @lows.pop() }
+  @lows.push(@drops.size)
+  @drops_end = max(@drops_end, drop.run.to)
+  @drops.push(drop)
 }
 
 fn Removals.add_cut(edit self, log: Copies, cut: Cut) {
@@ -105,7 +112,12 @@ fn Removals.or_later_drop(
   is_wanted: fn(Drop) -> Bool,
 ) -> List<Int> {
   if offset >= @drops_end { return own }
-  for drop in reverse @drops {
+
+  // A member may drop its newest entries thousands of times, and be asked each time about an early
+  // one.
+  count = @lows.partition_point(low => @drops[low].run.from <= offset)
+  last = @lows.get(count - 1) else return own
+  for drop in reverse @drops[..last + 1] {
     if own.last() is some(removal) and removal > drop.at { break }
     if drop.run.from <= offset < drop.run.to and is_wanted(drop) {
       return [drop.run.copies.at(offset).appended_at, drop.run.at, drop.at]

@@ -15,3 +15,16 @@ test "a copy that is removed again and again has one record, and each removal ca
   expect removals.evidence(2, entry, before: 50) == [2, 49]
   expect removals.evidence(1, entry, before: 4) == []
 }
+
+test "an early entry's removal is found without reading each later drop of other entries" {
+  var source = Log.new(), log = Log.new(), removals = Removals.new()
+  for number in 1..=2 { source.push(Entry.command(1, "x"), number) }
+  log.bring(Frozen.of(source.memory), 3)
+  removals.add(log, 0, 4)
+
+  // Each fault about a conflict at index 1 asks this.
+  for number in 5..300_000 {
+    removals.add(log, 1, number)
+    expect removals.latest_at(1) == 4 and removals.latest_at(2) == number
+  }
+}
