@@ -1,4 +1,4 @@
-import logaudit { Entry, Event, Violation }
+import logaudit { Entry, Event, Membership, Violation }
 import ./helpers { commit_x, found, run, store, win, x, y }
 
 fn conflicts(events: [Event]) -> List<(Violation, List<Int>)> {
@@ -89,4 +89,71 @@ test "a follower's entry that came back has the restart cited, whoever committed
     == [(:unsupported_apply("b", 1, x(), y()), [4, 9, 13, 16, 17])]
   expect found(events + [:commit("b", 1)])
     == [(:conflicting_commit(1, y(), x()), [4, 9, 13, 16, 17])]
+}
+
+fn x_at(index: Int) -> Entry { Entry.command(1, "x{index}") }
+
+fn z_at(index: Int) -> Entry { Entry.command(0, "z{index}") }
+
+// Sixteen events, in which a wins, and commits x1, x2 and x3 with b's help.
+fn commit_three() -> List<Event> {
+  var events = win("a", 1, "b")
+  for index in 1..=3 { events += store(["a", "b"], index, x_at(index)) }
+  events + [:commit("a", 3)]
+}
+
+// Four events, in which the outsider d appends z1, z2 and a third entry, and commits them.
+fn commit_rivals(third: Entry) -> List<Event> {
+  [:append("d", 1, z_at(1)), :append("d", 2, z_at(2)), :append("d", 3, third), :commit("d", 3)]
+}
+
+// The indexes of the conflicts that one event lists.
+fn listed(events: [Event], at: Int) -> List<Int> {
+  run(events).faults.filter_map(fault => {
+    :conflicting_commit(index, _, _) = fault.violation else return none
+    if fault.at == at { some(index) } else { none }
+  })
+}
+
+test "a member that installs an old snapshot and then the latest repeats one conflict in each" {
+  events = commit_rivals(z_at(3))
+    + commit_three()
+    + [:snapshot("a", "old", 1), :snapshot("a", "new", 3), :install("c", "new")]
+    + [:wipe("c"), :restart("c"), :install("c", "old"), :install("c", "new")]
+  expect listed(events, 23) == [1, 2, 3] and listed(events, 26) == [1]
+  expect listed(events, 27) == [2]
+  expect conflicts(events).last() == (:conflicting_commit(2, z_at(2), x_at(2)), [2, 4, 12, 22, 27])
+}
+
+test "a member that is sent the same losing entries again has only the first named again" {
+  events = commit_three() + commit_rivals(z_at(3)) + [:restart("d")]
+  expect listed(events, 20) == [1, 2, 3]
+  expect listed(events + commit_rivals(z_at(3)), 25) == [1]
+  expect listed(events + commit_rivals(Entry.command(0, "other")), 25) == [1, 3]
+}
+
+test "the first repeated conflict is listed even after a new one" {
+  events = commit_three()
+    + commit_rivals(z_at(3))
+    + [:append("d", 1, Entry.command(0, "other"))]
+    + commit_rivals(z_at(3))[1..]
+  expect listed(events, 24) == [1, 2]
+}
+
+test "a losing entry is repeated even if its member has committed others there since" {
+  other = Entry.command(0, "other")
+  events = commit_three()
+    + commit_rivals(z_at(3))
+    + [:wipe("d"), :restart("d")]
+    + commit_rivals(other)
+    + [:restart("d")]
+    + commit_rivals(z_at(3))
+  expect listed(events, 31) == [1]
+}
+
+test "a losing membership is repeated whatever the order of its voters" {
+  events =
+    commit_three() + commit_rivals(Entry.membership(0, Membership.of(["a", "d"]))) + [:restart("d")]
+  expect listed(events + commit_rivals(Entry.membership(0, Membership.of(["d", "a"]))), 25) == [1]
+  expect listed(events + commit_rivals(Entry.membership(0, Membership.of(["d"]))), 25) == [1, 3]
 }
