@@ -60,6 +60,25 @@ fn check_size(faults: [Fault], steps: [Step], members: Int) {
     <= faulty_events * (members + 2) + appends + installs.sum(step => step.after.log.size)
 }
 
+// However few faults there are, each losing entry that a member has committed is named in a fault
+// of that member's. And of the latest event's faults, which follow the first `known`, at most one
+// names a conflict that the member has had before.
+fn check_lists_conflicts(auditor: Auditor, known: Int, steps: [Step]) {
+  Step { event, after, .. } = steps[steps.size - 1]
+  if event is not (:commit(_, _) | :snapshot(_, _, _) | :install(_, _)) { return }
+  earlier = auditor.faults[..known].filter_map(fault => {
+    if steps[fault.at - 1].event.member() == event.member() { some(fault.violation) } else { none }
+  })
+
+  latest = auditor.faults[known..].map(fault => fault.violation)
+  expect latest.count(found => found is :conflicting_commit(_, _, _) and earlier.has(found)) <= 1
+  for offset, entry in after.log[..after.commit_index] {
+    first = auditor.committed(offset + 1) else panic("the index is committed")
+    conflict = Violation.conflicting_commit(offset + 1, first, entry)
+    expect entry == first or earlier.has(conflict) or latest.has(conflict)
+  }
+}
+
 // The faults that a commit would have drawn after these events.
 fn faults_of(initial: Membership, before: [Event], commit: Event) -> List<Violation> {
   audit(initial, before + [commit])
@@ -154,16 +173,7 @@ fn compare(initial: Membership, events: [Event]) -> List<Text> {
       kinds.push(kind(violation))
     }
 
-    // However few faults there are, each entry that lost to another's commit is named in one.
-    if event is (:commit(_, through) | :snapshot(_, _, through)) {
-      for offset, entry in model.state(name).log.first_items(through) {
-        first = model.committed[offset].entry
-        if entry == first { continue }
-        conflict = Violation.conflicting_commit(offset + 1, first, entry)
-        expect auditor.faults.any(fault => fault.violation == conflict)
-      }
-    }
-
+    check_lists_conflicts(auditor, known, steps)
     expect auditor.member(name) == model.state(name)
   }
 
@@ -416,6 +426,42 @@ fn rival_logs(seed: Int, has_wipes: Bool = false) -> List<Event> {
 
 test "the auditor agrees with the model on rival logs that are committed many times" (seed: Int) {
   _ = compare(first_membership(), rival_logs(seed))
+}
+
+// Each index has one of just three entries, so members keep committing those that they have before.
+// They get them again by appends, by snapshots old and new, and from their disks.
+fn recurring_rivals(seed: Int) -> List<Event> {
+  var rng = random.new(seed), auditor = Auditor.new(abc()), events = List<Event>(), taken = 0
+  for _ in 0..60 {
+    member = rng.sample<Text>(["a", "b", "c"], 1)[0]
+    events += maybe_wipe(edit rng, edit auditor, member)
+    size = auditor.member(member).log.size
+    batch: List<Event> = match rng.below(14) {
+      0..=3 => {
+        from = rng.between(1, size + 1)
+        List.filled_by(
+          min(6, 13 - from),
+          offset => Event.append(member, from + offset, Entry.command(rng.below(5) / 2, "x")),
+        )
+      }
+      4..=5 => [:commit(member, rng.between(0, size)), :commit(member, size)]
+      6..=7 if size > 0 => [:snapshot(member, "s{taken}", rng.between(1, size))]
+      8..=10 if taken > 0 => [:install(member, "s{rng.below(taken)}")]
+      11 if taken > 0 => [:save_snapshot(member, "s{rng.below(taken)}")]
+      12 => [:save(member, size)]
+      else => [:restart(member)]
+    }
+
+    if batch is [:snapshot(_, _, _)] { taken += 1 }
+    for event in batch { auditor.record(event) }
+    events += batch
+  }
+
+  events
+}
+
+test "the auditor agrees with the model on members that repeat their conflicts" (seed: Int) {
+  _ = compare(abc(), recurring_rivals(seed))
 }
 
 test "the auditor agrees with the model on such runs with wipes" (seed: Int) {

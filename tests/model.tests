@@ -50,7 +50,7 @@ pub data Model {
   committed: List<Commit> = [],
   removals: List<Removal> = [],
   snapshots: Map<Text, Snapshot> = Map(),
-  disputed: Set<(Int, Int)> = Set(),  // The copies whose conflicts are old news, by `at` and index.
+  losers: List<(Text, Int, Entry)> = [],  // Who has committed which conflicting entry, and where.
 }
 
 fn entries_of(log: [Held]) -> List<Entry> { log.map(held => held.entry) }
@@ -253,19 +253,15 @@ fn Model.compact(self, name: Text, through: Int) -> List<Verdict> {
       (label, snapshot) => snapshot.log.size >= through and @has_saved_snapshot(name, label)
     )
   if is_safe { return [] }
-  cited = [@latest_snapshot(name)?.1, @latest_wipe(name)].filter_map(number => number)
+  cited = [@latest_snapshot(name), @latest_wipe(name)].filter_map(number => number)
   [(:unsafe_compaction(name, through), cited)]
 }
 
-// The snapshot that a member last took or installed, and the number of that event.
-fn Model.latest_snapshot(self, name: Text) -> (Snapshot, Int)? {
-  for offset, event in reverse @past {
-    if event is (:snapshot(who, label, _) | :install(who, label)) and who == name {
-      return (@snapshots[label], offset + 1)
-    }
-  }
-
-  none
+// The number of a member's latest taking or install, if it has had one.
+fn Model.latest_snapshot(self, name: Text) -> Int? {
+  1 + try @past.find_last_where(
+    event => event is (:snapshot(who, _, _) | :install(who, _)) and who == name
+  )
 }
 
 fn Model.install(edit self, name: Text, edit me: Member, label: Text) -> List<Verdict> {
@@ -280,13 +276,6 @@ fn Model.install(edit self, name: Text, edit me: Member, label: Text) -> List<Ve
   }
 
   if @has_saved_snapshot(name, label) { me.save_snapshot(snapshot) }
-  if @latest_snapshot(name) is some((previous, _)) {
-    for offset, held in previous.log.first_items(size) {
-      if me.log[offset].entry != held.entry { break }
-      @disputed.add((me.log[offset].at, offset + 1))
-    }
-  }
-
   verdicts += @commit(name, edit me, size)
   if size < me.applied { verdicts.push(@out_of_order(name, me, size)) }
   me.applied = max(me.applied, size)
@@ -473,15 +462,19 @@ fn Model.out_of_order(self, name: Text, me: Member, index: Int) -> Verdict {
 fn Model.commit(edit self, name: Text, edit me: Member, through: Int) -> List<Verdict> {
   last = min(through, me.log.size)
   known = @committed.size
-  var verdicts = List<Verdict>()
+  var verdicts = List<Verdict>(), repeats = 0
   for index in me.commit + 1..=min(last, known) {
     first = @committed[index - 1]
     mine = me.log[index - 1]
-    if mine.entry != first.entry and (verdicts.is_empty() or not @disputed.has((mine.at, index))) {
-      @disputed.add((mine.at, index))
-      cited = first.events + me.holding_events(mine)
-      verdicts.push((:conflicting_commit(index, first.entry, mine.entry), cited))
+    if mine.entry == first.entry { continue }
+    if @losers.has((name, index, mine.entry)) {
+      repeats += 1
+      if repeats > 1 { continue }
     }
+
+    @losers.push((name, index, mine.entry))
+    cited = first.events + me.holding_events(mine)
+    verdicts.push((:conflicting_commit(index, first.entry, mine.entry), cited))
   }
 
   if @shortfall(name, me, through) is some(verdict) { verdicts.push(verdict) }
