@@ -20,6 +20,7 @@ None.
 11. Until a snapshot has saved a brought entry, neither it nor any entry after it counts toward a majority or survives a crash.
 12. Nothing that a member had saved before a wipe counts toward a commit's majority, makes a compaction safe, or comes back at a restart.
 13. Whatever the names, a printed fault has one line, and one more for each event of its evidence.
+14. Each conflicting entry is listed at the first event in which each member commits it, and no event lists more than one repeated conflict.
 
 ## Other rules
 - The rules are Raft's.
@@ -35,7 +36,7 @@ None.
 - A vote that is saved but never given doesn't count, either for an election or as a double vote. A vote that is given needn't have been saved.
 - A double vote is reported once for each new candidate, and counts for that candidate all the same.
 - A double vote cites its member's latest wipe, if that came after the earlier vote that it names, and then no crash. Otherwise it cites the latest crash since that vote, if any.
-- A conflict is reported again when another member commits the losing entry. When the same one does after a restart, each commit names only the first of the conflicts that it repeats.
+- A conflict is *repeated* if its member has committed that same entry at that index before, by a commit, a taking or an install, whatever has happened since. Of the conflicts that an event commits, it lists each new one and only the first repeated one, in order of index. An event doesn't commit again what is already within its member's commit index.
 - An unsupported commit still counts as a commit, so losing or contradicting its entry is a further fault.
 - One event's unsupported commit or lost entry names only the first index affected, for each member that it blames. Each new conflict is a fault of its own.
 - A commit has one shortfall. If a leader's new entries lack both a majority and the cover of its own term, the fault names the first without a majority.
@@ -50,7 +51,6 @@ None.
 - A copy that is reported as unsaved while its save waits also cites the install of the log's first unsaved brought entry. A last copy that is lost in a crash counts as reported so.
 - An unsafe compaction cites its member's latest taking or install, if any, even from before a crash or a wipe. It also cites the member's latest wipe, if any.
 - An install's faults come in this order: a lost entry, conflicts, and an apply out of order. Its cut is judged before anything is brought, so it can lose an entry that the snapshot has too.
-- An install repeats the conflicts in the entries that its snapshot starts with in common with the member's previous taking or install, even from before a wipe, as well as those in the entries that it keeps and had committed. It names only the first, so a member that installs the same losing entries again doesn't have them all listed again.
 - An append of a brought entry that the log already has changes nothing, so that entry still needs a snapshot to save it.
 - If a save waits for the entries of two installs, and a snapshot saves only the first one's, the save takes effect as far as the next unsaved brought entry, just as if it had been recorded then.
 - A snapshot that is saved while the log lacks some of its entries saves nothing of the log until it's installed, or saved again.

@@ -59,6 +59,15 @@ pub fn Agreement.skip_conflicts(self, from: Size) -> Size {
   @skip(from, agrees: false)
 }
 
+// The lowest offset from which the entries before `end` are all known to be the committed ones.
+pub fn Agreement.skip_agreed_back(self, end: Size) -> Size {
+  claim result <= end and every offset in result..end { offset < @size and @agrees[offset] }
+
+  if end > @size { return end }
+  count = @turns_through(end - 1)
+  if count % 2 == 0 { @turns.get(count - 1) else 0 } else { end }
+}
+
 fn Agreement.skip(self, from: Size, agrees: Bool) -> Size {
   if from >= @size { return from }
   count = @turns_through(from)

@@ -19,6 +19,8 @@ test "an agreement skips just what a plain list would" (seed: Int) {
       rest = plain[from..]
       expect agreement.skip_agreed(from) == from + (rest.find(false) else rest.size)
       expect agreement.skip_conflicts(from) == from + (rest.find(true) else rest.size)
+      expect agreement.skip_agreed_back(from)
+        == 1 + (plain[..from].find_last_where(agrees => not agrees) else -1)
     }
   }
 }

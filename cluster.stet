@@ -20,8 +20,7 @@ pub type Cluster {
   pub readonly snapshots: Snapshots = Snapshots.new(),
 }
   claim every _, replica in @replicas {
-    max(replica.ever_committed, replica.ever_committed_on_disk) <= @committed.size
-      and replica.agrees_with(@committed)
+    replica.commit_index <= @committed.size and replica.agrees_with(@committed)
   }
   claim every _, replica in @replicas { replica.tracks_wins(@committed.size) }
   claim every _, replica in @replicas { @snapshots.is_at(replica.place, replica.log.memory.items) }
@@ -84,7 +83,6 @@ pub fn Cluster.advance(edit self, event: Event, number: Int) {
   require if event is :snapshot(_, name, _) { @snapshots.get(name) is none }
 
   claim @replica(member).follows((old self).replica(member), event)
-  claim @replica(member).keeps_committed((old self).replica(member), event, named)
   claim @replica(member).keeps_disk((old self).replica(member), event, named)
   claim @replica(member).keeps_memory((old self).replica(member), event, named)
   claim @replica(member).keeps_term((old self).replica(member), event, named)
@@ -145,6 +143,7 @@ pub fn Cluster.advance(edit self, event: Event, number: Int) {
   prove replica.commit_index <= @committed.size or event is (:commit(_, _) | :snapshot(_, _, _))
   add_first_commits(edit @committed, event.member(), replica, number)
   replica.compare_with(@committed)
+  if event is (:commit(_, _) | :snapshot(_, _, _) | :install(_, _)) { replica.add_losers() }
   if event is :snapshot(_, name, through) {
     replica.add_snapshot(edit @snapshots, name, through, number)
   }

@@ -1,5 +1,6 @@
 // What a log holds at one position.
 
+import fnv
 import json { Json }
 import ./membership { Membership }
 
@@ -20,6 +21,12 @@ pub fn Entry.command(term: Int, command: Str) -> Entry {
 
 pub fn Entry.membership(term: Int, take membership: Membership) -> Entry {
   Entry { term, content: :membership(membership) }
+}
+
+// An entry can't be a key, so this stands for it. Different entries may share a digest.
+pub fn digest(entry: Entry) -> u64 {
+  term = fnv.hash_64(u64.wrap(entry.term).le_bytes())
+  if entry.content is :command(command) { fnv.hash_64(command.bytes, earlier: term) } else { term }
 }
 
 Entry is Shown {

@@ -7,7 +7,6 @@ import ./cluster { Cluster }
 import ./entry as entries
 import ./event as events
 import ./fault as reports
-import ./log { Stored }
 import ./membership as memberships
 import ./refusal as refusals
 import ./replica as replicas
@@ -17,7 +16,6 @@ import ./rules/elections
 import ./rules/losses
 import ./rules/matching
 import ./rules/rules
-import ./snapshots { Overlap }
 
 pub type Content = entries.Content
 pub type Entry = entries.Entry
@@ -375,8 +373,6 @@ pub fn Auditor.record(edit self, take event: Event) fails InvalidEvent {
   proof losses.last_copies_are_needed(before, @cluster, event, overlap)
   @history.push(event)
   @faults.append(findings.map(finding => finding.to_fault(@history, @cluster.snapshots)))
-  proof conflicts_stay_reported(before, @cluster, old event, overlap, old @faults, @faults)
-  proof if old event is :install(_, name) { snapshot_is_settled(@cluster, @faults, name) }
 }
 
 // Returns a copy of a member's state, with both of its logs.
@@ -548,77 +544,10 @@ pub spec fn Auditor.accounts_for(self, index: Int, entry: Entry) -> Bool {
     and (@cluster.committed[index - 1].entry.value == entry or has_conflict(@faults, index))
 }
 
-// Each entry that a member has ever committed, and still has in its log or on its disk, is settled.
-// So is each entry of a snapshot, since its taking committed it.
+// Each losing entry that a member has ever committed has a conflict reported at its index.
 spec fn reports_conflicts(cluster: Cluster, faults: [Fault]) -> Bool {
-  (every name: Text {
-    if cluster.snapshots.get(name) is some(snapshot) {
-      are_settled(cluster, faults, snapshot.copies.items, 0, snapshot.size())
-    }
-  })
-    and every name: Text {
-      replica = cluster.replica(name)
-      are_settled(cluster, faults, replica.log.memory.items, 0, replica.ever_committed)
-        and are_settled(cluster, faults, replica.log.disk.items, 0, replica.ever_committed_on_disk)
-    }
-}
-
-// At each of these offsets, the log has the first entry committed, or else a conflict is reported.
-spec fn are_settled(cluster: Cluster, faults: [Fault], log: [Stored], from: Int, to: Int) -> Bool {
-  0 <= from and to <= min(log.size, cluster.committed.size) and every i in from..to {
-    log[i].entry.value == cluster.committed[i].entry.value or has_conflict(faults, i + 1)
-  }
-}
-
-proof fn snapshot_is_settled(cluster: Cluster, faults: [Fault], name: Text) {
-  require reports_conflicts(cluster, faults)
-
-  claim if cluster.snapshots.get(name) is some(snapshot) {
-    are_settled(cluster, faults, snapshot.copies.items, 0, snapshot.copies.items.size)
-  }
-}
-
-// So a commit only has to judge the entries that its member has never committed.
-proof fn conflicts_stay_reported(
-  before: Cluster,
-  after: Cluster,
-  event: Event,
-  overlap: Overlap?,
-  earlier: [Fault],
-  faults: [Fault],
-) {
-  spec member = event.member()
-  spec was = before.replica(member)
-  spec now = after.replica(member)
-
-  require reports_conflicts(before, earlier)
-  require earlier.size <= faults.size and identical(faults[..earlier.size], earlier)
-  require before.committed.size <= after.committed.size
-  require identical(after.committed[..before.committed.size], before.committed)
-  require now.keeps_committed(was, event, overlap)
-  require if event is :install(_, name) { identical(overlap?.snapshot, before.snapshots.get(name)) }
-  require every name: Text {
-    after.snapshots.keeps(before.snapshots, name, event, was.log.memory.items)
-  }
-
-  require if event is :snapshot(_, _, through) { through <= now.commit_index }
-  require every other: Text {
-    other == member or identical(after.replica(other), before.replica(other))
-  }
-
-  require if event is (:commit(_, _) | :snapshot(_, _, _)) {
-    identical(now.log, was.log)
-      and are_settled(after, faults, now.log.memory.items, was.ever_committed, now.commit_index)
-  }
-
-  claim reports_conflicts(after, faults)
-
-  if event is :install(_, name) and before.snapshots.get(name) is some(snapshot) {
-    prove are_settled(after, faults, snapshot.copies.items, 0, snapshot.size())
-    prove are_settled(after, faults, was.log.memory.items, 0, was.ever_committed)
-    prove are_settled(after, faults, was.log.disk.items, 0, was.ever_committed_on_disk)
-    prove are_settled(after, faults, now.log.memory.items, 0, now.ever_committed)
-    prove are_settled(after, faults, now.log.disk.items, 0, now.ever_committed_on_disk)
+  every name: Text, offset: Int, entry: Entry {
+    if cluster.replica(name).losers.has(offset, entry) { has_conflict(faults, offset + 1) }
   }
 }
 

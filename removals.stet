@@ -4,8 +4,7 @@
 // has just one record, and the removals between its first and its last are found among the cuts.
 // An install can bring a long log any number of times too, so brought copies are kept by the run.
 
-import fnv
-import ./entry { Entry }
+import ./entry { Entry, digest }
 import ./installs { Brought }
 import ./log { Copies, Log }
 
@@ -144,10 +143,4 @@ fn Removals.find(self, offset: Int, entry: Entry, before: Int) -> read Removed? 
 
 fn Removed.matches(self, entry: Entry, before: Int) -> Bool {
   @first_at < before and @entry.value == entry
-}
-
-// An entry can't be a key, so this stands for it. Different entries may share a digest.
-fn digest(entry: Entry) -> u64 {
-  term = fnv.hash_64(u64(entry.term).le_bytes())
-  if entry.content is :command(command) { fnv.hash_64(command.bytes, earlier: term) } else { term }
 }

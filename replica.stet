@@ -4,6 +4,7 @@ import ./agreement { Agreement }
 import ./entry { Commit, Entry }
 import ./event { Event }
 import ./log { Log, Stored, is_common_size, starts_alike }
+import ./losers { Losers }
 import ./removals { Removals }
 import ./snapshots { Overlap, Place, Snapshots }
 import ./wins { Leadership, Wins }
@@ -24,13 +25,10 @@ pub type Replica {
   pub readonly leadership: Leadership? = none,
   deposed_at: Int? = none,  // The number of the latest event that ended a leadership.
   pub readonly commit_index: Size = 0,
-  // The member has committed this many entries at the start of its log, and of its disk, at some
-  // time. A crash doesn't erase that, so their conflicts needn't all be reported again.
-  pub readonly ever_committed: Size = 0,
-  pub readonly ever_committed_on_disk: Size = 0,
-  pub readonly applied: Applied? = none,  // The highest index since the latest crash.
-  pub readonly crashed_at: Int? = none,   // The number of the latest crash.
-  pub readonly wiped_at: Int? = none,     // The number of the latest wipe.
+  pub readonly losers: Losers = Losers.new(),  // Neither a crash nor a wipe erases them.
+  pub readonly applied: Applied? = none,       // The highest index since the latest crash.
+  pub readonly crashed_at: Int? = none,        // The number of the latest crash.
+  pub readonly wiped_at: Int? = none,          // The number of the latest wipe.
   // How the log compares with the committed entries, as of the member's latest event. It saves the
   // rules from reading the whole log again after each restart.
   pub readonly agreement: Agreement = Agreement.new(),
@@ -45,8 +43,6 @@ pub type Replica {
   pub readonly snapshot_reach: Size = 0,  // The highest index among those.
   pub readonly latest_snapshot: Used? = none,
 } where commit_index <= log.memory.size and place.size <= log.memory.size
-  claim @commit_index <= @ever_committed <= @log.memory.size
-  claim @ever_committed_on_disk <= @log.disk.size
 
 pub fn Replica.new() -> Replica { Replica {} }
 
@@ -97,9 +93,6 @@ pub fn Replica.advance(
   }
 
   claim @follows(old self, event)
-
-  // This keeps the search short.
-  claim @keeps_committed(old self, event, overlap) by { cases event }
   claim @keeps_disk(old self, event, overlap) and @keeps_memory(old self, event, overlap)
   claim @keeps_term(old self, event, overlap) and @keeps_progress(old self, event, overlap)
   claim @keeps_unsaved(old self, event)
@@ -150,6 +143,9 @@ pub fn Replica.compare_with(edit self, committed: [Commit]) {
     @agreement.push(@log.memory.at(offset).entry.value == committed[offset].entry.value)
   }
 }
+
+// Notes the conflicts that the member has just committed, once its log has been compared.
+pub fn Replica.add_losers(edit self) { @losers.add(@log.memory, @agreement, @commit_index) }
 
 // Adds a snapshot of the start of the log, which the member has just committed.
 pub fn Replica.add_snapshot(
@@ -223,7 +219,6 @@ fn Replica.truncate(edit self, size: Size, number: Int) {
   }
 
   @commit_index = min(@commit_index, size)
-  @ever_committed = min(@ever_committed, size)
   @agreement.truncate(size)
   @unchanged = min(@unchanged, size)
   @place.size = min(@place.size, size)
@@ -235,7 +230,6 @@ fn Replica.save(edit self, size: Size) {
   if size < @log.saved { return }
   @disk_agreement.truncate(@log.saved)
   @log.save(size)
-  @ever_committed_on_disk = min(@ever_committed, @log.saved)
 }
 
 // The log starts with the `size` entries of a snapshot that the member has saved.
@@ -243,7 +237,6 @@ fn Replica.save_as_snapshot(edit self, size: Size) {
   if size <= @log.saved { return }
   @disk_agreement.truncate(@log.saved)
   @log.save_snapshot(size)
-  @ever_committed_on_disk = min(@ever_committed, @log.saved)
 }
 
 fn Replica.save_snapshot(edit self, name: Str, overlap: Overlap) {
@@ -253,11 +246,7 @@ fn Replica.save_snapshot(edit self, name: Str, overlap: Overlap) {
   if overlap.is_whole() { @save_as_snapshot(overlap.size) }
 }
 
-fn Replica.commit(edit self, size: Size) {
-  @commit_index = max(@commit_index, size)
-  @ever_committed = max(@ever_committed, size)
-  @ever_committed_on_disk = max(@ever_committed_on_disk, min(size, @log.saved))
-}
+fn Replica.commit(edit self, size: Size) { @commit_index = max(@commit_index, size) }
 
 fn Replica.apply(edit self, index: Int, number: Int) {
   if index >= (@applied?.index else 0) { @applied = Applied { index, at: number } }
@@ -292,7 +281,6 @@ fn Replica.crash(edit self, number: Int) {
   @place.size = min(@place.size, @log.saved)
   @leadership = none
   @commit_index = 0
-  @ever_committed = @ever_committed_on_disk
   @applied = none
   @removals.add(@log, @log.saved, number)
   @log.crash()
@@ -306,6 +294,7 @@ fn Replica.wipe(edit self, number: Int) {
     wiped_at: number,
     crashed_at: @crashed_at,
     deposed_at: @deposed_at,
+    losers: replace(edit @losers, Losers.new()),
     removals: replace(edit @removals, Removals.new()),
     wins: replace(edit @wins, Wins.new()),
     latest_snapshot: @latest_snapshot,
@@ -385,43 +374,6 @@ pub spec fn Replica.follows(self, before: Replica, event: Event) -> Bool {
         identical(@log.memory.items[i], before.log.memory.items[i])
       })
   }
-}
-
-// Apart from what this event commits, an entry counts as committed only if it did before, in the
-// log or on the disk.
-pub spec fn Replica.keeps_committed(
-  self,
-  before: Replica,
-  event: Event,
-  overlap: Overlap?,
-) -> Bool {
-  if event is (:commit(_, _) | :snapshot(_, _, _)) {
-    @ever_committed <= max(before.ever_committed, @commit_index)
-      and @ever_committed_on_disk
-        <= max(before.ever_committed_on_disk, min(@commit_index, @log.saved))
-  } else {
-    (every i in 0..@ever_committed {
-      before.has_committed(i, @log.memory.items[i], event, overlap)
-    })
-      and every i in 0..@ever_committed_on_disk {
-        before.has_committed(i, @log.disk.items[i], event, overlap)
-      }
-  }
-}
-
-spec fn Replica.has_committed(
-  self,
-  offset: Int,
-  stored: Stored,
-  event: Event,
-  overlap: Overlap?,
-) -> Bool {
-  (offset < @ever_committed and identical(@log.memory.items[offset], stored))
-    or (offset < @ever_committed_on_disk and identical(@log.disk.items[offset], stored))
-    or (event is :install(_, _)
-      and overlap is some(found)
-      and offset < found.snapshot.size()
-      and found.snapshot.copies.items[offset].entry.value == stored.entry.value)
 }
 
 // How many entries an event leaves in place, unless it's a crash.

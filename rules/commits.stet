@@ -4,20 +4,19 @@ import ../agreement { Agreement }
 import ../cluster { Cluster }
 import ../fault { Finding, Shortfall }
 import ../log { Copies, ends_in_term }
+import ../losers { Losers }
 import ../snapshots { Overlap }
 
-// Finds each index where this commit differs from the first one there. Of the entries that the
-// member had committed before a restart, it finds only the first, since the rest are old news.
+// Finds the indexes where this commit differs from the first one there.
 pub fn conflicts(cluster: Cluster, member: Str, through: Int) -> List<Finding> {
   claim finds_conflicts(result, cluster, member, through)
   claim result.is_empty() == agrees(cluster, member, through)
 
   replica = cluster.replica(member)
-  start = replica.commit_index
-  end = min(through, min(replica.log.memory.size, cluster.committed.size))
-  disputed(cluster, replica.log.memory, replica.agreement, start, end, replica.ever_committed).map(
-    offset => conflict(cluster, replica.log.memory, offset, replica.entry_evidence(offset + 1))
-  )
+  log = replica.log.memory
+  end = min(through, min(log.size, cluster.committed.size))
+  disputed(cluster, replica.losers, log, replica.agreement, replica.commit_index, end)
+    .map(offset => conflict(cluster, log, offset, replica.entry_evidence(offset + 1)))
 }
 
 // The same for an install. It can't be unsupported, since the taking has committed as far.
@@ -30,56 +29,51 @@ pub fn installed(cluster: Cluster, member: Str, overlap: Overlap) -> List<Findin
   copies = overlap.snapshot.copies.value
   kept = overlap.size
   start = min(replica.commit_index, kept)
+  agreement = overlap.snapshot.agreement
+  disputed(cluster, replica.losers, copies, agreement, start, copies.size).map(offset => {
+    holding: List<Int> = if offset < kept {
+      replica.entry_evidence(offset + 1)
+    } else {
+      [copies.at(offset).appended_at]
+    }
 
-  // A member that loses a snapshot's entries in each crash repeats them with each install.
-  var repeated = min(replica.ever_committed, kept)
-  if replica.latest_snapshot is some(used) {
-    previous = cluster.snapshots.by_name[used.name]
-    repeated = max(repeated, overlap.snapshot.shared_with(previous.copies.value, previous.place()))
-  }
-
-  disputed(cluster, copies, overlap.snapshot.agreement, start, copies.size, repeated)
-    .map(offset => {
-      holding: List<Int> = if offset < kept {
-        replica.entry_evidence(offset + 1)
-      } else {
-        [copies.at(offset).appended_at]
-      }
-
-      conflict(cluster, copies, offset, holding)
-    })
+    conflict(cluster, copies, offset, holding)
+  })
 }
 
-// The offsets in `start..end` where a log differs from the first commits. Of those before
-// `repeated`, it returns only the first.
+// The offsets in `start..end` where a log differs from the first commits. Of those where the member
+// has committed the same entry before, it returns only the first, since the rest are old news.
 fn disputed(
   cluster: Cluster,
+  losers: Losers,
   log: Copies,
   agreement: Agreement,
   start: Size,
-  end: Int,
-  repeated: Size,
+  end: Size,
 ) -> List<Size> {
   require end <= min(log.size, cluster.committed.size)
   proved require agreement.describes(log.items, cluster.committed)
 
   claim result.is_empty() == every i in start..end { is_same(cluster, log, i) }
-  claim every i in max(start, repeated)..end { is_same(cluster, log, i) or result.has(i) }
+  claim every i in start..end {
+    is_same(cluster, log, i) or losers.has(i, log.items[i].entry.value) or result.has(i)
+  }
 
-  var offsets = List<Size>(), offset = agreement.skip_agreed(start)
+  var offsets = List<Size>(), offset = agreement.skip_agreed(start), has_repeat = false
   while offset < end {
-    // The skip below passes over no entry that the member is committing for the first time.
-    invariant every i in max(start, repeated)..min(offset, end) {
-      is_same(cluster, log, i) or offsets.has(i)
+    entry = log.at(offset).entry
+    var next = offset + 1
+    if entry.value != cluster.committed[offset].entry.value {
+      if not losers.has(offset, entry.value) {
+        offsets.push(offset)
+      } else if not has_repeat {
+        offsets.push(offset)
+        has_repeat = true
+        next = max(next, losers.repeated(log, agreement, next, end))
+      }
     }
 
-    if log.at(offset).entry.value == cluster.committed[offset].entry.value {
-      offset += 1
-      continue
-    }
-
-    offsets.push(offset)
-    offset = agreement.skip_agreed(max(offset + 1, repeated))
+    offset = agreement.skip_agreed(next)
   }
 
   offsets
@@ -210,11 +204,10 @@ pub spec fn finds_conflicts(
   through: Int,
 ) -> Bool {
   replica = cluster.replica(member)
-  every i in replica.ever_committed..min(
-    through,
-    min(replica.log.memory.size, cluster.committed.size),
-  ) {
-    is_same(cluster, replica.log.memory, i) or has_conflict(findings, i + 1)
+  every i in 0..min(through, min(replica.log.memory.size, cluster.committed.size)) {
+    is_same(cluster, replica.log.memory, i)
+      or replica.losers.has(i, replica.log.memory.items[i].entry.value)
+      or has_conflict(findings, i + 1)
   }
 }
 
