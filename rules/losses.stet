@@ -9,9 +9,9 @@ import ../replica { Replica }
 import ../snapshots { Overlap }
 import ../wins { Leadership }
 
-// A search through a log's conflicts costs more than reading an entry. So a rule that has had to
-// start reading searches again only this often, in case the conflicts are dense.
-const search_interval = 64
+// A search through a log's conflicts costs far more than reading an entry. So in case they're
+// dense, a rule reads this many entries between searches.
+const batch_size = 256
 
 // A member that hasn't yet heard of the commit's term may be told to truncate by an outdated
 // leader, and is right to obey, since the commit didn't rely on it. `term` is the latest that the
@@ -66,19 +66,21 @@ fn first_lost(cluster: Cluster, member: Str, keeps_disk: Bool) -> Int? {
     }
 
   log = cluster.replica(member).log
-  var offset = skip_spares(cluster, member, if keeps_disk { log.saved } else { 0 })
-  while offset < min(log.memory.size, cluster.committed.size) {
-    entry = cluster.committed[offset].entry
-    if log.holds(offset + 1, entry.value)
-        and not (keeps_disk
-          and log.disk.get(offset) is some(kept)
-          and kept.entry.value == entry.value)
-        and is_last_copy(cluster, member, offset + 1) {
-      return offset + 1
+  size = min(log.memory.size, cluster.committed.size)
+  var from = skip_spares(cluster, member, if keeps_disk { log.saved } else { 0 })
+  while from < size {
+    to = min(from + batch_size, size)
+    for index in from + 1..=to {
+      entry = cluster.committed[index - 1].entry.value
+      if not log.holds(index, entry) { continue }
+      if keeps_disk and log.disk.get(index - 1) is some(kept) and kept.entry.value == entry {
+        continue
+      }
+
+      if is_last_copy(cluster, member, index) { return index }
     }
 
-    offset += 1
-    if offset % search_interval == 0 { offset = skip_spares(cluster, member, offset) }
+    from = skip_spares(cluster, member, to)
   }
 
   none
@@ -113,16 +115,18 @@ pub fn elected(cluster: Cluster, member: Str, term: Int) -> Finding? {
   }
 
   replica = cluster.replica(member)
-  var offset = replica.agreement.skip_agreed(0)
-  while cluster.committed.get(offset) is some(commit) {
-    index = offset + 1
-    if commit.term < term and not replica.log.holds(index, commit.entry.value) {
-      removal = replica.removals.evidence(index, commit.entry.value)
-      return lost(member, index, commit, :missing_from_leader(term), removal)
+  var from = replica.agreement.skip_agreed(0)
+  while from < cluster.committed.size {
+    to = min(from + batch_size, cluster.committed.size)
+    for index in from + 1..=to {
+      commit = cluster.committed[index - 1]
+      if commit.term < term and not replica.log.holds(index, commit.entry.value) {
+        removal = replica.removals.evidence(index, commit.entry.value)
+        return lost(member, index, commit, :missing_from_leader(term), removal)
+      }
     }
 
-    offset += 1
-    if offset % search_interval == 0 { offset = replica.agreement.skip_agreed(offset) }
+    from = replica.agreement.skip_agreed(to)
   }
 
   none

@@ -157,3 +157,24 @@ test "a losing membership is repeated whatever the order of its voters" {
   expect listed(events + commit_rivals(Entry.membership(0, Membership.of(["d", "a"]))), 25) == [1]
   expect listed(events + commit_rivals(Entry.membership(0, Membership.of(["d"]))), 25) == [1, 3]
 }
+
+test "a crash, a wipe and an election each find the first loss, however far past a conflict" {
+  lost = each(3, 256, 257, 258, 600)
+  var events = List<Event>()
+  for index in 1..=700 {
+    events.push(:append("a", index, x_at(index)))
+    events.push(
+      :append("b", index, if index == 1 or index == lost { z_at(index) } else { x_at(index) })
+    )
+  }
+
+  // Only c has a's first entry, and only a has the one at `lost`.
+  events += [:append("c", 1, x_at(1)), :commit("a", 700), :commit("b", 700)]
+  ending = each(Event.crash("a"), :wipe("a"))
+  expect found(events + [ending]).last()?.0 is some(:lost_entry("a", index, _, _)) and index == lost
+
+  // The first commit at index 1 is of too late a term to be held against b.
+  late = [Event.see_term("d", 9), :append("d", 1, x_at(1)), :commit("d", 1)]
+  expect found(late + events + [:elect("b", 2)]).last()?.0
+    == :lost_entry("b", lost, x_at(lost), :missing_from_leader(2))
+}
