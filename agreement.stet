@@ -62,6 +62,7 @@ pub fn Agreement.skip_conflicts(self, from: Size) -> Size {
 // The lowest offset from which the entries before `end` are all known to be the committed ones.
 pub fn Agreement.skip_agreed_back(self, end: Size) -> Size {
   claim result <= end and every offset in result..end { offset < @size and @agrees[offset] }
+  claim result == 0 or result > @size or not @agrees[result - 1]
 
   if end > @size { return end }
   count = @turns_through(end - 1)
@@ -87,6 +88,8 @@ pub spec fn Agreement.describes(self, log: [Stored], committed: [Commit]) -> Boo
 }
 
 spec fn are_turns(turns: [Size], agrees: [Bool]) -> Bool {
+  opaque
+
   (every later, turn in turns {
     turn < agrees.size and every i in 0..later { turns[i] < turn }
   })

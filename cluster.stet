@@ -2,7 +2,7 @@
 
 import ./entry { Commit, Entry }
 import ./event { Event }
-import ./log { first_difference, is_common_size, is_change, is_latest }
+import ./log { Stored, first_difference, goes_back, is_common_size, is_change, is_latest }
 import ./membership { Membership }
 import ./replica { Replica }
 import ./snapshots { Overlap, Snapshots }
@@ -18,6 +18,8 @@ pub type Cluster {
   // The first commit at each index, whether or not it was supported. It's never replaced.
   pub readonly committed: List<Commit> = [],
   pub readonly snapshots: Snapshots = Snapshots.new(),
+  // The log of each event's member, as that event left it.
+  pub readonly past: ProofOnly<List<List<Stored>>> = proof_only([]),
 }
   claim every _, replica in @replicas {
     replica.commit_index <= @committed.size and replica.agrees_with(@committed)
@@ -26,6 +28,9 @@ pub type Cluster {
   claim every _, replica in @replicas { @snapshots.is_at(replica.place, replica.log.memory.items) }
   claim every _, snapshot in @snapshots.by_name { snapshot.agrees_with(@committed) }
   claim every _, replica in @replicas { replica.knows_reach(@snapshots) }
+  claim every _, replica in @replicas { replica.goes_back(@past) }
+  claim every _, snapshot in @snapshots.by_name { goes_back(snapshot.copies.items, @past) }
+  claim every _, replica in @replicas { replica.tracks_losers(@past, @committed) }
 
 // Stands for any member that has had no events.
 const unseen: Replica = Replica.new()
@@ -78,10 +83,19 @@ pub fn Cluster.has_voted(self, voter: Str, term: Int, candidate: Str) -> Bool {
 // Follows an event that `refusal` has accepted.
 pub fn Cluster.advance(edit self, event: Event, number: Int) {
   spec member = event.member()
+  spec was = (old self).replica(member)
   spec named = (old self).overlap(event)
 
   require if event is :snapshot(_, name, _) { @snapshots.get(name) is none }
+  proved require number == @past.size + 1
 
+  claim @past.size == number
+  claim @replica(member).losers.follows(
+    (old self).replica(member).losers,
+    @replica(member).log.memory.items,
+    @replica(member).commit_index,
+    @committed,
+  )
   claim @replica(member).follows((old self).replica(member), event)
   claim @replica(member).keeps_disk((old self).replica(member), event, named)
   claim @replica(member).keeps_memory((old self).replica(member), event, named)
@@ -132,18 +146,14 @@ pub fn Cluster.advance(edit self, event: Event, number: Int) {
 
   edit replica = @replicas.get_or_insert_by(event.member(), () => Replica.new())
   replica.advance(event, number, @committed, overlap)
-  prove @snapshots.is_at(replica.place, replica.log.memory.items) by {
-    was = (old self).replica(member)
-    prove @snapshots.is_at(was.place, was.log.memory.items)
-    if overlap is some(found) {
-      prove @snapshots.is_at(found.snapshot.place(), found.snapshot.copies.items)
-    }
-  }
-
+  proof replica.stays_at_place(was, overlap, @snapshots)
+  prove replica.knows_reach(@snapshots)
   prove replica.commit_index <= @committed.size or event is (:commit(_, _) | :snapshot(_, _, _))
   add_first_commits(edit @committed, event.member(), replica, number)
-  replica.compare_with(@committed)
-  if event is (:commit(_, _) | :snapshot(_, _, _) | :install(_, _)) { replica.add_losers() }
+  @past = proof_only(@past + [replica.log.memory.items])
+  proof replica.still_goes_back(was, event, overlap, old @past)
+  proof was.outlasts(old @past, old @committed, replica.log.memory.items, @committed)
+  replica.compare_with(@committed, @past)
   if event is :snapshot(_, name, through) {
     replica.add_snapshot(edit @snapshots, name, through, number)
   }
@@ -154,6 +164,26 @@ pub fn Cluster.advance(edit self, event: Event, number: Int) {
   } by {
     if name != member {
       @snapshots.keeps_places(old @snapshots, other.place, other.log.memory.items)
+    }
+  }
+
+  prove every _, other in @replicas { other.knows_reach(@snapshots) } by {
+    prove other.knows_reach(old @snapshots)
+    other.keeps_reach(old @snapshots, @snapshots)
+  }
+
+  prove every name, other in @replicas {
+    other.goes_back(@past)
+      and other.tracks_losers(@past, @committed)
+      and other.agrees_with(@committed)
+  } by {
+    if name != member {
+      prove (old @replicas).has(name) and identical(other, (old @replicas)[name])
+      prove other.goes_back(old @past)
+      prove other.tracks_losers(old @past, old @committed)
+      prove other.agrees_with(old @committed)
+      prove identical(@past, old @past + [@replica(member).log.memory.items])
+      other.outlasts(old @past, old @committed, @replica(member).log.memory.items, @committed)
     }
   }
 }

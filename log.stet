@@ -84,6 +84,7 @@ pub fn Log.push(edit self, take entry: Entry, appended_at: Int) {
   claim @memory.size == old @memory.size + 1
     and identical(@memory.items[..@memory.size - 1], old @memory.items)
   claim identical(@memory.items[@memory.size - 1].entry.value, old entry)
+  claim @memory.items[@memory.size - 1].appended_at == appended_at
   claim identical(@installs, old @installs) and @waiting == old @waiting
 
   membership_index = match entry.content {
@@ -218,6 +219,18 @@ pub spec fn first_difference(one: [Stored], other: [Stored]) -> Int {
 
   size = min(one.size, other.size)
   range_list(0, size).find_where(i => one[i].entry.value != other[i].entry.value) else size
+}
+
+// Each copy follows the same entries as it did when it was appended. `past` has the log of each
+// event's member, as that event left it.
+pub spec fn goes_back(log: [Stored], past: [List<Stored>]) -> Bool {
+  opaque
+
+  every i in 0..log.size {
+    1 <= log[i].appended_at <= past.size
+      and past[log[i].appended_at - 1].size == i + 1
+      and starts_alike(log, past[log[i].appended_at - 1], i + 1)
+  }
 }
 
 pub spec fn Log.is_brought(self, offset: Int) -> Bool { @installs.covers(offset) }

@@ -16,6 +16,7 @@ import ./rules/elections
 import ./rules/losses
 import ./rules/matching
 import ./rules/rules
+import ./snapshots { Overlap }
 
 pub type Content = entries.Content
 pub type Entry = entries.Entry
@@ -90,7 +91,7 @@ pub type Auditor {
   pub readonly faults: List<Fault>,  // In the order that they happened.
 }
   // Whatever a member has ever committed is the first entry committed there, or is reported.
-  claim reports_conflicts(@cluster, @faults)
+  claim reports_conflicts(@cluster, @faults) and @cluster.past.size == @history.size
   claim every member: Text, term: Int, candidate: Text {
     @cluster.has_voted(member, term, candidate) == @history.has(:vote(member, term, candidate))
   }
@@ -133,6 +134,7 @@ pub fn Auditor.new(take initial: Membership) -> Auditor {
       and result.entry(name, index) is none
       and result.snapshot_entry(name, index) is none
       and not result.won_without(name, index, entry, term)
+      and not result.has_lost(name, index, entry)
   }
 
   Auditor { cluster: Cluster.new(initial), history: [], faults: [] }
@@ -219,6 +221,31 @@ pub fn Auditor.record(edit self, take event: Event) fails InvalidEvent {
   claim if succeeds and old event is :install(_, name) {
     every index: Int {
       if (old self).snapshot_entry(name, index) is some(entry) { @accounts_for(index, entry) }
+    }
+  }
+
+  // The losing entries that a member has committed are remembered for good, and no others are.
+  claim if succeeds {
+    every name: Text, index: Int, entry: Entry {
+      @has_lost(name, index, entry)
+        == ((old self).has_lost(name, index, entry)
+          or (name == (old event).member() and @loser(name, index) == entry))
+    }
+  }
+
+  // Each is listed at the first event in which that member commits it.
+  claim every name: Text, index: Int, entry: Entry {
+    if @has_lost(name, index, entry) and not (old self).has_lost(name, index, entry) {
+      @faults[old @faults.size..].any(fault => commits.names_loser(fault.violation, index, entry))
+    }
+  }
+
+  // And no event lists more than one that its member has committed before.
+  claim every later in old @faults.size..@faults.size {
+    if commits.is_repeat(@faults[later].violation, old @cluster, (old event).member()) {
+      every i in old @faults.size..later {
+        not commits.is_repeat(@faults[i].violation, old @cluster, (old event).member())
+      }
     }
   }
 
@@ -371,8 +398,37 @@ pub fn Auditor.record(edit self, take event: Event) fails InvalidEvent {
   spec before = @cluster
   @cluster.advance(event, number)
   proof losses.last_copies_are_needed(before, @cluster, event, overlap)
+  proof saves_last_until_a_wipe(@history, event)
   @history.push(event)
   @faults.append(findings.map(finding => finding.to_fault(@history, @cluster.snapshots)))
+  prove every i, finding in findings {
+    identical(@faults[old @faults.size + i].violation, finding.violation)
+  }
+
+  prove every member: Text, term: Int {
+    if (old @faults).any(fault => elections.is_double_vote(fault.violation, member, term))
+        or (old event is :vote(voter, when, candidate)
+          and voter == member
+          and when == term
+          and elections.is_second_vote(before, member, term, candidate)) {
+      @faults.any(fault => elections.is_double_vote(fault.violation, member, term))
+    }
+  }
+
+  proof losers_are_listed(before, @cluster, old event, overlap, findings)
+  proof conflicts_stay_reported(
+    before,
+    @cluster,
+    (old event).member(),
+    findings,
+    old @faults,
+    @faults,
+  )
+  proof @accounts_for_commits(old self, old event, overlap)
+  proof @remembers_losers(old self, (old event).member())
+  proof if old event is :wipe(member) and findings.size > 0 {
+    losses.wipe_takes_last_copy(before, @cluster, member)
+  }
 }
 
 // Returns a copy of a member's state, with both of its logs.
@@ -473,9 +529,21 @@ pub spec fn Auditor.needs_snapshot(self, member: Str, index: Int) -> Bool {
 
 // The member has saved this snapshot, and hasn't been wiped since.
 pub spec fn Auditor.has_saved(self, member: Text, name: Text) -> Bool {
-  any i in 0..@history.size {
-    @history[i] == :save_snapshot(member, name)
-      and every later in i + 1..@history.size { @history[later] != :wipe(member) }
+  is_saved_in(@history, member, name)
+}
+
+spec fn is_saved_in(history: [Event], member: Text, name: Text) -> Bool {
+  any i in 0..history.size {
+    history[i] == :save_snapshot(member, name)
+      and every later in i + 1..history.size { history[later] != :wipe(member) }
+  }
+}
+
+proof fn saves_last_until_a_wipe(history: [Event], event: Event) {
+  claim every member: Text, name: Text {
+    is_saved_in(history + [event], member, name)
+      == (event == :save_snapshot(member, name)
+        or (is_saved_in(history, member, name) and event != :wipe(member)))
   }
 }
 
@@ -544,10 +612,202 @@ pub spec fn Auditor.accounts_for(self, index: Int, entry: Entry) -> Bool {
     and (@cluster.committed[index - 1].entry.value == entry or has_conflict(@faults, index))
 }
 
+// The entry at an index that is within the member's commit index, if another was committed first.
+pub spec fn Auditor.loser(self, member: Str, index: Int) -> Entry? {
+  entry = try @entry(member, index)
+  is_committed = index <= @cluster.replica(member).commit_index
+  if is_committed and @cluster.committed.get(index - 1)?.entry.value != entry {
+    entry
+  } else {
+    none
+  }
+}
+
+// This entry has been the member's `loser` at this index, after some event.
+pub spec fn Auditor.has_lost(self, member: Str, index: Int, entry: Entry) -> Bool {
+  index >= 1 and @cluster.replica(member).losers.has(index - 1, entry)
+}
+
 // Each losing entry that a member has ever committed has a conflict reported at its index.
 spec fn reports_conflicts(cluster: Cluster, faults: [Fault]) -> Bool {
   every name: Text, offset: Int, entry: Entry {
     if cluster.replica(name).losers.has(offset, entry) { has_conflict(faults, offset + 1) }
+  }
+}
+
+// Each losing entry that an event adds to its member's has a finding.
+spec fn lists_losers(
+  before: Cluster,
+  after: Cluster,
+  member: Str,
+  findings: [reports.Finding],
+) -> Bool {
+  every offset: Int, entry: Entry {
+    if after.replica(member).losers.has(offset, entry)
+        and not before.replica(member).losers.has(offset, entry) {
+      any finding in findings { commits.names_loser(finding.violation, offset + 1, entry) }
+    }
+  }
+}
+
+// Only a commit, a taking or an install adds any, and only among the entries that were judged.
+proof fn losers_are_listed(
+  before: Cluster,
+  after: Cluster,
+  event: Event,
+  overlap: Overlap?,
+  findings: [reports.Finding],
+) {
+  spec member = event.member()
+  spec was = before.replica(member)
+  spec now = after.replica(member)
+
+  require before.committed.size <= after.committed.size
+  require identical(after.committed[..before.committed.size], before.committed)
+  require every i in before.committed.size..after.committed.size {
+    now.log.holds(i + 1, after.committed[i].entry.value)
+  }
+
+  require identical(overlap, before.overlap(event))
+  require now.follows(was, event),
+    now.keeps_memory(was, event, overlap),
+    now.keeps_progress(was, event, overlap)
+  require now.losers.follows(was.losers, now.log.memory.items, now.commit_index, after.committed)
+  require if event is (:commit(_, through) | :snapshot(_, _, through)) {
+    commits.finds_conflicts(findings, before, member, was.log.memory.items, through)
+  }
+
+  require if event is :install(_, _) and overlap is some(found) {
+    commits.finds_conflicts(
+      findings,
+      before,
+      member,
+      found.snapshot.copies.items,
+      found.snapshot.size(),
+    )
+  }
+
+  claim lists_losers(before, after, member, findings)
+
+  was.losers.treats_equals_alike()
+  prove was.losers.covers(was.log.memory.items, was.commit_index, before.committed)
+  if event is :install(_, _) and overlap is some(found) {
+    prove every i in 0..now.commit_index {
+      if i < found.snapshot.size() {
+        now.log.memory.items[i].entry.value == found.snapshot.copies.items[i].entry.value
+      } else {
+        i < was.commit_index and identical(now.log.memory.items[i], was.log.memory.items[i])
+      }
+    }
+
+    prove every i in 0..min(now.commit_index, found.snapshot.size()) {
+      entry = now.log.memory.items[i].entry.value
+      i >= before.committed.size
+        or entry == before.committed[i].entry.value
+        or was.losers.has(i, entry)
+        or any finding in findings { commits.names_loser(finding.violation, i + 1, entry) }
+    } by {
+      copies = found.snapshot.copies.items
+      prove copies[i].entry.value == now.log.memory.items[i].entry.value
+      prove was.losers.has(i, copies[i].entry.value)
+        == was.losers.has(i, now.log.memory.items[i].entry.value)
+      prove every finding in findings {
+        commits.names_loser(finding.violation, i + 1, copies[i].entry.value)
+          == commits.names_loser(finding.violation, i + 1, now.log.memory.items[i].entry.value)
+      }
+    }
+  }
+
+  prove every i in 0..min(now.commit_index, before.committed.size) {
+    entry = now.log.memory.items[i].entry.value
+    entry == before.committed[i].entry.value
+      or was.losers.has(i, entry)
+      or any finding in findings { commits.names_loser(finding.violation, i + 1, entry) }
+  } by {
+    cases event
+  }
+}
+
+// So a commit only has to list the entries that its member has never committed.
+proof fn conflicts_stay_reported(
+  before: Cluster,
+  after: Cluster,
+  member: Text,
+  findings: [reports.Finding],
+  earlier: [Fault],
+  faults: [Fault],
+) {
+  require reports_conflicts(before, earlier), lists_losers(before, after, member, findings)
+  require faults.size == earlier.size + findings.size and identical(faults[..earlier.size], earlier)
+  require every i, finding in findings {
+    identical(faults[earlier.size + i].violation, finding.violation)
+  }
+
+  require every other: Text {
+    other == member or identical(after.replica(other), before.replica(other))
+  }
+
+  claim reports_conflicts(after, faults)
+  claim every name: Text, offset: Int, entry: Entry {
+    if after.replica(name).losers.has(offset, entry)
+        and not before.replica(name).losers.has(offset, entry) {
+      faults[earlier.size..].any(fault => commits.names_loser(fault.violation, offset + 1, entry))
+    }
+  }
+}
+
+// What an event commits is then within its member's commit index, so it's settled.
+proof fn Auditor.accounts_for_commits(self, earlier: Auditor, event: Event, overlap: Overlap?) {
+  spec was = earlier.cluster.replica(event.member())
+  spec now = @cluster.replica(event.member())
+
+  require identical(overlap, earlier.cluster.overlap(event)), now.follows(was, event)
+  require now.keeps_memory(was, event, overlap), now.keeps_progress(was, event, overlap)
+
+  claim if event is (:commit(member, through) | :snapshot(member, _, through)) {
+    every index in 1..=through {
+      if earlier.entry(member, index) is some(entry) { @accounts_for(index, entry) }
+    }
+  }
+
+  claim if event is :install(_, name) {
+    every index: Int {
+      if earlier.snapshot_entry(name, index) is some(entry) { @accounts_for(index, entry) }
+    }
+  }
+
+  prove now.losers.covers(now.log.memory.items, now.commit_index, @cluster.committed)
+  prove every i in 0..now.commit_index { @accounts_for(i + 1, now.log.memory.items[i].entry.value) }
+  if event is :install(_, name) and overlap is some(found) {
+    prove found.snapshot.size() <= now.commit_index
+    prove every i in 0..found.snapshot.size() {
+      now.log.memory.items[i].entry.value == found.snapshot.copies.items[i].entry.value
+    }
+
+    prove every index in 1..=found.snapshot.size() {
+      earlier.snapshot_entry(name, index) is some(entry) and @accounts_for(index, entry)
+    } by {
+      prove @accounts_for(index, now.log.memory.items[index - 1].entry.value)
+    }
+  }
+}
+
+proof fn Auditor.remembers_losers(self, earlier: Auditor, member: Text) {
+  spec now = @cluster.replica(member)
+
+  require now.losers.follows(
+    earlier.cluster.replica(member).losers,
+    now.log.memory.items,
+    now.commit_index,
+    @cluster.committed,
+  )
+  require every other: Text {
+    other == member or identical(@cluster.replica(other), earlier.cluster.replica(other))
+  }
+
+  claim every name: Text, index: Int, entry: Entry {
+    @has_lost(name, index, entry)
+      == (earlier.has_lost(name, index, entry) or (name == member and @loser(name, index) == entry))
   }
 }
 

@@ -3,7 +3,7 @@
 import ./agreement { Agreement }
 import ./entry { Commit, Entry }
 import ./event { Event }
-import ./log { Log, Stored, is_common_size, starts_alike }
+import ./log { Log, Stored, goes_back, is_common_size, starts_alike }
 import ./losers { Losers }
 import ./removals { Removals }
 import ./snapshots { Overlap, Place, Snapshots }
@@ -85,17 +85,17 @@ pub fn Replica.advance(
 ) {
   proved require if overlap is some(found) {
     is_common_size(@log.memory.items, found.snapshot.copies.items, found.size)
+      and found.snapshot.agrees_with(committed)
   }
 
-  claim if (old self).agrees_with(committed)
-      and (overlap is none or overlap is some(found) and found.snapshot.agrees_with(committed)) {
-    @agrees_with(committed)
-  }
+  proved require @agrees_with(committed)
 
+  claim @agrees_with(committed) by { cases event }
   claim @follows(old self, event)
   claim @keeps_disk(old self, event, overlap) and @keeps_memory(old self, event, overlap)
   claim @keeps_term(old self, event, overlap) and @keeps_progress(old self, event, overlap)
-  claim @keeps_unsaved(old self, event)
+  claim @keeps_unsaved(old self, event) and identical(@losers, old @losers)
+  claim @numbers_append(old self, event, number)
   claim @keeps_snapshots(old self, event, overlap) and @keeps_place(old self, overlap)
   claim if (old self).tracks_wins(committed.size) {
     @tracks_wins(committed.size) and @keeps_wins(old self, event, committed.size)
@@ -125,7 +125,8 @@ pub fn Replica.advance(
       @commit(through)
       @latest_snapshot = Used { name, at: number }
     }
-    :install(_, name) => @install(name, overlap else panic("the snapshot is known"), number)
+    :install(_, name) =>
+      @install(name, overlap else panic("the snapshot is known"), number, proof_only(committed))
     :save_snapshot(_, name) => @save_snapshot(name, overlap else panic("the snapshot is known"))
     :compact(_, _) => {}
     :wipe(_) => @wipe(number)
@@ -134,18 +135,23 @@ pub fn Replica.advance(
   if was_leader and @leadership is none { @deposed_at = number }
 }
 
-// Compares the log with the committed entries, from where that last stopped.
-pub fn Replica.compare_with(edit self, committed: [Commit]) {
-  claim identical(self, Replica { ..old self, agreement: @agreement })
-  claim if (old self).agrees_with(committed) { @agrees_with(committed) }
+// Compares the log with the committed entries, from where that last stopped, and notes any
+// conflicts that the member has just committed.
+pub fn Replica.compare_with(edit self, committed: [Commit], past: ProofOnly<List<List<Stored>>>) {
+  proved require @agrees_with(committed) and @commit_index <= committed.size
+  proved require @losers.tracks(past, committed) and goes_back(@log.memory.items, past)
+
+  claim identical(self, Replica { ..old self, agreement: @agreement, losers: @losers })
+  claim @agrees_with(committed) and @tracks_losers(past, committed)
+  claim @losers.follows(old @losers, @log.memory.items, @commit_index, committed)
 
   for offset in @agreement.size..min(@log.memory.size, committed.size) {
     @agreement.push(@log.memory.at(offset).entry.value == committed[offset].entry.value)
   }
-}
 
-// Notes the conflicts that the member has just committed, once its log has been compared.
-pub fn Replica.add_losers(edit self) { @losers.add(@log.memory, @agreement, @commit_index) }
+  @losers.add(@log.memory, @agreement, @commit_index)
+  proof @losers.adds_all(old @losers, @log.memory.items, @agreement, @commit_index, past, committed)
+}
 
 // Adds a snapshot of the start of the log, which the member has just committed.
 pub fn Replica.add_snapshot(
@@ -252,19 +258,32 @@ fn Replica.apply(edit self, index: Int, number: Int) {
   if index >= (@applied?.index else 0) { @applied = Applied { index, at: number } }
 }
 
-fn Replica.install(edit self, name: Str, overlap: Overlap, number: Int) {
+fn Replica.install(
+  edit self,
+  name: Str,
+  overlap: Overlap,
+  number: Int,
+  committed: ProofOnly<List<Commit>>,
+) {
+  proved require @agrees_with(committed) and overlap.snapshot.agrees_with(committed)
   proved require is_common_size(@log.memory.items, overlap.snapshot.copies.items, overlap.size)
 
   size = overlap.snapshot.size()
   @see_term(overlap.snapshot.term())
   if not overlap.is_whole() {
     @truncate(overlap.size, number)
+    prove @agrees_with(committed)
     @log.bring(overlap.snapshot.copies, number)
   }
 
+  prove @agrees_with(committed)
+  prove starts_alike(@log.memory.items, overlap.snapshot.copies.items, size)
+  prove overlap.snapshot.agreement.describes(@log.memory.items, committed)
   @reach(overlap.snapshot.place())
   @adopt(overlap.snapshot.agreement)
+  prove @agrees_with(committed)
   if @saved_snapshots.has(name) { @save_as_snapshot(size) }
+  prove @agrees_with(committed)
   @commit(size)
   @apply(size, number)
   @latest_snapshot = Used { name, at: number }
@@ -306,6 +325,58 @@ pub spec fn Replica.agrees_with(self, committed: [Commit]) -> Bool {
     and @disk_agreement.describes(@log.disk.items, committed)
 }
 
+// The member's losers include each conflict that it has committed, and their copies can be trusted.
+pub spec fn Replica.tracks_losers(self, past: [List<Stored>], committed: [Commit]) -> Bool {
+  @losers.tracks(past, committed) and @losers.covers(@log.memory.items, @commit_index, committed)
+}
+
+pub spec fn Replica.goes_back(self, past: [List<Stored>]) -> Bool {
+  goes_back(@log.memory.items, past) and goes_back(@log.disk.items, past)
+}
+
+// A new copy has the number of its append.
+pub spec fn Replica.numbers_append(self, before: Replica, event: Event, number: Int) -> Bool {
+  if event is :append(_, index, entry) and not before.log.holds(index, entry) {
+    @log.memory.items.last()?.appended_at == number
+  } else {
+    true
+  }
+}
+
+// A later event, and the commits that it adds, make none of that untrue.
+pub proof fn Replica.outlasts(
+  self,
+  past: [List<Stored>],
+  committed: [Commit],
+  next: List<Stored>,
+  later: [Commit],
+) {
+  require committed.size <= later.size and identical(later[..committed.size], committed)
+  require @goes_back(past) and @tracks_losers(past, committed) and @agrees_with(committed)
+
+  claim @goes_back(past + [next]) and @tracks_losers(past + [next], later) and @agrees_with(later)
+}
+
+// No event puts a copy after other entries than it was appended after.
+pub proof fn Replica.still_goes_back(
+  self,
+  before: Replica,
+  event: Event,
+  overlap: Overlap?,
+  past: [List<Stored>],
+) {
+  require before.goes_back(past), @numbers_append(before, event, past.size + 1)
+  require @keeps_memory(before, event, overlap), @keeps_disk(before, event, overlap)
+  require if overlap is some(found) {
+    goes_back(found.snapshot.copies.items, past)
+      and is_common_size(before.log.memory.items, found.snapshot.copies.items, found.size)
+  }
+
+  claim @goes_back(past + [@log.memory.items])
+
+  prove goes_back(@log.memory.items, past + [@log.memory.items]) by { cases event }
+}
+
 // The reach is the highest index among the member's saved snapshots.
 pub spec fn Replica.knows_reach(self, snapshots: Snapshots) -> Bool {
   (every name in @saved_snapshots {
@@ -313,6 +384,15 @@ pub spec fn Replica.knows_reach(self, snapshots: Snapshots) -> Bool {
   })
     and (@snapshot_reach == 0
       or any name in @saved_snapshots { snapshots.get(name)?.size() == @snapshot_reach })
+}
+
+pub proof fn Replica.keeps_reach(self, before: Snapshots, after: Snapshots) {
+  require @knows_reach(before)
+  require every name: Text {
+    before.get(name) is none or identical(after.get(name), before.get(name))
+  }
+
+  claim @knows_reach(after)
 }
 
 // A place is empty, or what is left of the last one, or was found by a snapshot.
@@ -324,6 +404,20 @@ pub spec fn Replica.keeps_place(self, before: Replica, overlap: Overlap?) -> Boo
     or (overlap is some(found)
       and @place.line == found.snapshot.line
       and starts_alike(@log.memory.items, found.snapshot.copies.items, @place.size))
+}
+
+pub proof fn Replica.stays_at_place(
+  self,
+  before: Replica,
+  overlap: Overlap?,
+  snapshots: Snapshots,
+) {
+  require @keeps_place(before, overlap), snapshots.is_at(before.place, before.log.memory.items)
+  require if overlap is some(found) {
+    snapshots.is_at(found.snapshot.place(), found.snapshot.copies.items)
+  }
+
+  claim snapshots.is_at(@place, @log.memory.items)
 }
 
 // Only a `save_snapshot` adds to the member's saved snapshots, and only a wipe takes any away.

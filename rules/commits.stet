@@ -2,19 +2,22 @@
 
 import ../agreement { Agreement }
 import ../cluster { Cluster }
-import ../fault { Finding, Shortfall }
-import ../log { Copies, ends_in_term }
+import ../entry { Entry }
+import ../fault { Finding, Shortfall, Violation }
+import ../log { Copies, Stored, ends_in_term, starts_alike }
 import ../losers { Losers }
 import ../snapshots { Overlap }
 
 // Finds the indexes where this commit differs from the first one there.
 pub fn conflicts(cluster: Cluster, member: Str, through: Int) -> List<Finding> {
-  claim finds_conflicts(result, cluster, member, through)
+  claim finds_conflicts(result, cluster, member, cluster.replica(member).log.memory.items, through)
+  claim repeats_one_at_most(result, cluster, member)
   claim result.is_empty() == agrees(cluster, member, through)
 
   replica = cluster.replica(member)
   log = replica.log.memory
   end = min(through, min(log.size, cluster.committed.size))
+  proof replica.losers.copies_decide(log.items, cluster.past, cluster.committed)
   disputed(cluster, replica.losers, log, replica.agreement, replica.commit_index, end)
     .map(offset => conflict(cluster, log, offset, replica.entry_evidence(offset + 1)))
 }
@@ -22,7 +25,20 @@ pub fn conflicts(cluster: Cluster, member: Str, through: Int) -> List<Finding> {
 // The same for an install. It can't be unsupported, since the taking has committed as far.
 pub fn installed(cluster: Cluster, member: Str, overlap: Overlap) -> List<Finding> {
   proved require any name: Text { identical(cluster.snapshots.get(name), overlap.snapshot) }
+  proved require starts_alike(
+    cluster.replica(member).log.memory.items,
+    overlap.snapshot.copies.items,
+    overlap.size,
+  )
 
+  claim finds_conflicts(
+    result,
+    cluster,
+    member,
+    overlap.snapshot.copies.items,
+    overlap.snapshot.size(),
+  )
+  claim repeats_one_at_most(result, cluster, member)
   claim result.is_empty() == install_agrees(cluster, member, overlap)
 
   replica = cluster.replica(member)
@@ -30,6 +46,7 @@ pub fn installed(cluster: Cluster, member: Str, overlap: Overlap) -> List<Findin
   kept = overlap.size
   start = min(replica.commit_index, kept)
   agreement = overlap.snapshot.agreement
+  proof replica.losers.copies_decide(copies.items, cluster.past, cluster.committed)
   disputed(cluster, replica.losers, copies, agreement, start, copies.size).map(offset => {
     holding: List<Int> = if offset < kept {
       replica.entry_evidence(offset + 1)
@@ -53,14 +70,33 @@ fn disputed(
 ) -> List<Size> {
   require end <= min(log.size, cluster.committed.size)
   proved require agreement.describes(log.items, cluster.committed)
+  proved require losers.knows(log.items, cluster.committed)
 
   claim result.is_empty() == every i in start..end { is_same(cluster, log, i) }
   claim every i in start..end {
     is_same(cluster, log, i) or losers.has(i, log.items[i].entry.value) or result.has(i)
   }
 
+  claim (every offset in result { offset < end })
+    and has_one_repeat_at_most(result, losers, log.items)
+
   var offsets = List<Size>(), offset = agreement.skip_agreed(start), has_repeat = false
   while offset < end {
+    invariant offset >= start
+      and every listed in offsets { start <= listed < end and not is_same(cluster, log, listed) }
+    invariant if offsets.is_empty() {
+      not has_repeat and every i in start..min(offset, end) { is_same(cluster, log, i) }
+    }
+
+    // The skip below passes over no entry that the member is committing for the first time.
+    invariant every i in start..min(offset, end) {
+      is_same(cluster, log, i) or losers.has(i, log.items[i].entry.value) or offsets.has(i)
+    }
+
+    invariant has_repeat
+      or every listed in offsets { not losers.has(listed, log.items[listed].entry.value) }
+    invariant has_one_repeat_at_most(offsets, losers, log.items)
+
     entry = log.at(offset).entry
     var next = offset + 1
     if entry.value != cluster.committed[offset].entry.value {
@@ -195,30 +231,53 @@ fn earlier_term(cluster: Cluster, member: Str, term: Int, first: Int, last: Int)
   }
 }
 
-// Each entry that the member has never committed before is the first committed at its index, or
-// else has a finding.
+// Each of a log's entries through an index is the first committed there, or is one that the member
+// has committed before, or else has a finding.
 pub spec fn finds_conflicts(
   findings: [Finding],
   cluster: Cluster,
   member: Str,
+  log: [Stored],
   through: Int,
 ) -> Bool {
-  replica = cluster.replica(member)
-  every i in 0..min(through, min(replica.log.memory.size, cluster.committed.size)) {
-    is_same(cluster, replica.log.memory, i)
-      or replica.losers.has(i, replica.log.memory.items[i].entry.value)
-      or has_conflict(findings, i + 1)
+  opaque
+
+  every i in 0..min(through, min(log.size, cluster.committed.size)) {
+    log[i].entry.value == cluster.committed[i].entry.value
+      or cluster.replica(member).losers.has(i, log[i].entry.value)
+      or any finding in findings { names_loser(finding.violation, i + 1, log[i].entry.value) }
   }
+}
+
+// No two of the findings are conflicts that the member has committed before.
+pub spec fn repeats_one_at_most(findings: [Finding], cluster: Cluster, member: Str) -> Bool {
+  every later, finding in findings {
+    if is_repeat(finding.violation, cluster, member) {
+      every i in 0..later { not is_repeat(findings[i].violation, cluster, member) }
+    }
+  }
+}
+
+spec fn has_one_repeat_at_most(offsets: [Size], losers: Losers, log: [Stored]) -> Bool {
+  (every offset in offsets { offset < log.size }) and every later, offset in offsets {
+    if losers.has(offset, log[offset].entry.value) {
+      every i in 0..later { not losers.has(offsets[i], log[offsets[i]].entry.value) }
+    }
+  }
+}
+
+pub spec fn is_repeat(violation: Violation, cluster: Cluster, member: Str) -> Bool {
+  violation is :conflicting_commit(index, _, entry)
+    and index >= 1
+    and cluster.replica(member).losers.has(index - 1, entry)
+}
+
+pub spec fn names_loser(violation: Violation, index: Int, entry: Entry) -> Bool {
+  violation is :conflicting_commit(at, _, second) and at == index and second == entry
 }
 
 spec fn is_same(cluster: Cluster, log: Copies, offset: Int) -> Bool {
   log.items[offset].entry.value == cluster.committed[offset].entry.value
-}
-
-spec fn has_conflict(findings: [Finding], index: Int) -> Bool {
-  any finding in findings {
-    finding.violation is :conflicting_commit(at, _, _) and at == index
-  }
 }
 
 // Each entry that the commit is the first to cover is in the member's log, and durable.

@@ -69,8 +69,12 @@ fn first_lost(cluster: Cluster, member: Str, keeps_disk: Bool) -> Int? {
   size = min(log.memory.size, cluster.committed.size)
   var from = skip_spares(cluster, member, if keeps_disk { log.saved } else { 0 })
   while from < size {
+    invariant every index in 1..=from { not goes_missing(cluster, member, index, keeps_disk) }
+
     to = min(from + batch_size, size)
     for index in from + 1..=to {
+      invariant every done in 1..index { not goes_missing(cluster, member, done, keeps_disk) }
+
       entry = cluster.committed[index - 1].entry.value
       if not log.holds(index, entry) { continue }
       if keeps_disk and log.disk.get(index - 1) is some(kept) and kept.entry.value == entry {
@@ -141,6 +145,7 @@ pub fn committed_late(cluster: Cluster, member: Str, through: Int) -> List<Findi
     }
   }
 
+  claim every found in result { found.violation is :lost_entry(_, _, _, _) }
   claim result.is_empty() == not any name: Text {
     was_lacking(cluster, name, member, through) or is_lacking(cluster, name, member, through)
   }
@@ -159,6 +164,7 @@ pub fn committed_late(cluster: Cluster, member: Str, through: Int) -> List<Findi
       }
     }
 
+    invariant every found in findings { found.violation is :lost_entry(_, _, _, _) }
     invariant findings.is_empty() or any done: Text {
       was_lacking(cluster, done, member, through) or is_lacking(cluster, done, member, through)
     }
@@ -334,6 +340,12 @@ proof fn shares_copies(cluster: Cluster, member: Str, name: Str, alike: Int) {
   }
 }
 
+spec fn goes_missing(cluster: Cluster, member: Str, index: Int, keeps_disk: Bool) -> Bool {
+  not is_spare(cluster, member, index)
+    and not (keeps_disk
+      and cluster.has_on_disk(member, index, cluster.committed[index - 1].entry.value))
+}
+
 spec fn is_spare(cluster: Cluster, member: Str, index: Int) -> Bool {
   not (cluster.has_copy(member, index) and no_other_copy(cluster, member, index))
 }
@@ -411,5 +423,19 @@ pub proof fn last_copies_are_needed(
         and not any name: Text { after.has_copy(name, index) } {
       loses_entry(before, event)
     }
+  }
+}
+
+// And a wipe that `loses_entry` does take one.
+pub proof fn wipe_takes_last_copy(before: Cluster, after: Cluster, member: Text) {
+  require loses_entry(before, :wipe(member)), identical(after.committed, before.committed)
+  require after.replica(member).log.memory.size == 0
+  require every other: Text {
+    other == member or identical(after.replica(other), before.replica(other))
+  }
+
+  claim any index in 1..=after.committed.size {
+    (any name: Text { before.has_copy(name, index) })
+      and not any name: Text { after.has_copy(name, index) }
   }
 }

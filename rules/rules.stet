@@ -14,7 +14,13 @@ import ./matching
 // Judges an event that `refusal` has accepted, by the state of the cluster just before it.
 pub fn judge(cluster: Cluster, event: Event) -> List<Finding> {
   claim if event is (:commit(member, through) | :snapshot(member, _, through)) {
-    commits.finds_conflicts(result, cluster, member, through)
+    commits.finds_conflicts(
+      result,
+      cluster,
+      member,
+      cluster.replica(member).log.memory.items,
+      through,
+    )
       and (commits.is_supported(cluster, member, through)
         or result.any(finding => finding.violation is :unsupported_commit(_, _, _)))
   }
@@ -86,6 +92,17 @@ pub fn judge(cluster: Cluster, event: Event) -> List<Finding> {
     result.is_empty() == is_safe_install(cluster, member, overlap)
   }
 
+  claim if event is :install(member, _) and cluster.overlap(event) is some(overlap) {
+    commits.finds_conflicts(
+      result,
+      cluster,
+      member,
+      overlap.snapshot.copies.items,
+      overlap.snapshot.size(),
+    )
+  }
+
+  claim commits.repeats_one_at_most(result, cluster, event.member())
   claim if event is :compact(member, through) {
     if through <= cluster.replica(member).snapshot_reach {
       result.is_empty()
