@@ -690,7 +690,6 @@ proof fn losers_are_listed(
   claim lists_losers(before, after, member, findings)
 
   was.losers.treats_equals_alike()
-  prove was.losers.covers(was.log.memory.items, was.commit_index, before.committed)
   if event is :install(_, _) and overlap is some(found) {
     prove every i in 0..now.commit_index {
       if i < found.snapshot.size() {
@@ -723,8 +722,6 @@ proof fn losers_are_listed(
     entry == before.committed[i].entry.value
       or was.losers.has(i, entry)
       or any finding in findings { commits.names_loser(finding.violation, i + 1, entry) }
-  } by {
-    cases event
   }
 }
 

@@ -176,7 +176,6 @@ pub fn Replica.add_snapshot(
 
   copies = Frozen.of(@log.memory.prefix(through))
   place = snapshots.add(name, copies, @place, @agreement.prefix(through), at)
-  proof snapshots.keeps_places(old snapshots, @place, @log.memory.items)
   @reach(place)
 }
 

@@ -95,7 +95,6 @@ fn disputed(
 
     invariant has_repeat
       or every listed in offsets { not losers.has(listed, log.items[listed].entry.value) }
-    invariant has_one_repeat_at_most(offsets, losers, log.items)
 
     entry = log.at(offset).entry
     var next = offset + 1
