@@ -17,8 +17,9 @@ pub fn conflicts(cluster: Cluster, member: Str, through: Int) -> List<Finding> {
   replica = cluster.replica(member)
   log = replica.log.memory
   end = min(through, min(log.size, cluster.committed.size))
+  repeated = replica.losers.repeated(log, replica.agreement, replica.commit_index, end)
   proof replica.losers.copies_decide(log.items, cluster.past, cluster.committed)
-  disputed(cluster, replica.losers, log, replica.agreement, replica.commit_index, end)
+  disputed(cluster, replica.losers, log, replica.agreement, replica.commit_index, end, repeated)
     .map(offset => conflict(cluster, log, offset, replica.entry_evidence(offset + 1)))
 }
 
@@ -46,8 +47,18 @@ pub fn installed(cluster: Cluster, member: Str, overlap: Overlap) -> List<Findin
   kept = overlap.size
   start = min(replica.commit_index, kept)
   agreement = overlap.snapshot.agreement
+
+  // The member will have the snapshot's copies only after those of its own that it keeps.
+  var repeated = replica.losers.repeated(copies, agreement, kept, copies.size)
+  if repeated <= kept {
+    repeated = replica.losers.repeated(replica.log.memory, agreement, start, kept)
+  }
+
   proof replica.losers.copies_decide(copies.items, cluster.past, cluster.committed)
-  disputed(cluster, replica.losers, copies, agreement, start, copies.size).map(offset => {
+  proof replica.losers.copies_decide(replica.log.memory.items, cluster.past, cluster.committed)
+  proof replica.losers.treats_equals_alike()
+  prove replica.losers.covers(copies.items, start, cluster.committed)
+  disputed(cluster, replica.losers, copies, agreement, start, copies.size, repeated).map(offset => {
     holding: List<Int> = if offset < kept {
       replica.entry_evidence(offset + 1)
     } else {
@@ -60,6 +71,7 @@ pub fn installed(cluster: Cluster, member: Str, overlap: Overlap) -> List<Findin
 
 // The offsets in `start..end` where a log differs from the first commits. Of those where the member
 // has committed the same entry before, it returns only the first, since the rest are old news.
+// That is known to be so of all before `repeated`.
 fn disputed(
   cluster: Cluster,
   losers: Losers,
@@ -67,10 +79,11 @@ fn disputed(
   agreement: Agreement,
   start: Size,
   end: Size,
+  repeated: Size,
 ) -> List<Size> {
   require end <= min(log.size, cluster.committed.size)
   proved require agreement.describes(log.items, cluster.committed)
-  proved require losers.knows(log.items, cluster.committed)
+  proved require repeated <= start or losers.covers(log.items, repeated, cluster.committed)
 
   claim result.is_empty() == every i in start..end { is_same(cluster, log, i) }
   claim every i in start..end {
@@ -97,18 +110,13 @@ fn disputed(
       or every listed in offsets { not losers.has(listed, log.items[listed].entry.value) }
 
     entry = log.at(offset).entry
-    var next = offset + 1
     if entry.value != cluster.committed[offset].entry.value {
-      if not losers.has(offset, entry.value) {
-        offsets.push(offset)
-      } else if not has_repeat {
-        offsets.push(offset)
-        has_repeat = true
-        next = max(next, losers.repeated(log, agreement, next, end))
-      }
+      is_repeated = losers.has(offset, entry.value)
+      if not (is_repeated and has_repeat) { offsets.push(offset) }
+      if is_repeated { has_repeat = true }
     }
 
-    offset = agreement.skip_agreed(next)
+    offset = agreement.skip_agreed(if has_repeat { max(offset + 1, repeated) } else { offset + 1 })
   }
 
   offsets

@@ -1,5 +1,5 @@
 // Draws ways for a member to lose and regain a long log, and times 500 rounds of each, with and
-// without an early conflict. Whatever the member does, the conflict has to cost little.
+// without early conflicts. Whatever the member does, the conflicts have to cost little.
 
 import logaudit { Auditor, Entry, Event, Membership }
 import random
@@ -68,14 +68,18 @@ fn Run.follow(edit self, step: Step) {
   }
 }
 
-// An outsider in a later term is the first to commit through `conflict`, where it has another
-// entry.
-fn time(steps: [Step], conflict: Int?) -> Duration {
+// An outsider is the first to commit, and has entries of its own term at the indexes `from..=to`.
+data Conflicts { from: Int, to: Int, term: Int }
+
+fn time(steps: [Step], conflicts: Conflicts?) -> Duration {
   var run = Run { auditor: Auditor.new(Membership.of(["a", "b", "c"])) }
-  if conflict is some(last) {
-    for index in 1..last { run.auditor.record(:append("d", index, entry(index))) }
-    run.auditor.record(:append("d", last, Entry.command(2, "rival")))
-    run.auditor.record(:commit("d", last))
+  if conflicts is some(Conflicts { from, to, term }) {
+    for index in 1..=to {
+      own = if index < from { entry(index) } else { Entry.command(term, "rival") }
+      run.auditor.record(:append("d", index, own))
+    }
+
+    run.auditor.record(:commit("d", to))
   }
 
   for voter in ["a", "b"] { run.auditor.record(:vote(voter, 1, "a")) }
@@ -94,9 +98,9 @@ fn time(steps: [Step], conflict: Int?) -> Duration {
 }
 
 // A busy machine can slow any one run, so both are timed again if the second is too slow.
-fn is_quick(steps: [Step], conflict: Int) -> Bool {
+fn is_quick(steps: [Step], conflicts: Conflicts) -> Bool {
   for _ in 0..5 {
-    if time(steps, conflict) <= time(steps, none) * 3 { return true }
+    if time(steps, conflicts) <= time(steps, none) * 3 { return true }
   }
 
   false
@@ -106,13 +110,17 @@ fn main() -> u8 {
   var rng = random.new(1), slow = 0
   for _ in 0..draws {
     steps = rng.sample(Step.all, rng.between(3, 8))
-    conflict = rng.between(1, 2 * entries_per_round)
-    if not is_quick(steps, conflict) {
-      Console.print("a conflict at index {conflict} makes rounds of {steps} slow")
+    from = rng.between(1, 2 * entries_per_round)
+
+    // A commit of a later term is no election's fault, so c's elections have to look beyond it.
+    one = Conflicts { from, to: from, term: 2 }
+    for conflicts in [one, Conflicts { from, to: 10_000, term: 0 }] {
+      if is_quick(steps, conflicts) { continue }
+      Console.print("{conflicts} make rounds of {steps} slow")
       slow += 1
     }
   }
 
-  Console.print("{slow} of {draws} were slow")
+  Console.print("{slow} of {2 * draws} were slow")
   if slow == 0 { 0 } else { 1 }
 }
