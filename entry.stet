@@ -26,8 +26,17 @@ pub fn Entry.membership(term: Int, take membership: Membership) -> Entry {
 // An entry can't be a key, so this stands for it. Different entries may share a digest.
 pub fn digest(entry: Entry) -> u64 {
   term = fnv.hash_64(u64.wrap(entry.term).le_bytes())
-  if entry.content is :command(command) { fnv.hash_64(command.bytes, earlier: term) } else { term }
+  match entry.content {
+    :command(command) => fnv.hash_64(command.bytes, earlier: term)
+    :membership(Membership { voters, outgoing }) =>
+      fnv.hash_64(digest_names(outgoing).le_bytes(), earlier: term ^ digest_names(voters))
+  }
 }
+
+// A sum, since equal sets may be in different orders.
+fn digest_names(names: Set<Text>) -> u64 { u64.wrap(names.keys().sum(name => digest_name(name))) }
+
+fn digest_name(name: Text) -> i128 { fnv.hash_64(name.bytes) }
 
 Entry is Shown {
   fn text(self) -> Text {
@@ -36,4 +45,26 @@ Entry is Shown {
       :membership(membership) => "the membership {membership} of term {@term}"
     }
   }
+}
+
+pub proof fn digests_agree(one: Entry, other: Entry) {
+  claim if one == other { digest(one) == digest(other) }
+
+  if one == other and one.content is :membership(ours) and other.content is :membership(theirs) {
+    order_is_ignored(ours.voters, theirs.voters)
+    order_is_ignored(ours.outgoing, theirs.outgoing)
+  }
+}
+
+proof fn order_is_ignored(one: Set<Text>, other: Set<Text>) {
+  require one == other
+
+  claim digest_names(one) == digest_names(other)
+
+  prove every name: Text { one.keys().count_of(name) == Int(one.has(name)) }
+  prove every name: Text { other.keys().count_of(name) == Int(other.has(name)) }
+  prove every name: Text { one.keys().count_of(name) == other.keys().count_of(name) }
+  prove is_permutation(one.keys(), other.keys())
+
+  permutation_sum(one.keys(), other.keys(), name => digest_name(name))
 }

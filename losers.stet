@@ -5,7 +5,7 @@
 // member that has committed a copy has committed all that comes before it.
 
 import ./agreement { Agreement }
-import ./entry { Commit, Entry, digest }
+import ./entry { Commit, Entry, digest, digests_agree }
 import ./log { Copies, Stored, goes_back }
 
 pub type Losers {
@@ -57,6 +57,12 @@ fn Losers.push(edit self, offset: Int, stored: Stored) {
 
   claim every number: Int {
     @copies.has(number) == ((old @copies).has(number) or number == stored.appended_at)
+  }
+
+  prove every entry: Entry {
+    stored.entry.value != entry or digest(stored.entry.value) == digest(entry)
+  } by {
+    digests_agree(stored.entry.value, entry)
   }
 
   @copies.add(stored.appended_at)
@@ -124,6 +130,8 @@ pub proof fn Losers.copies_decide(self, log: [Stored], past: [List<Stored>], com
   require @tracks(past, committed), goes_back(log, past)
 
   claim @knows(log, committed)
+
+  @treats_equals_alike()
 }
 
 // The losers are those of before, and the conflicts in the log's first `size` entries.
@@ -160,13 +168,15 @@ pub proof fn Losers.adds_all(
   claim @tracks(past, committed)
 
   before.copies_decide(log, past, committed)
-  prove @covers(log, end, committed)
   @treats_equals_alike()
+  prove @covers(log, end, committed)
 }
 
 // Equal memberships may list their voters in different orders.
 pub proof fn Losers.treats_equals_alike(self) {
   claim every offset: Int, one: Entry, other: Entry {
     if one == other and @has(offset, one) { @has(offset, other) }
+  } by {
+    digests_agree(one, other)
   }
 }

@@ -178,3 +178,13 @@ test "a crash, a wipe and an election each find the first loss, however far past
   expect found(late + events + [:elect("b", 2)]).last()?.0
     == :lost_entry("b", lost, x_at(lost), :missing_from_leader(2))
 }
+
+test "a member's many losing memberships at one index aren't each compared with all the others" {
+  var events = commit_three()
+  for number in 0..60_000 {
+    rival = Entry.membership(0, Membership.of(["a", "b", "n{number}"]))
+    events.extend([:append("d", 1, rival), :commit("d", 1)])
+  }
+
+  expect conflicts(events).size == 60_000
+}
