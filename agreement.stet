@@ -45,6 +45,12 @@ pub fn Agreement.prefix(self, size: Size) -> Agreement {
   prefix
 }
 
+pub fn Agreement.has_conflict(self) -> Bool {
+  claim result or every agrees in @agrees { agrees }
+
+  @turns.size > 0
+}
+
 // The first offset from this one on whose entry isn't known to be the committed one.
 pub fn Agreement.skip_agreed(self, from: Size) -> Size {
   claim result >= from and every offset in from..result { offset < @size and @agrees[offset] }

@@ -2,7 +2,7 @@
 
 import ./entry { Commit, Entry }
 import ./event { Event }
-import ./log { Stored, first_difference, goes_back, is_common_size, is_change, is_latest }
+import ./log { Stored, first_difference, is_common_size, is_change, is_latest }
 import ./membership { Membership }
 import ./replica { Replica }
 import ./snapshots { Overlap, Snapshots }
@@ -26,10 +26,9 @@ pub type Cluster {
   }
   claim every _, replica in @replicas { replica.tracks_wins(@committed.size) }
   claim every _, replica in @replicas { @snapshots.is_at(replica.place, replica.log.memory.items) }
-  claim every _, snapshot in @snapshots.by_name { snapshot.agrees_with(@committed) }
+  claim @snapshots.are_sound(@past, @committed)
   claim every _, replica in @replicas { replica.knows_reach(@snapshots) }
   claim every _, replica in @replicas { replica.goes_back(@past) }
-  claim every _, snapshot in @snapshots.by_name { goes_back(snapshot.copies.items, @past) }
   claim every _, replica in @replicas { replica.tracks_losers(@past, @committed) }
 
 // Stands for any member that has had no events.
@@ -91,11 +90,12 @@ pub fn Cluster.advance(edit self, event: Event, number: Int) {
 
   claim @past.size == number
   claim @replica(member).losers.follows(
-    (old self).replica(member).losers,
+    was.losers,
     @replica(member).log.memory.items,
     @replica(member).commit_index,
     @committed,
   )
+
   claim @replica(member).follows((old self).replica(member), event)
   claim @replica(member).keeps_disk((old self).replica(member), event, named)
   claim @replica(member).keeps_memory((old self).replica(member), event, named)
@@ -150,12 +150,16 @@ pub fn Cluster.advance(edit self, event: Event, number: Int) {
   prove replica.knows_reach(@snapshots)
   prove replica.commit_index <= @committed.size or event is (:commit(_, _) | :snapshot(_, _, _))
   add_first_commits(edit @committed, event.member(), replica, number)
-  @past = proof_only(@past + [replica.log.memory.items])
+  spec log = replica.log.memory.items
+  @past = proof_only(@past + [log])
   proof replica.still_goes_back(was, event, overlap, old @past)
-  proof was.outlasts(old @past, old @committed, replica.log.memory.items, @committed)
+  proof was.outlasts(old @past, old @committed, log, @committed)
   replica.compare_with(@committed, @past)
+  proof @snapshots.outlast(old @past, old @committed, log, @committed)
   if event is :snapshot(_, name, through) {
+    spec taker = replica
     replica.add_snapshot(edit @snapshots, name, through, number)
+    proof @snapshots.admit(old @snapshots, name, log, taker.agreement, @past, @committed)
   }
 
   prove @snapshots.extends(old @snapshots)
@@ -182,8 +186,7 @@ pub fn Cluster.advance(edit self, event: Event, number: Int) {
       prove other.goes_back(old @past)
       prove other.tracks_losers(old @past, old @committed)
       prove other.agrees_with(old @committed)
-      prove identical(@past, old @past + [@replica(member).log.memory.items])
-      other.outlasts(old @past, old @committed, @replica(member).log.memory.items, @committed)
+      other.outlasts(old @past, old @committed, log, @committed)
     }
   }
 }

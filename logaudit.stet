@@ -90,8 +90,10 @@ pub type Auditor {
   history: List<Event>,
   pub readonly faults: List<Fault>,  // In the order that they happened.
 }
+  claim @cluster.past.size == @history.size
+
   // Whatever a member has ever committed is the first entry committed there, or is reported.
-  claim reports_conflicts(@cluster, @faults) and @cluster.past.size == @history.size
+  claim reports_conflicts(@cluster, @faults)
   claim every member: Text, term: Int, candidate: Text {
     @cluster.has_voted(member, term, candidate) == @history.has(:vote(member, term, candidate))
   }
@@ -134,7 +136,7 @@ pub fn Auditor.new(take initial: Membership) -> Auditor {
       and result.entry(name, index) is none
       and result.snapshot_entry(name, index) is none
       and not result.won_without(name, index, entry, term)
-      and not result.has_lost(name, index, entry)
+      and not result.had_loser(name, index, entry)
   }
 
   Auditor { cluster: Cluster.new(initial), history: [], faults: [] }
@@ -227,15 +229,15 @@ pub fn Auditor.record(edit self, take event: Event) fails InvalidEvent {
   // The losing entries that a member has committed are remembered for good, and no others are.
   claim if succeeds {
     every name: Text, index: Int, entry: Entry {
-      @has_lost(name, index, entry)
-        == ((old self).has_lost(name, index, entry)
+      @had_loser(name, index, entry)
+        == ((old self).had_loser(name, index, entry)
           or (name == (old event).member() and @loser(name, index) == entry))
     }
   }
 
   // Each is listed at the first event in which that member commits it.
   claim every name: Text, index: Int, entry: Entry {
-    if @has_lost(name, index, entry) and not (old self).has_lost(name, index, entry) {
+    if @had_loser(name, index, entry) and not (old self).had_loser(name, index, entry) {
       @faults[old @faults.size..].any(fault => commits.names_loser(fault.violation, index, entry))
     }
   }
@@ -624,7 +626,7 @@ pub spec fn Auditor.loser(self, member: Str, index: Int) -> Entry? {
 }
 
 // This entry has been the member's `loser` at this index, after some event.
-pub spec fn Auditor.has_lost(self, member: Str, index: Int, entry: Entry) -> Bool {
+pub spec fn Auditor.had_loser(self, member: Str, index: Int, entry: Entry) -> Bool {
   index >= 1 and @cluster.replica(member).losers.has(index - 1, entry)
 }
 
@@ -803,8 +805,9 @@ proof fn Auditor.remembers_losers(self, earlier: Auditor, member: Text) {
   }
 
   claim every name: Text, index: Int, entry: Entry {
-    @has_lost(name, index, entry)
-      == (earlier.has_lost(name, index, entry) or (name == member and @loser(name, index) == entry))
+    @had_loser(name, index, entry)
+      == (earlier.had_loser(name, index, entry)
+        or (name == member and @loser(name, index) == entry))
   }
 }
 

@@ -1,4 +1,4 @@
-// The conflicting entries that one member has ever committed.
+// The entries that one member has ever committed where another was committed first.
 //
 // A member may commit thousands of them again after each restart, and those mustn't all be looked
 // up. A copy only ever follows the entries that it was appended after, in any log or snapshot. So a

@@ -149,6 +149,7 @@ pub fn Replica.compare_with(edit self, committed: [Commit], past: ProofOnly<List
     @agreement.push(@log.memory.at(offset).entry.value == committed[offset].entry.value)
   }
 
+  if not @agreement.has_conflict() { return }
   @losers.add(@log.memory, @agreement, @commit_index)
   proof @losers.adds_all(old @losers, @log.memory.items, @agreement, @commit_index, past, committed)
 }
@@ -219,6 +220,7 @@ fn Replica.append(edit self, index: Int, entry: Entry, number: Int) {
 }
 
 fn Replica.truncate(edit self, size: Size, number: Int) {
+  // A crash may bring back saved entries that this removes, and they needn't be compared again.
   if max(size, @disk_agreement.size) < min(@agreement.size, @log.saved) {
     @disk_agreement = @agreement.prefix(@log.saved)
   }

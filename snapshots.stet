@@ -8,7 +8,8 @@ import ./agreement { Agreement }
 import ./entry { Commit }
 import ./event { Event }
 import ./log {
-  Copies, Stored, common_size, is_common_size, starts_alike, tracks_memberships, tracks_terms,
+  Copies, Stored, common_size, goes_back, is_common_size, starts_alike, tracks_memberships,
+  tracks_terms,
 }
 
 // A log starts with the first `size` entries of a line.
@@ -118,6 +119,49 @@ fn Snapshots.fits(self, copies: Copies, place: Place, line: Size) -> Bool {
 
 pub spec fn Snapshot.agrees_with(self, committed: [Commit]) -> Bool {
   @size() <= committed.size and @agreement.describes(@copies.items, committed)
+}
+
+// Each snapshot's agreement is true of it, and each of its copies goes back to an append.
+pub spec fn Snapshots.are_sound(self, past: [List<Stored>], committed: [Commit]) -> Bool {
+  every _, snapshot in @by_name {
+    snapshot.agrees_with(committed) and goes_back(snapshot.copies.items, past)
+  }
+}
+
+// A later event, and the commits that it adds, leave that so.
+pub proof fn Snapshots.outlast(
+  self,
+  past: [List<Stored>],
+  committed: [Commit],
+  next: List<Stored>,
+  later: [Commit],
+) {
+  require committed.size <= later.size and identical(later[..committed.size], committed)
+  require @are_sound(past, committed)
+
+  claim @are_sound(past + [next], later)
+}
+
+// So does a taking.
+pub proof fn Snapshots.admit(
+  self,
+  before: Snapshots,
+  name: Text,
+  log: [Stored],
+  agreement: Agreement,
+  past: [List<Stored>],
+  committed: [Commit],
+) {
+  require before.are_sound(past, committed),
+    goes_back(log, past),
+    agreement.describes(log, committed)
+  require every other: Text { other == name or identical(@get(other), before.get(other)) }
+  require @get(name) is some(added)
+    and added.size() <= min(log.size, committed.size)
+    and identical(added.copies.items, log[..added.size()])
+    and identical(added.agreement.agrees, agreement.agrees[..min(added.size(), agreement.size)])
+
+  claim @are_sound(past, committed)
 }
 
 pub spec fn Snapshots.is_at(self, place: Place, log: [Stored]) -> Bool {

@@ -17,9 +17,12 @@ pub fn conflicts(cluster: Cluster, member: Str, through: Int) -> List<Finding> {
   replica = cluster.replica(member)
   log = replica.log.memory
   end = min(through, min(log.size, cluster.committed.size))
-  repeated = replica.losers.repeated(log, replica.agreement, replica.commit_index, end)
+  start = replica.agreement.skip_agreed(replica.commit_index)
+  if start >= end { return [] }
+
+  repeated = replica.losers.repeated(log, replica.agreement, start, end)
   proof replica.losers.copies_decide(log.items, cluster.past, cluster.committed)
-  disputed(cluster, replica.losers, log, replica.agreement, replica.commit_index, end, repeated)
+  disputed(cluster, replica.losers, log, replica.agreement, start, end, repeated)
     .map(offset => conflict(cluster, log, offset, replica.entry_evidence(offset + 1)))
 }
 
