@@ -37,7 +37,7 @@ demo/main.stet carries this run on until the entry is lost.
 |-|-|
 | `audit(initial, trace)` | Returns every `Fault`, in order. Each has `at` (its event's number, from 1), a `violation` to match on, and its `evidence`. |
 | `Auditor.new(initial)`, `record(event)`, `faults` | The same, one event at a time, as from inside a simulator. |
-| `auditor.member(name)` | A member's term, vote and log, both current and saved, and its membership. |
+| `auditor.member(name)` | A member's term, vote and log, both current and saved, and its membership. Reading a member costs as much as its whole log. |
 | `auditor.committed(index)` | The first entry that was committed at an index. |
 | `Entry.command(term, text)` | An entry. The text is anything that tells commands apart, such as a hash. |
 | `Entry.membership(term, membership)` | A change to `Membership.of(voters)` or `Membership.joint(outgoing, voters)`. It's in force for a member as soon as it's in that member's log. |
@@ -64,6 +64,10 @@ Each event starts with its member's name. Log indexes start at 1, and terms at 0
 | `wipe(member)` | has its disk replaced by an empty one, whether it's running, down or new. It's then down until it restarts. |
 
 If a crash spares unsaved entries, record a `save` just before it.
+
+A `save` names no term, so it saves whatever the log holds when it's recorded. If a write finishes after its entries were overwritten, put its `save` just before the event that overwrote them. A crash then brings back what is really on the disk, though any earlier entries in that write count as saved a little too soon.
+
+A first membership that is committed before any election draws a complaint, since no leader committed it. To record such a start, pass that membership as `initial`, and record each member's `append` and `save` of it. Leave out any commit, apply or snapshot of it until a leader has committed an entry of its own term.
 
 If a member comes back empty, record a `wipe` and then a `restart`, under its old name. It remembers nothing. Both of its logs are empty, both of its terms are 0 with no vote, and it doesn't lead. Its commit and applied indexes are 0, its membership is the initial one, it has no saved snapshot, and no save waits. Anyone can still install and save the snapshots that it took.
 
@@ -119,7 +123,7 @@ With `:save_snapshot("c", name: "s")` anywhere between the taking and that commi
 
 Only a saved snapshot saves brought entries. An ordinary `save` that reaches unsaved ones acts as a save through the index before them. The rest of it *waits*, and takes effect once they're saved, for the entries that haven't been removed since. A crash forgets it.
 
-**Compacting.** The member still holds what it discards for every rule, and `member` still shows it.
+**Compacting.** The member still holds what it discards for every rule, and `member` still shows it. So a member may apply an entry that it has compacted away, without complaint.
 
 ## Faults
 | Violation | What happened |
@@ -134,6 +138,8 @@ Only a saved snapshot saves brought entries. An ordinary `save` that reaches uns
 | `unsupported_apply` | A member applied something other than the committed entry. |
 | `apply_out_of_order` | A member applied an index no higher than one that it had already applied, without restarting. It may skip. Or it installed a snapshot of a lower index. |
 | `unsafe_compaction` | A member compacted through an index above 0 that none of its saved snapshots reaches. |
+
+A conflict is *repeated* if its member has committed that same entry at that index before, whatever has happened since. An event lists each new conflict that it commits, and only the first repeated one.
 
 An entry of an earlier term is covered by a later one of the leader's own term that the same commit includes. If the commit stops short of those, just one entry can cover it: the first of the unbroken run of the leader's own that ends its log. So a log whose terms go back down after the leader's own has no such cover, since voters go by a log's last term.
 
@@ -162,7 +168,7 @@ If two entries are committed at one index, the conflict is reported, and from th
 - A saved snapshot saves the log only through its own index. A waiting save then goes on, but stops at the next unsaved brought entry.
 
 **What's always reported**
-- Two different entries committed at one index, by commits, takings or installs, whatever else has gone wrong.
+- Two different entries committed at one index, by commits, takings or installs, whatever else has gone wrong. Each conflicting entry is listed at the first event in which each member commits it, and no event lists more than one repeated conflict.
 - Two votes by a member for different candidates in one term, two leaders of one term, and an election without a majority's votes.
 - A member that applies an index again, or a lower one, without restarting.
 - A compaction past every snapshot that its member has saved since its latest wipe, if any.
@@ -178,21 +184,27 @@ If two entries are committed at one index, the conflict is reported, and from th
 - Truncating uncommitted entries is never a fault. Overwriting them can only be a log mismatch, where another member's log contradicts the new entry.
 
 These are only tested:
-- That the evidence shows the fault, and is only a few events. It cites the removals behind a missing majority, a leader's missing entry and an apply or a commit of a missing one, the end of a committer's leadership, the crash that brought back a wrongly committed or applied entry, and the wipe before an unsafe compaction. It traces a brought copy to its append. NOTES.md has the exact rules, and lists the faults that cite no removal. Evidence can't show that something didn't happen, so that a log never had an entry, or that nobody else saved it, is the auditor's word.
-- A fault's details beyond those above, such as the two entries that a conflict names, the index, entry and election that a lost entry names, an unsupported commit's index and shortfall, the kind of a bad apply, and which faults a bad install has.
+- That the evidence shows the fault, and is only a few events. It cites the removals behind a missing majority, a leader's missing entry and an apply or a commit of a missing one, the end of a committer's leadership, the crash that brought back a wrongly committed or applied entry, the wipe or crash between two votes, and the wipe before an unsafe compaction. It traces a brought copy to its append. NOTES.md has the exact rules, and lists the faults that cite no removal. Evidence can't show that something didn't happen, so that a log never had an entry, or that nobody else saved it, is the auditor's word.
+- A fault's details beyond those above, such as the first entry that a conflict names, which repeated conflict is listed, the index, entry and election that a lost entry names, an unsupported commit's index and shortfall, the kind of a bad apply, and which faults a bad install has.
 - How many faults one event has, and that their number grows no faster than the trace and the entries that installs bring.
 - That a correct Raft never breaks these rules. The proofs say that the auditor follows them, and not that they're the right ones.
-- The starting term and membership, the membership after a wipe, which term an install teaches its member, the rest of what `member` and `committed` return, which problem a refusal names, the wording, and JSON.
+- The starting term and membership, the membership after a wipe, which term an install teaches its member, the rest of what `member` and `committed` return, which problem a refusal names, the wording, that no name splits a printed line, and JSON.
 
 The tests compare every fault, with its evidence, and every member's state with a plain model on arbitrary events. They also read each of those faults from its evidence alone, and then beside the members' earlier states. They audit a simulated Raft with lost messages, crashes, membership changes, snapshots and replaced disks, both correct and with fifteen planted bugs. No trace of a real system has been tried. That no call panics isn't proved: internal indexes are checked at run time.
 
 The auditor keeps the whole trace in memory. Two million events from five members took about a second and 470 MB (test/long_trace.stet). Committing 200,000 entries after 20,000 later elections took about the same time and memory (test/late_commits.stet). A split brain of 600,000 events and 4,000 restarts gave 104,000 faults in half a second and 270 MB (test/split_brain.stet). A run of 1.1 million events whose 200,000 faults each cite a removal took 0.6 seconds and 590 MB (test/many_removals.stet).
 
-A log of 200,000 entries with 10,000 snapshots, and 10,000 restarts that install one, took 0.35 seconds and 360 MB, against 0.26 seconds and 270 MB without them (test/many_snapshots.stet). That holds whether or not the snapshots are saved, and after an early conflict too. Each snapshot costs about 4 KB, and 8 bytes more for each 256 entries. So ten times that run took 12 seconds and 6.3 GB, against 3 seconds and 2.7 GB. A member that keeps switching between snapshots that conflict has its log read at each switch.
+A log of 200,000 entries with 10,000 snapshots, and 10,000 restarts that install one, took 0.35 seconds and 360 MB, against 0.26 seconds and 270 MB without them (test/many_snapshots.stet). That holds whether or not the snapshots are saved. Each snapshot costs about 4 KB, and 8 bytes more for each 256 entries. So ten times that run took 12 seconds and 6.3 GB, against 3 seconds and 2.7 GB.
 
-The same log with 10,000 snapshots, each installed after a wipe, took 0.4 seconds and 370 MB (test/many_wipes.stet). After an early conflict, though, a wipe reads its member's log beyond the latest snapshot that another member has taken, installed or saved. Where the others hardly used snapshots, such a run took up to a minute, and one twice as long took four.
+The same log with 10,000 snapshots, each installed after a wipe, took 0.4 seconds and 370 MB (test/many_wipes.stet).
 
-After a conflict, a member that keeps installing an old snapshot and then a new one has the conflicts between the two listed again each time. With 20,000 conflicting entries, 1,000 such rounds gave 10 million faults and took 12.6 GB.
+An early conflict adds little. Four ways for a member to start again 10,000 times each took about a sixth longer with one, and twice the run took twice as long (test/early_conflict.stet, and test/any_recovery.stet for drawn ways). With 20,000 conflicting entries, 1,000 rounds of installing an old snapshot and then the latest gave 41,999 faults in 0.1 seconds (test/repeated_conflicts.stet).
+
+These runs are still slow, since each such event reads a long log, so twice the run takes about four times as long:
+- A member keeps switching between snapshots that conflict, where they share a long start or it holds thousands of losing entries.
+- A member keeps cutting a long saved log, by a truncation or an install, and getting it back in a crash. 8,000 such rounds took 16 seconds and 1.6 GB.
+- Thousands of separate conflicts are scattered through a log, and a member keeps losing that log beyond the latest snapshot that another has used. With every other entry in conflict, 10,000 wipes took a minute.
+- A member keeps winning elections while it lacks thousands of entries that were committed in that term or a later one.
 
 Each append is compared with every member that has ever had an event, so time grows with the number of names too. Two million events took 2 seconds with 20 names, 16 with 200, and 110 with 1,000.
 

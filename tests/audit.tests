@@ -1,6 +1,6 @@
 import json
 import logaudit { Entry, Event, Fault, InvalidEvent, InvalidTrace, Membership, audit }
-import ./helpers { abc, commit_x, run, x, y }
+import ./helpers { abc, commit_x, found, run, store, win, x, y }
 
 test "an empty trace and a correct one have no faults" {
   expect audit(abc(), []).is_empty()
@@ -82,4 +82,25 @@ test "the most extreme numbers are audited or refused, and never panic" {
   var auditor = run(commit_x())
   auditor.record(event) catch invalid { expect invalid.number == 9 }
   expect auditor.committed(1) == x() and auditor.committed(n) is none
+}
+
+test "a start with a committed membership draws no complaint if it's recorded as README.md says" {
+  start = store(["a", "b", "c"], 1, Entry.membership(0, abc()))
+  expect found(start + [:commit("a", 1)]) == [(:unsupported_commit("a", 1, :not_leader), [1, 7])]
+
+  events = start + win("a", 1, "b") + store(["a", "b"], 2, x()) + [:commit("a", 2)]
+  expect found(events + [:commit("c", 1), :apply("c", 1), :snapshot("c", "s", 1)]).is_empty()
+}
+
+test "a late write doesn't save the entry that replaced it, if it's recorded as README.md says" {
+  written = win("a", 1, "b") + [:append("b", 1, x()), :save("b", 1)]
+  events = written + win("c", 2, "b") + store(["c"], 1, y()) + [:append("b", 1, y())]
+  expect found(events + [:commit("c", 1)]).map(((violation, _)) => violation)
+    == [:unsupported_commit("c", 1, :no_majority(["c"], ["b"], abc()))]
+  expect run(events + [:crash("b")]).member("b").log == [x()]
+}
+
+test "a member may apply an entry that it has compacted away" {
+  events = commit_x() + [:snapshot("a", "s", 1), :save_snapshot("a", "s"), :compact("a", 1)]
+  expect found(events + [:restart("a"), :apply("a", 1)]).is_empty()
 }
