@@ -51,7 +51,10 @@ pub proof fn digests_agree(one: Entry, other: Entry) {
   claim if one == other { digest(one) == digest(other) }
 
   if one == other and one.content is :membership(ours) and other.content is :membership(theirs) {
+    // Equal memberships differ only in the order of each group.
     order_is_ignored(ours.voters, theirs.voters)
+
+    // The same goes for the outgoing voters.
     order_is_ignored(ours.outgoing, theirs.outgoing)
   }
 }
@@ -66,5 +69,6 @@ proof fn order_is_ignored(one: Set<Text>, other: Set<Text>) {
   prove every name: Text { one.keys().count_of(name) == other.keys().count_of(name) }
   prove is_permutation(one.keys(), other.keys())
 
+  // The names are the same but for their order, which a sum ignores.
   permutation_sum(one.keys(), other.keys(), name => digest_name(name))
 }

@@ -122,8 +122,8 @@ pub fn elected(cluster: Cluster, member: Str, term: Int) -> Finding? {
   var from = replica.agreement.skip_agreed(0)
   while from < cluster.committed.size {
     to = min(from + batch_size, cluster.committed.size)
-    for index in from + 1..=to {
-      commit = cluster.committed[index - 1]
+    for position, commit in cluster.committed[from..to] {
+      index = from + position + 1
       if commit.term < term and not replica.log.holds(index, commit.entry.value) {
         removal = replica.removals.evidence(index, commit.entry.value)
         return lost(member, index, commit, :missing_from_leader(term), removal)
