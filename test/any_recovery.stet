@@ -98,9 +98,10 @@ fn time(steps: [Step], conflicts: Conflicts?) -> Duration {
 }
 
 // A busy machine can slow any one run, so both are timed again if the second is too slow.
-fn is_quick(steps: [Step], conflicts: Conflicts) -> Bool {
-  for _ in 0..5 {
-    if time(steps, conflicts) <= time(steps, none) * 3 { return true }
+fn is_quick(steps: [Step], conflicts: Conflicts, usual: Duration) -> Bool {
+  for attempt in 0..5 {
+    limit = (if attempt == 0 { usual } else { time(steps, none) }) * 3
+    if time(steps, conflicts) <= limit { return true }
   }
 
   false
@@ -110,12 +111,13 @@ fn main() -> u8 {
   var rng = random.new(1), slow = 0
   for _ in 0..draws {
     steps = rng.sample(Step.all, rng.between(3, 8))
+    usual = time(steps, none)
     from = rng.between(1, 2 * entries_per_round)
 
     // A commit of a later term is no election's fault, so c's elections have to look beyond it.
     one = Conflicts { from, to: from, term: 2 }
     for conflicts in [one, Conflicts { from, to: 10_000, term: 0 }] {
-      if is_quick(steps, conflicts) { continue }
+      if is_quick(steps, conflicts, usual) { continue }
       Console.print("{conflicts} make rounds of {steps} slow")
       slow += 1
     }
