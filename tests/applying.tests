@@ -1,5 +1,5 @@
 import logaudit { Event }
-import ./helpers { commit_x, found, store, x, y }
+import ./helpers { commit_x, found, store, w, x }
 
 test "any member may apply a committed entry, and again after a restart" {
   expect found(commit_x() + [:apply("a", 1), :apply("b", 1), :restart("b"), :apply("b", 1)])
@@ -13,8 +13,8 @@ test "an entry may not be applied before it's committed" {
 }
 
 test "a member may not apply another entry than the committed one, or one that it lacks" {
-  expect found(commit_x() + [:append("c", 1, y()), :apply("c", 1)])
-    == [(:unsupported_apply("c", 1, y(), x()), [4, 8, 9, 10])]
+  expect found(commit_x() + [:append("c", 1, w()), :apply("c", 1)])
+    == [(:unsupported_apply("c", 1, w(), x()), [4, 8, 9, 10])]
   expect found(commit_x() + [:apply("c", 1)])
     == [(:unsupported_apply("c", 1, none, x()), [4, 8, 9])]
 }
@@ -49,7 +49,7 @@ test "a copy that came back in place of a later one of the same entry has the cr
 
 test "an apply of a missing entry cites the latest removal at its index, whatever that took" {
   removal = each(Event.truncate("c", 1), :restart("c"))
-  events = commit_x() + [:append("c", 1, x()), :restart("c"), :append("c", 1, y()), removal]
+  events = commit_x() + [:append("c", 1, x()), :restart("c"), :append("c", 1, w()), removal]
   expect found(events + [:apply("c", 1)]).last()
     == (:unsupported_apply("c", 1, none, x()), [4, 8, 11, 12, 13])
 }

@@ -1,6 +1,6 @@
 import json
 import logaudit { Entry, Event, Fault, InvalidEvent, InvalidTrace, Membership, audit }
-import ./helpers { abc, commit_x, found, run, store, win, x, y }
+import ./helpers { abc, commit_x, found, run, store, w, win, x }
 
 test "an empty trace and a correct one have no faults" {
   expect audit(abc(), []).is_empty()
@@ -17,10 +17,10 @@ test "an invalid event doesn't hide the faults before it" {
 
 test "a conflict is reported after thousands of other faults, even if an invalid event follows" {
   noise = List.filled(5000, Event.apply("c", 1))
-  trace = commit_x() + noise + [:append("c", 1, y()), :commit("c", 1)]
+  trace = commit_x() + noise + [:append("c", 1, w()), :commit("c", 1)]
   faults = audit(abc(), trace)
   expect faults.size == 10_000 and faults == run(trace).faults
-  expect faults.last()?.violation == :conflicting_commit(1, x(), y())
+  expect faults.last()?.violation == :conflicting_commit(1, x(), w())
 
   kept = audit(abc(), trace + [:save("c", 2)]) catch stopped { stopped.faults }
   expect kept == faults
@@ -94,7 +94,7 @@ test "a start with a committed membership draws no complaint if it's recorded as
 
 test "a late write doesn't save the entry that replaced it, if it's recorded as README.md says" {
   written = win("a", 1, "b") + [:append("b", 1, x()), :save("b", 1)]
-  events = written + win("c", 2, "b") + store(["c"], 1, y()) + [:append("b", 1, y())]
+  events = written + win("c", 2, "b") + store(["c"], 1, w()) + [:append("b", 1, w())]
   expect found(events + [:commit("c", 1)]).map(((violation, _)) => violation)
     == [:unsupported_commit("c", 1, :no_majority(["c"], ["b"], abc()))]
   expect run(events + [:crash("b")]).member("b").log == [x()]

@@ -1,5 +1,5 @@
 import logaudit { Entry, Event, Membership }
-import ./helpers { abc, commit_x, found, store, win, x, y }
+import ./helpers { abc, commit_x, found, store, w, win, x }
 
 test "a follower's unsaved copy doesn't count" {
   events = win("a", 1, "b") + store(["a"], 1, x()) + [:append("b", 1, x())]
@@ -21,7 +21,7 @@ test "a saved copy counts while its member is down, but not once it's truncated 
   removal = each(
     [Event.truncate("b", 1), :save("b", 0)],
     [:truncate("b", 1), :see_term("b", 1)],
-    [:append("b", 1, y()), :save("b", 1)],
+    [:append("b", 1, w()), :save("b", 1)],
   )
   expect found(events + removal + [:commit("a", 1)])
     == [(:unsupported_commit("a", 1, :no_majority(["a"], [], abc())), [3, 4, 6, 8, 10])]
@@ -86,10 +86,10 @@ test "an entry of an earlier term needs one of the leader's own after it" {
   events = win("a", 1, "b") + store(["a", "b"], 1, x()) + win("a", 2, "b")
   expect found(events + [:commit("a", 1)])
     == [(:unsupported_commit("a", 1, :earlier_term(1, 2)), [4, 10, 11])]
-  expect found(events + store(["a"], 2, y()) + [:commit("a", 1)])
+  expect found(events + store(["a"], 2, w()) + [:commit("a", 1)])
     == [(:unsupported_commit("a", 1, :earlier_term(1, 2)), [4, 10, 13])]
   expect found(
-    events + store(["a", "b"], 2, y()) + [:append("a", 3, y()), :commit("a", each(1, 2))]
+    events + store(["a", "b"], 2, w()) + [:append("a", 3, w()), :commit("a", each(1, 2))]
   ).is_empty()
 }
 
@@ -102,14 +102,14 @@ test "a commit of several entries of an earlier term names the first" {
 
 test "an entry of an earlier term is reported with the membership that left it uncovered" {
   four = Entry.membership(2, Membership.of(["a", "b", "c", "d"]))
-  events = store(["a", "b", "c"], 1, x()) + win("a", 2, "b") + store(["a", "b"], 2, y())
+  events = store(["a", "b", "c"], 1, x()) + win("a", 2, "b") + store(["a", "b"], 2, w())
   expect found(events + [:commit("a", 1)]).is_empty()
   expect found(events + [:append("a", 3, four), :commit("a", 1)])
     == [(:unsupported_commit("a", 1, :earlier_term(1, 2)), [1, 9, 14, 15])]
 }
 
 test "the leader's own entry covers an earlier one only if its log ends in its own term" {
-  events = win("a", 2, "b") + store(["a", "b"], 1, x()) + store(["a", "b"], 2, y())
+  events = win("a", 2, "b") + store(["a", "b"], 1, x()) + store(["a", "b"], 2, w())
   expect found(events + [:commit("a", 1)]).is_empty()
   expect found(events + store(["a", "b"], 3, x()) + [:commit("a", 1)])
     == [(:unsupported_commit("a", 1, :earlier_term(1, 2)), [3, 4, 16])]
@@ -150,7 +150,7 @@ test "a commit by a former leader cites its election, and the first event that e
     Event.see_term("a", 2),
     :vote("a", 2, "c"),
     :save_vote("a", 2, none),
-    :append("a", 2, y()),
+    :append("a", 2, w()),
     :crash("a"),
     :restart("a"),
   )

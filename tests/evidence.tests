@@ -2,7 +2,7 @@
 // model chooses its evidence by the auditor's rules, so it would share a mistake in those.
 
 import logaudit { Entry, Event, Fault, Loss, Membership, Shortfall }
-import ./helpers { abc, commit_x, run, store, win, x, y }
+import ./helpers { abc, commit_x, run, store, w, win, x }
 
 pub fn check_is_shown(fault: Fault, initial: Membership) {
   if not is_shown(fault, initial) { panic("the evidence doesn't show {fault}") }
@@ -271,21 +271,21 @@ test "a fault isn't shown once any of its events is left out" {
     [Event.vote("a", 1, "a"), :vote("a", 1, "b")],
     [:append("a", 1, four)] + win("a", 1, "b"),
     win("a", 1, "b") + [:vote("c", 1, "c"), :elect("c", 1)],
-    store(["a"], 1, x()) + store(["a"], 2, y()) + store(["b"], 1, y()) + store(["b"], 2, y()),
-    commit_x() + [:append("c", 1, y()), :commit("c", 1)],
+    store(["a"], 1, x()) + store(["a"], 2, w()) + store(["b"], 1, w()) + store(["b"], 2, w()),
+    commit_x() + [:append("c", 1, w()), :commit("c", 1)],
     commit_x()
       + store(["a"], 2, x())
       + [:append("b", 2, x()), :append("a", 3, four), :commit("a", 2)],
     win("a", 1, "b") + store(["a", "b"], 1, x()) + win("a", 2, "b") + [:commit("a", 1)],
-    store(["a"], 1, x()) + [:append("a", 1, y()), :commit("a", 1), :restart("a"), :commit("a", 1)],
+    store(["a"], 1, x()) + [:append("a", 1, w()), :commit("a", 1), :restart("a"), :commit("a", 1)],
     commit_x() + [:truncate("b", 1)],
     commit_x() + [:wipe("a"), :wipe("b")],
     commit_x() + win("c", 2, "b"),
-    commit_x() + [:append("c", 1, y()), :apply("c", 1)],
+    commit_x() + [:append("c", 1, w()), :apply("c", 1)],
     commit_x() + [:apply("a", 1), :apply("a", 1)],
     commit_x() + [:snapshot("b", "s", 1), :install("c", "s"), :apply("c", 1)],
     store(["a"], 1, x()) + [:snapshot("a", "s", 1), :install("c", "s"), :truncate("c", 1)],
-    commit_x() + [:append("c", 1, y()), :snapshot("c", "s", 1), :install("d", "s")],
+    commit_x() + [:append("c", 1, w()), :snapshot("c", "s", 1), :install("d", "s")],
     [:append("a", 1, four), :snapshot("a", "s", 1), :install("b", "s")] + win("b", 1, "a"),
   )
   fault = run(events).faults.last() else panic("the events have a fault")

@@ -9,9 +9,12 @@ pub fn run(events: [Event]) -> Auditor {
   auditor
 }
 
+// The entries x and y are of term 1, and w is of term 2.
 pub fn x() -> Entry { Entry.command(1, "x") }
 
-pub fn y() -> Entry { Entry.command(2, "y") }
+pub fn y() -> Entry { Entry.command(1, "y") }
+
+pub fn w() -> Entry { Entry.command(2, "w") }
 
 // Each fault's violation, and the numbers of its evidence.
 pub fn found(events: [Event]) -> List<(Violation, List<Int>)> {

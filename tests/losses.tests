@@ -1,16 +1,16 @@
 import logaudit { Entry, Event, Membership }
-import ./helpers { abc, commit_x, found, run, store, win, x, y }
+import ./helpers { abc, commit_x, found, run, store, w, win, x, y }
 
 test "uncommitted entries may be overwritten or truncated, even if a majority saved them" {
   events = win("a", 1, "b") + store(["a", "b"], 1, x())
-  expect found(events + store(["a", "b"], 1, y())).is_empty()
+  expect found(events + store(["a", "b"], 1, w())).is_empty()
   expect found(events + [:truncate("a", 1), :truncate("b", 1), :truncate("c", Int.max_value())])
     .is_empty()
   expect found(commit_x() + store(["a"], 2, x()) + [:truncate("a", 2)]).is_empty()
 }
 
 test "a member may not truncate or overwrite a committed entry" {
-  removal = each(Event.truncate("b", 1), :append("b", 1, y()))
+  removal = each(Event.truncate("b", 1), :append("b", 1, w()))
   expect found(commit_x() + [removal]) == [(:lost_entry("b", 1, x(), :truncated), [4, 6, 8, 9])]
   expect found(commit_x() + [:restart("b"), removal])
     == [(:lost_entry("b", 1, x(), :truncated), [4, 6, 8, 10])]
@@ -31,7 +31,7 @@ fn commit_behind_e() -> List<Event> {
     + store(["a", "e"], 2, x())
     + [:vote("c", 2, "d")]
     + win("d", 2, "b")
-    + store(["d"], 2, y())
+    + store(["d"], 2, w())
     + [:vote("c", 3, "a")]
     + win("a", 3, "b")
     + store(["b", "c"], 2, x())
@@ -40,9 +40,9 @@ fn commit_behind_e() -> List<Event> {
 }
 
 test "a member that is behind the commit may still obey an outdated leader" {
-  expect found(commit_behind_e() + [:append("e", 2, y())]).is_empty()
+  expect found(commit_behind_e() + [:append("e", 2, w())]).is_empty()
   informed = each(Event.see_term("e", 3), :commit("e", 2))
-  expect found(commit_behind_e() + [informed, :append("e", 2, y())])
+  expect found(commit_behind_e() + [informed, :append("e", 2, w())])
       .map(((violation, _)) => violation)
     == [:lost_entry("e", 2, x(), :truncated)]
 }
@@ -50,7 +50,7 @@ test "a member that is behind the commit may still obey an outdated leader" {
 // A correct follower can hear of a commit, and crash before it has saved that leader's term.
 test "a member that forgot the commit in a crash may obey an outdated leader again" {
   informed = commit_behind_e() + [:see_term("e", 3), :commit("e", 2)]
-  obeys: List<Event> = [:restart("e"), :append("e", 2, y())]
+  obeys: List<Event> = [:restart("e"), :append("e", 2, w())]
   expect found(informed + obeys).is_empty()
   expect found(informed + [:save_vote("e", 3, none)] + obeys).map(((violation, _)) => violation)
     == [:lost_entry("e", 2, x(), :truncated)]
@@ -87,7 +87,7 @@ test "a new leader needs what earlier terms committed" {
 
 test "a leader elected by late votes doesn't need what later terms committed" {
   events =
-    [Event.vote("c", 1, "c"), :vote("b", 1, "c")] + win("a", 2, "b") + store(["a", "b"], 1, y())
+    [Event.vote("c", 1, "c"), :vote("b", 1, "c")] + win("a", 2, "b") + store(["a", "b"], 1, w())
   expect found(events + [:commit("a", 1), :elect("c", 1)]).is_empty()
 }
 
@@ -123,16 +123,15 @@ test "a member is reported once, for its most recent election that lacked the en
 }
 
 test "a later leader is reported at the first index that it lacked" {
-  w = Entry.command(1, "w")
   events = win("a", 1, "b")
     + store(["a", "b"], 1, x())
     + win("b", 2, "c")
     + [:see_term("b", 3)]
-    + store(["a"], 2, w)
+    + store(["a"], 2, y())
     + [:append("c", 1, x())]
-    + store(["c"], 2, w)
+    + store(["c"], 2, y())
     + [:commit("a", 2)]
-  expect found(events) == [(:lost_entry("b", 2, w, :missing_from_leader(2)), [10, 12, 17])]
+  expect found(events) == [(:lost_entry("b", 2, y(), :missing_from_leader(2)), [10, 12, 17])]
 }
 
 test "a later leader that had the entry, even unsaved, needs it only while it still leads" {
@@ -143,19 +142,18 @@ test "a later leader that had the entry, even unsaved, needs it only while it st
 }
 
 test "a member's most recent election may be of a lower term, or fail at a higher index" {
-  w = Entry.command(1, "w")
   events = win("a", 1, "b")
     + win("c", 3, "b")
     + [:append("c", 1, x())]
     + win("c", 2, "b")
     + store(["a", "b"], 1, x())
-    + store(["a", "b"], 2, w)
+    + store(["a", "b"], 2, y())
     + [:crash("c")]
   expect found(events + [:commit("a", 2)])
-    == [(:lost_entry("c", 2, w, :missing_from_leader(2)), [10, 15, 20])]
+    == [(:lost_entry("c", 2, y(), :missing_from_leader(2)), [10, 15, 20])]
   expect found(events + [:commit("a", 1), :commit("a", 2), :commit("b", 2)]) == [
     (:lost_entry("c", 1, x(), :missing_from_leader(3)), [6, 11, 20]),
-    (:lost_entry("c", 2, w, :missing_from_leader(2)), [10, 15, 21]),
+    (:lost_entry("c", 2, y(), :missing_from_leader(2)), [10, 15, 21]),
   ]
 }
 
@@ -204,7 +202,7 @@ test "a member that has been removed may not truncate a committed entry" {
 }
 
 test "a leader that gets its missing entry back and commits it has the crash cited" {
-  removal = each(Event.truncate("c", 1), :append("c", 1, y()))
+  removal = each(Event.truncate("c", 1), :append("c", 1, w()))
   events = store(["c"], 1, x()) + [removal] + win("c", 2, "b") + [:restart("c"), :commit("c", 1)]
   expect found(events).last()
     == (:lost_entry("c", 1, x(), :missing_from_leader(2)), [1, 3, 6, 7, 8])

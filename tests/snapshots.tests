@@ -1,11 +1,7 @@
 import logaudit { Entry, Event, InvalidEvent, Membership, Problem }
-import ./helpers { abc, found, run, store, win, x }
-
-fn y() -> Entry { Entry.command(1, "y") }
+import ./helpers { abc, found, run, store, w, win, x, y }
 
 fn z() -> Entry { Entry.command(1, "z") }
-
-fn w() -> Entry { Entry.command(2, "w") }
 
 // Thirteen events, in which a commits x and y with b's help, and takes the snapshot s of them.
 fn take_s() -> List<Event> {

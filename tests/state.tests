@@ -1,5 +1,5 @@
 import logaudit { Entry, Event, InvalidEvent, Membership, TermState }
-import ./helpers { run, x, y }
+import ./helpers { run, w, x }
 
 test "a crash leaves the saved term, vote and entries, and nothing else" {
   var auditor = run([
@@ -10,13 +10,13 @@ test "a crash leaves the saved term, vote and entries, and nothing else" {
     :commit("a", 1),
     :apply("a", 1),
     :vote("a", 2, "b"),
-    :append("a", 2, y()),
+    :append("a", 2, w()),
   ])
 
   before = auditor.member("a")
   expect before.current == TermState { term: 2, vote: "b" }
   expect before.saved == TermState { term: 1, vote: "a" }
-  expect before.log == [x(), y()] and before.saved_log == [x()]
+  expect before.log == [x(), w()] and before.saved_log == [x()]
   expect before.commit_index == 1 and before.applied_index == 1
 
   auditor.record(:crash("a"))
@@ -47,7 +47,7 @@ test "a later term or a crash ends a leadership" {
   var auditor = run([:elect("a", 1), :see_term("a", 1), :see_term("a", 0)])
   expect auditor.member("a").leads == 1
   auditor.record(
-    each(Event.see_term("a", 2), :vote("a", 2, "b"), :append("a", 1, y()), :crash("a"))
+    each(Event.see_term("a", 2), :vote("a", 2, "b"), :append("a", 1, w()), :crash("a"))
   )
   expect auditor.member("a").leads is none
 }
@@ -56,8 +56,8 @@ test "an append replaces a different entry and its successors, but not an equal 
   var auditor =
     run([:append("a", 1, x()), :append("a", 2, x()), :save("a", 2), :append("a", 1, x())])
   expect auditor.member("a").log == [x(), x()]
-  auditor.record(:append("a", 1, y()))
-  expect auditor.member("a").log == [y()] and auditor.member("a").saved_log == [x(), x()]
+  auditor.record(:append("a", 1, w()))
+  expect auditor.member("a").log == [w()] and auditor.member("a").saved_log == [x(), x()]
 }
 
 test "each member goes by the latest membership in its own log" {
@@ -75,7 +75,7 @@ test "an impossible event is refused, and changes nothing" {
     problem: :member_is_down,
   }
 
-  expect auditor.record(:append("a", 3, y())) fails InvalidEvent {
+  expect auditor.record(:append("a", 3, w())) fails InvalidEvent {
     problem: :append_leaves_gap(1),
     ..,
   }
@@ -85,7 +85,7 @@ test "an impossible event is refused, and changes nothing" {
   negative = each(Event.see_term("a", -1), :append("a", 1, Entry.command(-1, "x")))
   expect auditor.record(negative) fails InvalidEvent { problem: :negative_term, .. }
   low = each(
-    Event.append("a", 0, y()),
+    Event.append("a", 0, w()),
     :truncate("a", 0),
     :apply("a", 0),
     :save("a", -1),

@@ -1,7 +1,5 @@
 import logaudit { Entry, Event, InvalidEvent, MemberState, Membership, TermState }
-import ./helpers { abc, found, run, store, win, x }
-
-fn y() -> Entry { Entry.command(1, "y") }
+import ./helpers { abc, found, run, store, w, win, x, y }
 
 // Ten events, in which a leads term 1, all three members store x, and a commits it.
 fn share_x() -> List<Event> {
@@ -158,9 +156,8 @@ test "a wipe doesn't excuse a leader that was elected without an entry" {
 }
 
 test "a wipe doesn't hide a conflict with what the member had committed" {
-  other = Entry.command(2, "w")
-  expect found(share_x() + replace_disk("a") + [:append("a", 1, other), :commit("a", 1)])
-    == [(:conflicting_commit(1, x(), other), [4, 10, 13, 14])]
+  expect found(share_x() + replace_disk("a") + [:append("a", 1, w()), :commit("a", 1)])
+    == [(:conflicting_commit(1, x(), w()), [4, 10, 13, 14])]
 }
 
 test "only the wipe that takes a committed entry's last copy is a loss" {

@@ -1,6 +1,6 @@
 import json
 import logaudit { Entry, Event, Fault, InvalidEvent, Membership, Problem, Violation }
-import ./helpers { abc, run, store, win, x, y }
+import ./helpers { abc, run, store, w, win, x }
 
 test "a fault is printed with its evidence" {
   auditor = run([:vote("a", 1, "b"), :crash("a"), :restart("a"), :vote("a", 1, "c")])
@@ -119,8 +119,8 @@ test "faults of elections and logs are put in words" {
 
 test "faults of commits are put in words" {
   reads(
-    :conflicting_commit(3, x(), y()),
-    `conflicting commit: both "x" of term 1 and "y" of term 2 were committed at index 3`,
+    :conflicting_commit(3, x(), w()),
+    `conflicting commit: both "x" of term 1 and "w" of term 2 were committed at index 3`,
   )
 
   start = "unsupported commit: a committed index 3, but "
@@ -143,7 +143,7 @@ test "an uncovered commit doesn't deny that a majority saved an entry of the lea
   events = win("a", 1, "b")
     + store(["a", "b"], 1, x())
     + win("a", 2, "b")
-    + store(["a", "b"], 2, y())
+    + store(["a", "b"], 2, w())
     + [:append("a", 3, x()), :commit("a", 1)]
   [fault] = run(events).faults else panic("there is one fault")
   expect fault.evidence.map(cited => cited.number) == [4, 10, 16]
@@ -167,8 +167,8 @@ test "faults of losses and applies are put in words" {
     `unsupported apply: a applied "x" of term 1 at index 3, where nothing is committed`,
   )
   reads(
-    :unsupported_apply("a", 3, none, y()),
-    `unsupported apply: a applied an entry that it lacks at index 3, where "y" of term 2 is committed`,
+    :unsupported_apply("a", 3, none, w()),
+    `unsupported apply: a applied an entry that it lacks at index 3, where "w" of term 2 is committed`,
   )
   reads(:apply_out_of_order("a", 3, 4), "apply out of order: a applied index 3 after index 4")
 }
