@@ -54,6 +54,18 @@ test "a trace can be read from JSON" {
   ]
 }
 
+test "a joint membership can be read from JSON, and an election needs both of its groups" {
+  change = json.decode_strict<Event>(
+    `{"append": ["a", 1, {"term": 0, "content": {"membership": `
+      + `{"voters": ["c", "d", "e"], "outgoing": ["a", "b", "c"]}}}]}`
+  )
+  [fault] = audit(abc(), [change] + win("a", 1, "b")) else panic("there is one fault")
+  expect fault.evidence.map(cited => cited.number) == [1, 2, 3, 4]
+  expect "{fault}".lines()[0]
+    == `event 4: unsupported election: a leads term 1 with the votes of ["a", "b"], `
+      + `which isn't a majority of ["a", "b", "c"] joint with ["c", "d", "e"]`
+}
+
 test "an invalid trace says where it stopped" {
   stopped = InvalidTrace {
     invalid: InvalidEvent { number: 3, problem: :negative_term },

@@ -1,5 +1,5 @@
 import logaudit { Entry, Event, Membership }
-import ./helpers { abc, commit_x, found, store, w, win, x }
+import ./helpers { abc, commit_x, found, run, store, w, win, x }
 
 test "a follower's unsaved copy doesn't count" {
   events = win("a", 1, "b") + store(["a"], 1, x()) + [:append("b", 1, x())]
@@ -184,4 +184,13 @@ test "a commit past the end of a log cites the latest removal at the first missi
   ]
   expect found(events + [:commit("c", each(1, 2, 3))])
     == [(:unsupported_commit("c", 1, :not_in_log), [1, 4, 5])]
+}
+
+test "an entry of a later term than the leader's needs a cover too" {
+  events = win("a", 1, "b") + store(["a", "b"], 1, w()) + [:restart("a"), :elect("a", 1)]
+  [fault] = run(events + [:commit("a", 1)]).faults else panic("there is one fault")
+  expect fault.evidence.map(cited => cited.number) == [4, 9, 10]
+  expect "{fault}".lines()[0]
+    == "event 10: unsupported commit: a committed index 1, but that is from term 2, "
+      + "and no majority had saved an entry of term 1 that covers it"
 }

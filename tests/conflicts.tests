@@ -1,5 +1,5 @@
 import logaudit { Entry, Event, Membership, Violation }
-import ./helpers { commit_x, found, run, store, w, win, x, y }
+import ./helpers { abc, commit_x, found, run, store, w, win, x, y }
 
 fn conflicts(events: [Event]) -> List<(Violation, List<Int>)> {
   found(events).filter(((violation, _)) => violation is :conflicting_commit(_, _, _))
@@ -187,4 +187,21 @@ test "a member's many losing memberships at one index aren't each compared with 
   }
 
   expect conflicts(events).size == 60_000
+}
+
+test "only the first entry at an index is watched, even if the second had the majority" {
+  events = win("a", 1, "b")
+    + store(["a"], 1, x())
+    + [:commit("a", 1)]
+    + win("b", 2, "c")
+    + store(["b", "c"], 1, w())
+    + [:commit("b", 1), :truncate("b", 1), :wipe("c")]
+  auditor = run(events)
+  expect auditor.faults.map(fault => (fault.at, fault.violation)) == [
+    (6, :unsupported_commit("a", 1, :no_majority(["a"], [], abc()))),
+    (9, :lost_entry("b", 1, x(), :missing_from_leader(2))),
+    (14, :conflicting_commit(1, x(), w())),
+  ]
+
+  expect auditor.committed(1) == x()
 }

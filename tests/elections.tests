@@ -55,3 +55,14 @@ test "late votes may elect a leader whose term is already over" {
   expect found([Event.vote("a", 1, "a"), :vote("b", 1, "a")] + win("c", 2, "b") + [:elect("a", 1)])
     .is_empty()
 }
+
+test "a double vote is reported once for each new candidate, and counts for that one" {
+  votes: List<Event> = [:vote("c", 1, "a"), :vote("c", 1, "b"), :vote("c", 1, "b")]
+  expect found(votes + [:vote("c", 1, "c"), :vote("b", 1, "b"), :elect("b", 1)])
+    == [(:double_vote("c", 1, "a", "b"), [1, 2]), (:double_vote("c", 1, "a", "c"), [1, 4])]
+}
+
+test "a vote that is saved but never given elects nobody" {
+  expect found([:vote("a", 1, "a"), :save_vote("b", 1, "a"), :elect("a", 1)])
+    == [(:unsupported_election("a", 1, ["a"], abc()), [1, 3])]
+}

@@ -251,3 +251,17 @@ test "the run in README.md has the fault that it shows, unless c saves the snaps
   at = each(8..16)
   expect found(events[..at] + [:save_snapshot("c", "s")] + events[at..]).is_empty()
 }
+
+test "a brought entry that is stored again still needs a snapshot to save it" {
+  events = win("a", 1, "b")
+    + store(["a", "b"], 1, x())
+    + [:snapshot("a", "s", 1), :install("c", "s")]
+    + store(["c"], 1, x())
+  unsaved = run(events + [:restart("c")])
+  expect unsaved.faults.is_empty()
+  expect unsaved.member("c").log.is_empty() and unsaved.member("c").saved_log.is_empty()
+
+  saved = run(events + [:save_snapshot("c", "s"), :restart("c")])
+  expect saved.faults.is_empty()
+  expect saved.member("c").log == [x()] and saved.member("c").saved_log == [x()]
+}

@@ -185,3 +185,17 @@ test "every disk may be replaced, if each member catches up before the next one'
   for member in ["a", "b", "c"] { events += replace_disk(member) + store([member], 1, x()) }
   expect found(events).is_empty()
 }
+
+test "a saved snapshot is no copy until it's installed" {
+  saved = share_x() + [:snapshot("a", "s", 1)] + replace_disk("b") + [:save_snapshot("b", "s")]
+  wipes: List<Event> = [:wipe("c"), :wipe("a")]
+  expect found(saved + wipes) == [(:lost_entry("a", 1, x(), :last_copy_wiped), [4, 10, 16])]
+  expect found(saved + [:install("b", "s")] + wipes).is_empty()
+}
+
+test "a wiped leader may lead its old term again, but not a later one" {
+  events = share_x() + replace_disk("a")
+  expect found(events + [:elect("a", 1)]).is_empty()
+  expect found(events + win("a", 2, "b"))
+    == [(:lost_entry("a", 1, x(), :missing_from_leader(2)), [4, 10, 11, 15])]
+}
