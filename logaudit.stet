@@ -17,6 +17,7 @@ import ./rules/losses
 import ./rules/matching
 import ./rules/rules
 import ./snapshots { Overlap }
+import ./rules/conflicts
 
 pub type Content = entries.Content
 pub type Entry = entries.Entry
@@ -238,15 +239,15 @@ pub fn Auditor.record(edit self, take event: Event) fails InvalidEvent {
   // Each is listed at the first event in which that member commits it.
   claim every name: Text, index: Int, entry: Entry {
     if @had_loser(name, index, entry) and not (old self).had_loser(name, index, entry) {
-      @faults[old @faults.size..].any(fault => commits.names_loser(fault.violation, index, entry))
+      @faults[old @faults.size..].any(fault => conflicts.names_loser(fault.violation, index, entry))
     }
   }
 
   // And no event lists more than one that its member has committed before.
   claim every later in old @faults.size..@faults.size {
-    if commits.is_repeat(@faults[later].violation, old @cluster, (old event).member()) {
+    if conflicts.is_repeat(@faults[later].violation, old @cluster, (old event).member()) {
       every i in old @faults.size..later {
-        not commits.is_repeat(@faults[i].violation, old @cluster, (old event).member())
+        not conflicts.is_repeat(@faults[i].violation, old @cluster, (old event).member())
       }
     }
   }
@@ -647,7 +648,7 @@ spec fn lists_losers(
   every offset: Int, entry: Entry {
     if after.replica(member).losers.has(offset, entry)
         and not before.replica(member).losers.has(offset, entry) {
-      any finding in findings { commits.names_loser(finding.violation, offset + 1, entry) }
+      any finding in findings { conflicts.names_loser(finding.violation, offset + 1, entry) }
     }
   }
 }
@@ -676,11 +677,11 @@ proof fn losers_are_listed(
     now.keeps_progress(was, event, overlap)
   require now.losers.follows(was.losers, now.log.memory.items, now.commit_index, after.committed)
   require if event is (:commit(_, through) | :snapshot(_, _, through)) {
-    commits.finds_conflicts(findings, before, member, was.log.memory.items, through)
+    conflicts.finds_conflicts(findings, before, member, was.log.memory.items, through)
   }
 
   require if event is :install(_, _) and overlap is some(found) {
-    commits.finds_conflicts(
+    conflicts.finds_conflicts(
       findings,
       before,
       member,
@@ -706,15 +707,15 @@ proof fn losers_are_listed(
       i >= before.committed.size
         or entry == before.committed[i].entry.value
         or was.losers.has(i, entry)
-        or any finding in findings { commits.names_loser(finding.violation, i + 1, entry) }
+        or any finding in findings { conflicts.names_loser(finding.violation, i + 1, entry) }
     } by {
       copies = found.snapshot.copies.items
       prove copies[i].entry.value == now.log.memory.items[i].entry.value
       prove was.losers.has(i, copies[i].entry.value)
         == was.losers.has(i, now.log.memory.items[i].entry.value)
       prove every finding in findings {
-        commits.names_loser(finding.violation, i + 1, copies[i].entry.value)
-          == commits.names_loser(finding.violation, i + 1, now.log.memory.items[i].entry.value)
+        conflicts.names_loser(finding.violation, i + 1, copies[i].entry.value)
+          == conflicts.names_loser(finding.violation, i + 1, now.log.memory.items[i].entry.value)
       }
     }
   }
@@ -723,7 +724,7 @@ proof fn losers_are_listed(
     entry = now.log.memory.items[i].entry.value
     entry == before.committed[i].entry.value
       or was.losers.has(i, entry)
-      or any finding in findings { commits.names_loser(finding.violation, i + 1, entry) }
+      or any finding in findings { conflicts.names_loser(finding.violation, i + 1, entry) }
   }
 }
 
@@ -750,7 +751,7 @@ proof fn conflicts_stay_reported(
   claim every name: Text, offset: Int, entry: Entry {
     if after.replica(name).losers.has(offset, entry)
         and not before.replica(name).losers.has(offset, entry) {
-      faults[earlier.size..].any(fault => commits.names_loser(fault.violation, offset + 1, entry))
+      faults[earlier.size..].any(fault => conflicts.names_loser(fault.violation, offset + 1, entry))
     }
   }
 }

@@ -10,11 +10,12 @@ import ./compacting
 import ./elections
 import ./losses
 import ./matching
+import ./conflicts
 
 // Judges an event that `refusal` has accepted, by the state of the cluster just before it.
 pub fn judge(cluster: Cluster, event: Event) -> List<Finding> {
   claim if event is (:commit(member, through) | :snapshot(member, _, through)) {
-    commits.finds_conflicts(
+    conflicts.finds_conflicts(
       result,
       cluster,
       member,
@@ -93,7 +94,7 @@ pub fn judge(cluster: Cluster, event: Event) -> List<Finding> {
   }
 
   claim if event is :install(member, _) and cluster.overlap(event) is some(overlap) {
-    commits.finds_conflicts(
+    conflicts.finds_conflicts(
       result,
       cluster,
       member,
@@ -102,7 +103,7 @@ pub fn judge(cluster: Cluster, event: Event) -> List<Finding> {
     )
   }
 
-  claim commits.repeats_one_at_most(result, cluster, event.member())
+  claim conflicts.repeats_one_at_most(result, cluster, event.member())
   claim if event is :compact(member, through) {
     if through <= cluster.replica(member).snapshot_reach {
       result.is_empty()
@@ -135,7 +136,7 @@ pub fn judge(cluster: Cluster, event: Event) -> List<Finding> {
       note(edit findings, losses.truncated(cluster, member, from, replica.known_term()))
     }
     :commit(member, through) | :snapshot(member, _, through) => {
-      findings = commits.conflicts(cluster, member, through)
+      findings = conflicts.in_commit(cluster, member, through)
       note(edit findings, commits.unsupported(cluster, member, through))
       findings.append(losses.committed_late(cluster, member, through))
     }
@@ -152,7 +153,7 @@ pub fn judge(cluster: Cluster, event: Event) -> List<Finding> {
         note(edit findings, losses.truncated(cluster, member, overlap.size + 1, term))
       }
 
-      findings.append(commits.installed(cluster, member, overlap))
+      findings.append(conflicts.in_install(cluster, member, overlap))
       note(edit findings, applying.rewound(cluster, member, overlap.snapshot.size()))
     }
     :compact(member, through) => note(edit findings, compacting.unsafe(cluster, member, through))
@@ -169,7 +170,7 @@ fn note(edit findings: List<Finding>, take finding: Finding?) {
 // The commit is supported, contradicts no other, and has no entry that a later leader lacked.
 pub spec fn is_safe_commit(cluster: Cluster, member: Str, through: Int) -> Bool {
   commits.has_right(cluster, member, through)
-    and commits.agrees(cluster, member, through)
+    and conflicts.agrees(cluster, member, through)
     and not any name: Text {
       losses.was_lacking(cluster, name, member, through)
         or losses.is_lacking(cluster, name, member, through)
@@ -180,7 +181,7 @@ pub spec fn is_safe_commit(cluster: Cluster, member: Str, through: Int) -> Bool 
 // another commit, and doesn't take the state machine back.
 pub spec fn is_safe_install(cluster: Cluster, member: Str, overlap: Overlap) -> Bool {
   not losses.cuts_needed(cluster, member, overlap)
-    and commits.install_agrees(cluster, member, overlap)
+    and conflicts.install_agrees(cluster, member, overlap)
     and overlap.snapshot.size() >= (cluster.replica(member).applied?.index else 0)
 }
 
