@@ -21,7 +21,13 @@ pub fn Losers.has(self, offset: Int, entry: Entry) -> Bool {
 
 // The member is known to have committed each of a log's conflicts from the offset `start` until the
 // one returned.
-pub fn Losers.repeated(self, log: Copies, agreement: Agreement, start: Size, end: Size) -> Size {
+pub fn Losers.end_of_repeats(
+  self,
+  log: Copies,
+  agreement: Agreement,
+  start: Size,
+  end: Size,
+) -> Size {
   require end <= log.size
 
   claim result <= end and (result <= start or @has_copy(log.items[result - 1]))

@@ -4,9 +4,14 @@ import ../agreement { Agreement }
 import ../cluster { Cluster }
 import ../entry { Entry }
 import ../fault { Finding, Violation }
-import ../log { Copies, Stored, starts_alike }
+import ../log { Copies, Stored, goes_back, starts_alike }
 import ../losers { Losers }
+import ../replica { Replica }
 import ../snapshots { Overlap }
+
+// The first `end` entries of a log or a snapshot, which an event commits. The member keeps its own
+// copies of the first `kept`, and an install brings the rest.
+data Span { log: read Copies, agreement: read Agreement, kept: Size, end: Size }
 
 // Finds the indexes where this commit differs from the first one there.
 pub fn in_commit(cluster: Cluster, member: Str, through: Int) -> List<Finding> {
@@ -17,13 +22,10 @@ pub fn in_commit(cluster: Cluster, member: Str, through: Int) -> List<Finding> {
   replica = cluster.replica(member)
   log = replica.log.memory
   end = min(through, min(log.size, cluster.committed.size))
-  start = replica.agreement.skip_agreed(replica.commit_index)
-  if start >= end { return [] }
 
-  repeated = replica.losers.repeated(log, replica.agreement, start, end)
-  proof replica.losers.copies_decide(log.items, cluster.past, cluster.committed)
-  disputed(cluster, replica.losers, log, replica.agreement, start, end, repeated)
-    .map(offset => conflict(cluster, log, offset, replica.entry_evidence(offset + 1)))
+  // Nearly every commit stops here.
+  if replica.agreement.skip_agreed(replica.commit_index) >= end { return [] }
+  in_span(cluster, member, replica, Span { log, agreement: replica.agreement, kept: end, end })
 }
 
 // The same for an install. It can't be unsupported, since the taking has committed as far.
@@ -45,90 +47,111 @@ pub fn in_install(cluster: Cluster, member: Str, overlap: Overlap) -> List<Findi
   claim repeats_one_at_most(result, cluster, member)
   claim result.is_empty() == install_agrees(cluster, member, overlap)
 
-  replica = cluster.replica(member)
-  copies = overlap.snapshot.copies.value
-  kept = overlap.size
-  start = min(replica.commit_index, kept)
+  log = overlap.snapshot.copies.value
   agreement = overlap.snapshot.agreement
-
-  // The member will have the snapshot's copies only after those of its own that it keeps.
-  var repeated = replica.losers.repeated(copies, agreement, kept, copies.size)
-  if repeated <= kept {
-    repeated = replica.losers.repeated(replica.log.memory, agreement, start, kept)
-  }
-
-  proof replica.losers.copies_decide(copies.items, cluster.past, cluster.committed)
-  proof replica.losers.copies_decide(replica.log.memory.items, cluster.past, cluster.committed)
-  proof replica.losers.treats_equals_alike()
-  prove replica.losers.covers(copies.items, start, cluster.committed)
-  disputed(cluster, replica.losers, copies, agreement, start, copies.size, repeated).map(offset => {
-    holding: List<Int> = if offset < kept {
-      replica.entry_evidence(offset + 1)
-    } else {
-      [copies.at(offset).appended_at]
-    }
-
-    conflict(cluster, copies, offset, holding)
-  })
+  span = Span { log, agreement, kept: overlap.size, end: log.size }
+  in_span(cluster, member, cluster.replica(member), span)
 }
 
-// The offsets in `start..end` where a log differs from the first commits. Of those where the member
-// has committed the same entry before, it returns only the first, since the rest are old news.
-// That is known to be so of all before `repeated`.
-fn disputed(
-  cluster: Cluster,
-  losers: Losers,
-  log: Copies,
-  agreement: Agreement,
-  start: Size,
-  end: Size,
-  repeated: Size,
-) -> List<Size> {
-  require end <= min(log.size, cluster.committed.size)
-  proved require agreement.describes(log.items, cluster.committed)
-  proved require repeated <= start or losers.covers(log.items, repeated, cluster.committed)
+fn in_span(cluster: Cluster, member: Str, replica: Replica, span: Span) -> List<Finding> {
+  spec first = min(replica.commit_index, span.kept)
 
-  claim result.is_empty() == every i in start..end { is_same(cluster, log, i) }
-  claim every i in start..end {
-    is_same(cluster, log, i) or losers.has(i, log.items[i].entry.value) or result.has(i)
+  proved require identical(replica, cluster.replica(member))
+  proved require span.kept <= span.end <= min(span.log.size, cluster.committed.size)
+  proved require starts_alike(replica.log.memory.items, span.log.items, span.kept)
+  proved require span.agreement.describes(span.log.items, cluster.committed)
+  proved require goes_back(span.log.items, cluster.past)
+
+  claim finds_conflicts(result, cluster, member, span.log.items, span.end)
+  claim repeats_one_at_most(result, cluster, member)
+  claim result.is_empty() == every i in first..span.end { is_same(cluster, span.log, i) }
+
+  start = min(replica.commit_index, span.kept)
+  proof replica.losers.copies_decide(span.log.items, cluster.past, cluster.committed)
+  proof replica.losers.copies_decide(replica.log.memory.items, cluster.past, cluster.committed)
+  proof replica.losers.treats_equals_alike()
+  prove replica.losers.covers(span.log.items, start, cluster.committed)
+  disputed(cluster, replica, span, start).map(offset => conflict(cluster, replica, span, offset))
+}
+
+// The offsets from `start` on where the span differs from the first commits. Of those where the
+// member has committed the same entry before, only the first is returned. The rest are old news.
+fn disputed(cluster: Cluster, replica: Replica, span: Span, start: Size) -> List<Size> {
+  spec log = span.log.items
+  spec losers = replica.losers
+
+  require span.end <= min(span.log.size, cluster.committed.size)
+  proved require span.agreement.describes(log, cluster.committed)
+  proved require starts_alike(replica.log.memory.items, log, span.kept)
+  proved require losers.knows(log, cluster.committed)
+  proved require losers.knows(replica.log.memory.items, cluster.committed)
+
+  claim result.is_empty() == every i in start..span.end { is_same(cluster, span.log, i) }
+  claim every i in start..span.end {
+    is_same(cluster, span.log, i) or losers.has(i, log[i].entry.value) or result.has(i)
   }
 
-  claim (every offset in result { offset < end })
-    and has_one_repeat_at_most(result, losers, log.items)
+  claim (every offset in result { offset < span.end })
+    and has_one_repeat_at_most(result, losers, log)
 
-  var offsets = List<Size>(), offset = agreement.skip_agreed(start), has_repeat = false
-  while offset < end {
-    invariant offset >= start
-      and every listed in offsets { start <= listed < end and not is_same(cluster, log, listed) }
+  repeats_end = end_of_repeats(replica, span, start)
+  proof losers.treats_equals_alike()
+  prove repeats_end <= start or losers.covers(log, repeats_end, cluster.committed)
+
+  var offsets = List<Size>(), offset = span.agreement.skip_agreed(start), has_repeat = false
+  while offset < span.end {
+    invariant offset >= start and every listed in offsets {
+      start <= listed < span.end and not is_same(cluster, span.log, listed)
+    }
+
     invariant if offsets.is_empty() {
-      not has_repeat and every i in start..min(offset, end) { is_same(cluster, log, i) }
+      not has_repeat and every i in start..min(offset, span.end) { is_same(cluster, span.log, i) }
     }
 
     // The skip below passes over no entry that the member is committing for the first time.
-    invariant every i in start..min(offset, end) {
-      is_same(cluster, log, i) or losers.has(i, log.items[i].entry.value) or offsets.has(i)
+    invariant every i in start..min(offset, span.end) {
+      is_same(cluster, span.log, i) or losers.has(i, log[i].entry.value) or offsets.has(i)
     }
 
     invariant has_repeat
-      or every listed in offsets { not losers.has(listed, log.items[listed].entry.value) }
+      or every listed in offsets { not losers.has(listed, log[listed].entry.value) }
 
-    entry = log.at(offset).entry
+    entry = span.log.at(offset).entry
     if entry.value != cluster.committed[offset].entry.value {
-      is_repeated = losers.has(offset, entry.value)
+      is_repeated = replica.losers.has(offset, entry.value)
       if not (is_repeated and has_repeat) { offsets.push(offset) }
       if is_repeated { has_repeat = true }
     }
 
-    offset = agreement.skip_agreed(if has_repeat { max(offset + 1, repeated) } else { offset + 1 })
+    next = if has_repeat { max(offset + 1, repeats_end) } else { offset + 1 }
+    offset = span.agreement.skip_agreed(next)
   }
 
   offsets
 }
 
-fn conflict(cluster: Cluster, log: Copies, offset: Size, holding: [Int]) -> Finding {
+// The member is known to have committed each of the span's conflicts from the offset `start` until
+// the one returned. It knows the entries that it keeps by its own copies, and not by a snapshot's.
+fn end_of_repeats(replica: Replica, span: Span, start: Size) -> Size {
+  if span.kept < span.end {
+    end = replica.losers.end_of_repeats(span.log, span.agreement, span.kept, span.end)
+    if end > span.kept { return end }
+  }
+
+  replica.losers.end_of_repeats(replica.log.memory, span.agreement, start, span.kept)
+}
+
+fn conflict(cluster: Cluster, replica: Replica, span: Span, offset: Size) -> Finding {
   first = cluster.committed[offset]
+  stored = span.log.at(offset)
+  holding: List<Int> = if offset < span.kept {
+    replica.entry_evidence(offset + 1)
+  } else {
+    [stored.appended_at]
+  }
+
   Finding {
-    violation: :conflicting_commit(offset + 1, first.entry.value, log.at(offset).entry.value),
+    violation: :conflicting_commit(offset + 1, first.entry.value, stored.entry.value),
     earlier: [first.appended_at, first.at] + holding,
   }
 }
