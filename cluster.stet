@@ -53,7 +53,6 @@ pub fn Cluster.membership(self, replica: Replica) -> Membership {
 // The members that have saved an entry, including any that are down.
 pub fn Cluster.savers(self, index: Int, entry: Entry) -> List<Text> {
   claim every name: Text { result.has(name) == @counts(name, index, entry) }
-  claim every name in result { @has_on_disk(name, index, entry) }
 
   var names = List<Text>()
   for name, replica in @replicas {
@@ -256,25 +255,13 @@ pub spec fn Cluster.holds_committed(self, member: Str, from: Int) -> Bool {
   }
 }
 
-// A member's entry is on the disks of a majority of its membership, and of both groups if that is
-// joint.
-pub spec fn Cluster.is_durable(self, member: Str, index: Int) -> Bool {
-  membership = @membership(@replica(member))
-  entry = @replica(member).log.memory.items[index - 1].entry.value
-  @most_have(membership.voters, index, entry)
-    and (membership.outgoing.is_empty() or @most_have(membership.outgoing, index, entry))
-}
-
-spec fn Cluster.most_have(self, voters: Set<Text>, index: Int, entry: Entry) -> Bool {
-  2 * voters.keys().count(voter => @has_on_disk(voter, index, entry)) > voters.size
-}
-
 // The member has saved this entry, and hasn't truncated it since.
 pub spec fn Cluster.counts(self, member: Str, index: Int, entry: Entry) -> Bool {
   @has_on_disk(member, index, entry) and index <= @replica(member).log.saved
 }
 
-// The same as `is_durable`, but only of copies that count.
+// The copies of a member's entry that count are a majority of its membership, and of both groups if
+// that is joint.
 pub spec fn Cluster.is_backed(self, member: Str, index: Int) -> Bool {
   membership = @membership(@replica(member))
   entry = @replica(member).log.memory.items[index - 1].entry.value
@@ -295,5 +282,4 @@ pub proof fn Cluster.savers_decide(self, member: Str, index: Int, savers: [Text]
   }
 
   claim @membership(@replica(member)).is_majority(savers) == @is_backed(member, index)
-  claim if @is_backed(member, index) { @is_durable(member, index) }
 }

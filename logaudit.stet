@@ -259,9 +259,9 @@ pub fn Auditor.record(edit self, take event: Event) fails InvalidEvent {
       and @cluster.has_copy(member, index)
   }
 
-  // A commit is on a majority's disks, or it's reported.
+  // A commit has a leader and a majority's disks behind it, or it's reported as unsupported.
   claim if succeeds and old event is (:commit(member, through) | :snapshot(member, _, through)) {
-    commits.is_supported(old @cluster, member, through)
+    commits.has_right(old @cluster, member, through)
       or @faults[old @faults.size..].any(fault => fault.violation is :unsupported_commit(_, _, _))
   }
 

@@ -7,13 +7,8 @@ import ../log { ends_in_term }
 // Finds the first entry that this commit has no right to. Any member may repeat what has already
 // been committed, so only the entries beyond that need support. No snapshot can have brought those.
 pub fn unsupported(cluster: Cluster, member: Str, through: Int) -> Finding? {
-  claim if result is some(found) {
-    found.violation is :unsupported_commit(_, _, _)
-  } else {
-    is_supported(cluster, member, through)
-  }
-
   claim (result is none) == has_right(cluster, member, through)
+  claim if result is some(found) { found.violation is :unsupported_commit(_, _, _) }
 
   replica = cluster.replica(member)
   size = replica.log.memory.size
@@ -44,20 +39,13 @@ pub fn unsupported(cluster: Cluster, member: Str, through: Int) -> Finding? {
 fn no_majority(cluster: Cluster, member: Str, first: Int, last: Int) -> Finding? {
   require first >= 1, last <= cluster.replica(member).log.memory.size
 
-  claim if result is some(found) {
-    found.violation is :unsupported_commit(_, _, _)
-  } else {
-    every index in first..=last { cluster.is_durable(member, index) }
-  }
-
   claim (result is none) == every index in first..=last { cluster.is_backed(member, index) }
+  claim if result is some(found) { found.violation is :unsupported_commit(_, _, _) }
 
   leader = cluster.replica(member)
   membership = cluster.membership(leader)
   for index in first..=last {
-    invariant every done in first..index {
-      cluster.is_backed(member, done) and cluster.is_durable(member, done)
-    }
+    invariant every done in first..index { cluster.is_backed(member, done) }
 
     stored = leader.log.memory.at(index - 1)
     saved_by = cluster.savers(index, stored.entry.value)
@@ -110,12 +98,6 @@ fn earlier_term(cluster: Cluster, member: Str, term: Int, first: Int, last: Int)
     violation: :unsupported_commit(member, index, :earlier_term(stored.entry.term, term)),
     earlier: [stored.appended_at],
   }
-}
-
-// Each entry that the commit is the first to cover is in the member's log, and durable.
-pub spec fn is_supported(cluster: Cluster, member: Str, through: Int) -> Bool {
-  through <= cluster.replica(member).log.memory.size
-    and every index in cluster.committed.size + 1..=through { cluster.is_durable(member, index) }
 }
 
 // The commit is within the member's log. If it's the first to cover any entries, the member leads,

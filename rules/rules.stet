@@ -22,7 +22,7 @@ pub fn judge(cluster: Cluster, event: Event) -> List<Finding> {
       cluster.replica(member).log.memory.items,
       through,
     )
-      and (commits.is_supported(cluster, member, through)
+      and (commits.has_right(cluster, member, through)
         or result.any(finding => finding.violation is :unsupported_commit(_, _, _)))
   }
 
