@@ -7,6 +7,10 @@ import ./entry { Commit }
 import ./log { Stored }
 import ./shared_list { SharedList }
 
+// A search through a log's conflicts costs far more than reading an entry. So in case they're
+// dense, a rule reads this many entries between searches.
+pub const batch_size = 256
+
 // The first `size` entries of a log have been compared. They agree until the first turn, conflict
 // from there until the second, and so on.
 pub type Agreement {

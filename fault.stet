@@ -1,6 +1,6 @@
 // What the audit reports.
 
-import ./entry { Entry }
+import ./entry { Commit, Entry }
 import ./event { Event, printed }
 import ./membership { Membership }
 import ./snapshots { Snapshots }
@@ -55,6 +55,14 @@ pub data Fault { at: Int, violation: Violation, evidence: List<NumberedEvent> }
 
 // What a rule returns: a violation, and the numbers of the earlier events that show it.
 pub data Finding { violation: Violation, earlier: List<Int> }
+
+// A lost entry, shown by its first commit and some other events.
+pub fn lost(member: Str, index: Int, commit: Commit, loss: Loss, also: [Int]) -> Finding {
+  Finding {
+    violation: :lost_entry(member, index, commit.entry.value, loss),
+    earlier: [commit.appended_at, commit.at] + also,
+  }
+}
 
 // The history ends with the event that the finding is about. Each install that is cited brings its
 // snapshot's taking with it.

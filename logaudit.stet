@@ -13,6 +13,7 @@ import ./replica as replicas
 import ./rules/applying
 import ./rules/commits
 import ./rules/elections
+import ./rules/leaders
 import ./rules/losses
 import ./rules/matching
 import ./rules/rules
@@ -291,14 +292,14 @@ pub fn Auditor.record(edit self, take event: Event) fails InvalidEvent {
 
   claim if succeeds
       and old event is :elect(member, term)
-      and losses.lacks_committed(old @cluster, member, term) {
+      and leaders.lacks_committed(old @cluster, member, term) {
     has_blame(@faults[old @faults.size..], member)
   }
 
   claim if succeeds and old event is (:commit(member, through) | :snapshot(member, _, through)) {
     every name: Text {
-      if losses.was_lacking(old @cluster, name, member, through)
-          or losses.is_lacking(old @cluster, name, member, through) {
+      if leaders.was_lacking(old @cluster, name, member, through)
+          or leaders.is_lacking(old @cluster, name, member, through) {
         has_blame(@faults[old @faults.size..], name)
       }
     }
@@ -599,7 +600,7 @@ pub spec fn Auditor.won_without(self, member: Str, index: Int, entry: Entry, ter
 }
 
 pub spec fn Auditor.lacks_committed(self, member: Str, term: Int) -> Bool {
-  losses.lacks_committed(@cluster, member, term)
+  leaders.lacks_committed(@cluster, member, term)
 }
 
 // This entry was the first committed at its index, in this term.
@@ -820,7 +821,7 @@ pub spec fn has_conflict(faults: [Fault], index: Int) -> Bool {
 
 // One of the faults is an entry that is missing from this leader.
 pub spec fn has_blame(faults: [Fault], leader: Str) -> Bool {
-  any fault in faults { losses.blames_leader(fault.violation, leader) }
+  any fault in faults { leaders.blames_leader(fault.violation, leader) }
 }
 
 // One of the faults is an entry that this member removed, or lost in a crash.

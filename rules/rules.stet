@@ -8,6 +8,7 @@ import ./applying
 import ./commits
 import ./compacting
 import ./elections
+import ./leaders
 import ./losses
 import ./matching
 import ./conflicts
@@ -28,9 +29,9 @@ pub fn judge(cluster: Cluster, event: Event) -> List<Finding> {
 
   claim if event is (:commit(member, through) | :snapshot(member, _, through)) {
     every name: Text {
-      if losses.was_lacking(cluster, name, member, through)
-          or losses.is_lacking(cluster, name, member, through) {
-        result.any(finding => losses.blames_leader(finding.violation, name))
+      if leaders.was_lacking(cluster, name, member, through)
+          or leaders.is_lacking(cluster, name, member, through) {
+        result.any(finding => leaders.blames_leader(finding.violation, name))
       }
     }
   }
@@ -39,8 +40,8 @@ pub fn judge(cluster: Cluster, event: Event) -> List<Finding> {
     result.is_empty() == is_safe_commit(cluster, member, through)
   }
 
-  claim if event is :elect(member, term) and losses.lacks_committed(cluster, member, term) {
-    result.any(finding => losses.blames_leader(finding.violation, member))
+  claim if event is :elect(member, term) and leaders.lacks_committed(cluster, member, term) {
+    result.any(finding => leaders.blames_leader(finding.violation, member))
   }
 
   claim if event is :elect(member, term) {
@@ -125,7 +126,7 @@ pub fn judge(cluster: Cluster, event: Event) -> List<Finding> {
     :elect(member, term) => {
       note(edit findings, elections.unsupported_election(cluster, member, term))
       note(edit findings, elections.two_leaders(cluster, member, term))
-      note(edit findings, losses.elected(cluster, member, term))
+      note(edit findings, leaders.lacking_at_election(cluster, member, term))
     }
     :append(member, index, entry) => if not replica.log.holds(index, entry) {
       term = max(replica.known_term(), entry.term)
@@ -138,7 +139,7 @@ pub fn judge(cluster: Cluster, event: Event) -> List<Finding> {
     :commit(member, through) | :snapshot(member, _, through) => {
       findings = conflicts.in_commit(cluster, member, through)
       note(edit findings, commits.unsupported(cluster, member, through))
-      findings.append(losses.committed_late(cluster, member, through))
+      findings.append(leaders.lacking_at_commit(cluster, member, through))
     }
     :apply(member, index) => {
       note(edit findings, applying.unsupported(cluster, member, index))
@@ -172,8 +173,8 @@ pub spec fn is_safe_commit(cluster: Cluster, member: Str, through: Int) -> Bool 
   commits.has_right(cluster, member, through)
     and conflicts.agrees(cluster, member, through)
     and not any name: Text {
-      losses.was_lacking(cluster, name, member, through)
-        or losses.is_lacking(cluster, name, member, through)
+      leaders.was_lacking(cluster, name, member, through)
+        or leaders.is_lacking(cluster, name, member, through)
     }
 }
 
@@ -188,5 +189,5 @@ pub spec fn is_safe_install(cluster: Cluster, member: Str, overlap: Overlap) -> 
 pub spec fn is_safe_election(cluster: Cluster, member: Str, term: Int) -> Bool {
   elections.has_votes(cluster, member, term)
     and not elections.is_second_leader(cluster, member, term)
-    and not losses.lacks_committed(cluster, member, term)
+    and not leaders.lacks_committed(cluster, member, term)
 }
