@@ -133,7 +133,7 @@ Only a saved snapshot saves brought entries. An ordinary `save` that reaches uns
 | `two_leaders` | Two members became leader of one term. |
 | `log_mismatch` | A member appended an entry whose index and term another member has, but with other content, or after an entry of another term. |
 | `conflicting_commit` | Two different entries were committed at one index. |
-| `unsupported_commit` | A member committed past the end of its log. Or it was the first to commit an entry, and it wasn't a leader, or no majority of its membership had saved the entry, or the entry was of an earlier term and no majority had saved one of the leader's own that covers it. |
+| `unsupported_commit` | A member committed past the end of its log. Or it was the first to commit an entry, and it wasn't a leader, or no majority of its membership had saved the entry, or the entry was of another term than the leader's and no majority had saved one of the leader's own that covers it. |
 | `lost_entry` | A member removed a committed entry by a truncation, an overwrite or an install's cut, though it had committed it too since it last started, or still knew of the commit's term or a later one. Or a truncation, an install's cut, a crash or a wipe took the last copy. Or the leader of a later term lacked the entry when it was elected, whether that was before the commit or after it, or still led that term and lacked the entry when the commit came. |
 | `unsupported_apply` | A member applied something other than the committed entry. |
 | `apply_out_of_order` | A member applied an index no higher than one that it had already applied, without restarting. It may skip. Or it installed a snapshot of a lower index. |
@@ -141,7 +141,7 @@ Only a saved snapshot saves brought entries. An ordinary `save` that reaches uns
 
 A conflict is *repeated* if its member has committed that same entry at that index before, whatever has happened since. An event lists each new conflict that it commits, and only the first repeated one.
 
-An entry of an earlier term is covered by a later one of the leader's own term that the same commit includes. If the commit stops short of those, just one entry can cover it: the first of the unbroken run of the leader's own that ends its log. So a log whose terms go back down after the leader's own has no such cover, since voters go by a log's last term.
+An entry of any term but the leader's is covered by a later one of the leader's own term that the same commit includes. If the commit stops short of those, just one entry can cover it: the first of the unbroken run of the leader's own that ends its log. So a log whose terms go back down after the leader's own has no such cover, since voters go by a log's last term.
 
 Being outdated is no fault: an old leader may go on appending, and may commit whatever these rules allow. When an entry is first committed, every election so far of a later term is judged by its winner's log at that election, saved or not, whatever has happened since. The commit reports each member at most once: for its most recent election that fails, at the first index where that one fails.
 

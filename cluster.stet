@@ -88,23 +88,28 @@ pub fn Cluster.advance(edit self, event: Event, number: Int) {
   proved require number == @past.size + 1
 
   claim @past.size == number
-  claim @replica(member).losers.follows(
+  claim @replica(member).losers.gains_conflicts(
     was.losers,
     @replica(member).log.memory.items,
     @replica(member).commit_index,
     @committed,
   )
 
-  claim @replica(member).follows((old self).replica(member), event)
-  claim @replica(member).keeps_disk((old self).replica(member), event, named)
-  claim @replica(member).keeps_memory((old self).replica(member), event, named)
-  claim @replica(member).keeps_term((old self).replica(member), event, named)
-  claim @replica(member).keeps_progress((old self).replica(member), event, named)
-  claim @replica(member).keeps_wins((old self).replica(member), event, old @committed.size)
-  claim @replica(member).keeps_unsaved((old self).replica(member), event)
-  claim @replica(member).keeps_snapshots((old self).replica(member), event, named)
+  claim @replica(member).updates_committed((old self).replica(member), event)
+  claim @replica(member).updates_disk((old self).replica(member), event, named)
+  claim @replica(member).updates_memory((old self).replica(member), event, named)
+  claim @replica(member).updates_term((old self).replica(member), event, named)
+  claim @replica(member).updates_progress((old self).replica(member), event, named)
+  claim @replica(member).updates_wins((old self).replica(member), event, old @committed.size)
+  claim @replica(member).leaves_brought_unsaved((old self).replica(member), event)
+  claim @replica(member).updates_snapshots((old self).replica(member), event, named)
   claim every name: Text {
-    @snapshots.keeps(old @snapshots, name, event, (old self).replica(member).log.memory.items)
+    @snapshots.updates_name(
+      old @snapshots,
+      name,
+      event,
+      (old self).replica(member).log.memory.items,
+    )
   }
 
   claim every other: Text {
@@ -166,13 +171,13 @@ pub fn Cluster.advance(edit self, event: Event, number: Int) {
     @snapshots.is_at(other.place, other.log.memory.items)
   } by {
     if name != member {
-      @snapshots.keeps_places(old @snapshots, other.place, other.log.memory.items)
+      @snapshots.still_has_place(old @snapshots, other.place, other.log.memory.items)
     }
   }
 
   prove every _, other in @replicas { other.knows_reach(@snapshots) } by {
     prove other.knows_reach(old @snapshots)
-    other.keeps_reach(old @snapshots, @snapshots)
+    other.still_knows_reach(old @snapshots, @snapshots)
   }
 
   prove every name, other in @replicas {

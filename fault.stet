@@ -33,7 +33,8 @@ pub type Shortfall =
   | not_leader
   // Too few members had saved the entry. Those in `unsaved_by` held it only in memory.
   | no_majority(saved_by: List<Text>, unsaved_by: List<Text>, membership: Membership)
-  // The entry is from an earlier term, and no majority had saved a leader's entry that covers it.
+  // The entry is of any term but the leader's, even a later one, and no majority had saved an entry
+  // of the leader's own that covers it.
   | earlier_term(entry_term: Int, leader_term: Int)
   // The member's log doesn't reach the index.
   | not_in_log

@@ -164,7 +164,7 @@ pub fn Auditor.record(edit self, take event: Event) fails InvalidEvent {
   claim if succeeds {
     every name: Text {
       if name == (old event).member() {
-        @cluster.replica(name).keeps_disk((old @cluster).replica(name), old event, overlap)
+        @cluster.replica(name).updates_disk((old @cluster).replica(name), old event, overlap)
       } else {
         identical(@cluster.replica(name), (old @cluster).replica(name))
       }
@@ -174,15 +174,15 @@ pub fn Auditor.record(edit self, take event: Event) fails InvalidEvent {
   // The rest of the member's state follows the event too.
   claim if succeeds {
     name = (old event).member()
-    @cluster.replica(name).keeps_memory((old @cluster).replica(name), old event, overlap)
-      and @cluster.replica(name).keeps_term((old @cluster).replica(name), old event, overlap)
-      and @cluster.replica(name).keeps_progress((old @cluster).replica(name), old event, overlap)
+    @cluster.replica(name).updates_memory((old @cluster).replica(name), old event, overlap)
+      and @cluster.replica(name).updates_term((old @cluster).replica(name), old event, overlap)
+      and @cluster.replica(name).updates_progress((old @cluster).replica(name), old event, overlap)
   }
 
   // No ordinary event saves a brought entry, or puts any after it on the disk.
   claim if succeeds {
     name = (old event).member()
-    @cluster.replica(name).keeps_unsaved((old @cluster).replica(name), old event)
+    @cluster.replica(name).leaves_brought_unsaved((old @cluster).replica(name), old event)
   }
 
   // A wipe empties a disk, and only its member's saves put anything back.
@@ -198,7 +198,7 @@ pub fn Auditor.record(edit self, take event: Event) fails InvalidEvent {
   claim if succeeds {
     log = (old @cluster).replica((old event).member()).log.memory.items
     every name: Text {
-      @cluster.snapshots.keeps(old @cluster.snapshots, name, old event, log)
+      @cluster.snapshots.updates_name(old @cluster.snapshots, name, old event, log)
     }
   }
 
@@ -276,7 +276,7 @@ pub fn Auditor.record(edit self, take event: Event) fails InvalidEvent {
   claim if succeeds {
     name = (old event).member()
     @cluster.replica(name)
-      .keeps_wins((old @cluster).replica(name), old event, old @cluster.committed.size)
+      .updates_wins((old @cluster).replica(name), old event, old @cluster.committed.size)
   }
 
   // Only such an election is held against a member.
@@ -673,10 +673,12 @@ proof fn losers_are_listed(
   }
 
   require identical(overlap, before.overlap(event))
-  require now.follows(was, event),
-    now.keeps_memory(was, event, overlap),
-    now.keeps_progress(was, event, overlap)
-  require now.losers.follows(was.losers, now.log.memory.items, now.commit_index, after.committed)
+  require now.updates_committed(was, event),
+    now.updates_memory(was, event, overlap),
+    now.updates_progress(was, event, overlap)
+  require now.losers.gains_conflicts(
+    was.losers, now.log.memory.items, now.commit_index, after.committed,
+  )
   require if event is (:commit(_, through) | :snapshot(_, _, through)) {
     conflicts.finds_conflicts(findings, before, member, was.log.memory.items, through)
   }
@@ -762,8 +764,8 @@ proof fn Auditor.accounts_for_commits(self, earlier: Auditor, event: Event, over
   spec was = earlier.cluster.replica(event.member())
   spec now = @cluster.replica(event.member())
 
-  require identical(overlap, earlier.cluster.overlap(event)), now.follows(was, event)
-  require now.keeps_memory(was, event, overlap), now.keeps_progress(was, event, overlap)
+  require identical(overlap, earlier.cluster.overlap(event)), now.updates_committed(was, event)
+  require now.updates_memory(was, event, overlap), now.updates_progress(was, event, overlap)
 
   claim if event is (:commit(member, through) | :snapshot(member, _, through)) {
     every index in 1..=through {
@@ -796,7 +798,7 @@ proof fn Auditor.accounts_for_commits(self, earlier: Auditor, event: Event, over
 proof fn Auditor.remembers_losers(self, earlier: Auditor, member: Text) {
   spec now = @cluster.replica(member)
 
-  require now.losers.follows(
+  require now.losers.gains_conflicts(
     earlier.cluster.replica(member).losers,
     now.log.memory.items,
     now.commit_index,

@@ -141,7 +141,7 @@ pub proof fn Losers.copies_decide(self, log: [Stored], past: [List<Stored>], com
 }
 
 // The losers are those of before, and the conflicts in the log's first `size` entries.
-pub spec fn Losers.follows(
+pub spec fn Losers.gains_conflicts(
   self,
   before: Losers,
   log: [Stored],
@@ -170,7 +170,7 @@ pub proof fn Losers.adds_all(
   require @adds(before, log, agreement.agrees, end), agreement.describes(log, committed)
   require before.tracks(past, committed), goes_back(log, past)
 
-  claim @follows(before, log, end, committed) and @covers(log, end, committed)
+  claim @gains_conflicts(before, log, end, committed) and @covers(log, end, committed)
   claim @tracks(past, committed)
 
   before.copies_decide(log, past, committed)

@@ -5,8 +5,9 @@ import ./logaudit {
 }
 import ./rules/elections { is_double_vote }
 
-pub data Commit { member: Text, through: Int }
-pub data Election { member: Text, term: Int }
+// The arguments of a `commit` and an `elect` event.
+pub data CommitEvent { member: Text, through: Int }
+pub data ElectEvent { member: Text, term: Int }
 
 // However long a trace is, its audit has each index where two of its events commit different
 // entries.
@@ -102,9 +103,9 @@ pub proof fn audit_cites_the_trace(initial: Membership, trace: [Event]) {
 // first commit or between the two.
 pub fn conflicts_are_reported(
   edit auditor: Auditor,
-  first: Commit,
+  first: CommitEvent,
   between: [Event],
-  second: Commit,
+  second: CommitEvent,
   index: Int,
 ) -> ProofOnly<Bool> {
   require 1 <= index <= min(first.through, second.through)
@@ -128,9 +129,9 @@ pub fn conflicts_are_reported(
 // commit reports the leader, whatever came between the two.
 pub fn late_commits_are_reported(
   edit auditor: Auditor,
-  election: Election,
+  election: ElectEvent,
   between: [Event],
-  commit: Commit,
+  commit: CommitEvent,
   index: Int,
 ) -> ProofOnly<Bool> {
   require 1 <= index <= commit.through
@@ -162,9 +163,9 @@ pub fn late_commits_are_reported(
 // The same in the other order, where it's the election that reports the leader.
 pub fn late_elections_are_reported(
   edit auditor: Auditor,
-  commit: Commit,
+  commit: CommitEvent,
   between: [Event],
-  election: Election,
+  election: ElectEvent,
   index: Int,
 ) -> ProofOnly<Bool> {
   require 1 <= index <= commit.through

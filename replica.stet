@@ -91,14 +91,14 @@ pub fn Replica.advance(
   proved require @agrees_with(committed)
 
   claim @agrees_with(committed) by { cases event }
-  claim @follows(old self, event)
-  claim @keeps_disk(old self, event, overlap) and @keeps_memory(old self, event, overlap)
-  claim @keeps_term(old self, event, overlap) and @keeps_progress(old self, event, overlap)
-  claim @keeps_unsaved(old self, event) and identical(@losers, old @losers)
+  claim @updates_committed(old self, event)
+  claim @updates_disk(old self, event, overlap) and @updates_memory(old self, event, overlap)
+  claim @updates_term(old self, event, overlap) and @updates_progress(old self, event, overlap)
+  claim @leaves_brought_unsaved(old self, event) and identical(@losers, old @losers)
   claim @numbers_append(old self, event, number)
-  claim @keeps_snapshots(old self, event, overlap) and @keeps_place(old self, overlap)
+  claim @updates_snapshots(old self, event, overlap) and @updates_place(old self, overlap)
   claim if (old self).tracks_wins(committed.size) {
-    @tracks_wins(committed.size) and @keeps_wins(old self, event, committed.size)
+    @tracks_wins(committed.size) and @updates_wins(old self, event, committed.size)
   }
 
   was_leader = @leadership is not none
@@ -143,7 +143,7 @@ pub fn Replica.compare_with(edit self, committed: [Commit], past: ProofOnly<List
 
   claim identical(self, Replica { ..old self, agreement: @agreement, losers: @losers })
   claim @agrees_with(committed) and @tracks_losers(past, committed)
-  claim @losers.follows(old @losers, @log.memory.items, @commit_index, committed)
+  claim @losers.gains_conflicts(old @losers, @log.memory.items, @commit_index, committed)
 
   for offset in @agreement.size..min(@log.memory.size, committed.size) {
     @agreement.push(@log.memory.at(offset).entry.value == committed[offset].entry.value)
@@ -367,7 +367,7 @@ pub proof fn Replica.still_goes_back(
   past: [List<Stored>],
 ) {
   require before.goes_back(past), @numbers_append(before, event, past.size + 1)
-  require @keeps_memory(before, event, overlap), @keeps_disk(before, event, overlap)
+  require @updates_memory(before, event, overlap), @updates_disk(before, event, overlap)
   require if overlap is some(found) {
     goes_back(found.snapshot.copies.items, past)
       and is_common_size(before.log.memory.items, found.snapshot.copies.items, found.size)
@@ -387,7 +387,7 @@ pub spec fn Replica.knows_reach(self, snapshots: Snapshots) -> Bool {
       or any name in @saved_snapshots { snapshots.get(name)?.size() == @snapshot_reach })
 }
 
-pub proof fn Replica.keeps_reach(self, before: Snapshots, after: Snapshots) {
+pub proof fn Replica.still_knows_reach(self, before: Snapshots, after: Snapshots) {
   require @knows_reach(before)
   require every name: Text {
     before.get(name) is none or identical(after.get(name), before.get(name))
@@ -396,8 +396,11 @@ pub proof fn Replica.keeps_reach(self, before: Snapshots, after: Snapshots) {
   claim @knows_reach(after)
 }
 
+// Each `updates_` function below says how an event changes one part of a member. It's true if self
+// is what the event should make of `before`.
+
 // A place is empty, or what is left of the last one, or was found by a snapshot.
-pub spec fn Replica.keeps_place(self, before: Replica, overlap: Overlap?) -> Bool {
+pub spec fn Replica.updates_place(self, before: Replica, overlap: Overlap?) -> Bool {
   @place.size == 0
     or (@place.line == before.place.line
       and @place.size <= before.place.size
@@ -413,7 +416,7 @@ pub proof fn Replica.stays_at_place(
   overlap: Overlap?,
   snapshots: Snapshots,
 ) {
-  require @keeps_place(before, overlap), snapshots.is_at(before.place, before.log.memory.items)
+  require @updates_place(before, overlap), snapshots.is_at(before.place, before.log.memory.items)
   require if overlap is some(found) {
     snapshots.is_at(found.snapshot.place(), found.snapshot.copies.items)
   }
@@ -422,7 +425,7 @@ pub proof fn Replica.stays_at_place(
 }
 
 // Only a `save_snapshot` adds to the member's saved snapshots, and only a wipe takes any away.
-pub spec fn Replica.keeps_snapshots(
+pub spec fn Replica.updates_snapshots(
   self,
   before: Replica,
   event: Event,
@@ -447,7 +450,12 @@ pub spec fn Replica.tracks_wins(self, committed_size: Size) -> Bool {
 
 // An election notes each uncommitted entry that its winner lacks and no other, and no event erases
 // that.
-pub spec fn Replica.keeps_wins(self, before: Replica, event: Event, committed_size: Size) -> Bool {
+pub spec fn Replica.updates_wins(
+  self,
+  before: Replica,
+  event: Event,
+  committed_size: Size,
+) -> Bool {
   if event is :elect(_, term) {
     @wins.remembers(before.wins)
       and @wins.knows_of(term, before.log.memory.items, committed_size)
@@ -459,7 +467,7 @@ pub spec fn Replica.keeps_wins(self, before: Replica, event: Event, committed_si
 
 // Short of an install, only a commit or a taking raises the commit index, and the entries up to it
 // stay as they were.
-pub spec fn Replica.follows(self, before: Replica, event: Event) -> Bool {
+pub spec fn Replica.updates_committed(self, before: Replica, event: Event) -> Bool {
   if event is (:commit(_, through) | :snapshot(_, _, through)) {
     identical(@log, before.log)
       and @commit_index == max(before.commit_index, min(through, @log.memory.size))
@@ -495,7 +503,7 @@ pub spec fn Replica.saved_by(self, event: Event, overlap: Overlap?) -> Int {
 // Only a save or a saved snapshot writes the disk, which then holds no more than was saved. Either
 // stops short of any brought entry that the snapshot doesn't have, and the rest of a save waits
 // until it's removed. A crash leaves the disk's entries and no others, and a wipe leaves none.
-pub spec fn Replica.keeps_disk(self, before: Replica, event: Event, overlap: Overlap?) -> Bool {
+pub spec fn Replica.updates_disk(self, before: Replica, event: Event, overlap: Overlap?) -> Bool {
   if event is :wipe(_) { return @log.disk.size == 0 and @log.waiting == 0 }
   if event is (:crash(_) | :restart(_)) {
     return identical(@log.disk, before.log.disk)
@@ -515,7 +523,7 @@ pub spec fn Replica.keeps_disk(self, before: Replica, event: Event, overlap: Ove
 }
 
 // A brought entry stays unsaved, and any write to the disk stops short of it.
-pub spec fn Replica.keeps_unsaved(self, before: Replica, event: Event) -> Bool {
+pub spec fn Replica.leaves_brought_unsaved(self, before: Replica, event: Event) -> Bool {
   every index: Int {
     if before.log.needs_snapshot(index) and event.is_ordinary_at(index) {
       @log.needs_snapshot(index)
@@ -525,7 +533,7 @@ pub spec fn Replica.keeps_unsaved(self, before: Replica, event: Event) -> Bool {
 }
 
 // An event changes the log in memory just as it says, and only an install brings entries.
-pub spec fn Replica.keeps_memory(self, before: Replica, event: Event, overlap: Overlap?) -> Bool {
+pub spec fn Replica.updates_memory(self, before: Replica, event: Event, overlap: Overlap?) -> Bool {
   kept = before.kept_by(event, overlap)
   marks_brought = event is (:crash(_) | :restart(_)) or every offset in 0..@log.memory.size {
     @log.is_brought(offset)
@@ -558,7 +566,7 @@ pub spec fn Replica.keeps_memory(self, before: Replica, event: Event, overlap: O
 
 // A crash goes back to the saved term and vote, and a wipe to term 0. Otherwise the term only
 // rises, which ends a vote and a leadership, and a vote in an old term changes neither.
-pub spec fn Replica.keeps_term(self, before: Replica, event: Event, overlap: Overlap?) -> Bool {
+pub spec fn Replica.updates_term(self, before: Replica, event: Event, overlap: Overlap?) -> Bool {
   if event is :wipe(_) {
     blank = TermState { term: 0, vote: none }
     return not @is_up and @current == blank and @saved == blank and @leadership is none
@@ -602,7 +610,12 @@ pub spec fn Replica.keeps_term(self, before: Replica, event: Event, overlap: Ove
 
 // Short of a crash or a wipe, the commit index falls only as far as the log is cut, and the applied
 // index only rises, by an apply or an install.
-pub spec fn Replica.keeps_progress(self, before: Replica, event: Event, overlap: Overlap?) -> Bool {
+pub spec fn Replica.updates_progress(
+  self,
+  before: Replica,
+  event: Event,
+  overlap: Overlap?,
+) -> Bool {
   if event is :wipe(_) { return @commit_index == 0 and @applied is none }
   if event is (:crash(_) | :restart(_)) and before.is_up { return true }
   commit_index = match event {

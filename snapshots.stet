@@ -177,7 +177,7 @@ pub spec fn Snapshots.extends(self, before: Snapshots) -> Bool {
 }
 
 // A taking makes its name stand for the start of its member's log, and nothing else changes a name.
-pub spec fn Snapshots.keeps(
+pub spec fn Snapshots.updates_name(
   self,
   before: Snapshots,
   name: Str,
@@ -193,7 +193,7 @@ pub spec fn Snapshots.keeps(
   }
 }
 
-pub proof fn Snapshots.keeps_places(self, before: Snapshots, place: Place, log: [Stored]) {
+pub proof fn Snapshots.still_has_place(self, before: Snapshots, place: Place, log: [Stored]) {
   require @extends(before), before.is_at(place, log)
 
   claim @is_at(place, log)

@@ -21,7 +21,7 @@ pub fn unsupported(cluster: Cluster, member: Str, through: Int) -> Finding? {
     }
 
     finding = no_majority(cluster, member, first, last)
-      else earlier_term(cluster, member, leadership.term, first, last)
+      else uncovered(cluster, member, leadership.term, first, last)
     if finding is some(found) {
       // Both shortfalls come of counting a majority of the leader's membership.
       earlier = found.earlier + [leadership.elected_at] + replica.membership_evidence()
@@ -71,10 +71,11 @@ fn no_majority(cluster: Cluster, member: Str, first: Int, last: Int) -> Finding?
   none
 }
 
-// A majority isn't enough for an entry of an earlier term, which a later leader may still replace
-// (figure 8 of the Raft paper). It's safe once a majority has saved one of this leader's own after
-// it, even if the commit stops short of that one.
-fn earlier_term(cluster: Cluster, member: Str, term: Int, first: Int, last: Int) -> Finding? {
+// A majority isn't enough for an entry of any term but the leader's, which a later leader may still
+// replace (figure 8 of the Raft paper). It's safe once a majority has saved one of this leader's
+// own after it, even if the commit stops short of that one. The shortfall is called `earlier_term`
+// for the usual case, but a leader that has forgotten a term can hold an entry of a later one.
+fn uncovered(cluster: Cluster, member: Str, term: Int, first: Int, last: Int) -> Finding? {
   require 1 <= first <= last <= cluster.replica(member).log.memory.size
 
   claim (result is none) == is_covered(cluster, member, term, last)

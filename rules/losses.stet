@@ -34,7 +34,7 @@ pub fn crashed(cluster: Cluster, member: Str) -> Finding? {
   claim if result is some(found) { blames_holder(found.violation, member) }
 
   log = cluster.replica(member).log
-  index = try first_lost(cluster, member, keeps_disk: true)
+  index = try first_lost(cluster, member, :crash)
   lost(member, index, cluster.committed[index - 1], :last_copy_crashed, log.unsaved_evidence(index))
 }
 
@@ -45,15 +45,17 @@ pub fn wiped(cluster: Cluster, member: Str) -> Finding? {
   claim if result is some(found) { blames_holder(found.violation, member) }
 
   log = cluster.replica(member).log
-  index = try first_lost(cluster, member, keeps_disk: false)
+  index = try first_lost(cluster, member, :wipe)
   lost(member, index, cluster.committed[index - 1], :last_copy_wiped, log.origin(index))
 }
 
-// The first committed entry that no log would have if the member lost its memory, and perhaps its
-// disk too.
-fn first_lost(cluster: Cluster, member: Str, keeps_disk: Bool) -> Int? {
+// A crash takes a member's memory, and a wipe takes its disk too.
+type Outage = crash | wipe
+
+// The first committed entry that no log would have after the member's outage.
+fn first_lost(cluster: Cluster, member: Str, outage: Outage) -> Int? {
   claim (result is not none)
-    == if keeps_disk {
+    == if outage is :crash {
       has_unsaved_last_copy(cluster, member)
     } else {
       has_last_copy(cluster, member)
@@ -61,17 +63,17 @@ fn first_lost(cluster: Cluster, member: Str, keeps_disk: Bool) -> Int? {
 
   log = cluster.replica(member).log
   size = min(log.memory.size, cluster.committed.size)
-  var from = skip_spares(cluster, member, if keeps_disk { log.saved } else { 0 })
+  var from = skip_spares(cluster, member, if outage is :crash { log.saved } else { 0 })
   while from < size {
-    invariant every index in 1..=from { not goes_missing(cluster, member, index, keeps_disk) }
+    invariant every index in 1..=from { not goes_missing(cluster, member, index, outage) }
 
     to = min(from + batch_size, size)
     for index in from + 1..=to {
-      invariant every done in 1..index { not goes_missing(cluster, member, done, keeps_disk) }
+      invariant every done in 1..index { not goes_missing(cluster, member, done, outage) }
 
       entry = cluster.committed[index - 1].entry.value
       if not log.holds(index, entry) { continue }
-      if keeps_disk and log.disk.get(index - 1) is some(kept) and kept.entry.value == entry {
+      if outage is :crash and log.disk.get(index - 1) is some(kept) and kept.entry.value == entry {
         continue
       }
 
@@ -180,9 +182,9 @@ proof fn shares_copies(cluster: Cluster, member: Str, name: Str, alike: Int) {
   }
 }
 
-spec fn goes_missing(cluster: Cluster, member: Str, index: Int, keeps_disk: Bool) -> Bool {
+spec fn goes_missing(cluster: Cluster, member: Str, index: Int, outage: Outage) -> Bool {
   not is_spare(cluster, member, index)
-    and not (keeps_disk
+    and not (outage is :crash
       and cluster.has_on_disk(member, index, cluster.committed[index - 1].entry.value))
 }
 
@@ -213,8 +215,8 @@ pub proof fn last_copies_are_needed(
     before.committed,
   )
   require identical(overlap, before.overlap(event))
-  require after.replica(member).keeps_memory(before.replica(member), event, overlap)
-  require after.replica(member).keeps_disk(before.replica(member), event, overlap)
+  require after.replica(member).updates_memory(before.replica(member), event, overlap)
+  require after.replica(member).updates_disk(before.replica(member), event, overlap)
   require every other: Text {
     other == member or identical(after.replica(other), before.replica(other))
   }
