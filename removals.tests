@@ -16,7 +16,7 @@ test "a copy that is removed again and again has one record, and each removal ca
   expect removals.evidence(1, entry, before: 4) == []
 }
 
-test "an early entry's removal is found without reading each later drop of other entries" {
+test "an early entry's removal is found without reading each later removal of other entries" {
   var source = Log.new(), log = Log.new(), removals = Removals.new()
   for number in 1..=2 { source.push(Entry.command(1, "x"), number) }
   log.bring(Frozen.of(source.memory), 3)
