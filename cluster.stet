@@ -25,7 +25,9 @@ pub type Cluster {
     replica.commit_index <= @committed.size and replica.agrees_with(@committed)
   }
   claim every _, replica in @replicas { replica.tracks_wins(@committed.size) }
-  claim every _, replica in @replicas { @snapshots.is_at(replica.place, replica.log.memory.items) }
+  claim every _, replica in @replicas {
+    @snapshots.is_at(replica.shortcuts.place, replica.log.memory.items)
+  }
   claim @snapshots.are_sound(@past, @committed)
   claim every _, replica in @replicas { replica.knows_reach(@snapshots) }
   claim every _, replica in @replicas { replica.goes_back(@past) }
@@ -69,7 +71,7 @@ pub fn Cluster.find_overlap(self, event: Event) -> Overlap? {
   :install(member, name) | :save_snapshot(member, name) = event else return none
   snapshot = try @snapshots.get(name)
   replica = @replica(member)
-  Overlap { snapshot, size: snapshot.shared_with(replica.log.memory, replica.place) }
+  Overlap { snapshot, size: snapshot.shared_with(replica.log.memory, replica.shortcuts.place) }
 }
 
 pub fn Cluster.ballots_in(self, term: Int) -> [Ballot] { @ballots.get(term) else [] }
@@ -163,15 +165,15 @@ pub fn Cluster.advance(edit self, event: Event, number: Int) {
   if event is :snapshot(_, name, through) {
     spec taker = replica
     replica.add_snapshot(edit @snapshots, name, through, number)
-    proof @snapshots.admit(old @snapshots, name, log, taker.agreement, @past, @committed)
+    proof @snapshots.admit(old @snapshots, name, log, taker.shortcuts.agreement, @past, @committed)
   }
 
   prove @snapshots.extends(old @snapshots)
   prove every name, other in @replicas {
-    @snapshots.is_at(other.place, other.log.memory.items)
+    @snapshots.is_at(other.shortcuts.place, other.log.memory.items)
   } by {
     if name != member {
-      @snapshots.still_has_place(old @snapshots, other.place, other.log.memory.items)
+      @snapshots.still_has_place(old @snapshots, other.shortcuts.place, other.log.memory.items)
     }
   }
 

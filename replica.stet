@@ -1,11 +1,11 @@
 // One member's state, rebuilt from its events. Nothing here judges whether they were right.
 
-import ./agreement { Agreement }
 import ./entry { Commit, Entry }
 import ./event { Event }
 import ./log { Log, Stored, goes_back, is_common_size, starts_alike }
 import ./losers { Losers }
 import ./removals { Removals }
+import ./shortcuts { Shortcuts }
 import ./snapshots { Overlap, Place, Snapshots }
 import ./wins { Leadership, Wins }
 
@@ -29,20 +29,14 @@ pub type Replica {
   pub readonly applied: Applied? = none,       // The highest index since the latest crash.
   pub readonly crashed_at: Int? = none,        // The number of the latest crash.
   pub readonly wiped_at: Int? = none,          // The number of the latest wipe.
-  // How the log compares with the committed entries, as of the member's latest event. It saves the
-  // rules from reading the whole log again after each restart.
-  pub readonly agreement: Agreement = Agreement.new(),
-  // The same of the disk, as of a truncation that a crash may undo.
-  disk_agreement: Agreement = Agreement.new(),
+  pub readonly shortcuts: Shortcuts = Shortcuts.new(),
   pub readonly removals: Removals = Removals.new(),
   pub readonly wins: Wins = Wins.new(),  // A crash doesn't erase them.
-  unchanged: Size = 0,  // This many entries at the start of the log are as at the latest win.
-  pub readonly place: Place = Place {},  // How far the log is known to follow a line of snapshots.
   // A crash erases none of these three.
   pub readonly saved_snapshots: Set<Text> = Set(),
   pub readonly snapshot_reach: Size = 0,  // The highest index among those.
   pub readonly latest_snapshot: Used? = none,
-} where commit_index <= log.memory.size and place.size <= log.memory.size
+} where commit_index <= log.memory.size and shortcuts.place.size <= log.memory.size
 
 pub fn Replica.new() -> Replica { Replica {} }
 
@@ -141,17 +135,22 @@ pub fn Replica.compare_with(edit self, committed: [Commit], past: ProofOnly<List
   proved require @agrees_with(committed) and @commit_index <= committed.size
   proved require @losers.tracks(past, committed) and goes_back(@log.memory.items, past)
 
-  claim identical(self, Replica { ..old self, agreement: @agreement, losers: @losers })
+  claim identical(self, Replica { ..old self, shortcuts: @shortcuts, losers: @losers })
+  claim @shortcuts.has_only_compared(old @shortcuts)
   claim @agrees_with(committed) and @tracks_losers(past, committed)
   claim @losers.gains_conflicts(old @losers, @log.memory.items, @commit_index, committed)
 
-  for offset in @agreement.size..min(@log.memory.size, committed.size) {
-    @agreement.push(@log.memory.at(offset).entry.value == committed[offset].entry.value)
-  }
-
-  if not @agreement.has_conflict() { return }
-  @losers.add(@log.memory, @agreement, @commit_index)
-  proof @losers.adds_all(old @losers, @log.memory.items, @agreement, @commit_index, past, committed)
+  @shortcuts.compare(@log.memory, committed)
+  if not @shortcuts.agreement.has_conflict() { return }
+  @losers.add(@log.memory, @shortcuts.agreement, @commit_index)
+  proof @losers.adds_all(
+    old @losers,
+    @log.memory.items,
+    @shortcuts.agreement,
+    @commit_index,
+    past,
+    committed,
+  )
 }
 
 // Adds a snapshot of the start of the log, which the member has just committed.
@@ -162,10 +161,11 @@ pub fn Replica.add_snapshot(
   through: Size,
   at: Int,
 ) {
-  proved require snapshots.is_at(@place, @log.memory.items)
+  proved require snapshots.is_at(@shortcuts.place, @log.memory.items)
 
-  claim identical(self, Replica { ..old self, place: @place })
-  claim snapshots.extends(old snapshots) and snapshots.is_at(@place, @log.memory.items)
+  claim identical(self, Replica { ..old self, shortcuts: @shortcuts })
+  claim @shortcuts.has_only_moved(old @shortcuts)
+  claim snapshots.extends(old snapshots) and snapshots.is_at(@shortcuts.place, @log.memory.items)
   claim every other: Text {
     other == name or identical(snapshots.get(other), (old snapshots).get(other))
   }
@@ -173,21 +173,14 @@ pub fn Replica.add_snapshot(
   claim snapshots.get(name) is some(added)
     and 1 <= through <= @log.memory.size
     and identical(added.copies.items, @log.memory.items[..through])
-    and identical(added.agreement.agrees, @agreement.agrees[..min(through, @agreement.size)])
+    and identical(
+      added.agreement.agrees,
+      @shortcuts.agreement.agrees[..min(through, @shortcuts.agreement.size)],
+    )
 
   copies = Frozen.of(@log.memory.prefix(through))
-  place = snapshots.add(name, copies, @place, @agreement.prefix(through), at)
-  @reach(place)
-}
-
-// The log has been found to follow a line this far.
-fn Replica.reach(edit self, place: Place) {
-  if place.size >= @place.size { @place = place }
-}
-
-// The log starts with entries that have been compared already, in a snapshot or on the disk.
-fn Replica.adopt(edit self, known: Agreement) {
-  if known.size > @agreement.size { @agreement = known }
+  place = snapshots.add(name, copies, @shortcuts.place, @shortcuts.agreement.prefix(through), at)
+  @shortcuts.reach(place)
 }
 
 fn Replica.see_term(edit self, term: Int) {
@@ -206,8 +199,8 @@ fn Replica.elect(edit self, leadership: Leadership, committed_size: Size) {
   @leadership = leadership
 
   // Only the first commit at an index looks back at a win, so committed indexes needn't be kept.
-  @wins.add(leadership, @log.memory, max(@unchanged, committed_size))
-  @unchanged = @log.memory.size
+  @wins.add(leadership, @log.memory, max(@shortcuts.unchanged, committed_size))
+  @shortcuts.win(@log.memory.size)
 }
 
 fn Replica.append(edit self, index: Int, entry: Entry, number: Int) {
@@ -220,36 +213,29 @@ fn Replica.append(edit self, index: Int, entry: Entry, number: Int) {
 }
 
 fn Replica.truncate(edit self, size: Size, number: Int) {
-  // A crash may bring back saved entries that this removes, and they needn't be compared again.
-  if max(size, @disk_agreement.size) < min(@agreement.size, @log.saved) {
-    @disk_agreement = @agreement.prefix(@log.saved)
-  }
-
   @commit_index = min(@commit_index, size)
-  @agreement.truncate(size)
-  @unchanged = min(@unchanged, size)
-  @place.size = min(@place.size, size)
+  @shortcuts.truncate(size, @log.saved)
   @removals.add(@log, size, number)
   @log.truncate(size)
 }
 
 fn Replica.save(edit self, size: Size) {
   if size < @log.saved { return }
-  @disk_agreement.truncate(@log.saved)
+  @shortcuts.write(@log.saved)
   @log.save(size)
 }
 
 // The log starts with the `size` entries of a snapshot that the member has saved.
 fn Replica.save_as_snapshot(edit self, size: Size) {
   if size <= @log.saved { return }
-  @disk_agreement.truncate(@log.saved)
+  @shortcuts.write(@log.saved)
   @log.save_snapshot(size)
 }
 
 fn Replica.save_snapshot(edit self, name: Str, overlap: Overlap) {
   @saved_snapshots.add(name)
   @snapshot_reach = max(@snapshot_reach, overlap.snapshot.size())
-  @reach(Place { line: overlap.snapshot.line, size: overlap.size })
+  @shortcuts.reach(Place { line: overlap.snapshot.line, size: overlap.size })
   if overlap.is_whole() { @save_as_snapshot(overlap.size) }
 }
 
@@ -280,8 +266,8 @@ fn Replica.install(
   prove @agrees_with(committed)
   prove starts_alike(@log.memory.items, overlap.snapshot.copies.items, size)
   prove overlap.snapshot.agreement.describes(@log.memory.items, committed)
-  @reach(overlap.snapshot.place())
-  @adopt(overlap.snapshot.agreement)
+  @shortcuts.reach(overlap.snapshot.place())
+  @shortcuts.adopt(overlap.snapshot.agreement)
   prove @agrees_with(committed)
   if @saved_snapshots.has(name) { @save_as_snapshot(size) }
   prove @agrees_with(committed)
@@ -295,10 +281,7 @@ fn Replica.crash(edit self, number: Int) {
   @is_up = false
   @crashed_at = number
   @current = @saved
-  @agreement.truncate(@log.saved)
-  @adopt(@disk_agreement)
-  @unchanged = min(@unchanged, @log.saved)
-  @place.size = min(@place.size, @log.saved)
+  @shortcuts.crash(@log.saved)
   @leadership = none
   @commit_index = 0
   @applied = none
@@ -322,8 +305,7 @@ fn Replica.wipe(edit self, number: Int) {
 }
 
 pub spec fn Replica.agrees_with(self, committed: [Commit]) -> Bool {
-  @agreement.describes(@log.memory.items, committed)
-    and @disk_agreement.describes(@log.disk.items, committed)
+  @shortcuts.agrees_with(@log, committed)
 }
 
 // The member's losers include each conflict that it has committed, and their copies can be trusted.
@@ -401,13 +383,13 @@ pub proof fn Replica.still_knows_reach(self, before: Snapshots, after: Snapshots
 
 // A place is empty, or what is left of the last one, or was found by a snapshot.
 pub spec fn Replica.updates_place(self, before: Replica, overlap: Overlap?) -> Bool {
-  @place.size == 0
-    or (@place.line == before.place.line
-      and @place.size <= before.place.size
-      and starts_alike(@log.memory.items, before.log.memory.items, @place.size))
+  @shortcuts.place.size == 0
+    or (@shortcuts.place.line == before.shortcuts.place.line
+      and @shortcuts.place.size <= before.shortcuts.place.size
+      and starts_alike(@log.memory.items, before.log.memory.items, @shortcuts.place.size))
     or (overlap is some(found)
-      and @place.line == found.snapshot.line
-      and starts_alike(@log.memory.items, found.snapshot.copies.items, @place.size))
+      and @shortcuts.place.line == found.snapshot.line
+      and starts_alike(@log.memory.items, found.snapshot.copies.items, @shortcuts.place.size))
 }
 
 pub proof fn Replica.stays_at_place(
@@ -416,12 +398,13 @@ pub proof fn Replica.stays_at_place(
   overlap: Overlap?,
   snapshots: Snapshots,
 ) {
-  require @updates_place(before, overlap), snapshots.is_at(before.place, before.log.memory.items)
+  require @updates_place(before, overlap),
+    snapshots.is_at(before.shortcuts.place, before.log.memory.items)
   require if overlap is some(found) {
     snapshots.is_at(found.snapshot.place(), found.snapshot.copies.items)
   }
 
-  claim snapshots.is_at(@place, @log.memory.items)
+  claim snapshots.is_at(@shortcuts.place, @log.memory.items)
 }
 
 // Only a `save_snapshot` adds to the member's saved snapshots, and only a wipe takes any away.
@@ -445,7 +428,7 @@ pub spec fn Replica.updates_snapshots(
 }
 
 pub spec fn Replica.tracks_wins(self, committed_size: Size) -> Bool {
-  @wins.tracks(@log.memory.items, @unchanged, committed_size)
+  @wins.tracks(@log.memory.items, @shortcuts.unchanged, committed_size)
 }
 
 // An election notes each uncommitted entry that its winner lacks and no other, and no event erases

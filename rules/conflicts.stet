@@ -24,8 +24,13 @@ pub fn in_commit(cluster: Cluster, member: Str, through: Int) -> List<Finding> {
   end = min(through, min(log.size, cluster.committed.size))
 
   // Nearly every commit stops here.
-  if replica.agreement.skip_agreed(replica.commit_index) >= end { return [] }
-  in_span(cluster, member, replica, Span { log, agreement: replica.agreement, kept: end, end })
+  if replica.shortcuts.agreement.skip_agreed(replica.commit_index) >= end { return [] }
+  in_span(cluster, member, replica, Span {
+    log,
+    agreement: replica.shortcuts.agreement,
+    kept: end,
+    end,
+  })
 }
 
 // The same for an install. It can't be unsupported, since the taking has committed as far.

@@ -18,7 +18,7 @@ pub fn lacking_at_election(cluster: Cluster, member: Str, term: Int) -> Finding?
   }
 
   replica = cluster.replica(member)
-  var from = replica.agreement.skip_agreed(0)
+  var from = replica.shortcuts.agreement.skip_agreed(0)
   while from < cluster.committed.size {
     to = min(from + batch_size, cluster.committed.size)
     for position, commit in cluster.committed[from..to] {
@@ -29,7 +29,7 @@ pub fn lacking_at_election(cluster: Cluster, member: Str, term: Int) -> Finding?
       }
     }
 
-    from = replica.agreement.skip_agreed(to)
+    from = replica.shortcuts.agreement.skip_agreed(to)
   }
 
   none

@@ -92,14 +92,14 @@ fn skip_spares(cluster: Cluster, member: Str, from: Size) -> Size {
   claim result >= from and every index in from + 1..=result { is_spare(cluster, member, index) }
 
   ours = cluster.replica(member)
-  var end = ours.agreement.skip_conflicts(from)
+  var end = ours.shortcuts.agreement.skip_conflicts(from)
   for name, other in cluster.replicas {
     invariant end >= from and every index in from + 1..=end { is_spare(cluster, member, index) }
 
     if name == member { continue }
-    alike = min(ours.place.size, other.place.along(ours.place.line))
+    alike = min(ours.shortcuts.place.size, other.shortcuts.place.along(ours.shortcuts.place.line))
     proof shares_copies(cluster, member, name, alike)
-    end = max(end, other.agreement.skip_agreed(max(from, alike)))
+    end = max(end, other.shortcuts.agreement.skip_agreed(max(from, alike)))
   }
 
   end
@@ -168,14 +168,15 @@ proof fn shares_copies(cluster: Cluster, member: Str, name: Str, alike: Int) {
   spec ours = cluster.replica(member)
   spec theirs = cluster.replica(name)
 
-  require alike == min(ours.place.size, theirs.place.along(ours.place.line))
+  require alike
+    == min(ours.shortcuts.place.size, theirs.shortcuts.place.along(ours.shortcuts.place.line))
 
   claim every index in 1..=alike {
     not cluster.has_copy(member, index) or cluster.has_copy(name, index)
   }
 
-  prove cluster.snapshots.is_at(ours.place, ours.log.memory.items)
-  prove cluster.snapshots.is_at(theirs.place, theirs.log.memory.items)
+  prove cluster.snapshots.is_at(ours.shortcuts.place, ours.log.memory.items)
+  prove cluster.snapshots.is_at(theirs.shortcuts.place, theirs.log.memory.items)
   prove starts_alike(ours.log.memory.items, theirs.log.memory.items, alike)
   prove every index in 1..=alike {
     cluster.has_copy(member, index) == cluster.has_copy(name, index)
