@@ -90,8 +90,8 @@ pub fn Cluster.advance(edit self, event: Event, number: Int) {
   proved require number == @past.size + 1
 
   claim @past.size == number
-  claim @replica(member).losers.gains_conflicts(
-    was.losers,
+  claim @replica(member).trail.losers.gains_conflicts(
+    was.trail.losers,
     @replica(member).log.memory.items,
     @replica(member).commit_index,
     @committed,

@@ -596,7 +596,7 @@ pub spec fn Auditor.commit_term(self, member: Str) -> Int {
 
 // The member has won a later term than `term` without this entry.
 pub spec fn Auditor.won_without(self, member: Str, index: Int, entry: Entry, term: Int) -> Bool {
-  @cluster.replica(member).wins.lacked(index, entry, term)
+  @cluster.replica(member).trail.wins.lacked(index, entry, term)
 }
 
 pub spec fn Auditor.lacks_committed(self, member: Str, term: Int) -> Bool {
@@ -629,13 +629,13 @@ pub spec fn Auditor.loser(self, member: Str, index: Int) -> Entry? {
 
 // This entry has been the member's `loser` at this index, after some event.
 pub spec fn Auditor.had_loser(self, member: Str, index: Int, entry: Entry) -> Bool {
-  index >= 1 and @cluster.replica(member).losers.has(index - 1, entry)
+  index >= 1 and @cluster.replica(member).trail.losers.has(index - 1, entry)
 }
 
 // Each losing entry that a member has ever committed has a conflict reported at its index.
 spec fn reports_conflicts(cluster: Cluster, faults: [Fault]) -> Bool {
   every name: Text, offset: Int, entry: Entry {
-    if cluster.replica(name).losers.has(offset, entry) { has_conflict(faults, offset + 1) }
+    if cluster.replica(name).trail.losers.has(offset, entry) { has_conflict(faults, offset + 1) }
   }
 }
 
@@ -647,8 +647,8 @@ spec fn lists_losers(
   findings: [reports.Finding],
 ) -> Bool {
   every offset: Int, entry: Entry {
-    if after.replica(member).losers.has(offset, entry)
-        and not before.replica(member).losers.has(offset, entry) {
+    if after.replica(member).trail.losers.has(offset, entry)
+        and not before.replica(member).trail.losers.has(offset, entry) {
       any finding in findings { conflicts.names_loser(finding.violation, offset + 1, entry) }
     }
   }
@@ -676,8 +676,8 @@ proof fn losers_are_listed(
   require now.updates_committed(was, event),
     now.updates_memory(was, event, overlap),
     now.updates_progress(was, event, overlap)
-  require now.losers.gains_conflicts(
-    was.losers, now.log.memory.items, now.commit_index, after.committed,
+  require now.trail.losers.gains_conflicts(
+    was.trail.losers, now.log.memory.items, now.commit_index, after.committed,
   )
   require if event is (:commit(_, through) | :snapshot(_, _, through)) {
     conflicts.finds_conflicts(findings, before, member, was.log.memory.items, through)
@@ -695,7 +695,7 @@ proof fn losers_are_listed(
 
   claim lists_losers(before, after, member, findings)
 
-  was.losers.treats_equals_alike()
+  was.trail.losers.treats_equals_alike()
   if event is :install(_, _) and overlap is some(found) {
     prove every i in 0..now.commit_index {
       if i < found.snapshot.size() {
@@ -709,13 +709,13 @@ proof fn losers_are_listed(
       entry = now.log.memory.items[i].entry.value
       i >= before.committed.size
         or entry == before.committed[i].entry.value
-        or was.losers.has(i, entry)
+        or was.trail.losers.has(i, entry)
         or any finding in findings { conflicts.names_loser(finding.violation, i + 1, entry) }
     } by {
       copies = found.snapshot.copies.items
       prove copies[i].entry.value == now.log.memory.items[i].entry.value
-      prove was.losers.has(i, copies[i].entry.value)
-        == was.losers.has(i, now.log.memory.items[i].entry.value)
+      prove was.trail.losers.has(i, copies[i].entry.value)
+        == was.trail.losers.has(i, now.log.memory.items[i].entry.value)
       prove every finding in findings {
         conflicts.names_loser(finding.violation, i + 1, copies[i].entry.value)
           == conflicts.names_loser(finding.violation, i + 1, now.log.memory.items[i].entry.value)
@@ -726,7 +726,7 @@ proof fn losers_are_listed(
   prove every i in 0..min(now.commit_index, before.committed.size) {
     entry = now.log.memory.items[i].entry.value
     entry == before.committed[i].entry.value
-      or was.losers.has(i, entry)
+      or was.trail.losers.has(i, entry)
       or any finding in findings { conflicts.names_loser(finding.violation, i + 1, entry) }
   }
 }
@@ -752,8 +752,8 @@ proof fn conflicts_stay_reported(
 
   claim reports_conflicts(after, faults)
   claim every name: Text, offset: Int, entry: Entry {
-    if after.replica(name).losers.has(offset, entry)
-        and not before.replica(name).losers.has(offset, entry) {
+    if after.replica(name).trail.losers.has(offset, entry)
+        and not before.replica(name).trail.losers.has(offset, entry) {
       faults[earlier.size..].any(fault => conflicts.names_loser(fault.violation, offset + 1, entry))
     }
   }
@@ -779,7 +779,7 @@ proof fn Auditor.accounts_for_commits(self, earlier: Auditor, event: Event, over
     }
   }
 
-  prove now.losers.covers(now.log.memory.items, now.commit_index, @cluster.committed)
+  prove now.trail.losers.covers(now.log.memory.items, now.commit_index, @cluster.committed)
   prove every i in 0..now.commit_index { @accounts_for(i + 1, now.log.memory.items[i].entry.value) }
   if event is :install(_, name) and overlap is some(found) {
     prove found.snapshot.size() <= now.commit_index
@@ -798,8 +798,8 @@ proof fn Auditor.accounts_for_commits(self, earlier: Auditor, event: Event, over
 proof fn Auditor.remembers_losers(self, earlier: Auditor, member: Text) {
   spec now = @cluster.replica(member)
 
-  require now.losers.gains_conflicts(
-    earlier.cluster.replica(member).losers,
+  require now.trail.losers.gains_conflicts(
+    earlier.cluster.replica(member).trail.losers,
     now.log.memory.items,
     now.commit_index,
     @cluster.committed,

@@ -17,25 +17,39 @@ pub data Applied { index: Int, at: Int }
 // An event that took or installed the snapshot of this name.
 pub data Used { name: Text, at: Int }
 
+// The audit's record of what a member has done. Neither a crash nor a wipe erases any of it.
+pub data Trail {
+  losers: Losers = Losers.new(),
+  removals: Removals = Removals.new(),
+  wins: Wins = Wins.new(),
+  latest_snapshot: Used? = none,
+  // The numbers of the latest crash, the latest wipe, and the latest event that ended a leadership.
+  crashed_at: Int? = none,
+  wiped_at: Int? = none,
+  deposed_at: Int? = none,
+}
+
+// A new field goes here only if the member itself would know it. One that outlives a wipe belongs
+// in Trail, and one that's only for speed in Shortcuts.
 pub type Replica {
+  // What the member has in memory. `crash` resets each of these.
   pub readonly is_up: Bool = true,
   pub readonly current: TermState = TermState {},
-  pub readonly saved: TermState = TermState {},
-  pub readonly log: Log = Log.new(),
   pub readonly leadership: Leadership? = none,
-  deposed_at: Int? = none,  // The number of the latest event that ended a leadership.
   pub readonly commit_index: Size = 0,
-  pub readonly losers: Losers = Losers.new(),  // Neither a crash nor a wipe erases them.
-  pub readonly applied: Applied? = none,       // The highest index since the latest crash.
-  pub readonly crashed_at: Int? = none,        // The number of the latest crash.
-  pub readonly wiped_at: Int? = none,          // The number of the latest wipe.
-  pub readonly shortcuts: Shortcuts = Shortcuts.new(),
-  pub readonly removals: Removals = Removals.new(),
-  pub readonly wins: Wins = Wins.new(),  // A crash doesn't erase them.
-  // A crash erases none of these three.
+  pub readonly applied: Applied? = none,  // The highest index since the latest crash.
+
+  // Its log, which has a part in memory and a part on the disk.
+  pub readonly log: Log = Log.new(),
+
+  // What else it has on its disk. Only a wipe resets these.
+  pub readonly saved: TermState = TermState {},
   pub readonly saved_snapshots: Set<Text> = Set(),
   pub readonly snapshot_reach: Size = 0,  // The highest index among those.
-  pub readonly latest_snapshot: Used? = none,
+
+  // What the audit knows about it.
+  pub readonly trail: Trail = Trail {},
+  pub readonly shortcuts: Shortcuts = Shortcuts.new(),
 } where commit_index <= log.memory.size and shortcuts.place.size <= log.memory.size
 
 pub fn Replica.new() -> Replica { Replica {} }
@@ -55,8 +69,8 @@ pub fn Replica.membership_evidence(self) -> List<Int> {
 // must have come back from the disk, so then the latest crash is cited too.
 pub fn Replica.entry_evidence(self, index: Int) -> List<Int> {
   origin = @log.origin(index)
-  if @removals.latest_at(index) is some(removal) and origin.all(number => number < removal) {
-    origin + [@crashed_at else panic("only a crash brings a copy back")]
+  if @trail.removals.latest_at(index) is some(removal) and origin.all(number => number < removal) {
+    origin + [@trail.crashed_at else panic("only a crash brings a copy back")]
   } else {
     origin
   }
@@ -65,7 +79,7 @@ pub fn Replica.entry_evidence(self, index: Int) -> List<Int> {
 // The latest election of a member that doesn't lead, and the event that ended that leadership,
 // unless it has never led.
 pub fn Replica.deposal_evidence(self) -> List<Int> {
-  if @deposed_at is some(ending) { [@wins.latest_election(), ending] } else { [] }
+  if @trail.deposed_at is some(ending) { [@trail.wins.latest_election(), ending] } else { [] }
 }
 
 // Follows an event of this member's, which `refusal` has accepted. `committed` is the first commit
@@ -88,7 +102,7 @@ pub fn Replica.advance(
   claim @updates_committed(old self, event)
   claim @updates_disk(old self, event, overlap) and @updates_memory(old self, event, overlap)
   claim @updates_term(old self, event, overlap) and @updates_progress(old self, event, overlap)
-  claim @leaves_brought_unsaved(old self, event) and identical(@losers, old @losers)
+  claim @leaves_brought_unsaved(old self, event) and identical(@trail.losers, old @trail.losers)
   claim @numbers_append(old self, event, number)
   claim @updates_snapshots(old self, event, overlap) and @updates_place(old self, overlap)
   claim if (old self).tracks_wins(committed.size) {
@@ -117,7 +131,7 @@ pub fn Replica.advance(
     }
     :snapshot(_, name, through) => {
       @commit(through)
-      @latest_snapshot = Used { name, at: number }
+      @trail.latest_snapshot = Used { name, at: number }
     }
     :install(_, name) =>
       @install(name, overlap else panic("the snapshot is known"), number, proof_only(committed))
@@ -126,25 +140,31 @@ pub fn Replica.advance(
     :wipe(_) => @wipe(number)
   }
 
-  if was_leader and @leadership is none { @deposed_at = number }
+  if was_leader and @leadership is none { @trail.deposed_at = number }
 }
 
 // Compares the log with the committed entries, from where that last stopped, and notes any
 // conflicts that the member has just committed.
 pub fn Replica.compare_with(edit self, committed: [Commit], past: ProofOnly<List<List<Stored>>>) {
   proved require @agrees_with(committed) and @commit_index <= committed.size
-  proved require @losers.tracks(past, committed) and goes_back(@log.memory.items, past)
+  proved require @trail.losers.tracks(past, committed) and goes_back(@log.memory.items, past)
 
-  claim identical(self, Replica { ..old self, shortcuts: @shortcuts, losers: @losers })
+  claim identical(self, Replica { ..old self, shortcuts: @shortcuts, trail: @trail })
+  claim identical(@trail, Trail { ..old @trail, losers: @trail.losers })
   claim @shortcuts.has_only_compared(old @shortcuts)
   claim @agrees_with(committed) and @tracks_losers(past, committed)
-  claim @losers.gains_conflicts(old @losers, @log.memory.items, @commit_index, committed)
+  claim @trail.losers.gains_conflicts(
+    old @trail.losers,
+    @log.memory.items,
+    @commit_index,
+    committed,
+  )
 
   @shortcuts.compare(@log.memory, committed)
   if not @shortcuts.agreement.has_conflict() { return }
-  @losers.add(@log.memory, @shortcuts.agreement, @commit_index)
-  proof @losers.adds_all(
-    old @losers,
+  @trail.losers.add(@log.memory, @shortcuts.agreement, @commit_index)
+  proof @trail.losers.adds_all(
+    old @trail.losers,
     @log.memory.items,
     @shortcuts.agreement,
     @commit_index,
@@ -199,7 +219,7 @@ fn Replica.elect(edit self, leadership: Leadership, committed_size: Size) {
   @leadership = leadership
 
   // Only the first commit at an index looks back at a win, so committed indexes needn't be kept.
-  @wins.add(leadership, @log.memory, max(@shortcuts.unchanged, committed_size))
+  @trail.wins.add(leadership, @log.memory, max(@shortcuts.unchanged, committed_size))
   @shortcuts.win(@log.memory.size)
 }
 
@@ -215,7 +235,7 @@ fn Replica.append(edit self, index: Int, entry: Entry, number: Int) {
 fn Replica.truncate(edit self, size: Size, number: Int) {
   @commit_index = min(@commit_index, size)
   @shortcuts.truncate(size, @log.saved)
-  @removals.add(@log, size, number)
+  @trail.removals.add(@log, size, number)
   @log.truncate(size)
 }
 
@@ -273,35 +293,28 @@ fn Replica.install(
   prove @agrees_with(committed)
   @commit(size)
   @apply(size, number)
-  @latest_snapshot = Used { name, at: number }
+  @trail.latest_snapshot = Used { name, at: number }
 }
 
 fn Replica.crash(edit self, number: Int) {
   if not @is_up { return }
   @is_up = false
-  @crashed_at = number
   @current = @saved
-  @shortcuts.crash(@log.saved)
   @leadership = none
   @commit_index = 0
   @applied = none
-  @removals.add(@log, @log.saved, number)
+
+  @shortcuts.crash(@log.saved)
+  @trail.crashed_at = number
+  @trail.removals.add(@log, @log.saved, number)
   @log.crash()
 }
 
-// The member is as a new one, but down. All that stays is the audit's record of what it did.
+// The member is as a new one, but down. Only its trail stays.
 fn Replica.wipe(edit self, number: Int) {
-  @removals.add(@log, 0, number)
-  self = Replica {
-    is_up: false,
-    wiped_at: number,
-    crashed_at: @crashed_at,
-    deposed_at: @deposed_at,
-    losers: replace(edit @losers, Losers.new()),
-    removals: replace(edit @removals, Removals.new()),
-    wins: replace(edit @wins, Wins.new()),
-    latest_snapshot: @latest_snapshot,
-  }
+  @trail.removals.add(@log, 0, number)
+  @trail.wiped_at = number
+  self = Replica { is_up: false, trail: replace(edit @trail, Trail {}) }
 }
 
 pub spec fn Replica.agrees_with(self, committed: [Commit]) -> Bool {
@@ -310,7 +323,8 @@ pub spec fn Replica.agrees_with(self, committed: [Commit]) -> Bool {
 
 // The member's losers include each conflict that it has committed, and their copies can be trusted.
 pub spec fn Replica.tracks_losers(self, past: [List<Stored>], committed: [Commit]) -> Bool {
-  @losers.tracks(past, committed) and @losers.covers(@log.memory.items, @commit_index, committed)
+  @trail.losers.tracks(past, committed)
+    and @trail.losers.covers(@log.memory.items, @commit_index, committed)
 }
 
 pub spec fn Replica.goes_back(self, past: [List<Stored>]) -> Bool {
@@ -428,7 +442,7 @@ pub spec fn Replica.updates_snapshots(
 }
 
 pub spec fn Replica.tracks_wins(self, committed_size: Size) -> Bool {
-  @wins.tracks(@log.memory.items, @shortcuts.unchanged, committed_size)
+  @trail.wins.tracks(@log.memory.items, @shortcuts.unchanged, committed_size)
 }
 
 // An election notes each uncommitted entry that its winner lacks and no other, and no event erases
@@ -440,11 +454,11 @@ pub spec fn Replica.updates_wins(
   committed_size: Size,
 ) -> Bool {
   if event is :elect(_, term) {
-    @wins.remembers(before.wins)
-      and @wins.knows_of(term, before.log.memory.items, committed_size)
-      and @wins.adds_only(before.wins, term, before.log.memory.items, committed_size)
+    @trail.wins.remembers(before.trail.wins)
+      and @trail.wins.knows_of(term, before.log.memory.items, committed_size)
+      and @trail.wins.adds_only(before.trail.wins, term, before.log.memory.items, committed_size)
   } else {
-    identical(@wins, before.wins)
+    identical(@trail.wins, before.trail.wins)
   }
 }
 

@@ -13,7 +13,7 @@ pub fn unsupported(cluster: Cluster, member: Str, index: Int) -> Finding? {
   if applied is not none and applied == committed { return none }
 
   var earlier = if applied is none {
-    replica.removals.evidence_at(index)
+    replica.trail.removals.evidence_at(index)
   } else {
     replica.entry_evidence(index)
   }

@@ -32,7 +32,7 @@ pub fn unsupported(cluster: Cluster, member: Str, through: Int) -> Finding? {
   if through <= size { return none }
   Finding {
     violation: :unsupported_commit(member, size + 1, :not_in_log),
-    earlier: replica.removals.evidence_at(size + 1),
+    earlier: replica.trail.removals.evidence_at(size + 1),
   }
 }
 
@@ -56,7 +56,7 @@ fn no_majority(cluster: Cluster, member: Str, first: Int, last: Int) -> Finding?
     for name, replica in cluster.replicas {
       if not replica.log.holds(index, stored.entry.value) {
         if membership.voters.has(name) or membership.outgoing.has(name) {
-          earlier += replica.removals.evidence(index, stored.entry.value)
+          earlier += replica.trail.removals.evidence(index, stored.entry.value)
         }
       } else if not saved_by.has(name) {
         unsaved_by.push(name)

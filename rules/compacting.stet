@@ -9,7 +9,7 @@ pub fn unsafe(cluster: Cluster, member: Str, through: Int) -> Finding? {
   if through <= replica.snapshot_reach { return none }
 
   var earlier = List<Int>()
-  if replica.latest_snapshot is some(used) { earlier.push(used.at) }
-  if replica.wiped_at is some(wipe) { earlier.push(wipe) }
+  if replica.trail.latest_snapshot is some(used) { earlier.push(used.at) }
+  if replica.trail.wiped_at is some(wipe) { earlier.push(wipe) }
   Finding { violation: :unsafe_compaction(member, through), earlier }
 }

@@ -72,10 +72,12 @@ fn in_span(cluster: Cluster, member: Str, replica: Replica, span: Span) -> List<
   claim result.is_empty() == every i in first..span.end { is_same(cluster, span.log, i) }
 
   start = min(replica.commit_index, span.kept)
-  proof replica.losers.copies_decide(span.log.items, cluster.past, cluster.committed)
-  proof replica.losers.copies_decide(replica.log.memory.items, cluster.past, cluster.committed)
-  proof replica.losers.treats_equals_alike()
-  prove replica.losers.covers(span.log.items, start, cluster.committed)
+  proof replica.trail.losers.copies_decide(span.log.items, cluster.past, cluster.committed)
+  proof replica.trail.losers.copies_decide(
+    replica.log.memory.items, cluster.past, cluster.committed,
+  )
+  proof replica.trail.losers.treats_equals_alike()
+  prove replica.trail.losers.covers(span.log.items, start, cluster.committed)
   disputed(cluster, replica, span, start).map(offset => conflict(cluster, replica, span, offset))
 }
 
@@ -83,7 +85,7 @@ fn in_span(cluster: Cluster, member: Str, replica: Replica, span: Span) -> List<
 // member has committed the same entry before, only the first is returned. The rest are old news.
 fn disputed(cluster: Cluster, replica: Replica, span: Span, start: Size) -> List<Size> {
   spec log = span.log.items
-  spec losers = replica.losers
+  spec losers = replica.trail.losers
 
   require span.end <= min(span.log.size, cluster.committed.size)
   proved require span.agreement.describes(log, cluster.committed)
@@ -123,7 +125,7 @@ fn disputed(cluster: Cluster, replica: Replica, span: Span, start: Size) -> List
 
     entry = span.log.at(offset).entry
     if entry.value != cluster.committed[offset].entry.value {
-      is_repeated = replica.losers.has(offset, entry.value)
+      is_repeated = replica.trail.losers.has(offset, entry.value)
       if not (is_repeated and has_repeat) { offsets.push(offset) }
       if is_repeated { has_repeat = true }
     }
@@ -139,11 +141,11 @@ fn disputed(cluster: Cluster, replica: Replica, span: Span, start: Size) -> List
 // the one returned. It knows the entries that it keeps by its own copies, and not by a snapshot's.
 fn end_of_repeats(replica: Replica, span: Span, start: Size) -> Size {
   if span.kept < span.end {
-    end = replica.losers.end_of_repeats(span.log, span.agreement, span.kept, span.end)
+    end = replica.trail.losers.end_of_repeats(span.log, span.agreement, span.kept, span.end)
     if end > span.kept { return end }
   }
 
-  replica.losers.end_of_repeats(replica.log.memory, span.agreement, start, span.kept)
+  replica.trail.losers.end_of_repeats(replica.log.memory, span.agreement, start, span.kept)
 }
 
 fn conflict(cluster: Cluster, replica: Replica, span: Span, offset: Size) -> Finding {
@@ -174,7 +176,7 @@ pub spec fn finds_conflicts(
 
   every i in 0..min(through, min(log.size, cluster.committed.size)) {
     log[i].entry.value == cluster.committed[i].entry.value
-      or cluster.replica(member).losers.has(i, log[i].entry.value)
+      or cluster.replica(member).trail.losers.has(i, log[i].entry.value)
       or any finding in findings { names_loser(finding.violation, i + 1, log[i].entry.value) }
   }
 }
@@ -199,7 +201,7 @@ spec fn has_one_repeat_at_most(offsets: [Size], losers: Losers, log: [Stored]) -
 pub spec fn is_repeat(violation: Violation, cluster: Cluster, member: Str) -> Bool {
   violation is :conflicting_commit(index, _, entry)
     and index >= 1
-    and cluster.replica(member).losers.has(index - 1, entry)
+    and cluster.replica(member).trail.losers.has(index - 1, entry)
 }
 
 pub spec fn names_loser(violation: Violation, index: Int, entry: Entry) -> Bool {

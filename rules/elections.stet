@@ -15,9 +15,9 @@ pub fn double_vote(cluster: Cluster, member: Str, term: Int, candidate: Str) -> 
   // A wipe takes even a saved vote, so no crash is needed to explain that it was forgotten.
   replica = cluster.replica(member)
   var earlier: List<Int> = [first.at]
-  if replica.wiped_at is some(wipe) and wipe > first.at {
+  if replica.trail.wiped_at is some(wipe) and wipe > first.at {
     earlier.push(wipe)
-  } else if replica.crashed_at is some(crash) and crash > first.at {
+  } else if replica.trail.crashed_at is some(crash) and crash > first.at {
     earlier.push(crash)
   }
 

@@ -24,7 +24,7 @@ pub fn lacking_at_election(cluster: Cluster, member: Str, term: Int) -> Finding?
     for position, commit in cluster.committed[from..to] {
       index = from + position + 1
       if commit.term < term and not replica.log.holds(index, commit.entry.value) {
-        removal = replica.removals.evidence(index, commit.entry.value)
+        removal = replica.trail.removals.evidence(index, commit.entry.value)
         return lost(member, index, commit, :missing_from_leader(term), removal)
       }
     }
@@ -115,7 +115,7 @@ fn latest_failure(
   require to <= log.size
 
   claim (result is not none) == any index in from + 1..=to {
-    replica.wins.lacked(index, log.items[index - 1].entry.value, term)
+    replica.trail.wins.lacked(index, log.items[index - 1].entry.value, term)
       or leads_without(replica, index, log.items[index - 1].entry.value, term)
   }
 
@@ -138,7 +138,7 @@ fn failed_election(replica: Replica, index: Int, entry: Entry, term: Int) -> Lea
     return sitting
   }
 
-  replica.wins.latest_without(index, entry, term)
+  replica.trail.wins.latest_without(index, entry, term)
 }
 
 // How a leader came to lack an entry: by the time of its failed election, or else since.
@@ -148,10 +148,10 @@ fn removal_from_leader(
   index: Int,
   entry: Entry,
 ) -> List<Int> {
-  if replica.wins.latest_without(index, entry, failed.term - 1) == failed {
-    replica.removals.evidence(index, entry, before: failed.elected_at)
+  if replica.trail.wins.latest_without(index, entry, failed.term - 1) == failed {
+    replica.trail.removals.evidence(index, entry, before: failed.elected_at)
   } else {
-    replica.removals.evidence(index, entry)
+    replica.trail.removals.evidence(index, entry)
   }
 }
 
@@ -166,7 +166,7 @@ pub spec fn lacks_committed(cluster: Cluster, member: Str, term: Int) -> Bool {
 pub spec fn was_lacking(cluster: Cluster, leader: Str, member: Str, through: Int) -> Bool {
   committer = cluster.replica(member)
   any offset in cluster.committed.size..min(through, committer.log.memory.size) {
-    cluster.replica(leader).wins
+    cluster.replica(leader).trail.wins
       .lacked(offset + 1, committer.log.memory.items[offset].entry.value, committer.commit_term())
   }
 }
