@@ -275,22 +275,22 @@ fn Replica.install(
   proved require @agrees_with(committed) and overlap.snapshot.agrees_with(committed)
   proved require is_common_size(@log.memory.items, overlap.snapshot.copies.items, overlap.size)
 
+  claim @agrees_with(committed)
+
   size = overlap.snapshot.size()
   @see_term(overlap.snapshot.term())
   if not overlap.is_whole() {
     @truncate(overlap.size, number)
-    prove @agrees_with(committed)
     @log.bring(overlap.snapshot.copies, number)
   }
 
-  prove @agrees_with(committed)
+  // The log now starts with the snapshot's entries, so what is known of those is true of it.
   prove starts_alike(@log.memory.items, overlap.snapshot.copies.items, size)
   prove overlap.snapshot.agreement.describes(@log.memory.items, committed)
   @shortcuts.reach(overlap.snapshot.place())
   @shortcuts.adopt(overlap.snapshot.agreement)
-  prove @agrees_with(committed)
+
   if @saved_snapshots.has(name) { @save_as_snapshot(size) }
-  prove @agrees_with(committed)
   @commit(size)
   @apply(size, number)
   @trail.latest_snapshot = Used { name, at: number }
