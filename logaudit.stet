@@ -3,6 +3,8 @@
 
 pub module
 
+part claims/terms, proofs/logaudit
+
 import ./cluster { Cluster }
 import ./entry as entries
 import ./event as events
@@ -12,13 +14,13 @@ import ./refusal as refusals
 import ./replica as replicas
 import ./rules/applying
 import ./rules/commits
+import ./rules/conflicts
 import ./rules/elections
 import ./rules/leaders
 import ./rules/losses
 import ./rules/matching
 import ./rules/rules
 import ./snapshots { Overlap }
-import ./rules/conflicts
 
 pub type Content = entries.Content
 pub type Entry = entries.Entry
@@ -454,379 +456,4 @@ pub fn Auditor.member(self, name: Str) -> MemberState {
 // The first entry that any member committed at an index.
 pub fn Auditor.committed(self, index: Int) -> Entry? {
   if index < 1 { none } else { (try @cluster.committed.get(index - 1)).entry.value }
-}
-
-// The claims are written in these terms.
-
-// The Auditor that has recorded every event of a trace, or none if it refused one.
-pub spec fn replay(initial: Membership, trace: [Event]) -> Auditor? {
-  claim if result is some(auditor) { identical(auditor.history, trace) }
-
-  last = trace.last() else return Auditor.new(initial)
-  (try replay(initial, trace[..trace.size - 1])).after(last)
-}
-
-fn Auditor.after(self, event: Event) -> Auditor? {
-  var next = copy self
-  next.record(event) catch _ { return none }
-  next
-}
-
-pub spec fn Auditor.refusal(self, event: Event) -> Problem? { refusals.refusal(@cluster, event) }
-
-pub spec fn Auditor.is_up(self, member: Str) -> Bool { @cluster.replica(member).is_up }
-
-pub spec fn Auditor.can_happen(self, event: Event) -> Bool {
-  size = @cluster.replica(event.member()).log.memory.size
-  is_in_range = match event {
-    :append(_, index, _) => 1 <= index <= size + 1
-    :truncate(_, index) | :apply(_, index) => index >= 1
-    :save(_, through) => 0 <= through <= size
-    :commit(_, through) | :compact(_, through) => through >= 0
-    :install(_, name) | :save_snapshot(_, name) => @cluster.snapshots.get(name) is not none
-    :snapshot(_, name, through) => 1 <= through <= size and @cluster.snapshots.get(name) is none
-    else => true
-  }
-
-  event is (:crash(_) | :restart(_) | :wipe(_))
-    or (@is_up(event.member()) and is_in_range and (event.named_term() else 0) >= 0)
-}
-
-// The entry at an index of a member's log, saved or not.
-pub spec fn Auditor.entry(self, member: Str, index: Int) -> Entry? {
-  log = @cluster.replica(member).log.memory.items
-  if 1 <= index <= log.size { log[index - 1].entry.value } else { none }
-}
-
-// The entry that a snapshot has at an index.
-pub spec fn Auditor.snapshot_entry(self, name: Str, index: Int) -> Entry? {
-  log = (try @cluster.snapshots.get(name)).copies.items
-  if 1 <= index <= log.size { log[index - 1].entry.value } else { none }
-}
-
-// The member has a saved snapshot that reaches this index.
-pub spec fn Auditor.has_saved_through(self, member: Text, index: Int) -> Bool {
-  any name: Text {
-    @has_saved(member, name) and @snapshot_entry(name, index) is not none
-  }
-}
-
-// So a compaction needn't look through the member's snapshots.
-proof fn Auditor.reach_decides(self, member: Text, index: Int) {
-  spec replica = @cluster.replica(member)
-
-  claim index < 1 or @has_saved_through(member, index) == (index <= replica.snapshot_reach)
-
-  prove every name: Text {
-    @has_saved(member, name) == replica.saved_snapshots.has(name)
-  }
-}
-
-// The member's entry at this index, whatever it is, can count toward a majority.
-pub spec fn Auditor.counts(self, member: Str, index: Int) -> Bool {
-  @entry(member, index) is some(entry) and @cluster.counts(member, index, entry)
-}
-
-pub spec fn Auditor.needs_snapshot(self, member: Str, index: Int) -> Bool {
-  @cluster.replica(member).log.needs_snapshot(index)
-}
-
-// The member has saved this snapshot, and hasn't been wiped since.
-pub spec fn Auditor.has_saved(self, member: Text, name: Text) -> Bool {
-  is_saved_in(@history, member, name)
-}
-
-spec fn is_saved_in(history: [Event], member: Text, name: Text) -> Bool {
-  any i in 0..history.size {
-    history[i] == :save_snapshot(member, name)
-      and every later in i + 1..history.size { history[later] != :wipe(member) }
-  }
-}
-
-proof fn saves_last_until_a_wipe(history: [Event], event: Event) {
-  claim every member: Text, name: Text {
-    is_saved_in(history + [event], member, name)
-      == (event == :save_snapshot(member, name)
-        or (is_saved_in(history, member, name) and event != :wipe(member)))
-  }
-}
-
-// An install would cut the log before any index where that lacks the snapshot's entry.
-pub proof fn Auditor.install_brings(self, member: Text, name: Text, index: Int) {
-  require @snapshot_entry(name, index) is some(entry) and @entry(member, index) != entry
-  require not @has_saved(member, name)
-
-  claim @cluster.overlap(:install(member, name)) is some(found)
-    and found.size < index <= found.snapshot.size()
-    and found.snapshot.size() == found.snapshot.copies.items.size
-  claim not @cluster.replica(member).saved_snapshots.has(name)
-}
-
-// The member's disk has nothing from this index on, unless it's just as it was earlier.
-pub spec fn Auditor.wrote_only_before(self, earlier: Auditor, member: Str, index: Int) -> Bool {
-  disk = @cluster.replica(member).log.disk
-  disk.size < index or identical(disk, earlier.cluster.replica(member).log.disk)
-}
-
-// The member has no entry, term, vote or snapshot on its disk.
-pub spec fn Auditor.has_empty_disk(self, member: Text) -> Bool {
-  replica = @cluster.replica(member)
-  replica.log.disk.size == 0
-    and replica.saved == TermState { term: 0, vote: none }
-    and every name: Text { not replica.saved_snapshots.has(name) }
-}
-
-pub spec fn Auditor.applied_index(self, member: Str) -> Int {
-  @cluster.replica(member).applied?.index else 0
-}
-
-pub spec fn Auditor.committed_size(self) -> Int { @cluster.committed.size }
-
-// Some member's log has the entry that was committed at this index.
-pub spec fn Auditor.has_any_copy(self, index: Int) -> Bool {
-  any name: Text { @cluster.has_copy(name, index) }
-}
-
-// The term that a commit by this member would belong to.
-pub spec fn Auditor.commit_term(self, member: Str) -> Int {
-  replica = @cluster.replica(member)
-  if replica.leadership is some(leadership) { return leadership.term }
-  max(replica.current.term, @entry(member, replica.log.memory.size)?.term else 0)
-}
-
-// The member has won a later term than `term` without this entry.
-pub spec fn Auditor.won_without(self, member: Str, index: Int, entry: Entry, term: Int) -> Bool {
-  @cluster.replica(member).trail.wins.lacked(index, entry, term)
-}
-
-pub spec fn Auditor.lacks_committed(self, member: Str, term: Int) -> Bool {
-  leaders.lacks_committed(@cluster, member, term)
-}
-
-// This entry was the first committed at its index, in this term.
-pub spec fn Auditor.committed_in(self, index: Int, entry: Entry, term: Int) -> Bool {
-  1 <= index <= @cluster.committed.size
-    and @cluster.committed[index - 1].entry.value == entry
-    and @cluster.committed[index - 1].term == term
-}
-
-// The entry is the first that was committed at its index, or else a conflict is reported there.
-pub spec fn Auditor.accounts_for(self, index: Int, entry: Entry) -> Bool {
-  1 <= index <= @cluster.committed.size
-    and (@cluster.committed[index - 1].entry.value == entry or has_conflict(@faults, index))
-}
-
-// The entry at an index that is within the member's commit index, if another was committed first.
-pub spec fn Auditor.loser(self, member: Str, index: Int) -> Entry? {
-  entry = try @entry(member, index)
-  is_committed = index <= @cluster.replica(member).commit_index
-  if is_committed and @cluster.committed.get(index - 1)?.entry.value != entry {
-    entry
-  } else {
-    none
-  }
-}
-
-// This entry has been the member's `loser` at this index, after some event.
-pub spec fn Auditor.had_loser(self, member: Str, index: Int, entry: Entry) -> Bool {
-  index >= 1 and @cluster.replica(member).trail.losers.has(index - 1, entry)
-}
-
-// Each losing entry that a member has ever committed has a conflict reported at its index.
-spec fn reports_conflicts(cluster: Cluster, faults: [Fault]) -> Bool {
-  every name: Text, offset: Int, entry: Entry {
-    if cluster.replica(name).trail.losers.has(offset, entry) { has_conflict(faults, offset + 1) }
-  }
-}
-
-// Each losing entry that an event adds to its member's has a finding.
-spec fn lists_losers(
-  before: Cluster,
-  after: Cluster,
-  member: Str,
-  findings: [reports.Finding],
-) -> Bool {
-  every offset: Int, entry: Entry {
-    if after.replica(member).trail.losers.has(offset, entry)
-        and not before.replica(member).trail.losers.has(offset, entry) {
-      any finding in findings { conflicts.names_loser(finding.violation, offset + 1, entry) }
-    }
-  }
-}
-
-// Only a commit, a taking or an install adds any, and only among the entries that were judged.
-proof fn losers_are_listed(
-  before: Cluster,
-  after: Cluster,
-  event: Event,
-  overlap: Overlap?,
-  findings: [reports.Finding],
-) {
-  spec member = event.member()
-  spec was = before.replica(member)
-  spec now = after.replica(member)
-
-  require before.committed.size <= after.committed.size
-  require identical(after.committed[..before.committed.size], before.committed)
-  require every i in before.committed.size..after.committed.size {
-    now.log.holds(i + 1, after.committed[i].entry.value)
-  }
-
-  require identical(overlap, before.overlap(event))
-  require now.updates_committed(was, event),
-    now.updates_memory(was, event, overlap),
-    now.updates_progress(was, event, overlap)
-  require now.trail.losers.gains_conflicts(
-    was.trail.losers, now.log.memory.items, now.commit_index, after.committed,
-  )
-  require if event is (:commit(_, through) | :snapshot(_, _, through)) {
-    conflicts.finds_conflicts(findings, before, member, was.log.memory.items, through)
-  }
-
-  require if event is :install(_, _) and overlap is some(found) {
-    conflicts.finds_conflicts(
-      findings,
-      before,
-      member,
-      found.snapshot.copies.items,
-      found.snapshot.size(),
-    )
-  }
-
-  claim lists_losers(before, after, member, findings)
-
-  was.trail.losers.treats_equals_alike()
-  if event is :install(_, _) and overlap is some(found) {
-    prove every i in 0..now.commit_index {
-      if i < found.snapshot.size() {
-        now.log.memory.items[i].entry.value == found.snapshot.copies.items[i].entry.value
-      } else {
-        i < was.commit_index and identical(now.log.memory.items[i], was.log.memory.items[i])
-      }
-    }
-
-    prove every i in 0..min(now.commit_index, found.snapshot.size()) {
-      entry = now.log.memory.items[i].entry.value
-      i >= before.committed.size
-        or entry == before.committed[i].entry.value
-        or was.trail.losers.has(i, entry)
-        or any finding in findings { conflicts.names_loser(finding.violation, i + 1, entry) }
-    } by {
-      copies = found.snapshot.copies.items
-      prove copies[i].entry.value == now.log.memory.items[i].entry.value
-      prove was.trail.losers.has(i, copies[i].entry.value)
-        == was.trail.losers.has(i, now.log.memory.items[i].entry.value)
-      prove every finding in findings {
-        conflicts.names_loser(finding.violation, i + 1, copies[i].entry.value)
-          == conflicts.names_loser(finding.violation, i + 1, now.log.memory.items[i].entry.value)
-      }
-    }
-  }
-
-  prove every i in 0..min(now.commit_index, before.committed.size) {
-    entry = now.log.memory.items[i].entry.value
-    entry == before.committed[i].entry.value
-      or was.trail.losers.has(i, entry)
-      or any finding in findings { conflicts.names_loser(finding.violation, i + 1, entry) }
-  }
-}
-
-// So a commit only has to list the entries that its member has never committed.
-proof fn conflicts_stay_reported(
-  before: Cluster,
-  after: Cluster,
-  member: Text,
-  findings: [reports.Finding],
-  earlier: [Fault],
-  faults: [Fault],
-) {
-  require reports_conflicts(before, earlier), lists_losers(before, after, member, findings)
-  require faults.size == earlier.size + findings.size and identical(faults[..earlier.size], earlier)
-  require every i, finding in findings {
-    identical(faults[earlier.size + i].violation, finding.violation)
-  }
-
-  require every other: Text {
-    other == member or identical(after.replica(other), before.replica(other))
-  }
-
-  claim reports_conflicts(after, faults)
-  claim every name: Text, offset: Int, entry: Entry {
-    if after.replica(name).trail.losers.has(offset, entry)
-        and not before.replica(name).trail.losers.has(offset, entry) {
-      faults[earlier.size..].any(fault => conflicts.names_loser(fault.violation, offset + 1, entry))
-    }
-  }
-}
-
-// What an event commits is then within its member's commit index, so it's settled.
-proof fn Auditor.accounts_for_commits(self, earlier: Auditor, event: Event, overlap: Overlap?) {
-  spec was = earlier.cluster.replica(event.member())
-  spec now = @cluster.replica(event.member())
-
-  require identical(overlap, earlier.cluster.overlap(event)), now.updates_committed(was, event)
-  require now.updates_memory(was, event, overlap), now.updates_progress(was, event, overlap)
-
-  claim if event is (:commit(member, through) | :snapshot(member, _, through)) {
-    every index in 1..=through {
-      if earlier.entry(member, index) is some(entry) { @accounts_for(index, entry) }
-    }
-  }
-
-  claim if event is :install(_, name) {
-    every index: Int {
-      if earlier.snapshot_entry(name, index) is some(entry) { @accounts_for(index, entry) }
-    }
-  }
-
-  prove now.trail.losers.covers(now.log.memory.items, now.commit_index, @cluster.committed)
-  prove every i in 0..now.commit_index { @accounts_for(i + 1, now.log.memory.items[i].entry.value) }
-  if event is :install(_, name) and overlap is some(found) {
-    prove found.snapshot.size() <= now.commit_index
-    prove every i in 0..found.snapshot.size() {
-      now.log.memory.items[i].entry.value == found.snapshot.copies.items[i].entry.value
-    }
-
-    prove every index in 1..=found.snapshot.size() {
-      earlier.snapshot_entry(name, index) is some(entry) and @accounts_for(index, entry)
-    } by {
-      prove @accounts_for(index, now.log.memory.items[index - 1].entry.value)
-    }
-  }
-}
-
-proof fn Auditor.remembers_losers(self, earlier: Auditor, member: Text) {
-  spec now = @cluster.replica(member)
-
-  require now.trail.losers.gains_conflicts(
-    earlier.cluster.replica(member).trail.losers,
-    now.log.memory.items,
-    now.commit_index,
-    @cluster.committed,
-  )
-  require every other: Text {
-    other == member or identical(@cluster.replica(other), earlier.cluster.replica(other))
-  }
-
-  claim every name: Text, index: Int, entry: Entry {
-    @had_loser(name, index, entry)
-      == (earlier.had_loser(name, index, entry)
-        or (name == member and @loser(name, index) == entry))
-  }
-}
-
-pub spec fn has_conflict(faults: [Fault], index: Int) -> Bool {
-  any fault in faults {
-    fault.violation is :conflicting_commit(at, _, _) and at == index
-  }
-}
-
-// One of the faults is an entry that is missing from this leader.
-pub spec fn has_blame(faults: [Fault], leader: Str) -> Bool {
-  any fault in faults { leaders.blames_leader(fault.violation, leader) }
-}
-
-// One of the faults is an entry that this member removed, or lost in a crash.
-pub spec fn has_loss(faults: [Fault], member: Str) -> Bool {
-  any fault in faults { losses.blames_holder(fault.violation, member) }
 }
