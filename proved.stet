@@ -156,6 +156,12 @@ pub fn late_commits_are_reported(
     and committed is not none
     and held != committed
   known = auditor.faults.size
+
+  // This keeps the search short.
+  prove if is_lost and committed is some(entry) {
+    auditor.won_without(election.member, index, entry, auditor.commit_term(commit.member))
+  }
+
   auditor.record(:commit(commit.member, commit.through))
   proof_only(not is_lost or has_blame(auditor.faults[known..], election.member))
 }

@@ -146,13 +146,6 @@ pub spec fn Auditor.had_loser(self, member: Str, index: Int, entry: Entry) -> Bo
   index >= 1 and @cluster.replica(member).trail.losers.has(index - 1, entry)
 }
 
-// Each losing entry that a member has ever committed has a conflict reported at its index.
-spec fn reports_conflicts(cluster: Cluster, faults: [Fault]) -> Bool {
-  every name: Text, offset: Int, entry: Entry {
-    if cluster.replica(name).trail.losers.has(offset, entry) { has_conflict(faults, offset + 1) }
-  }
-}
-
 pub spec fn has_conflict(faults: [Fault], index: Int) -> Bool {
   any fault in faults {
     fault.violation is :conflicting_commit(at, _, _) and at == index
