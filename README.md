@@ -209,3 +209,9 @@ These runs are still slow, since each such event reads a long log, so twice the 
 Each append is compared with every member that has ever had an event, so time grows with the number of names too. Two million events took 2 seconds with 20 names, 16 with 200, and 110 with 1,000.
 
 Removed entries are kept too. So a run that does nothing but remove entries costs the most for its length: two million appends, nearly all overwritten, took about a second and 870 MB.
+
+## Working on the package
+| Where | What's there |
+|-|-|
+| tests/ | The tests, which `stet test` runs. A few modules also have their own beside them, such as log.tests. |
+| test/ | Scripts, which `stet test --scripts` builds and runs too. Each audits a run that's too long for a test, to check its time or memory. They're built from the pieces in test/shared/. |

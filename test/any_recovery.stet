@@ -1,13 +1,15 @@
 // Draws ways for a member to lose and regain a long log, and times 500 rounds of each, with and
 // without early conflicts. Whatever the member does, the conflicts have to cost little.
 
-import logaudit { Auditor, Entry, Event, Membership }
+import logaudit { Auditor, Entry, Event }
 import random
+import ./shared/runs { entries_per_round, entry, replicate, run_round, three_members, win }
+import ./shared/timing { is_quick }
 
 const draws = 80
+const attempts = 5
 const entries_at_start = 50_000
 const rounds = 500
-const entries_per_round = 20
 
 // What c does at the end of a round, in which a and b have stored the next entries.
 type Step =
@@ -24,22 +26,7 @@ type Step =
   | commit_all
   | elect
 
-data Run { auditor: Auditor, size: Int = 0, latest: Text = "first" }
-
-fn entry(index: Int) -> Entry { Entry.command(1, "x{index}") }
-
-fn Run.grow(edit self, count: Int, holders: [Text]) {
-  for index in @size + 1..=@size + count {
-    for name in holders {
-      @auditor.record(:append(name, index, entry(index)))
-      @auditor.record(:save(name, index))
-    }
-
-    @auditor.record(:commit("a", index))
-  }
-
-  @size += count
-}
+data Run { auditor: Auditor, size: Int = entries_at_start, latest: Text = "first" }
 
 // A step that c's log is too short for is refused, and so is left out.
 fn Run.follow(edit self, step: Step) {
@@ -72,7 +59,7 @@ fn Run.follow(edit self, step: Step) {
 data Conflicts { from: Int, to: Int, term: Int }
 
 fn time(steps: [Step], conflicts: Conflicts?) -> Duration {
-  var run = Run { auditor: Auditor.new(Membership.of(["a", "b", "c"])) }
+  var run = Run { auditor: three_members() }
   if conflicts is some(Conflicts { from, to, term }) {
     for index in 1..=to {
       own = if index < from { entry(index) } else { Entry.command(term, "rival") }
@@ -82,29 +69,18 @@ fn time(steps: [Step], conflicts: Conflicts?) -> Duration {
     run.auditor.record(:commit("d", to))
   }
 
-  for voter in ["a", "b"] { run.auditor.record(:vote(voter, 1, "a")) }
-  run.auditor.record(:elect("a", 1))
-  run.grow(entries_at_start, ["a", "b", "c"])
+  win(edit run.auditor, "a", 1, "b")
+  replicate(edit run.auditor, ["a", "b", "c"], 1, entries_at_start)
   run.auditor.record(:snapshot("a", "first", entries_per_round))
   run.follow(:take)
 
   started = Clock.monotonic()
   for _ in 0..rounds {
-    run.grow(entries_per_round, ["a", "b"])
+    run.size = run_round(edit run.auditor, run.size)
     for step in steps { run.follow(step) }
   }
 
   Clock.monotonic() - started
-}
-
-// A busy machine can slow any one run, so both are timed again if the second is too slow.
-fn is_quick(steps: [Step], conflicts: Conflicts, usual: Duration) -> Bool {
-  for attempt in 0..5 {
-    limit = (if attempt == 0 { usual } else { time(steps, none) }) * 3
-    if time(steps, conflicts) <= limit { return true }
-  }
-
-  false
 }
 
 fn main() -> u8 {
@@ -117,7 +93,9 @@ fn main() -> u8 {
     // A commit of a later term is no election's fault, so c's elections have to look beyond it.
     one = Conflicts { from, to: from, term: 2 }
     for conflicts in [one, Conflicts { from, to: 10_000, term: 0 }] {
-      if is_quick(steps, conflicts, usual) { continue }
+      is_cheap =
+        is_quick(attempts, usual, () => time(steps, none), limit => time(steps, conflicts) <= limit)
+      if is_cheap { continue }
       Console.print("{conflicts} make rounds of {steps} slow")
       slow += 1
     }

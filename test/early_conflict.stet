@@ -1,10 +1,12 @@
 // Audits four long runs of 200,000 entries, with and without a conflict at index 1. In each, a
 // member starts again 10,000 times, and the conflict mustn't make any of that read a whole log.
 
-import logaudit { Auditor, Entry, Membership }
+import logaudit { Auditor, Entry }
+import ./shared/runs { entries_per_round, entry, run_round, store, three_members, win }
+import ./shared/timing { is_quick }
 
 const rounds = 10_000
-const entries_per_round = 20
+const attempts = 3
 
 table Recovery            | faults: Int {
   wiped_with_own_snapshot | rounds + 4
@@ -13,22 +15,11 @@ table Recovery            | faults: Int {
   unsaved_own_snapshot    | rounds + 4
 }
 
-fn entry(index: Int) -> Entry { Entry.command(1, "x{index}") }
-
-fn run_round(edit auditor: Auditor, recovery: Recovery, round: Int) {
-  size = round * entries_per_round
+// Ends a round, which has left a and b with logs of this size.
+fn recover(edit auditor: Auditor, recovery: Recovery, round: Int, size: Int) {
   for index in size - entries_per_round + 1..=size {
-    for name in ["a", "b"] {
-      auditor.record(:append(name, index, entry(index)))
-      auditor.record(:save(name, index))
-    }
-
-    auditor.record(:commit("a", index))
-    if recovery is (:wiped_with_own_snapshot | :unsaved_own_snapshot) {
-      auditor.record(:append("c", index, entry(index)))
-    }
-
-    if recovery is :wiped_with_own_snapshot { auditor.record(:save("c", index)) }
+    if recovery is :wiped_with_own_snapshot { store(edit auditor, ["c"], index) }
+    if recovery is :unsaved_own_snapshot { auditor.record(:append("c", index, entry(index))) }
   }
 
   snapshot = "s{round}"
@@ -64,38 +55,50 @@ fn run_round(edit auditor: Auditor, recovery: Recovery, round: Int) {
   }
 }
 
-// Returns the number of faults and the time taken, or none as soon as that passes the limit.
-fn run(recovery: Recovery, has_conflict: Bool, limit: Duration) -> (Int, Duration)? {
+// Checks a run's number of faults, and returns its time, or none as soon as that passes the limit.
+fn time(recovery: Recovery, has_conflict: Bool, limit: Duration) -> Duration? {
   started = Clock.monotonic()
-  var auditor = Auditor.new(Membership.of(["a", "b", "c"]))
+  var auditor = three_members()
   if has_conflict {
     auditor.record(:append("d", 1, Entry.command(0, "z1")))
     auditor.record(:commit("d", 1))
   }
 
-  for voter in ["a", "b"] { auditor.record(:vote(voter, 1, "a")) }
-  auditor.record(:elect("a", 1))
+  win(edit auditor, "a", 1, "b")
+  var size = 0
   for round in 1..=rounds {
-    run_round(edit auditor, recovery, round)
+    size = run_round(edit auditor, size)
+    recover(edit auditor, recovery, round, size)
     if Clock.monotonic() - started > limit { return none }
   }
 
-  (auditor.faults.size, Clock.monotonic() - started)
-}
-
-// A busy machine can slow any one run, so both are timed again if the second is too slow.
-fn is_quick(recovery: Recovery) -> Bool {
-  for _ in 0..3 {
-    (complaints, usual) = run(recovery, has_conflict: false, limit: 1m) else continue
-    (faults, time) = run(recovery, has_conflict: true, limit: usual * 3) else continue
-    Console.print("{recovery}: {faults} faults in {time}, against {complaints} in {usual}")
-    return complaints == 0 and faults == recovery.faults
+  expected = if has_conflict { recovery.faults } else { 0 }
+  if auditor.faults.size != expected {
+    panic("{recovery} has {auditor.faults.size} faults, and not {expected}")
   }
 
-  Console.print("{recovery}: the conflict makes it over three times as slow")
-  false
+  elapsed = Clock.monotonic() - started
+  Console.print("{recovery}: {expected} faults in {elapsed}")
+  elapsed
+}
+
+fn time_usual(recovery: Recovery) -> Duration {
+  time(recovery, has_conflict: false, limit: 1m) else panic("{recovery} takes over a minute")
 }
 
 fn main() -> u8 {
-  if Recovery.all.map(recovery => is_quick(recovery)).has(false) { 1 } else { 0 }
+  var slow = 0
+  for recovery in Recovery.all {
+    is_cheap = is_quick(
+      attempts,
+      time_usual(recovery),
+      () => time_usual(recovery),
+      limit => time(recovery, has_conflict: true, limit: limit) is not none,
+    )
+    if is_cheap { continue }
+    Console.print("{recovery}: the conflict makes it over three times as slow")
+    slow += 1
+  }
+
+  if slow == 0 { 0 } else { 1 }
 }

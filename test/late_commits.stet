@@ -2,29 +2,17 @@
 // thousands of later elections. It would take far too long if an election copied the uncommitted
 // entries, or if a commit looked at each election. The last entry is one that the winners lacked.
 
-import logaudit { Auditor, Entry, Membership }
+import logaudit { Entry }
+import ./shared/runs { entry, store, three_members, win }
 
 const names: List<Text> = ["a", "b", "c"]
 const terms = 20_000
 const entries = 200_000
 
-fn win(edit auditor: Auditor, leader: Text, term: Int, voter: Text) {
-  auditor.record(:vote(leader, term, leader))
-  auditor.record(:vote(voter, term, leader))
-  auditor.record(:elect(leader, term))
-}
-
-fn store(edit auditor: Auditor, index: Int) {
-  for name in names {
-    auditor.record(:append(name, index, Entry.command(1, "command {index}")))
-    auditor.record(:save(name, index))
-  }
-}
-
 fn main() -> u8 {
-  var auditor = Auditor.new(Membership.of(names))
+  var auditor = three_members()
   win(edit auditor, "a", 1, "b")
-  for index in 1..=entries { store(edit auditor, index) }
+  for index in 1..=entries { store(edit auditor, names, index) }
 
   // Each winner adds an entry of its own, and loses it in a crash.
   for term in 2..=terms {
@@ -35,12 +23,12 @@ fn main() -> u8 {
   }
 
   for index in 1..=entries { auditor.record(:commit("a", index)) }
-  store(edit auditor, entries + 1)
+  store(edit auditor, names, entries + 1)
   auditor.record(:commit("a", entries + 1))
 
   for fault in auditor.faults { Console.print("{fault}") }
   [first, second] = auditor.faults else return 1
-  lost = Entry.command(1, "command {entries + 1}")
+  lost = entry(entries + 1)
   is_right = first.violation == :lost_entry("b", entries + 1, lost, :missing_from_leader(terms))
     and second.violation == :lost_entry("c", entries + 1, lost, :missing_from_leader(terms - 1))
   if is_right { 0 } else { 1 }

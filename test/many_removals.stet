@@ -1,34 +1,27 @@
 // Audits a long run with 200,000 faults, each of which cites a removal. It would take far too long
 // if a fault searched the trace for one, or every removal at its index.
 
-import logaudit { Auditor, Entry, Membership }
+import logaudit { Entry }
+import ./shared/runs { entry, store, three_members, win }
 
 const entries = 100_000
 const terms = 100_000
 
-fn win(edit auditor: Auditor, leader: Text, term: Int, voter: Text) {
-  auditor.record(:vote(leader, term, leader))
-  auditor.record(:vote(voter, term, leader))
-  auditor.record(:elect(leader, term))
-}
-
 fn main() -> u8 {
-  var auditor = Auditor.new(Membership.of(["a", "b", "c"]))
+  var auditor = three_members()
 
   // Events 1 and 2, which every fault of an election has to cite.
-  auditor.record(:append("c", 1, Entry.command(1, "command 1")))
+  auditor.record(:append("c", 1, entry(1)))
   auditor.record(:restart("c"))
 
   // The leader commits each entry just after its follower has lost it.
   win(edit auditor, "a", 1, "b")
   for index in 1..=entries {
-    entry = Entry.command(1, "command {index}")
-    auditor.record(:append("a", index, entry))
-    auditor.record(:save("a", index))
-    auditor.record(:append("b", index, entry))
+    store(edit auditor, ["a"], index)
+    auditor.record(:append("b", index, entry(index)))
     auditor.record(:truncate("b", index))
     auditor.record(:commit("a", index))
-    auditor.record(:append("b", index, entry))
+    auditor.record(:append("b", index, entry(index)))
   }
 
   // Then c wins again and again with an empty log, and loses its own first entry each time.

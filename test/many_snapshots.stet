@@ -2,28 +2,19 @@
 // install one. They would take far too long, or fill the memory, if any of those events read or
 // copied a whole log.
 
-import logaudit { Auditor, Entry, Membership }
+import logaudit { Auditor, Entry }
+import ./shared/runs { entries_per_round, run_round, three_members, win }
 
 const rounds = 10_000
-const entries_per_round = 20
 
 // The members a and b store every entry, and take turns at the snapshots. After each, `installer`
 // restarts and installs it. If that is c, it has no other way to catch up.
 fn run(edit auditor: Auditor, installer: Text, saves: Bool) {
-  for voter in ["a", "b"] { auditor.record(:vote(voter, 1, "a")) }
-  auditor.record(:elect("a", 1))
+  win(edit auditor, "a", 1, "b")
 
+  var size = 0
   for round in 1..=rounds {
-    size = round * entries_per_round
-    for index in size - entries_per_round + 1..=size {
-      for name in ["a", "b"] {
-        auditor.record(:append(name, index, Entry.command(1, "command {index}")))
-        auditor.record(:save(name, index))
-      }
-
-      auditor.record(:commit("a", index))
-    }
-
+    size = run_round(edit auditor, size)
     snapshot = "s{round}"
     auditor.record(:snapshot(if round % 2 == 0 { "a" } else { "b" }, snapshot, size))
     if saves {
@@ -36,17 +27,15 @@ fn run(edit auditor: Auditor, installer: Text, saves: Bool) {
   }
 }
 
-fn cluster() -> Auditor { Auditor.new(Membership.of(["a", "b", "c"])) }
-
 fn is_correct_when_saved() -> Bool {
-  var auditor = cluster()
+  var auditor = three_members()
   run(edit auditor, "b", saves: true)
   auditor.faults.is_empty()
 }
 
 // Each restart loses the whole log, and each install brings it again.
 fn is_traced_when_unsaved() -> Bool {
-  var auditor = cluster()
+  var auditor = three_members()
   run(edit auditor, "c", saves: false)
   auditor.record(:restart("c"))
   auditor.record(:apply("c", 1))
@@ -63,7 +52,7 @@ fn is_traced_when_unsaved() -> Bool {
 
 // Another entry was the first committed at index 1, so no later log agrees with what is committed.
 fn repeats_one_conflict(installer: Text, saves: Bool) -> Bool {
-  var auditor = cluster()
+  var auditor = three_members()
   auditor.record(:append("d", 1, Entry.command(0, "rival")))
   auditor.record(:snapshot("d", "rival", 1))
   run(edit auditor, installer, saves)

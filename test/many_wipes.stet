@@ -1,29 +1,20 @@
 // Audits long runs of 200,000 entries, in which a member is wiped 10,000 times and catches up by
 // snapshot. They would take far too long, or fill the memory, if a wipe read or copied a whole log.
 
-import logaudit { Auditor, Entry, Membership }
+import logaudit { Auditor }
+import ./shared/runs { entries_per_round, run_round, three_members, win }
 
 const rounds = 10_000
-const entries_per_round = 20
 
 // The members a and b store every entry. After each of a's snapshots, `wiped` gets a new disk, and
 // saves and installs that snapshot.
 fn run(wiped: Text) -> Auditor {
-  var auditor = Auditor.new(Membership.of(["a", "b", "c"]))
-  for voter in ["a", "b"] { auditor.record(:vote(voter, 1, "a")) }
-  auditor.record(:elect("a", 1))
+  var auditor = three_members()
+  win(edit auditor, "a", 1, "b")
 
+  var size = 0
   for round in 1..=rounds {
-    size = round * entries_per_round
-    for index in size - entries_per_round + 1..=size {
-      for name in ["a", "b"] {
-        auditor.record(:append(name, index, Entry.command(1, "command {index}")))
-        auditor.record(:save(name, index))
-      }
-
-      auditor.record(:commit("a", index))
-    }
-
+    size = run_round(edit auditor, size)
     snapshot = "s{round}"
     auditor.record(:snapshot("a", snapshot, size))
     auditor.record(:wipe(wiped))

@@ -1,31 +1,21 @@
 // Audits runs in which every entry conflicts, and a member keeps catching up by an old snapshot and
 // then the latest. They would fill the memory if its conflicts were listed again each time.
 
-import logaudit { Auditor, Entry, Membership }
-
-const entries_per_round = 20
+import logaudit { Entry }
+import ./shared/runs { entries_per_round, run_round, three_members, win }
 
 fn has_faults(rounds: Int, expected: Int) -> Bool {
-  var auditor = Auditor.new(Membership.of(["a", "b", "c"]))
+  var auditor = three_members()
   for index in 1..=rounds * entries_per_round {
     auditor.record(:append("d", index, Entry.command(0, "z{index}")))
   }
 
   auditor.record(:commit("d", rounds * entries_per_round))
-  for voter in ["a", "b"] { auditor.record(:vote(voter, 1, "a")) }
-  auditor.record(:elect("a", 1))
+  win(edit auditor, "a", 1, "b")
 
+  var size = 0
   for round in 1..=rounds {
-    size = round * entries_per_round
-    for index in size - entries_per_round + 1..=size {
-      for name in ["a", "b"] {
-        auditor.record(:append(name, index, Entry.command(1, "x{index}")))
-        auditor.record(:save(name, index))
-      }
-
-      auditor.record(:commit("a", index))
-    }
-
+    size = run_round(edit auditor, size)
     auditor.record(:snapshot("a", "s{round}", size))
     auditor.record(:wipe("c"))
     auditor.record(:restart("c"))
