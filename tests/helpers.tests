@@ -1,4 +1,4 @@
-import logaudit { Auditor, Entry, Event, Membership, Violation }
+import logaudit { Auditor, Entry, Event, InvalidEvent, Membership, Violation }
 
 pub fn abc() -> Membership { Membership.of(["a", "b", "c"]) }
 
@@ -7,6 +7,12 @@ pub fn run(events: [Event]) -> Auditor {
   var auditor = Auditor.new(abc())
   for event in events { auditor.record(event) }
   auditor
+}
+
+// Records an event, or says why it was refused.
+pub fn refusal(edit auditor: Auditor, event: Event) -> InvalidEvent? {
+  auditor.record(event) catch invalid { return invalid }
+  none
 }
 
 // The entries x and y are of term 1, and w is of term 2.
