@@ -1,20 +1,21 @@
 // The auditor has to agree with the plain model in model.tests. The traces come from traces.tests
 // and raft.tests, and compare.tests has what is checked of each.
 
-import logaudit { Auditor, Event, Membership }
+import logaudit { Auditor }
 import random
 import ./compare { compare, kind }
 import ./helpers { abc, refusal }
 import ./raft { Bug, first_membership, simulate_raft }
-import ./traces {
-  any_event, lone_member, mixed_terms, recurring_rivals, rival_logs, unsteady_leaders,
-  with_snapshots,
-}
+import ./traces { Mix, any_event, any_event_or_wipe, any_membership, any_voter_event, mixed_terms }
 
 fn compare_arbitrary(seed: Int) -> List<Text> {
   var rng = random.new(seed)
-  initial = Membership.of(rng.sample<Text>(["a", "b", "c"], rng.between(1, 3)))
+  initial = any_membership(edit rng)
   compare(initial, List.filled_by(rng.below(150), _ => any_event(edit rng)))
+}
+
+fn compare_with_and_without_wipes(mix: Mix, seed: Int) {
+  for has_wipes in [false, true] { _ = compare(mix.initial(), mix.draw(seed, has_wipes)) }
 }
 
 test "the auditor agrees with the model on arbitrary events" (seed: Int) {
@@ -29,71 +30,53 @@ test "arbitrary events reach every kind of fault" {
 
 test "the auditor agrees with the model on arbitrary events with wipes" (seed: Int) {
   var rng = random.new(seed)
-  events = List.filled_by(150, _ => {
-    event = any_event(edit rng)
-    if rng.chance(0.04) { Event.wipe(event.member()) } else { event }
-  })
-
-  _ = compare(Membership.of(rng.sample<Text>(["a", "b", "c"], rng.between(1, 3))), events)
+  events = List.filled_by(150, _ => any_event_or_wipe(edit rng))
+  _ = compare(any_membership(edit rng), events)
 }
 
 test "the auditor agrees with the model on a voter that restarts and is wiped" (seed: Int) {
   var rng = random.new(seed)
-  events = List.filled_by(40, _ => {
-    (term, candidate) = (rng.below(3), rng.sample<Text>(["a", "b", "c"], 1)[0])
-    match rng.below(10) {
-      0..=2 => Event.vote("a", term, candidate)
-      3..=5 => :save_vote("a", term, candidate)
-      6 => if rng.chance(0.3) { :crash("a") } else { :wipe("a") }
-      else => :restart("a")
-    }
-  })
-
-  _ = compare(abc(), events)
-}
-
-test "the auditor agrees with the model on runs with many snapshots" (seed: Int) {
-  _ = compare(abc(), with_snapshots(seed))
-}
-
-test "runs with many snapshots reach every kind of fault but a double vote" {
-  var kinds = Set<Text>()
-  for seed in 0..200 { kinds.extend(compare(abc(), with_snapshots(seed))) }
-  expect kinds.size == 14 and not kinds.has("double_vote")
-}
-
-test "the auditor agrees with the model on commits that follow many elections" (seed: Int) {
-  _ = compare(first_membership(), unsteady_leaders(seed))
-}
-
-test "the auditor agrees with the model on a member that loses and regains entries" (seed: Int) {
-  _ = compare(abc(), lone_member(seed))
+  _ = compare(abc(), List.filled_by(40, _ => any_voter_event(edit rng)))
 }
 
 test "the auditor agrees with the model on a leader whose terms go up and down" (seed: Int) {
   _ = compare(abc(), mixed_terms(seed))
 }
 
+test "the auditor agrees with the model on commits that follow many elections" (seed: Int) {
+  compare_with_and_without_wipes(:unsteady_leaders, seed)
+}
+
+test "the auditor agrees with the model on a member that loses and regains entries" (seed: Int) {
+  compare_with_and_without_wipes(:lone_member, seed)
+}
+
 test "the auditor agrees with the model on rival logs that are committed many times" (seed: Int) {
-  _ = compare(first_membership(), rival_logs(seed))
+  compare_with_and_without_wipes(:rival_logs, seed)
 }
 
 test "the auditor agrees with the model on members that repeat their conflicts" (seed: Int) {
-  _ = compare(abc(), recurring_rivals(seed))
+  compare_with_and_without_wipes(:recurring_rivals, seed)
 }
 
-test "the auditor agrees with the model on such runs with wipes" (seed: Int) {
-  _ = compare(abc(), with_snapshots(seed, has_wipes: true))
-  _ = compare(first_membership(), unsteady_leaders(seed, has_wipes: true))
-  _ = compare(abc(), lone_member(seed, has_wipes: true))
-  _ = compare(first_membership(), rival_logs(seed, has_wipes: true))
+test "the auditor agrees with the model on runs with many snapshots" (seed: Int) {
+  compare_with_and_without_wipes(:many_snapshots, seed)
+}
+
+test "runs with many snapshots reach every kind of fault but a double vote" {
+  var kinds = Set<Text>()
+  for seed in 0..200 {
+    kinds.extend(compare(abc(), Mix.many_snapshots.draw(seed, has_wipes: false)))
+  }
+
+  expect kinds.size == 14 and not kinds.has("double_vote")
 }
 
 test "runs with wipes cite one in each kind of fault that can rest on it" {
   var kinds = Set<Text>()
   for seed in 0..100 {
     var auditor = Auditor.new(abc())
-    for event in with_snapshots(seed, has_wipes: true) { _ = refusal(edit auditor, event) }
+    for event in Mix.many_snapshots.draw(seed, has_wipes: true) { _ = refusal(edit auditor, event) }
     for fault in auditor.faults {
       if fault.evidence.any(cited => cited.event is :wipe(_)) { kinds.add(kind(fault.violation)) }
     }
