@@ -3,12 +3,12 @@
 
 import logaudit { Auditor }
 import random
-import ./compare { compare, kind }
+import ./compare { Kind, compare, kind }
 import ./helpers { abc, refusal }
 import ./raft { Bug, first_membership, simulate_raft }
 import ./traces { Mix, any_event, any_event_or_wipe, any_membership, any_voter_event, mixed_terms }
 
-fn compare_arbitrary(seed: Int) -> List<Text> {
+fn compare_arbitrary(seed: Int) -> List<Kind> {
   var rng = random.new(seed)
   initial = any_membership(edit rng)
   compare(initial, List.filled_by(rng.below(150), _ => any_event(edit rng)))
@@ -18,14 +18,16 @@ fn compare_with_and_without_wipes(mix: Mix, seed: Int) {
   for has_wipes in [false, true] { _ = compare(mix.initial(), mix.draw(seed, has_wipes)) }
 }
 
+fn missing(kinds: Set<Kind>) -> List<Kind> { Kind.all.filter(one => not kinds.has(one)) }
+
 test "the auditor agrees with the model on arbitrary events" (seed: Int) {
   _ = compare_arbitrary(seed)
 }
 
-test "arbitrary events reach every kind of fault" {
-  var kinds = Set<Text>()
+test "arbitrary events reach every kind of fault that needs no wipe or compaction" {
+  var kinds = Set<Kind>()
   for seed in 0..500 { kinds.extend(compare_arbitrary(seed)) }
-  expect kinds.size == 14
+  expect missing(kinds) == [:last_copy_wiped, :unsafe_compaction]
 }
 
 test "the auditor agrees with the model on arbitrary events with wipes" (seed: Int) {
@@ -63,17 +65,17 @@ test "the auditor agrees with the model on runs with many snapshots" (seed: Int)
   compare_with_and_without_wipes(:many_snapshots, seed)
 }
 
-test "runs with many snapshots reach every kind of fault but a double vote" {
-  var kinds = Set<Text>()
+test "runs with many snapshots reach every kind of fault that needs no vote or wipe" {
+  var kinds = Set<Kind>()
   for seed in 0..200 {
     kinds.extend(compare(abc(), Mix.many_snapshots.draw(seed, has_wipes: false)))
   }
 
-  expect kinds.size == 14 and not kinds.has("double_vote")
+  expect missing(kinds) == [:double_vote, :last_copy_wiped]
 }
 
 test "runs with wipes cite one in each kind of fault that can rest on it" {
-  var kinds = Set<Text>()
+  var kinds = Set<Kind>()
   for seed in 0..100 {
     var auditor = Auditor.new(abc())
     for event in Mix.many_snapshots.draw(seed, has_wipes: true) { _ = refusal(edit auditor, event) }
@@ -82,10 +84,15 @@ test "runs with wipes cite one in each kind of fault that can rest on it" {
     }
   }
 
-  expect kinds.keys().sorted() == [
-    "last_copy_wiped", "missing_from_leader", "no_majority", "not_in_log", "not_leader",
-    "unsafe_compaction", "unsupported_apply",
-  ]
+  expect kinds == Set.of<Kind>([
+    :last_copy_wiped,
+    :missing_from_leader,
+    :no_majority,
+    :not_in_log,
+    :not_leader,
+    :unsafe_compaction,
+    :unsupported_apply,
+  ])
 }
 
 test "the auditor agrees with the model on a buggy Raft with events missing" (
@@ -107,5 +114,5 @@ test "the auditor agrees with the model on a Raft that obeys old leaders" {
     120,
     seed => compare(first_membership(), simulate_raft(seed, 1500, :obeys_old_leader)),
   )
-  expect runs.count(kinds => kinds.first() == "missing_from_leader") >= 3
+  expect runs.count(kinds => kinds.first() == :missing_from_leader) >= 3
 }

@@ -10,24 +10,43 @@ import ./evidence { check_is_shown, check_shows_membership }
 import ./helpers { refusal }
 import ./model { Model }
 
-pub fn kind(violation: Violation) -> Text {
+// A kind of fault, which tells the shortfalls and the losses apart too.
+pub type Kind =
+  | double_vote
+  | unsupported_election
+  | two_leaders
+  | log_mismatch
+  | conflicting_commit
+  | not_leader
+  | no_majority
+  | earlier_term
+  | not_in_log
+  | truncated
+  | last_copy_crashed
+  | last_copy_wiped
+  | missing_from_leader
+  | unsupported_apply
+  | apply_out_of_order
+  | unsafe_compaction
+
+pub fn kind(violation: Violation) -> Kind {
   match violation {
-    :double_vote(_, _, _, _) => "double_vote"
-    :unsupported_election(_, _, _, _) => "unsupported_election"
-    :two_leaders(_, _, _) => "two_leaders"
-    :log_mismatch(_, _, _, _) => "log_mismatch"
-    :conflicting_commit(_, _, _) => "conflicting_commit"
-    :unsupported_commit(_, _, :not_leader) => "not_leader"
-    :unsupported_commit(_, _, :no_majority(_, _, _)) => "no_majority"
-    :unsupported_commit(_, _, :earlier_term(_, _)) => "earlier_term"
-    :unsupported_commit(_, _, :not_in_log) => "not_in_log"
-    :lost_entry(_, _, _, :truncated) => "truncated"
-    :lost_entry(_, _, _, :last_copy_crashed) => "last_copy_crashed"
-    :lost_entry(_, _, _, :last_copy_wiped) => "last_copy_wiped"
-    :lost_entry(_, _, _, :missing_from_leader(_)) => "missing_from_leader"
-    :unsupported_apply(_, _, _, _) => "unsupported_apply"
-    :apply_out_of_order(_, _, _) => "apply_out_of_order"
-    :unsafe_compaction(_, _) => "unsafe_compaction"
+    :double_vote(_, _, _, _) => :double_vote
+    :unsupported_election(_, _, _, _) => :unsupported_election
+    :two_leaders(_, _, _) => :two_leaders
+    :log_mismatch(_, _, _, _) => :log_mismatch
+    :conflicting_commit(_, _, _) => :conflicting_commit
+    :unsupported_commit(_, _, :not_leader) => :not_leader
+    :unsupported_commit(_, _, :no_majority(_, _, _)) => :no_majority
+    :unsupported_commit(_, _, :earlier_term(_, _)) => :earlier_term
+    :unsupported_commit(_, _, :not_in_log) => :not_in_log
+    :lost_entry(_, _, _, :truncated) => :truncated
+    :lost_entry(_, _, _, :last_copy_crashed) => :last_copy_crashed
+    :lost_entry(_, _, _, :last_copy_wiped) => :last_copy_wiped
+    :lost_entry(_, _, _, :missing_from_leader(_)) => :missing_from_leader
+    :unsupported_apply(_, _, _, _) => :unsupported_apply
+    :apply_out_of_order(_, _, _) => :apply_out_of_order
+    :unsafe_compaction(_, _) => :unsafe_compaction
   }
 }
 
@@ -132,8 +151,8 @@ fn check_compaction_is_true(fault: Fault, model: Model) {
 }
 
 // Runs the events through both, and returns the kinds of fault that they found.
-pub fn compare(initial: Membership, events: [Event]) -> List<Text> {
-  var auditor = Auditor.new(initial), model = Model { initial }, kinds = List<Text>()
+pub fn compare(initial: Membership, events: [Event]) -> List<Kind> {
+  var auditor = Auditor.new(initial), model = Model { initial }, kinds = List<Kind>()
   var steps = List<Step>()
   for event in events {
     name: Text = event.member()
