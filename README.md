@@ -1,8 +1,11 @@
 # logaudit
 
-A Stet package that audits a test run of a Raft-like replicated log. Give it the members' votes, appends, saves, commits, snapshots, crashes and wipes, in order. It rebuilds what each member held in memory and on disk, and reports each broken safety promise, earliest first, with the few events that show it.
+This Stet package checks a test run of a replicated log, in which members elect a leader for each term, and commit an entry once a majority has saved it. Its rules are Raft's.
 
-Add it with `stet add PATH/TO/THIS/FOLDER you/logaudit`, and then:
+You give it a *trace*, which is what the members did, in order. It rebuilds what each of them held in memory and on disk. Then it reports each *fault*, such as a double vote, an unsupported commit or a lost entry, with the few events that show it.
+
+## How to audit a trace
+In your project, run `stet add PATH/TO/THIS/FOLDER you/logaudit`. Put this program in src/main.stet, and start it with `stet run`.
 
 ```stet
 import you/logaudit { Entry, Event, Membership }
@@ -30,19 +33,59 @@ event 7: unsupported commit: a committed index 1, but it was saved by ["a"], whi
   6. b appends "pay ann" of term 1 at index 1
   7. a commits through index 1
 ```
-demo/main.stet carries this run on until the entry is lost.
+The audit goes on after a fault, and returns them all, earliest first. demo/main.stet carries this run on until the entry is lost. Before you record a system of your own, read the [advice on recording](#advice-on-recording).
 
-## Calls
+## What is proved, and what is only tested
+The proofs hold for every trace, of each call that returns. They say that the auditor follows the rules in the reference below, and not that those are the right rules. If two entries are committed at one index, *the committed entry* means the first.
+
+It's proved that these are always reported:
+- Two different entries are committed at one index, whatever else has gone wrong. Each conflicting entry is listed when each member first commits it, and no event lists more than one repeated conflict.
+- A member votes for two candidates in one term, a term has two leaders, or a leader lacks a majority's votes.
+- An entry is first committed while it isn't on the disks of a majority of the committer's membership, or of both groups if that is joint.
+- An event takes a committed entry out of the last log that had it.
+- A member removes a committed entry, though it has committed that too since it last started, or knows of the commit's term or a later one.
+- A leader of a later term than a commit's lacked the entry when it was elected, or still leads and lacks it when the commit comes.
+- A member applies an index again, or a lower one, without restarting.
+- A member compacts its log past every snapshot that it has saved since its disk was last wiped.
+
+It's proved that a run within the rules draws no complaint:
+- A vote is a fault only after a vote for someone else in that term. Learning a term or saving something is never a fault. Any other event draws a complaint exactly when it breaks a rule in the table of faults, as NOTES.md refines it.
+- Truncating uncommitted entries is never a fault. Overwriting them is one only if another member's log contradicts the new entry.
+- A wipe is never a fault if each committed entry that it takes is in another member's log.
+
+It's proved that each member's state is rebuilt correctly:
+- Each event changes its member's log, term, vote, leadership, and commit and applied indexes as the reference says, and changes no other member.
+- Only a member's own `save`, or a snapshot that it has saved, puts entries on its disk. A crash leaves exactly the log, term and vote that were saved.
+- A wipe is always accepted, and leaves its member down, with nothing. Until that member saves again, none of its entries counts toward a majority or survives a restart.
+- A snapshot always stands for the entries that it was taken of. An entry that came by a snapshot needs a saved one. Until then, neither it nor any entry after it reaches the disk or counts toward a majority.
+
+And these are proved of the calls:
+- `audit` returns exactly the faults that an `Auditor` finds in the same events. If it stops at an invalid event, it keeps every fault before that.
+- An event is refused only if it can't have happened, and then it changes nothing.
+- No fault is ever withdrawn, and they come in the order of their events. A fault's evidence is real events of the trace, in order, and ends with the one that caused it.
+
+The rest is only tested:
+- The tests check that the evidence shows the fault, in only a few events, and that the number of faults grows no faster than the trace and the entries that installs bring.
+- They check each fault's other details, such as the index, the entry and the election that it names, an unsupported commit's shortfall, which repeated conflict is listed, and how many faults one event has, and of which kinds.
+- They check the starting term and membership, the membership after a wipe, the term that an install teaches, the rest of what `member` and `committed` return, the problem that a refusal names, the wording, and JSON.
+- They check that a correct Raft draws no complaint, and that fifteen planted bugs do. That Raft is simulated, with lost messages, crashes, membership changes, snapshots and replaced disks. No trace of a real system has been tried.
+
+On arbitrary events, the tests also compare every fault and every member's state with a slow, plain model. It isn't proved that no call panics, since internal indexes are checked at run time.
+
+## Reference
+NOTES.md has the finer rules, such as just which events each fault cites.
+
+### Calls
 | Call | What it does |
 |-|-|
 | `audit(initial, trace)` | Returns every `Fault`, in order. Each has `at` (its event's number, from 1), a `violation` to match on, and its `evidence`. |
 | `Auditor.new(initial)`, `record(event)`, `faults` | The same, one event at a time, as from inside a simulator. |
-| `auditor.member(name)` | A member's term, vote and log, both current and saved, and its membership. Reading a member costs as much as its whole log. |
+| `auditor.member(name)` | A member's term, vote and log, both current and saved, and its membership. |
 | `auditor.committed(index)` | The first entry that was committed at an index. |
 | `Entry.command(term, text)` | An entry. The text is anything that tells commands apart, such as a hash. |
 | `Entry.membership(term, membership)` | A change to `Membership.of(voters)` or `Membership.joint(outgoing, voters)`. It's in force for a member as soon as it's in that member's log. |
 
-## Events
+### Events
 Each event starts with its member's name. Log indexes start at 1, and terms at 0.
 
 | Event | Record it when the member |
@@ -54,78 +97,54 @@ Each event starts with its member's name. Log indexes start at 1, and terms at 0
 | `append(member, index, entry)` | puts an entry in its log, unsaved. A different entry there is replaced, and those after it are removed. |
 | `truncate(member, from)` | removes the entries from an index on, unsaved. |
 | `save(member, through)` | has its log on disk as far as an index, along with any truncation. |
-| `commit(member, through)` | raises its commit index. Followers' commits are optional. |
+| `commit(member, through)` | raises its commit index. |
 | `apply(member, index)` | gives an entry to its state machine. |
 | `snapshot(member, name, through)` | takes a snapshot of its log through an index, under a name that nobody has used. |
-| `install(member, name)` | loads anyone's snapshot into its state machine. Record it after a restart too, which loads none by itself. |
+| `install(member, name)` | loads anyone's snapshot into its state machine. |
 | `save_snapshot(member, name)` | has a snapshot on disk, before or after installing it. |
 | `compact(member, through)` | discards its entries through an index, even one past its log. |
 | `crash(member)`, `restart(member)` | stops, losing all that is unsaved, and starts again. `restart` alone means both. |
 | `wipe(member)` | has its disk replaced by an empty one, whether it's running, down or new. It's then down until it restarts. |
 
-If a crash spares unsaved entries, record a `save` just before it.
+A wiped member remembers nothing. Its logs are empty, its terms and indexes are 0, and its membership is the initial one. It has no vote, leadership, saved snapshot or waiting save. But what it did before still stands, so a vote for someone else in the same term is a double vote. Anyone can still install and save the snapshots that it took.
 
-A `save` names no term, so it saves whatever the log holds when it's recorded. If a write finishes after its entries were overwritten, put its `save` just before the event that overwrote them. A crash then brings back what is really on the disk, though any earlier entries in that write count as saved a little too soon.
+An event that can't have happened is refused. `record` then fails with `InvalidEvent`, and `audit` stops and fails with `InvalidTrace`, which holds the faults so far. An event is refused if:
+- Its member is down, unless it's a crash, a restart or a wipe.
+- Its term is negative, or its index is too low.
+- It's an append that leaves a gap, or a save or a snapshot past the end of the log.
+- It takes a snapshot under a name that was used before, or installs or saves an unknown one.
 
-A first membership that is committed before any election draws a complaint, since no leader committed it. To record such a start, pass that membership as `initial`, and record each member's `append` and `save` of it. Leave out any commit, apply or snapshot of it until a leader has committed an entry of its own term.
+### JSON
+A system in another language can write its events as JSON. Read an array of them with `json.decode_strict<List<Event>>(text)`.
 
-If a member comes back empty, record a `wipe` and then a `restart`, under its old name. It remembers nothing. Both of its logs are empty, both of its terms are 0 with no vote, and it doesn't lead. Its commit and applied indexes are 0, its membership is the initial one, it has no saved snapshot, and no save waits. Anyone can still install and save the snapshots that it took.
-
-A wipe is no fault, even if the member had committed what it held, unless it takes the last copy of a committed entry. What the member did before still stands, so a vote for someone else in the same term is a double vote. Don't record a wipe as a `truncate`, which is judged even for a member that has been removed.
-
-A system in another language can write its events as JSON, such as `{"vote": ["b", 1, "a"]}`, `{"append": ["a", 1, {"term": 1, "content": {"command": "x"}}]}`, `{"snapshot": ["a", "s", 2]}`, `{"crash": "a"}` and `{"wipe": "c"}`. Read an array of them with `json.decode_strict<List<Event>>(text)`.
-
-An event that can't have happened is refused: one by a member that is down (other than a crash, a restart or a wipe), a negative term, an index that is too low, an append that leaves a gap, a save or a snapshot past the end of the log, a snapshot's name that was used before, or an install or a save of an unknown snapshot. `record` then fails with `InvalidEvent`. `audit` stops, and fails with `InvalidTrace`, which holds the faults so far.
-
-## Snapshots
-Here c catches up by a snapshot, and acknowledges the next entry before that snapshot is on its disk:
-
-```stet
-trace: List<Event> = [
-  :vote("a", term: 1, candidate: "a"),
-  :vote("b", term: 1, candidate: "a"),
-  :elect("a", term: 1),
-  :append("a", index: 1, entry: Entry.command(1, "pay ann")),
-  :save("a", through: 1),
-  :append("b", index: 1, entry: Entry.command(1, "pay ann")),
-  :save("b", through: 1),
-  :snapshot("a", name: "s", through: 1),
-  :save_snapshot("a", name: "s"),
-  :compact("a", through: 1),
-  :install("c", name: "s"),
-  :append("a", index: 2, entry: Entry.command(1, "pay bob")),
-  :save("a", through: 2),
-  :append("c", index: 2, entry: Entry.command(1, "pay bob")),
-  :save("c", through: 2),  // This waits for c to save the snapshot.
-  :commit("a", through: 2),
+```json
+[
+  {"vote": ["b", 1, "a"]},
+  {"append": ["a", 1, {"term": 1, "content": {"command": "x"}}]},
+  {"append": ["a", 2, {"term": 1, "content": {"membership": {"voters": ["c", "d", "e"], "outgoing": ["a", "b", "c"]}}}]},
+  {"snapshot": ["a", "s", 2]},
+  {"crash": "a"},
+  {"wipe": "c"}
 ]
 ```
-```text
-event 16: unsupported commit: a committed index 2, but it was saved by ["a"], which isn't a majority of ["a", "b", "c"] (it was unsaved on ["c"])
-  3. a becomes leader of term 1
-  8. a takes snapshot s through index 1
-  11. c installs snapshot s
-  12. a appends "pay bob" of term 1 at index 2
-  14. c appends "pay bob" of term 1 at index 2
-  16. a commits through index 2
-```
-With `:save_snapshot("c", name: "s")` anywhere between the taking and that commit, there's no fault.
+The third event stores a joint membership. For one that isn't joint, leave out `outgoing`.
 
-**Taking.** A snapshot stands for its entries for good, whatever happens to its taker. Taking one is also a commit through its index, judged like any other. It saves nothing.
+### Snapshots
+A snapshot stands for its entries for good, whatever happens to its taker. **Taking** one is also a commit through its index, which is judged like any other. It saves nothing.
 
-**Installing** does four things, in order:
+**Installing** one does four things, in order:
 1. The member learns the term of the snapshot's last entry.
-2. If its log has all of the snapshot's entries, it stays whole, tail included. Otherwise it's cut at the first index that is missing or differs, and the snapshot *brings* the rest, memberships included, unsaved. The cut is judged for a lost entry as an overwrite is. An install is never a log mismatch.
-3. It commits through the snapshot's index.
+2. If its log has all of the snapshot's entries, it stays whole. Otherwise it's *cut* at the first index that is missing or differs, and the snapshot *brings* the rest, unsaved, with any memberships. The cut is judged for a lost entry as an overwrite is. An install is never a log mismatch.
+3. The member commits through the snapshot's index.
 4. That index becomes its applied index. If it has applied a higher one since it started, that one stays, and this is an apply out of order.
 
-**Saving.** Only a wipe undoes a `save_snapshot`. At that event, and at any later install of that snapshot, a log that has all of its entries is saved through its index. If that much was saved already, the log on disk stays as it is.
+**Saving** one lasts until a wipe. At that event, and at any later install of that snapshot, a log that has all of its entries is saved through its index. If that much was saved already, the log on disk stays as it is.
 
 Only a saved snapshot saves brought entries. An ordinary `save` that reaches unsaved ones acts as a save through the index before them. The rest of it *waits*, and takes effect once they're saved, for the entries that haven't been removed since. A crash forgets it.
 
-**Compacting.** The member still holds what it discards for every rule, and `member` still shows it. So a member may apply an entry that it has compacted away, without complaint.
+**Compacting** changes nothing for the other rules. The member still holds what it discards, and `member` still shows it.
 
-## Faults
+### Faults
 | Violation | What happened |
 |-|-|
 | `double_vote` | A member voted for two candidates in one term. |
@@ -133,85 +152,57 @@ Only a saved snapshot saves brought entries. An ordinary `save` that reaches uns
 | `two_leaders` | Two members became leader of one term. |
 | `log_mismatch` | A member appended an entry whose index and term another member has, but with other content, or after an entry of another term. |
 | `conflicting_commit` | Two different entries were committed at one index. |
-| `unsupported_commit` | A member committed past the end of its log. Or it was the first to commit an entry, and it wasn't a leader, or no majority of its membership had saved the entry, or the entry was of another term than the leader's and no majority had saved one of the leader's own that covers it. |
-| `lost_entry` | A member removed a committed entry by a truncation, an overwrite or an install's cut, though it had committed it too since it last started, or still knew of the commit's term or a later one. Or a truncation, an install's cut, a crash or a wipe took the last copy. Or the leader of a later term lacked the entry when it was elected, whether that was before the commit or after it, or still led that term and lacked the entry when the commit came. |
+| `unsupported_commit` | A member committed past the end of its log. Or it was the first to commit an entry, and it wasn't a leader, or no majority of its membership had saved the entry, or the entry needed a cover and had none. |
+| `lost_entry` | A member gave up a committed entry that it had to keep, or a later term's leader lacked one. |
 | `unsupported_apply` | A member applied something other than the committed entry. |
-| `apply_out_of_order` | A member applied an index no higher than one that it had already applied, without restarting. It may skip. Or it installed a snapshot of a lower index. |
+| `apply_out_of_order` | A member applied an index no higher than one that it had already applied, without restarting. Or it installed a snapshot of a lower index. |
 | `unsafe_compaction` | A member compacted through an index above 0 that none of its saved snapshots reaches. |
 
-A conflict is *repeated* if its member has committed that same entry at that index before, whatever has happened since. An event lists each new conflict that it commits, and only the first repeated one.
+A conflict is *repeated* if its member has committed that same entry at that index before, by a commit, a taking or an install, whatever has happened since. An event lists each new conflict that it commits, and only the first repeated one.
 
-An entry of any term but the leader's is covered by a later one of the leader's own term that the same commit includes. If the commit stops short of those, just one entry can cover it: the first of the unbroken run of the leader's own that ends its log. So a log whose terms go back down after the leader's own has no such cover, since voters go by a log's last term.
+An entry of any term but the leader's needs a *cover*, which is a later entry of the leader's own term that a majority has saved. Any of those that the same commit includes will do. If the commit stops short of them, only the first of the unbroken run of the leader's own that ends its log will do, since voters go by a log's last term. The shortfall is named `earlier_term`, even if the entry's term is later.
 
-Being outdated is no fault: an old leader may go on appending, and may commit whatever these rules allow. When an entry is first committed, every election so far of a later term is judged by its winner's log at that election, saved or not, whatever has happened since. The commit reports each member at most once: for its most recent election that fails, at the first index where that one fails.
+A member has to keep a committed entry in two cases:
+- It should know better, because it has committed the entry too since it last started, or still knows of the commit's term or a later one. Then no truncation, overwrite or install's cut may take the entry.
+- It has the last copy. Then a crash or a wipe may not take the entry either. Otherwise a wipe is no fault, even if the member had committed what it held.
 
-A member's second election in one term, an unsafe membership change and a vote that is given unsaved aren't faults in themselves. Each is reported only when it does harm, by breaking a rule in the table.
+A leader of a later term than the commit's needs the entry in its log, saved or not, when it's elected, whether that is before the commit or after it. It also needs it when the commit comes, if it still leads. It's reported at the election or the commit, whichever is second. A commit reports each such member at most once, for its most recent election that fails, at the first index where that one fails.
 
-## What's proved, and what's only tested
-These are proved for every trace, of each call that returns. The claims are on `audit` and `Auditor` in logaudit.stet, and the laws about several events are in proved.stet.
+Being outdated is no fault. An old leader may go on appending, and may commit whatever these rules allow.
 
-If two entries are committed at one index, the conflict is reported, and from then on only the first counts as *the committed entry*. Losing the second isn't reported, even if it was the one that had a majority.
+## Advice on recording
+- **If a crash spares unsaved entries,** record a `save` just before it.
+- **If a write finishes after its entries were overwritten,** put its `save` just before the event that overwrote them, since a `save` saves whatever the log holds when it's recorded. A crash then brings back what is really on the disk, though any earlier entries in that write count as saved a little too soon.
+- **If your first membership is committed before any election,** pass it as `initial`, and record each member's `append` and `save` of it. Leave out any commit, apply or snapshot of it until a leader has committed an entry of its own term. Otherwise it draws a complaint, since no leader committed it.
+- **If a member comes back empty,** record a `wipe` and then a `restart`, under its old name. Don't record it as a `truncate`, which is judged even for a member that has been removed.
+- **If a member loads a snapshot as it restarts,** record an `install`, since a restart loads none by itself.
+- **You may leave out followers' commits.**
 
-**The calls**
-- `audit` returns exactly the faults that an `Auditor` finds in the same events, so all that follows holds of both. If it stops at an invalid event, it keeps every fault before that.
-- An event is refused only if it can't have happened, and then it changes nothing.
-- No fault is ever withdrawn, and they come in the order of their events.
-- A fault's evidence is real events of the trace, in order, and ends with the one that caused it.
+## Limits
+- Only the first entry committed at an index is watched. After a conflict, losing the second isn't reported, even if it was the one that had a majority.
+- Any member's log counts as a copy of an entry, even if it's unsaved, or that member is down or has left the membership. A snapshot doesn't count, even a saved one, and nor does an entry that is only on a disk.
+- A member may skip an index when it applies, and may apply an entry that it has compacted away, without complaint.
+- A member's second election in one term, an unsafe membership change and a vote that is given unsaved aren't faults in themselves. Each is reported only when it does harm, by breaking a rule in the table.
+- Evidence can't show that something didn't happen. So it's only the auditor's word that a log never had an entry, or that nobody else saved it.
 
-**A member's state**
-- Each event changes its member's log, term, vote, leadership, and commit and applied indexes as described above, and changes no other member. A vote in an old term leaves the current vote alone.
-- Only a member's own `save`, or a snapshot that it has saved, puts entries on its disk. A crash leaves exactly the log, term and vote that were saved.
-- A wipe is always accepted, and leaves its member down, with no entry, term, vote, leadership, saved snapshot or waiting save.
-- Until a wiped member saves something, whatever it appends or installs, none of its entries counts toward a majority, each compaction above 0 is reported, and a restart leaves it empty.
-- A snapshot always stands for the entries that it was taken of.
-- An entry that an install brought needs a saved snapshot. Until it has one, neither it nor any entry after it reaches the disk or counts toward a majority.
-- A saved snapshot saves the log only through its own index. A waiting save then goes on, but stops at the next unsaved brought entry.
+### Time and memory
+The auditor keeps the whole trace in memory, with every entry that was ever removed. Two million events from five members take about a second and 470 MB, or nearly twice that memory if most entries are overwritten. Elections, restarts, wipes and an early conflict usually add little. But these cost more:
+- Each snapshot takes about 4 KB, and 8 bytes more for each 256 entries.
+- Each append is compared with every member that has ever had an event. With 200 names, two million events took 16 seconds.
+- Each call of `member` costs as much as that member's whole log.
 
-**What's always reported**
-- Two different entries committed at one index, by commits, takings or installs, whatever else has gone wrong. Each conflicting entry is listed at the first event in which each member commits it, and no event lists more than one repeated conflict.
-- Two votes by a member for different candidates in one term, two leaders of one term, and an election without a majority's votes.
-- A member that applies an index again, or a lower one, without restarting.
-- A compaction past every snapshot that its member has saved since its latest wipe, if any.
-- A first commit of an entry that isn't on the disks of a majority of the latest membership in the committer's log, and of both groups if that is joint.
-- An event that takes a committed entry out of the last log that had it. Any member's log counts, even if it's unsaved, or that member is down or has left the membership. A snapshot doesn't count, even a saved one.
-- A member that removes a committed entry by a truncation, an overwrite or an install's cut, when it should know better. That is when it has committed the entry itself since it last started, or knows of the commit's term or a later one.
-- A leader that lacked a committed entry when it won a later term than the commit's. It's reported at the election or the commit, whichever is second. So is one that still leads such a term, and lacks the entry when the commit comes.
-
-**What draws no complaint**
-- A commit, a taking, an install, a compaction, an election, an append, a truncation, a crash, a wipe or an apply draws a complaint exactly when it breaks a rule in the table of faults, as NOTES.md refines it. So a supported commit draws none, even an outdated leader's, unless it conflicts with another or a later leader lacks its entry.
-- A vote is a fault only after one for someone else in that term. `see_term`, `save_vote`, `save` and `save_snapshot` never are.
-- A wipe is never a fault if each committed entry that it takes is in another member's log.
-- Truncating uncommitted entries is never a fault. Overwriting them can only be a log mismatch, where another member's log contradicts the new entry.
-
-These are only tested:
-- That the evidence shows the fault, and is only a few events. It cites the removals behind a missing majority, a leader's missing entry and an apply or a commit of a missing one, the end of a committer's leadership, the crash that brought back a wrongly committed or applied entry, the wipe or crash between two votes, and the wipe before an unsafe compaction. It traces a brought copy to its append. NOTES.md has the exact rules, and lists the faults that cite no removal. Evidence can't show that something didn't happen, so that a log never had an entry, or that nobody else saved it, is the auditor's word.
-- A fault's details beyond those above, such as the first entry that a conflict names, which repeated conflict is listed, the index, entry and election that a lost entry names, an unsupported commit's index and shortfall, the kind of a bad apply, and which faults a bad install has.
-- How many faults one event has, and that their number grows no faster than the trace and the entries that installs bring.
-- That a correct Raft never breaks these rules. The proofs say that the auditor follows them, and not that they're the right ones.
-- The starting term and membership, the membership after a wipe, which term an install teaches its member, the rest of what `member` and `committed` return, which problem a refusal names, the wording, that no name splits a printed line, and JSON.
-
-The tests compare every fault, with its evidence, and every member's state with a plain model on arbitrary events. They also read each of those faults from its evidence alone, and then beside the members' earlier states. They audit a simulated Raft with lost messages, crashes, membership changes, snapshots and replaced disks, both correct and with fifteen planted bugs. No trace of a real system has been tried. That no call panics isn't proved: internal indexes are checked at run time.
-
-The auditor keeps the whole trace in memory. Two million events from five members took about a second and 470 MB (test/long_trace.stet). Committing 200,000 entries after 20,000 later elections took about the same time and memory (test/late_commits.stet). A split brain of 600,000 events and 4,000 restarts gave 104,000 faults in half a second and 270 MB (test/split_brain.stet). A run of 1.1 million events whose 200,000 faults each cite a removal took 0.6 seconds and 590 MB (test/many_removals.stet).
-
-A log of 200,000 entries with 10,000 snapshots, and 10,000 restarts that install one, took 0.35 seconds and 360 MB, against 0.26 seconds and 270 MB without them (test/many_snapshots.stet). That holds whether or not the snapshots are saved. Each snapshot costs about 4 KB, and 8 bytes more for each 256 entries. So ten times that run took 12 seconds and 6.3 GB, against 3 seconds and 2.7 GB.
-
-The same log with 10,000 snapshots, each installed after a wipe, took 0.4 seconds and 370 MB (test/many_wipes.stet).
-
-An early conflict adds little. Four ways for a member to start again 10,000 times each took about a sixth longer with one, and twice the run took twice as long (test/early_conflict.stet, and test/any_recovery.stet for drawn ways). With 20,000 conflicting entries, 1,000 rounds of installing an old snapshot and then the latest gave 41,999 faults in 0.1 seconds (test/repeated_conflicts.stet).
-
-These runs are still slow, since each such event reads a long log, so twice the run takes about four times as long:
+These runs are slow, because each such event reads a long log. Twice the run takes about four times as long.
 - A member keeps switching between snapshots that conflict, where they share a long start or it holds thousands of losing entries.
-- A member keeps cutting a long saved log, by a truncation or an install, and getting it back in a crash. 8,000 such rounds took 16 seconds and 1.6 GB.
-- Thousands of separate conflicts are scattered through a log, and a member keeps losing that log beyond the latest snapshot that another has used. With every other entry in conflict, 10,000 wipes took a minute.
+- A member keeps cutting a long saved log, by a truncation or an install, and getting it back in a crash. This takes a lot of memory too.
+- Thousands of separate conflicts are scattered through a log, and a member keeps losing that log beyond the latest snapshot that another has used.
 - A member keeps winning elections while it lacks thousands of entries that were committed in that term or a later one.
-
-Each append is compared with every member that has ever had an event, so time grows with the number of names too. Two million events took 2 seconds with 20 names, 16 with 200, and 110 with 1,000.
-
-Removed entries are kept too. So a run that does nothing but remove entries costs the most for its length: two million appends, nearly all overwritten, took about a second and 870 MB.
+- A member is wiped again and again, and the only other holder of its long log has had no event since that log was committed. This needs no conflict. With 100,000 entries, 4,000 wipes and installs took 9 seconds, against 0.2 once that holder had committed too.
 
 ## Working on the package
 | Where | What's there |
 |-|-|
-| tests/ | The tests, which `stet test` runs. A few modules also have their own beside them, such as log.tests. |
-| test/ | Scripts, which `stet test --scripts` builds and runs too. Each audits a run that's too long for a test, to check its time or memory. They're built from the pieces in test/shared/. |
+| logaudit.stet | The calls are here. The files beside it rebuild the members' state. |
+| rules/ | Each file judges one subject, and rules.stet says which apply to which event. |
+| claims/ | promises.stet has what is proved of each rule. The laws about several events are in proved.stet, and the lemmas and saved proofs are in proofs/. |
+| tests/ | These are the tests, which `stet test` runs. A few modules also have their own beside them, such as log.tests. |
+| test/ | These are scripts, which `stet test --scripts` builds and runs too. Each audits a run that's too long for a test, so as to catch a slow audit. They're built from the pieces in test/shared/. |

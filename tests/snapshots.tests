@@ -231,7 +231,7 @@ test "any saved snapshot of brought entries saves them, as far as it goes" {
   expect run(events + [:save_snapshot("c", "u")]).member("c").saved_log == [x(), y(), z()]
 }
 
-test "the run in README.md has the fault that it shows, unless c saves the snapshot" {
+test "a save that waits is reported with its install, unless c saves the snapshot in time" {
   events = win("a", 1, "b")
     + store(["a", "b"], 1, Entry.command(1, "pay ann"))
     + [:snapshot("a", "s", 1), :save_snapshot("a", "s"), :compact("a", 1), :install("c", "s")]
