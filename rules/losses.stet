@@ -34,7 +34,7 @@ pub fn crashed(cluster: Cluster, member: Str) -> Finding? {
   claim if result is some(found) { blames_holder(found.violation, member) }
 
   log = cluster.replica(member).log
-  index = try first_lost(cluster, member, :crash)
+  index = try first_lost(cluster, member, is_crash: true)
   lost(member, index, cluster.committed[index - 1], :last_copy_crashed, log.unsaved_evidence(index))
 }
 
@@ -45,17 +45,14 @@ pub fn wiped(cluster: Cluster, member: Str) -> Finding? {
   claim if result is some(found) { blames_holder(found.violation, member) }
 
   log = cluster.replica(member).log
-  index = try first_lost(cluster, member, :wipe)
+  index = try first_lost(cluster, member, is_crash: false)
   lost(member, index, cluster.committed[index - 1], :last_copy_wiped, log.origin(index))
 }
 
-// A crash takes a member's memory, and a wipe takes its disk too.
-type Outage = crash | wipe
-
-// The first committed entry that no log would have after the member's outage.
-fn first_lost(cluster: Cluster, member: Str, outage: Outage) -> Int? {
+// The first committed entry that no log would have after the member's crash, or else its wipe.
+fn first_lost(cluster: Cluster, member: Str, is_crash: Bool) -> Int? {
   claim (result is not none)
-    == if outage is :crash {
+    == if is_crash {
       has_unsaved_last_copy(cluster, member)
     } else {
       has_last_copy(cluster, member)
@@ -63,17 +60,17 @@ fn first_lost(cluster: Cluster, member: Str, outage: Outage) -> Int? {
 
   log = cluster.replica(member).log
   size = min(log.memory.size, cluster.committed.size)
-  var from = skip_spares(cluster, member, if outage is :crash { log.saved } else { 0 })
+  var from = skip_spares(cluster, member, if is_crash { log.saved } else { 0 })
   while from < size {
-    invariant every index in 1..=from { not goes_missing(cluster, member, index, outage) }
+    invariant every index in 1..=from { not goes_missing(cluster, member, index, is_crash) }
 
     to = min(from + batch_size, size)
     for index in from + 1..=to {
-      invariant every done in 1..index { not goes_missing(cluster, member, done, outage) }
+      invariant every done in 1..index { not goes_missing(cluster, member, done, is_crash) }
 
       entry = cluster.committed[index - 1].entry.value
       if not log.holds(index, entry) { continue }
-      if outage is :crash and log.disk.get(index - 1) is some(kept) and kept.entry.value == entry {
+      if is_crash and log.disk.get(index - 1) is some(kept) and kept.entry.value == entry {
         continue
       }
 
@@ -183,9 +180,9 @@ proof fn shares_copies(cluster: Cluster, member: Str, name: Str, alike: Int) {
   }
 }
 
-spec fn goes_missing(cluster: Cluster, member: Str, index: Int, outage: Outage) -> Bool {
+spec fn goes_missing(cluster: Cluster, member: Str, index: Int, is_crash: Bool) -> Bool {
   not is_spare(cluster, member, index)
-    and not (outage is :crash
+    and not (is_crash
       and cluster.has_on_disk(member, index, cluster.committed[index - 1].entry.value))
 }
 
