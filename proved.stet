@@ -156,12 +156,7 @@ pub fn late_commits_are_reported(
     and committed is not none
     and held != committed
   known = auditor.faults.size
-
-  // This keeps the search short.
-  prove if is_lost and committed is some(entry) {
-    auditor.won_without(election.member, index, entry, auditor.commit_term(commit.member))
-  }
-
+  prove not is_lost or auditor.was_lacking(election.member, commit.member, commit.through)
   auditor.record(:commit(commit.member, commit.through))
   proof_only(not is_lost or has_blame(auditor.faults[known..], election.member))
 }

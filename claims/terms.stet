@@ -117,6 +117,11 @@ pub spec fn Auditor.lacks_committed(self, member: Str, term: Int) -> Bool {
   leaders.lacks_committed(@cluster, member, term)
 }
 
+// The leader won a later term without an entry that this commit would be the first to cover.
+internal spec fn Auditor.was_lacking(self, leader: Str, member: Str, through: Int) -> Bool {
+  leaders.was_lacking(@cluster, leader, member, through)
+}
+
 // This entry was the first committed at its index, in this term.
 pub spec fn Auditor.committed_in(self, index: Int, entry: Entry, term: Int) -> Bool {
   1 <= index <= @cluster.committed.size
